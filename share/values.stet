@@ -1,0 +1,6 @@
+// What may be typed into each kind of field. A form shows the message that follows each `where`.
+
+pub type Name = Text
+  where not it.is_blank() and it.char_count() <= 80, "Enter a name of up to 80 characters."
+
+pub type Note = Text where it.char_count() <= 500, "Keep this to 500 characters."
