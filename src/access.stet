@@ -1,7 +1,32 @@
 // Who may do what. Queries and mutations get their rows from these functions, and don't test the
 // user themselves.
+import calls
 import server/backend { User }
+import ./roles { Role }
 import ./state { Banquet, State }
+
+pub table Duty | refusal: Str {
+  plan         | "Only a coordinator or a chef can change a banquet, its menus or its counts."
+  prepare      | "Only a chef can change the preparations."
+  cook         | "Only a cook or a chef can claim a batch."
+  hire         | "Only a chef can invite people or give them roles."
+}
+
+table may(role: Role, duty: Duty) -> Bool {
+  :chef        | _     => true
+  :coordinator | :plan => true
+  :cook        | :cook => true
+  _            | _     => false
+}
+
+// The page asks this too, so it offers only what the server would allow.
+pub fn duties(user: User) -> List<Duty> {
+  Duty.all.filter(duty => may(roles.with_rank(user.role), duty))
+}
+
+pub fn permit(user: User, duty: Duty) {
+  if not may(roles.with_rank(user.role), duty) { fail calls.forbidden(duty.refusal) }
+}
 
 // Everyone who is signed in sees every banquet. The key is its id.
 pub fn banquets(db: State, _user: User) -> Map<Text, Banquet> { db.banquets.all().to_map() }

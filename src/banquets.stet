@@ -20,7 +20,8 @@ export query list(user: User, db: State) -> List<Summary> {
 }
 
 // Returns the new banquet's id.
-export mutation add(_user: User, edit db: State, edit tx: Tx, details: Details) -> Text {
+export mutation add(user: User, edit db: State, edit tx: Tx, details: Details) -> Text {
+  access.permit(user, :plan)
   Details { name, date, note } = details
   id = tx.new_id()
   db.banquets.insert(id, Banquet { name, date, note })

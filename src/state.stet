@@ -29,26 +29,30 @@ pub const store_options: saved_state.Options = saved_state.Options {
   members: members.Options {
     token_transport: :cookie,
     names: :confirmed_emails,
-    // So that an admin who leaves can be removed by another. Any admin can then demote or disable
-    // the rest, so say that in your README.
-    top_role: Role.admin.rank(),
+    // So that a chef who leaves can be removed by another.
+    top_role: Role.chef.rank(),
   },
 }
 
 pub State is saved_state.Stored {
   keeps_members = true
   keeps_jobs = true
-  staff_role = Role.staff.rank()  // The lowest rank for an export that takes `Staff`.
+  staff_role = Role.chef.rank()  // The lowest rank for an export that takes `Staff`.
 
-  // This runs after every change, whichever mutation, job or sign-up made it. If a rule is broken,
-  // nothing is saved. To add a rule, copy one of these, and test it in state.tests.
+  // This runs after every change, whichever mutation or job made it. If a rule is broken, nothing
+  // is saved. A `proved require` shows that no mutation can break it.
   fn rules(before: State, after: State, edit tx: saved_state.Tx) {
-    State { names, banquets: _ } = after
+    State { names, banquets } = after
+    is_chef = tx.role >= Role.chef.rank()
 
     only_own_name = names.all_changes(before.names, (member_id, _, _) => member_id == tx.user_id)
-    tx.guard_rule(
-      "only staff can set someone else's name",
-      only_own_name or tx.role >= Role.staff.rank(),
+    tx.guard_rule("only a chef can set someone else's name", only_own_name or is_chef)
+
+    same_banquets = banquets.all_changes(before.banquets, (_, _, _) => false)
+    kept_planners = tx.keeps_rule(
+      "only a coordinator or a chef changes a banquet",
+      same_banquets or tx.role >= Role.coordinator.rank(),
     )
+    proved require kept_planners
   }
 }

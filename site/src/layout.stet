@@ -2,6 +2,7 @@
 import avatar { Avatar }
 import icons { Icon }
 import router
+import widgets/toasts
 import ../../src/account
 import ./sign_in { SignInAgain }
 
@@ -22,8 +23,7 @@ pub view Doorway(children: view()) in Layout { <main class="flow narrow">childre
 
 // Goes around the screens of someone who is signed in.
 pub view Shell(children: view()) in Layout {
-  live name = await Server.account.my_name()
-  live is_staff = await Server.account.is_staff()
+  live me = await Server.account.me()
   live section = router.segments().first() else "banquets"
 
   // Counts and claims change all day, so every screen follows what other people do.
@@ -37,7 +37,7 @@ pub view Shell(children: view()) in Layout {
           <Icon name={icons.calendar_days}/>
           "Banquets"
         </a>
-        if @is_staff {
+        if @me.duties.has(:hire) {
           <a href="/people" aria-current={if @section == "people" { "page" }}>
             <Icon name={icons.users}/>
             "People"
@@ -46,14 +46,15 @@ pub view Shell(children: view()) in Layout {
       </nav>
       <div class="row account">
         <a href="/account" aria-label="Your account">
-          <Avatar name={@name}/>
-          <span class="wide-only">{@name}</span>
+          <Avatar name={@me.name}/>
+          <span class="wide-only">{@me.name}</span>
         </a>
         <button class="ghost small" on.click={Server.sign_out("/")}>"Sign out"</button>
       </div>
     </header>
     <main class="flow">children()</main>
   </div>
+  <toasts.ToastList/>
 }
 
 // An input and its label. If what's typed is refused, Stet puts the reason after the label, inside
