@@ -30,3 +30,12 @@ pub fn permit(user: User, duty: Duty) {
 
 // Everyone who is signed in sees every banquet. The key is its id.
 pub fn banquets(db: State, _user: User) -> Map<Text, Banquet> { db.banquets.all().to_map() }
+
+pub fn banquet(db: State, _user: User, id: Str) -> Banquet {
+  db.banquets.get(id) else fail calls.not_found("There's no such banquet.")
+}
+
+pub fn banquet_to_change(db: State, user: User, id: Str, duty: Duty) -> Banquet {
+  permit(user, duty)
+  banquet(db, user, id)
+}

@@ -8,7 +8,7 @@ import ./state { Banquet, State }
 pub data Details { name: Name, date: time.Date, note: Note = "" }
 pub data Summary { key id: Text, details: Details }
 
-fn Details.new(banquet: Banquet) -> Details {
+pub fn Details.new(banquet: Banquet) -> Details {
   Details { name: banquet.name, date: banquet.date, note: banquet.note }
 }
 

@@ -4,6 +4,8 @@ import server/http
 import ./account
 import ./account_mail
 import ./banquets
+import ./board
+import ./menus
 import ./people
 import ./reset
 import ./state { database }
@@ -18,6 +20,8 @@ pub fn config() -> http.Config {
 pub fn add(edit router: backend.Router) {
   account.add_routes(edit router)
   banquets.add_routes(edit router)
+  board.add_routes(edit router)
+  menus.add_routes(edit router)
   people.add_routes(edit router)
   reset.add_routes(edit router)
   backend.add_sign_out(edit router, database)

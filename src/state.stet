@@ -4,6 +4,7 @@ import time
 import server/members
 import server/saved_state
 import server/store
+import ../share/demand { Menu }
 import ../share/values { Name, Note }
 import ./roles { Role }
 
@@ -11,7 +12,7 @@ import ./roles { Role }
 pub type UserName = Text
   where not it.is_blank() and it.char_count() <= 100, "Enter a name of up to 100 characters."
 
-pub data Banquet { name: Name, date: time.Date, note: Note = "" }
+pub data Banquet { name: Name, date: time.Date, note: Note = "", menus: List<Menu> = [] }
 
 // The whole kitchen works from the same rows, so none of them is private.
 pub type State {

@@ -1,4 +1,5 @@
 // The form that adds a banquet.
+import router
 import widgets/dialog { Dialog }
 import ../../src/banquets
 import ./layout { Field }
@@ -7,8 +8,8 @@ pub view NewBanquetDialog(on.close) {
   <Dialog aria-label="New banquet" on.close={on.close()}>
     <form
       on.submit={
-        _ = await Server.banquets.add(form)
-        on.close()
+        id = await Server.banquets.add(form)
+        router.push("/banquets/{id}")
       }
     >
       <h2>"New banquet"</h2>

@@ -20,7 +20,10 @@ view BanquetsScreen() at "/" in Shell {
   if @listed.is_empty() { <p class="empty">"No banquets are coming up."</p> }
   <ul class="list">
     for banquet in @listed {
-      <li><h2>{banquet.details.name}</h2><p>{locale.date(banquet.details.date, :full)}</p></li>
+      <li>
+        <h2><a href="/banquets/{banquet.id}">{banquet.details.name}</a></h2>
+        <p>{locale.date(banquet.details.date, :full)}</p>
+      </li>
     }
   </ul>
   if @is_adding { <NewBanquetDialog on.close={@is_adding = false}/> }

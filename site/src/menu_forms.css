@@ -1,0 +1,1 @@
+.new-menu { align-items: end; max-width: 36rem }

@@ -1,0 +1,56 @@
+// Adding, renaming and removing a banquet's menus.
+import calls
+import editing { Draft }
+import widgets/dialog { Dialog }
+import ../../share/demand { Menu }
+import ../../src/menus
+import ./layout { Field }
+
+pub view NewMenuForm(banquet_id: Text) {
+  <form
+    class="row new-menu"
+    on.submit={
+      await Server.menus.add(banquet_id, form)
+      form.reset()
+    }
+  >
+    <Field label="Menu" name="name" required autocomplete="off"/>
+    <Field label="Guests" name="guests" inputmode="numeric" required autocomplete="off"/>
+    <button>"Add menu"</button>
+  </form>
+}
+
+pub view MenuDialog(banquet_id: Text, menu: Menu, on.close) {
+  var draft = Draft.of(menu.name)
+  live decision = calls.deciding_on(menu)
+
+  <Dialog aria-label="Edit menu" on.close={on.close()}>
+    <form
+      edits={edit @draft}
+      key={menu.id}
+      on.submit={
+        await Server.menus.rename(banquet_id, menu.id, form)
+        on.close()
+      }
+    >
+      <h2>"Edit menu"</h2>
+      <Field label="Name" value={edit @draft} required autocomplete="off"/>
+      if menu.guests > 0 {
+        <p class="muted">"To remove this menu, first save its count as 0."</p>
+      }
+      <footer>
+        if menu.guests == 0 {
+          <button
+            type="button"
+            class="danger"
+            on.click={await Server.menus.remove(banquet_id, @decision.seen)}
+          >
+            "Remove menu"
+          </button>
+        }
+        <button type="button" on.click={on.close()}>"Cancel"</button>
+        <button class="primary">"Save"</button>
+      </footer>
+    </form>
+  </Dialog>
+}

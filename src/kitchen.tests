@@ -1,0 +1,46 @@
+// The kitchen that most scenes start from, and short ways to do things in it.
+import calls { Edit }
+import time
+import server/scenarios { TestClient }
+import ../share/demand { Menu }
+import ../share/values { Guests, Name }
+import ./account { signed_in }
+import ./banquets
+import ./board { Board }
+import ./menus
+import ./people { invited }
+
+// Scenes start on March 1.
+pub fn march(day: Int) -> time.Date { time.Date.of(2027, 3, day) else panic("no such day") }
+
+// Cora is the coordinator, Bo and Cy are cooks, and `id` is their banquet's.
+pub data Kitchen { chef: TestClient, cora: TestClient, bo: TestClient, cy: TestClient, id: Text }
+
+// A gala on March 6, with 50 guests for beef and 22 for fish.
+pub fn gala() -> Kitchen {
+  (cora, _) = invited("cora", :coordinator)
+  id = cora.send(Server.banquets.add(banquets.Details { name: "Gala", date: march(6) }))
+  cora.send(Server.menus.add(id, "Beef", 50))
+  cora.send(Server.menus.add(id, "Fish", 22))
+  Kitchen { chef: signed_in("admin"), cora, bo: invited("bo").0, cy: invited("cy").0, id }
+}
+
+pub fn Kitchen.board(self) -> Board { @chef.send(Server.board.get(@id)) }
+
+pub fn Kitchen.menu(self, name: Str) -> Menu {
+  @board().menus.first_where(menu => menu.name == name) else panic("no such menu")
+}
+
+pub fn Kitchen.guests(self) -> List<Int> { @board().menus.map(menu => Int(menu.guests)) }
+
+// An edit that starts from the counts as they are now.
+pub fn Kitchen.counts_edit(self, guests: [Guests]) -> Edit<menus.Counts> {
+  saved = @board().counts
+  var typed = copy saved
+  for i, count in guests { typed.menus[i].guests = count }
+  Edit.of(saved, typed)
+}
+
+pub fn Kitchen.set_counts(self, guests: [Guests]) {
+  _ = @cora.send(Server.menus.set_counts(@id, @counts_edit(guests)))
+}

@@ -1,0 +1,120 @@
+import test_tabs { BrowserTab, css }
+import server/scenarios { TestClient }
+import ./kitchen { Kitchen, gala }
+import ./main { play }
+
+with scenarios, test_tabs
+
+fn open_counts(person: TestClient, k: Kitchen, browser: Str = "tab") -> BrowserTab {
+  person.open_tab("/banquets/{k.id}", browser: browser)
+}
+
+test "the coordinator types one count and steps another, and both are saved" {
+  play(() => {
+    k = gala()
+    tab = open_counts(k.cora, k)
+    tab.type("Guests for Beef", "64")
+    tab.click("One fewer for Fish")
+    tab.click("One fewer for Fish")
+    tab.click("One more for Beef")
+    expect k.guests() == [50, 22]
+    tab.click("Save counts")
+    expect k.guests() == [65, 20]
+    expect tab.texts(css("hgroup p")) == ["Saturday, March 6, 2027 · 85 guests"]
+  })
+}
+
+test "a count that's negative or too large is explained, and isn't saved" {
+  play(() => {
+    k = gala()
+    tab = open_counts(k.cora, k)
+    tab.type("Guests for Beef", each("-1", "100001"))
+    tab.click("Save counts")
+    expect tab.is_visible("Enter a number of guests from 0 to 100,000.")
+    expect k.guests() == [50, 22]
+  })
+}
+
+test "two people who change different counts at once keep both changes" {
+  play(() => {
+    k = gala()
+    (office, pass) = (open_counts(k.cora, k), open_counts(k.chef, k, browser: "pass"))
+    office.type("Guests for Beef", "60")
+    pass.type("Guests for Fish", "30")
+    office.click("Save counts")
+    pass.click("Save counts")  // This press only points out the other change.
+    pass.click("Save counts")
+    expect k.guests() == [60, 30]
+  })
+}
+
+test "counts from a screen that's out of date don't overwrite newer ones" {
+  play(() => {
+    k = gala()
+    stale = k.counts_edit([55])
+    k.set_counts([50, 30])
+    expect k.cora.send(Server.menus.set_counts(k.id, stale)) fails e
+      and e.code == "changed_elsewhere"
+    expect k.guests() == [50, 30]
+  })
+}
+
+test "counts that don't match the menus are refused" {
+  play(() => {
+    k = gala()
+    saved = k.board().counts
+    typed = Counts { menus: each(saved.menus.reversed(), [], saved.menus + saved.menus) }
+    expect k.cora.send(Server.menus.set_counts(k.id, Edit.of(saved, typed))) fails e
+      and e.message == "Give one count for each of the banquet's menus."
+  })
+}
+
+test "a menu is added and renamed, but not to a name that's in use" {
+  play(() => {
+    k = gala()
+    tab = open_counts(k.cora, k)
+    tab.type("Menu", " beef")
+    tab.type("Guests", "7")
+    tab.click("Add menu")
+    expect tab.is_visible("This banquet already has a menu with that name.")
+    tab.type("Menu", "Vegan")
+    tab.click("Add menu")
+    expect tab.value("Guests for Vegan") == "7"
+
+    tab.click("Edit Vegan")
+    tab.type("Name", "FISH")
+    tab.click("Save")
+    expect tab.is_visible("This banquet already has a menu with that name.")
+    tab.type("Name", "Risotto")
+    tab.click("Save")
+    expect tab.texts(css(".counts strong")) == ["Beef", "Fish", "Risotto"]
+  })
+}
+
+test "a menu can only be removed once it has no guests" {
+  play(() => {
+    k = gala()
+    expect k.cora.send(Server.menus.remove(k.id, Seen.of(k.menu("Beef")))) fails e
+      and e.message == "Beef still has guests. Save its count as 0 first."
+    k.set_counts([0])
+    tab = open_counts(k.cora, k)
+    tab.click("Edit Beef")
+    tab.click("Remove menu")
+    expect tab.texts(css(".counts strong")) == ["Fish"] and k.guests() == [22]
+  })
+}
+
+test "a cook isn't offered the counts, and can't change them or the menus" {
+  play(() => {
+    k = gala()
+    k.set_counts([0])
+    beef = k.menu("Beef")
+    expect not open_counts(k.bo, k).is_visible("Save counts")
+    expect k.bo.send(Server.menus.set_counts(k.id, k.counts_edit([9]))) fails e
+      and e.kind is :forbidden
+    expect k.bo.send(Server.menus.add(k.id, "Lamb", 1)) fails e and e.kind is :forbidden
+    expect k.bo.send(Server.menus.rename(k.id, beef.id, Edit.of(beef.name, "Lamb"))) fails e
+      and e.kind is :forbidden
+    expect k.bo.send(Server.menus.remove(k.id, Seen.of(beef))) fails e and e.kind is :forbidden
+  })
+}
