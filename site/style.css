@@ -3,7 +3,10 @@
 /* The color is a copper pan's. */
 @palette { color: #a8481c; gray: warm }
 
-:root { --font-heading: "Iowan Old Style", Charter, Georgia, serif }
+:root {
+  --font-heading: "Iowan Old Style", Charter, Georgia, serif;
+  --made: light-dark(#2b6e43, #6cc48a);
+}
 
 .sign-in { width: 100%; max-width: 24rem; margin-inline: auto }
 .signed-out { visibility: hidden }

@@ -3,7 +3,7 @@
 import calls
 import server/backend { User }
 import ./roles { Role }
-import ./state { Banquet, State }
+import ./state { Banquet, Preparation, State }
 
 pub table Duty | refusal: Str {
   plan         | "Only a coordinator or a chef can change a banquet, its menus or its counts."
@@ -38,4 +38,11 @@ pub fn banquet(db: State, _user: User, id: Str) -> Banquet {
 pub fn banquet_to_change(db: State, user: User, id: Str, duty: Duty) -> Banquet {
   permit(user, duty)
   banquet(db, user, id)
+}
+
+// Returns its banquet too.
+pub fn preparation_to_change(db: State, user: User, id: Str, duty: Duty) -> (Preparation, Banquet) {
+  preparation = db.preparations.get(id)
+    else fail calls.not_found("The chef has taken that preparation off the list.")
+  (preparation, banquet_to_change(db, user, preparation.banquet_id, duty))
 }

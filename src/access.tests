@@ -15,6 +15,7 @@ test "each route keeps users apart" with scenarios {
     :shared("/_calls/banquets/*"),
     :shared("/_calls/board/*"),
     :shared("/_calls/menus/*"),
+    :shared("/_calls/preparations/*"),
   ])
 }
 

@@ -1,14 +1,17 @@
 // The kitchen that most scenes start from, and short ways to do things in it.
 import calls { Edit }
+import test_tabs { BrowserTab, css }
 import time
 import server/scenarios { TestClient }
-import ../share/demand { Menu }
-import ../share/values { Guests, Name }
+import ../share/demand { Line, Menu }
+import ../share/recipe_form { MenuUse, RecipeForm }
+import ../share/values { BatchSize, Guests, Name, PerGuest }
 import ./account { signed_in }
 import ./banquets
 import ./board { Board }
 import ./menus
 import ./people { invited }
+import ./preparations
 
 // Scenes start on March 1.
 pub fn march(day: Int) -> time.Date { time.Date.of(2027, 3, day) else panic("no such day") }
@@ -43,4 +46,28 @@ pub fn Kitchen.counts_edit(self, guests: [Guests]) -> Edit<menus.Counts> {
 
 pub fn Kitchen.set_counts(self, guests: [Guests]) {
   _ = @cora.send(Server.menus.set_counts(@id, @counts_edit(guests)))
+}
+
+// `per_guest` has the portions for each menu in turn, or 0 for a menu that doesn't use it.
+pub fn Kitchen.add_preparation(self, name: Name, batch_size: BatchSize, per_guest: [Int]) {
+  var uses = List<MenuUse>()
+  for i, menu in @board().menus {
+    portions = PerGuest.of(per_guest[i]) else continue
+    uses.push(MenuUse { menu_id: menu.id, is_used: true, portions })
+  }
+
+  @chef.send(Server.preparations.add(@id, RecipeForm { name, batch_size, uses }))
+}
+
+pub fn Kitchen.line(self, name: Str) -> Line {
+  @board().lines.first_where(line => line.recipe.name == name) else panic("no such preparation")
+}
+
+pub fn Kitchen.open(self, person: TestClient, tab: Str = "prep") -> BrowserTab {
+  person.open_tab("/banquets/{@id}?tab={tab}")
+}
+
+// The texts of the parts of one preparation's card that match a selector.
+pub fn on_card(tab: BrowserTab, name: Str, parts: Str) -> List<Text> {
+  tab.texts(css("article[aria-label='{name}'] :is({parts})"))
 }

@@ -1,18 +1,14 @@
-import test_tabs { BrowserTab, css }
-import server/scenarios { TestClient }
-import ./kitchen { Kitchen, gala }
+import test_tabs { css }
+import server/scenarios
+import ./kitchen { gala }
 import ./main { play }
 
 with scenarios, test_tabs
 
-fn open_counts(person: TestClient, k: Kitchen, browser: Str = "tab") -> BrowserTab {
-  person.open_tab("/banquets/{k.id}", browser: browser)
-}
-
 test "the coordinator types one count and steps another, and both are saved" {
   play(() => {
     k = gala()
-    tab = open_counts(k.cora, k)
+    tab = k.open(k.cora, "counts")
     tab.type("Guests for Beef", "64")
     tab.click("One fewer for Fish")
     tab.click("One fewer for Fish")
@@ -27,7 +23,7 @@ test "the coordinator types one count and steps another, and both are saved" {
 test "a count that's negative or too large is explained, and isn't saved" {
   play(() => {
     k = gala()
-    tab = open_counts(k.cora, k)
+    tab = k.open(k.cora, "counts")
     tab.type("Guests for Beef", each("-1", "100001"))
     tab.click("Save counts")
     expect tab.is_visible("Enter a number of guests from 0 to 100,000.")
@@ -38,7 +34,7 @@ test "a count that's negative or too large is explained, and isn't saved" {
 test "two people who change different counts at once keep both changes" {
   play(() => {
     k = gala()
-    (office, pass) = (open_counts(k.cora, k), open_counts(k.chef, k, browser: "pass"))
+    (office, pass) = (k.open(k.cora, "counts"), k.open(k.chef, "counts"))
     office.type("Guests for Beef", "60")
     pass.type("Guests for Fish", "30")
     office.click("Save counts")
@@ -72,7 +68,7 @@ test "counts that don't match the menus are refused" {
 test "a menu is added and renamed, but not to a name that's in use" {
   play(() => {
     k = gala()
-    tab = open_counts(k.cora, k)
+    tab = k.open(k.cora, "counts")
     tab.type("Menu", " beef")
     tab.type("Guests", "7")
     tab.click("Add menu")
@@ -97,7 +93,7 @@ test "a menu can only be removed once it has no guests" {
     expect k.cora.send(Server.menus.remove(k.id, Seen.of(k.menu("Beef")))) fails e
       and e.message == "Beef still has guests. Save its count as 0 first."
     k.set_counts([0])
-    tab = open_counts(k.cora, k)
+    tab = k.open(k.cora, "counts")
     tab.click("Edit Beef")
     tab.click("Remove menu")
     expect tab.texts(css(".counts strong")) == ["Fish"] and k.guests() == [22]
@@ -109,7 +105,7 @@ test "a cook isn't offered the counts, and can't change them or the menus" {
     k = gala()
     k.set_counts([0])
     beef = k.menu("Beef")
-    expect not open_counts(k.bo, k).is_visible("Save counts")
+    expect not k.open(k.bo, "counts").is_visible("Save counts")
     expect k.bo.send(Server.menus.set_counts(k.id, k.counts_edit([9]))) fails e
       and e.kind is :forbidden
     expect k.bo.send(Server.menus.add(k.id, "Lamb", 1)) fails e and e.kind is :forbidden

@@ -7,6 +7,7 @@ import ./banquets
 import ./board
 import ./menus
 import ./people
+import ./preparations
 import ./reset
 import ./state { database }
 
@@ -23,6 +24,7 @@ pub fn add(edit router: backend.Router) {
   board.add_routes(edit router)
   menus.add_routes(edit router)
   people.add_routes(edit router)
+  preparations.add_routes(edit router)
   reset.add_routes(edit router)
   backend.add_sign_out(edit router, database)
   router.background(() => account_mail.send_codes(database))

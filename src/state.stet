@@ -4,7 +4,7 @@ import time
 import server/members
 import server/saved_state
 import server/store
-import ../share/demand { Menu }
+import ../share/demand { Menu, Recipe }
 import ../share/values { Name, Note }
 import ./roles { Role }
 
@@ -14,11 +14,22 @@ pub type UserName = Text
 
 pub data Banquet { name: Name, date: time.Date, note: Note = "", menus: List<Menu> = [] }
 
+pub data Preparation { banquet_id: Text, recipe: Recipe }
+pub data PreparationIndexes { banquet: store.Index<Text> }
+
+pub PreparationIndexes is store.Indexes<Text, Preparation> {
+  fn add_keys(edit self, _id: Text, preparation: Preparation) {
+    @banquet.add(preparation.banquet_id)
+  }
+}
+
 // The whole kitchen works from the same rows, so none of them is private.
 pub type State {
   // By user id. Show these to others, and not email addresses.
   pub names: store.Table<Text, UserName> = store.Table(),
-  pub banquets: store.Table<Text, Banquet> = store.Table(),  // by id
+  pub banquets: store.Table<Text, Banquet> = store.Table(),
+  pub preparations: store.Table<Text, Preparation, store.InMemory, PreparationIndexes> =
+    store.Table(),
 }
 
 pub State is store.Tables
@@ -43,7 +54,7 @@ pub State is saved_state.Stored {
   // This runs after every change, whichever mutation or job made it. If a rule is broken, nothing
   // is saved. A `proved require` shows that no mutation can break it.
   fn rules(before: State, after: State, edit tx: saved_state.Tx) {
-    State { names, banquets } = after
+    State { names, banquets, preparations } = after
     is_chef = tx.role >= Role.chef.rank()
 
     only_own_name = names.all_changes(before.names, (member_id, _, _) => member_id == tx.user_id)
@@ -55,5 +66,9 @@ pub State is saved_state.Stored {
       same_banquets or tx.role >= Role.coordinator.rank(),
     )
     proved require kept_planners
+
+    same_preparations = preparations.all_changes(before.preparations, (_, _, _) => false)
+    kept_chefs = tx.keeps_rule("only a chef changes a preparation", same_preparations or is_chef)
+    proved require kept_chefs
   }
 }

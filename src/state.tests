@@ -22,3 +22,11 @@ test "only a coordinator or a chef changes a banquet" {
   expect is_allowed("ann", role.rank(), current => current.banquets.put("gala", gala))
     == (role != :cook)
 }
+
+test "only a chef changes a preparation" {
+  recipe = Recipe { name: "Jus", batch_size: 20, per_guest: Map() }
+  jus = Preparation { banquet_id: "gala", recipe }
+  role = each(Role.cook, Role.coordinator, Role.chef)
+  expect is_allowed("ann", role.rank(), current => current.preparations.put("jus", jus))
+    == (role == :chef)
+}

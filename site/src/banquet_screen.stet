@@ -1,13 +1,22 @@
 // One banquet.
 import locale
+import widgets/tabs
 import ../../src/board
 import ./counts { GuestCounts }
 import ./layout { Shell }
+import ./prep_list { PrepList }
 import ./words
 
-view BanquetScreen(id: Text) at "/banquets/{id}" in Shell {
+table Tab | title: Str {
+  prep    | "Prep list"
+  counts  | "Guest counts"
+}
+
+view BanquetScreen(id: Text, edit tab: Tab = :prep) at "/banquets/{id}" in Shell {
   live board = await Server.board.get(id)
   live details = @board.details
+  live offered = Tab.all.filter(it => it != :counts or @board.may_plan)
+  live shown = if @offered.has(@tab) { @tab } else { Tab.prep }
 
   <title>{@details.name}</title>
   <header>
@@ -19,5 +28,19 @@ view BanquetScreen(id: Text) at "/banquets/{id}" in Shell {
       </p>
     </hgroup>
   </header>
-  if @board.may_plan { <GuestCounts board={@board}/> }
+  <tabs.Tabs
+    id="banquet"
+    aria-label="Banquet"
+    items={@offered}
+    selected={@shown}
+    on.select={@tab = value}
+  >
+    view label(it) { {it.title} }
+  </tabs.Tabs>
+  <tabs.Panel id="banquet" class="stack panel">
+    match @shown {
+      :prep => <PrepList board={@board}/>
+      :counts => <GuestCounts board={@board}/>
+    }
+  </tabs.Panel>
 }

@@ -1,0 +1,3 @@
+.uses { display: grid; gap: .25rem }
+.use { display: grid; grid-template-columns: 1fr 8.5rem; align-items: center; gap: .75rem; min-height: 2.5rem }
+.remove { margin-inline-end: auto }

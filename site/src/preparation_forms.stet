@@ -1,0 +1,98 @@
+// The chef's forms, which add a preparation and edit one.
+import calls
+import editing { Draft }
+import widgets/dialog { Dialog }
+import ../../share/demand { Line, Menu }
+import ../../share/recipe_form { MenuUse, RecipeForm }
+import ../../src/preparations
+import ./layout { Field }
+
+pub view NewPreparationDialog(banquet_id: Text, menus: List<Menu>, on.close) {
+  var draft = Draft<RecipeForm>.blank()
+    .preset((edit new) => new.uses.set(menus.map(menu => MenuUse { menu_id: menu.id })))
+
+  <Dialog aria-label="New preparation" on.close={on.close()}>
+    <form
+      edits={edit @draft}
+      key={banquet_id}
+      on.submit={
+        await Server.preparations.add(banquet_id, form)
+        on.close()
+      }
+    >
+      <h2>"New preparation"</h2>
+      <RecipeFields recipe={edit @draft} menus={menus}/>
+      <footer>
+        <button type="button" on.click={on.close()}>"Cancel"</button>
+        <button class="primary">"Add to the list"</button>
+      </footer>
+    </form>
+  </Dialog>
+}
+
+pub view PreparationDialog(line: Line, menus: List<Menu>, on.close) {
+  var draft = Draft.of(RecipeForm(line.recipe, menus))
+  live decision = calls.deciding_on(line.recipe)
+
+  <Dialog aria-label="Edit preparation" on.close={on.close()}>
+    <form
+      edits={edit @draft}
+      key={line.id}
+      on.submit={
+        await Server.preparations.update(line.id, form)
+        on.close()
+      }
+    >
+      <h2>"Edit preparation"</h2>
+      <RecipeFields recipe={edit @draft} menus={menus}/>
+      <footer>
+        <button
+          type="button"
+          class="ghost danger remove"
+          on.click={
+            question = "Take {line.recipe.name} off the list?"
+            if await dialog.confirm(question, accept: "Take it off", is_destructive: true) {
+              await Server.preparations.remove(line.id, @decision.seen)
+            }
+          }
+        >
+          "Remove"
+        </button>
+        <button type="button" on.click={on.close()}>"Cancel"</button>
+        <button class="primary">"Save"</button>
+      </footer>
+    </form>
+  </Dialog>
+}
+
+view RecipeFields(edit recipe: Draft<RecipeForm>, menus: List<Menu>) {
+  <Field label="Name" value={edit @recipe.name} required autocomplete="off"/>
+  <Field
+    label="Portions that one batch makes"
+    inputmode="numeric"
+    value={edit @recipe.batch_size}
+    required
+    autocomplete="off"
+  />
+  <fieldset class="uses">
+    <legend>"Menus that use it"</legend>
+    for i, use in @recipe.uses {
+      menu = menus.first_where(it => use.menu_id.value() == it.id) else continue
+      <div class="use">
+        <label><input type="checkbox" checked={edit @recipe.uses[i].is_used}/>{menu.name}</label>
+        if use.is_used.value() == true {
+          <div class="input">
+            <input
+              aria-label="Portions per guest for {menu.name}"
+              inputmode="numeric"
+              value={edit @recipe.uses[i].portions}
+              required
+            />
+            <span>"per guest"</span>
+          </div>
+        }
+      </div>
+    }
+  </fieldset>
+  <label>"Note for the cooks" <textarea value={edit @recipe.note}></textarea></label>
+}

@@ -1,0 +1,60 @@
+// The chef's preparations: what one batch makes, and the menus that use it.
+import calls { Edit, Seen }
+import unicode
+import server/backend { Tx, User }
+import ../share/demand { Line, Recipe }
+import ../share/recipe_form { RecipeForm }
+import ./access
+import ./state { Banquet, Preparation, State }
+
+export mutation add(user: User, edit db: State, edit tx: Tx, banquet_id: Text, typed: RecipeForm) {
+  banquet = access.banquet_to_change(db, user, banquet_id, :prepare)
+  (id, recipe) = (tx.new_id(), checked_recipe(typed, banquet))
+  check_name_is_free(db, banquet_id, id, recipe.name)
+  db.preparations.insert(id, Preparation { banquet_id, recipe })
+}
+
+export mutation update(
+  user: User,
+  edit db: State,
+  id: Text,
+  change: Edit<RecipeForm>,
+) -> RecipeForm {
+  (saved, banquet) = access.preparation_to_change(db, user, id, :prepare)
+  recipe = checked_recipe(change.over(RecipeForm(saved.recipe, banquet.menus)), banquet)
+  check_name_is_free(db, saved.banquet_id, id, recipe.name)
+  db.preparations.put(id, Preparation { ..saved, recipe })
+  RecipeForm(recipe, banquet.menus)
+}
+
+export mutation remove(user: User, edit db: State, id: Text, seen: Seen<Recipe>) {
+  (saved, _) = access.preparation_to_change(db, user, id, :prepare)
+  seen.check_unchanged(saved.recipe)
+  db.preparations.remove(id)
+}
+
+// A banquet's prep list, in the order that the chef wrote it.
+pub fn lines_of(db: State, banquet_id: Str) -> List<Line> {
+  db.preparations
+    .all_with_key(it => it.banquet, banquet_id)
+    .map(row => Line { id: row.key(), recipe: row.value().recipe, started: 0 })
+}
+
+fn checked_recipe(typed: RecipeForm, banquet: Banquet) -> Recipe {
+  recipe = typed.recipe()
+  if recipe.per_guest.is_empty() { fail calls.invalid("Tick at least one menu that uses it.") }
+  if recipe.per_guest.any((menu_id, _) => not banquet.menus.any(menu => menu.id == menu_id)) {
+    fail calls.invalid("One of those menus has just been removed. Check the list, and save again.")
+  }
+
+  recipe
+}
+
+fn check_name_is_free(db: State, banquet_id: Str, id: Str, name: Str) {
+  name_key = unicode.name_key(name)
+  for line in lines_of(db, banquet_id) {
+    if line.id != id and unicode.name_key(line.recipe.name) == name_key {
+      fail calls.invalid("{line.recipe.name} is already on the list. Tick more menus on that one.")
+    }
+  }
+}

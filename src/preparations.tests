@@ -1,0 +1,98 @@
+import test_tabs { css }
+import server/scenarios
+import ../share/recipe_form { MenuUse }
+import ./kitchen { gala, on_card }
+import ./main { play }
+
+with scenarios, test_tabs
+
+test "the chef lists a preparation, and its demand is added up across menus" {
+  play(() => {
+    k = gala()
+    tab = k.open(k.chef)
+    expect tab.is_visible("The chef hasn't listed any preparations yet.")
+    tab.click("Add preparation")
+    tab.type("Name", "Rolls")
+    tab.type("Portions that one batch makes", "48")
+    tab.click("Add to the list")
+    expect tab.is_visible("Tick at least one menu that uses it.")
+
+    tab.click("Beef")
+    tab.click("Fish")
+    tab.type("Portions per guest for Beef", "2")
+    tab.click("Add to the list")
+    expect on_card(tab, "Rolls", ".demand") == ["122 portions, in batches of 48"]
+    expect on_card(tab, "Rolls", ".sources") == ["Beef 50 × 2 + Fish 22"]
+    expect on_card(tab, "Rolls", ".verdict") == ["3 to start"]
+    expect on_card(tab, "Rolls", ".room") == ["Room for 11 more on Beef or 22 more on Fish"]
+  })
+}
+
+test "a cook's list follows the counts by itself" {
+  play(() => {
+    k = gala()
+    k.add_preparation("Jus", 20, [1, 0])
+    tab = k.open(k.bo)
+    expect on_card(tab, "Jus", ".verdict, .room") == ["3 to start", "Room for 10 more guests"]
+    k.set_counts([60, 99])
+    scenarios.wait(15s)
+    expect on_card(tab, "Jus", ".verdict, .room") == ["3 to start", "No room for another guest"]
+    k.set_counts([61])
+    scenarios.wait(15s)
+    expect on_card(tab, "Jus", ".verdict, .room") == ["4 to start", "Room for 19 more guests"]
+  })
+}
+
+test "the chef edits a preparation, and then removes it" {
+  play(() => {
+    k = gala()
+    k.add_preparation("Jus", 20, [1, 0])
+    tab = k.open(k.chef)
+    tab.click("Edit Jus")
+    tab.type("Portions that one batch makes", "10")
+    tab.click("Beef")
+    tab.click("Fish")
+    tab.type("Note for the cooks", "Strain twice.")
+    tab.click("Save")
+    expect on_card(tab, "Jus", ".sources, .verdict, .note")
+      == ["Fish 22", "3 to start", "Strain twice."]
+
+    tab.click("Edit Jus")
+    tab.click("Remove")
+    tab.click("Take it off")
+    expect tab.count(css("article")) == 0
+  })
+}
+
+test "a preparation isn't listed twice, or for a menu that has gone" {
+  play(() => {
+    k = gala()
+    k.add_preparation("Jus", 20, [1, 0])
+    expect k.add_preparation("jus ", 30, [0, 1]) fails e
+      and e.message == "Jus is already on the list. Tick more menus on that one."
+    uses = [MenuUse { menu_id: "gone", is_used: true }]
+    expect k.chef.send(Server.preparations.add(k.id, RecipeForm {
+      name: "Dip",
+      batch_size: 5,
+      uses,
+    })) fails e and e.message.contains("has just been removed")
+  })
+}
+
+test "nobody but a chef is offered the preparations to change, or can change them" {
+  play(() => {
+    k = gala()
+    k.add_preparation("Jus", 20, [1, 0])
+    (person, jus) = (each(copy k.bo, copy k.cora), k.line("Jus"))
+    tab = k.open(person)
+    expect not tab.is_visible("Add preparation") and not tab.is_visible("Edit Jus")
+
+    saved = RecipeForm(jus.recipe, k.board().menus)
+    typed = RecipeForm { ..saved, name: "Gravy" }
+    expect person.send(Server.preparations.add(k.id, typed)) fails e and e.kind is :forbidden
+    expect person.send(Server.preparations.update(jus.id, Edit.of(saved, typed))) fails e
+      and e.kind is :forbidden
+    expect person.send(Server.preparations.remove(jus.id, Seen.of(jus.recipe))) fails e
+      and e.kind is :forbidden
+  })
+}
