@@ -2,8 +2,9 @@
 // user themselves.
 import calls
 import server/backend { User }
+import ./account
 import ./roles { Role }
-import ./state { Banquet, Preparation, State }
+import ./state { Banquet, Batch, Preparation, State }
 
 pub table Duty | refusal: Str {
   plan         | "Only a coordinator or a chef can change a banquet, its menus or its counts."
@@ -45,4 +46,17 @@ pub fn preparation_to_change(db: State, user: User, id: Str, duty: Duty) -> (Pre
   preparation = db.preparations.get(id)
     else fail calls.not_found("The chef has taken that preparation off the list.")
   (preparation, banquet_to_change(db, user, preparation.banquet_id, duty))
+}
+
+// A chef may step in, as for a cook who has gone home.
+pub fn may_change_batch(user: User, batch: Batch) -> Bool {
+  batch.cook_id == user.id or roles.with_rank(user.role) is :chef
+}
+
+pub fn batch_to_change(db: State, user: User, id: Str) -> Batch {
+  batch =
+    db.batches.get(id) else fail calls.not_found("That batch has been given back or thrown out.")
+  if may_change_batch(user, batch) { return batch }
+  cook = account.name_of(db, batch.cook_id)
+  fail calls.forbidden("That's {cook}'s batch. Only they or a chef can change it.")
 }

@@ -1,7 +1,10 @@
 import server/access_test { Customer }
-import server/scenarios { anonymous }
+import server/scenarios { TestClient, anonymous }
 import server/two_worlds
 import ./account { joined, signed_in }
+import ./banquets
+import ./kitchen { Kitchen, march }
+import ./menus
 import ./main { play }
 import ./people { invited }
 
@@ -13,6 +16,10 @@ test "each route keeps users apart" with scenarios {
     :shared("/_calls/account/join"),
     :shared("/_calls/reset/*"),
     :shared("/_calls/banquets/*"),
+    :shared("/_calls/batches/claim_one"),
+    // A refusal names the batch's cook, as the prep list does for everyone.
+    :shared_reply("/_calls/batches/set_made"),
+    :shared_reply("/_calls/batches/remove"),
     :shared("/_calls/board/*"),
     :shared("/_calls/menus/*"),
     :shared("/_calls/preparations/*"),
@@ -41,6 +48,7 @@ fn set_up_users(name: Str) -> Customer {
   expect signed_out.post("/_calls/sign_out", "").status() == 204
   ((coordinator, _), (leaver, leaver_id)) =
     (invited("events-{name}", :coordinator), invited("left-{name}", :chef))
+  claim_batches(admin, name, [copy user, copy leaver])
   Customer {
     people: [user],
     staff: [copy admin],
@@ -48,4 +56,13 @@ fn set_up_users(name: Str) -> Customer {
     refused: [(signed_out, "/_calls/account/me"), (coordinator, "/_calls/people/*")],
     leavers: [(leaver, admin.new_call(Server.people.set_disabled(leaver_id, true)))],
   }
+}
+
+// Adds a banquet with one preparation, and has each cook claim a batch of it.
+fn claim_batches(chef: TestClient, name: Str, cooks: [TestClient]) {
+  id = chef.send(Server.banquets.add(banquets.Details { name: "Gala {name}", date: march(6) }))
+  chef.send(Server.menus.add(id, "Beef", 500))
+  k = Kitchen { chef, cora: chef, bo: cooks[0], cy: cooks[1], id }
+  k.add_preparation("Jus", 20, [1])
+  for cook in cooks { cook.send(k.claiming("Jus")) }
 }

@@ -1,5 +1,5 @@
 // The kitchen that most scenes start from, and short ways to do things in it.
-import calls { Edit }
+import calls { Edit, ExportCall, Seen }
 import test_tabs { BrowserTab, css }
 import time
 import server/scenarios { TestClient }
@@ -8,6 +8,7 @@ import ../share/recipe_form { MenuUse, RecipeForm }
 import ../share/values { BatchSize, Guests, Name, PerGuest }
 import ./account { signed_in }
 import ./banquets
+import ./batches { Stage }
 import ./board { Board }
 import ./menus
 import ./people { invited }
@@ -62,6 +63,16 @@ pub fn Kitchen.add_preparation(self, name: Name, batch_size: BatchSize, per_gues
 pub fn Kitchen.line(self, name: Str) -> Line {
   @board().lines.first_where(line => line.recipe.name == name) else panic("no such preparation")
 }
+
+pub fn Kitchen.claiming(self, name: Str) -> ExportCall<()> {
+  line = @line(name)
+  Server.batches.claim_one(line.id, Seen.of(line.recipe))
+}
+
+// The cook of each batch, by preparation and then from the oldest.
+pub fn Kitchen.cooks(self) -> List<Text> { @board().batches.map(batch => batch.cook) }
+
+pub fn Kitchen.stage(self, at: Int) -> Stage { @board().batches[at].stage }
 
 pub fn Kitchen.open(self, person: TestClient, tab: Str = "prep") -> BrowserTab {
   person.open_tab("/banquets/{@id}?tab={tab}")

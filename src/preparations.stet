@@ -23,6 +23,11 @@ export mutation update(
   (saved, banquet) = access.preparation_to_change(db, user, id, :prepare)
   recipe = checked_recipe(change.over(RecipeForm(saved.recipe, banquet.menus)), banquet)
   check_name_is_free(db, saved.banquet_id, id, recipe.name)
+  if recipe.batch_size != saved.recipe.batch_size and db.started(id) > 0 {
+    size = saved.recipe.batch_size
+    fail calls.invalid("Batches of {size} have been claimed, so their size can't change.")
+  }
+
   db.preparations.put(id, Preparation { ..saved, recipe })
   RecipeForm(recipe, banquet.menus)
 }
@@ -30,6 +35,12 @@ export mutation update(
 export mutation remove(user: User, edit db: State, id: Text, seen: Seen<Recipe>) {
   (saved, _) = access.preparation_to_change(db, user, id, :prepare)
   seen.check_unchanged(saved.recipe)
+  if db.started(id) > 0 {
+    fail calls.invalid(
+      "{saved.recipe.name} has batches claimed or made, so it has to stay on the list."
+    )
+  }
+
   db.preparations.remove(id)
 }
 
@@ -37,7 +48,7 @@ export mutation remove(user: User, edit db: State, id: Text, seen: Seen<Recipe>)
 pub fn lines_of(db: State, banquet_id: Str) -> List<Line> {
   db.preparations
     .all_with_key(it => it.banquet, banquet_id)
-    .map(row => Line { id: row.key(), recipe: row.value().recipe, started: 0 })
+    .map(row => Line { id: row.key(), recipe: row.value().recipe, started: db.started(row.key()) })
 }
 
 fn checked_recipe(typed: RecipeForm, banquet: Banquet) -> Recipe {

@@ -4,6 +4,7 @@ import server/http
 import ./account
 import ./account_mail
 import ./banquets
+import ./batches
 import ./board
 import ./menus
 import ./people
@@ -21,6 +22,7 @@ pub fn config() -> http.Config {
 pub fn add(edit router: backend.Router) {
   account.add_routes(edit router)
   banquets.add_routes(edit router)
+  batches.add_routes(edit router)
   board.add_routes(edit router)
   menus.add_routes(edit router)
   people.add_routes(edit router)

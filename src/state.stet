@@ -7,6 +7,7 @@ import server/store
 import ../share/demand { Menu, Recipe }
 import ../share/values { Name, Note }
 import ./roles { Role }
+import ./changes
 
 // A form shows the message that follows each `where`.
 pub type UserName = Text
@@ -23,6 +24,14 @@ pub PreparationIndexes is store.Indexes<Text, Preparation> {
   }
 }
 
+// A batch is claimed until it has a `made_at`.
+pub data Batch { preparation_id: Text, cook_id: Text, claimed_at: Moment, made_at: Moment? = none }
+pub data BatchIndexes { preparation: store.Index<Text> }
+
+pub BatchIndexes is store.Indexes<Text, Batch> {
+  fn add_keys(edit self, _id: Text, batch: Batch) { @preparation.add(batch.preparation_id) }
+}
+
 // The whole kitchen works from the same rows, so none of them is private.
 pub type State {
   // By user id. Show these to others, and not email addresses.
@@ -30,9 +39,15 @@ pub type State {
   pub banquets: store.Table<Text, Banquet> = store.Table(),
   pub preparations: store.Table<Text, Preparation, store.InMemory, PreparationIndexes> =
     store.Table(),
+  pub batches: store.Table<Text, Batch, store.InMemory, BatchIndexes> = store.Table(),
 }
 
 pub State is store.Tables
+
+// How many of a preparation's batches are claimed or made.
+pub fn State.started(self, preparation_id: Str) -> Size {
+  @batches.count_by(it => it.preparation, preparation_id)
+}
 
 pub const database = saved_state.Database<State>.new()
 
@@ -54,21 +69,53 @@ pub State is saved_state.Stored {
   // This runs after every change, whichever mutation or job made it. If a rule is broken, nothing
   // is saved. A `proved require` shows that no mutation can break it.
   fn rules(before: State, after: State, edit tx: saved_state.Tx) {
-    State { names, banquets, preparations } = after
-    is_chef = tx.role >= Role.chef.rank()
+    State { names, batches, banquets: _, preparations: _ } = after
+    is_chef = changes.is_chef(tx)
+    same_banquets = changes.same_banquets(before, after)
 
     only_own_name = names.all_changes(before.names, (member_id, _, _) => member_id == tx.user_id)
     tx.guard_rule("only a chef can set someone else's name", only_own_name or is_chef)
 
-    same_banquets = banquets.all_changes(before.banquets, (_, _, _) => false)
     kept_planners = tx.keeps_rule(
       "only a coordinator or a chef changes a banquet",
-      same_banquets or tx.role >= Role.coordinator.rank(),
+      same_banquets or changes.is_coordinator(tx) or is_chef,
     )
     proved require kept_planners
 
-    same_preparations = preparations.all_changes(before.preparations, (_, _, _) => false)
-    kept_chefs = tx.keeps_rule("only a chef changes a preparation", same_preparations or is_chef)
+    kept_chefs = tx.keeps_rule(
+      "only a chef changes a preparation",
+      changes.same_preparations(before, after) or is_chef,
+    )
     proved require kept_chefs
+
+    kept_own_claims = tx.keeps_rule(
+      "a batch stays in the name of the cook or chef who claimed it",
+      changes.claims_are_own(before, after, tx),
+    )
+    proved require kept_own_claims
+
+    kept_own_batches = tx.keeps_rule(
+      "only its cook or a chef changes a batch",
+      batches.all_old_rows(before.batches, batch => batch.cook_id == tx.user_id) or is_chef,
+    )
+    proved require kept_own_batches
+
+    kept_needed = tx.keeps_rule(
+      "nobody claims a batch that isn't needed",
+      changes.claims_are_needed(before, after),
+    )
+    proved require kept_needed
+
+    kept_claims = tx.keeps_rule(
+      "a change to a count never erases a claim",
+      same_banquets or changes.batches_are_untouched(before, after),
+    )
+    proved require kept_claims
+
+    kept_sizes = tx.keeps_rule(
+      "a preparation that has batches keeps its size and stays on the list",
+      changes.started_preparations_stay(before, after),
+    )
+    proved require kept_sizes
   }
 }

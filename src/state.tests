@@ -1,32 +1,86 @@
 // These tests break each rule in `State.rules` on purpose. The mutations never do, so nothing else
-// would notice if a rule were weakened or removed. The same works for a rule that you add.
+// would notice if a rule were weakened or removed.
 
-// Returns whether the rules let `user_id` make this edit.
-fn is_allowed(user_id: Str, role: Int = 0, make_edit: fn(edit State)) -> Bool {
-  before = State {}
-  var after = copy before, tx = saved_state.fake_tx(user_id, Moment.epoch(), role)
+fn gala(guests: Int) -> Banquet {
+  menus = [Menu { id: "beef", name: "Beef", guests }]
+  Banquet { name: "Gala", date: time.date(Moment.epoch()), menus }
+}
+
+fn jus(batch_size: Int, banquet_id: Str = "gala") -> Preparation {
+  var recipe = Recipe { name: "Jus", batch_size, per_guest: Map() }
+  recipe.per_guest["beef"] = 1
+  Preparation { banquet_id, recipe }
+}
+
+fn batch_by(cook_id: Str, preparation_id: Str = "jus") -> Batch {
+  Batch { preparation_id, cook_id, claimed_at: Moment.epoch() }
+}
+
+// Returns the rule that this edit breaks, or "". It starts from 40 guests, who need two batches of
+// jus, and Bo has claimed one.
+fn broken_by(user_id: Str, role: Role, make_edit: fn(edit State)) -> Text {
+  var before = State {}
+  before.banquets.insert("gala", gala(40))
+  before.preparations.insert("jus", jus(20))
+  before.batches.insert("1", batch_by("bo"))
+  var after = copy before, tx = saved_state.fake_tx(user_id, Moment.epoch(), role.rank())
   make_edit(edit after)
   saved_state.run_rules(before, after, edit tx)
-  tx.broken_rule is none  // It's an Error, whose text() is the rule's message, or else its name.
+  tx.broken_rule?.text() else ""
 }
 
 test "only a chef can set someone else's name" {
-  expect is_allowed("ann", current => current.names.put("ann", "Ann"))
-  expect not is_allowed("bo", current => current.names.put("ann", "Ann"))
-  expect is_allowed("bo", Role.chef.rank(), current => current.names.put("ann", "Ann"))
+  expect broken_by("bo", :cook, db => db.names.put("bo", "Bo")) == ""
+  expect broken_by("ann", :chef, db => db.names.put("bo", "Bo")) == ""
+  expect broken_by("cy", :cook, db => db.names.put("bo", "Bo")).contains("someone else's name")
 }
 
 test "only a coordinator or a chef changes a banquet" {
-  gala = Banquet { name: "Gala", date: time.date(Moment.epoch()) }
-  role = each(Role.cook, Role.coordinator, Role.chef)
-  expect is_allowed("ann", role.rank(), current => current.banquets.put("gala", gala))
-    == (role != :cook)
+  expect broken_by("ann", each(:coordinator, :chef), db => db.banquets.put("gala", gala(0))) == ""
+  expect broken_by("bo", :cook, db => db.banquets.put("gala", gala(0)))
+    .contains("changes a banquet")
 }
 
 test "only a chef changes a preparation" {
-  recipe = Recipe { name: "Jus", batch_size: 20, per_guest: Map() }
-  jus = Preparation { banquet_id: "gala", recipe }
-  role = each(Role.cook, Role.coordinator, Role.chef)
-  expect is_allowed("ann", role.rank(), current => current.preparations.put("jus", jus))
-    == (role == :chef)
+  expect broken_by("ann", :chef, db => db.preparations.put("dip", jus(5))) == ""
+  expect broken_by("ann", each(:cook, :coordinator), db => db.preparations.put("dip", jus(5)))
+    .contains("changes a preparation")
+}
+
+test "a batch stays in the name of the cook or chef who claimed it" {
+  rule = "stays in the name"
+  expect broken_by("cy", each(:cook, :chef), db => db.batches.put("2", batch_by("cy"))) == ""
+  expect broken_by("cy", :coordinator, db => db.batches.put("2", batch_by("cy"))).contains(rule)
+  expect broken_by("cy", :chef, db => db.batches.put("2", batch_by("bo"))).contains(rule)
+  expect broken_by("cy", :chef, db => db.batches.put("1", batch_by("cy"))).contains(rule)
+  expect broken_by("bo", :cook, db => db.batches.put("1", batch_by("bo", "dip"))).contains(rule)
+}
+
+test "only its cook or a chef changes a batch" {
+  expect broken_by("bo", :cook, db => db.batches.remove("1")) == ""
+  expect broken_by("ann", :chef, db => db.batches.remove("1")) == ""
+  expect broken_by("cy", each(:cook, :coordinator), db => db.batches.remove("1"))
+    .contains("only its cook")
+}
+
+test "nobody claims a batch that isn't needed" {
+  rule = "isn't needed"
+  expect broken_by("cy", :cook, db => db.batches.put("2", batch_by("cy", "dip"))).contains(rule)
+  expect broken_by("cy", :cook, db => {
+    for id in ["2", "3"] { db.batches.put(id, batch_by("cy")) }
+  }).contains(rule)
+}
+
+test "a change to a count never erases a claim" {
+  expect broken_by("ann", :chef, db => {
+    db.banquets.put("gala", gala(0))
+    db.batches.remove("1")
+  }).contains("never erases a claim")
+}
+
+test "a preparation that has batches keeps its size and stays on the list" {
+  rule = "keeps its size"
+  expect broken_by("ann", :chef, db => db.preparations.put("jus", jus(21))).contains(rule)
+  expect broken_by("ann", :chef, db => db.preparations.put("jus", jus(20, "fair"))).contains(rule)
+  expect broken_by("ann", :chef, db => db.preparations.remove("jus")).contains(rule)
 }

@@ -1,0 +1,145 @@
+import calls { Edit }
+import tasks
+import server/scenarios { anonymous, kill, start }
+import ../share/recipe_form { RecipeForm }
+import ./kitchen { Kitchen, gala }
+import ./main { play }
+import ./people { invited }
+import ./preparations
+import ./menus
+
+with scenarios
+
+// Fifty guests need three batches of jus.
+fn with_jus() -> Kitchen {
+  k = gala()
+  k.add_preparation("Jus", 20, [1, 0])
+  k
+}
+
+test "batches can be claimed until none is needed, and again when the count goes up" {
+  play(() => {
+    k = with_jus()
+    for _ in 0..3 { k.bo.send(k.claiming("Jus")) }
+    expect k.cy.send(k.claiming("Jus")) fails e and e.message.starts_with("No more Jus is needed.")
+    k.set_counts([60])
+    expect k.cy.send(k.claiming("Jus")) fails _
+    k.set_counts([61])
+    k.cy.send(k.claiming("Jus"))
+    expect k.cooks() == ["bo", "bo", "bo", "cy"]
+  })
+}
+
+test "four cooks race for the last batch, and exactly one gets it" {
+  play(() => {
+    k = with_jus()
+    for _ in 0..2 { k.bo.send(k.claiming("Jus")) }
+    (cooks, claiming) = ([copy k.bo, copy k.cy, copy k.chef, invited("di").0], k.claiming("Jus"))
+    simulate(only: [], () => {
+      replies = tasks.map_index(cooks.size, i => cooks[i].post_call(claiming))
+      expect replies.count(reply => reply.status() == 200) == 1
+    })
+
+    expect k.cooks().size == 3
+  })
+}
+
+test "a claim that races with a lower count is either kept or refused" {
+  play(() => {
+    k = with_jus()
+    (claiming, lowering) = (k.claiming("Jus"), Server.menus.set_counts(k.id, k.counts_edit([0])))
+    replies = simulate(only: [], () => tasks.map_index(2, i => {
+      if i == 0 { k.bo.post_call(claiming) } else { k.cora.post_call(lowering) }
+    }))
+
+    expect k.guests() == [0, 22]
+    expect k.cooks().size == if replies[0].status() == 200 { 1 } else { 0 }
+  })
+}
+
+test "a lower count erases no claim, even when the menu is removed and the server restarts" {
+  play(() => {
+    k = with_jus()
+    k.bo.send(k.claiming("Jus"))
+    k.cy.send(k.claiming("Jus"))
+    k.set_counts([0])
+    k.cora.send(Server.menus.remove(k.id, Seen.of(k.menu("Beef"))))
+    kill()
+    start([])
+    expect k.cooks() == ["bo", "cy"]
+    k.bo.send(Server.batches.set_made(k.stage(0).id, true))
+    expect k.stage(0).is_made and not k.stage(1).is_made
+  })
+}
+
+test "a claim is saved once, even if the server crashes or its disk fails" {
+  play(() => {
+    k = with_jus()
+    (same_call, claiming) = (k.bo.with_header("idempotency-key", "first"), k.claiming("Jus"))
+    _ = simulate(() => same_call.post_call(claiming))
+    same_call.send(claiming)
+    expect k.cooks() == ["bo"]
+  })
+}
+
+test "only its cook or a chef can change a batch, and only they can claim one" {
+  play(() => {
+    k = with_jus()
+    expect k.cora.send(k.claiming("Jus")) fails e and e.kind is :forbidden
+    expect anonymous().send(k.claiming("Jus")) fails e and e.kind is :signed_out
+    k.bo.send(k.claiming("Jus"))
+    for other in [copy k.cy, copy k.cora] {
+      expect other.send(Server.batches.set_made(k.stage(0).id, true)) fails e
+        and e.message == "That's bo's batch. Only they or a chef can change it."
+      expect other.send(Server.batches.remove(Seen.of(k.stage(0)))) fails e and e.kind is :forbidden
+    }
+
+    k.chef.send(Server.batches.set_made(k.stage(0).id, true))
+    expect k.cooks() == ["bo"]
+    k.chef.send(Server.batches.remove(Seen.of(k.stage(0))))
+    expect k.cooks().is_empty()
+  })
+}
+
+test "a batch isn't given back from a screen that doesn't yet show it as made" {
+  play(() => {
+    k = with_jus()
+    k.bo.send(k.claiming("Jus"))
+    seen = k.stage(0)
+    k.bo.send(Server.batches.set_made(seen.id, true))
+    expect k.chef.send(Server.batches.remove(Seen.of(seen))) fails e
+      and e.code == "changed_elsewhere"
+    expect k.stage(0).is_made
+  })
+}
+
+fn resize_jus(k: Kitchen, batch_size: Int) {
+  jus = k.line("Jus")
+  saved = RecipeForm(jus.recipe, k.board().menus)
+  typed = RecipeForm { ..saved, batch_size, note: "Changed" }
+  _ = k.chef.send(Server.preparations.update(jus.id, Edit.of(saved, typed)))
+}
+
+test "a cook who hasn't seen the chef's change doesn't claim a batch of it" {
+  play(() => {
+    k = with_jus()
+    claiming = k.claiming("Jus")
+    resize_jus(k, 40)
+    expect k.bo.send(claiming) fails e and e.message.starts_with("The chef has just changed Jus.")
+  })
+}
+
+test "a preparation that has batches can be edited, but not resized or removed" {
+  play(() => {
+    k = with_jus()
+    k.bo.send(k.claiming("Jus"))
+    resize_jus(k, 20)
+    expect resize_jus(k, 40) fails e and e.message.contains("their size can't change")
+    jus = k.line("Jus")
+    expect k.chef.send(Server.preparations.remove(jus.id, Seen.of(jus.recipe))) fails e
+      and e.message.contains("has to stay on the list")
+
+    k.bo.send(Server.batches.remove(Seen.of(k.stage(0))))
+    resize_jus(k, 40)
+  })
+}
