@@ -6,6 +6,8 @@
 :root {
   --font-heading: "Iowan Old Style", Charter, Georgia, serif;
   --made: light-dark(#2b6e43, #6cc48a);
+  --claimed: light-dark(#e3a527, #e8b64c);
+  --unstarted: color-mix(in oklab, var(--foreground) 13%, var(--card));
 }
 
 .sign-in { width: 100%; max-width: 24rem; margin-inline: auto }

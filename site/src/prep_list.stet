@@ -8,6 +8,7 @@ pub view PrepList(board: Board) {
   var is_adding = false
   var edited_id: Text? = none
 
+  if not board.lines.is_empty() { <Totals board={board}/> }
   <div class="row">
     <h2>"Preparations"</h2>
     if board.may_prepare and not board.menus.is_empty() {
@@ -35,4 +36,16 @@ pub view PrepList(board: Board) {
   if board.lines.first_where(it => @edited_id == it.id) is some(line) {
     <PreparationDialog line={line} menus={board.menus} on.close={@edited_id = none}/>
   }
+}
+
+view Totals(board: Board) {
+  live tallies = board.lines.map(line => line.tally(board.menus))
+  live made = board.batches.count(batch => batch.stage.is_made)
+
+  <dl class="stats">
+    <div><dt>"Batches to start"</dt><dd>{@tallies.sum(it => it.still_needed()).with_commas()}</dd></div>
+    <div><dt>"Claimed"</dt><dd>{(board.batches.size - @made).with_commas()}</dd></div>
+    <div><dt>"Made"</dt><dd>{@made.with_commas()}</dd></div>
+    <div><dt>"Surplus portions"</dt><dd>{@tallies.sum(it => it.surplus()).with_commas()}</dd></div>
+  </dl>
 }

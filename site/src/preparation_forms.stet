@@ -45,8 +45,12 @@ pub view PreparationDialog(line: Line, menus: List<Menu>, on.close) {
     >
       <h2>"Edit preparation"</h2>
       <RecipeFields recipe={edit @draft} menus={menus}/>
+      if line.started > 0 {
+        <p class="muted">"While it has batches, it stays on the list and keeps its batch size."</p>
+      }
       <footer>
         <button
+          disabled={line.started > 0}
           type="button"
           class="ghost danger remove"
           on.click={

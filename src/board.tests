@@ -1,0 +1,132 @@
+// Scenes on the prep list, which read back the figures that the kitchen works from.
+import test_tabs { BrowserTab, css }
+import server/scenarios { wait }
+import ./kitchen { Kitchen, gala, on_card }
+import ./main { play }
+
+with scenarios, test_tabs
+
+// 50 portions of jus need 3 batches, and 122 rolls need 4.
+fn with_jus_and_rolls() -> Kitchen {
+  k = gala()
+  k.add_preparation("Jus", 20, [1, 0])
+  k.add_preparation("Rolls", 40, [2, 1])
+  k
+}
+
+fn progress(tab: BrowserTab, name: Str) -> List<Text> { on_card(tab, name, ".legend li") }
+
+// The batches to start, claimed and made, and the surplus portions.
+fn totals(tab: BrowserTab) -> List<Text> { tab.texts(css(".stats dd")) }
+
+test "a cook claims batches, makes one, and gives another back" {
+  play(() => {
+    k = with_jus_and_rolls()
+    tab = k.open(k.bo)
+    expect totals(tab) == ["7", "0", "0", "0"]
+    for name in ["Jus", "Jus", "Jus", "Rolls"] { tab.click("Claim a batch of {name}") }
+    expect on_card(tab, "Jus", ".verdict") == ["Covered"]
+    expect not tab.is_visible("Claim a batch of Jus")
+
+    tab.click("Made Jus batch 2")
+    expect progress(tab, "Jus") == ["1 made", "2 claimed", "0 to start"]
+    expect totals(tab) == ["3", "3", "1", "10"]
+
+    tab.click("Give back Jus batch 1")
+    tab.click("Keep it")
+    expect k.cooks().size == 4
+    tab.click("Give back Jus batch 1")
+    tab.click("Give back")
+    expect progress(tab, "Jus") == ["1 made", "1 claimed", "1 to start"]
+    expect progress(tab, "Rolls") == ["0 made", "1 claimed", "3 to start"]
+  })
+}
+
+test "a batch that's thrown out is needed again, and one marked by mistake can be unmarked" {
+  play(() => {
+    k = with_jus_and_rolls()
+    tab = k.open(k.bo)
+    for number in 1..=2 {
+      tab.click("Claim a batch of Jus")
+      tab.click("Made Jus batch {number}")
+    }
+
+    tab.click(css("summary", text: "2 batches made"))
+    tab.click("Not made yet: Jus batch 1")
+    expect progress(tab, "Jus") == ["1 made", "1 claimed", "1 to start"]
+    tab.click("Throw out Jus batch 2")
+    tab.click("Throw out")
+    expect progress(tab, "Jus") == ["0 made", "1 claimed", "2 to start"]
+  })
+}
+
+test "when the count falls the claims stay as surplus, and cover a later rise" {
+  play(() => {
+    k = with_jus_and_rolls()
+    for cook in [copy k.bo, copy k.cy, copy k.cy] { cook.send(k.claiming("Jus")) }
+    k.set_counts([35])
+    tab = k.open(k.bo)
+    expect on_card(tab, "Jus", ".batch strong") == ["You", "cy", "cy"]
+    expect on_card(tab, "Jus", ".surplus, .room")
+      == ["Surplus of 25 portions, with 1 whole batch to spare", "Room for 25 more guests"]
+    expect totals(tab) == ["3", "3", "0", "25"]
+
+    k.set_counts([81])
+    wait(15s)
+    expect progress(tab, "Jus") == ["0 made", "3 claimed", "2 to start"]
+    expect on_card(tab, "Jus", ".surplus").is_empty()
+  })
+}
+
+test "the gauge is drawn to scale" {
+  play(() => {
+    k = with_jus_and_rolls()
+    for _ in 0..3 { k.bo.send(k.claiming("Rolls")) }
+    k.bo.send(Server.batches.set_made(k.stage(0).id, true))
+    tab = k.open(k.bo)
+    styles = ["made", "claimed", "cells", "mark"].map(part => {
+      tab.attribute(css("[aria-label=Rolls] .gauge .{part}"), "style") else ""
+    })
+
+    expect styles
+      == ["width: 25%;", "width: 50%;", "background-size: 25% 100%;", "inset-inline-start: 76.25%;"]
+  })
+}
+
+test "of two cooks who both see the last batch, the slower is told that it has gone" {
+  play(() => {
+    k = gala()
+    k.add_preparation("Jus", 50, [1, 0])
+    (bo, cy) = (k.open(k.bo), k.open(k.cy))
+    cy.set_network(:late_request(2s))
+    cy.click("Claim a batch of Jus")
+    bo.click("Claim a batch of Jus")
+    wait(5s)
+    expect cy.has_text(css("body"), "Someone took the last batch")
+    expect on_card(cy, "Jus", ".batch strong") == ["bo"] and k.cooks() == ["bo"]
+  })
+}
+
+test "one press claims one batch, whatever the network does" {
+  play(() => {
+    k = with_jus_and_rolls()
+    tab = k.open(k.bo)
+    tab.set_network(each(:lost_request(1), :lost_reply(1), :repeat(5s)))
+    tab.click("Claim a batch of Jus")
+    wait(45s)
+    expect k.cooks() == ["bo"] and progress(tab, "Jus") == ["0 made", "1 claimed", "2 to start"]
+  })
+}
+
+test "each person is offered only the buttons that they may press" {
+  play(() => {
+    k = with_jus_and_rolls()
+    k.bo.send(k.claiming("Jus"))
+    offered = [copy k.bo, copy k.cy, copy k.cora, copy k.chef].map(person => {
+      tab = k.open(person)
+      (tab.is_visible("Claim a batch of Jus"), tab.is_visible("Made Jus batch 1"))
+    })
+
+    expect offered == [(true, true), (true, false), (false, false), (true, true)]
+  })
+}
