@@ -4,6 +4,8 @@ import ./values { BatchSize, Guests, Name, Note, PerGuest }
 
 pub data Menu { key id: Text, name: Name, guests: Guests }
 
+pub fn all_guests(menus: [Menu]) -> Int { menus.sum(menu => Int(menu.guests)) }
+
 // `per_guest` has the menus that use it, by id, with the portions that each of their guests gets.
 pub data Recipe {
   name: Name,

@@ -20,6 +20,45 @@ test "the coordinator types one count and steps another, and both are saved" {
   })
 }
 
+test "each menu shows its room, and the preparation that limits it" {
+  play(() => {
+    k = gala()
+    k.cora.send(Server.menus.add(k.id, "Vegan", 4))
+    k.add_preparation("Jus", 20, [1, 0, 0])     // 50 of 60
+    k.add_preparation("Rolls", 35, [2, 1, 0])   // 122 of 140
+    k.add_preparation("Butter", 11, [0, 1, 0])  // 22 of 22
+    expect k.open(k.cora, "counts").texts(css(".counts small")) == [
+      "Room for 9 more guests · limited by Rolls",
+      "No room for another guest · limited by Butter",
+      "No preparations are listed for this menu",
+    ]
+  })
+}
+
+test "the coordinator sees what a count would do to the batches before saving it" {
+  play(() => {
+    k = gala()
+    k.add_preparation("Jus", 20, [1, 0])
+    k.add_preparation("Rolls", 35, [2, 1])
+    for _ in 0..2 { k.bo.send(k.claiming("Jus")) }
+    tab = k.open(k.cora, "counts")
+    expect tab.is_disabled("Save counts")
+
+    tab.type("Guests for Beef", "59")
+    expect tab.texts(css(".preview p")) == ["72 → 81 guests", "The same batches cover it."]
+    tab.click("One more for Beef")
+    expect tab.texts(css(".effects li")) == ["Rolls 1 more batch to start"]
+    tab.type("Guests for Beef", "20")
+    expect tab.texts(css(".effects li"))
+      == ["Jus 1 fewer batch to start, 1 batch to spare", "Rolls 2 fewer batches to start"]
+    expect k.guests() == [50, 22]
+
+    tab.click("Save counts")
+    tab.type("Guests for Beef", "21")
+    expect tab.texts(css(".effects li")) == ["Jus no batch to spare any more"]
+  })
+}
+
 test "a count that's negative or too large is explained, and isn't saved" {
   play(() => {
     k = gala()

@@ -1,6 +1,7 @@
 // One banquet.
 import locale
 import widgets/tabs
+import ../../share/demand
 import ../../src/board
 import ./counts { GuestCounts }
 import ./layout { Shell }
@@ -23,7 +24,7 @@ view BanquetScreen(id: Text, edit tab: Tab = :prep) at "/banquets/{id}" in Shell
     <hgroup>
       <h1>{@details.name}</h1>
       <p>
-        "{locale.date(@details.date, :full)} · {words.guests(@board.menus.sum(menu => Int(menu.guests)))}"
+        "{locale.date(@details.date, :full)} · {words.guests(demand.all_guests(@board.menus))}"
         if not @details.note.is_blank() { " · {@details.note}" }
       </p>
     </hgroup>

@@ -1,12 +1,16 @@
 // Where the coordinator changes how many guests want each menu.
 import editing { Draft }
 import icons { Icon }
+import locale
 import widgets/toasts
 import ../../share/demand { Menu }
+import ../../share/effects
 import ../../share/values { Guests }
 import ../../src/board { Board }
-import ../../src/menus
+import ../../src/menus { Counts }
+import ./effect_list { EffectList }
 import ./menu_forms { MenuDialog, NewMenuForm }
+import ./words
 
 pub view GuestCounts(board: Board) {
   var edited_id: Text? = none
@@ -27,8 +31,10 @@ pub view GuestCounts(board: Board) {
 
 view CountsForm(board: Board, on.edit_menu: Text) {
   var draft = Draft.of(board.counts)
+  live typed = board.menus.map(menu => as_typed(menu, @draft))
 
   <form
+    class="counts-form"
     edits={edit @draft}
     key={board.id}
     on.submit={
@@ -36,25 +42,72 @@ view CountsForm(board: Board, on.edit_menu: Text) {
       toasts.show("The kitchen has the new counts.", kind: :success)
     }
   >
-    <ul class="list counts">
-      for i, count in @draft.menus {
-        menu = board.menus.first_where(it => some(it.id) == count.menu_id.value()) else continue
-        <li>
-          <div><strong>{menu.name}</strong></div>
-          <Stepper menu={menu} guests={edit @draft.menus[i].guests}/>
-          <button
-            type="button"
-            class="ghost icon"
-            aria-label="Edit {menu.name}"
-            on.click={on.edit_menu(menu.id)}
-          >
-            <Icon name={icons.pencil}/>
-          </button>
-        </li>
-      }
-    </ul>
-    <footer><button class="primary">"Save counts"</button></footer>
+    <div class="stack">
+      <ul class="list counts">
+        for i, count in @draft.menus {
+          menu = board.menus.first_where(it => count.menu_id.value() == it.id) else continue
+          <li>
+            <div>
+              <strong>{menu.name}</strong>
+              <button
+                type="button"
+                class="ghost icon small"
+                aria-label="Edit {menu.name}"
+                on.click={on.edit_menu(menu.id)}
+              >
+                <Icon name={icons.pencil}/>
+              </button>
+              <small>{room(menu, board)}</small>
+            </div>
+            <Stepper menu={menu} guests={edit @draft.menus[i].guests}/>
+          </li>
+        }
+      </ul>
+      <p class="muted hint">
+        "Room is how many guests a saved count can gain before the list needs another batch. "
+        "Menus that share a preparation share its room."
+      </p>
+    </div>
+    <div class="card stack preview">
+      <h2>"What this changes"</h2>
+      <Preview board={board} typed={@typed}/>
+      <button class="primary" disabled={@draft.value() == board.counts}>"Save counts"</button>
+    </div>
   </form>
+}
+
+// A count that isn't a number yet is taken to be as it was saved.
+fn as_typed(menu: Menu, draft: Draft<Counts>) -> Menu {
+  count = draft.menus.first_where(it => it.menu_id.value() == menu.id)
+  Menu { ..menu, guests: count?.guests.value() else menu.guests }
+}
+
+fn room(menu: Menu, board: Board) -> Text {
+  guests = demand.room_for(menu, board.menus, board.lines)
+    else return "No preparations are listed for this menu"
+  tightest = board.lines.filter(line => line.room_for(menu, board.menus) == guests)
+  "{words.room(guests)} · limited by {locale.list(tightest.map(line => Text(line.recipe.name)))}"
+}
+
+view Preview(board: Board, typed: List<Menu>) {
+  live changed = effects.of_change(board.lines, board.menus, typed)
+
+  <div role="status" class="stack">
+    if typed == board.menus {
+      <p class="muted">
+        "Try a number to see what the kitchen would have to make. Nothing changes until you save."
+      </p>
+    } else {
+      <p class="total">
+        "{demand.all_guests(board.menus).with_commas()} → {words.guests(demand.all_guests(typed))}"
+      </p>
+      if @changed.is_empty() {
+        <p>"The same batches cover it."</p>
+      } else {
+        <EffectList effects={@changed}/>
+      }
+    }
+  </div>
 }
 
 view Stepper(menu: Menu, edit guests: Draft<Guests>) {

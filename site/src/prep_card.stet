@@ -36,8 +36,12 @@ pub view PrepCard(line: Line, board: Board, on.edit) {
     </header>
     <Gauge tally={@tally} made={@batches.count(batch => batch.stage.is_made)}/>
     <div class="slack">
-      if @tally.surplus() > 0 { <p class="surplus" class.warning={@tally.surplus_batches() > 0}>{surplus(@tally)}</p> }
-      if not @used_by.is_empty() { <p class="room muted">{room(line, @used_by, board.menus)}</p> }
+      if @tally.surplus() > 0 {
+        <p class="surplus" class.warning={@tally.surplus_batches() > 0}>{surplus(@tally)}</p>
+      }
+      if not @used_by.is_empty() {
+        <p class="room muted">{room(line, @used_by, board.menus)}</p>
+      }
     </div>
     if not @recipe.note.is_blank() { <p class="note">{@recipe.note}</p> }
 
@@ -71,7 +75,9 @@ view ClaimButton(line: Line) {
 view Batches(name: Str, batches: List<ListedBatch>) {
   live made = batches.count(batch => batch.stage.is_made)
 
-  if @made < batches.size { <BatchList name={name} batches={batches} is_made={false}/> }
+  if @made < batches.size {
+    <BatchList name={name} batches={batches} is_made={false}/>
+  }
   if @made > 0 {
     <details>
       <summary>"{words.batches(@made)} made"</summary>
@@ -84,7 +90,9 @@ view BatchList(name: Str, batches: List<ListedBatch>, is_made: Bool) {
   <ul class="batches">
     for i, batch in batches if batch.stage.is_made == is_made key batch.stage.id {
       <BatchRow batch={batch} label="{name} batch {i + 1}">
-        <strong>if batch.is_mine { "You" } else { {batch.cook} }</strong>
+        <strong>
+          if batch.is_mine { "You" } else { {batch.cook} }
+        </strong>
       </BatchRow>
     }
   </ul>

@@ -43,7 +43,9 @@ view Totals(board: Board) {
   live made = board.batches.count(batch => batch.stage.is_made)
 
   <dl class="stats">
-    <div><dt>"Batches to start"</dt><dd>{@tallies.sum(it => it.still_needed()).with_commas()}</dd></div>
+    <div>
+      <dt>"Batches to start"</dt><dd>{@tallies.sum(it => it.still_needed()).with_commas()}</dd>
+    </div>
     <div><dt>"Claimed"</dt><dd>{(board.batches.size - @made).with_commas()}</dd></div>
     <div><dt>"Made"</dt><dd>{@made.with_commas()}</dd></div>
     <div><dt>"Surplus portions"</dt><dd>{@tallies.sum(it => it.surplus()).with_commas()}</dd></div>
