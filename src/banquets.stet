@@ -3,6 +3,7 @@ import time
 import server/backend { Tx, User }
 import ../share/values { Name, Note }
 import ./access
+import ./history
 import ./state { Banquet, State }
 
 pub data Details { name: Name, date: time.Date, note: Note = "" }
@@ -25,5 +26,6 @@ export mutation add(user: User, edit db: State, edit tx: Tx, details: Details) -
   Details { name, date, note } = details
   id = tx.new_id()
   db.banquets.insert(id, Banquet { name, date, note })
+  history.record(edit db, edit tx, id, :banquet_added)
   id
 }

@@ -2,8 +2,10 @@
 import calls { Seen }
 import server/backend { Tx, User }
 import ../share/demand { Recipe }
+import ../share/events { BatchStep }
 import ./access
 import ./account
+import ./history
 import ./state { Batch, State }
 
 // A batch as someone saw it when they chose to give it back or throw it out.
@@ -52,7 +54,9 @@ export mutation claim_one(
     )
   }
 
-  db.batches.insert(tx.new_id(), Batch { preparation_id, cook_id: user.id, claimed_at: tx.now })
+  batch = Batch { preparation_id, cook_id: user.id, claimed_at: tx.now }
+  db.batches.insert(tx.new_id(), batch)
+  record(edit db, edit tx, batch, :claimed)
 }
 
 // Marks a batch made, or takes that back.
@@ -60,12 +64,26 @@ export mutation set_made(user: User, edit db: State, edit tx: Tx, id: Text, is_m
   batch = access.batch_to_change(db, user, id)
   if Stage(id, batch).is_made == is_made { return }
   db.batches.put(id, Batch { ..batch, made_at: if is_made { tx.now } else { none } })
+  record(edit db, edit tx, batch, if is_made { :made } else { :unmade })
 }
 
 // Gives back a batch that's claimed, or throws out one that's made. Either way it stops counting.
-export mutation remove(user: User, edit db: State, seen: Seen<Stage>) {
+export mutation remove(user: User, edit db: State, edit tx: Tx, seen: Seen<Stage>) {
   id = seen.value.id
   batch = access.batch_to_change(db, user, id)
   seen.check_unchanged(Stage(id, batch))
   db.batches.remove(id)
+  record(edit db, edit tx, batch, if batch.made_at is none { :given_back } else { :thrown_out })
+}
+
+fn record(edit db: State, edit tx: Tx, batch: Batch, step: BatchStep) {
+  preparation = db.preparations.get(batch.preparation_id)
+    else panic("a preparation that has batches stays on the list")
+  cook = if batch.cook_id == tx.user_id { none } else { some(account.name_of(db, batch.cook_id)) }
+  history.record(
+    edit db,
+    edit tx,
+    preparation.banquet_id,
+    :batch(step, preparation.recipe.name, cook),
+  )
 }

@@ -4,6 +4,7 @@ import ../share/demand { Line, Menu }
 import ./access
 import ./banquets { Details }
 import ./batches { ListedBatch }
+import ./history { ListedEntry }
 import ./menus { Counts }
 import ./preparations
 import ./state { State }
@@ -15,6 +16,7 @@ pub data Board {
   counts: Counts,
   lines: List<Line>,
   batches: List<ListedBatch>,
+  latest_change: ListedEntry?,
   may_plan: Bool,
   may_prepare: Bool,
   may_claim: Bool,
@@ -30,6 +32,7 @@ export query get(user: User, db: State, id: Text) -> Board {
     counts: menus.counts_of(banquet),
     batches: lines.flat_map(line => batches_of(db, user, line.id)),
     lines,
+    latest_change: history.latest_count_change(db, id),
     may_plan: duties.has(:plan),
     may_prepare: duties.has(:prepare),
     may_claim: duties.has(:cook),

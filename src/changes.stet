@@ -52,3 +52,21 @@ pub fn started_preparations_stay(before: State, after: State) -> Bool {
       and row.banquet_id == earlier.banquet_id
   })
 }
+
+// Each banquet that a change touches, by any of its rows, has to gain an entry.
+pub fn are_recorded(before: State, after: State) -> Bool {
+  after.banquets.all_changes(before.banquets, (id, _, _) => has_new_entry(before, after, id))
+    and after.preparations.all_changes(before.preparations, (_, old_row, new_row) => {
+      (new_row?.banquet_id else old_row?.banquet_id) is some(id)
+        and has_new_entry(before, after, id)
+    })
+    and after.batches.all_changes(before.batches, (_, old_row, new_row) => {
+      (new_row?.preparation_id else old_row?.preparation_id) is some(id)
+        and after.preparations.get(id) is some(preparation)
+        and has_new_entry(before, after, preparation.banquet_id)
+    })
+}
+
+fn has_new_entry(before: State, after: State, banquet_id: Str) -> Bool {
+  after.history.count_under(banquet_id) > before.history.count_under(banquet_id)
+}

@@ -3,8 +3,12 @@ import calls { Edit, Seen }
 import unicode
 import server/backend { Tx, User }
 import ../share/demand { Menu }
-import ../share/values { Guests, Name }
+import ../share/effects
+import ../share/events { CountChange, MenuChange }
+import ../share/values { Guests, Name, Note }
 import ./access
+import ./history
+import ./preparations
 import ./state { Banquet, State }
 
 pub data Count { key menu_id: Text, guests: Guests }
@@ -20,18 +24,41 @@ pub fn counts_of(banquet: Banquet) -> Counts {
 export mutation set_counts(
   user: User,
   edit db: State,
+  edit tx: Tx,
   banquet_id: Text,
   counts: Edit<Counts>,
+  reason: Note = "",
 ) -> Counts {
-  var banquet = access.banquet_to_change(db, user, banquet_id, :plan)
+  banquet = access.banquet_to_change(db, user, banquet_id, :plan)
   typed = counts.over(counts_of(banquet))
-  if typed.menus.map(count => count.menu_id) != banquet.menus.map(menu => menu.id) {
+  menus = with_counts(banquet.menus, typed)
+  if menus == banquet.menus { return typed }
+
+  change = CountChange {
+    menus: differences(banquet.menus, menus),
+    effects: effects.of_change(preparations.lines_of(db, banquet_id), banquet.menus, menus),
+    reason,
+  }
+
+  db.banquets.put(banquet_id, Banquet { ..banquet, menus })
+  history.record(edit db, edit tx, banquet_id, :counts_changed(change))
+  typed
+}
+
+fn with_counts(menus: [Menu], counts: Counts) -> List<Menu> {
+  if counts.menus.map(count => count.menu_id) != menus.map(menu => menu.id) {
     fail calls.invalid("Give one count for each of the banquet's menus.")
   }
 
-  for i, count in typed.menus { banquet.menus[i].guests = count.guests }
-  db.banquets.put(banquet_id, banquet)
-  typed
+  List.filled_by(menus.size, i => Menu { ..menus[i], guests: counts.menus[i].guests })
+}
+
+fn differences(before: [Menu], after: [Menu]) -> List<MenuChange> {
+  changes = List.filled_by(before.size, i => {
+    MenuChange { menu: before[i].name, before: before[i].guests, after: after[i].guests }
+  })
+
+  changes.filter(change => change.before != change.after)
 }
 
 export mutation add(
@@ -47,25 +74,37 @@ export mutation add(
   check_name_is_free(banquet, menu)
   banquet.menus.push(menu)
   db.banquets.put(banquet_id, banquet)
+  history.record(edit db, edit tx, banquet_id, :menu_added(name, guests))
 }
 
 export mutation rename(
   user: User,
   edit db: State,
+  edit tx: Tx,
   banquet_id: Text,
   menu_id: Text,
   name: Edit<Name>,
 ) -> Name {
   var banquet = access.banquet_to_change(db, user, banquet_id, :plan)
   at = position_of(banquet, menu_id)
-  new_name = name.over(banquet.menus[at].name)
+  old_name = copy banquet.menus[at].name
+  new_name = name.over(old_name)
+  if new_name == old_name { return new_name }
+
   banquet.menus[at].name = new_name
   check_name_is_free(banquet, banquet.menus[at])
   db.banquets.put(banquet_id, banquet)
+  history.record(edit db, edit tx, banquet_id, :menu_renamed(old_name, new_name))
   new_name
 }
 
-export mutation remove(user: User, edit db: State, banquet_id: Text, seen: Seen<Menu>) {
+export mutation remove(
+  user: User,
+  edit db: State,
+  edit tx: Tx,
+  banquet_id: Text,
+  seen: Seen<Menu>,
+) {
   var banquet = access.banquet_to_change(db, user, banquet_id, :plan)
   menu = banquet.menus.remove(position_of(banquet, seen.value.id))
   seen.check_unchanged(menu)
@@ -74,6 +113,7 @@ export mutation remove(user: User, edit db: State, banquet_id: Text, seen: Seen<
   }
 
   db.banquets.put(banquet_id, banquet)
+  history.record(edit db, edit tx, banquet_id, :menu_removed(menu.name))
 }
 
 fn position_of(banquet: Banquet, menu_id: Str) -> Size {

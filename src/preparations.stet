@@ -5,6 +5,7 @@ import server/backend { Tx, User }
 import ../share/demand { Line, Recipe }
 import ../share/recipe_form { RecipeForm }
 import ./access
+import ./history
 import ./state { Banquet, Preparation, State }
 
 export mutation add(user: User, edit db: State, edit tx: Tx, banquet_id: Text, typed: RecipeForm) {
@@ -12,11 +13,13 @@ export mutation add(user: User, edit db: State, edit tx: Tx, banquet_id: Text, t
   (id, recipe) = (tx.new_id(), checked_recipe(typed, banquet))
   check_name_is_free(db, banquet_id, id, recipe.name)
   db.preparations.insert(id, Preparation { banquet_id, recipe })
+  history.record(edit db, edit tx, banquet_id, :preparation_added(typed.name))
 }
 
 export mutation update(
   user: User,
   edit db: State,
+  edit tx: Tx,
   id: Text,
   change: Edit<RecipeForm>,
 ) -> RecipeForm {
@@ -28,11 +31,15 @@ export mutation update(
     fail calls.invalid("Batches of {size} have been claimed, so their size can't change.")
   }
 
-  db.preparations.put(id, Preparation { ..saved, recipe })
+  if recipe != saved.recipe {
+    db.preparations.put(id, Preparation { ..saved, recipe })
+    history.record(edit db, edit tx, saved.banquet_id, :preparation_changed(recipe.name))
+  }
+
   RecipeForm(recipe, banquet.menus)
 }
 
-export mutation remove(user: User, edit db: State, id: Text, seen: Seen<Recipe>) {
+export mutation remove(user: User, edit db: State, edit tx: Tx, id: Text, seen: Seen<Recipe>) {
   (saved, _) = access.preparation_to_change(db, user, id, :prepare)
   seen.check_unchanged(saved.recipe)
   if db.started(id) > 0 {
@@ -42,6 +49,7 @@ export mutation remove(user: User, edit db: State, id: Text, seen: Seen<Recipe>)
   }
 
   db.preparations.remove(id)
+  history.record(edit db, edit tx, saved.banquet_id, :preparation_removed(saved.recipe.name))
 }
 
 // A banquet's prep list, in the order that the chef wrote it.

@@ -5,6 +5,7 @@ import server/members
 import server/saved_state
 import server/store
 import ../share/demand { Menu, Recipe }
+import ../share/events { Event }
 import ../share/values { Name, Note }
 import ./roles { Role }
 import ./changes
@@ -32,6 +33,18 @@ pub BatchIndexes is store.Indexes<Text, Batch> {
   fn add_keys(edit self, _id: Text, batch: Batch) { @preparation.add(batch.preparation_id) }
 }
 
+pub data Entry { at: Moment, user_id: Text, event: Event }
+
+// The key is a banquet's id, and whether only the changes to its counts are wanted.
+pub data EntryIndexes { listing: store.Index<(Text, Bool)> }
+
+pub EntryIndexes is store.Indexes<(Text, Text), Entry> {
+  fn add_keys(edit self, key: (Text, Text), entry: Entry) {
+    @listing.add((key.0, false))
+    if entry.event is :counts_changed(_) { @listing.add((key.0, true)) }
+  }
+}
+
 // The whole kitchen works from the same rows, so none of them is private.
 pub type State {
   // By user id. Show these to others, and not email addresses.
@@ -40,6 +53,9 @@ pub type State {
   pub preparations: store.Table<Text, Preparation, store.InMemory, PreparationIndexes> =
     store.Table(),
   pub batches: store.Table<Text, Batch, store.InMemory, BatchIndexes> = store.Table(),
+
+  // By the banquet's id, and then the entry's.
+  pub history: store.Table<(Text, Text), Entry, store.InMemory, EntryIndexes> = store.Table(),
 }
 
 pub State is store.Tables
@@ -69,7 +85,7 @@ pub State is saved_state.Stored {
   // This runs after every change, whichever mutation or job made it. If a rule is broken, nothing
   // is saved. A `proved require` shows that no mutation can break it.
   fn rules(before: State, after: State, edit tx: saved_state.Tx) {
-    State { names, batches, banquets: _, preparations: _ } = after
+    State { names, batches, history, banquets: _, preparations: _ } = after
     is_chef = changes.is_chef(tx)
     same_banquets = changes.same_banquets(before, after)
 
@@ -117,5 +133,17 @@ pub State is saved_state.Stored {
       changes.started_preparations_stay(before, after),
     )
     proved require kept_sizes
+
+    kept_records =
+      tx.keeps_rule("every change is in the history", changes.are_recorded(before, after))
+    proved require kept_records
+
+    kept_history = tx.keeps_rule(
+      "the history is never rewritten, or written in someone else's name",
+      history.all_changes(before.history, (_, old_entry, new_entry) => {
+        old_entry is none and new_entry?.user_id == tx.user_id
+      }),
+    )
+    proved require kept_history
   }
 }

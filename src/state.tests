@@ -16,14 +16,18 @@ fn batch_by(cook_id: Str, preparation_id: Str = "jus") -> Batch {
   Batch { preparation_id, cook_id, claimed_at: Moment.epoch() }
 }
 
+fn entry_by(user_id: Str) -> Entry { Entry { at: Moment.epoch(), user_id, event: :banquet_added } }
+
 // Returns the rule that this edit breaks, or "". It starts from 40 guests, who need two batches of
-// jus, and Bo has claimed one.
+// jus, and Bo has claimed one. The edit is given an entry in the history.
 fn broken_by(user_id: Str, role: Role, make_edit: fn(edit State)) -> Text {
   var before = State {}
   before.banquets.insert("gala", gala(40))
   before.preparations.insert("jus", jus(20))
   before.batches.insert("1", batch_by("bo"))
+  before.history.insert(("gala", "old"), entry_by("bo"))
   var after = copy before, tx = saved_state.fake_tx(user_id, Moment.epoch(), role.rank())
+  after.history.insert(("gala", "new"), entry_by(user_id))
   make_edit(edit after)
   saved_state.run_rules(before, after, edit tx)
   tx.broken_rule?.text() else ""
@@ -83,4 +87,24 @@ test "a preparation that has batches keeps its size and stays on the list" {
   expect broken_by("ann", :chef, db => db.preparations.put("jus", jus(21))).contains(rule)
   expect broken_by("ann", :chef, db => db.preparations.put("jus", jus(20, "fair"))).contains(rule)
   expect broken_by("ann", :chef, db => db.preparations.remove("jus")).contains(rule)
+}
+
+test "every change is in the history" {
+  expect broken_by("ann", :chef, db => {
+    db.history.remove(("gala", "new"))
+    match each(0..3) {
+      0 => db.banquets.put("gala", gala(41))
+      1 => db.preparations.put("dip", jus(5))
+      else => db.batches.remove("1")
+    }
+  }).contains("is in the history")
+}
+
+test "the history is never rewritten, or written in someone else's name" {
+  rule = "never rewritten"
+  expect broken_by("ann", :chef, db => db.history.remove(("gala", "old"))).contains(rule)
+  expect broken_by("ann", :chef, db => db.history.put(("gala", each("old", "new")), entry_by("cy")))
+    .contains(rule)
+  expect broken_by("ann", :chef, db => db.history.put(("gala", "old"), entry_by("ann")))
+    .contains(rule)
 }

@@ -4,6 +4,7 @@ import widgets/tabs
 import ../../share/demand
 import ../../src/board
 import ./counts { GuestCounts }
+import ./history { History }
 import ./layout { Shell }
 import ./prep_list { PrepList }
 import ./words
@@ -11,6 +12,7 @@ import ./words
 table Tab | title: Str {
   prep    | "Prep list"
   counts  | "Guest counts"
+  history | "History"
 }
 
 view BanquetScreen(id: Text, edit tab: Tab = :prep) at "/banquets/{id}" in Shell {
@@ -42,6 +44,7 @@ view BanquetScreen(id: Text, edit tab: Tab = :prep) at "/banquets/{id}" in Shell
     match @shown {
       :prep => <PrepList board={@board}/>
       :counts => <GuestCounts board={@board}/>
+      :history => <History banquet_id={id}/>
     }
   </tabs.Panel>
 }

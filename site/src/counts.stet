@@ -9,6 +9,7 @@ import ../../share/values { Guests }
 import ../../src/board { Board }
 import ../../src/menus { Counts }
 import ./effect_list { EffectList }
+import ./layout { Field }
 import ./menu_forms { MenuDialog, NewMenuForm }
 import ./words
 
@@ -39,6 +40,7 @@ view CountsForm(board: Board, on.edit_menu: Text) {
     key={board.id}
     on.submit={
       await Server.menus.set_counts(board.id, form)
+      form.reset()
       toasts.show("The kitchen has the new counts.", kind: :success)
     }
   >
@@ -71,6 +73,7 @@ view CountsForm(board: Board, on.edit_menu: Text) {
     <div class="card stack preview">
       <h2>"What this changes"</h2>
       <Preview board={board} typed={@typed}/>
+      <Field label="Reason, if there is one" name="reason" autocomplete="off"/>
       <button class="primary" disabled={@draft.value() == board.counts}>"Save counts"</button>
     </div>
   </form>
@@ -78,8 +81,8 @@ view CountsForm(board: Board, on.edit_menu: Text) {
 
 // A count that isn't a number yet is taken to be as it was saved.
 fn as_typed(menu: Menu, draft: Draft<Counts>) -> Menu {
-  count = draft.menus.first_where(it => it.menu_id.value() == menu.id)
-  Menu { ..menu, guests: count?.guests.value() else menu.guests }
+  at = draft.menus.find_where(count => count.menu_id.value() == menu.id) else return menu
+  Menu { ..menu, guests: draft.menus[at].guests.value() else menu.guests }
 }
 
 fn room(menu: Menu, board: Board) -> Text {

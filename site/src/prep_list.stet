@@ -1,6 +1,7 @@
 // The prep list, which has a card for each preparation.
 import icons { Icon }
 import ../../src/board { Board }
+import ./history { LatestChange }
 import ./prep_card { PrepCard }
 import ./preparation_forms { NewPreparationDialog, PreparationDialog }
 
@@ -8,6 +9,7 @@ pub view PrepList(board: Board) {
   var is_adding = false
   var edited_id: Text? = none
 
+  if board.latest_change is some(entry) { <LatestChange entry={entry}/> }
   if not board.lines.is_empty() { <Totals board={board}/> }
   <div class="row">
     <h2>"Preparations"</h2>

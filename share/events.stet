@@ -1,0 +1,20 @@
+// What a banquet's history records. Each event keeps names as they were at the time, so it still
+// reads right once something is renamed or removed.
+import ./effects { Effect }
+
+pub data MenuChange { menu: Text, before: Int, after: Int }
+pub data CountChange { menus: List<MenuChange>, effects: List<Effect>, reason: Text }
+
+pub type BatchStep = claimed | made | unmade | given_back | thrown_out
+
+pub type Event =
+  | banquet_added
+  | menu_added(name: Text, guests: Int)
+  | menu_renamed(before: Text, after: Text)
+  | menu_removed(name: Text)
+  | counts_changed(CountChange)
+  | preparation_added(name: Text)
+  | preparation_changed(name: Text)
+  | preparation_removed(name: Text)
+  // `cook` is none if the batch was the person's own.
+  | batch(step: BatchStep, preparation: Text, cook: Text?)

@@ -1,0 +1,78 @@
+import calls { Edit, Seen }
+import test_tabs { BrowserTab, css }
+import server/scenarios { wait }
+import ./batches
+import ./kitchen { gala }
+import ./main { play }
+import ./menus
+
+with scenarios, test_tabs
+
+fn entries(tab: BrowserTab) -> List<Text> { tab.texts(css(".history .what > p:first-child")) }
+
+test "the history says who did what, newest first" {
+  play(() => {
+    k = gala()
+    k.add_preparation("Jus", 20, [1, 0])
+    for cook in [copy k.bo, copy k.cy] { cook.send(k.claiming("Jus")) }
+    for _ in 0..2 { k.bo.send(Server.batches.set_made(k.stage(0).id, true)) }
+    k.chef.send(Server.batches.remove(Seen.of(k.stage(1))))
+    k.bo.send(Server.batches.remove(Seen.of(k.stage(0))))
+    k.set_counts([72, 0])
+    k.set_counts([72, 0])
+    _ = k.cora.send(Server.menus.rename(k.id, k.menu("Fish").id, Edit.of("Fish", "Bass")))
+    k.cora.send(Server.menus.remove(k.id, Seen.of(k.menu("Bass"))))
+
+    tab = k.open(k.bo, "history")
+    expect entries(tab) == [
+      "cora removed the menu Bass",
+      "cora renamed the menu Fish to Bass",
+      "cora changed Beef from 50 to 72 and Fish from 22 to 0",
+      "bo threw out a batch of Jus",
+      "Chef gave back cy's batch of Jus",
+      "bo marked a batch of Jus made",
+      "cy claimed a batch of Jus",
+      "bo claimed a batch of Jus",
+      "Chef put Jus on the list",
+      "cora added the menu Fish, with 22 guests",
+      "cora added the menu Beef, with 50 guests",
+      "cora added the banquet",
+    ]
+    tab.click("Only changes to the counts")
+    expect entries(tab) == ["cora changed Beef from 50 to 72 and Fish from 22 to 0"]
+  })
+}
+
+test "a cook is told the latest count, its reason, and just the extra batches" {
+  play(() => {
+    k = gala()
+    k.add_preparation("Jus", 20, [1, 0])
+    k.add_preparation("Butter", 30, [0, 1])
+    k.bo.send(k.claiming("Jus"))
+    (pass, office) = (k.open(k.bo), k.open(k.cora, "counts"))
+    expect pass.count(css(".latest")) == 0
+
+    k.set_counts([55, 25])
+    wait(15s)
+    office.type("Guests for Beef", "90")
+    office.type("Reason, if there is one", "A coach party")
+    office.click("Save counts")
+    wait(15s)
+    expect pass.texts(css(".latest :is(p, li)"))
+      == ["cora changed Beef from 55 to 90", "“A coach party”", "Jus 2 more batches to start"]
+    expect office.value("Reason, if there is one") == ""
+  })
+}
+
+test "the older page starts where the newest one ends" {
+  play(() => {
+    k = gala()
+    for guests in 1..=52 { k.set_counts([guests]) }
+    tab = k.open(k.bo, "history")
+    expect entries(tab).size == 50 and entries(tab)[49] == "cora changed Beef from 2 to 3"
+    tab.click("Older")
+    expect entries(tab).size == 5 and entries(tab)[0] == "cora changed Beef from 1 to 2"
+    tab.click("Only changes to the counts")
+    expect entries(tab)[0] == "cora changed Beef from 51 to 52"
+  })
+}
