@@ -1,5 +1,6 @@
 // What a banquet's history records. Each event keeps names as they were at the time, so it still
 // reads right once something is renamed or removed.
+import time
 import ./effects { Effect }
 
 pub data MenuChange { menu: Text, before: Int, after: Int }
@@ -9,6 +10,10 @@ pub type BatchStep = claimed | made | unmade | given_back | thrown_out
 
 pub type Event =
   | banquet_added
+  | banquet_edited
+  | banquet_moved(before: time.Date, after: time.Date)
+  | banquet_canceled
+  | banquet_restored
   | menu_added(name: Text, guests: Int)
   | menu_renamed(before: Text, after: Text)
   | menu_removed(name: Text)

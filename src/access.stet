@@ -36,19 +36,33 @@ pub fn banquet(db: State, _user: User, id: Str) -> Banquet {
   db.banquets.get(id) else fail calls.not_found("There's no such banquet.")
 }
 
-pub fn banquet_to_change(db: State, user: User, id: Str, duty: Duty) -> Banquet {
+pub const is_over = "This banquet is over, so its list can't be changed."
+
+pub fn banquet_to_change(db: State, user: User, now: Moment, id: Str, duty: Duty) -> Banquet {
   permit(user, duty)
-  banquet(db, user, id)
+  found = banquet(db, user, id)
+  match found.status(now) {
+    :open => found
+    :over => fail calls.invalid(is_over)
+    :canceled => fail calls.invalid("This banquet has been canceled.")
+  }
 }
 
 // Returns its banquet too.
-pub fn preparation_to_change(db: State, user: User, id: Str, duty: Duty) -> (Preparation, Banquet) {
+pub fn preparation_to_change(
+  db: State,
+  user: User,
+  now: Moment,
+  id: Str,
+  duty: Duty,
+) -> (Preparation, Banquet) {
   preparation = db.preparations.get(id)
     else fail calls.not_found("The chef has taken that preparation off the list.")
-  (preparation, banquet_to_change(db, user, preparation.banquet_id, duty))
+  (preparation, banquet_to_change(db, user, now, preparation.banquet_id, duty))
 }
 
-// A chef may step in, as for a cook who has gone home.
+// A chef may step in, as for a cook who has gone home. A batch can be finished or given back even
+// if its banquet is canceled or over.
 pub fn may_change_batch(user: User, batch: Batch) -> Bool {
   batch.cook_id == user.id or roles.with_rank(user.role) is :chef
 }

@@ -21,6 +21,7 @@ test "each route keeps users apart" with scenarios {
     :shared_reply("/_calls/batches/set_made"),
     :shared_reply("/_calls/batches/remove"),
     :shared("/_calls/board/*"),
+    :shared("/_calls/calendar/*"),
     :shared("/_calls/history/*"),
     :shared("/_calls/menus/*"),
     :shared("/_calls/preparations/*"),

@@ -1,31 +1,78 @@
-// The list of banquets, and adding one to it.
+// Adding a banquet, changing its name or date, and canceling it.
+import calls { Edit, Seen }
 import time
 import server/backend { Tx, User }
+import ../share/events { Event }
 import ../share/values { Name, Note }
 import ./access
 import ./history
 import ./state { Banquet, State }
 
 pub data Details { name: Name, date: time.Date, note: Note = "" }
-pub data Summary { key id: Text, details: Details }
 
 pub fn Details.new(banquet: Banquet) -> Details {
   Details { name: banquet.name, date: banquet.date, note: banquet.note }
 }
 
-// The soonest comes first.
-export query list(user: User, db: State) -> List<Summary> {
-  access.banquets(db, user)
-    .map((id, banquet) => Summary { id, details: Details(banquet) })
-    .sorted_by(summary => summary.details.date)
-}
-
 // Returns the new banquet's id.
 export mutation add(user: User, edit db: State, edit tx: Tx, details: Details) -> Text {
   access.permit(user, :plan)
+  check_date(details.date, tx.now)
   Details { name, date, note } = details
   id = tx.new_id()
   db.banquets.insert(id, Banquet { name, date, note })
   history.record(edit db, edit tx, id, :banquet_added)
   id
+}
+
+export mutation update(
+  user: User,
+  edit db: State,
+  edit tx: Tx,
+  id: Text,
+  change: Edit<Details>,
+) -> Details {
+  banquet = access.banquet_to_change(db, user, tx.now, id, :plan)
+  details = change.over(Details(banquet))
+  if details == Details(banquet) { return details }
+
+  check_date(details.date, tx.now)
+  Details { name, date, note } = details
+  db.banquets.put(id, Banquet { ..banquet, name, date, note })
+  event = if date == banquet.date {
+    Event.banquet_edited
+  } else {
+    Event.banquet_moved(banquet.date, date)
+  }
+
+  history.record(edit db, edit tx, id, event)
+  details
+}
+
+// Cancels a banquet, or takes that back. Its batches stay as they are.
+export mutation set_canceled(
+  user: User,
+  edit db: State,
+  edit tx: Tx,
+  id: Text,
+  seen: Seen<Details>,
+  is_canceled: Bool,
+) {
+  access.permit(user, :plan)
+  banquet = access.banquet(db, user, id)
+  seen.check_unchanged(Details(banquet))
+  if banquet.is_canceled == is_canceled { return }
+  if state.has_passed(banquet.date, tx.now) { fail calls.invalid(access.is_over) }
+
+  db.banquets.put(id, Banquet { ..banquet, is_canceled })
+  history.record(
+    edit db,
+    edit tx,
+    id,
+    if is_canceled { :banquet_canceled } else { :banquet_restored },
+  )
+}
+
+fn check_date(date: time.Date, now: Moment) {
+  if state.has_passed(date, now) { fail calls.invalid("That date has passed.", field: "date") }
 }

@@ -1,5 +1,7 @@
+import calls { ExportCall }
 import test_tabs { BrowserTab, css }
-import server/scenarios
+import server/scenarios { wait }
+import ./kitchen { Kitchen, gala, march }
 import ./main { play }
 import ./people { invited }
 
@@ -29,7 +31,99 @@ test "a cook isn't offered a new banquet, and can't add one" {
   play(() => {
     (bo, _) = invited("bo", :cook)
     expect not bo.open_tab("/").is_visible("New banquet")
-    details = Details { name: "Gala", date: time.Date { year: 2027, month: 3, day: 9 } }
+    details = Details { name: "Gala", date: march(9) }
     expect bo.send(Server.banquets.add(details)) fails e and e.kind is :forbidden
+  })
+}
+
+fn cancel(k: Kitchen, is_canceled: Bool) -> ExportCall<()> {
+  Server.banquets.set_canceled(k.id, Seen.of(k.board().details), is_canceled)
+}
+
+test "the list shows each banquet's guests, and its batches" {
+  play(() => {
+    k = gala()
+    tab = k.bo.open_tab("/")
+    expect tab.texts(css("li .about p, li .badge"))
+      == ["Saturday, March 6, 2027 · 72 guests", "No preparations yet"]
+    k.add_preparation("Jus", 20, [1, 0])
+    k.add_preparation("Butter", 15, [0, 1])
+    for _ in 0..3 { k.bo.send(k.claiming("Jus")) }
+    k.set_counts([10])
+    wait(15s)
+
+    // The two spare batches of jus are no help with the butter.
+    expect tab.texts(css(".progress > *")) == ["2 batches to start", "3 claimed or made"]
+    k.set_counts([10, 0])
+    wait(15s)
+    expect tab.texts(css(".badge")) == ["Covered"]
+  })
+}
+
+test "a banquet can be moved, but not added on or moved to a day that has passed" {
+  play(() => {
+    k = gala()
+    tab = k.open(k.cora, "history")
+    tab.click("More")
+    tab.click("Edit name or date")
+    tab.type("Date", "2026-03-08")
+    tab.click("Save")
+    expect tab.is_visible("That date has passed.")
+    tab.type("Date", "2027-03-08")
+    tab.click("Save")
+    expect tab.is_visible("cora moved the banquet from Mar 6, 2027 to Mar 8, 2027")
+
+    add_by_form(tab, "Wedding", "2027-02-27")
+    expect tab.is_visible("That date has passed.")
+  })
+}
+
+test "a canceled banquet keeps its claims, and takes no more until it's restored" {
+  play(() => {
+    k = gala()
+    k.add_preparation("Jus", 20, [1, 0])
+    k.bo.send(k.claiming("Jus"))
+    expect k.bo.send(cancel(k, true)) fails e and e.kind is :forbidden
+    office = k.open(k.cora)
+    office.click("More")
+    office.click("Cancel banquet")
+    office.click("Cancel it")
+
+    pass = k.open(k.bo)
+    expect pass.is_visible("Made Jus batch 1") and not pass.is_visible("Claim a batch of Jus")
+    expect not pass.is_visible("Restore")
+    expect k.bo.send(k.claiming("Jus")) fails e and e.message == "This banquet has been canceled."
+    pass.visit("/")
+    expect pass.is_visible("No banquets are coming up.")
+    pass.click("Past and canceled banquets")
+    expect pass.texts(css("tbody td")) == ["Gala", "Mar 6, 2027", "Canceled", "72"]
+
+    office.click("Restore")
+    k.bo.send(k.claiming("Jus"))
+    expect k.cooks() == ["bo", "bo"]
+  })
+}
+
+test "a banquet is over at noon UTC on the next day, and then only its batches can change" {
+  play(() => {
+    k = gala()
+    k.add_preparation("Jus", 20, [1, 0])
+    wait(6 * 24h + 2h + 55m)
+    k.bo.send(k.claiming("Jus"))
+    wait(5m)
+
+    expect k.bo.send(k.claiming("Jus")) fails e and e.message == access.is_over
+    expect k.set_counts([9]) fails e and e.message == access.is_over
+    expect k.add_preparation("Dip", 5, [1, 1]) fails e and e.message == access.is_over
+    expect k.cora.send(cancel(k, true)) fails e and e.message == access.is_over
+    saved = k.board().details
+    moving = Server.banquets.update(k.id, Edit.of(saved, Details { ..saved, date: march(20) }))
+    expect k.cora.send(moving) fails e and e.message == access.is_over
+
+    tab = k.open(k.chef, "counts")
+    expect tab.is_visible("This banquet is over. Its list is kept as it was.")
+    expect not tab.is_visible("Save counts") and not tab.is_visible("Add preparation")
+    tab.click("Made Jus batch 1")
+    expect k.stage(0).is_made
   })
 }

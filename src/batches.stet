@@ -42,7 +42,7 @@ export mutation claim_one(
   preparation_id: Text,
   seen: Seen<Recipe>,
 ) {
-  (preparation, banquet) = access.preparation_to_change(db, user, preparation_id, :cook)
+  (preparation, banquet) = access.preparation_to_change(db, user, tx.now, preparation_id, :cook)
   recipe = preparation.recipe
   seen.check_unchanged(
     recipe,

@@ -1,5 +1,5 @@
 // All that a banquet's screen shows. It's one query, so the figures always agree with each other.
-import server/backend { User }
+import server/backend { Now, User }
 import ../share/demand { Line, Menu }
 import ./access
 import ./banquets { Details }
@@ -7,11 +7,12 @@ import ./batches { ListedBatch }
 import ./history { ListedEntry }
 import ./menus { Counts }
 import ./preparations
-import ./state { State }
+import ./state { State, Status }
 
 pub data Board {
   id: Text,
   details: Details,
+  status: Status,
   menus: List<Menu>,
   counts: Counts,
   lines: List<Line>,
@@ -20,22 +21,28 @@ pub data Board {
   may_plan: Bool,
   may_prepare: Bool,
   may_claim: Bool,
+  may_restore: Bool,
 }
 
-export query get(user: User, db: State, id: Text) -> Board {
+export query get(user: User, db: State, now: Now, id: Text) -> Board {
   banquet = access.banquet(db, user, id)
   (lines, duties) = (preparations.lines_of(db, id), access.duties(user))
+  status = banquet.status(now)
   Board {
     id,
     details: Details(banquet),
+    status,
     menus: banquet.menus,
     counts: menus.counts_of(banquet),
     batches: lines.flat_map(line => batches_of(db, user, line.id)),
     lines,
     latest_change: history.latest_count_change(db, id),
-    may_plan: duties.has(:plan),
-    may_prepare: duties.has(:prepare),
-    may_claim: duties.has(:cook),
+    may_plan: status is :open and duties.has(:plan),
+    may_prepare: status is :open and duties.has(:prepare),
+    may_claim: status is :open and duties.has(:cook),
+    may_restore: banquet.is_canceled
+      and not state.has_passed(banquet.date, now)
+      and duties.has(:plan),
   }
 }
 

@@ -29,7 +29,7 @@ test "a cook claims batches, makes one, and gives another back" {
     expect not tab.is_visible("Claim a batch of Jus")
 
     tab.click("Made Jus batch 2")
-    expect progress(tab, "Jus") == ["1 made", "2 claimed", "0 to start"]
+    expect progress(tab, "Jus") == ["1 made", "2 claimed", "0 unclaimed"]
     expect totals(tab) == ["3", "3", "1", "10"]
 
     tab.click("Give back Jus batch 1")
@@ -37,8 +37,8 @@ test "a cook claims batches, makes one, and gives another back" {
     expect k.cooks().size == 4
     tab.click("Give back Jus batch 1")
     tab.click("Give back")
-    expect progress(tab, "Jus") == ["1 made", "1 claimed", "1 to start"]
-    expect progress(tab, "Rolls") == ["0 made", "1 claimed", "3 to start"]
+    expect progress(tab, "Jus") == ["1 made", "1 claimed", "1 unclaimed"]
+    expect progress(tab, "Rolls") == ["0 made", "1 claimed", "3 unclaimed"]
   })
 }
 
@@ -53,10 +53,10 @@ test "a batch that's thrown out is needed again, and one marked by mistake can b
 
     tab.click(css("summary", text: "2 batches made"))
     tab.click("Not made yet: Jus batch 1")
-    expect progress(tab, "Jus") == ["1 made", "1 claimed", "1 to start"]
+    expect progress(tab, "Jus") == ["1 made", "1 claimed", "1 unclaimed"]
     tab.click("Throw out Jus batch 2")
     tab.click("Throw out")
-    expect progress(tab, "Jus") == ["0 made", "1 claimed", "2 to start"]
+    expect progress(tab, "Jus") == ["0 made", "1 claimed", "2 unclaimed"]
   })
 }
 
@@ -73,7 +73,7 @@ test "when the count falls the claims stay as surplus, and cover a later rise" {
 
     k.set_counts([81])
     wait(15s)
-    expect progress(tab, "Jus") == ["0 made", "3 claimed", "2 to start"]
+    expect progress(tab, "Jus") == ["0 made", "3 claimed", "2 unclaimed"]
     expect on_card(tab, "Jus", ".surplus").is_empty()
   })
 }
@@ -114,7 +114,7 @@ test "one press claims one batch, whatever the network does" {
     tab.set_network(each(:lost_request(1), :lost_reply(1), :repeat(5s)))
     tab.click("Claim a batch of Jus")
     wait(45s)
-    expect k.cooks() == ["bo"] and progress(tab, "Jus") == ["0 made", "1 claimed", "2 to start"]
+    expect k.cooks() == ["bo"] and progress(tab, "Jus") == ["0 made", "1 claimed", "2 unclaimed"]
   })
 }
 

@@ -43,6 +43,17 @@ pub fn claims_are_needed(before: State, after: State) -> Bool {
   )
 }
 
+pub fn claims_are_in_time(before: State, after: State, tx: Tx) -> Bool {
+  after.batches.all_new_values(
+    before.batches,
+    batch => batch.preparation_id,
+    id => {
+      after.preparations.get(id) is some(preparation)
+        and after.banquets.get(preparation.banquet_id)?.status(tx.now) == :open
+    },
+  )
+}
+
 pub fn started_preparations_stay(before: State, after: State) -> Bool {
   after.preparations.all_changes(before.preparations, (id, old_row, new_row) => {
     earlier = old_row else return true

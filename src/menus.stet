@@ -29,7 +29,7 @@ export mutation set_counts(
   counts: Edit<Counts>,
   reason: Note = "",
 ) -> Counts {
-  banquet = access.banquet_to_change(db, user, banquet_id, :plan)
+  banquet = access.banquet_to_change(db, user, tx.now, banquet_id, :plan)
   typed = counts.over(counts_of(banquet))
   menus = with_counts(banquet.menus, typed)
   if menus == banquet.menus { return typed }
@@ -69,7 +69,7 @@ export mutation add(
   name: Name,
   guests: Guests,
 ) {
-  var banquet = access.banquet_to_change(db, user, banquet_id, :plan)
+  var banquet = access.banquet_to_change(db, user, tx.now, banquet_id, :plan)
   menu = Menu { id: tx.new_id(), name, guests }
   check_name_is_free(banquet, menu)
   banquet.menus.push(menu)
@@ -85,7 +85,7 @@ export mutation rename(
   menu_id: Text,
   name: Edit<Name>,
 ) -> Name {
-  var banquet = access.banquet_to_change(db, user, banquet_id, :plan)
+  var banquet = access.banquet_to_change(db, user, tx.now, banquet_id, :plan)
   at = position_of(banquet, menu_id)
   old_name = copy banquet.menus[at].name
   new_name = name.over(old_name)
@@ -105,7 +105,7 @@ export mutation remove(
   banquet_id: Text,
   seen: Seen<Menu>,
 ) {
-  var banquet = access.banquet_to_change(db, user, banquet_id, :plan)
+  var banquet = access.banquet_to_change(db, user, tx.now, banquet_id, :plan)
   menu = banquet.menus.remove(position_of(banquet, seen.value.id))
   seen.check_unchanged(menu)
   if menu.guests > 0 {

@@ -9,7 +9,7 @@ import ./history
 import ./state { Banquet, Preparation, State }
 
 export mutation add(user: User, edit db: State, edit tx: Tx, banquet_id: Text, typed: RecipeForm) {
-  banquet = access.banquet_to_change(db, user, banquet_id, :prepare)
+  banquet = access.banquet_to_change(db, user, tx.now, banquet_id, :prepare)
   (id, recipe) = (tx.new_id(), checked_recipe(typed, banquet))
   check_name_is_free(db, banquet_id, id, recipe.name)
   db.preparations.insert(id, Preparation { banquet_id, recipe })
@@ -23,7 +23,7 @@ export mutation update(
   id: Text,
   change: Edit<RecipeForm>,
 ) -> RecipeForm {
-  (saved, banquet) = access.preparation_to_change(db, user, id, :prepare)
+  (saved, banquet) = access.preparation_to_change(db, user, tx.now, id, :prepare)
   recipe = checked_recipe(change.over(RecipeForm(saved.recipe, banquet.menus)), banquet)
   check_name_is_free(db, saved.banquet_id, id, recipe.name)
   if recipe.batch_size != saved.recipe.batch_size and db.started(id) > 0 {
@@ -40,7 +40,7 @@ export mutation update(
 }
 
 export mutation remove(user: User, edit db: State, edit tx: Tx, id: Text, seen: Seen<Recipe>) {
-  (saved, _) = access.preparation_to_change(db, user, id, :prepare)
+  (saved, _) = access.preparation_to_change(db, user, tx.now, id, :prepare)
   seen.check_unchanged(saved.recipe)
   if db.started(id) > 0 {
     fail calls.invalid(

@@ -6,6 +6,7 @@ import ./account_mail
 import ./banquets
 import ./batches
 import ./board
+import ./calendar
 import ./history
 import ./menus
 import ./people
@@ -25,6 +26,7 @@ pub fn add(edit router: backend.Router) {
   banquets.add_routes(edit router)
   batches.add_routes(edit router)
   board.add_routes(edit router)
+  calendar.add_routes(edit router)
   history.add_routes(edit router)
   menus.add_routes(edit router)
   people.add_routes(edit router)

@@ -14,7 +14,23 @@ import ./changes
 pub type UserName = Text
   where not it.is_blank() and it.char_count() <= 100, "Enter a name of up to 100 characters."
 
-pub data Banquet { name: Name, date: time.Date, note: Note = "", menus: List<Menu> = [] }
+pub data Banquet {
+  name: Name,
+  date: time.Date,
+  note: Note = "",
+  menus: List<Menu> = [],
+  is_canceled: Bool = false,
+}
+
+pub type Status = open | over | canceled
+
+pub fn Banquet.status(self, now: Moment) -> Status {
+  if @is_canceled { :canceled } else if has_passed(@date, now) { :over } else { :open }
+}
+
+// The server doesn't know the kitchen's time zone, so a day lasts until it has ended in all of
+// them.
+pub fn has_passed(date: time.Date, now: Moment) -> Bool { now >= date.start_of_day() + 36h }
 
 pub data Preparation { banquet_id: Text, recipe: Recipe }
 pub data PreparationIndexes { banquet: store.Index<Text> }
@@ -121,6 +137,12 @@ pub State is saved_state.Stored {
       changes.claims_are_needed(before, after),
     )
     proved require kept_needed
+
+    kept_open = tx.keeps_rule(
+      "nobody claims a batch for a banquet that's canceled or over",
+      changes.claims_are_in_time(before, after, tx),
+    )
+    proved require kept_open
 
     kept_claims = tx.keeps_rule(
       "a change to a count never erases a claim",

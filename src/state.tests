@@ -75,6 +75,15 @@ test "nobody claims a batch that isn't needed" {
   }).contains(rule)
 }
 
+test "nobody claims a batch for a banquet that's canceled or over" {
+  long_ago = time.Date { year: 1969, month: 12, day: 30 }
+  closed = each(Banquet { ..gala(40), is_canceled: true }, Banquet { ..gala(40), date: long_ago })
+  expect broken_by("ann", :chef, db => {
+    db.banquets.put("gala", closed)
+    db.batches.put("2", batch_by("ann"))
+  }).contains("canceled or over")
+}
+
 test "a change to a count never erases a claim" {
   expect broken_by("ann", :chef, db => {
     db.banquets.put("gala", gala(0))

@@ -6,6 +6,7 @@ import ./layout { Layout }
 import ./account_screen
 import ./banquet_screen
 import ./banquets_screen
+import ./earlier_screen
 import ./people_screen
 import ./reset_screens
 import ./sign_in { SignInForm }

@@ -1,13 +1,11 @@
 // One banquet.
-import locale
 import widgets/tabs
-import ../../share/demand
 import ../../src/board
+import ./banquet_header { BanquetHeader }
 import ./counts { GuestCounts }
 import ./history { History }
 import ./layout { Shell }
 import ./prep_list { PrepList }
-import ./words
 
 table Tab | title: Str {
   prep    | "Prep list"
@@ -17,20 +15,11 @@ table Tab | title: Str {
 
 view BanquetScreen(id: Text, edit tab: Tab = :prep) at "/banquets/{id}" in Shell {
   live board = await Server.board.get(id)
-  live details = @board.details
   live offered = Tab.all.filter(it => it != :counts or @board.may_plan)
   live shown = if @offered.has(@tab) { @tab } else { Tab.prep }
 
-  <title>{@details.name}</title>
-  <header>
-    <hgroup>
-      <h1>{@details.name}</h1>
-      <p>
-        "{locale.date(@details.date, :full)} · {words.guests(demand.all_guests(@board.menus))}"
-        if not @details.note.is_blank() { " · {@details.note}" }
-      </p>
-    </hgroup>
-  </header>
+  <title>{@board.details.name}</title>
+  <BanquetHeader board={@board}/>
   <tabs.Tabs
     id="banquet"
     aria-label="Banquet"

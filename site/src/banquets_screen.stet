@@ -1,12 +1,14 @@
-// The first screen, which lists the banquets.
+// The first screen, which lists the banquets that are coming up.
+import icons { Icon }
 import locale
 import ../../src/account
-import ../../src/banquets
+import ../../src/calendar { Upcoming }
 import ./banquet_forms { NewBanquetDialog }
 import ./layout { Shell }
+import ./words
 
 view BanquetsScreen() at "/" in Shell {
-  live listed = await Server.banquets.list()
+  live upcoming = await Server.calendar.upcoming()
   live me = await Server.account.me()
   var is_adding = false
 
@@ -14,17 +16,47 @@ view BanquetsScreen() at "/" in Shell {
   <header>
     <h1>"Banquets"</h1>
     if @me.duties.has(:plan) {
-      <button class="primary" on.click={@is_adding = true}>"New banquet"</button>
+      <button class="primary" on.click={@is_adding = true}>
+        <Icon name={icons.plus}/>"New banquet"
+      </button>
     }
   </header>
-  if @listed.is_empty() { <p class="empty">"No banquets are coming up."</p> }
-  <ul class="list">
-    for banquet in @listed {
-      <li>
-        <h2><a href="/banquets/{banquet.id}">{banquet.details.name}</a></h2>
-        <p>{locale.date(banquet.details.date, :full)}</p>
-      </li>
-    }
+  if @upcoming.is_empty() {
+    <div class="empty">
+      <Icon name={icons.utensils_crossed}/>
+      <p>"No banquets are coming up."</p>
+    </div>
+  }
+  <ul class="banquets">
+    for banquet in @upcoming { <BanquetRow banquet={banquet}/> }
   </ul>
+  <p><a href="/earlier">"Past and canceled banquets"</a></p>
   if @is_adding { <NewBanquetDialog on.close={@is_adding = false}/> }
+}
+
+view BanquetRow(banquet: Upcoming) {
+  live details = banquet.details
+
+  <li class="card">
+    <div class="day" aria-hidden="true">
+      <span>{locale.date(@details.date, :short_month)}</span>
+      <strong>{@details.date.day}</strong>
+    </div>
+    <div class="about">
+      <h2><a href="/banquets/{banquet.id}">{@details.name}</a></h2>
+      <p class="muted">{words.occasion(@details, banquet.guests)}</p>
+    </div>
+    <div class="progress">
+      if banquet.preparations == 0 {
+        <span class="badge">"No preparations yet"</span>
+      } else if banquet.still_needed > 0 {
+        <span class="badge primary">"{words.batches(banquet.still_needed)} to start"</span>
+      } else {
+        <span class="badge success">"Covered"</span>
+      }
+      if banquet.started > 0 {
+        <small class="muted">"{banquet.started.with_commas()} claimed or made"</small>
+      }
+    </div>
+  </li>
 }

@@ -25,7 +25,7 @@ pub view Gauge(tally: Tally, made: Int) {
   <ul class="legend">
     <li class="made">"{made.with_commas()} made"</li>
     <li class="claimed">"{@claimed.with_commas()} claimed"</li>
-    <li>"{@needed.with_commas()} to start"</li>
+    <li>"{@needed.with_commas()} unclaimed"</li>
   </ul>
 }
 

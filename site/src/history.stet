@@ -62,6 +62,11 @@ view Consequences(change: CountChange) {
 fn describe(event: Event) -> Text {
   match event {
     :banquet_added => "added the banquet"
+    :banquet_edited => "edited the banquet's name or notes"
+    :banquet_moved(before, after) =>
+      "moved the banquet from {locale.date(before)} to {locale.date(after)}"
+    :banquet_canceled => "canceled the banquet"
+    :banquet_restored => "restored the banquet"
     :menu_added(name, guests) => "added the menu {name}, with {words.guests(guests)}"
     :menu_renamed(before, after) => "renamed the menu {before} to {after}"
     :menu_removed(name) => "removed the menu {name}"

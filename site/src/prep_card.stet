@@ -32,14 +32,14 @@ pub view PrepCard(line: Line, board: Board, on.edit) {
         </p>
         <p class="sources muted">{sources(@recipe, @used_by)}</p>
       </div>
-      <Verdict still_needed={@tally.still_needed()}/>
+      if board.status is :open { <Verdict still_needed={@tally.still_needed()}/> }
     </header>
     <Gauge tally={@tally} made={@batches.count(batch => batch.stage.is_made)}/>
     <div class="slack">
       if @tally.surplus() > 0 {
         <p class="surplus" class.warning={@tally.surplus_batches() > 0}>{surplus(@tally)}</p>
       }
-      if not @used_by.is_empty() {
+      if board.status is :open and not @used_by.is_empty() {
         <p class="room muted">{room(line, @used_by, board.menus)}</p>
       }
     </div>

@@ -46,7 +46,10 @@ view Totals(board: Board) {
 
   <dl class="stats">
     <div>
-      <dt>"Batches to start"</dt><dd>{@tallies.sum(it => it.still_needed()).with_commas()}</dd>
+      <dt>
+        if board.status is :open { "Batches to start" } else { "Batches not started" }
+      </dt>
+      <dd>{@tallies.sum(it => it.still_needed()).with_commas()}</dd>
     </div>
     <div><dt>"Claimed"</dt><dd>{(board.batches.size - @made).with_commas()}</dd></div>
     <div><dt>"Made"</dt><dd>{@made.with_commas()}</dd></div>

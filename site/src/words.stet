@@ -1,4 +1,6 @@
-// Counts of things, as they're read out in a kitchen.
+// Phrases that several screens use.
+import locale
+import ../../src/banquets { Details }
 
 pub fn guests(count: Int) -> Text { count.with_noun("guest", "guests") }
 
@@ -8,4 +10,10 @@ pub fn batches(count: Int) -> Text { count.with_noun("batch", "batches") }
 pub fn room(count: Int) -> Text {
   if count == 0 { return "No room for another guest" }
   "Room for {count.with_noun("more guest", "more guests")}"
+}
+
+// The line under a banquet's name.
+pub fn occasion(details: Details, guest_count: Int) -> Text {
+  when = "{locale.date(details.date, :full)} · {guests(guest_count)}"
+  if details.note.is_blank() { when } else { "{when} · {details.note}" }
 }

@@ -1,0 +1,52 @@
+// The lists of banquets: those that are coming up, and the rest.
+import server/backend { Now, User }
+import ../share/demand
+import ./access
+import ./banquets { Details }
+import ./preparations
+import ./state { Banquet, State }
+
+pub data Upcoming {
+  key id: Text,
+  details: Details,
+  guests: Int,
+  preparations: Int,
+  still_needed: Int,
+  started: Int,
+}
+
+pub data Earlier { key id: Text, details: Details, guests: Int, is_canceled: Bool }
+
+// The soonest comes first.
+export query upcoming(user: User, db: State, now: Now) -> List<Upcoming> {
+  var listed = List<Upcoming>()
+  for id, banquet in access.banquets(db, user) {
+    if banquet.status(now) is :open { listed.push(summarize(db, id, banquet)) }
+  }
+
+  listed.sorted_by(it => it.details.date)
+}
+
+// The banquets that are over or canceled.
+export query earlier(user: User, db: State, now: Now) -> List<Earlier> {
+  var listed = List<Earlier>()
+  for id, banquet in access.banquets(db, user) {
+    if banquet.status(now) is :open { continue }
+    guests = demand.all_guests(banquet.menus)
+    listed.push(Earlier { id, details: Details(banquet), guests, is_canceled: banquet.is_canceled })
+  }
+
+  listed
+}
+
+fn summarize(db: State, id: Str, banquet: Banquet) -> Upcoming {
+  lines = preparations.lines_of(db, id)
+  Upcoming {
+    id,
+    details: Details(banquet),
+    guests: demand.all_guests(banquet.menus),
+    preparations: lines.size,
+    still_needed: lines.sum(line => line.tally(banquet.menus).still_needed()),
+    started: lines.sum(line => line.started),
+  }
+}
