@@ -25,6 +25,7 @@ test "each route keeps users apart" with scenarios {
     :shared("/_calls/history/*"),
     :shared("/_calls/menus/*"),
     :shared("/_calls/preparations/*"),
+    :shared("/_calls/templates/*"),
   ])
 }
 

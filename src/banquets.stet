@@ -2,6 +2,7 @@
 import calls { Edit, Seen }
 import time
 import server/backend { Tx, User }
+import ../share/demand { Menu }
 import ../share/events { Event }
 import ../share/values { Name, Note }
 import ./access
@@ -17,10 +18,14 @@ pub fn Details.new(banquet: Banquet) -> Details {
 // Returns the new banquet's id.
 export mutation add(user: User, edit db: State, edit tx: Tx, details: Details) -> Text {
   access.permit(user, :plan)
+  insert(edit db, edit tx, details, [])
+}
+
+pub fn insert(edit db: State, edit tx: Tx, details: Details, menus: [Menu]) -> Text {
   check_date(details.date, tx.now)
   Details { name, date, note } = details
   id = tx.new_id()
-  db.banquets.insert(id, Banquet { name, date, note })
+  db.banquets.insert(id, Banquet { name, date, note, menus })
   history.record(edit db, edit tx, id, :banquet_added)
   id
 }

@@ -22,6 +22,7 @@ pub data Board {
   may_prepare: Bool,
   may_claim: Bool,
   may_restore: Bool,
+  may_copy: Bool,
 }
 
 export query get(user: User, db: State, now: Now, id: Text) -> Board {
@@ -40,6 +41,7 @@ export query get(user: User, db: State, now: Now, id: Text) -> Board {
     may_plan: status is :open and duties.has(:plan),
     may_prepare: status is :open and duties.has(:prepare),
     may_claim: status is :open and duties.has(:cook),
+    may_copy: duties.has(:prepare),
     may_restore: banquet.is_canceled
       and not state.has_passed(banquet.date, now)
       and duties.has(:plan),

@@ -13,6 +13,7 @@ import ./people
 import ./preparations
 import ./reset
 import ./state { database }
+import ./templates
 
 pub fn config() -> http.Config {
   http.Config {
@@ -32,6 +33,7 @@ pub fn add(edit router: backend.Router) {
   people.add_routes(edit router)
   preparations.add_routes(edit router)
   reset.add_routes(edit router)
+  templates.add_routes(edit router)
   backend.add_sign_out(edit router, database)
   router.background(() => account_mail.send_codes(database))
   router.background(() => account_mail.send_links(database))

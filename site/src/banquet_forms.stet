@@ -3,9 +3,11 @@ import editing { Draft }
 import router
 import widgets/dialog { Dialog }
 import ../../src/banquets { Details }
+import ../../src/templates
 import ./layout { Field }
 
-pub view NewBanquetDialog(on.close) {
+// With `copied_id`, it starts with that banquet's menus and preparations.
+pub view NewBanquetDialog(copied_id: Text? = none, on.close) {
   var draft = Draft<Details>.blank()
 
   <Dialog aria-label="New banquet" on.close={on.close()}>
@@ -13,11 +15,17 @@ pub view NewBanquetDialog(on.close) {
       edits={edit @draft}
       key="new"
       on.submit={
-        id = await Server.banquets.add(form)
+        id = match copied_id {
+          some(original) => await Server.templates.copy_banquet(original, form)
+          none => await Server.banquets.add(form)
+        }
         router.push("/banquets/{id}?tab=counts")
       }
     >
       <h2>"New banquet"</h2>
+      if copied_id is not none {
+        <p class="muted">"It gets the same menus and preparations, with every count at 0."</p>
+      }
       <BanquetFields details={edit @draft}/>
       <footer>
         <button type="button" on.click={on.close()}>"Cancel"</button>

@@ -6,12 +6,13 @@ import widgets/menus { Menu, MenuItem }
 import ../../share/demand
 import ../../src/banquets
 import ../../src/board { Board }
-import ./banquet_forms { BanquetDialog }
+import ./banquet_forms { BanquetDialog, NewBanquetDialog }
 import ./words
 
 pub view BanquetHeader(board: Board) {
   live decision = calls.deciding_on(board.details)
   var is_editing = false
+  var is_copying = false
 
   fn cancel() {
     is_sure = await dialog.confirm(
@@ -32,11 +33,18 @@ pub view BanquetHeader(board: Board) {
       <h1>{board.details.name}</h1>
       <p>{words.occasion(board.details, demand.all_guests(board.menus))}</p>
     </hgroup>
-    if board.may_plan {
+    if board.may_plan or board.may_copy {
       <Menu class="icon" aria-label="More">
         view label() { <Icon name={icons.ellipsis}/> }
-        <MenuItem on.click={@is_editing = true}>"Edit name or date"</MenuItem>
-        <MenuItem on.click={await cancel()}>"Cancel banquet"</MenuItem>
+        if board.may_plan {
+          <MenuItem on.click={@is_editing = true}>"Edit name or date"</MenuItem>
+        }
+        if board.may_copy {
+          <MenuItem on.click={@is_copying = true}>"Copy as a new banquet"</MenuItem>
+        }
+        if board.may_plan {
+          <MenuItem on.click={await cancel()}>"Cancel banquet"</MenuItem>
+        }
       </Menu>
     }
   </header>
@@ -54,6 +62,9 @@ pub view BanquetHeader(board: Board) {
         </button>
       }
     </div>
+  }
+  if @is_copying {
+    <NewBanquetDialog copied_id={board.id} on.close={@is_copying = false}/>
   }
   if @is_editing {
     <BanquetDialog id={board.id} details={board.details} on.close={@is_editing = false}/>

@@ -1,8 +1,10 @@
 // The first screen, which lists the banquets that are coming up.
 import icons { Icon }
 import locale
+import router
 import ../../src/account
 import ../../src/calendar { Upcoming }
+import ../../src/templates
 import ./banquet_forms { NewBanquetDialog }
 import ./layout { Shell }
 import ./words
@@ -25,6 +27,16 @@ view BanquetsScreen() at "/" in Shell {
     <div class="empty">
       <Icon name={icons.utensils_crossed}/>
       <p>"No banquets are coming up."</p>
+      if @me.duties.has(:prepare) {
+        <button
+          on.click={
+            id = await Server.templates.add_sample()
+            router.push("/banquets/{id}")
+          }
+        >
+          "Load a sample banquet"
+        </button>
+      }
     </div>
   }
   <ul class="banquets">

@@ -33,7 +33,12 @@ pub view PrepList(board: Board) {
   </div>
 
   if @is_adding {
-    <NewPreparationDialog banquet_id={board.id} menus={board.menus} on.close={@is_adding = false}/>
+    <NewPreparationDialog
+      banquet_id={board.id}
+      menus={board.menus}
+      lines={board.lines}
+      on.close={@is_adding = false}
+    />
   }
   if board.lines.first_where(it => @edited_id == it.id) is some(line) {
     <PreparationDialog line={line} menus={board.menus} on.close={@edited_id = none}/>

@@ -6,8 +6,9 @@ import ../../share/demand { Line, Menu }
 import ../../share/recipe_form { MenuUse, RecipeForm }
 import ../../src/preparations
 import ./layout { Field }
+import ./recipe_picker { RecipePicker }
 
-pub view NewPreparationDialog(banquet_id: Text, menus: List<Menu>, on.close) {
+pub view NewPreparationDialog(banquet_id: Text, menus: List<Menu>, lines: List<Line>, on.close) {
   var draft = Draft<RecipeForm>.blank()
     .preset((edit new) => new.uses.set(menus.map(menu => MenuUse { menu_id: menu.id })))
 
@@ -21,6 +22,14 @@ pub view NewPreparationDialog(banquet_id: Text, menus: List<Menu>, on.close) {
       }
     >
       <h2>"New preparation"</h2>
+      <RecipePicker
+        listed={lines.map(line => Text(line.recipe.name))}
+        on.pick={
+          @draft.name.set(value.name)
+          @draft.batch_size.set(value.batch_size)
+          @draft.note.set(value.note)
+        }
+      />
       <RecipeFields recipe={edit @draft} menus={menus}/>
       <footer>
         <button type="button" on.click={on.close()}>"Cancel"</button>

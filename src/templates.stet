@@ -1,0 +1,51 @@
+// Ways for the chef to start from something: an earlier banquet, an earlier recipe, or a sample.
+import unicode
+import server/backend { Tx, User }
+import ../share/demand { Menu, Recipe }
+import ./access
+import ./banquets { Details }
+import ./preparations
+import ./sample
+import ./state { Preparation, State }
+
+// Returns the new banquet's id. Its counts start at 0, so that nobody cooks for the old numbers.
+export mutation copy_banquet(
+  user: User,
+  edit db: State,
+  edit tx: Tx,
+  original_id: Text,
+  details: Details,
+) -> Text {
+  access.permit(user, :prepare)
+  menus = access.banquet(db, user, original_id).menus.map(menu => Menu { ..menu, guests: 0 })
+  recipes = preparations.lines_of(db, original_id).map(line => line.recipe)
+  add_with_recipes(edit db, edit tx, details, menus, recipes)
+}
+
+// Returns the new banquet's id.
+export mutation add_sample(user: User, edit db: State, edit tx: Tx) -> Text {
+  access.permit(user, :prepare)
+  add_with_recipes(edit db, edit tx, sample.details(tx.now), sample.menus, sample.recipes())
+}
+
+fn add_with_recipes(
+  edit db: State,
+  edit tx: Tx,
+  details: Details,
+  menus: [Menu],
+  recipes: [Recipe],
+) -> Text {
+  banquet_id = banquets.insert(edit db, edit tx, details, menus)
+  for recipe in recipes {
+    db.preparations.insert(tx.new_id(), Preparation { banquet_id, recipe })
+  }
+
+  banquet_id
+}
+
+// The latest version of each recipe that the kitchen has listed, going by its name.
+export query known_recipes(user: User, db: State) -> List<Recipe> {
+  access.permit(user, :prepare)
+  recipes = db.preparations.all().map(row => row.value().recipe)
+  Map.of(recipes, recipe => (unicode.name_key(recipe.name), recipe)).values()
+}

@@ -1,0 +1,63 @@
+import test_tabs { css }
+import server/scenarios
+import ./account { signed_in }
+import ./kitchen { gala, march, on_card }
+import ./main { play }
+
+with scenarios, test_tabs
+
+test "the chef of a new kitchen loads a sample" {
+  play(() => {
+    tab = signed_in("admin").open_tab("/")
+    tab.click("Load a sample banquet")
+
+    // The portions are 84, 46, 139, 305, 18 and 148.
+    expect tab.texts(css(".verdict strong")) == ["3", "2", "6", "6", "1", "4"]
+  })
+}
+
+test "a copy has the menus and preparations, but no guests and no batches" {
+  play(() => {
+    k = gala()
+    k.add_preparation("Rolls", 40, [2, 1])
+    k.bo.send(k.claiming("Rolls"))
+    tab = k.open(k.chef)
+    tab.click("More")
+    tab.click("Copy as a new banquet")
+    tab.type("Name", "Spring ball")
+    tab.type("Date", "2027-04-10")
+    tab.click("Add banquet")
+    expect tab.title() == "Spring ball" and tab.value("Guests for Fish") == "0"
+
+    tab.type("Guests for Beef", "21")
+    tab.click("Save counts")
+    tab.click("Prep list")
+    expect on_card(tab, "Rolls", ".sources, .verdict") == ["Beef 21 × 2 + Fish 0", "2 to start"]
+    expect k.guests() == [50, 22] and k.cooks() == ["bo"]
+  })
+}
+
+test "the chef reuses a preparation from another banquet" {
+  play(() => {
+    k = gala()
+    _ = k.chef.send(Server.templates.add_sample())
+    tab = k.open(k.chef)
+    tab.click("Add preparation")
+    tab.type("Reuse an earlier preparation", "blanc")
+    tab.click("Beurre blanc, in batches of 25")
+    tab.click("Fish")
+    tab.click("Add to the list")
+    expect on_card(tab, "Beurre blanc", ".demand, .note")
+      == ["22 portions, in batches of 25", "Contains dairy. Hold it below 55 °C."]
+  })
+}
+
+test "only a chef copies a banquet or loads the sample" {
+  play(() => {
+    k = gala()
+    person = each(copy k.bo, copy k.cora)
+    copying = Server.templates.copy_banquet(k.id, Details { name: "Ball", date: march(9) })
+    expect person.send(copying) fails e and e.kind is :forbidden
+    expect person.send(Server.templates.add_sample()) fails e and e.kind is :forbidden
+  })
+}
