@@ -61,6 +61,11 @@ pub fn preparation_to_change(
   (preparation, banquet_to_change(db, user, now, preparation.banquet_id, duty))
 }
 
+// The user's own, by id.
+pub fn unfinished_batches(db: State, user: User) -> Map<Text, Batch> {
+  db.batches.all_with_key(it => it.unfinished_by_cook, user.id).to_map()
+}
+
 // A chef may step in, as for a cook who has gone home. A batch can be finished or given back even
 // if its banquet is canceled or over.
 pub fn may_change_batch(user: User, batch: Batch) -> Bool {

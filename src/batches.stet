@@ -77,8 +77,7 @@ export mutation remove(user: User, edit db: State, edit tx: Tx, seen: Seen<Stage
 }
 
 fn record(edit db: State, edit tx: Tx, batch: Batch, step: BatchStep) {
-  preparation = db.preparations.get(batch.preparation_id)
-    else panic("a preparation that has batches stays on the list")
+  preparation = db.preparation_of(batch)
   cook = if batch.cook_id == tx.user_id { none } else { some(account.name_of(db, batch.cook_id)) }
   history.record(
     edit db,

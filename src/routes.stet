@@ -9,6 +9,7 @@ import ./board
 import ./calendar
 import ./history
 import ./menus
+import ./my_batches
 import ./people
 import ./preparations
 import ./reset
@@ -30,6 +31,7 @@ pub fn add(edit router: backend.Router) {
   calendar.add_routes(edit router)
   history.add_routes(edit router)
   menus.add_routes(edit router)
+  my_batches.add_routes(edit router)
   people.add_routes(edit router)
   preparations.add_routes(edit router)
   reset.add_routes(edit router)

@@ -43,10 +43,13 @@ pub PreparationIndexes is store.Indexes<Text, Preparation> {
 
 // A batch is claimed until it has a `made_at`.
 pub data Batch { preparation_id: Text, cook_id: Text, claimed_at: Moment, made_at: Moment? = none }
-pub data BatchIndexes { preparation: store.Index<Text> }
+pub data BatchIndexes { preparation: store.Index<Text>, unfinished_by_cook: store.Index<Text> }
 
 pub BatchIndexes is store.Indexes<Text, Batch> {
-  fn add_keys(edit self, _id: Text, batch: Batch) { @preparation.add(batch.preparation_id) }
+  fn add_keys(edit self, _id: Text, batch: Batch) {
+    @preparation.add(batch.preparation_id)
+    if batch.made_at is none { @unfinished_by_cook.add(batch.cook_id) }
+  }
 }
 
 pub data Entry { at: Moment, user_id: Text, event: Event }
@@ -79,6 +82,11 @@ pub State is store.Tables
 // How many of a preparation's batches are claimed or made.
 pub fn State.started(self, preparation_id: Str) -> Size {
   @batches.count_by(it => it.preparation, preparation_id)
+}
+
+pub fn State.preparation_of(self, batch: Batch) -> Preparation {
+  @preparations.get(batch.preparation_id)
+    else panic("a preparation that has batches is never removed")
 }
 
 pub const database = saved_state.Database<State>.new()

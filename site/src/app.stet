@@ -7,6 +7,7 @@ import ./account_screen
 import ./banquet_screen
 import ./banquets_screen
 import ./earlier_screen
+import ./my_batches_screen
 import ./people_screen
 import ./reset_screens
 import ./sign_in { SignInForm }

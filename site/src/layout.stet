@@ -38,6 +38,12 @@ pub view Shell(children: view()) in Layout {
           <Icon name={icons.calendar_days}/>
           "Banquets"
         </a>
+        if @me.duties.has(:cook) {
+          <a href="/mine" aria-current={if @section == "mine" { "page" }}>
+            <Icon name={icons.cooking_pot}/>
+            "My batches"
+          </a>
+        }
         if @me.duties.has(:hire) {
           <a href="/people" aria-current={if @section == "people" { "page" }}>
             <Icon name={icons.users}/>

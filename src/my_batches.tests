@@ -1,0 +1,46 @@
+import calls { Seen }
+import test_tabs { css }
+import server/scenarios { wait }
+import ./kitchen { gala }
+import ./main { play }
+
+with scenarios, test_tabs
+
+test "a cook sees only their own unfinished batches, and finishes them from there" {
+  play(() => {
+    k = gala()
+    k.add_preparation("Jus", 20, [1, 0])
+    k.add_preparation("Butter", 15, [0, 1])
+    k.bo.send(k.claiming("Jus"))
+    k.cy.send(k.claiming("Jus"))
+    k.bo.send(k.claiming("Butter"))
+    tab = k.bo.open_tab("/")
+    tab.click("My batches")
+    expect tab.texts(css("li :is(h2, p)"))
+      == ["Jus", "20 portions for Gala, Mar 6", "Butter", "15 portions for Gala, Mar 6"]
+
+    tab.click("Made Jus batch 1")
+    expect tab.texts(css("li h2")) == ["Butter"] and k.stage(0).is_made
+    tab.click("Give back Butter batch 1")
+    tab.click("Give back")
+    expect tab.is_visible("You have nothing on the go.") and k.cooks() == ["bo", "cy"]
+  })
+}
+
+test "a cook is warned when their batch may no longer be wanted" {
+  play(() => {
+    k = gala()
+    k.add_preparation("Jus", 20, [1, 0])
+    for cook in [copy k.bo, copy k.cy] { cook.send(k.claiming("Jus")) }
+    k.set_counts([21])
+    tab = k.bo.open_tab("/mine")
+    expect tab.count(css("p.warning")) == 0
+
+    k.set_counts([20])
+    wait(15s)
+    expect tab.has_text(css("p.warning"), "The kitchen now has 1 batch more than it needs.")
+    k.cora.send(Server.banquets.set_canceled(k.id, Seen.of(k.board().details), true))
+    wait(15s)
+    expect tab.texts(css("p.warning")) == ["This banquet is canceled."]
+  })
+}
