@@ -11,6 +11,7 @@
 }
 
 .sign-in { width: 100%; max-width: 24rem; margin-inline: auto }
+.sign-in hgroup svg { width: 2.5rem; height: 2.5rem; color: var(--primary-text) }
 .signed-out { visibility: hidden }
 .sign-in-again { width: 26rem; border: 0; background: none; box-shadow: none }
 .sign-in-again[open] { display: grid; gap: 1rem }

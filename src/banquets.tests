@@ -90,7 +90,7 @@ test "a canceled banquet keeps its claims, and takes no more until it's restored
     office.click("Cancel it")
 
     pass = k.open(k.bo)
-    expect pass.is_visible("Made Jus batch 1") and not pass.is_visible("Claim a batch of Jus")
+    expect pass.is_visible("Mark made: Jus batch 1") and not pass.is_visible("Claim a batch of Jus")
     expect not pass.is_visible("Restore")
     expect k.bo.send(k.claiming("Jus")) fails e and e.message == "This banquet has been canceled."
     pass.visit("/")
@@ -123,7 +123,7 @@ test "a banquet is over at noon UTC on the next day, and then only its batches c
     tab = k.open(k.chef, "counts")
     expect tab.is_visible("This banquet is over. Its list is kept as it was.")
     expect not tab.is_visible("Save counts") and not tab.is_visible("Add preparation")
-    tab.click("Made Jus batch 1")
+    tab.click("Mark made: Jus batch 1")
     expect k.stage(0).is_made
   })
 }

@@ -16,7 +16,7 @@ fn with_jus_and_rolls() -> Kitchen {
 
 fn progress(tab: BrowserTab, name: Str) -> List<Text> { on_card(tab, name, ".legend li") }
 
-// The batches to start, claimed and made, and the surplus portions.
+// The batches to start, claimed and made, and to spare.
 fn totals(tab: BrowserTab) -> List<Text> { tab.texts(css(".stats dd")) }
 
 test "a cook claims batches, makes one, and gives another back" {
@@ -26,11 +26,11 @@ test "a cook claims batches, makes one, and gives another back" {
     expect totals(tab) == ["7", "0", "0", "0"]
     for name in ["Jus", "Jus", "Jus", "Rolls"] { tab.click("Claim a batch of {name}") }
     expect on_card(tab, "Jus", ".verdict") == ["Covered"]
-    expect not tab.is_visible("Claim a batch of Jus")
+    expect not tab.is_visible("Claim a batch of Jus") and tab.is_disabled("No more needed")
 
-    tab.click("Made Jus batch 2")
+    tab.click("Mark made: Jus batch 2")
     expect progress(tab, "Jus") == ["1 made", "2 claimed", "0 unclaimed"]
-    expect totals(tab) == ["3", "3", "1", "10"]
+    expect totals(tab) == ["3", "3", "1", "0"]
 
     tab.click("Give back Jus batch 1")
     tab.click("Keep it")
@@ -48,7 +48,7 @@ test "a batch that's thrown out is needed again, and one marked by mistake can b
     tab = k.open(k.bo)
     for number in 1..=2 {
       tab.click("Claim a batch of Jus")
-      tab.click("Made Jus batch {number}")
+      tab.click("Mark made: Jus batch {number}")
     }
 
     tab.click(css("summary", text: "2 batches made"))
@@ -69,7 +69,7 @@ test "when the count falls the claims stay as surplus, and cover a later rise" {
     expect on_card(tab, "Jus", ".batch strong") == ["You", "cy", "cy"]
     expect on_card(tab, "Jus", ".surplus, .room")
       == ["Surplus of 25 portions, with 1 whole batch to spare", "Room for 25 more guests"]
-    expect totals(tab) == ["3", "3", "0", "25"]
+    expect totals(tab) == ["3", "3", "0", "1"]
 
     k.set_counts([81])
     wait(15s)
@@ -124,7 +124,7 @@ test "each person is offered only the buttons that they may press" {
     k.bo.send(k.claiming("Jus"))
     offered = [copy k.bo, copy k.cy, copy k.cora, copy k.chef].map(person => {
       tab = k.open(person)
-      (tab.is_visible("Claim a batch of Jus"), tab.is_visible("Made Jus batch 1"))
+      (tab.is_visible("Claim a batch of Jus"), tab.is_visible("Mark made: Jus batch 1"))
     })
 
     expect offered == [(true, true), (true, false), (false, false), (true, true)]

@@ -57,9 +57,9 @@ test "a cook is told the latest count, its reason, and just the extra batches" {
     office.type("Guests for Beef", "90")
     office.type("Reason, if there is one", "A coach party")
     office.click("Save counts")
-    wait(15s)
+    wait(3m)
     expect pass.texts(css(".latest :is(p, li)"))
-      == ["cora changed Beef from 55 to 90", "“A coach party”", "Jus 2 more batches to start"]
+      == ["cora changed Beef from 55 to 90, 3 minutes ago", "“A coach party”", "Jus +2 batches"]
     expect office.value("Reason, if there is one") == ""
   })
 }

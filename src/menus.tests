@@ -27,7 +27,7 @@ test "each menu shows its room, and the preparation that limits it" {
     k.add_preparation("Jus", 20, [1, 0, 0])     // 50 of 60
     k.add_preparation("Rolls", 35, [2, 1, 0])   // 122 of 140
     k.add_preparation("Butter", 11, [0, 1, 0])  // 22 of 22
-    expect k.open(k.cora, "counts").texts(css(".counts small")) == [
+    expect k.open(k.cora, "counts").texts(css(".counts .room")) == [
       "Room for 9 more guests · limited by Rolls",
       "No room for another guest · limited by Butter",
       "No preparations are listed for this menu",
@@ -45,17 +45,18 @@ test "the coordinator sees what a count would do to the batches before saving it
     expect tab.is_disabled("Save counts")
 
     tab.type("Guests for Beef", "59")
+    expect tab.texts(css(".counts .badge")) == ["was 50"]
     expect tab.texts(css(".preview p")) == ["72 → 81 guests", "The same batches cover it."]
     tab.click("One more for Beef")
-    expect tab.texts(css(".effects li")) == ["Rolls 1 more batch to start"]
+    expect tab.texts(css(".effects li")) == ["Rolls +1 batch"]
     tab.type("Guests for Beef", "20")
     expect tab.texts(css(".effects li"))
-      == ["Jus 1 fewer batch to start, 1 batch to spare", "Rolls 2 fewer batches to start"]
+      == ["Jus −1 batch, leaves 1 batch to spare", "Rolls −2 batches"]
     expect k.guests() == [50, 22]
 
     tab.click("Save counts")
     tab.type("Guests for Beef", "21")
-    expect tab.texts(css(".effects li")) == ["Jus no batch to spare any more"]
+    expect tab.texts(css(".effects li")) == ["Jus draws on the surplus"]
   })
 }
 

@@ -19,8 +19,11 @@ test "a cook sees only their own unfinished batches, and finishes them from ther
     expect tab.texts(css("li :is(h2, p)"))
       == ["Jus", "20 portions for Gala, Mar 6", "Butter", "15 portions for Gala, Mar 6"]
 
-    tab.click("Made Jus batch 1")
+    tab.click("Mark made: Jus batch 1")
     expect tab.texts(css("li h2")) == ["Butter"] and k.stage(0).is_made
+    tab.click("Undo")
+    expect tab.texts(css("li h2")) == ["Jus", "Butter"] and not k.stage(0).is_made
+    tab.click("Mark made: Jus batch 1")
     tab.click("Give back Butter batch 1")
     tab.click("Give back")
     expect tab.is_visible("You have nothing on the go.") and k.cooks() == ["bo", "cy"]

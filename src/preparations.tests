@@ -24,7 +24,7 @@ test "the chef lists a preparation, and its demand is added up across menus" {
     expect on_card(tab, "Rolls", ".demand") == ["122 portions, in batches of 48"]
     expect on_card(tab, "Rolls", ".sources") == ["Beef 50 × 2 + Fish 22"]
     expect on_card(tab, "Rolls", ".verdict") == ["3 to start"]
-    expect on_card(tab, "Rolls", ".room") == ["Room for 11 more on Beef or 22 more on Fish"]
+    expect on_card(tab, "Rolls", ".room") == ["Room for 11 more guests, or 22 on Fish"]
   })
 }
 
@@ -55,7 +55,7 @@ test "the chef edits a preparation, and then removes it" {
     tab.type("Note for the cooks", "Strain twice.")
     tab.click("Save")
     expect on_card(tab, "Jus", ".sources, .verdict, .note")
-      == ["Fish 22", "3 to start", "Strain twice."]
+      == ["3 to start", "Fish 22", "Strain twice."]
 
     tab.click("Edit Jus")
     tab.click("Remove")

@@ -32,7 +32,7 @@ test "a copy has the menus and preparations, but no guests and no batches" {
     tab.type("Guests for Beef", "21")
     tab.click("Save counts")
     tab.click("Prep list")
-    expect on_card(tab, "Rolls", ".sources, .verdict") == ["Beef 21 × 2 + Fish 0", "2 to start"]
+    expect on_card(tab, "Rolls", ".sources, .verdict") == ["2 to start", "Beef 21 × 2 + Fish 0"]
     expect k.guests() == [50, 22] and k.cooks() == ["bo"]
   })
 }

@@ -1,6 +1,5 @@
 // One batch, with the buttons for whoever may change it.
 import calls
-import icons { Icon }
 import widgets/dialog
 import widgets/relative_time { RelativeTime }
 import widgets/toasts
@@ -39,9 +38,8 @@ pub view BatchRow(batch: ListedBatch, label: Str, children: view()) {
           "Not made yet"
         </button>
       } else {
-        <button class="small" aria-label="Made {label}" on.click={mark_made(batch.stage.id, label)}>
-          <Icon name={icons.check}/>
-          "Made"
+        <button class="small" aria-label="Mark made: {label}" on.click={mark_made(batch.stage.id)}>
+          "Mark made"
         </button>
       }
     }
@@ -49,11 +47,13 @@ pub view BatchRow(batch: ListedBatch, label: Str, children: view()) {
 }
 
 // The row leaves its list once it's made, so this isn't one of the view's handlers.
-action mark_made(id: Text, label: Text) {
-  skip if running for id
+action mark_made(id: Text) {
+  restart if running for id
 
   await Server.batches.set_made(id, true)
-  toasts.show("{label} is made.", kind: :success)
+  if await toasts.show_with_button("Marked made.", "Undo", kind: :success) {
+    await Server.batches.set_made(id, false)
+  }
 }
 
 fn confirm_removal(batch: ListedBatch, verb: Str) -> Bool {

@@ -1,10 +1,16 @@
-.stepper { display: grid; grid-template-columns: auto 5.5rem auto; gap: .375rem; flex: none }
-.stepper input { text-align: center; font-size: 1.125rem; font-weight: 600 }
-
 .counts-form { display: grid; gap: 1.5rem 2.5rem; align-items: start; max-width: none }
-.counts strong { font-size: 1.0625rem }
-.counts .ghost { margin-block: -.5rem; vertical-align: middle; color: var(--muted-foreground) }
-.hint { font-size: .875rem }
+.counts { margin: 0; padding: 0; list-style: none }
+.counts li {
+  display: grid; grid-template-columns: minmax(0, 1fr) auto; align-items: center; gap: .125rem .75rem;
+  margin: 0; padding-block: .75rem; border-block-end: 1px solid var(--border);
+}
+.menu-name { display: flex; align-items: center; gap: .25rem; font-size: 1.0625rem; overflow-wrap: anywhere }
+.menu-name button { flex: none; color: var(--muted-foreground) }
+.room { grid-column: 1 / -1; margin: 0 }
+.room, .hint { font-size: .875rem }
+
+.stepper { display: grid; grid-template-columns: auto 4.75rem auto; gap: .375rem }
+.stepper input { text-align: center; font-size: 1.125rem; font-weight: 600 }
 .total { font-size: 1.375rem; font-weight: 600 }
 
 @media (width > 56rem) {

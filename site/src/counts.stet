@@ -45,24 +45,15 @@ view CountsForm(board: Board, on.edit_menu: Text) {
     }
   >
     <div class="stack">
-      <ul class="list counts">
+      <ul class="counts">
         for i, count in @draft.menus {
           menu = board.menus.first_where(it => count.menu_id.value() == it.id) else continue
-          <li>
-            <div>
-              <strong>{menu.name}</strong>
-              <button
-                type="button"
-                class="ghost icon small"
-                aria-label="Edit {menu.name}"
-                on.click={on.edit_menu(menu.id)}
-              >
-                <Icon name={icons.pencil}/>
-              </button>
-              <small>{room(menu, board)}</small>
-            </div>
-            <Stepper menu={menu} guests={edit @draft.menus[i].guests}/>
-          </li>
+          <CountRow
+            menu={menu}
+            board={board}
+            guests={edit @draft.menus[i].guests}
+            on.edit={on.edit_menu(menu.id)}
+          />
         }
       </ul>
       <p class="muted hint">
@@ -77,6 +68,27 @@ view CountsForm(board: Board, on.edit_menu: Text) {
       <button class="primary" disabled={@draft.value() == board.counts}>"Save counts"</button>
     </div>
   </form>
+}
+
+view CountRow(menu: Menu, board: Board, edit guests: Draft<Guests>, on.edit) {
+  <li>
+    <div class="menu-name">
+      <strong>{menu.name}</strong>
+      <button
+        type="button"
+        class="ghost icon small"
+        aria-label="Edit {menu.name}"
+        on.click={on.edit()}
+      >
+        <Icon name={icons.pencil}/>
+      </button>
+      if @guests.value() != menu.guests {
+        <span class="badge warning">"was {menu.guests.with_commas()}"</span>
+      }
+    </div>
+    <Stepper menu={menu} guests={edit @guests}/>
+    <p class="room muted">{room(menu, board)}</p>
+  </li>
 }
 
 // A count that isn't a number yet is taken to be as it was saved.

@@ -17,18 +17,14 @@ fn describe(effect: Effect) -> Text {
   Effect { before, after, .. } = effect
   more = after.still_needed - before.still_needed
   var parts = List<Text>()
-  if more > 0 {
-    parts.push("{more.with_noun("more batch", "more batches")} to start")
-  }
+  if more > 0 { parts.push("+{words.batches(more)}") }
 
-  if more < 0 {
-    parts.push("{(-more).with_noun("fewer batch", "fewer batches")} to start")
-  }
+  if more < 0 { parts.push("−{words.batches(-more)}") }
 
   if after.surplus_batches > 0 {
-    parts.push("{words.batches(after.surplus_batches)} to spare")
+    parts.push("leaves {words.batches(after.surplus_batches)} to spare")
   } else if before.surplus_batches > 0 {
-    parts.push("no batch to spare any more")
+    parts.push("draws on the surplus")
   }
 
   parts.join(", ")

@@ -46,10 +46,13 @@ pub view LatestChange(entry: ListedEntry) {
     <aside class="latest" role="status">
       <Icon name={icons.bell_ring}/>
       <div class="what">
-        <p><strong>{entry.person}</strong>" {describe(entry.event)}"</p>
+        <p>
+          <strong>{entry.person}</strong>
+          " {describe(entry.event)}, "
+          <RelativeTime at={entry.at} is_past={true}/>
+        </p>
         <Consequences change={change}/>
       </div>
-      <RelativeTime class="muted" at={entry.at} is_past={true}/>
     </aside>
   }
 }

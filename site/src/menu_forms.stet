@@ -8,7 +8,7 @@ import ./layout { Field }
 
 pub view NewMenuForm(banquet_id: Text) {
   <form
-    class="row new-menu"
+    class="new-menu"
     on.submit={
       await Server.menus.add(banquet_id, form)
       form.reset()

@@ -1,2 +1,2 @@
-.claims { max-width: 48rem; overflow-wrap: anywhere }
+.claims { --about-width: 18rem; max-width: 48rem; overflow-wrap: anywhere }
 .note { white-space: pre-line }

@@ -9,7 +9,7 @@ pub view PrepList(board: Board) {
   var is_adding = false
   var edited_id: Text? = none
 
-  if board.latest_change is some(entry) { <LatestChange entry={entry}/> }
+  if board.status is :open and board.latest_change is some(entry) { <LatestChange entry={entry}/> }
   if not board.lines.is_empty() { <Totals board={board}/> }
   <div class="row">
     <h2>"Preparations"</h2>
@@ -52,12 +52,12 @@ view Totals(board: Board) {
   <dl class="stats">
     <div>
       <dt>
-        if board.status is :open { "Batches to start" } else { "Batches not started" }
+        if board.status is :open { "Batches to start" } else { "Not started" }
       </dt>
       <dd>{@tallies.sum(it => it.still_needed()).with_commas()}</dd>
     </div>
     <div><dt>"Claimed"</dt><dd>{(board.batches.size - @made).with_commas()}</dd></div>
     <div><dt>"Made"</dt><dd>{@made.with_commas()}</dd></div>
-    <div><dt>"Surplus portions"</dt><dd>{@tallies.sum(it => it.surplus()).with_commas()}</dd></div>
+    <div><dt>"To spare"</dt><dd>{@tallies.sum(it => it.surplus_batches()).with_commas()}</dd></div>
   </dl>
 }

@@ -1,0 +1,35 @@
+// The sentences on a preparation's card.
+import ../../share/demand { Line, Menu, Recipe }
+import ../../share/tally { Tally }
+import ./words
+
+// Shows the sum, as in "Beef 50 × 2 + Fish 22".
+pub fn sources(recipe: Recipe, menus: [Menu]) -> Text {
+  terms = menus.filter_map(menu => match recipe.portions_each(menu) {
+    0 => none
+    1 => some("{menu.name} {menu.guests.with_commas()}")
+    portions => some("{menu.name} {menu.guests.with_commas()} × {portions}")
+  })
+
+  if terms.is_empty() { "No menu uses this any more." } else { terms.join(" + ") }
+}
+
+pub fn surplus(tally: Tally) -> Text {
+  portions = "Surplus of {words.portions(tally.surplus())}"
+  if tally.surplus_batches() == 0 { return portions }
+  "{portions}, with {tally.surplus_batches().with_noun("whole batch", "whole batches")} to spare"
+}
+
+// Gives the room that every menu has, and then any menus that have more, since their guests get
+// fewer portions. It's none if no menu uses the preparation.
+pub fn room(line: Line, menus: [Menu]) -> Text? {
+  least = try menus.filter_map(menu => line.room_for(menu, menus)).min()
+  var text = words.room(least)
+  for menu in menus {
+    if line.room_for(menu, menus) is some(more) and more > least {
+      text.add(", or {more.with_commas()} on {menu.name}")
+    }
+  }
+
+  text
+}
