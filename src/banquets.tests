@@ -57,6 +57,9 @@ test "the list shows each banquet's guests, and its batches" {
     k.set_counts([10, 0])
     wait(15s)
     expect tab.texts(css(".badge")) == ["Covered"]
+    k.set_counts([0, 0])
+    wait(15s)
+    expect tab.texts(css(".badge")) == ["No guests yet"]
   })
 }
 

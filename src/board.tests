@@ -130,3 +130,40 @@ test "each person is offered only the buttons that they may press" {
     expect offered == [(true, true), (true, false), (false, false), (true, true)]
   })
 }
+
+test "a cook sees each menu's guests and room, and a menu that nothing is listed for" {
+  play(() => {
+    k = with_jus_and_rolls()
+    k.cora.send(Server.menus.add(k.id, "Vegan", 4))
+
+    // There are 10 portions of jus to spare, and 38 rolls.
+    expect k.open(k.bo).texts(css(".menus li > *")) == [
+      "Beef 50", "Room for 10 more guests",
+      "Fish 22", "Room for 38 more guests",
+      "Vegan 4", "No preparations yet",
+    ]
+  })
+}
+
+test "the list can be searched, and hides a preparation only while all of it is made" {
+  play(() => {
+    k = gala()
+    k.add_preparation("Jus", 50, [1, 0])
+    k.add_preparation("Crème", 30, [0, 1])
+    k.bo.send(k.claiming("Jus"))
+    tab = k.open(k.bo)
+    tab.type("Find a preparation", "creme")
+    expect tab.texts(css("h3")) == ["Crème"]
+    tab.type("Find a preparation", "soup")
+    expect tab.is_visible("No preparation matches.")
+    tab.type("Find a preparation", "")
+
+    tab.click("Hide finished")
+    expect tab.texts(css("h3")) == ["Jus", "Crème"]
+    tab.click("Mark made: Jus batch 1")
+    expect tab.texts(css("h3")) == ["Crème"]
+    k.set_counts([51])
+    wait(15s)
+    expect tab.texts(css("h3")) == ["Jus", "Crème"]
+  })
+}

@@ -1,33 +1,61 @@
 // The prep list, which has a card for each preparation.
 import icons { Icon }
+import text_search
+import ../../share/demand { Line }
 import ../../src/board { Board }
 import ./history { LatestChange }
+import ./overview { Overview }
 import ./prep_card { PrepCard }
 import ./preparation_forms { NewPreparationDialog, PreparationDialog }
 
 pub view PrepList(board: Board) {
-  var is_adding = false
-  var edited_id: Text? = none
-
   if board.status is :open and board.latest_change is some(entry) { <LatestChange entry={entry}/> }
-  if not board.lines.is_empty() { <Totals board={board}/> }
-  <div class="row">
-    <h2>"Preparations"</h2>
-    if board.may_prepare and not board.menus.is_empty() {
-      <button class="end" on.click={@is_adding = true}>
-        <Icon name={icons.plus}/>"Add preparation"
-      </button>
-    }
-  </div>
-  if board.menus.is_empty() {
+  if board.menus.is_empty() and board.lines.is_empty() {
     <p class="empty">
       "This banquet needs its menus first. The coordinator or a chef adds them under Guest counts."
     </p>
-  } else if board.lines.is_empty() {
+  } else {
+    <Overview board={board}/>
+    <Preparations board={board}/>
+  }
+}
+
+view Preparations(board: Board) {
+  var search = ""
+  var hides_finished = false
+  var is_adding = false
+  var edited_id: Text? = none
+  live shown = board.lines.filter(line => {
+    text_search.contains(line.recipe.name, @search)
+      and not (@hides_finished and is_finished(line, board))
+  })
+
+  <div class="row tools">
+    <h2>"Preparations"</h2>
+    if not board.lines.is_empty() {
+      <label>
+        <input type="checkbox" role="switch" checked={edit @hides_finished}/>"Hide finished"
+      </label>
+      <input
+        type="search"
+        aria-label="Find a preparation"
+        placeholder="Find…"
+        value={edit @search}
+      />
+    }
+    if board.may_prepare {
+      <button on.click={@is_adding = true}><Icon name={icons.plus}/>"Add preparation"</button>
+    }
+  </div>
+  if board.lines.is_empty() {
     <p class="empty">"The chef hasn't listed any preparations yet."</p>
+  } else if @shown.is_empty() {
+    <p class="empty">
+      if @search.is_blank() { "Everything is made." } else { "No preparation matches." }
+    </p>
   }
   <div class="cards">
-    for line in board.lines {
+    for line in @shown {
       <PrepCard line={line} board={board} on.edit={@edited_id = line.id}/>
     }
   </div>
@@ -45,19 +73,7 @@ pub view PrepList(board: Board) {
   }
 }
 
-view Totals(board: Board) {
-  live tallies = board.lines.map(line => line.tally(board.menus))
-  live made = board.batches.count(batch => batch.stage.is_made)
-
-  <dl class="stats">
-    <div>
-      <dt>
-        if board.status is :open { "Batches to start" } else { "Not started" }
-      </dt>
-      <dd>{@tallies.sum(it => it.still_needed()).with_commas()}</dd>
-    </div>
-    <div><dt>"Claimed"</dt><dd>{(board.batches.size - @made).with_commas()}</dd></div>
-    <div><dt>"Made"</dt><dd>{@made.with_commas()}</dd></div>
-    <div><dt>"To spare"</dt><dd>{@tallies.sum(it => it.surplus_batches()).with_commas()}</dd></div>
-  </dl>
+fn is_finished(line: Line, board: Board) -> Bool {
+  line.tally(board.menus).still_needed() == 0
+    and board.batches.all(batch => batch.preparation_id != line.id or batch.stage.is_made)
 }

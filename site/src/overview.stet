@@ -1,0 +1,42 @@
+// The figures above the prep list: its totals, and each menu's guests and room.
+import ../../share/demand { Menu }
+import ../../src/board { Board }
+import ./words
+
+pub view Overview(board: Board) {
+  if not board.lines.is_empty() { <Totals board={board}/> }
+  <ul class="menus" aria-label="Menus">
+    for menu in board.menus { <MenuCount menu={menu} board={board}/> }
+  </ul>
+}
+
+view Totals(board: Board) {
+  live tallies = board.lines.map(line => line.tally(board.menus))
+  live made = board.batches.count(batch => batch.stage.is_made)
+
+  <dl class="stats">
+    <Total
+      label={if board.status is :open { "Batches to start" } else { "Not started" }}
+      count={@tallies.sum(it => it.still_needed())}
+    />
+    <Total label="Claimed" count={board.batches.size - @made}/>
+    <Total label="Made" count={@made}/>
+    <Total label="To spare" count={@tallies.sum(it => it.surplus_batches())}/>
+  </dl>
+}
+
+view Total(label: Str, count: Int) {
+  <div><dt>{label}</dt><dd>{count.with_commas()}</dd></div>
+}
+
+view MenuCount(menu: Menu, board: Board) {
+  <li>
+    <p>"{menu.name} "<strong>{menu.guests.with_commas()}</strong></p>
+    if board.status is :open {
+      match demand.room_for(menu, board.menus, board.lines) {
+        some(guests) => <small class="muted">{words.room(guests)}</small>
+        none => <small class="warning">"No preparations yet"</small>
+      }
+    }
+  </li>
+}
