@@ -130,3 +130,12 @@ test "a banquet is over at noon UTC on the next day, and then only its batches c
     expect k.stage(0).is_made
   })
 }
+
+test "a banquet isn't called covered while some guests have nothing listed for them" {
+  play(() => {
+    k = gala()
+    k.add_preparation("Jus", 50, [1, 0])
+    k.bo.send(k.claiming("Jus"))
+    expect k.bo.open_tab("/").texts(css(".badge")) == ["Nothing listed for Fish"]
+  })
+}

@@ -6,11 +6,13 @@ import ./banquets { Details }
 import ./preparations
 import ./state { Banquet, State }
 
+// `unlisted_menus` names those that have guests but no preparations.
 pub data Upcoming {
   key id: Text,
   details: Details,
   guests: Int,
   preparations: Int,
+  unlisted_menus: List<Text>,
   still_needed: Int,
   started: Int,
 }
@@ -41,11 +43,16 @@ export query earlier(user: User, db: State, now: Now) -> List<Earlier> {
 
 fn summarize(db: State, id: Str, banquet: Banquet) -> Upcoming {
   lines = preparations.lines_of(db, id)
+  unlisted = banquet.menus.filter(menu => {
+    menu.guests > 0 and lines.all(line => line.recipe.portions_each(menu) == 0)
+  })
+
   Upcoming {
     id,
     details: Details(banquet),
     guests: demand.all_guests(banquet.menus),
     preparations: lines.size,
+    unlisted_menus: unlisted.map(menu => Text(menu.name)),
     still_needed: lines.sum(line => line.tally(banquet.menus).still_needed()),
     started: lines.sum(line => line.started),
   }

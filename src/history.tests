@@ -59,7 +59,7 @@ test "a cook is told the latest count, its reason, and just the extra batches" {
     office.click("Save counts")
     wait(3m)
     expect pass.texts(css(".latest :is(p, li)"))
-      == ["cora changed Beef from 55 to 90, 3 minutes ago", "“A coach party”", "Jus +2 batches"]
+      == ["cora changed Beef from 55 to 90 · 3 minutes ago", "“A coach party”", "Jus +2 batches"]
     expect office.value("Reason, if there is one") == ""
   })
 }

@@ -154,3 +154,19 @@ test "a cook isn't offered the counts, and can't change them or the menus" {
     expect k.bo.send(Server.menus.remove(k.id, Seen.of(beef))) fails e and e.kind is :forbidden
   })
 }
+
+test "a count that's being typed survives menus being added and removed" {
+  play(() => {
+    k = gala()
+    k.set_counts([0])
+    tab = k.open(k.cora, "counts")
+    tab.type("Guests for Fish", "30")
+    k.chef.send(Server.menus.add(k.id, "Vegan", 4))
+    k.chef.send(Server.menus.remove(k.id, Seen.of(k.menu("Beef"))))
+    scenarios.wait(15s)
+    expect tab.texts(css(".preview .total")) == ["26 → 34 guests"]
+    tab.click("Save counts")  // This press only points out the other changes.
+    tab.click("Save counts")
+    expect k.guests() == [30, 4]
+  })
+}

@@ -59,13 +59,11 @@ pub fn lines_of(db: State, banquet_id: Str) -> List<Line> {
     .map(row => Line { id: row.key(), recipe: row.value().recipe, started: db.started(row.key()) })
 }
 
+// A menu may have been removed while the chef was typing. It had no guests, so it's just left out.
 fn checked_recipe(typed: RecipeForm, banquet: Banquet) -> Recipe {
-  recipe = typed.recipe()
+  var recipe = typed.recipe()
+  recipe.per_guest.retain((menu_id, _) => banquet.menus.any(menu => menu.id == menu_id))
   if recipe.per_guest.is_empty() { fail calls.invalid("Tick at least one menu that uses it.") }
-  if recipe.per_guest.any((menu_id, _) => not banquet.menus.any(menu => menu.id == menu_id)) {
-    fail calls.invalid("One of those menus has just been removed. Check the list, and save again.")
-  }
-
   recipe
 }
 

@@ -3,6 +3,7 @@ import server/scenarios
 import ../share/recipe_form { MenuUse }
 import ./kitchen { gala, on_card }
 import ./main { play }
+import ./menus
 
 with scenarios, test_tabs
 
@@ -75,7 +76,7 @@ test "a preparation isn't listed twice, or for a menu that has gone" {
       name: "Dip",
       batch_size: 5,
       uses,
-    })) fails e and e.message.contains("has just been removed")
+    })) fails e and e.message == "Tick at least one menu that uses it."
   })
 }
 
@@ -94,5 +95,22 @@ test "nobody but a chef is offered the preparations to change, or can change the
       and e.kind is :forbidden
     expect person.send(Server.preparations.remove(jus.id, Seen.of(jus.recipe))) fails e
       and e.kind is :forbidden
+  })
+}
+
+test "a new preparation can still be saved if one of its menus is removed meanwhile" {
+  play(() => {
+    k = gala()
+    k.set_counts([0])
+    tab = k.open(k.chef)
+    tab.click("Add preparation")
+    tab.type("Name", "Rolls")
+    tab.type("Portions that one batch makes", "48")
+    tab.click("Beef")
+    tab.click("Fish")
+    k.cora.send(Server.menus.remove(k.id, Seen.of(k.menu("Beef"))))
+    scenarios.wait(15s)
+    tab.click("Add to the list")
+    expect on_card(tab, "Rolls", ".sources") == ["Fish 22"]
   })
 }

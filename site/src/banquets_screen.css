@@ -11,4 +11,4 @@
 .about a::after { content: ""; position: absolute; inset: 0 }
 
 .progress { display: flex; flex-direction: row-reverse; align-items: center; gap: .75rem }
-.progress .badge { font-size: .9375rem; padding: .25rem .75rem }
+.progress .badge { font-size: .9375rem; padding: .25rem .75rem; white-space: normal }

@@ -65,6 +65,10 @@ view BanquetRow(banquet: Upcoming) {
         <span class="badge">"No guests yet"</span>
       } else if banquet.still_needed > 0 {
         <span class="badge primary">"{words.batches(banquet.still_needed)} to start"</span>
+      } else if not banquet.unlisted_menus.is_empty() {
+        <span class="badge warning">
+          "Nothing listed for {locale.list(banquet.unlisted_menus)}"
+        </span>
       } else {
         <span class="badge success">"Covered"</span>
       }

@@ -48,7 +48,7 @@ pub view LatestChange(entry: ListedEntry) {
       <div class="what">
         <p>
           <strong>{entry.person}</strong>
-          " {describe(entry.event)}, "
+          " {describe(entry.event)} · "
           <RelativeTime at={entry.at} is_past={true}/>
         </p>
         <Consequences change={change}/>
