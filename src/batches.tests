@@ -2,6 +2,7 @@ import calls { Edit }
 import tasks
 import server/scenarios { anonymous, kill, start }
 import ../share/recipe_form { RecipeForm }
+import ./calendar
 import ./kitchen { Kitchen, gala }
 import ./main { play }
 import ./people { invited }
@@ -141,5 +142,56 @@ test "a preparation that has batches can be edited, but not resized or removed" 
 
     k.bo.send(Server.batches.remove(Seen.of(k.stage(0))))
     resize_jus(k, 40)
+  })
+}
+
+// ## Against a model
+
+type Few = Int where 0 <= it <= 7
+type Step = count(beef: Few, fish: Few) | claim_one(is_bo: Bool) | mark(Few, Bool) | remove(Few)
+type Steps = List<Step> where it.size <= 25
+
+// The spec's rule, by counting up. Beef gets two portions, fish gets one, and a batch makes five.
+fn needed_by_hand(beef: Int, fish: Int, started: Int) -> Int {
+  var needed = 0
+  while (started + needed) * 5 < 2 * beef + fish { needed += 1 }
+  needed
+}
+
+test "the server agrees with a whiteboard through any run of counts and claims" (steps: Steps) {
+  set_time_limit(5m)
+  play(() => {
+    k = gala()
+    k.add_preparation("Jus", 5, [2, 1])
+    k.set_counts([3, 5])
+    var guests = (3, 5), whiteboard = List<(Text, Bool)>()
+    for step in steps {
+      match step {
+        :count(beef, fish) => {
+          k.set_counts([beef, fish])
+          guests = (beef, fish)
+        }
+        :claim_one(is_bo) => {
+          is_refused = (if is_bo { k.bo } else { k.cy }).send(k.claiming("Jus")) fails _
+          expect is_refused == (needed_by_hand(guests.0, guests.1, whiteboard.size) == 0)
+          if not is_refused {
+            whiteboard.push((if is_bo { "bo" } else { "cy" }, false))
+          }
+        }
+        :mark(at, is_made) if at < whiteboard.size => {
+          k.chef.send(Server.batches.set_made(k.stage(at).id, is_made))
+          whiteboard[at].1 = is_made
+        }
+        :remove(at) if at < whiteboard.size => {
+          k.chef.send(Server.batches.remove(Seen.of(k.stage(at))))
+          _ = whiteboard.remove(at)
+        }
+        else => continue
+      }
+
+      expect k.board().batches.map(batch => (batch.cook, batch.stage.is_made)) == whiteboard
+      expect k.bo.send(Server.calendar.upcoming())[0].still_needed
+        == needed_by_hand(guests.0, guests.1, whiteboard.size)
+    }
   })
 }
