@@ -36,7 +36,14 @@ fn add_with_recipes(
   recipes: [Recipe],
 ) -> Text {
   banquet_id = banquets.insert(edit db, edit tx, details, menus)
+  spec earlier = db.preparations
   for recipe in recipes {
+    // The proofs of the rules need to know that this only adds rows, and only to the new banquet.
+    invariant every id: Text {
+      identical(db.preparations.row(id), earlier.row(id))
+        or (earlier.row(id) is none and db.preparations.row(id)?.banquet_id == banquet_id)
+    }
+
     db.preparations.insert(tx.new_id(), Preparation { banquet_id, recipe })
   }
 
