@@ -139,3 +139,18 @@ test "a banquet isn't called covered while some guests have nothing listed for t
     expect k.bo.open_tab("/").texts(css(".badge")) == ["Nothing listed for Fish"]
   })
 }
+
+test "banquets that are over leave the first screen, and are listed with the latest first" {
+  play(() => {
+    (cora, _) = invited("cora", :coordinator)
+    for (name, day) in [("Lunch", 1), ("Wedding", 9), ("Awards", 3), ("Tea", 2)] {
+      _ = cora.send(Server.banquets.add(Details { name, date: march(day) }))
+    }
+
+    wait(4 * 24h)
+    tab = cora.open_tab("/")
+    expect tab.texts(css("li h2")) == ["Wedding"]
+    tab.click("Past and canceled banquets")
+    expect tab.texts(css("tbody a")) == ["Awards", "Tea", "Lunch"]
+  })
+}

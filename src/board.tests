@@ -167,3 +167,16 @@ test "the list can be searched, and hides a preparation only while all of it is 
     expect tab.texts(css("h3")) == ["Jus", "Crème"]
   })
 }
+
+test "a batch shows when it was claimed, and then when it was made" {
+  play(() => {
+    k = with_jus_and_rolls()
+    for _ in 0..2 { k.bo.send(k.claiming("Jus")) }
+    wait(20m)
+    k.bo.send(Server.batches.set_made(k.stage(0).id, true))
+    wait(5m)
+    tab = k.open(k.cy)
+    tab.click(css("summary"))
+    expect on_card(tab, "Jus", ".batch small") == ["claimed 25 minutes ago", "made 5 minutes ago"]
+  })
+}

@@ -1,10 +1,13 @@
 import calls { Edit, Seen }
 import test_tabs { BrowserTab, css }
 import server/scenarios { wait }
+import ../share/recipe_form { RecipeForm }
+import ./banquets { Details }
 import ./batches
 import ./kitchen { gala }
 import ./main { play }
 import ./menus
+import ./preparations
 
 with scenarios, test_tabs
 
@@ -74,5 +77,41 @@ test "the older page starts where the newest one ends" {
     expect entries(tab).size == 5 and entries(tab)[0] == "cora changed Beef from 1 to 2"
     tab.click("Only changes to the counts")
     expect entries(tab)[0] == "cora changed Beef from 51 to 52"
+  })
+}
+
+test "the history has edits, removals and cancellations too" {
+  play(() => {
+    k = gala()
+    k.add_preparation("Jus", 20, [1, 0])
+    k.bo.send(k.claiming("Jus"))
+    for is_made in [true, false] { k.bo.send(Server.batches.set_made(k.stage(0).id, is_made)) }
+    k.bo.send(Server.batches.remove(Seen.of(k.stage(0))))
+    (jus, details) = (k.line("Jus"), k.board().details)
+    saved = RecipeForm(jus.recipe, k.board().menus)
+    _ = k.chef.send(Server.preparations.update(jus.id, Edit.of(saved, RecipeForm {
+      ..saved,
+      name: "Gravy",
+    })))
+
+    k.chef.send(Server.preparations.remove(jus.id, Seen.of(k.line("Gravy").recipe)))
+    for is_canceled in [true, false] {
+      k.cora.send(Server.banquets.set_canceled(k.id, Seen.of(details), is_canceled))
+    }
+
+    _ = k.cora.send(Server.banquets.update(k.id, Edit.of(details, Details {
+      ..details,
+      note: "Terrace",
+    })))
+
+    expect entries(k.open(k.bo, "history"))[..7] == [
+      "cora edited the banquet's name or notes",
+      "cora restored the banquet",
+      "cora canceled the banquet",
+      "Chef took Gravy off the list",
+      "Chef edited Gravy",
+      "bo gave back a batch of Jus",
+      "bo marked a batch of Jus not made yet",
+    ]
   })
 }

@@ -1,8 +1,9 @@
 import calls { Seen }
 import test_tabs { css }
 import server/scenarios { wait }
-import ./kitchen { gala }
+import ./kitchen { Kitchen, gala }
 import ./main { play }
+import ./templates
 
 with scenarios, test_tabs
 
@@ -45,5 +46,16 @@ test "a cook is warned when their batch may no longer be wanted" {
     k.cora.send(Server.banquets.set_canceled(k.id, Seen.of(k.board().details), true))
     wait(15s)
     expect tab.texts(css("p.warning")) == ["This banquet is canceled."]
+  })
+}
+
+test "the batches for the soonest banquet come first" {
+  play(() => {
+    k = gala()
+    k.add_preparation("Jus", 20, [1, 0])
+    k.bo.send(k.claiming("Jus"))
+    sooner = Kitchen { ..k, id: k.chef.send(Server.templates.add_sample()) }
+    k.bo.send(sooner.claiming("Poached pears"))
+    expect k.bo.open_tab("/mine").texts(css("li h2")) == ["Poached pears", "Jus"]
   })
 }
