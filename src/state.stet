@@ -7,8 +7,8 @@ import server/store
 import ../share/demand { Menu, Recipe }
 import ../share/events { Event }
 import ../share/values { Name, Note }
-import ./roles { Role }
 import ./changes
+import ./roles { Role }
 
 // A form shows the message that follows each `where`.
 pub type UserName = Text
@@ -28,8 +28,7 @@ pub fn Banquet.status(self, now: Moment) -> Status {
   if @is_canceled { :canceled } else if has_passed(@date, now) { :over } else { :open }
 }
 
-// The server doesn't know the kitchen's time zone, so a day lasts until it has ended in all of
-// them.
+// The server doesn't know the kitchen's time zone, so a day lasts until it has ended everywhere.
 pub fn has_passed(date: time.Date, now: Moment) -> Bool { now >= date.start_of_day() + 36h }
 
 pub data Preparation { banquet_id: Text, recipe: Recipe }
