@@ -49,6 +49,10 @@ test "the coordinator sees what a count would do to the batches before saving it
     expect tab.texts(css(".preview p")) == ["72 → 81 guests", "The same batches cover it."]
     tab.click("One more for Beef")
     expect tab.texts(css(".effects li")) == ["Rolls +1 batch"]
+    expect tab.texts(css(".counts .room")) == [
+      "No room for another guest · limited by Jus",
+      "Room for 33 more guests · limited by Rolls",
+    ]
     tab.type("Guests for Beef", "20")
     expect tab.texts(css(".effects li"))
       == ["Jus −1 batch, leaves 1 batch to spare", "Rolls −2 batches"]

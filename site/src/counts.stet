@@ -3,7 +3,7 @@ import editing { Draft }
 import icons { Icon }
 import locale
 import widgets/toasts
-import ../../share/demand { Menu }
+import ../../share/demand { Line, Menu }
 import ../../share/effects
 import ../../share/values { Guests }
 import ../../src/board { Board }
@@ -50,14 +50,14 @@ view CountsForm(board: Board, on.edit_menu: Text) {
           menu = board.menus.first_where(it => count.menu_id.value() == it.id) else continue
           <CountRow
             menu={menu}
-            board={board}
+            room={room(menu, @typed, board.lines)}
             guests={edit @draft.menus[i].guests}
             on.edit={on.edit_menu(menu.id)}
           />
         }
       </ul>
       <p class="muted hint">
-        "Room is how many guests a saved count can gain before the list needs another batch. "
+        "Room is how many guests could be added to these numbers before the list needs another batch. "
         "Menus that share a preparation share its room."
       </p>
     </div>
@@ -70,7 +70,7 @@ view CountsForm(board: Board, on.edit_menu: Text) {
   </form>
 }
 
-view CountRow(menu: Menu, board: Board, edit guests: Draft<Guests>, on.edit) {
+view CountRow(menu: Menu, room: Str, edit guests: Draft<Guests>, on.edit) {
   <li>
     <div class="menu-name">
       <strong>{menu.name}</strong>
@@ -87,7 +87,7 @@ view CountRow(menu: Menu, board: Board, edit guests: Draft<Guests>, on.edit) {
       }
     </div>
     <Stepper menu={menu} guests={edit @guests}/>
-    <p class="room muted">{room(menu, board)}</p>
+    <p class="room muted">{room}</p>
   </li>
 }
 
@@ -97,10 +97,10 @@ fn as_typed(menu: Menu, draft: Draft<Counts>) -> Menu {
   Menu { ..menu, guests: draft.menus[at].guests.value() else menu.guests }
 }
 
-fn room(menu: Menu, board: Board) -> Text {
-  guests = demand.room_for(menu, board.menus, board.lines)
-    else return "No preparations are listed for this menu"
-  tightest = board.lines.filter(line => line.room_for(menu, board.menus) == guests)
+fn room(menu: Menu, menus: [Menu], lines: [Line]) -> Text {
+  guests =
+    demand.room_for(menu, menus, lines) else return "No preparations are listed for this menu"
+  tightest = lines.filter(line => line.room_for(menu, menus) == guests)
   "{words.room(guests)} · limited by {locale.list(tightest.map(line => Text(line.recipe.name)))}"
 }
 
