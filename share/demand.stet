@@ -31,7 +31,12 @@ pub fn Recipe.tally(self, menus: [Menu], started: Size) -> Tally {
 // One line of the prep list: a preparation, and how many of its batches are claimed or made.
 pub data Line { key id: Text, recipe: Recipe, started: Size }
 
-pub fn Line.tally(self, menus: [Menu]) -> Tally { @recipe.tally(menus, @started) }
+pub fn Line.tally(self, menus: [Menu]) -> Tally {
+  claim result.portions == menus.sum(menu => menu.guests * @recipe.portions_each(menu))
+  claim result.batch_size == @recipe.batch_size and result.started == @started
+
+  @recipe.tally(menus, @started)
+}
 
 // How many more guests one menu can take, if the other menus stay as they are, before this line
 // needs another batch. It's none if the menu doesn't use the preparation.

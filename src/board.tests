@@ -1,8 +1,10 @@
 // Scenes on the prep list, which read back the figures that the kitchen works from.
 import test_tabs { BrowserTab, css }
-import server/scenarios { wait }
+import server/scenarios { anonymous, wait }
 import ./kitchen { Kitchen, gala, on_card }
+import ./calendar
 import ./main { play }
+import ./people { invited }
 
 with scenarios, test_tabs
 
@@ -178,5 +180,22 @@ test "a batch shows when it was claimed, and then when it was made" {
     tab = k.open(k.cy)
     tab.click(css("summary"))
     expect on_card(tab, "Jus", ".batch small") == ["claimed 25 minutes ago", "made 5 minutes ago"]
+  })
+}
+
+test "a stranger, or a cook who has left, sees nothing, and the cook's claim stays" {
+  play(() => {
+    k = with_jus_and_rolls()
+    (di, di_id) = invited("di")
+    di.send(k.claiming("Jus"))
+    k.chef.send(Server.people.set_disabled(di_id, true))
+    for person in [di, anonymous()] {
+      expect person.send(Server.board.get(k.id)) fails e and e.kind is :signed_out
+      expect person.send(Server.calendar.upcoming()) fails e and e.kind is :signed_out
+      expect person.send(Server.history.list(k.id, false, none)) fails e and e.kind is :signed_out
+      expect person.send(k.claiming("Jus")) fails e and e.kind is :signed_out
+    }
+
+    expect k.cooks() == ["di"]
   })
 }

@@ -49,7 +49,9 @@ pub fn claims_are_in_time(before: State, after: State, tx: Tx) -> Bool {
     batch => batch.preparation_id,
     id => {
       after.preparations.get(id) is some(preparation)
-        and after.banquets.get(preparation.banquet_id)?.status(tx.now) == :open
+        and after.banquets.get(preparation.banquet_id) is some(banquet)
+        and not banquet.is_canceled
+        and not state.has_passed(banquet.date, tx.now)
     },
   )
 }
