@@ -18,7 +18,21 @@ The list:
 - The batches still needed are the portions for all menus together, rounded up to whole batches, minus those claimed or made. That's never below zero.
 - Nobody claims a batch that isn't needed, so two cooks can't both take the last one.
 - A lower guest count never erases a cook's claim. No change to a banquet, its menus or its counts touches a batch.
-- A batch that's been claimed keeps its size and its cook, and its preparation stays on the list.
+- A batch keeps its size and its cook, and its preparation stays on the list, until it's given back or thrown out.
 - The room shown for a menu is exact: that many more guests need no other batch, and one more does.
 - Nobody claims a batch for a banquet that's canceled or over.
 - Every change to a banquet, a preparation or a batch is in the history, which is never rewritten.
+
+## Other rules that a user would notice
+- A guest gets one portion of a preparation, unless the chef gives their menu more, up to 100. A menu has at most 100,000 guests, and a batch makes at most 100,000 portions.
+- Surplus counts claimed batches as well as made ones. "To spare" counts only whole batches.
+- Each menu's room supposes that the other menus stay as they are, so menus that share a preparation share its room.
+- A batch that's given back or thrown out stops counting, and is needed again if the guests call for it. Marking one made can be undone.
+- A claim is refused once if the chef has changed the preparation since the cook saw it.
+- All of a banquet's counts are saved together, and never over a change that the person hasn't seen.
+- A banquet is over at noon UTC on the day after its date, when that day has ended everywhere. It can't be given a date that's over.
+- Once a banquet is canceled or over, only its existing batches can change. A canceled one can be restored until its date is over. No banquet is ever deleted.
+- A menu can only be removed when its count is 0.
+- A banquet's menus have different names, and so do its preparations, ignoring case and spacing.
+- Only a chef copies a banquet or loads the sample. A copy has the menus and preparations, with every count at 0 and no batches.
+- Anyone can change their own name, and the history shows people by their present names.
