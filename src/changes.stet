@@ -1,8 +1,9 @@
 // The tests behind `State.rules`. Each compares the State before a change with the State after it.
 // They don't use access.stet, so a slip there can't loosen them too.
 import server/saved_state { Tx }
+import ../share/events { BatchStep }
 import ./roles { Role }
-import ./state { State }
+import ./state { Batch, Entry, Preparation, State }
 
 pub fn is_chef(tx: Tx) -> Bool { tx.role >= Role.chef.rank() }
 pub fn is_coordinator(tx: Tx) -> Bool { tx.role >= Role.coordinator.rank() and not is_chef(tx) }
@@ -15,9 +16,8 @@ pub fn same_preparations(before: State, after: State) -> Bool {
   after.preparations.all_changes(before.preparations, (_, _, _) => false)
 }
 
-// New batches may have been added.
-pub fn batches_are_untouched(before: State, after: State) -> Bool {
-  after.batches.all_old_rows(before.batches, _ => false)
+pub fn same_batches(before: State, after: State) -> Bool {
+  after.batches.all_changes(before.batches, (_, _, _) => false)
 }
 
 pub fn claims_are_own(before: State, after: State, tx: Tx) -> Bool {
@@ -82,4 +82,43 @@ pub fn are_recorded(before: State, after: State) -> Bool {
 
 fn has_new_entry(before: State, after: State, banquet_id: Str) -> Bool {
   after.history.count_under(banquet_id) > before.history.count_under(banquet_id)
+}
+
+// Each batch that changes has a new entry that says how. The totals have to agree too, or one entry
+// could cover for any number of lost batches.
+pub fn batches_are_accounted_for(before: State, after: State) -> Bool {
+  each_is_told = after.batches.all_changes(before.batches, (_, old_batch, new_batch) => {
+    id = new_batch?.preparation_id else old_batch?.preparation_id else return false
+    preparation = after.preparations.get(id) else return false
+    has_new_step(before, after, preparation, step_between(old_batch, new_batch))
+  })
+
+  each_is_told
+    and after.batches.total_change(before.batches, _ => 1)
+      == after.history.total_change(before.history, batches_gained)
+}
+
+fn step_between(old_batch: Batch?, new_batch: Batch?) -> BatchStep {
+  earlier = old_batch else return :claimed
+  match new_batch {
+    some(batch) => if batch.made_at is none { :unmade } else { :made }
+    none => if earlier.made_at is none { :given_back } else { :thrown_out }
+  }
+}
+
+fn has_new_step(before: State, after: State, preparation: Preparation, step: BatchStep) -> Bool {
+  not after.history.all_changes(before.history, ((banquet_id, _), _, entry) => {
+    not (banquet_id == preparation.banquet_id
+      and entry?.event is some(:batch(told, name, _))
+      and told == step
+      and name == preparation.recipe.name)
+  })
+}
+
+fn batches_gained(entry: Entry) -> Int {
+  match entry.event {
+    :batch(:claimed, _, _) => 1
+    :batch(:given_back | :thrown_out, _, _) => -1
+    else => 0
+  }
 }

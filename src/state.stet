@@ -111,6 +111,8 @@ pub State is saved_state.Stored {
     State { names, batches, history, banquets: _, preparations: _ } = after
     is_chef = changes.is_chef(tx)
     same_banquets = changes.same_banquets(before, after)
+    same_preparations = changes.same_preparations(before, after)
+    same_batches = changes.same_batches(before, after)
 
     only_own_name = names.all_changes(before.names, (member_id, _, _) => member_id == tx.user_id)
     tx.guard_rule("only a chef can set someone else's name", only_own_name or is_chef)
@@ -121,10 +123,7 @@ pub State is saved_state.Stored {
     )
     proved require kept_planners
 
-    kept_chefs = tx.keeps_rule(
-      "only a chef changes a preparation",
-      changes.same_preparations(before, after) or is_chef,
-    )
+    kept_chefs = tx.keeps_rule("only a chef changes a preparation", same_preparations or is_chef)
     proved require kept_chefs
 
     kept_own_claims = tx.keeps_rule(
@@ -151,11 +150,15 @@ pub State is saved_state.Stored {
     )
     proved require kept_open
 
-    kept_claims = tx.keeps_rule(
-      "a change to a count never erases a claim",
-      same_banquets or changes.batches_are_untouched(before, after),
-    )
+    kept_claims =
+      tx.keeps_rule("a change to a count never erases a claim", same_banquets or same_batches)
     proved require kept_claims
+
+    kept_claims_from_edits = tx.keeps_rule(
+      "a change to a preparation never touches a batch",
+      same_preparations or same_batches,
+    )
+    proved require kept_claims_from_edits
 
     kept_sizes = tx.keeps_rule(
       "a preparation that has batches keeps its size and stays on the list",
@@ -174,5 +177,11 @@ pub State is saved_state.Stored {
       }),
     )
     proved require kept_history
+
+    kept_batches = tx.keeps_rule(
+      "a batch only comes, changes or goes as the history says",
+      changes.batches_are_accounted_for(before, after),
+    )
+    proved require kept_batches
   }
 }

@@ -1,5 +1,6 @@
 // These tests break each rule in `State.rules` on purpose. The mutations never do, so nothing else
 // would notice if a rule were weakened or removed.
+import ../share/events { BatchStep }
 
 fn gala(guests: Int) -> Banquet {
   menus = [Menu { id: "beef", name: "Beef", guests }]
@@ -18,14 +19,47 @@ fn batch_by(cook_id: Str, preparation_id: Str = "jus") -> Batch {
 
 fn entry_by(user_id: Str) -> Entry { Entry { at: Moment.epoch(), user_id, event: :banquet_added } }
 
+// Adds an entry about a batch to the history.
+fn tell(
+  edit db: State,
+  user_id: Str,
+  step: BatchStep,
+  name: Str = "Jus",
+  banquet_id: Str = "gala",
+) {
+  entry = Entry { ..entry_by(user_id), event: :batch(step, name, none) }
+  db.history.insert((banquet_id, "told {db.history.size()}"), entry)
+}
+
+fn claim_second(edit db: State, user_id: Str) {
+  db.batches.put("2", batch_by(user_id))
+  tell(edit db, user_id, :claimed)
+}
+
+fn give_back(edit db: State, user_id: Str) {
+  db.batches.remove("1")
+  tell(edit db, user_id, :given_back)
+}
+
 // Returns the rule that this edit breaks, or "". It starts from 40 guests, who need two batches of
 // jus, and Bo has claimed one. The edit is given an entry in the history.
 fn broken_by(user_id: Str, role: Role, make_edit: fn(edit State)) -> Text {
+  broken_after(_ => {}, user_id, role, make_edit)
+}
+
+// The same, where `set_up` first changes what it starts from.
+fn broken_after(
+  set_up: fn(edit State),
+  user_id: Str,
+  role: Role,
+  make_edit: fn(edit State),
+) -> Text {
   var before = State {}
   before.banquets.insert("gala", gala(40))
   before.preparations.insert("jus", jus(20))
   before.batches.insert("1", batch_by("bo"))
   before.history.insert(("gala", "old"), entry_by("bo"))
+  set_up(edit before)
   var after = copy before, tx = saved_state.fake_tx(user_id, Moment.epoch(), role.rank())
   after.history.insert(("gala", "new"), entry_by(user_id))
   make_edit(edit after)
@@ -53,7 +87,7 @@ test "only a chef changes a preparation" {
 
 test "a batch stays in the name of the cook or chef who claimed it" {
   rule = "stays in the name"
-  expect broken_by("cy", each(:cook, :chef), db => db.batches.put("2", batch_by("cy"))) == ""
+  expect broken_by("cy", each(:cook, :chef), db => claim_second(edit db, "cy")) == ""
   expect broken_by("cy", :coordinator, db => db.batches.put("2", batch_by("cy"))).contains(rule)
   expect broken_by("cy", :chef, db => db.batches.put("2", batch_by("bo"))).contains(rule)
   expect broken_by("cy", :chef, db => db.batches.put("1", batch_by("cy"))).contains(rule)
@@ -61,8 +95,8 @@ test "a batch stays in the name of the cook or chef who claimed it" {
 }
 
 test "only its cook or a chef changes a batch" {
-  expect broken_by("bo", :cook, db => db.batches.remove("1")) == ""
-  expect broken_by("ann", :chef, db => db.batches.remove("1")) == ""
+  expect broken_by("bo", :cook, db => give_back(edit db, "bo")) == ""
+  expect broken_by("ann", :chef, db => give_back(edit db, "ann")) == ""
   expect broken_by("cy", each(:cook, :coordinator), db => db.batches.remove("1"))
     .contains("only its cook")
 }
@@ -87,8 +121,78 @@ test "nobody claims a batch for a banquet that's canceled or over" {
 test "a change to a count never erases a claim" {
   expect broken_by("ann", :chef, db => {
     db.banquets.put("gala", gala(0))
-    db.batches.remove("1")
+    if each(true, false) { give_back(edit db, "ann") } else { db.batches.remove("1") }
   }).contains("never erases a claim")
+}
+
+test "a change to a count doesn't add a batch either" {
+  expect broken_by("ann", :chef, db => {
+    db.banquets.put("gala", gala(41))
+    claim_second(edit db, "ann")
+  }).contains("a change to a count")
+}
+
+test "a change to a preparation never touches a batch, even if the history owns up to it" {
+  expect broken_by("ann", :chef, db => {
+    _ = db.preparations.update("jus", row => { row.recipe.note = "Strain it." })
+    match each(0..3) {
+      0 => db.batches.remove("1")
+      1 => give_back(edit db, "ann")
+      else => claim_second(edit db, "ann")
+    }
+  }).contains("never touches a batch")
+}
+
+const unaccounted = "as the history says"
+
+fn made_by(cook_id: Str) -> Batch { Batch { ..batch_by(cook_id), made_at: Moment.epoch() } }
+
+test "each thing that happens to a batch takes its own step in the history, and no other" {
+  (claimed, made) = (some(batch_by("bo")), some(made_by("bo")))
+  steps: List<(Batch?, Batch?, BatchStep)> = [
+    (none, claimed, :claimed),
+    (claimed, made, :made),
+    (made, claimed, :unmade),
+    (claimed, none, :given_back),
+    (made, none, :thrown_out),
+  ]
+
+  for (earlier, later, step) in steps {
+    for told in BatchStep.all {
+      broken = broken_after(db => set_batch(edit db, earlier), "bo", :cook, db => {
+        set_batch(edit db, later)
+        tell(edit db, "bo", told)
+      })
+
+      expect if told == step { broken == "" } else { broken.contains(unaccounted) }
+    }
+  }
+}
+
+fn set_batch(edit db: State, batch: Batch?) {
+  if batch is some(row) { db.batches.put("1", row) } else { db.batches.remove("1") }
+}
+
+test "a batch doesn't go without an entry, or on one about something else" {
+  expect broken_by("ann", :chef, db => {
+    db.batches.remove("1")
+    match each(0..3) {
+      0 => {}
+      1 => tell(edit db, "ann", :given_back, name: "Dip")
+      else => tell(edit db, "ann", :given_back, banquet_id: "fair")
+    }
+  }).contains(unaccounted)
+}
+
+test "an earlier entry doesn't cover for a batch, and nor does another batch's" {
+  expect broken_after(db => tell(edit db, "bo", :made), "bo", :cook, db => {
+    db.batches.put("1", made_by("bo"))
+  }).contains(unaccounted)
+
+  expect broken_after(db => claim_second(edit db, "cy"), "ann", :chef, db => {
+    give_back(edit db, "ann")
+    db.batches.remove("2")
+  }).contains(unaccounted)
 }
 
 test "a preparation that has batches keeps its size and stays on the list" {
