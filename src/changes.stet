@@ -3,7 +3,7 @@
 import server/saved_state { Tx }
 import ../share/events { BatchStep }
 import ./roles { Role }
-import ./state { Batch, Entry, Preparation, State }
+import ./state { Banquet, Batch, Entry, Preparation, State }
 
 pub fn is_chef(tx: Tx) -> Bool { tx.role >= Role.chef.rank() }
 pub fn is_coordinator(tx: Tx) -> Bool { tx.role >= Role.coordinator.rank() and not is_chef(tx) }
@@ -50,10 +50,53 @@ pub fn claims_are_in_time(before: State, after: State, tx: Tx) -> Bool {
     id => {
       after.preparations.get(id) is some(preparation)
         and after.banquets.get(preparation.banquet_id) is some(banquet)
-        and not banquet.is_canceled
-        and not state.has_passed(banquet.date, tx.now)
+        and is_open(banquet, tx)
     },
   )
+}
+
+fn is_open(banquet: Banquet, tx: Tx) -> Bool {
+  not banquet.is_canceled and not state.has_passed(banquet.date, tx.now)
+}
+
+pub fn banquets_stay(before: State, after: State) -> Bool {
+  after.banquets.all_changes(before.banquets, (_, _, new_row) => new_row is not none)
+}
+
+// The one change that's allowed is to restore a canceled banquet before its date is over.
+pub fn closed_banquets_stay(before: State, after: State, tx: Tx) -> Bool {
+  after.banquets.all_changes(before.banquets, (_, old_row, new_row) => {
+    earlier = old_row else return true
+    restored = Banquet { ..earlier, is_canceled: false }
+    is_open(earlier, tx) or (is_open(restored, tx) and new_row == restored)
+  })
+}
+
+// A preparation that moves changes two lists, so the one that it leaves is tested too.
+pub fn closed_lists_stay(before: State, after: State, tx: Tx) -> Bool {
+  after.preparations.all_changes(before.preparations, (_, old_row, new_row) => {
+    is_on_open_list(before, old_row, tx) and is_on_open_list(after, new_row, tx)
+  })
+}
+
+fn is_on_open_list(db: State, row: Preparation?, tx: Tx) -> Bool {
+  preparation = row else return true
+  db.banquets.get(preparation.banquet_id) is some(banquet) and is_open(banquet, tx)
+}
+
+pub fn dates_are_ahead(before: State, after: State, tx: Tx) -> Bool {
+  after.banquets.all_new_values(
+    before.banquets,
+    banquet => banquet.date,
+    date => not state.has_passed(date, tx.now),
+  )
+}
+
+pub fn menus_with_guests_stay(before: State, after: State) -> Bool {
+  after.banquets.all_changes(before.banquets, (_, old_row, new_row) => {
+    (some(earlier), some(banquet)) = (old_row, new_row) else return true
+    earlier.menus.all(menu => menu.guests == 0 or banquet.menus.any(kept => kept.id == menu.id))
+  })
 }
 
 pub fn started_preparations_stay(before: State, after: State) -> Bool {
@@ -70,8 +113,8 @@ pub fn started_preparations_stay(before: State, after: State) -> Bool {
 pub fn are_recorded(before: State, after: State) -> Bool {
   after.banquets.all_changes(before.banquets, (id, _, _) => has_new_entry(before, after, id))
     and after.preparations.all_changes(before.preparations, (_, old_row, new_row) => {
-      (new_row?.banquet_id else old_row?.banquet_id) is some(id)
-        and has_new_entry(before, after, id)
+      (old_row is not some(row) or has_new_entry(before, after, row.banquet_id))
+        and (new_row is not some(row) or has_new_entry(before, after, row.banquet_id))
     })
     and after.batches.all_changes(before.batches, (_, old_row, new_row) => {
       (new_row?.preparation_id else old_row?.preparation_id) is some(id)

@@ -183,5 +183,33 @@ pub State is saved_state.Stored {
       changes.batches_are_accounted_for(before, after),
     )
     proved require kept_batches
+
+    kept_banquets =
+      tx.keeps_rule("no banquet is ever deleted", changes.banquets_stay(before, after))
+    proved require kept_banquets
+
+    kept_closed = tx.keeps_rule(
+      "a banquet that's canceled or over stays as it is, unless it's restored in time",
+      changes.closed_banquets_stay(before, after, tx),
+    )
+    proved require kept_closed
+
+    kept_closed_lists = tx.keeps_rule(
+      "only an open banquet's preparations change",
+      changes.closed_lists_stay(before, after, tx),
+    )
+    proved require kept_closed_lists
+
+    kept_dates = tx.keeps_rule(
+      "no banquet is given a date that's over",
+      changes.dates_are_ahead(before, after, tx),
+    )
+    proved require kept_dates
+
+    kept_menus = tx.keeps_rule(
+      "a menu that has guests isn't removed",
+      changes.menus_with_guests_stay(before, after),
+    )
+    proved require kept_menus
   }
 }

@@ -7,6 +7,12 @@ fn gala(guests: Int) -> Banquet {
   Banquet { name: "Gala", date: time.date(Moment.epoch()), menus }
 }
 
+fn canceled(banquet: Banquet) -> Banquet { Banquet { ..banquet, is_canceled: true } }
+
+fn over(banquet: Banquet) -> Banquet {
+  Banquet { ..banquet, date: time.Date { year: 1969, month: 12, day: 30 } }
+}
+
 fn jus(batch_size: Int, banquet_id: Str = "gala") -> Preparation {
   var recipe = Recipe { name: "Jus", batch_size, per_guest: Map() }
   recipe.per_guest["beef"] = 1
@@ -110,8 +116,7 @@ test "nobody claims a batch that isn't needed" {
 }
 
 test "nobody claims a batch for a banquet that's canceled or over" {
-  long_ago = time.Date { year: 1969, month: 12, day: 30 }
-  closed = each(Banquet { ..gala(40), is_canceled: true }, Banquet { ..gala(40), date: long_ago })
+  closed = each(canceled(gala(40)), over(gala(40)))
   expect broken_by("ann", :chef, db => {
     db.banquets.put("gala", closed)
     db.batches.put("2", batch_by("ann"))
@@ -213,6 +218,12 @@ test "every change is in the history" {
   }).contains("is in the history")
 }
 
+test "a preparation doesn't leave a banquet without an entry there" {
+  expect broken_after(db => add_fair(edit db, gala(9)), "ann", :chef, db => {
+    db.preparations.put("dip", dip("gala"))
+  }).contains("is in the history")
+}
+
 test "the history is never rewritten, or written in someone else's name" {
   rule = "never rewritten"
   expect broken_by("ann", :chef, db => db.history.remove(("gala", "old"))).contains(rule)
@@ -220,4 +231,83 @@ test "the history is never rewritten, or written in someone else's name" {
     .contains(rule)
   expect broken_by("ann", :chef, db => db.history.put(("gala", "old"), entry_by("ann")))
     .contains(rule)
+}
+
+// ## Banquets
+
+fn dip(banquet_id: Str) -> Preparation {
+  var preparation = jus(5, banquet_id)
+  preparation.recipe.name = "Dip"
+  preparation
+}
+
+// Adds a second banquet, which has a preparation with no batches.
+fn add_fair(edit db: State, fair: Banquet) {
+  db.banquets.insert("fair", fair)
+  db.preparations.insert("dip", dip("fair"))
+}
+
+// Returns the rule that's broken when the chef changes the gala in this way.
+fn broken_between(earlier: Banquet, later: Banquet) -> Text {
+  broken_after(db => db.banquets.put("gala", earlier), "ann", :chef, db => {
+    db.banquets.put("gala", later)
+  })
+}
+
+test "no banquet is ever deleted" {
+  banquet = each(gala(0), canceled(gala(0)), over(gala(0)))
+  expect broken_after(db => db.banquets.put("gala", banquet), "ann", :chef, db => {
+    db.banquets.remove("gala")
+  }).contains("ever deleted")
+}
+
+test "a banquet that's canceled or over stays as it is, unless it's restored in time" {
+  expect broken_between(gala(40), canceled(gala(40))) == ""
+  expect broken_between(canceled(gala(40)), gala(40)) == ""
+  for (earlier, later) in [
+    (canceled(gala(40)), canceled(gala(41))),
+    (canceled(gala(40)), gala(41)),
+    (over(gala(40)), over(gala(41))),
+    (over(gala(40)), gala(40)),
+    (over(gala(40)), canceled(over(gala(40)))),
+    (canceled(over(gala(40))), over(gala(40))),
+  ] {
+    expect broken_between(earlier, later).contains("stays as it is")
+  }
+}
+
+test "only an open banquet's preparations change" {
+  (fair, is_open) = each((gala(9), true), (canceled(gala(9)), false), (over(gala(9)), false))
+  broken = broken_after(db => add_fair(edit db, fair), "ann", :chef, db => {
+    db.history.insert(("fair", "new"), entry_by("ann"))
+    match each(0..4) {
+      0 => db.preparations.put("more", jus(5, "fair"))
+      1 => db.preparations.put("dip", jus(5, "fair"))
+      2 => db.preparations.put("dip", dip("gala"))
+      else => db.preparations.remove("dip")
+    }
+  })
+
+  expect if is_open { broken == "" } else { broken.contains("an open banquet's") }
+}
+
+test "a closed banquet's batches can still be given back" {
+  closed = each(canceled(gala(40)), over(gala(40)))
+  expect broken_after(db => db.banquets.put("gala", closed), "bo", :cook, db => {
+    give_back(edit db, "bo")
+  }) == ""
+}
+
+test "no banquet is given a date that's over" {
+  expect broken_between(gala(40), over(gala(40))).contains("a date that's over")
+  expect broken_by("ann", :chef, db => {
+    db.banquets.insert("fair", over(gala(0)))
+    db.history.insert(("fair", "new"), entry_by("ann"))
+  }).contains("a date that's over")
+}
+
+test "a menu that has guests isn't removed" {
+  other = Banquet { ..gala(0), menus: each([], [Menu { id: "fish", name: "Beef", guests: 1 }]) }
+  expect broken_between(gala(0), other) == ""
+  expect broken_between(gala(1), other).contains("has guests")
 }
