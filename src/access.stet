@@ -26,6 +26,13 @@ pub fn duties(user: User) -> List<Duty> {
 }
 
 pub fn permit(user: User, duty: Duty) {
+  spec role = roles.with_rank(user.role)
+  claim succeeds == match duty {
+    :plan => role is :coordinator | :chef
+    :cook => role is :cook | :chef
+    :prepare | :hire => role is :chef
+  }
+
   if not may(roles.with_rank(user.role), duty) { fail calls.forbidden(duty.refusal) }
 }
 

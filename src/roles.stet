@@ -14,3 +14,9 @@ pub fn with_rank(rank: Int) -> Role {
   if rank >= Role.chef.rank() { return :chef }
   if rank >= Role.coordinator.rank() { :coordinator } else { :cook }
 }
+
+// The rules and access.stet both go by ranks, so they'd agree even if two roles shared one.
+claim every role: Role { with_rank(role.rank()) == role }
+
+// Accounts have been saved with these.
+expect Role.all.map(role => (role, role.rank())) == [(:cook, 0), (:coordinator, 1), (:chef, 5)]

@@ -29,7 +29,12 @@ pub fn Banquet.status(self, now: Moment) -> Status {
 }
 
 // The server doesn't know the kitchen's time zone, so a day lasts until it has ended everywhere.
-pub fn has_passed(date: time.Date, now: Moment) -> Bool { now >= date.start_of_day() + 36h }
+pub fn has_passed(date: time.Date, now: Moment) -> Bool {
+  // The last place where a day ends is 12 hours behind UTC.
+  claim if 0 < time.date(now).year < 9999 { result == (date < time.date(now - 12h)) }
+
+  now >= date.start_of_day() + 36h
+}
 
 pub data Preparation { banquet_id: Text, recipe: Recipe }
 pub data PreparationIndexes { banquet: store.Index<Text> }

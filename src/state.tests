@@ -311,3 +311,16 @@ test "a menu that has guests isn't removed" {
   expect broken_between(gala(0), other) == ""
   expect broken_between(gala(1), other).contains("has guests")
 }
+
+test "a day is over at noon UTC on the next, even at the end of a year or of the calendar" {
+  for (day, noon) in [
+    ("2027-12-31", "2028-01-01T12:00:00Z"),
+    ("2028-02-28", "2028-02-29T12:00:00Z"),
+    ("0000-01-01", "0000-01-02T12:00:00Z"),
+    ("9999-12-30", "9999-12-31T12:00:00Z"),
+  ] {
+    (some(date), some(end)) = (time.Date.parse(day), time.parse(noon)) else panic("a bad case")
+    expect has_passed(date, end) and not has_passed(date, end - 1ms)
+    expect not has_passed(time.Date { year: 9999, month: 12, day: 31 }, end)
+  }
+}
