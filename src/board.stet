@@ -26,6 +26,13 @@ pub data Board {
 }
 
 export query get(user: User, db: State, now: Now, id: Text) -> Board {
+  // The page does its sums on this banquet's saved counts and its own list.
+  claim succeeds == (db.banquets.row(id) is not none)
+  claim if succeeds {
+    db.banquets.row(id)?.menus == result.menus
+      and identical(result.lines, preparations.lines_of(db, id))
+  }
+
   banquet = access.banquet(db, user, id)
   (lines, duties) = (preparations.lines_of(db, id), access.duties(user))
   status = banquet.status(now)

@@ -54,6 +54,24 @@ export mutation remove(user: User, edit db: State, edit tx: Tx, id: Text, seen: 
 
 // A banquet's prep list, in the order that the chef wrote it.
 pub fn lines_of(db: State, banquet_id: Str) -> List<Line> {
+  // It has each of this banquet's preparations once, with its own batches, and nothing else.
+  claim every line in result {
+    db.preparations.row(line.id) is some(row)
+      and row.banquet_id == banquet_id
+      and identical(line.recipe, row.recipe)
+      and line.started == db.started(line.id)
+  }
+
+  claim every id: Text {
+    if db.preparations.row(id)?.banquet_id == banquet_id {
+      any line in result { line.id == id }
+    }
+  }
+
+  claim every i in 0..result.size {
+    every j in 0..i { result[i].id != result[j].id }
+  }
+
   db.preparations
     .all_with_key(it => it.banquet, banquet_id)
     .map(row => Line { id: row.key(), recipe: row.value().recipe, started: db.started(row.key()) })

@@ -85,6 +85,14 @@ pub State is store.Tables
 
 // How many of a preparation's batches are claimed or made.
 pub fn State.started(self, preparation_id: Str) -> Size {
+  // It counts this preparation's batches and no others. The store stops counting at 2^50.
+  spec counted = @batches.rows_with(it => it.preparation, preparation_id)
+  claim every id: Text {
+    counted.has(id) == (@batches.row(id)?.preparation_id == preparation_id)
+  }
+
+  claim result == min(counted.size(), 1 << 50)
+
   @batches.count_by(it => it.preparation, preparation_id)
 }
 
