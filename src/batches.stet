@@ -6,6 +6,7 @@ import ../share/events { BatchStep }
 import ./access
 import ./account
 import ./history
+import ./roles
 import ./state { Batch, State }
 
 // A batch as someone saw it when they chose to give it back or throw it out.
@@ -42,6 +43,20 @@ export mutation claim_one(
   preparation_id: Text,
   seen: Seen<Recipe>,
 ) {
+  // The rules say which claims are refused. This says that all the others are saved.
+  claim if roles.with_rank(user.role) is not :coordinator
+      and is_wanted(old db, old tx.now, preparation_id, seen.value) {
+    succeeds
+  }
+
+  claim if succeeds {
+    any id: Text {
+      (old db).batches.row(id) is none
+        and db.batches.differs_only_at((old db).batches, id)
+        and db.batches.row(id) == Batch { preparation_id, cook_id: user.id, claimed_at: tx.now }
+    }
+  }
+
   (preparation, banquet) = access.preparation_to_change(db, user, tx.now, preparation_id, :cook)
   recipe = preparation.recipe
   seen.check_unchanged(
@@ -59,8 +74,29 @@ export mutation claim_one(
   record(edit db, edit tx, batch, :claimed)
 }
 
+// Whether this is still the recipe, its banquet is open, and the batches so far would leave a guest
+// short.
+spec fn is_wanted(db: State, now: Moment, preparation_id: Str, recipe: Recipe) -> Bool {
+  db.preparations.row(preparation_id) is some(preparation)
+    and preparation.recipe == recipe
+    and db.banquets.row(preparation.banquet_id) is some(banquet)
+    and not banquet.is_canceled
+    and not state.has_passed(banquet.date, now)
+    and db.started(preparation_id) * preparation.recipe.batch_size
+      < banquet.menus.sum(menu => menu.guests * preparation.recipe.portions_each(menu))
+}
+
 // Marks a batch made, or takes that back.
 export mutation set_made(user: User, edit db: State, edit tx: Tx, id: Text, is_made: Bool) {
+  claim succeeds == is_theirs(old db, user, id)
+  claim if succeeds {
+    db.batches.row(id) is some(batch) and (batch.made_at is not none) == is_made
+  }
+
+  claim every other: Text {
+    other == id or db.batches.row(other) == (old db).batches.row(other)
+  }
+
   batch = access.batch_to_change(db, user, id)
   if Stage(id, batch).is_made == is_made { return }
   db.batches.put(id, Batch { ..batch, made_at: if is_made { tx.now } else { none } })
@@ -69,11 +105,24 @@ export mutation set_made(user: User, edit db: State, edit tx: Tx, id: Text, is_m
 
 // Gives back a batch that's claimed, or throws out one that's made. Either way it stops counting.
 export mutation remove(user: User, edit db: State, edit tx: Tx, seen: Seen<Stage>) {
+  claim succeeds
+    == (is_theirs(old db, user, seen.value.id)
+      and ((old db).batches.row(seen.value.id)?.made_at is not none) == seen.value.is_made)
+  claim if succeeds {
+    db.batches.row(seen.value.id) is none
+      and db.batches.differs_only_at((old db).batches, seen.value.id)
+  }
+
   id = seen.value.id
   batch = access.batch_to_change(db, user, id)
   seen.check_unchanged(Stage(id, batch))
   db.batches.remove(id)
   record(edit db, edit tx, batch, if batch.made_at is none { :given_back } else { :thrown_out })
+}
+
+spec fn is_theirs(db: State, user: User, id: Str) -> Bool {
+  db.batches.row(id) is some(batch)
+    and (batch.cook_id == user.id or roles.with_rank(user.role) is :chef)
 }
 
 fn record(edit db: State, edit tx: Tx, batch: Batch, step: BatchStep) {

@@ -9,6 +9,7 @@ import ../share/values { Guests, Name, Note }
 import ./access
 import ./history
 import ./preparations
+import ./roles
 import ./state { Banquet, State }
 
 pub data Count { key menu_id: Text, guests: Guests }
@@ -29,6 +30,24 @@ export mutation set_counts(
   counts: Edit<Counts>,
   reason: Note = "",
 ) -> Counts {
+  // It takes a count for each menu of an open banquet, typed over the counts as they still are.
+  claim succeeds
+    == (roles.with_rank(user.role) is not :cook
+      and (old db).banquets.row(banquet_id) is some(earlier)
+      and not earlier.is_canceled
+      and not state.has_passed(earlier.date, tx.now)
+      and counts.over(counts_of(earlier)) returns typed
+      and typed.menus.map(count => count.menu_id) == earlier.menus.map(menu => menu.id))
+
+  claim if succeeds {
+    (old db).banquets.row(banquet_id) is some(earlier)
+      and db.banquets.row(banquet_id) is some(saved)
+      and counts.over(counts_of(earlier)) returns typed
+      and has_counts(saved.menus, earlier.menus, typed)
+      and (saved.menus == earlier.menus
+        or tells_effects(old db, db, banquet_id, earlier.menus, saved.menus))
+  }
+
   banquet = access.banquet_to_change(db, user, tx.now, banquet_id, :plan)
   typed = counts.over(counts_of(banquet))
   menus = with_counts(banquet.menus, typed)
@@ -43,6 +62,29 @@ export mutation set_counts(
   db.banquets.put(banquet_id, Banquet { ..banquet, menus })
   history.record(edit db, edit tx, banquet_id, :counts_changed(change))
   typed
+}
+
+// Whether `saved` is `earlier` with the counts that were typed, and nothing else changed.
+spec fn has_counts(saved: [Menu], earlier: [Menu], typed: Counts) -> Bool {
+  saved.size == earlier.size and typed.menus.size == saved.size and every i, count in typed.menus {
+    saved[i].id == count.menu_id and saved[i] == Menu { ..earlier[i], guests: count.guests }
+  }
+}
+
+// Whether a new entry gives the cooks this change's effects on this banquet's list.
+spec fn tells_effects(
+  before: State,
+  after: State,
+  banquet_id: Str,
+  earlier: [Menu],
+  saved: [Menu],
+) -> Bool {
+  any id: Text {
+    before.history.row((banquet_id, id)) is none
+      and after.history.row((banquet_id, id))?.event is some(:counts_changed(change))
+      and change.effects
+        == effects.of_change(preparations.lines_of(before, banquet_id), earlier, saved)
+  }
 }
 
 fn with_counts(menus: [Menu], counts: Counts) -> List<Menu> {
