@@ -1,6 +1,5 @@
 // A banquet's menus, and how many guests want each.
 import calls { Edit, Seen }
-import unicode
 import server/backend { Tx, User }
 import ../share/demand { Menu }
 import ../share/effects
@@ -10,6 +9,7 @@ import ./access
 import ./history
 import ./preparations
 import ./roles
+import ./spelling
 import ./state { Banquet, State }
 
 pub data Count { key menu_id: Text, guests: Guests }
@@ -164,8 +164,8 @@ fn position_of(banquet: Banquet, menu_id: Str) -> Size {
 }
 
 fn check_name_is_free(banquet: Banquet, menu: Menu) {
-  name_key = unicode.name_key(menu.name)
-  if banquet.menus.any(other => other.id != menu.id and unicode.name_key(other.name) == name_key) {
+  name_key = spelling.name_key(menu.name)
+  if banquet.menus.any(other => other.id != menu.id and spelling.name_key(other.name) == name_key) {
     fail calls.invalid("This banquet already has a menu with that name.", field: "name")
   }
 }

@@ -131,6 +131,17 @@ test "a menu is added and renamed, but not to a name that's in use" {
   })
 }
 
+test "two menus' names can't differ only in the spaces inside them" {
+  play(() => {
+    k = gala()
+    k.cora.send(Server.menus.add(k.id, "Short rib", 4))
+    for name in ["Short  rib", "short\u{a0}rib", "Shortrib"] {
+      expect k.cora.send(Server.menus.add(k.id, name, 4)) fails e
+        and e.message == "This banquet already has a menu with that name."
+    }
+  })
+}
+
 test "a menu can only be removed once it has no guests" {
   play(() => {
     k = gala()

@@ -1,11 +1,11 @@
 // The chef's preparations: what one batch makes, and the menus that use it.
 import calls { Edit, Seen }
-import unicode
 import server/backend { Tx, User }
 import ../share/demand { Line, Recipe }
 import ../share/recipe_form { RecipeForm }
 import ./access
 import ./history
+import ./spelling
 import ./state { Banquet, Preparation, State }
 
 export mutation add(user: User, edit db: State, edit tx: Tx, banquet_id: Text, typed: RecipeForm) {
@@ -86,9 +86,9 @@ fn checked_recipe(typed: RecipeForm, banquet: Banquet) -> Recipe {
 }
 
 fn check_name_is_free(db: State, banquet_id: Str, id: Str, name: Str) {
-  name_key = unicode.name_key(name)
+  name_key = spelling.name_key(name)
   for line in lines_of(db, banquet_id) {
-    if line.id != id and unicode.name_key(line.recipe.name) == name_key {
+    if line.id != id and spelling.name_key(line.recipe.name) == name_key {
       fail calls.invalid("{line.recipe.name} is already on the list. Tick more menus on that one.")
     }
   }

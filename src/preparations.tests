@@ -80,6 +80,15 @@ test "a preparation isn't listed twice, or for a menu that has gone" {
   })
 }
 
+test "two preparations' names can't differ only in the spaces inside them" {
+  play(() => {
+    k = gala()
+    k.add_preparation("Red wine jus", 20, [1, 0])
+    expect k.add_preparation("Red  wine jus", 20, [0, 1]) fails e
+      and e.message.starts_with("Red wine jus is already on the list.")
+  })
+}
+
 test "nobody but a chef is offered the preparations to change, or can change them" {
   play(() => {
     k = gala()

@@ -1,11 +1,11 @@
 // Ways for the chef to start from something: an earlier banquet, an earlier recipe, or a sample.
-import unicode
 import server/backend { Tx, User }
 import ../share/demand { Menu, Recipe }
 import ./access
 import ./banquets { Details }
 import ./preparations
 import ./sample
+import ./spelling
 import ./state { Preparation, State }
 
 // Returns the new banquet's id. Its counts start at 0, so that nobody cooks for the old numbers.
@@ -54,5 +54,5 @@ fn add_with_recipes(
 export query known_recipes(user: User, db: State) -> List<Recipe> {
   access.permit(user, :prepare)
   recipes = db.preparations.all().map(row => row.value().recipe)
-  Map.of(recipes, recipe => (unicode.name_key(recipe.name), recipe)).values()
+  Map.of(recipes, recipe => (spelling.name_key(recipe.name), recipe)).values()
 }
