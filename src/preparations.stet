@@ -24,14 +24,16 @@ export mutation update(
   change: Edit<RecipeForm>,
 ) -> RecipeForm {
   (saved, banquet) = access.preparation_to_change(db, user, tx.now, id, :prepare)
-  recipe = checked_recipe(change.over(RecipeForm(saved.recipe, banquet.menus)), banquet)
+  shown = RecipeForm(saved.recipe, banquet.menus)
+  recipe = checked_recipe(change.over(shown), banquet)
   check_name_is_free(db, saved.banquet_id, id, recipe.name)
   if recipe.batch_size != saved.recipe.batch_size and db.started(id) > 0 {
     size = saved.recipe.batch_size
     fail calls.invalid("Batches of {size} have been claimed, so their size can't change.")
   }
 
-  if recipe != saved.recipe {
+  // The saved recipe may still name a menu that has gone, and dropping that isn't an edit.
+  if recipe != shown.recipe() {
     db.preparations.put(id, Preparation { ..saved, recipe })
     history.record(edit db, edit tx, saved.banquet_id, :preparation_changed(recipe.name))
   }

@@ -1,0 +1,237 @@
+// A kitchen's whiteboard, written from SPEC.md and NOTES.md, for the server to be compared with.
+// It has no ids or indexes, since each batch is written under its dish, and each dish under its
+// banquet. It mustn't call the app's functions, or one slip would be in both.
+import calls { CallErrorKind }
+import ../share/effects { Effect, Figures }
+import ../share/events { BatchStep, CountChange, Event, MenuChange }
+import ./kitchen { march }
+
+// ## What people do
+
+pub table Person | shown: Str { chef | "Chef"; cora | "cora"; bo | "bo"; cy | "cy" }
+
+// `first` and `again` are one name, spelled in two ways.
+pub table Word | text: Str | sense: Int {
+  first  | "Red wine"   | 1
+  again  | "red  WINE " | 1
+  second | "Butter"     | 2
+  third  | "Greens"     | 3
+  fourth | "Pears"      | 4
+}
+
+pub type Few = Int where 0 <= it <= 7
+pub type Portions = Int where 0 <= it <= 2
+pub type Pot = Int where 2 <= it <= 4
+
+// `per_guest` is for the banquet's first three menus.
+pub data Typed { word: Word, size: Pot, per_guest: [Portions; 3] }
+
+// A number that picks a menu, a dish or a batch wraps around, so it always picks one if it can.
+pub type Action =
+  | count([Few; 3])
+  | add_menu(Word, Few)
+  | rename_menu(menu: Few, Word)
+  | remove_menu(menu: Few)
+  | add_dish(Typed)
+  | edit_dish(dish: Few, Typed)
+  | remove_dish(dish: Few)
+  | claim_one(dish: Few)
+  | mark(dish: Few, batch: Few, is_made: Bool)
+  | drop(dish: Few, batch: Few)
+  | set_canceled(Bool)
+  | move_to(day: Few)
+  | copy_to(day: Few)
+
+// ## What's written on it
+
+pub data Choice { word: Word, guests: Int }
+pub data Started { cook: Person, is_made: Bool }
+
+// `per_guest` has a number for each of the banquet's menus.
+pub data Dish { word: Word, size: Int, per_guest: List<Int>, batches: List<Started> = [] }
+
+// One banquet. `day` counts from 0 on March 1, and `log` has the oldest entry first.
+pub data Sheet {
+  day: Int,
+  is_canceled: Bool = false,
+  menus: List<Choice> = [],
+  dishes: List<Dish> = [],
+  log: List<(Person, Event)> = [],
+}
+
+// It's always morning here, so yesterday's banquet isn't over yet.
+pub fn is_over(day: Int, today: Int) -> Bool { day < today - 1 }
+
+pub fn Sheet.is_open(self, today: Int) -> Bool { not @is_canceled and not is_over(@day, today) }
+
+// Serves each guest in turn, and opens a started batch before it asks for a new one.
+pub fn Dish.serve(self, menus: [Choice]) -> Figures {
+  var unopened: Int = @batches.size, asked_for = 0, in_the_pot = 0
+  for i, menu in menus {
+    for _ in 0..menu.guests * @per_guest[i] {
+      if in_the_pot == 0 {
+        if unopened > 0 { unopened -= 1 } else { asked_for += 1 }
+        in_the_pot = @size
+      }
+
+      in_the_pot -= 1
+    }
+  }
+
+  Figures { still_needed: asked_for, surplus_batches: unopened }
+}
+
+// Adds guests to a menu, one at a time, until the list needs another batch.
+pub fn Sheet.room(self, menu: Int) -> Int? {
+  if @dishes.all(dish => dish.per_guest[menu] == 0) { return none }
+  var menus = copy @menus, room = 0
+  loop {
+    menus[menu].guests += 1
+    if @dishes.any(dish => dish.serve(menus).still_needed > dish.serve(@menus).still_needed) {
+      return room
+    }
+
+    room += 1
+  }
+}
+
+// ## How it changes
+
+pub data Refusal { kind: CallErrorKind }
+
+fn refuse_if(is_wrong: Bool) { if is_wrong { fail Refusal { kind: :invalid } } }
+
+pub fn Sheet.may(self, person: Person, action: Action) -> Bool {
+  person is :chef or match action {
+    :add_dish(_) | :edit_dish(_, _) | :remove_dish(_) | :copy_to(_) => false
+    :claim_one(_) => person is not :cora
+    :mark(dish, batch, _) | :drop(dish, batch) => @dishes[dish].batches[batch].cook == person
+    else => person is :cora
+  }
+}
+
+// Returns the new banquet, for a copy.
+pub fn Sheet.apply(edit self, person: Person, action: Action, today: Int) -> Sheet? {
+  if not @may(person, action) { fail Refusal { kind: :forbidden } }
+  event = match action {
+    :copy_to(day) => return @copied(day, today)
+    :mark(dish, batch, is_made) => @mark(person, dish, batch, is_made)
+    :drop(dish, batch) => {
+      dropped = @dishes[dish].batches.remove(batch)
+      @about_batch(person, dish, dropped.cook, if dropped.is_made { :thrown_out } else { :given_back })
+    }
+    :set_canceled(is_canceled) => @set_canceled(is_canceled, today)
+    else => {
+      refuse_if(not @is_open(today))
+      @change_while_open(person, action, today)
+    }
+  }
+
+  if event is some(told) { @log.push((person, told)) }
+  none
+}
+
+// Like the other changes, this returns what the history says, or none if nothing has changed.
+fn Sheet.change_while_open(edit self, person: Person, action: Action, today: Int) -> Event? {
+  match action {
+    :count(guests) => @count(guests)
+    :add_menu(word, guests) => {
+      refuse_if(@menus.any(menu => menu.word.sense == word.sense))
+      @menus.push(Choice { word, guests })
+      for edit dish in @dishes { dish.per_guest.push(0) }
+      :menu_added(word.text, guests)
+    }
+    :rename_menu(at, word) => {
+      was = @menus[at].word
+      if was == word { return none }
+      refuse_if(was.sense != word.sense and @menus.any(menu => menu.word.sense == word.sense))
+      @menus[at].word = word
+      :menu_renamed(was.text, word.text)
+    }
+    :remove_menu(at) => {
+      refuse_if(@menus[at].guests > 0)
+      for edit dish in @dishes { _ = dish.per_guest.remove(at) }
+      :menu_removed(@menus.remove(at).word.text)
+    }
+    :add_dish(typed) => {
+      refuse_if(@dishes.any(dish => dish.word.sense == typed.word.sense))
+      @dishes.push(@dish_from(typed))
+      :preparation_added(typed.word.text)
+    }
+    :edit_dish(at, typed) => @edit_dish(at, typed)
+    :remove_dish(at) => {
+      refuse_if(not @dishes[at].batches.is_empty())
+      :preparation_removed(@dishes.remove(at).word.text)
+    }
+    :claim_one(at) => {
+      refuse_if(@dishes[at].serve(@menus).still_needed == 0)
+      @dishes[at].batches.push(Started { cook: person, is_made: false })
+      @about_batch(person, at, person, :claimed)
+    }
+    :move_to(day) => {
+      if day == @day { return none }
+      refuse_if(is_over(day, today))
+      :banquet_moved(march(1 + replace(edit @day, day)), march(1 + day))
+    }
+    else => panic("this doesn't need an open banquet")
+  }
+}
+
+fn Sheet.count(edit self, guests: [Few]) -> Event? {
+  earlier = copy @menus
+  var change = CountChange { menus: [], effects: [], reason: "" }
+  for i, was in earlier {
+    if i >= guests.size or guests[i] == was.guests { continue }
+    @menus[i].guests = guests[i]
+    change.menus.push(MenuChange { menu: was.word.text, before: was.guests, after: guests[i] })
+  }
+
+  for dish in @dishes {
+    (before, after) = (dish.serve(earlier), dish.serve(@menus))
+    if before != after { change.effects.push(Effect { preparation: dish.word.text, before, after }) }
+  }
+
+  if change.menus.is_empty() { none } else { :counts_changed(change) }
+}
+
+fn Sheet.dish_from(self, typed: Typed) -> Dish {
+  per_guest = List.filled_by(@menus.size, i => Int(typed.per_guest.get(i) else 0))
+  refuse_if(per_guest.sum() == 0)
+  Dish { word: typed.word, size: typed.size, per_guest }
+}
+
+fn Sheet.edit_dish(edit self, at: Int, typed: Typed) -> Event? {
+  was = copy @dishes[at]
+  edited = Dish { ..@dish_from(typed), batches: was.batches }
+  refuse_if(was.word.sense != typed.word.sense and @dishes.any(it => it.word.sense == typed.word.sense))
+  refuse_if(edited.size != was.size and not was.batches.is_empty())
+  if edited == was { return none }
+  @dishes[at] = edited
+  :preparation_changed(typed.word.text)
+}
+
+fn Sheet.mark(edit self, person: Person, dish: Int, batch: Int, is_made: Bool) -> Event? {
+  if replace(edit @dishes[dish].batches[batch].is_made, is_made) == is_made { return none }
+  @about_batch(person, dish, @dishes[dish].batches[batch].cook, if is_made { :made } else { :unmade })
+}
+
+fn Sheet.about_batch(self, person: Person, dish: Int, cook: Person, step: BatchStep) -> Event {
+  :batch(step, @dishes[dish].word.text, if cook == person { none } else { some(Text(cook.shown)) })
+}
+
+fn Sheet.set_canceled(edit self, is_canceled: Bool, today: Int) -> Event? {
+  if is_canceled == @is_canceled { return none }
+  refuse_if(is_over(@day, today))
+  @is_canceled = is_canceled
+  if is_canceled { :banquet_canceled } else { :banquet_restored }
+}
+
+fn Sheet.copied(self, day: Int, today: Int) -> Sheet {
+  refuse_if(is_over(day, today))
+  Sheet {
+    day,
+    menus: @menus.map(menu => Choice { ..menu, guests: 0 }),
+    dishes: @dishes.map(dish => Dish { ..dish, batches: [] }),
+    log: [(:chef, :banquet_added)],
+  }
+}
