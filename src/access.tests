@@ -1,12 +1,32 @@
+import calls { Edit, Seen }
+import test_tabs
 import server/access_test { Customer }
-import server/scenarios { TestClient, anonymous }
+import server/scenarios { TestClient, anonymous, served_routes, wait }
 import server/two_worlds
+import ../share/recipe_form { MenuUse, RecipeForm }
 import ./account { joined, signed_in }
 import ./banquets
-import ./kitchen { Kitchen, march }
+import ./kitchen { Kitchen, gala, march }
 import ./menus
 import ./main { play }
 import ./people { invited }
+import ./preparations
+
+// The only calls that need no session. /_calls/live runs each query with that query's own checks.
+const open_calls: List<Text> = [
+  "/_calls/account/join",
+  "/_calls/account/sign_in",
+  "/_calls/reset/send_link",
+  "/_calls/reset/set_password",
+  "/_calls/live",
+]
+
+// What anyone who is signed in may call, whatever their role.
+const members_calls: List<Text> = [
+  "/_calls/account/*", "/_calls/session", "/_calls/sign_out", "/_calls/board/get",
+  "/_calls/calendar/upcoming", "/_calls/calendar/earlier", "/_calls/history/list",
+  "/_calls/my_batches/list",
+]
 
 // This fails if a user can use what's only for chefs, or still can once they've left. It finds each
 // export by itself. The kitchen's own rows are shared by everyone in it.
@@ -20,7 +40,8 @@ test "each route keeps users apart" with scenarios {
     // A refusal names the batch's cook, as the prep list does for everyone.
     :shared_reply("/_calls/batches/set_made"),
     :shared_reply("/_calls/batches/remove"),
-    :shared("/_calls/board/*"),
+    // Only the reply is shared here, so this is where a leaver's ids are tried.
+    :shared_reply("/_calls/board/get"),
     :shared("/_calls/calendar/*"),
     :shared("/_calls/history/*"),
     :shared("/_calls/menus/*"),
@@ -44,6 +65,43 @@ test "only a chef can tell what someone's email address is" with scenarios {
   })
 }
 
+// It asks the server for its routes, so one that's added later is tried too.
+test "every call but those for getting in refuses a stranger, and anyone who has left"
+    with scenarios {
+  play(() => {
+    (admin, signed_out) = (signed_in("admin"), joined("ann"))
+    expect signed_out.post("/_calls/sign_out", "").status() == 204
+    var outsiders: List<TestClient> = [anonymous(), signed_out]
+    for role in Role.all {
+      (leaver, id) = invited(role.name, role)
+      admin.send(Server.people.set_disabled(id, true))
+      expect anonymous()
+        .send(Server.account.sign_in("{role.name}@example.com", "a-password")) fails _
+      outsiders.push(leaver)
+    }
+
+    var answered = List<Text>()
+    for (method, path) in served_routes() {
+      if outsiders.any(it => it.call(method, path, "\{}").status() != 401) { answered.push(path) }
+    }
+
+    // The rest are the page's own files, and the check that the server is up.
+    expect answered.sorted() == (open_calls + ["/*", "/assets/*", "/healthz"]).sorted()
+  })
+}
+
+test "a screen that was left open stops following the kitchen once its cook has left"
+    with scenarios, test_tabs {
+  play(() => {
+    (k, (di, di_id)) = (gala(), invited("di"))
+    (staying, leaving) = (k.open(k.bo), k.open(di))
+    k.chef.send(Server.people.set_disabled(di_id, true))
+    k.cora.send(Server.menus.add(k.id, "Lobster", 4))
+    wait(1m)
+    expect staying.screen().contains("Lobster") and not leaving.screen().contains("Lobster")
+  })
+}
+
 // This is called for each of two users, on one server. If the test can't make an export work, it
 // prints a line to add here, and a release waits for that.
 fn set_up_users(name: Str) -> Customer {
@@ -52,11 +110,19 @@ fn set_up_users(name: Str) -> Customer {
   ((coordinator, _), (leaver, leaver_id)) =
     (invited("events-{name}", :coordinator), invited("left-{name}", :chef))
   claim_batches(admin, name, [copy user, copy leaver])
+
+  // Each role is refused all but what's listed, so a new export starts out as only for chefs.
+  for_visitors = open_calls.join(" ")
+  for_everyone = "{for_visitors} {members_calls.join(" ")}"
   Customer {
-    people: [user],
+    people: [copy user],
     staff: [copy admin],
     staff_only: ["/_calls/people/*"],
-    refused: [(signed_out, "/_calls/account/me"), (coordinator, "/_calls/people/*")],
+    refused: [
+      (signed_out, "/_calls/* except {for_visitors}"),
+      (user, "/_calls/* except {for_everyone} /_calls/batches/*"),
+      (coordinator, "/_calls/* except {for_everyone} /_calls/banquets/* /_calls/menus/*"),
+    ],
     leavers: [(leaver, admin.new_call(Server.people.set_disabled(leaver_id, true)))],
   }
 }
@@ -68,4 +134,16 @@ fn claim_batches(chef: TestClient, name: Str, cooks: [TestClient]) {
   k = Kitchen { chef, cora: chef, bo: cooks[0], cy: cooks[1], id }
   k.add_preparation("Jus", 20, [1])
   for cook in cooks { cook.send(k.claiming("Jus")) }
+  edit_and_remove_a_dip(k)
+}
+
+// The test can't make up these requests, so it copies them.
+fn edit_and_remove_a_dip(k: Kitchen) {
+  k.chef.send(Server.menus.add(k.id, "Fish", 5))
+  uses = k.board().menus.map(menu => MenuUse { menu_id: menu.id, is_used: menu.name == "Fish" })
+  k.chef.send(Server.preparations.add(k.id, RecipeForm { name: "Dip", batch_size: 20, uses }))
+  (id, saved) = (k.line("Dip").id, RecipeForm(k.line("Dip").recipe, k.board().menus))
+  typed = RecipeForm { ..saved, batch_size: 30 }
+  _ = k.chef.send(Server.preparations.update(id, Edit.of(saved, typed)))
+  k.chef.send(Server.preparations.remove(id, Seen.of(k.line("Dip").recipe)))
 }
