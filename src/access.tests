@@ -1,16 +1,18 @@
 import calls { Edit, Seen }
 import test_tabs
 import server/access_test { Customer }
-import server/scenarios { TestClient, anonymous, served_routes, wait }
+import server/scenarios { Reply, TestClient, anonymous, checkpoint, served_routes, wait }
 import server/two_worlds
 import ../share/recipe_form { MenuUse, RecipeForm }
-import ./account { joined, signed_in }
+import ./account { joined, mailed_code, signed_in }
 import ./banquets
+import ./batches
 import ./kitchen { Kitchen, gala, march }
 import ./menus
 import ./main { play }
 import ./people { invited }
 import ./preparations
+import ./reset
 
 // The only calls that need no session. /_calls/live runs each query with that query's own checks.
 const open_calls: List<Text> = [
@@ -63,6 +65,38 @@ test "only a chef can tell what someone's email address is" with scenarios {
       () => admin.post_call(Server.people.invite("Ann", "amy@example.com", :cook)),
     )
   })
+}
+
+// Her name is then on a batch, in the history, and in the refusals that the others get. The test
+// would copy her own sign-in, password and all, so the scene tries that with a wrong one instead.
+test "nor can anyone tell the address of a cook who is at work" with scenarios {
+  set_time_limit(5m)
+  two_worlds.run(
+    play,
+    worlds => {
+      k = gala()
+      k.add_preparation("Jus", 20, [1, 0])
+      _ = worlds.secretly_either(
+        owner: k.chef,
+        outsiders: [k.bo, k.cora, anonymous()],
+        () => start_work(k, "ann"),
+        () => start_work(k, "amy"),
+      )
+
+      expect k.bo.send(Server.batches.set_made(k.stage(0).id, true)) fails _
+      expect k.cora.send(Server.batches.remove(Seen.of(k.stage(0)))) fails _
+      expect k.bo.send(Server.account.sign_in("ann@example.com", "a-wrong-one")) fails _
+    },
+    except: ["POST /_calls/account/sign_in"],
+  )
+}
+
+// Ann joins with an address that begins with `mailbox`, and claims a batch.
+fn start_work(k: Kitchen, mailbox: Str) -> Reply {
+  since = checkpoint()
+  k.chef.send(Server.people.invite("Ann", "{mailbox}@example.com", :cook))
+  anonymous().send(Server.reset.set_password(mailed_code(mailbox, since), "a-password"))
+  signed_in(mailbox).post_call(k.claiming("Jus"))
 }
 
 // It asks the server for its routes, so one that's added later is tried too.

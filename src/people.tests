@@ -60,3 +60,20 @@ test "a chef can disable another, even the first, but not themselves" with scena
     expect ann.send(Server.people.set_disabled(ann_id, true)) fails e and e.kind is :forbidden
   })
 }
+
+test "a withdrawn invitation lets nobody in, and one that's accepted can't be withdrawn"
+    with scenarios {
+  play(() => {
+    ((bo, bo_id), admin, since) = (invited("bo"), signed_in("admin"), checkpoint())
+    admin.send(Server.people.invite("ann", "ann@example.com", :chef))
+    code = mailed_code("ann", since)
+    admin.send(Server.people.withdraw(id_of(admin, "ann")))
+    expect anonymous().send(Server.reset.set_password(code, "a-password")) fails _
+    expect anonymous().send(Server.account.sign_in("ann@example.com", "a-password")) fails _
+
+    expect admin.send(Server.people.withdraw(bo_id)) fails _
+    expect admin.send(Server.people.invite("Robert", "bo@example.com", :chef)) fails _
+    me = bo.send(Server.account.me())
+    expect me.name == "bo" and me.role is :cook
+  })
+}

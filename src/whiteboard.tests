@@ -8,15 +8,20 @@ import ./kitchen { march }
 
 // ## What people do
 
-pub table Person | shown: Str { chef | "Chef"; cora | "cora"; bo | "bo"; cy | "cy" }
+pub table Person | shown: Str {
+  chef           | "Chef"
+  cora           | "cora"
+  bo             | "bo"
+  cy             | "cy"
+}
 
 // `first` and `again` are one name, spelled in two ways.
-pub table Word | text: Str | sense: Int {
-  first  | "Red wine"   | 1
-  again  | "red  WINE " | 1
-  second | "Butter"     | 2
-  third  | "Greens"     | 3
-  fourth | "Pears"      | 4
+pub table Word | text: Str    | sense: Int {
+  first        | "Red wine"   | 1
+  again        | "red  WINE " | 1
+  second       | "Butter"     | 2
+  third        | "Greens"     | 3
+  fourth       | "Pears"      | 4
 }
 
 pub type Few = Int where 0 <= it <= 7
@@ -99,7 +104,9 @@ pub fn Sheet.room(self, menu: Int) -> Int? {
 
 pub data Refusal { kind: CallErrorKind }
 
-fn refuse_if(is_wrong: Bool) { if is_wrong { fail Refusal { kind: :invalid } } }
+fn refuse_if(is_wrong: Bool) {
+  if is_wrong { fail Refusal { kind: :invalid } }
+}
 
 pub fn Sheet.may(self, person: Person, action: Action) -> Bool {
   person is :chef or match action {
@@ -118,7 +125,12 @@ pub fn Sheet.apply(edit self, person: Person, action: Action, today: Int) -> She
     :mark(dish, batch, is_made) => @mark(person, dish, batch, is_made)
     :drop(dish, batch) => {
       dropped = @dishes[dish].batches.remove(batch)
-      @about_batch(person, dish, dropped.cook, if dropped.is_made { :thrown_out } else { :given_back })
+      @about_batch(
+        person,
+        dish,
+        dropped.cook,
+        if dropped.is_made { :thrown_out } else { :given_back },
+      )
     }
     :set_canceled(is_canceled) => @set_canceled(is_canceled, today)
     else => {
@@ -188,7 +200,9 @@ fn Sheet.count(edit self, guests: [Few]) -> Event? {
 
   for dish in @dishes {
     (before, after) = (dish.serve(earlier), dish.serve(@menus))
-    if before != after { change.effects.push(Effect { preparation: dish.word.text, before, after }) }
+    if before != after {
+      change.effects.push(Effect { preparation: dish.word.text, before, after })
+    }
   }
 
   if change.menus.is_empty() { none } else { :counts_changed(change) }
@@ -203,7 +217,9 @@ fn Sheet.dish_from(self, typed: Typed) -> Dish {
 fn Sheet.edit_dish(edit self, at: Int, typed: Typed) -> Event? {
   was = copy @dishes[at]
   edited = Dish { ..@dish_from(typed), batches: was.batches }
-  refuse_if(was.word.sense != typed.word.sense and @dishes.any(it => it.word.sense == typed.word.sense))
+  refuse_if(
+    was.word.sense != typed.word.sense and @dishes.any(it => it.word.sense == typed.word.sense)
+  )
   refuse_if(edited.size != was.size and not was.batches.is_empty())
   if edited == was { return none }
   @dishes[at] = edited
@@ -212,7 +228,12 @@ fn Sheet.edit_dish(edit self, at: Int, typed: Typed) -> Event? {
 
 fn Sheet.mark(edit self, person: Person, dish: Int, batch: Int, is_made: Bool) -> Event? {
   if replace(edit @dishes[dish].batches[batch].is_made, is_made) == is_made { return none }
-  @about_batch(person, dish, @dishes[dish].batches[batch].cook, if is_made { :made } else { :unmade })
+  @about_batch(
+    person,
+    dish,
+    @dishes[dish].batches[batch].cook,
+    if is_made { :made } else { :unmade },
+  )
 }
 
 fn Sheet.about_batch(self, person: Person, dish: Int, cook: Person, step: BatchStep) -> Event {
