@@ -128,7 +128,8 @@ pub State is saved_state.Stored {
     same_batches = changes.same_batches(before, after)
 
     only_own_name = names.all_changes(before.names, (member_id, _, _) => member_id == tx.user_id)
-    tx.guard_rule("only a chef can set someone else's name", only_own_name or is_chef)
+    kept_names = tx.keeps_rule("only a chef can set someone else's name", only_own_name or is_chef)
+    proved require kept_names
 
     kept_planners = tx.keeps_rule(
       "only a coordinator or a chef changes a banquet",
