@@ -58,6 +58,49 @@ test "a claim that races with a lower count is either kept or refused" {
   })
 }
 
+test "of a claim and the chef's removing or resizing its preparation, just one wins" {
+  play(() => {
+    k = with_jus()
+    (jus, claiming, removes) = (k.line("Jus"), k.claiming("Jus"), each(true, false))
+    saved = RecipeForm(jus.recipe, k.board().menus)
+    resizing =
+      Server.preparations.update(jus.id, Edit.of(saved, RecipeForm { ..saved, batch_size: 40 }))
+    removing = Server.preparations.remove(jus.id, Seen.of(jus.recipe))
+    replies = simulate(only: [], () => tasks.map_index(2, i => {
+      if i == 0 { return k.bo.post_call(claiming) }
+      if removes { k.chef.post_call(removing) } else { k.chef.post_call(resizing) }
+    }))
+
+    expect replies.count(reply => reply.status() == 200) == 1
+    expect replies.count(reply => 400 <= reply.status() < 500) == 1
+    sizes = k.board().lines.map(line => Int(line.recipe.batch_size))
+    if replies[0].status() == 200 {
+      expect k.cooks() == ["bo"] and sizes == [20]
+    } else {
+      expect k.cooks().is_empty() and sizes == if removes { [] } else { [40] }
+    }
+  })
+}
+
+test "a batch that's marked made while the chef gives it back is either made or gone" {
+  play(() => {
+    k = with_jus()
+    k.bo.send(k.claiming("Jus"))
+    seen = k.stage(0)
+    replies = simulate(only: [], () => tasks.map_index(2, i => {
+      if i == 0 {
+        return k.bo.post_call(Server.batches.set_made(seen.id, true))
+      }
+
+      k.chef.post_call(Server.batches.remove(Seen.of(seen)))
+    }))
+
+    expect replies.count(reply => reply.status() == 200) == 1
+    expect k.board().batches.map(batch => batch.stage.is_made)
+      == if replies[0].status() == 200 { [true] } else { [] }
+  })
+}
+
 test "a lower count erases no claim, even when the menu is removed and the server restarts" {
   play(() => {
     k = with_jus()
