@@ -23,6 +23,9 @@ export mutation update(
   id: Text,
   change: Edit<RecipeForm>,
 ) -> RecipeForm {
+  // The rules wouldn't stop an edit that changed nothing from giving a batch back.
+  claim identical(db.batches, old db.batches)
+
   (saved, banquet) = access.preparation_to_change(db, user, tx.now, id, :prepare)
   shown = RecipeForm(saved.recipe, banquet.menus)
   recipe = checked_recipe(change.over(shown), banquet)
