@@ -5,6 +5,7 @@
 - **Can the size of a batch change once one is started?** We refuse that, since the formula would recount food that's already in the pot at the new size. To correct a wrong size, the chef first gives back or throws out its batches.
 - **Is demand combined across banquets?** No. Each banquet has its own menus, preparations and batches, even if two are on the same day. To cook for both at once, put their menus in one banquet.
 - **Who frees the claim of a cook who has gone home?** A chef can, by hand, and the history says who did.
+- **Should a chef's unaccepted invitations end when that chef is disabled?** They don't, so a chef who is leaving could invite a second address of their own and use it within the week. Another chef sees those under People, and can withdraw them.
 
 ## Rules that must always hold
 Who may do what:
@@ -17,7 +18,7 @@ Who may do what:
 The list:
 - The batches still needed are the portions for all menus together, rounded up to whole batches, minus those claimed or made. That's never below zero.
 - Nobody claims a batch that isn't needed, so two cooks can't both take the last one.
-- A lower guest count never erases a cook's claim. No change to a banquet, its menus or its counts touches a batch.
+- A lower guest count never erases a cook's claim. No change to a banquet, its menus, its counts or its preparations touches a batch.
 - A batch keeps its size and its cook, and its preparation stays on the list, until it's given back or thrown out.
 - The room shown for a menu is exact: that many more guests need no other batch, and one more does.
 - Nobody claims a batch for a banquet that's canceled or over.
@@ -33,6 +34,6 @@ The list:
 - A banquet is over at noon UTC on the day after its date, when that day has ended everywhere. It can't be given a date that's over.
 - Once a banquet is canceled or over, only its existing batches can change. A canceled one can be restored until its date is over. No banquet is ever deleted.
 - A menu can only be removed when its count is 0.
-- A banquet's menus have different names, and so do its preparations, ignoring case and spacing.
+- A banquet's menus have different names, and so do its preparations, ignoring case and spacing. So "Short rib" and "shortrib" are the same name.
 - Only a chef copies a banquet or loads the sample. A copy has the menus and preparations, with every count at 0 and no batches.
 - Anyone can change their own name, and the history shows people by their present names.

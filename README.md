@@ -26,22 +26,45 @@ Of the sums, for any numbers that don't overflow:
 - The batches still needed are the portions for all menus, rounded up to whole batches, minus those started, and never below zero. They're enough for every guest, and one fewer wouldn't be.
 - The surplus is what the started batches hold beyond the guests' portions.
 - A menu's room is exact: that many more guests add no batch to the list, and any more do.
+- A change of counts is shown to affect just the preparations whose guests now call for a different number of batches, each with the right batches to start and to spare, before and after. Counts that only fall never ask for more.
+- A banquet's screen is sent its saved counts, and each of its own preparations once, with the number of that preparation's own batches.
 
 Of every change that the server can save, where each is also checked as it's saved:
 - Nobody claims a batch that isn't needed, so two cooks can't both take the last one.
-- Nobody claims a batch for a banquet that's canceled or over. When a day counts as over is only tested.
-- A change to a banquet, its menus or its counts never alters or removes a batch.
+- A change to a banquet, its menus, its counts or a preparation never adds, alters or removes a batch.
+- A batch only goes if the history says that it was given back or thrown out. Whatever happens to a batch, a new entry names the step and the preparation, and the number of batches moves by just what the new entries say.
 - A batch stays in the name of the cook or chef who claimed it, and only that person or a chef changes it.
 - A preparation that has batches keeps its batch size, and stays on its banquet's list.
-- Only a coordinator or a chef changes a banquet, and only a chef changes a preparation.
-- Each of those changes adds to its banquet's history, in the name of whoever made it, and no entry is ever changed. What an entry says is only tested.
+- No banquet is deleted, or given a date that's over. A menu that has guests isn't removed.
+- Once a banquet is canceled or over, nobody claims a batch for it, and neither it nor its preparations change, except that a canceled one can be restored before its date is over. A date is over once it has ended in the last time zone, 12 hours behind UTC.
+- Only a coordinator or a chef changes a banquet, only a chef changes a preparation, and only a chef sets someone else's name.
+- Each change to a banquet, a preparation or a batch adds to its banquet's history, in the name of whoever made it, and no entry is ever changed.
+
+Of the calls that the kitchen makes most, so that a server which refused everything wouldn't pass:
+- A cook's or a chef's claim is accepted if the batch is needed, the banquet is open, and they saw the recipe as it is. It adds just one batch, in their name.
+- Its cook or a chef can always mark a batch made or not made, and can give it back or throw it out if they saw it as it is. No other batch changes.
+- A coordinator's or a chef's counts for an open banquet are accepted exactly when there's one for each menu and they saw the present ones. They're saved as typed, and if they differ, the history gets their effects on that banquet's list.
+
+### Where the proofs stop
+- They take the word of Stet's libraries for how rows are stored, and for who is calling and in what role. They say nothing of a call that panics, or that the server turns away before it reaches this code, as when the disk is full.
+- The rules are about changes. Nothing checks rows that an upgrade converts or another release saved.
+- They end at what the server saves and at the sums. The page calls the same sums, but what it passes them and draws is only tested.
+
+The compiler also checks two limits in package.stet. No change skips the rules' proofs, and apart from signing in, only src/people.stet looks up accounts, where the email addresses are.
 
 ## What's only tested
-- That a claim or a count which should be accepted is, and is saved as it was asked for. The server is compared with a plain model on generated runs.
-- Finding a preparation's batches and a banquet's preparations, which the sums and the rules start from.
+Drawn runs compare the server with a plain model of several banquets (src/whiteboard.tests), through every kind of change, with days passing and restarts. They cover:
+- That the other changes to banquets, menus and preparations are accepted when they should be, and saved as they were asked for, and what a copy has.
+- That a banquet's menus have different names, and so do its preparations.
+- The rest of what the history says, and which entry is the cooks' notice.
+- The order of the list, the batches shown under each preparation, the list of banquets, and a cook's own batches.
+
+Scenes cover:
 - Everything on the page, including the figures that it shows and the preview of a count.
-- Signing in, which role each person has, that strangers get nothing, and that only chefs see email addresses.
-- People acting at once, screens that are out of date, lost replies, crashes and restarts.
+- Signing in, invitations, and which role each person has.
+- That strangers and people who have left get nothing, and that each role is refused what isn't theirs. These tests find the routes by themselves.
+- That only chefs can tell someone's email address, from any reply or refusal.
+- People acting at once, screens that are out of date, lost replies, crashes and restarts. Each race is tried in only about ten orders.
 
 No table is private, since everyone who is invited sees all of the kitchen's rows.
 
