@@ -77,3 +77,17 @@ test "a withdrawn invitation lets nobody in, and one that's accepted can't be wi
     expect me.name == "bo" and me.role is :cook
   })
 }
+
+test "a chef who has left or been demoted can't come back by an invitation that they sent"
+    with scenarios {
+  play(() => {
+    ((ann, ann_id), admin, since) = (invited("ann", :chef), signed_in("admin"), checkpoint())
+    ann.send(Server.people.invite("New hire", "anns-other@example.com", :chef))
+    code = mailed_code("anns-other", since)
+    admin.send(
+      each(Server.people.set_disabled(ann_id, true), Server.people.set_role(ann_id, :cook))
+    )
+    expect anonymous().send(Server.reset.set_password(code, "a-password")) fails _
+    expect admin.send(Server.people.list()).map(it => it.name) == ["Chef", "ann"]
+  })
+}
