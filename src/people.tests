@@ -1,5 +1,6 @@
+import tasks
 import test_tabs { css }
-import server/scenarios { TestClient, anonymous, checkpoint }
+import server/scenarios { TestClient, anonymous, checkpoint, kill, start }
 import ./account { mailed_code, signed_in }
 import ./main { play }
 import ./people
@@ -89,5 +90,109 @@ test "a chef who has left or been demoted can't come back by an invitation that 
     )
     expect anonymous().send(Server.reset.set_password(code, "a-password")) fails _
     expect admin.send(Server.people.list()).map(it => it.name) == ["Chef", "ann"]
+  })
+}
+
+test "an invitation that races with its sender's leaving doesn't outlast them" with scenarios {
+  play(() => {
+    ((ann, ann_id), admin) = (invited("ann", :chef), signed_in("admin"))
+    inviting = Server.people.invite("New hire", "anns-other@example.com", :chef)
+    _ = simulate(only: [], () => tasks.map_index(2, i => {
+      if i == 0 { return ann.post_call(inviting) }
+      admin.post_call(Server.people.set_disabled(ann_id, true))
+    }))
+
+    expect admin.send(Server.people.list()).map(it => it.name) == ["Chef", "ann"]
+  })
+}
+
+test "of two chefs who disable each other at once, one is left" with scenarios {
+  play(() => {
+    ((ann, ann_id), admin) = (invited("ann", :chef), signed_in("admin"))
+    (chefs, targets) = ([copy ann, copy admin], [id_of(ann, "admin"), ann_id])
+    _ = simulate(only: [], () => tasks.map_index(2, i => {
+      chefs[i].post_call(Server.people.set_disabled(targets[i], true))
+    }))
+
+    expect chefs.count(chef => chef.post_call(Server.people.list()).status() == 200) == 1
+  })
+}
+
+// ## Drawn runs
+
+// Ann and Bo start as chefs, and invite the newcomers. The first chef does the rest.
+type Host = ann | bo
+type Newcomer = di | ed
+
+type Step =
+  | invite(Host, Newcomer, Role)
+  | accept(Newcomer)
+  | set_role(Host, Role)
+  | set_disabled(Host, Bool)
+  | restart
+
+type Steps = List<Step> where it.size <= 12
+
+data Link { host: Host, code: Text, is_good: Bool = true }
+
+// `links` has the latest one that each newcomer was sent.
+data Office {
+  demoted: Set<Host> = Set(),
+  disabled: Set<Host> = Set(),
+  links: Map<Newcomer, Link> = Map(),
+  joined: Set<Newcomer> = Set(),
+}
+
+fn Office.is_chef(self, host: Host) -> Bool { not @demoted.has(host) and not @disabled.has(host) }
+
+fn Office.take_step(edit self, admin: TestClient, step: Step) {
+  match step {
+    :invite(host, newcomer, role) if @is_chef(host) and not @joined.has(newcomer) => {
+      (name, since) = (newcomer.name, checkpoint())
+      signed_in(host.name).send(Server.people.invite(name, "{name}@example.com", role))
+      @links[newcomer] = Link { host, code: mailed_code(name, since) }
+    }
+    :invite(_, _, _) => {}
+    :accept(newcomer) => {
+      link = @links.swap_remove(newcomer) else return
+      reply = anonymous().post_call(Server.reset.set_password(link.code, "a-password"))
+      expect (reply.status() == 200) == link.is_good
+      if link.is_good { @joined.add(newcomer) }
+    }
+    :set_role(host, role) => {
+      admin.send(Server.people.set_role(id_of(admin, host.name), role))
+      if role is :chef { _ = @demoted.swap_remove(host) } else { @demoted.add(host) }
+    }
+    :set_disabled(host, is_disabled) => {
+      admin.send(Server.people.set_disabled(id_of(admin, host.name), is_disabled))
+      if is_disabled { @disabled.add(host) } else { _ = @disabled.swap_remove(host) }
+    }
+    :restart => {
+      kill()
+      start([])
+    }
+  }
+
+  for newcomer in @links.keys() {
+    if not @is_chef(@links[newcomer].host) { @links[newcomer].is_good = false }
+  }
+}
+
+test "an invitation works just if its latest sender has been a chef ever since" (steps: Steps)
+    with scenarios {
+  set_time_limit(5m)
+  play(() => {
+    admin = signed_in("admin")
+    for host in Host.all { _ = invited(host.name, :chef) }
+    opening: List<Step> = [:invite(:ann, :di, :chef), :invite(:bo, :ed, :cook)]
+    var office = Office {}
+    for step in opening + steps + Newcomer.all.map(it => Step.accept(it)) {
+      office.take_step(admin, step)
+    }
+
+    // Those who joined stay, whatever has become of their host, and nobody else is left waiting.
+    newcomers = admin.send(Server.people.list())[3..].map(it => (it.name, it.is_disabled))
+    expect newcomers.sorted()
+      == Newcomer.all.filter(it => office.joined.has(it)).map(it => (Text(it.name), false))
   })
 }
