@@ -5,11 +5,12 @@
 - **Can the size of a batch change once one is started?** We refuse that, since the formula would recount food that's already in the pot at the new size. To correct a wrong size, the chef first gives back or throws out its batches.
 - **Is demand combined across banquets?** No. Each banquet has its own menus, preparations and batches, even if two are on the same day. To cook for both at once, put their menus in one banquet.
 - **Who frees the claim of a cook who has gone home?** A chef can, by hand, and the history says who did.
-- **Should a chef's unaccepted invitations end when that chef is disabled?** They don't, so a chef who is leaving could invite a second address of their own and use it within the week. Another chef sees those under People, and can withdraw them.
+- **Should a second chef approve a new account?** None does, so a chef who is leaving could invite a second address of their own, and accept before they're disabled. That account stays. The other chefs see it under People, and can disable it.
 
 ## Rules that must always hold
 Who may do what:
 - Only people whom a chef has invited get in. They all see every banquet, and only chefs see email addresses.
+- An invitation that hasn't been accepted is withdrawn when the chef who last sent it is disabled or demoted.
 - Only a coordinator or a chef adds or changes a banquet, its menus or its guest counts.
 - Only a chef lists, changes or removes a preparation.
 - Only a cook or a chef claims a batch, and only in their own name.

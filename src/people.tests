@@ -1,6 +1,6 @@
 import tasks
 import test_tabs { css }
-import server/scenarios { TestClient, anonymous, checkpoint, kill, start }
+import server/scenarios { TestClient, anonymous, checkpoint, kill, start, wait }
 import ./account { mailed_code, signed_in }
 import ./main { play }
 import ./people
@@ -90,6 +90,22 @@ test "a chef who has left or been demoted can't come back by an invitation that 
     )
     expect anonymous().send(Server.reset.set_password(code, "a-password")) fails _
     expect admin.send(Server.people.list()).map(it => it.name) == ["Chef", "ann"]
+  })
+}
+
+test "an invitation that has expired or been disabled doesn't keep its sender from being disabled"
+    with scenarios {
+  play(() => {
+    ((ann, ann_id), admin) = (invited("ann", :chef), signed_in("admin"))
+    for name in ["di", "ed"] {
+      ann.send(Server.people.invite(name, "{name}@example.com", :chef))
+    }
+
+    ann.send(Server.people.set_disabled(id_of(ann, "di"), true))
+    wait(8 * 24h)
+    admin.send(Server.people.set_disabled(ann_id, true))
+    expect admin.send(Server.people.list()).map(it => (it.name, it.is_disabled))
+      == [("Chef", false), ("ann", true)]
   })
 }
 

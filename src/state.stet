@@ -72,6 +72,9 @@ pub EntryIndexes is store.Indexes<(Text, Text), Entry> {
 pub type State {
   // By user id. Show these to others, and not email addresses.
   pub names: store.Table<Text, UserName> = store.Table(),
+
+  // By user id, the id of the chef who last invited them.
+  pub inviters: store.Table<Text, Text> = store.Table(),
   pub banquets: store.Table<Text, Banquet> = store.Table(),
   pub preparations: store.Table<Text, Preparation, store.InMemory, PreparationIndexes> =
     store.Table(),
@@ -121,7 +124,7 @@ pub State is saved_state.Stored {
   // This runs after every change, whichever mutation or job made it. If a rule is broken, nothing
   // is saved. A `proved require` shows that no mutation can break it.
   fn rules(before: State, after: State, edit tx: saved_state.Tx) {
-    State { names, batches, history, banquets: _, preparations: _ } = after
+    State { names, batches, history, inviters: _, banquets: _, preparations: _ } = after
     is_chef = changes.is_chef(tx)
     same_banquets = changes.same_banquets(before, after)
     same_preparations = changes.same_preparations(before, after)

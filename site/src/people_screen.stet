@@ -97,7 +97,8 @@ view InviteForm() {
     </label>
     <p class="muted">
       "Cooks claim and make batches. Coordinators keep the menus and guest counts. Chefs list the "
-      "preparations, can do all the rest, and can demote or disable each other."
+      "preparations, can do all the rest, and can demote or disable each other. That withdraws any "
+      "invitations from that chef that haven't been accepted."
     </p>
     <footer><button class="primary">"Invite"</button></footer>
   </form>
