@@ -170,6 +170,18 @@ test "the list can be searched, and hides a preparation only while all of it is 
   })
 }
 
+test "a cook isn't told that everything is made while some guests have nothing listed" {
+  play(() => {
+    k = gala()
+    k.add_preparation("Jus", 50, [1, 0])
+    k.bo.send(k.claiming("Jus"))
+    k.bo.send(Server.batches.set_made(k.stage(0).id, true))
+    tab = k.open(k.bo)
+    tab.click("Hide finished")
+    expect tab.texts(css(".empty")) == ["Nothing is listed for Fish. The rest is made."]
+  })
+}
+
 test "a batch shows when it was claimed, and then when it was made" {
   play(() => {
     k = with_jus_and_rolls()

@@ -64,6 +64,16 @@ test "the coordinator sees what a count would do to the batches before saving it
   })
 }
 
+test "the coordinator isn't told that the batches cover guests who have nothing listed" {
+  play(() => {
+    k = gala()
+    k.add_preparation("Jus", 20, [1, 0])
+    tab = k.open(k.cora, "counts")
+    tab.type("Guests for Fish", "300")
+    expect tab.texts(css(".preview p")) == ["72 → 350 guests", "Nothing is listed for Fish."]
+  })
+}
+
 test "a count that's negative or too large is explained, and isn't saved" {
   play(() => {
     k = gala()
