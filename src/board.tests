@@ -211,3 +211,39 @@ test "a stranger, or a cook who has left, sees nothing, and the cook's claim sta
     expect k.cooks() == ["di"]
   })
 }
+
+type Few = Int where 0 <= it <= 2
+data Choice { guests: Few, uses_jus: Bool }
+
+// Beef always has guests and uses the jus, and one batch of that is enough for everyone.
+test "each screen says that all is well just if every guest has something listed" (
+  fish: Choice,
+  vegan: Choice,
+) {
+  set_time_limit(5m)
+  play(() => {
+    k = gala()
+    k.cora.send(Server.menus.add(k.id, "Vegan", 0))
+    k.add_preparation("Jus", 100, [true, fish.uses_jus, vegan.uses_jus].map(it => Int(it)))
+    k.bo.send(k.claiming("Jus"))
+    k.bo.send(Server.batches.set_made(k.stage(0).id, true))
+    is_well = [fish, vegan].all(menu => menu.guests == 0 or menu.uses_jus)
+
+    tab = k.open(k.cora, "counts")
+    tab.type("Guests for Fish", "{fish.guests}")
+    tab.type("Guests for Vegan", "{vegan.guests}")
+    expect says_all_is_well(tab, ".preview", "The same batches cover it.") == is_well
+    tab.click("Save counts")
+    tab.click("Prep list")
+    tab.click("Hide finished")
+    expect says_all_is_well(tab, ".empty", "Everything is made.") == is_well
+    tab.visit("/")
+    expect says_all_is_well(tab, ".badge", "Covered") == is_well
+  })
+}
+
+// It has to say either that or what's missing, and not both.
+fn says_all_is_well(tab: BrowserTab, part: Str, words: Str) -> Bool {
+  expect tab.has_text(css(part), words) != tab.has_text(css(part), "listed for")
+  tab.has_text(css(part), words)
+}
