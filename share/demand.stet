@@ -38,6 +38,13 @@ pub fn Line.tally(self, menus: [Menu]) -> Tally {
   @recipe.tally(menus, @started)
 }
 
+// The names of the menus that have guests but no preparations. No number of batches covers those.
+pub fn unlisted_menus(menus: [Menu], lines: [Line]) -> List<Text> {
+  menus
+    .filter(menu => menu.guests > 0 and lines.all(line => line.recipe.portions_each(menu) == 0))
+    .map(menu => Text(menu.name))
+}
+
 // How many more guests one menu can take, if the other menus stay as they are, before this line
 // needs another batch. It's none if the menu doesn't use the preparation.
 pub fn Line.room_for(self, menu: Menu, menus: [Menu]) -> Int? {

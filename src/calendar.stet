@@ -43,16 +43,12 @@ export query earlier(user: User, db: State, now: Now) -> List<Earlier> {
 
 fn summarize(db: State, id: Str, banquet: Banquet) -> Upcoming {
   lines = preparations.lines_of(db, id)
-  unlisted = banquet.menus.filter(menu => {
-    menu.guests > 0 and lines.all(line => line.recipe.portions_each(menu) == 0)
-  })
-
   Upcoming {
     id,
     details: Details(banquet),
     guests: demand.all_guests(banquet.menus),
     preparations: lines.size,
-    unlisted_menus: unlisted.map(menu => Text(menu.name)),
+    unlisted_menus: demand.unlisted_menus(banquet.menus, lines),
     still_needed: lines.sum(line => line.tally(banquet.menus).still_needed()),
     started: lines.sum(line => line.started),
   }

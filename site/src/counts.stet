@@ -106,6 +106,7 @@ fn room(menu: Menu, menus: [Menu], lines: [Line]) -> Text {
 
 view Preview(board: Board, typed: List<Menu>) {
   live changed = effects.of_change(board.lines, board.menus, typed)
+  live unlisted = demand.unlisted_menus(typed, board.lines)
 
   <div role="status" class="stack">
     if typed == board.menus {
@@ -116,10 +117,11 @@ view Preview(board: Board, typed: List<Menu>) {
       <p class="total">
         "{demand.all_guests(board.menus).with_commas()} → {words.guests(demand.all_guests(typed))}"
       </p>
-      if @changed.is_empty() {
+      if not @changed.is_empty() { <EffectList effects={@changed}/> }
+      if not @unlisted.is_empty() {
+        <p class="warning">{words.nothing_listed(@unlisted)}</p>
+      } else if @changed.is_empty() {
         <p>"The same batches cover it."</p>
-      } else {
-        <EffectList effects={@changed}/>
       }
     }
   </div>

@@ -7,6 +7,7 @@ import ./history { LatestChange }
 import ./overview { Overview }
 import ./prep_card { PrepCard }
 import ./preparation_forms { NewPreparationDialog, PreparationDialog }
+import ./words
 
 pub view PrepList(board: Board) {
   if board.status is :open and board.latest_change is some(entry) { <LatestChange entry={entry}/> }
@@ -51,7 +52,7 @@ view Preparations(board: Board) {
     <p class="empty">"The chef hasn't listed any preparations yet."</p>
   } else if @shown.is_empty() {
     <p class="empty">
-      if @search.is_blank() { "Everything is made." } else { "No preparation matches." }
+      if @search.is_blank() { "{all_made(board)}" } else { "No preparation matches." }
     </p>
   }
   <div class="cards">
@@ -76,4 +77,10 @@ view Preparations(board: Board) {
 fn is_finished(line: Line, board: Board) -> Bool {
   line.tally(board.menus).still_needed() == 0
     and board.batches.all(batch => batch.preparation_id != line.id or batch.stage.is_made)
+}
+
+fn all_made(board: Board) -> Text {
+  unlisted = demand.unlisted_menus(board.menus, board.lines)
+  if unlisted.is_empty() { return "Everything is made." }
+  "{words.nothing_listed(unlisted)} The rest is made."
 }

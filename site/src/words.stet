@@ -12,6 +12,8 @@ pub fn room(count: Int) -> Text {
   "Room for {count.with_noun("more guest", "more guests")}"
 }
 
+pub fn nothing_listed(menus: [Text]) -> Text { "Nothing is listed for {locale.list(menus)}." }
+
 // The line under a banquet's name.
 pub fn occasion(details: Details, guest_count: Int) -> Text {
   when = "{locale.date(details.date, :full)} · {guests(guest_count)}"
