@@ -195,3 +195,20 @@ test "a count that's being typed survives menus being added and removed" {
     expect k.guests() == [30, 4]
   })
 }
+
+test "a count that was typed for a menu that has gone doesn't keep the others from being saved" {
+  play(() => {
+    k = gala()
+    k.set_counts([0])
+    tab = k.open(k.cora, "counts")
+    tab.type("Guests for Beef", "7")
+    tab.type("Guests for Fish", "30")
+    k.chef.send(Server.menus.remove(k.id, Seen.of(k.menu("Beef"))))
+    scenarios.wait(15s)
+    tab.click("Save counts")  // This press only points out the other change.
+    if tab.is_visible("Keep mine") { tab.click("Keep mine") }
+    tab.click("Save counts")
+    expect not tab.is_visible("Give one count for each of the banquet's menus.")
+    expect k.guests() == [30]
+  })
+}

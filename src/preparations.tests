@@ -123,3 +123,33 @@ test "a new preparation can still be saved if one of its menus is removed meanwh
     expect on_card(tab, "Rolls", ".sources") == ["Fish 22"]
   })
 }
+
+test "a menu can be unticked after its portions were set to 0 or cleared" {
+  play(() => {
+    k = gala()
+    k.add_preparation("Jus", 20, [1, 1])
+    tab = k.open(k.chef)
+    tab.click("Edit Jus")
+    tab.type("Portions per guest for Fish", each("0", ""))
+    tab.click("Fish")
+    tab.click("Save")
+    expect on_card(tab, "Jus", ".sources") == ["Beef 50"]
+  })
+}
+
+test "a new preparation can be given to a menu that's added meanwhile" {
+  play(() => {
+    k = gala()
+    tab = k.open(k.chef)
+    tab.click("Add preparation")
+    tab.type("Name", "Rolls")
+    tab.type("Portions that one batch makes", "48")
+    tab.click("Fish")
+    k.cora.send(Server.menus.add(k.id, "Vegan", 4))
+    scenarios.wait(15s)
+    expect tab.texts(css(".use label")) == ["Beef", "Fish", "Vegan"]
+    tab.click("Vegan")
+    tab.click("Add to the list")
+    expect on_card(tab, "Rolls", ".sources") == ["Fish 22 + Vegan 4"]
+  })
+}
