@@ -1,0 +1,115 @@
+// Drawn runs on the forms that have a row for each menu, while someone else changes the menus.
+// Whatever happened, a form has to offer the banquet's menus, and save just what it shows.
+import calls { Seen }
+import test_tabs { BrowserTab, css }
+import server/scenarios { wait }
+import ./kitchen { Kitchen, gala }
+import ./main { play }
+import ./menus
+
+with scenarios, test_tabs
+
+type Choice = Int where 0 <= it <= 2
+const names: List<Text> = ["Beef", "Fish", "Vegan"]
+
+table Entry | text: Str {
+  blank     | ""
+  zero      | "0"
+  two       | "2"
+}
+
+type Step = enter(Choice, Entry) | tick(Choice) | add_or_remove(Choice)
+type Steps = List<Step> where it.size <= 8
+
+// The menus have no guests, so that any of them can be removed. Lamb is always there.
+fn empty_gala() -> Kitchen {
+  k = gala()
+  k.set_counts([0, 0])
+  k.cora.send(Server.menus.add(k.id, "Lamb", 0))
+  k
+}
+
+fn menu_names(k: Kitchen) -> List<Text> { k.board().menus.map(menu => Text(menu.name)) }
+
+// `field` is how the label of each menu's number begins.
+fn take_step(k: Kitchen, tab: BrowserTab, field: Str, step: Step) {
+  match step {
+    :enter(at, entry) => {
+      label = "{field} {names[at]}"
+      if tab.is_visible(label) { tab.type(label, entry.text) }
+    }
+    :tick(at) => if tab.texts(css(".use label")).has(names[at]) { tab.click(names[at]) }
+    :add_or_remove(at) => {
+      if menu_names(k).has(names[at]) {
+        k.cora.send(Server.menus.remove(k.id, Seen.of(k.menu(names[at]))))
+      } else {
+        k.cora.send(Server.menus.add(k.id, names[at], 0))
+      }
+
+      wait(15s)
+    }
+  }
+}
+
+// The first press may only point out the other changes. It asks about each clash in its row, or at
+// the form's end if the row has gone.
+fn insist(tab: BrowserTab, button: Str) {
+  tab.click(button)
+  rows = names.map(name => ":is(li, .use):has([aria-label$='{name}'])")
+  for place in rows + [".form-error:not(:has(~ .form-error button))"] {
+    keep_mine = css("{place} button", text: "Keep mine")
+    while tab.count(keep_mine) > 0 { tab.click(keep_mine) }
+  }
+
+  wait(1s)
+  if tab.is_visible(button) and not tab.is_disabled(button) { tab.click(button) }
+}
+
+test "a preparation's form saves what it shows" (is_new: Bool, steps: Steps) {
+  set_time_limit(5m)
+  play(() => {
+    k = empty_gala()
+    if not is_new { k.add_preparation("Jus", 20, [1, 0, 1]) }
+    (tab, field) = (k.open(k.chef), "Portions per guest for")
+    tab.click(if is_new { "Add preparation" } else { "Edit Jus" })
+    tab.type("Name", "Rolls")
+    tab.type("Portions that one batch makes", "48")
+    if is_new {
+      for name in ["Beef", "Lamb"] { tab.click(name) }
+    }
+
+    for step in steps { take_step(k, tab, field, step) }
+    expect tab.texts(css(".use label")) == menu_names(k)
+
+    var shown = List<Int>()
+    for name in menu_names(k) {
+      label = "{field} {name}"
+      if tab.is_visible(label) and tab.value(label) is "" | "0" { tab.type(label, "3") }
+      shown.push(if tab.is_visible(label) { tab.value(label).to_int() else -1 } else { 0 })
+    }
+
+    insist(tab, if is_new { "Add to the list" } else { "Save" })
+    expect k.board().lines.map(line => Text(line.recipe.name)) == ["Rolls"]
+    expect k.board().menus.map(menu => k.line("Rolls").recipe.portions_each(menu)) == shown
+  })
+}
+
+test "the form for the counts saves what it shows" (steps: Steps) {
+  set_time_limit(5m)
+  play(() => {
+    k = empty_gala()
+    (tab, field) = (k.open(k.chef, "counts"), "Guests for")
+    tab.type("{field} Lamb", "9")
+    for step in steps { take_step(k, tab, field, step) }
+    expect tab.texts(css(".counts strong")) == menu_names(k)
+
+    var shown = List<Int>()
+    for name in menu_names(k) {
+      if tab.value("{field} {name}") == "" { tab.type("{field} {name}", "3") }
+      shown.push(tab.value("{field} {name}").to_int() else -1)
+    }
+
+    insist(tab, "Save counts")
+    expect k.guests() == shown
+  })
+}
