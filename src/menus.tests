@@ -206,7 +206,7 @@ test "a count that was typed for a menu that has gone doesn't keep the others fr
     k.chef.send(Server.menus.remove(k.id, Seen.of(k.menu("Beef"))))
     scenarios.wait(15s)
     tab.click("Save counts")  // This press only points out the other change.
-    if tab.is_visible("Keep mine") { tab.click("Keep mine") }
+    expect k.guests() == [22] and not tab.is_visible("Keep mine")
     tab.click("Save counts")
     expect not tab.is_visible("Give one count for each of the banquet's menus.")
     expect k.guests() == [30]

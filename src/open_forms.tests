@@ -113,3 +113,28 @@ test "the form for the counts saves what it shows" (steps: Steps) {
     expect k.guests() == shown
   })
 }
+
+test "a form that nobody had begun is saved at the first press, after the menus have changed" {
+  play(() => {
+    k = empty_gala()
+    k.add_preparation("Jus", 20, [1, 0, 1])
+    (office, adding, editing) = (k.open(k.cora, "counts"), k.open(k.chef), k.open(k.chef))
+    adding.click("Add preparation")
+    editing.click("Edit Jus")
+    k.cora.send(Server.menus.remove(k.id, Seen.of(k.menu("Beef"))))
+    k.cora.send(Server.menus.add(k.id, "Vegan", 0))
+    wait(15s)
+    for tab in [adding, editing] {
+      expect tab.texts(css(".use label")) == ["Fish", "Lamb", "Vegan"]
+      tab.click("Vegan")
+    }
+
+    editing.click("Save")
+    adding.type("Name", "Rolls")
+    adding.type("Portions that one batch makes", "48")
+    adding.click("Add to the list")
+    office.type("Guests for Vegan", "4")
+    office.click("Save counts")
+    expect k.board().lines.map(line => line.tally(k.board().menus).portions) == [4, 4]
+  })
+}

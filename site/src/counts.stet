@@ -39,6 +39,8 @@ view CountsForm(board: Board, on.edit_menu: Text) {
     edits={edit @draft}
     key={board.id}
     on.submit={
+      // A count that was typed for a menu that has since gone isn't shown, and can't be saved.
+      @draft.menus.retain(count => board.menus.any(menu => count.menu_id.value() == menu.id))
       await Server.menus.set_counts(board.id, form)
       form.reset()
       toasts.show("The kitchen has the new counts.", kind: :success)

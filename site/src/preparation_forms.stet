@@ -12,11 +12,22 @@ pub view NewPreparationDialog(banquet_id: Text, menus: List<Menu>, lines: List<L
   var draft = Draft<RecipeForm>.blank()
     .preset((edit new) => new.uses.set(menus.map(menu => MenuUse { menu_id: menu.id })))
 
+  // Once the chef has begun, the preset no longer follows the banquet's menus.
+  task add_new_menus {
+    restart on menus
+
+    for menu in menus {
+      if @draft.uses.any(use => use.menu_id.value() == menu.id) { continue }
+      @draft.uses.push(Draft.of(MenuUse { menu_id: menu.id }))
+    }
+  }
+
   <Dialog aria-label="New preparation" on.close={on.close()}>
     <form
       edits={edit @draft}
       key={banquet_id}
       on.submit={
+        drop_removed_menus(edit @draft, menus)
         await Server.preparations.add(banquet_id, form)
         on.close()
       }
@@ -48,6 +59,7 @@ pub view PreparationDialog(line: Line, menus: List<Menu>, on.close) {
       edits={edit @draft}
       key={line.id}
       on.submit={
+        drop_removed_menus(edit @draft, menus)
         await Server.preparations.update(line.id, form)
         on.close()
       }
@@ -78,6 +90,16 @@ pub view PreparationDialog(line: Line, menus: List<Menu>, on.close) {
   </Dialog>
 }
 
+// A number that doesn't fit stops the form even if it isn't shown, so none may be left out of
+// sight.
+fn drop_removed_menus(edit recipe: Draft<RecipeForm>, menus: [Menu]) {
+  recipe.uses.retain(use => menus.any(menu => use.menu_id.value() == menu.id))
+}
+
+fn reset_bad_portions(edit use: Draft<MenuUse>) {
+  if use.portions.value() is none { use.portions.set(1) }
+}
+
 view RecipeFields(edit recipe: Draft<RecipeForm>, menus: List<Menu>) {
   <Field label="Name" value={edit @recipe.name} required autocomplete="off"/>
   <Field
@@ -92,7 +114,14 @@ view RecipeFields(edit recipe: Draft<RecipeForm>, menus: List<Menu>) {
     for i, use in @recipe.uses {
       menu = menus.first_where(it => use.menu_id.value() == it.id) else continue
       <div class="use">
-        <label><input type="checkbox" checked={edit @recipe.uses[i].is_used}/>{menu.name}</label>
+        <label>
+          <input
+            type="checkbox"
+            checked={edit @recipe.uses[i].is_used}
+            on.change={reset_bad_portions(edit @recipe.uses[i])}
+          />
+          {menu.name}
+        </label>
         if use.is_used.value() == true {
           <div class="input">
             <input
