@@ -212,3 +212,23 @@ test "a count that was typed for a menu that has gone doesn't keep the others fr
     expect k.guests() == [30]
   })
 }
+
+test "counts that aren't saved yet survive a look at another tab, and a reload" {
+  play(() => {
+    k = gala()
+    tab = k.open(k.cora, "counts")
+    tab.type("Guests for Fish", "30")
+    tab.click("One more for Beef")
+    if each(true, false) {
+      tab.click("Prep list")
+      tab.click("Guest counts")
+    } else {
+      tab.reload()
+    }
+
+    expect (tab.value("Guests for Beef"), tab.value("Guests for Fish")) == ("51", "30")
+    expect k.guests() == [50, 22]
+    tab.click("Save counts")
+    expect k.guests() == [51, 30]
+  })
+}
