@@ -32,6 +32,7 @@ The list:
 - A batch that's given back or thrown out stops counting, and is needed again if the guests call for it. Marking one made can be undone.
 - A claim is refused once if the chef has changed the preparation since the cook saw it.
 - All of a banquet's counts are saved together, and never over a change that the person hasn't seen.
+- Counts that are typed and not saved stay on that device, for that account, until they're saved or discarded.
 - A banquet is over at noon UTC on the day after its date, when that day has ended everywhere. It can't be given a date that's over.
 - Once a banquet is canceled or over, only its existing batches can change. A canceled one can be restored until its date is over. No banquet is ever deleted.
 - A menu can only be removed when its count is 0.

@@ -69,7 +69,7 @@ Scenes cover:
 No table is private, since everyone who is invited sees all of the kitchen's rows.
 
 ## Stet's parts
-The page uses Stet's look, data_table, dialog, tabs, menus, toasts, combobox, relative_time, avatar and icons. The prep list and the history aren't data tables: each preparation has a gauge and a list of its own, and the history is sentences in one order. A preparation's menus are checkboxes and not a MultiSelect, since each needs its number of portions beside it.
+The page uses Stet's look, data_table, dialog, tabs, menus, toasts, combobox, drafts, relative_time, avatar and icons. The prep list and the history aren't data tables: each preparation has a gauge and a list of its own, and the history is sentences in one order. A preparation's menus are checkboxes and not a MultiSelect, since each needs its number of portions beside it.
 
 ## Putting it online
 Stet's pages are experimental, and `stet doc KNOWN.pages` lists their known bugs.

@@ -232,3 +232,19 @@ test "counts that aren't saved yet survive a look at another tab, and a reload" 
     expect k.guests() == [51, 30]
   })
 }
+
+test "a count that was left unsaved doesn't overwrite a newer one, and can be discarded" {
+  play(() => {
+    k = gala()
+    tab = k.open(k.cora, "counts")
+    tab.type("Guests for Fish", "30")
+    tab.click("History")
+    k.set_counts([50, 40])
+    scenarios.wait(15s)
+    tab.click("Guest counts")
+    tab.click("Save counts")
+    expect tab.is_visible("Keep mine") and k.guests() == [50, 40]
+    tab.click("Discard")
+    expect tab.value("Guests for Fish") == "40" and tab.is_disabled("Save counts")
+  })
+}

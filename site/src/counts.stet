@@ -1,4 +1,5 @@
 // Where the coordinator changes how many guests want each menu.
+import drafts
 import editing { Draft }
 import icons { Icon }
 import locale
@@ -67,6 +68,7 @@ view CountsForm(board: Board, on.edit_menu: Text) {
       <h2>"What this changes"</h2>
       <Preview board={board} typed={@typed}/>
       <Field label="Reason, if there is one" name="reason" autocomplete="off"/>
+      <drafts.Autosave name="counts"/>
       <button class="primary" disabled={@draft.value() == board.counts}>"Save counts"</button>
     </div>
   </form>
