@@ -138,3 +138,39 @@ test "a form that nobody had begun is saved at the first press, after the menus 
     expect k.board().lines.map(line => line.tally(k.board().menus).portions) == [4, 4]
   })
 }
+
+// Whether the form's one message is under the field, and has most of the row to itself.
+fn is_message_clear_of(tab: BrowserTab, field: Str, row: Str) -> Bool {
+  (message, input) = (tab.bounding_box(css(".field-error")), tab.bounding_box(field))
+  message.y >= input.y + input.height and message.width > 0.9 * tab.bounding_box(css(row)).width
+}
+
+test "a message about a count goes under its row, and moves nothing in it" {
+  play(() => {
+    k = gala()
+    tab = k.open(k.cora, "counts")
+    tab.resize(each(390, 1280), 800)
+    is_clash = each(true, false)
+    tab.type("Guests for Beef", if is_clash { "60" } else { "-1" })
+    if is_clash { k.set_counts([70]) }
+    wait(15s)
+    parts = css(".counts li:first-child :is(strong, input, button.icon)")
+    before = tab.bounding_boxes(parts).map(it => (it.x, it.width, it.height))
+    tab.click("Save counts")
+    expect tab.bounding_boxes(parts).map(it => (it.x, it.width, it.height)) == before
+    expect is_message_clear_of(tab, "Guests for Beef", ".counts")
+  })
+}
+
+test "so does one about a menu's portions" {
+  play(() => {
+    k = gala()
+    k.add_preparation("Jus", 20, [1, 1])
+    tab = k.open(k.chef)
+    tab.resize(each(390, 1280), 800)
+    tab.click("Edit Jus")
+    tab.type("Portions per guest for Fish", "0")
+    tab.click("Save")
+    expect is_message_clear_of(tab, "Portions per guest for Fish", ".uses")
+  })
+}
