@@ -38,7 +38,7 @@ fn take_step(k: Kitchen, tab: BrowserTab, field: Str, step: Step) {
       label = "{field} {names[at]}"
       if tab.is_visible(label) { tab.type(label, entry.text) }
     }
-    :tick(at) => if tab.texts(css(".use label")).has(names[at]) { tab.click(names[at]) }
+    :tick(at) => if tab.texts(css(".use label:first-child")).has(names[at]) { tab.click(names[at]) }
     :add_or_remove(at) => {
       if menu_names(k).has(names[at]) {
         k.cora.send(Server.menus.remove(k.id, Seen.of(k.menu(names[at]))))
@@ -79,7 +79,7 @@ test "a preparation's form saves what it shows" (is_new: Bool, steps: Steps) {
     }
 
     for step in steps { take_step(k, tab, field, step) }
-    expect tab.texts(css(".use label")) == menu_names(k)
+    expect tab.texts(css(".use label:first-child")) == menu_names(k)
 
     var shown = List<Int>()
     for name in menu_names(k) {
@@ -125,7 +125,7 @@ test "a form that nobody had begun is saved at the first press, after the menus 
     k.cora.send(Server.menus.add(k.id, "Vegan", 0))
     wait(15s)
     for tab in [adding, editing] {
-      expect tab.texts(css(".use label")) == ["Fish", "Lamb", "Vegan"]
+      expect tab.texts(css(".use label:first-child")) == ["Fish", "Lamb", "Vegan"]
       tab.click("Vegan")
     }
 

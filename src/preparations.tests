@@ -147,7 +147,7 @@ test "a new preparation can be given to a menu that's added meanwhile" {
     tab.click("Fish")
     k.cora.send(Server.menus.add(k.id, "Vegan", 4))
     scenarios.wait(15s)
-    expect tab.texts(css(".use label")) == ["Beef", "Fish", "Vegan"]
+    expect tab.texts(css(".use label:first-child")) == ["Beef", "Fish", "Vegan"]
     tab.click("Vegan")
     tab.click("Add to the list")
     expect on_card(tab, "Rolls", ".sources") == ["Fish 22 + Vegan 4"]

@@ -123,7 +123,7 @@ view RecipeFields(edit recipe: Draft<RecipeForm>, menus: List<Menu>) {
           {menu.name}
         </label>
         if use.is_used.value() == true {
-          <div class="input">
+          <label class="input">
             <input
               aria-label="Portions per guest for {menu.name}"
               inputmode="numeric"
@@ -131,7 +131,7 @@ view RecipeFields(edit recipe: Draft<RecipeForm>, menus: List<Menu>) {
               required
             />
             <span>"per guest"</span>
-          </div>
+          </label>
         }
       </div>
     }
