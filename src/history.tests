@@ -4,7 +4,7 @@ import server/scenarios { wait }
 import ../share/recipe_form { RecipeForm }
 import ./banquets { Details }
 import ./batches
-import ./kitchen { gala }
+import ./kitchen { gala, march }
 import ./main { play }
 import ./menus
 import ./preparations
@@ -112,6 +112,19 @@ test "the history has edits, removals and cancellations too" {
       "Chef edited Gravy",
       "bo gave back a batch of Jus",
       "bo marked a batch of Jus not made yet",
+    ]
+  })
+}
+
+test "an edit that renames a banquet and moves it is in the history as both" {
+  play(() => {
+    k = gala()
+    saved = k.board().details
+    typed = Details { name: "Ball", date: march(8) }
+    _ = k.cora.send(Server.banquets.update(k.id, Edit.of(saved, typed)))
+    expect entries(k.open(k.bo, "history"))[..2] == [
+      "cora moved the banquet from Mar 6, 2027 to Mar 8, 2027",
+      "cora edited the banquet's name or notes",
     ]
   })
 }
