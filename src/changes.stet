@@ -1,7 +1,7 @@
 // The tests behind `State.rules`. Each compares the State before a change with the State after it.
 // They don't use access.stet, so a slip there can't loosen them too.
 import server/saved_state { Tx }
-import ../share/events { BatchStep }
+import ../share/events { BatchStep, Event }
 import ./roles { Role }
 import ./state { Banquet, Batch, Entry, Preparation, State }
 
@@ -125,6 +125,26 @@ pub fn are_recorded(before: State, after: State) -> Bool {
 
 fn has_new_entry(before: State, after: State, banquet_id: Str) -> Bool {
   after.history.count_under(banquet_id) > before.history.count_under(banquet_id)
+}
+
+// Each of a banquet's own details that changes has a new entry that says so.
+pub fn details_are_accounted_for(before: State, after: State) -> Bool {
+  after.banquets.all_changes(before.banquets, (id, old_row, new_row) => {
+    (some(earlier), some(banquet)) = (old_row, new_row) else return true
+    is_edited = banquet.name != earlier.name or banquet.note != earlier.note
+    new_status = if banquet.is_canceled { Event.banquet_canceled } else { Event.banquet_restored }
+    (not is_edited or has_new_event(before, after, id, :banquet_edited))
+      and (banquet.date == earlier.date
+        or has_new_event(before, after, id, :banquet_moved(earlier.date, banquet.date)))
+      and (banquet.is_canceled == earlier.is_canceled
+        or has_new_event(before, after, id, new_status))
+  })
+}
+
+fn has_new_event(before: State, after: State, id: Str, event: Event) -> Bool {
+  not after.history.all_changes(before.history, ((banquet_id, _), _, entry) => {
+    not (banquet_id == id and entry?.event == event)
+  })
 }
 
 // Each batch that changes has a new entry that says how. The totals have to agree too, or one entry

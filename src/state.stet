@@ -228,5 +228,11 @@ pub State is saved_state.Stored {
       changes.menus_with_guests_stay(before, after),
     )
     proved require kept_menus
+
+    kept_details = tx.keeps_rule(
+      "the history says so if a banquet is edited, moved, canceled or restored",
+      changes.details_are_accounted_for(before, after),
+    )
+    proved require kept_details
   }
 }

@@ -247,10 +247,14 @@ fn add_fair(edit db: State, fair: Banquet) {
   db.preparations.insert("dip", dip("fair"))
 }
 
-// Returns the rule that's broken when the chef changes the gala in this way.
-fn broken_between(earlier: Banquet, later: Banquet) -> Text {
+// Returns the rule that's broken when the chef changes the gala in this way, and the history
+// gains the events in `told`.
+fn broken_between(earlier: Banquet, later: Banquet, told: [Event] = []) -> Text {
   broken_after(db => db.banquets.put("gala", earlier), "ann", :chef, db => {
     db.banquets.put("gala", later)
+    for i, event in told {
+      db.history.insert(("gala", "{i}"), Entry { ..entry_by("ann"), event })
+    }
   })
 }
 
@@ -262,8 +266,8 @@ test "no banquet is ever deleted" {
 }
 
 test "a banquet that's canceled or over stays as it is, unless it's restored in time" {
-  expect broken_between(gala(40), canceled(gala(40))) == ""
-  expect broken_between(canceled(gala(40)), gala(40)) == ""
+  expect broken_between(gala(40), canceled(gala(40)), [:banquet_canceled]) == ""
+  expect broken_between(canceled(gala(40)), gala(40), [:banquet_restored]) == ""
   for (earlier, later) in [
     (canceled(gala(40)), canceled(gala(41))),
     (canceled(gala(40)), gala(41)),
@@ -274,6 +278,17 @@ test "a banquet that's canceled or over stays as it is, unless it's restored in 
   ] {
     expect broken_between(earlier, later).contains("stays as it is")
   }
+}
+
+test "the history says so if a banquet is edited, moved, canceled or restored" {
+  (rule, saved, date) = ("the history says so", gala(40), time.date(Moment.epoch() + 24h))
+  edited = each(Banquet { ..saved, name: "Ball" }, Banquet { ..saved, note: "Terrace" })
+  (both, moved) = (Banquet { ..edited, date }, Event.banquet_moved(saved.date, date))
+  expect broken_between(saved, both, [:banquet_edited, moved]) == ""
+  expect broken_between(saved, both, [moved]).contains(rule)
+  expect broken_between(saved, both, [:banquet_edited, :banquet_moved(date, date)]).contains(rule)
+  expect broken_between(saved, canceled(saved), [:banquet_restored]).contains(rule)
+  expect broken_between(canceled(saved), saved, [:banquet_canceled]).contains(rule)
 }
 
 test "only an open banquet's preparations change" {
