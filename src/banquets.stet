@@ -3,7 +3,6 @@ import calls { Edit, Seen }
 import time
 import server/backend { Tx, User }
 import ../share/demand { Menu }
-import ../share/events { Event }
 import ../share/values { Name, Note }
 import ./access
 import ./history
@@ -44,13 +43,14 @@ export mutation update(
   check_date(details.date, tx.now)
   Details { name, date, note } = details
   db.banquets.put(id, Banquet { ..banquet, name, date, note })
-  event = if date == banquet.date {
-    Event.banquet_edited
-  } else {
-    Event.banquet_moved(banquet.date, date)
+  if name != banquet.name or note != banquet.note {
+    history.record(edit db, edit tx, id, :banquet_edited)
   }
 
-  history.record(edit db, edit tx, id, event)
+  if date != banquet.date {
+    history.record(edit db, edit tx, id, :banquet_moved(banquet.date, date))
+  }
+
   details
 }
 
