@@ -2,6 +2,7 @@ import calls { Edit, Seen }
 import test_tabs { BrowserTab, css }
 import server/scenarios { wait }
 import ../share/recipe_form { RecipeForm }
+import ./account
 import ./banquets { Details }
 import ./batches
 import ./kitchen { gala, march }
@@ -126,5 +127,17 @@ test "an edit that renames a banquet and moves it is in the history as both" {
       "cora moved the banquet from Mar 6, 2027 to Mar 8, 2027",
       "cora edited the banquet's name or notes",
     ]
+  })
+}
+
+test "a cook whose batch the chef gave back is shown by their present name" {
+  play(() => {
+    k = gala()
+    k.add_preparation("Jus", 20, [1, 0])
+    k.cy.send(k.claiming("Jus"))
+    k.chef.send(Server.batches.remove(Seen.of(k.stage(0))))
+    _ = k.cy.send(Server.account.rename(Edit.of("cy", "Cyrus")))
+    expect entries(k.open(k.bo, "history"))[..2]
+      == ["Chef gave back Cyrus's batch of Jus", "Cyrus claimed a batch of Jus"]
   })
 }
