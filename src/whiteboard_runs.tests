@@ -3,6 +3,7 @@ import calls { CallErrorKind, Edit, Seen }
 import server/scenarios { TestClient, kill, start, wait }
 import ../share/demand { Menu }
 import ../share/effects { Figures }
+import ../share/events { Event }
 import ../share/recipe_form { MenuUse, RecipeForm }
 import ../share/values { PerGuest }
 import ./account { signed_in }
@@ -24,7 +25,14 @@ import ./whiteboard { Action, Few, Person, Sheet, Typed }
 with scenarios
 
 // `clients` is in the order of `Person.all`, and `ids` has the server's id for each sheet.
-data Run { clients: List<TestClient>, ids: List<Text>, sheets: List<Sheet>, today: Int = 0 }
+// The whiteboard has only first names, and everyone's name on the server ends in `surname`.
+data Run {
+  clients: List<TestClient>,
+  ids: List<Text>,
+  sheets: List<Sheet>,
+  today: Int = 0,
+  surname: Text = "",
+}
 
 // Two banquets with the same menu ids and the same dishes, since one is a copy, but with different
 // counts and batches. So a batch or a menu that's counted for the wrong one changes a figure.
@@ -52,6 +60,15 @@ fn two_banquets() -> Run {
 fn Run.wait_a_day(edit self) {
   wait(24h)
   @today += 1
+}
+
+fn Run.rename_everyone(edit self) {
+  earlier = replace(edit @surname, "{@surname} X")
+  for person in Person.all {
+    renaming: Edit<account.UserName> =
+      Edit.of("{person.shown}{earlier}", "{person.shown}{@surname}")
+    _ = @clients[Int(person)].send(Server.account.rename(renaming))
+  }
 }
 
 // Returns how both of them refused it, or none if they both took it.
@@ -137,10 +154,10 @@ fn Run.compare(self) {
   for at, sheet in @sheets {
     board = bo.send(Server.board.get(@ids[at]))
     expect board.details.date == march(1 + sheet.day) and board.status == @status(sheet)
-    compare_list(board, sheet)
+    @compare_list(board, sheet)
 
     entries = bo.send(Server.history.list(board.id, false, none)).entries
-    log = sheet.log.reversed().map(((person, event)) => (Text(person.shown), event))
+    log = sheet.log.reversed().map(((person, event)) => ("{person.shown}{@surname}", @named(event)))
     expect entries.map(entry => (entry.person, entry.event)) == log[..min(log.size, 50)]
     expect board.latest_change?.event
       == log.map(it => it.1).first_where(it => it is :counts_changed(_))
@@ -150,12 +167,17 @@ fn Run.compare(self) {
   @compare_own_batches(bo)
 }
 
+fn Run.named(self, event: Event) -> Event {
+  :batch(step, dish, some(cook)) = event else return event
+  :batch(step, dish, some("{cook}{@surname}"))
+}
+
 fn Run.status(self, sheet: Sheet) -> Status {
   if sheet.is_open(@today) { :open } else if sheet.is_canceled { :canceled } else { :over }
 }
 
 // This does the page's sums on the board, as the page does.
-fn compare_list(board: Board, sheet: Sheet) {
+fn Run.compare_list(self, board: Board, sheet: Sheet) {
   expect board.menus.map(it => (Text(it.name), Int(it.guests)))
     == sheet.menus.map(it => (Text(it.word.text), it.guests))
   for i, menu in board.menus {
@@ -171,7 +193,7 @@ fn compare_list(board: Board, sheet: Sheet) {
     expect Figures { still_needed: tally.still_needed(), surplus_batches: tally.surplus_batches() }
       == dish.serve(sheet.menus)
     expect batches_of(board, i).map(it => (it.cook, it.stage.is_made, it.may_change))
-      == dish.batches.map(it => (Text(it.cook.shown), it.is_made, it.cook is :bo))
+      == dish.batches.map(it => ("{it.cook.shown}{@surname}", it.is_made, it.cook is :bo))
   }
 }
 
@@ -211,7 +233,7 @@ fn Run.compare_own_batches(self, bo: TestClient) {
 
 // ## Drawn runs
 
-// One step in eight comes a day later, and one in eight after a restart.
+// One step in eight comes a day later, one after a restart, and one after everyone is renamed.
 data Step { person: Person, banquet: Few, action: Action, pause: Few }
 type Steps = List<Step> where it.size <= 25
 
@@ -246,6 +268,7 @@ test "the server agrees with a whiteboard of several banquets, whatever people d
     run.compare()
     for step in steps {
       if step.pause == 3 { run.wait_a_day() }
+      if step.pause == 6 { run.rename_everyone() }
       if step.pause == 5 {
         kill()
         start([])
