@@ -1,5 +1,5 @@
-// What a banquet's history records. Each event keeps names as they were at the time, so it still
-// reads right once something is renamed or removed.
+// What a banquet's history records. Each event keeps the names of menus and preparations as they
+// were at the time, so it still reads right once one is renamed or removed.
 import time
 import ./effects { Effect }
 

@@ -133,5 +133,6 @@ fn record(edit db: State, edit tx: Tx, batch: Batch, step: BatchStep) {
     edit tx,
     preparation.banquet_id,
     :batch(step, preparation.recipe.name, cook),
+    cook_id: batch.cook_id,
   )
 }

@@ -12,12 +12,25 @@ pub data Page { entries: List<ListedEntry>, older: Text? }
 
 const page_size = 50
 
-pub fn record(edit db: State, edit tx: Tx, banquet_id: Str, take event: Event) {
-  db.history.insert((banquet_id, tx.new_id()), Entry { at: tx.now, user_id: tx.user_id, event })
+pub fn record(
+  edit db: State,
+  edit tx: Tx,
+  banquet_id: Str,
+  take event: Event,
+  take cook_id: Text? = none,
+) {
+  entry = Entry { at: tx.now, user_id: tx.user_id, event, cook_id }
+  db.history.insert((banquet_id, tx.new_id()), entry)
 }
 
+// People are given their present names.
 fn ListedEntry.new(db: State, id: Str, entry: Entry) -> ListedEntry {
-  ListedEntry { id, at: entry.at, person: account.name_of(db, entry.user_id), event: entry.event }
+  var event = copy entry.event
+  if entry.event is :batch(step, preparation, some(_)) and entry.cook_id is some(cook_id) {
+    event = :batch(step, preparation, account.name_of(db, cook_id))
+  }
+
+  ListedEntry { id, at: entry.at, person: account.name_of(db, entry.user_id), event }
 }
 
 // The newest comes first.

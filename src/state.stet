@@ -56,7 +56,9 @@ pub BatchIndexes is store.Indexes<Text, Batch> {
   }
 }
 
-pub data Entry { at: Moment, user_id: Text, event: Event }
+// `cook_id` says whose batch the event is about. An entry from an earlier release has only the name
+// that's in its event.
+pub data Entry { at: Moment, user_id: Text, event: Event, cook_id: Text? = none }
 
 // The key is a banquet's id, and whether only the changes to its counts are wanted.
 pub data EntryIndexes { listing: store.Index<(Text, Bool)> }
