@@ -1,6 +1,7 @@
 import test_tabs { css }
 import server/scenarios
 import ../share/recipe_form { MenuUse }
+import ../share/values
 import ./kitchen { gala, on_card }
 import ./main { play }
 import ./menus
@@ -152,4 +153,29 @@ test "a new preparation can be given to a menu that's added meanwhile" {
     tab.click("Add to the list")
     expect on_card(tab, "Rolls", ".sources") == ["Fish 22 + Vegan 4"]
   })
+}
+
+test "a name that was pasted with an invisible character isn't a new name" {
+  play(() => {
+    k = gala()
+    k.add_preparation("Jus", 20, [1, 0])
+    expect k.add_preparation("Jus\u{200b}", 20, [0, 1]) fails e
+      and e.message.starts_with("Jus is already on the list.")
+    expect k.cora.send(Server.menus.add(k.id, "Be\u{ad}ef", 4)) fails e
+      and e.message == "This banquet already has a menu with that name."
+  })
+}
+
+// An earlier release let these be saved.
+test "two preparations that already share a name can each keep it, but no third can take it" {
+  var db = State {}
+  names: List<(Text, values.Name)> = [("1", "Red wine"), ("2", "Red  wine"), ("3", "Dip")]
+  for (id, name) in names {
+    recipe = Recipe { name, batch_size: 20, per_guest: Map() }
+    db.preparations.insert(id, Preparation { banquet_id: "gala", recipe })
+  }
+
+  refused =
+    ["1", "2", "3", "new"].filter(id => check_name_is_free(db, "gala", id, "Red wine") fails _)
+  expect refused == ["3", "new"]
 }
