@@ -36,6 +36,6 @@ The list:
 - A banquet is over at noon UTC on the day after its date, when that day has ended everywhere. It can't be given a date that's over.
 - Once a banquet is canceled or over, only its existing batches can change. A canceled one can be restored until its date is over. No banquet is ever deleted.
 - A menu can only be removed when its count is 0.
-- A banquet's menus have different names, and so do its preparations, ignoring case and spacing. So "Short rib" and "shortrib" are the same name.
+- A banquet's menus have different names, and so do its preparations, ignoring case, spacing and invisible characters. So "Short rib" and "shortrib" are the same name.
 - Only a chef copies a banquet or loads the sample. A copy has the menus and preparations, with every count at 0 and no batches.
 - Anyone can change their own name, and the history shows people by their present names.

@@ -92,6 +92,12 @@ fn checked_recipe(typed: RecipeForm, banquet: Banquet) -> Recipe {
 
 fn check_name_is_free(db: State, banquet_id: Str, id: Str, name: Str) {
   name_key = spelling.name_key(name)
+
+  // An earlier release may have saved two that now count as the same, and each can keep its name.
+  if db.preparations.get(id) is some(saved) and spelling.name_key(saved.recipe.name) == name_key {
+    return
+  }
+
   for line in lines_of(db, banquet_id) {
     if line.id != id and spelling.name_key(line.recipe.name) == name_key {
       fail calls.invalid("{line.recipe.name} is already on the list. Tick more menus on that one.")
