@@ -33,6 +33,11 @@ export query get(user: User, db: State, now: Now, id: Text) -> Board {
       and identical(result.lines, preparations.lines_of(db, id))
   }
 
+  // The coordinator's form starts from those counts too.
+  claim if succeeds {
+    db.banquets.row(id) is some(saved) and result.counts == menus.counts_of(saved)
+  }
+
   banquet = access.banquet(db, user, id)
   (lines, duties) = (preparations.lines_of(db, id), access.duties(user))
   status = banquet.status(now)

@@ -19,6 +19,11 @@ pub data Count { key menu_id: Text, guests: Guests }
 pub data Counts { menus: List<Count> }
 
 pub fn counts_of(banquet: Banquet) -> Counts {
+  // The claims of `set_counts` use this to say what the present counts are.
+  claim result.menus.size == banquet.menus.size and every i, menu in banquet.menus {
+    result.menus[i].menu_id == menu.id and result.menus[i].guests == menu.guests
+  }
+
   Counts { menus: banquet.menus.map(menu => Count { menu_id: menu.id, guests: menu.guests }) }
 }
 
