@@ -4,7 +4,11 @@
 - **What is "another" batch while some are still needed?** We take it to be one more than the list already has. With 50 guests and batches of 20, there's room for 10 more, whether or not anyone has started the three batches. The other reading gives no room until all three are claimed.
 - **Can the size of a batch change once one is started?** We refuse that, since the formula would recount food that's already in the pot at the new size. To correct a wrong size, the chef first gives back or throws out its batches.
 - **Is demand combined across banquets?** No. Each banquet has its own menus, preparations and batches, even if two are on the same day. To cook for both at once, put their menus in one banquet.
-- **Who frees the claim of a cook who has gone home?** A chef can, by hand, and the history says who did.
+- **Who frees the claim of a cook who has gone home?** A chef can, by hand, and the history says who did. Until then it counts, even if the cook has been disabled, so the list can say "Covered" for a batch that nobody will make. The other way is to flag such a claim.
+- **Should made batches still count once their preparation is renamed, or their banquet is moved?** They do. So renaming "Jus" to "Vegan gravy" shows the gravy as made, and food that's made today covers a banquet that's put off for a month, until a chef throws it out. The other way is to refuse those changes, or ask first.
+- **May someone take another person's name?** They may, since two cooks can share one. But the list and the history show only names, so a cook can pass their own claims off as someone else's. The other way is for only chefs to set names.
+- **Can a banquet be revived once its date is over?** No, even if the date was mistyped, or it was postponed and nobody moved it in time. A chef can copy it, but the copy has no counts or batches. The other way is to let a chef move it.
+- **Which version of a preparation is offered for reuse?** The one that was last put on a list, which includes by copying a banquet. So an allergy note that's added afterward to an earlier one isn't offered. The other way is the one that was last edited.
 - **Should a second chef approve a new account?** None does, so a chef who is leaving could invite a second address of their own, and accept before they're disabled. That account stays. The other chefs see it under People, and can disable it.
 
 ## Rules that must always hold
@@ -29,6 +33,7 @@ The list:
 - A guest gets one portion of a preparation, unless the chef gives their menu more, up to 100. A menu has at most 100,000 guests, and a batch makes at most 100,000 portions.
 - Surplus counts claimed batches as well as made ones. "To spare" counts only whole batches.
 - Each menu's room supposes that the other menus stay as they are, so menus that share a preparation share its room.
+- No screen says that a banquet's guests are covered, or that everything is made, while a menu has guests and no preparations.
 - A batch that's given back or thrown out stops counting, and is needed again if the guests call for it. Marking one made can be undone.
 - A claim is refused once if the chef has changed the preparation since the cook saw it.
 - All of a banquet's counts are saved together, and never over a change that the person hasn't seen.
@@ -38,4 +43,4 @@ The list:
 - A menu can only be removed when its count is 0.
 - A banquet's menus have different names, and so do its preparations, ignoring case, spacing and invisible characters. So "Short rib" and "shortrib" are the same name.
 - Only a chef copies a banquet or loads the sample. A copy has the menus and preparations, with every count at 0 and no batches.
-- Anyone can change their own name, and the history shows people by their present names.
+- Anyone can change their own name, and the history shows people by their present names. An entry from an earlier release may still give a batch's cook by the name that they had then.

@@ -38,7 +38,7 @@ Of every change that the server can save, where each is also checked as it's sav
 - No banquet is deleted, or given a date that's over. A menu that has guests isn't removed.
 - Once a banquet is canceled or over, nobody claims a batch for it, and neither it nor its preparations change, except that a canceled one can be restored before its date is over. A date is over once it has ended in the last time zone, 12 hours behind UTC.
 - Only a coordinator or a chef changes a banquet, only a chef changes a preparation, and only a chef sets someone else's name.
-- Each change to a banquet, a preparation or a batch adds to its banquet's history, in the name of whoever made it, and no entry is ever changed.
+- Each change to a banquet, a preparation or a batch adds to its banquet's history, under the account of whoever made it, and no entry is ever changed. If a banquet is edited, moved, canceled or restored, an entry says so for each.
 
 Of the calls that the kitchen makes most, so that a server which refused everything wouldn't pass:
 - A cook's or a chef's claim is accepted if the batch is needed, the banquet is open, and they saw the recipe as it is. It adds just one batch, in their name.
@@ -47,24 +47,31 @@ Of the calls that the kitchen makes most, so that a server which refused everyth
 
 ### Where the proofs stop
 - They take the word of Stet's libraries for how rows are stored, and for who is calling and in what role. They say nothing of a call that panics, or that the server turns away before it reaches this code, as when the disk is full.
+- They go by accounts. The name that's shown for an account is whatever its owner chose.
 - The rules are about changes. Nothing checks rows that an upgrade converts or another release saved.
 - They end at what the server saves and at the sums. The page calls the same sums, but what it passes them and draws is only tested.
 
 The compiler also checks two limits in package.stet. No change skips the rules' proofs, and apart from signing in, only src/people.stet looks up accounts, where the email addresses are.
 
 ## What's only tested
-Drawn runs compare the server with a plain model of several banquets (src/whiteboard.tests), through every kind of change, with days passing and restarts. They cover:
+Drawn runs compare the server with a plain model of several banquets (src/whiteboard.tests), through every kind of change, with days passing, restarts and people changing their names. They cover:
 - That the other changes to banquets, menus and preparations are accepted when they should be, and saved as they were asked for, and what a copy has.
 - That a banquet's menus have different names, and so do its preparations.
+- That only saving the counts changes a menu's guests.
 - The rest of what the history says, and which entry is the cooks' notice.
 - The order of the list, the batches shown under each preparation, the list of banquets, and a cook's own batches.
+
+Other drawn runs cover:
+- That an invitation works just if its sender has been a chef ever since.
+- That the forms for counts and preparations save what they show, while someone else changes the menus.
+- That no screen says all is well while some guests have nothing listed.
 
 Scenes cover:
 - Everything on the page, including the figures that it shows and the preview of a count.
 - Signing in, invitations, and which role each person has.
 - That strangers and people who have left get nothing, and that each role is refused what isn't theirs. These tests find the routes by themselves.
 - That only chefs can tell someone's email address, from any reply or refusal.
-- People acting at once, screens that are out of date, lost replies, crashes and restarts. Each race is tried in only about ten orders.
+- People acting at once, screens that are out of date, lost replies, crashes and restarts. The usual tests try each race in only about ten orders, and `stet test --for 5m` tries more.
 
 No table is private, since everyone who is invited sees all of the kitchen's rows.
 

@@ -50,7 +50,7 @@ fn add_with_recipes(
   banquet_id
 }
 
-// The latest version of each recipe that the kitchen has listed, going by its name.
+// Of the recipes that share a name, this gives the one that was last put on a list.
 export query known_recipes(user: User, db: State) -> List<Recipe> {
   access.permit(user, :prepare)
   recipes = db.preparations.all().map(row => row.value().recipe)
