@@ -11,7 +11,7 @@ import ./banquets
 import ./batches { Stage }
 import ./board { Board }
 import ./menus
-import ./people { invited }
+import ./people { id_of, invited }
 import ./preparations
 
 // Scenes start on March 1.
@@ -22,10 +22,22 @@ pub data Kitchen { chef: TestClient, cora: TestClient, bo: TestClient, cy: TestC
 
 // A gala on March 6, with 50 guests for beef and 22 for fish.
 pub fn gala() -> Kitchen {
+  k = beef_for_fifty("Gala", march(6))
+  k.cora.send(Server.menus.add(k.id, "Fish", 22))
+  k
+}
+
+// A dinner tomorrow, whose 50 guests for beef need three batches of jus.
+pub fn dinner() -> Kitchen {
+  k = beef_for_fifty("Dinner", march(2))
+  k.add_preparation("Jus", 20, [1])
+  k
+}
+
+fn beef_for_fifty(name: Name, date: time.Date) -> Kitchen {
   (cora, _) = invited("cora", :coordinator)
-  id = cora.send(Server.banquets.add(banquets.Details { name: "Gala", date: march(6) }))
+  id = cora.send(Server.banquets.add(banquets.Details { name, date }))
   cora.send(Server.menus.add(id, "Beef", 50))
-  cora.send(Server.menus.add(id, "Fish", 22))
   Kitchen { chef: signed_in("admin"), cora, bo: invited("bo").0, cy: invited("cy").0, id }
 }
 
@@ -73,6 +85,10 @@ pub fn Kitchen.claiming(self, name: Str) -> ExportCall<()> {
 pub fn Kitchen.cooks(self) -> List<Text> { @board().batches.map(batch => batch.cook) }
 
 pub fn Kitchen.stage(self, at: Int) -> Stage { @board().batches[at].stage }
+
+pub fn Kitchen.set_disabled(self, name: Str, is_disabled: Bool) {
+  @chef.send(Server.people.set_disabled(id_of(@chef, name), is_disabled))
+}
 
 pub fn Kitchen.open(self, person: TestClient, tab: Str = "prep") -> BrowserTab {
   person.open_tab("/banquets/{@id}?tab={tab}")
