@@ -1,8 +1,10 @@
 // Scenes with batches that still count, but that the kitchen can't rely on.
+import calls { Seen }
 import test_tabs { BrowserTab, css }
 import server/scenarios { kill, start, wait }
-import ./kitchen { dinner, on_card }
+import ./kitchen { Kitchen, dinner, on_card }
 import ./main { play }
+import ./account { signed_in }
 import ./batches
 
 with scenarios, test_tabs
@@ -57,5 +59,105 @@ test "a batch to check is shown beside those to start, and still is after a rest
 
     expect verdicts(k.open(k.cy)) == ["2 to start", "1 batch to check"]
     expect badges(k.cy.open_tab("/")) == ["2 batches to start", "1 batch to check"]
+  })
+}
+
+// ## Drawn runs
+
+type Cook = bo | cy
+type Few = Int where 0 <= it <= 3
+
+type Step =
+  | claim_one(Cook)
+  | mark(batch: Few, is_made: Bool)
+  | remove(batch: Few)
+  | need(batches: Few)
+  | set_disabled(Cook, Bool)
+
+type Steps = List<Step> where it.size <= 10
+
+data Pot { cook: Cook, is_made: Bool = false }
+
+// What's true of the jus, kept by hand. The guests need `needed` batches in all.
+data Stove { needed: Int = 3, pots: List<Pot> = [], disabled: Set<Cook> = Set() }
+
+fn Stove.doubt(self, pot: Pot) -> Text? {
+  if not pot.is_made and @disabled.has(pot.cook) { return "{pot.cook.name}'s account is disabled" }
+  none
+}
+
+fn Stove.take_step(edit self, k: Kitchen, step: Step) {
+  match step {
+    :claim_one(cook) if @pots.size < @needed and not @disabled.has(cook) => {
+      signed_in(cook.name).send(k.claiming("Jus"))
+      @pots.push(Pot { cook })
+    }
+    :mark(at, is_made) if at < @pots.size => {
+      k.chef.send(Server.batches.set_made(k.stage(at).id, is_made))
+      @pots[at].is_made = is_made
+    }
+    :remove(at) if at < @pots.size => {
+      k.chef.send(Server.batches.remove(Seen.of(k.stage(at))))
+      _ = @pots.remove(at)
+    }
+    :need(needed) => {
+      k.set_counts([20 * needed])
+      @needed = needed
+    }
+    :set_disabled(cook, is_disabled) => {
+      k.set_disabled(cook.name, is_disabled)
+      if is_disabled { @disabled.add(cook) } else { _ = @disabled.swap_remove(cook) }
+    }
+    else => {}
+  }
+}
+
+// Each screen that can say that all is well. They stay open, and follow the changes.
+data Screens { list: BrowserTab, card: BrowserTab, unfinished: BrowserTab, preview: BrowserTab }
+
+fn Screens.new(k: Kitchen) -> Screens {
+  (unfinished, preview) = (k.open(k.cora), k.open(k.cora, "counts"))
+  unfinished.click("Hide finished")
+  Screens { list: k.cora.open_tab("/"), card: k.open(k.cora), unfinished, preview }
+}
+
+fn Screens.compare(self, stove: Stove) {
+  // This count differs from the saved one, and needs the same batches.
+  @preview.type("Guests for Beef", "{max(0, 20 * stove.needed - 1)}")
+  reasons = stove.pots.filter_map(pot => stove.doubt(pot))
+  expect doubts(@card).sorted() == reasons.sorted() and doubts(@unfinished) == doubts(@card)
+
+  (has_guests, is_sound) = (stove.needed > 0, reasons.is_empty())
+  is_covered = is_sound and stove.pots.size >= stove.needed
+  is_finished = is_covered and stove.pots.all(pot => pot.is_made)
+  expect says(@list, "cover") == (is_covered and has_guests)
+  expect says(@card, "cover") == is_covered
+  expect says(@preview, "cover") == (is_sound and has_guests)
+  expect says(@unfinished, "is made.") == is_finished
+  expect verdicts(@unfinished) == if is_finished { [] } else { verdicts(@card) }
+
+  warning = "{reasons.size.with_noun("batch", "batches")} to check"
+  for shown in [badges(@list), verdicts(@card)] {
+    expect shown.filter(it => it.ends_with("to check")) == if is_sound { [] } else { [warning] }
+  }
+
+  expect says(@preview, warning) == (has_guests and not is_sound)
+}
+
+fn says(tab: BrowserTab, words: Str) -> Bool { tab.screen().lower_ascii().contains(words) }
+
+test "each screen says that all is well just if every batch can be relied on" (steps: Steps) {
+  set_time_limit(5m)
+  play(() => {
+    k = dinner()
+    var stove = Stove {}
+    opening: List<Step> = [:claim_one(:bo), :claim_one(:bo), :claim_one(:cy), :mark(0, true)]
+    for step in opening { stove.take_step(k, step) }
+    screens = Screens(k)
+    for step in steps {
+      stove.take_step(k, step)
+      wait(1s)
+      screens.compare(stove)
+    }
   })
 }
