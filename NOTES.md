@@ -4,7 +4,6 @@
 - **What is "another" batch while some are still needed?** We take it to be one more than the list already has. With 50 guests and batches of 20, there's room for 10 more, whether or not anyone has started the three batches. The other reading gives no room until all three are claimed.
 - **Can the size of a batch change once one is started?** We refuse that, since the formula would recount food that's already in the pot at the new size. To correct a wrong size, the chef first gives back or throws out its batches.
 - **Is demand combined across banquets?** No. Each banquet has its own menus, preparations and batches, even if two are on the same day. To cook for both at once, put their menus in one banquet.
-- **Who frees the claim of a cook who has gone home?** A chef can, by hand, and the history says who did. Until then it counts, even if the cook has been disabled, so the list can say "Covered" for a batch that nobody will make. The other way is to flag such a claim.
 - **Should made batches still count once their preparation is renamed, or their banquet is moved?** They do. So renaming "Jus" to "Vegan gravy" shows the gravy as made, and food that's made today covers a banquet that's put off for a month, until a chef throws it out. The other way is to refuse those changes, or ask first.
 - **May someone take another person's name?** They may, since two cooks can share one. But the list and the history show only names, so a cook can pass their own claims off as someone else's. The other way is for only chefs to set names.
 - **Can a banquet be revived once its date is over?** No, even if the date was mistyped, or it was postponed and nobody moved it in time. A chef can copy it, but the copy has no counts or batches. The other way is to let a chef move it.
@@ -27,6 +26,8 @@ The list:
 - A batch keeps its size and its cook, and its preparation stays on the list, until it's given back or thrown out.
 - The room shown for a menu is exact: that many more guests need no other batch, and one more does.
 - Nobody claims a batch for a banquet that's canceled or over.
+- No screen calls a preparation or a banquet covered while it has a batch to check.
+- Disabling someone, moving a banquet or renaming a preparation never removes a batch or changes the batches still needed.
 - Every change to a banquet, a preparation or a batch is in the history, which is never rewritten.
 
 ## Other rules that a user would notice
@@ -34,6 +35,8 @@ The list:
 - Surplus counts claimed batches as well as made ones. "To spare" counts only whole batches.
 - Each menu's room supposes that the other menus stay as they are, so menus that share a preparation share its room.
 - No screen says that a banquet's guests are covered, or that everything is made, while a menu has guests and no preparations.
+- A claimed batch that isn't made is *to check* while its cook is disabled, and its row says so. That ends when a chef gives it back, marks it made or enables the cook.
+- A batch to check counts in every figure. In an open banquet, its card and the list of banquets say "1 batch to check" to everyone, in place of "Covered" or beside whatever else they say. The preview of a count says so too.
 - A batch that's given back or thrown out stops counting, and is needed again if the guests call for it. Marking one made can be undone.
 - A claim is refused once if the chef has changed the preparation since the cook saw it.
 - All of a banquet's counts are saved together, and never over a change that the person hasn't seen.

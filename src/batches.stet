@@ -7,7 +7,7 @@ import ./access
 import ./account
 import ./history
 import ./roles
-import ./state { Batch, State }
+import ./state { Batch, Doubt, State }
 
 // A batch as someone saw it when they chose to give it back or throw it out.
 pub data Stage { id: Text, is_made: Bool }
@@ -18,6 +18,7 @@ pub data ListedBatch {
   preparation_id: Text,
   cook: Text,
   since: Moment,
+  doubt: Doubt?,
   is_mine: Bool,
   may_change: Bool,
 }
@@ -30,6 +31,7 @@ pub fn ListedBatch.new(db: State, user: User, id: Str, batch: Batch) -> ListedBa
     preparation_id: batch.preparation_id,
     cook: account.name_of(db, batch.cook_id),
     since: batch.made_at else batch.claimed_at,
+    doubt: db.doubt(batch),
     is_mine: batch.cook_id == user.id,
     may_change: access.may_change_batch(user, batch),
   }

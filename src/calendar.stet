@@ -15,6 +15,7 @@ pub data Upcoming {
   unlisted_menus: List<Text>,
   still_needed: Int,
   started: Int,
+  to_check: Int,
 }
 
 pub data Earlier { key id: Text, details: Details, guests: Int, is_canceled: Bool }
@@ -51,5 +52,11 @@ fn summarize(db: State, id: Str, banquet: Banquet) -> Upcoming {
     unlisted_menus: demand.unlisted_menus(banquet.menus, lines),
     still_needed: lines.sum(line => line.tally(banquet.menus).still_needed()),
     started: lines.sum(line => line.started),
+    to_check: lines.sum(line => count_to_check(db, line.id)),
   }
+}
+
+fn count_to_check(db: State, preparation_id: Str) -> Int {
+  batches = db.batches.all_with_key(it => it.preparation, preparation_id).values()
+  batches.count(batch => db.doubt(batch) is not none)
 }

@@ -6,6 +6,7 @@
 import server/backend { After, Staff, Tx }
 import server/members
 import server/password_reset
+import server/rules
 import ./account
 import ./account { UserName }
 import ./account_mail
@@ -22,6 +23,22 @@ pub fn add_first_chef() {
     Role.chef.rank(),
     (draft, chef) => { draft.state.names.insert(chef.id, "Chef") },
   )
+}
+
+// An earlier release disabled people without listing them in `db.disabled`. This runs at every
+// start, since one may have been gone back to.
+pub fn catch_up_on_disabled() {
+  for member in database.members().list().items {
+    if database.state().disabled.has(member.id) == member.disabled { continue }
+    database.change(
+      rules.no_caller(),
+      (db, _) => note_disabled(edit db, member.id, member.disabled),
+    )
+  }
+}
+
+fn note_disabled(edit db: State, id: Str, is_disabled: Bool) {
+  if is_disabled { db.disabled.put(id, ()) } else { db.disabled.remove(id) }
 }
 
 pub data Person {
@@ -83,6 +100,11 @@ export mutation set_disabled(
   id: Text,
   is_disabled: Bool,
 ) {
+  // So the batches still needed stay as they are.
+  claim identical(db.batches, old db.batches)
+  claim identical(db.banquets, old db.banquets) and identical(db.preparations, old db.preparations)
+
+  note_disabled(edit db, id, is_disabled)
   if is_disabled {
     members.disable(edit tx, id, members.as_staff(staff), database)
     withdraw_invitations_from(staff, edit db, edit tx, id)
@@ -104,4 +126,5 @@ fn withdraw_invitation(staff: Staff, edit db: State, edit tx: Tx, id: Str) {
   members.withdraw_invitation(edit tx, id, members.as_staff(staff), database)
   db.names.remove(id)
   db.inviters.remove(id)
+  db.disabled.remove(id)
 }

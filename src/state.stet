@@ -56,6 +56,9 @@ pub BatchIndexes is store.Indexes<Text, Batch> {
   }
 }
 
+// Why a batch is to check. It counts in every figure all the same.
+pub type Doubt = cook_disabled
+
 // `cook_id` says whose batch the event is about. An entry from an earlier release has only the name
 // that's in its event.
 pub data Entry { at: Moment, user_id: Text, event: Event, cook_id: Text? = none }
@@ -77,6 +80,10 @@ pub type State {
 
   // By user id, the id of the chef who last invited them.
   pub inviters: store.Table<Text, Text> = store.Table(),
+
+  // By user id, the accounts that are disabled. This copies what the accounts say, since a query
+  // that reads these tables can't read those.
+  pub disabled: store.Table<Text, ()> = store.Table(),
   pub banquets: store.Table<Text, Banquet> = store.Table(),
   pub preparations: store.Table<Text, Preparation, store.InMemory, PreparationIndexes> =
     store.Table(),
@@ -99,6 +106,10 @@ pub fn State.started(self, preparation_id: Str) -> Size {
   claim result == min(counted.size(), 1 << 50)
 
   @batches.count_by(it => it.preparation, preparation_id)
+}
+
+pub fn State.doubt(self, batch: Batch) -> Doubt? {
+  if batch.made_at is none and @disabled.has(batch.cook_id) { :cook_disabled } else { none }
 }
 
 pub fn State.preparation_of(self, batch: Batch) -> Preparation {
@@ -126,7 +137,8 @@ pub State is saved_state.Stored {
   // This runs after every change, whichever mutation or job made it. If a rule is broken, nothing
   // is saved. A `proved require` shows that no mutation can break it.
   fn rules(before: State, after: State, edit tx: saved_state.Tx) {
-    State { names, batches, history, inviters: _, banquets: _, preparations: _ } = after
+    State { names, batches, history, inviters: _, disabled: _, banquets: _, preparations: _ } =
+      after
     is_chef = changes.is_chef(tx)
     same_banquets = changes.same_banquets(before, after)
     same_preparations = changes.same_preparations(before, after)

@@ -1,9 +1,12 @@
 // Scenes with batches that still count, but that the kitchen can't rely on.
 import calls { Seen }
 import test_tabs { BrowserTab, css }
+import server/rules
+import server/saved_state
 import server/scenarios { kill, start, wait }
 import ./kitchen { Kitchen, dinner, on_card }
-import ./main { play }
+import ./main { play, play_after }
+import ./state { database }
 import ./account { signed_in }
 import ./batches
 
@@ -59,6 +62,39 @@ test "a batch to check is shown beside those to start, and still is after a rest
 
     expect verdicts(k.open(k.cy)) == ["2 to start", "1 batch to check"]
     expect badges(k.cy.open_tab("/")) == ["2 batches to start", "1 batch to check"]
+  })
+}
+
+// Leaves the data as an earlier release did, where only the accounts said who was disabled.
+fn forget_who_is_disabled() {
+  {
+    with saved_state.Store = database.open(state.store_options) {
+      database.change(rules.no_caller(), (db, _) => db.disabled.clear())
+    }
+  } catch e {
+    panic("{e}")
+  }
+}
+
+test "so is the claim of a cook whom an earlier release disabled" {
+  play_after(forget_who_is_disabled, () => {
+    k = dinner()
+    for cook in [copy k.bo, copy k.cy] { cook.send(k.claiming("Jus")) }
+    k.set_disabled("bo", true)
+    start([])
+    expect doubts(k.open(k.cy)) == ["bo's account is disabled"]
+  })
+}
+
+test "the preview of a count doesn't say that a batch to check covers it" {
+  play(() => {
+    k = dinner()
+    for _ in 0..3 { k.bo.send(k.claiming("Jus")) }
+    k.set_disabled("bo", true)
+    tab = k.open(k.cora, "counts")
+    tab.type("Guests for Beef", "60")
+    expect tab.texts(css(".preview [role=status] p"))
+      == ["50 → 60 guests", "It needs the same batches.", "The kitchen has 3 batches to check."]
   })
 }
 

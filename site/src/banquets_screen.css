@@ -10,5 +10,5 @@
 .about a { color: inherit; text-decoration: none }
 .about a::after { content: ""; position: absolute; inset: 0 }
 
-.progress { display: flex; flex-direction: row-reverse; align-items: center; gap: .75rem }
+.progress { display: flex; flex-flow: row-reverse wrap; align-items: center; gap: .75rem }
 .progress .badge { font-size: .9375rem; padding: .25rem .75rem; white-space: normal }

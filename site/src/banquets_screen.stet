@@ -69,8 +69,11 @@ view BanquetRow(banquet: Upcoming) {
         <span class="badge warning">
           "Nothing listed for {locale.list(banquet.unlisted_menus)}"
         </span>
-      } else {
+      } else if banquet.to_check == 0 {
         <span class="badge success">"Covered"</span>
+      }
+      if banquet.to_check > 0 {
+        <span class="badge warning">{words.to_check(banquet.to_check)}</span>
       }
       if banquet.started > 0 {
         <small class="muted">"{banquet.started.with_commas()} claimed or made"</small>

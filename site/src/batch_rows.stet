@@ -17,6 +17,9 @@ pub view BatchRow(batch: ListedBatch, label: Str, children: view()) {
         if @is_made { "made " } else { "claimed " }
         <RelativeTime at={batch.since} is_past={true}/>
       </small>
+      if batch.doubt is some(:cook_disabled) {
+        <p class="doubt warning">"{batch.cook}'s account is disabled"</p>
+      }
     </div>
     if batch.may_change {
       verb = if @is_made { "Throw out" } else { "Give back" }

@@ -111,6 +111,7 @@ fn room(menu: Menu, menus: [Menu], lines: [Line]) -> Text {
 view Preview(board: Board, typed: List<Menu>) {
   live changed = effects.of_change(board.lines, board.menus, typed)
   live unlisted = demand.unlisted_menus(typed, board.lines)
+  live to_check = board.batches.count(batch => batch.doubt is not none)
 
   <div role="status" class="stack">
     if typed == board.menus {
@@ -125,7 +126,12 @@ view Preview(board: Board, typed: List<Menu>) {
       if not @unlisted.is_empty() {
         <p class="warning">{words.nothing_listed(@unlisted)}</p>
       } else if @changed.is_empty() {
-        <p>"The same batches cover it."</p>
+        <p>
+          if @to_check == 0 { "The same batches cover it." } else { "It needs the same batches." }
+        </p>
+      }
+      if @to_check > 0 {
+        <p class="warning">"The kitchen has {words.to_check(@to_check)}."</p>
       }
     }
   </div>

@@ -8,6 +8,7 @@ h3 button { margin-block: -.5rem; margin-inline-start: .125rem; vertical-align: 
 .surplus { font-weight: 600 }
 .claim { width: 100%; min-height: 2.5rem }
 
+.verdicts { flex: none; display: flex; gap: .375rem }
 .verdict {
   flex: none; display: grid; justify-items: center; align-content: center;
   min-width: 4.25rem; height: 3.375rem; padding-inline: .5rem; border-radius: var(--radius);
@@ -17,6 +18,7 @@ h3 button { margin-block: -.5rem; margin-inline-start: .125rem; vertical-align: 
 .verdict strong { font-size: 1.625rem }
 .verdict :global(svg) { width: 1.5rem; height: 1.625rem }
 .needed { --tone: var(--primary-text) }
+.verdict.warning { --tone: var(--warning) }
 .covered { --tone: var(--made) }
 
 .batches { display: grid; gap: .5rem; padding: 0; list-style: none }

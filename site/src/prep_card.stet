@@ -29,7 +29,12 @@ pub view PrepCard(line: Line, board: Board, on.edit) {
           "{words.portions(@tally.portions)}, in batches of {@recipe.batch_size.with_commas()}"
         </p>
       </div>
-      if board.status is :open { <Verdict still_needed={@tally.still_needed()}/> }
+      if board.status is :open {
+        <Verdict
+          still_needed={@tally.still_needed()}
+          to_check={@batches.count(batch => batch.doubt is not none)}
+        />
+      }
     </header>
     <p class="sources muted">{prep_words.sources(@recipe, board.menus)}</p>
     <Gauge tally={@tally} made={@batches.count(batch => batch.stage.is_made)}/>
@@ -51,12 +56,20 @@ pub view PrepCard(line: Line, board: Board, on.edit) {
   </article>
 }
 
-view Verdict(still_needed: Int) {
-  if still_needed > 0 {
-    <p class="verdict needed"><strong>{still_needed.with_commas()}</strong>" to start"</p>
-  } else {
-    <p class="verdict covered"><Icon name={icons.check}/>"Covered"</p>
-  }
+view Verdict(still_needed: Int, to_check: Int) {
+  <div class="verdicts">
+    if still_needed > 0 {
+      <p class="verdict needed"><strong>{still_needed.with_commas()}</strong>" to start"</p>
+    }
+    if to_check > 0 {
+      <p class="verdict warning">
+        <strong>{to_check.with_commas()}</strong>
+        if to_check == 1 { " batch to check" } else { " batches to check" }
+      </p>
+    } else if still_needed == 0 {
+      <p class="verdict covered"><Icon name={icons.check}/>"Covered"</p>
+    }
+  </div>
 }
 
 // This stays in place once the last batch has gone, so that a second tap can't land on another
