@@ -86,6 +86,13 @@ pub fn Kitchen.cooks(self) -> List<Text> { @board().batches.map(batch => batch.c
 
 pub fn Kitchen.stage(self, at: Int) -> Stage { @board().batches[at].stage }
 
+// Moves the banquet later, or earlier if `days` is below zero.
+pub fn Kitchen.move_by(self, days: Int) {
+  saved = @board().details
+  date = saved.date.plus_days(days) else panic("no such day")
+  _ = @cora.send(Server.banquets.update(@id, Edit.of(saved, banquets.Details { ..saved, date })))
+}
+
 pub fn Kitchen.set_disabled(self, name: Str, is_disabled: Bool) {
   @chef.send(Server.people.set_disabled(id_of(@chef, name), is_disabled))
 }

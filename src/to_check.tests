@@ -98,6 +98,32 @@ test "the preview of a count doesn't say that a batch to check covers it" {
   })
 }
 
+// ## A banquet that's put off
+
+// Cy has claimed all three batches, and made the first `made` of them.
+fn cooked_dinner(made: Int) -> Kitchen {
+  k = dinner()
+  for _ in 0..3 { k.cy.send(k.claiming("Jus")) }
+  for at in 0..made { k.cy.send(Server.batches.set_made(k.stage(at).id, true)) }
+  k
+}
+
+const put_off = "Made before the banquet was put off"
+
+test "the batches that were made before a banquet was put off are to check, and no others" {
+  play(() => {
+    k = cooked_dinner(2)
+    k.move_by(35)
+    tab = k.open(k.cy)
+    expect verdicts(tab) == ["2 batches to check"] and doubts(tab) == [put_off, put_off]
+    tab.click("Mark made: Jus batch 3")
+    expect verdicts(tab) == ["2 batches to check"] and doubts(tab) == [put_off, put_off]
+    expect on_card(tab, "Jus", ".batch strong, summary") == ["You", "You", "1 other batch made"]
+    expect tab.texts(css(".stats dd")) == ["0", "0", "3", "0"]
+    expect badges(k.bo.open_tab("/")) == ["2 batches to check"]
+  })
+}
+
 // ## Drawn runs
 
 type Cook = bo | cy
