@@ -135,17 +135,19 @@ type Step =
   | remove(batch: Few)
   | need(batches: Few)
   | set_disabled(Cook, Bool)
+  | move_to(day: Few)
 
 type Steps = List<Step> where it.size <= 10
 
-data Pot { cook: Cook, is_made: Bool = false }
+// A pot is old if the banquet has been put off since it was made.
+data Pot { cook: Cook, is_made: Bool = false, is_old: Bool = false }
 
 // What's true of the jus, kept by hand. The guests need `needed` batches in all.
-data Stove { needed: Int = 3, pots: List<Pot> = [], disabled: Set<Cook> = Set() }
+data Stove { needed: Int = 3, day: Int = 0, pots: List<Pot> = [], disabled: Set<Cook> = Set() }
 
 fn Stove.doubt(self, pot: Pot) -> Text? {
   if not pot.is_made and @disabled.has(pot.cook) { return "{pot.cook.name}'s account is disabled" }
-  none
+  if pot.is_old { some(Text(put_off)) } else { none }
 }
 
 fn Stove.take_step(edit self, k: Kitchen, step: Step) {
@@ -157,6 +159,7 @@ fn Stove.take_step(edit self, k: Kitchen, step: Step) {
     :mark(at, is_made) if at < @pots.size => {
       k.chef.send(Server.batches.set_made(k.stage(at).id, is_made))
       @pots[at].is_made = is_made
+      if not is_made { @pots[at].is_old = false }
     }
     :remove(at) if at < @pots.size => {
       k.chef.send(Server.batches.remove(Seen.of(k.stage(at))))
@@ -169,6 +172,12 @@ fn Stove.take_step(edit self, k: Kitchen, step: Step) {
     :set_disabled(cook, is_disabled) => {
       k.set_disabled(cook.name, is_disabled)
       if is_disabled { @disabled.add(cook) } else { _ = @disabled.swap_remove(cook) }
+    }
+    :move_to(day) => {
+      k.move_by(day - @day)
+      if day > replace(edit @day, day) {
+        for edit pot in @pots { pot.is_old = pot.is_made }
+      }
     }
     else => {}
   }
