@@ -42,7 +42,8 @@ export mutation update(
 
   check_date(details.date, tx.now)
   Details { name, date, note } = details
-  db.banquets.put(id, Banquet { ..banquet, name, date, note })
+  postponements = banquet.postponements + if date > banquet.date { 1 } else { 0 }
+  db.banquets.put(id, Banquet { ..banquet, name, date, note, postponements })
   if name != banquet.name or note != banquet.note {
     history.record(edit db, edit tx, id, :banquet_edited)
   }

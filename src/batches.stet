@@ -7,7 +7,7 @@ import ./access
 import ./account
 import ./history
 import ./roles
-import ./state { Batch, Doubt, State }
+import ./state { Banquet, Batch, Doubt, State }
 
 // A batch as someone saw it when they chose to give it back or throw it out.
 pub data Stage { id: Text, is_made: Bool }
@@ -25,13 +25,19 @@ pub data ListedBatch {
 
 fn Stage.new(id: Str, batch: Batch) -> Stage { Stage { id, is_made: batch.made_at is not none } }
 
-pub fn ListedBatch.new(db: State, user: User, id: Str, batch: Batch) -> ListedBatch {
+pub fn ListedBatch.new(
+  db: State,
+  user: User,
+  id: Str,
+  batch: Batch,
+  banquet: Banquet,
+) -> ListedBatch {
   ListedBatch {
     stage: Stage(id, batch),
     preparation_id: batch.preparation_id,
     cook: account.name_of(db, batch.cook_id),
     since: batch.made_at else batch.claimed_at,
-    doubt: db.doubt(batch),
+    doubt: db.doubt(batch, banquet),
     is_mine: batch.cook_id == user.id,
     may_change: access.may_change_batch(user, batch),
   }
@@ -101,7 +107,8 @@ export mutation set_made(user: User, edit db: State, edit tx: Tx, id: Text, is_m
 
   batch = access.batch_to_change(db, user, id)
   if Stage(id, batch).is_made == is_made { return }
-  db.batches.put(id, Batch { ..batch, made_at: if is_made { tx.now } else { none } })
+  postponements = db.banquet_of(batch).postponements
+  db.batches.put(id, Batch { ..batch, made_at: if is_made { tx.now } else { none }, postponements })
   record(edit db, edit tx, batch, if is_made { :made } else { :unmade })
 }
 

@@ -7,7 +7,7 @@ import ./batches { ListedBatch }
 import ./history { ListedEntry }
 import ./menus { Counts }
 import ./preparations
-import ./state { State, Status }
+import ./state { Banquet, State, Status }
 
 pub data Board {
   id: Text,
@@ -47,7 +47,7 @@ export query get(user: User, db: State, now: Now, id: Text) -> Board {
     status,
     menus: banquet.menus,
     counts: menus.counts_of(banquet),
-    batches: lines.flat_map(line => batches_of(db, user, line.id)),
+    batches: lines.flat_map(line => batches_of(db, user, line.id, banquet)),
     lines,
     latest_change: history.latest_count_change(db, id),
     may_plan: status is :open and duties.has(:plan),
@@ -60,8 +60,8 @@ export query get(user: User, db: State, now: Now, id: Text) -> Board {
   }
 }
 
-fn batches_of(db: State, user: User, preparation_id: Str) -> List<ListedBatch> {
+fn batches_of(db: State, user: User, preparation_id: Str, banquet: Banquet) -> List<ListedBatch> {
   db.batches
     .all_with_key(it => it.preparation, preparation_id)
-    .map(row => ListedBatch(db, user, row.key(), row.value()))
+    .map(row => ListedBatch(db, user, row.key(), row.value(), banquet))
 }

@@ -92,6 +92,13 @@ pub fn dates_are_ahead(before: State, after: State, tx: Tx) -> Bool {
   )
 }
 
+pub fn postponements_are_counted(before: State, after: State) -> Bool {
+  after.banquets.all_changes(before.banquets, (_, old_row, new_row) => {
+    (some(earlier), some(banquet)) = (old_row, new_row) else return true
+    banquet.postponements == earlier.postponements + Int(banquet.date > earlier.date)
+  })
+}
+
 pub fn menus_with_guests_stay(before: State, after: State) -> Bool {
   after.banquets.all_changes(before.banquets, (_, old_row, new_row) => {
     (some(earlier), some(banquet)) = (old_row, new_row) else return true

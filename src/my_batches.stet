@@ -28,7 +28,7 @@ fn describe(db: State, user: User, now: Moment, id: Str, batch: Batch) -> Claim 
   banquet = access.banquet(db, user, banquet_id)
   tally = recipe.tally(banquet.menus, db.started(batch.preparation_id))
   Claim {
-    batch: ListedBatch(db, user, id, batch),
+    batch: ListedBatch(db, user, id, batch, banquet),
     recipe,
     banquet_id,
     banquet: Details(banquet),

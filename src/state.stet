@@ -14,12 +14,14 @@ import ./roles { Role }
 pub type UserName = Text
   where not it.is_blank() and it.char_count() <= 100, "Enter a name of up to 100 characters."
 
+// `postponements` counts its moves to a later date.
 pub data Banquet {
   name: Name,
   date: time.Date,
   note: Note = "",
   menus: List<Menu> = [],
   is_canceled: Bool = false,
+  postponements: Int = 0,
 }
 
 pub type Status = open | over | canceled
@@ -45,8 +47,16 @@ pub PreparationIndexes is store.Indexes<Text, Preparation> {
   }
 }
 
-// A batch is claimed until it has a `made_at`.
-pub data Batch { preparation_id: Text, cook_id: Text, claimed_at: Moment, made_at: Moment? = none }
+// A batch is claimed until it has a `made_at`. Once it's made, `postponements` is how many its
+// banquet had when it was last known to be good. So a move needn't touch any batch.
+pub data Batch {
+  preparation_id: Text,
+  cook_id: Text,
+  claimed_at: Moment,
+  made_at: Moment? = none,
+  postponements: Int = 0,
+}
+
 pub data BatchIndexes { preparation: store.Index<Text>, unfinished_by_cook: store.Index<Text> }
 
 pub BatchIndexes is store.Indexes<Text, Batch> {
@@ -57,7 +67,7 @@ pub BatchIndexes is store.Indexes<Text, Batch> {
 }
 
 // Why a batch is to check. It counts in every figure all the same.
-pub type Doubt = cook_disabled
+pub type Doubt = cook_disabled | put_off(postponements: Int)
 
 // `cook_id` says whose batch the event is about. An entry from an earlier release has only the name
 // that's in its event.
@@ -108,13 +118,23 @@ pub fn State.started(self, preparation_id: Str) -> Size {
   @batches.count_by(it => it.preparation, preparation_id)
 }
 
-pub fn State.doubt(self, batch: Batch) -> Doubt? {
-  if batch.made_at is none and @disabled.has(batch.cook_id) { :cook_disabled } else { none }
+pub fn State.doubt(self, batch: Batch, banquet: Banquet) -> Doubt? {
+  if batch.made_at is none {
+    if @disabled.has(batch.cook_id) { return :cook_disabled }
+  } else if batch.postponements != banquet.postponements {
+    return :put_off(banquet.postponements)
+  }
+
+  none
 }
 
 pub fn State.preparation_of(self, batch: Batch) -> Preparation {
   @preparations.get(batch.preparation_id)
     else panic("a preparation that has batches is never removed")
+}
+
+pub fn State.banquet_of(self, batch: Batch) -> Banquet {
+  @banquets.get(@preparation_of(batch).banquet_id) else panic("no banquet is ever deleted")
 }
 
 pub const database = saved_state.Database<State>.new()
@@ -248,5 +268,11 @@ pub State is saved_state.Stored {
       changes.details_are_accounted_for(before, after),
     )
     proved require kept_details
+
+    kept_postponements = tx.keeps_rule(
+      "a banquet counts each move to a later date, and nothing else",
+      changes.postponements_are_counted(before, after),
+    )
+    proved require kept_postponements
   }
 }

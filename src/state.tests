@@ -283,12 +283,26 @@ test "a banquet that's canceled or over stays as it is, unless it's restored in 
 test "the history says so if a banquet is edited, moved, canceled or restored" {
   (rule, saved, date) = ("the history says so", gala(40), time.date(Moment.epoch() + 24h))
   edited = each(Banquet { ..saved, name: "Ball" }, Banquet { ..saved, note: "Terrace" })
-  (both, moved) = (Banquet { ..edited, date }, Event.banquet_moved(saved.date, date))
+  (both, moved) =
+    (Banquet { ..edited, date, postponements: 1 }, Event.banquet_moved(saved.date, date))
   expect broken_between(saved, both, [:banquet_edited, moved]) == ""
   expect broken_between(saved, both, [moved]).contains(rule)
   expect broken_between(saved, both, [:banquet_edited, :banquet_moved(date, date)]).contains(rule)
   expect broken_between(saved, canceled(saved), [:banquet_restored]).contains(rule)
   expect broken_between(canceled(saved), saved, [:banquet_canceled]).contains(rule)
+}
+
+test "a banquet counts each move to a later date, and nothing else" {
+  saved = Banquet { ..gala(40), date: time.date(Moment.epoch() + 24h), postponements: 1 }
+  (day, right_count) = each((0, 1), (1, 1), (2, 2))
+  (date, postponements) = (time.date(Moment.epoch() + day * 24h), each(0..4))
+  moved = Banquet { ..saved, date, postponements }
+  broken = broken_between(saved, moved, [:banquet_moved(saved.date, date)])
+  expect if postponements == right_count {
+    broken == ""
+  } else {
+    broken.contains("counts each move")
+  }
 }
 
 test "only an open banquet's preparations change" {

@@ -17,8 +17,13 @@ pub view BatchRow(batch: ListedBatch, label: Str, children: view()) {
         if @is_made { "made " } else { "claimed " }
         <RelativeTime at={batch.since} is_past={true}/>
       </small>
-      if batch.doubt is some(:cook_disabled) {
-        <p class="doubt warning">"{batch.cook}'s account is disabled"</p>
+      if batch.doubt is some(doubt) {
+        <p class="doubt warning">
+          match doubt {
+            :cook_disabled => "{batch.cook}'s account is disabled"
+            :put_off(_) => "Made before the banquet was put off"
+          }
+        </p>
       }
     </div>
     if batch.may_change {

@@ -52,7 +52,7 @@ pub view PrepCard(line: Line, board: Board, on.edit) {
         <p class="room">{room}</p>
       }
     </div>
-    <Batches name={@recipe.name} batches={@batches}/>
+    <Batches name={@recipe.name} batches={@batches} board={board}/>
   </article>
 }
 
@@ -88,24 +88,36 @@ view ClaimButton(line: Line, is_needed: Bool) {
   </button>
 }
 
-// The made ones are folded away, since there's seldom more to do with them.
-view Batches(name: Str, batches: List<ListedBatch>) {
-  live made = batches.count(batch => batch.stage.is_made)
+// Nobody has to check a batch for a banquet that's canceled or over.
+pub fn is_done(batch: ListedBatch, board: Board) -> Bool {
+  batch.stage.is_made and (batch.doubt is none or board.status is not :open)
+}
 
-  if @made < batches.size {
-    <BatchList name={name} batches={batches} is_made={false}/>
+// Those that are done are folded away, since there's seldom more to do with them.
+view Batches(name: Str, batches: List<ListedBatch>, board: Board) {
+  live made = batches.count(batch => batch.stage.is_made)
+  live done = batches.count(batch => is_done(batch, board))
+
+  if @done < batches.size {
+    <BatchList name={name} batches={batches} board={board} are_done={false}/>
   }
-  if @made > 0 {
+  if @done > 0 {
     <details>
-      <summary>"{words.batches(@made)} made"</summary>
-      <BatchList name={name} batches={batches} is_made={true}/>
+      <summary>
+        if @done == @made {
+          "{words.batches(@done)} made"
+        } else {
+          "{@done.with_noun("other batch", "other batches")} made"
+        }
+      </summary>
+      <BatchList name={name} batches={batches} board={board} are_done={true}/>
     </details>
   }
 }
 
-view BatchList(name: Str, batches: List<ListedBatch>, is_made: Bool) {
+view BatchList(name: Str, batches: List<ListedBatch>, board: Board, are_done: Bool) {
   <ul class="batches">
-    for i, batch in batches if batch.stage.is_made == is_made key batch.stage.id {
+    for i, batch in batches if is_done(batch, board) == are_done key batch.stage.id {
       <BatchRow batch={batch} label="{name} batch {i + 1}">
         <strong>
           if batch.is_mine { "You" } else { {batch.cook} }

@@ -5,7 +5,7 @@ import ../../share/demand { Line }
 import ../../src/board { Board }
 import ./history { LatestChange }
 import ./overview { Overview }
-import ./prep_card { PrepCard }
+import ./prep_card { PrepCard, is_done }
 import ./preparation_forms { NewPreparationDialog, PreparationDialog }
 import ./words
 
@@ -76,7 +76,7 @@ view Preparations(board: Board) {
 
 fn is_finished(line: Line, board: Board) -> Bool {
   line.tally(board.menus).still_needed() == 0
-    and board.batches.all(batch => batch.preparation_id != line.id or batch.stage.is_made)
+    and board.batches.all(batch => batch.preparation_id != line.id or is_done(batch, board))
 }
 
 fn all_made(board: Board) -> Text {
