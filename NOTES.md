@@ -18,6 +18,7 @@ Who may do what:
 - Only a chef lists, changes or removes a preparation.
 - Only a cook or a chef claims a batch, and only in their own name.
 - Only its cook or a chef marks a batch made, gives it back or throws it out.
+- Only a chef says that a batch is still good, and only for a move that they've seen.
 
 The list:
 - The batches still needed are the portions for all menus together, rounded up to whole batches, minus those claimed or made. That's never below zero.
@@ -36,7 +37,7 @@ The list:
 - Each menu's room supposes that the other menus stay as they are, so menus that share a preparation share its room.
 - No screen says that a banquet's guests are covered, or that everything is made, while a menu has guests and no preparations.
 - A claimed batch that isn't made is *to check* while its cook is disabled, and its row says so. That ends when a chef gives it back, marks it made or enables the cook.
-- When a banquet is moved to a later date, each batch that's already made is to check, and its row says so. That ends when it's thrown out or marked not made. A move to an earlier date changes nothing, and nor does one that an earlier release saved.
+- When a banquet is moved to a later date, each batch that's already made is to check, and its row says so. That ends when it's thrown out or marked not made, or a chef presses "Still good", which the history records. Another move to a later date asks again. A move to an earlier date changes nothing, and nor does one that an earlier release saved.
 - A batch to check counts in every figure. In an open banquet, its card and the list of banquets say "1 batch to check" to everyone, in place of "Covered" or beside whatever else they say. The preview of a count says so too. Its row isn't folded away, "Hide finished" keeps its card, and nothing says "Everything is made." In a banquet that's canceled or over, only its row tells of it.
 - A batch that's given back or thrown out stops counting, and is needed again if the guests call for it. Marking one made can be undone.
 - A claim is refused once if the chef has changed the preparation since the cook saw it.

@@ -6,7 +6,7 @@ import ./effects { Effect }
 pub data MenuChange { menu: Text, before: Int, after: Int }
 pub data CountChange { menus: List<MenuChange>, effects: List<Effect>, reason: Text }
 
-pub type BatchStep = claimed | made | unmade | given_back | thrown_out
+pub type BatchStep = claimed | made | unmade | given_back | thrown_out | still_good
 
 pub type Event =
   | banquet_added

@@ -10,6 +10,7 @@ pub table Duty | refusal: Str {
   plan         | "Only a coordinator or a chef can change a banquet, its menus or its counts."
   prepare      | "Only a chef can change the preparations."
   cook         | "Only a cook or a chef can claim a batch."
+  check        | "Only a chef can say that a batch is still good."
   hire         | "Only a chef can invite people or give them roles."
 }
 
@@ -30,7 +31,7 @@ pub fn permit(user: User, duty: Duty) {
   claim succeeds == match duty {
     :plan => role is :coordinator | :chef
     :cook => role is :cook | :chef
-    :prepare | :hire => role is :chef
+    :prepare | :check | :hire => role is :chef
   }
 
   if not may(roles.with_rank(user.role), duty) { fail calls.forbidden(duty.refusal) }

@@ -148,20 +148,22 @@ fn set_up_users(name: Str) -> Customer {
   // Each role is refused all but what's listed, so a new export starts out as only for chefs.
   for_visitors = open_calls.join(" ")
   for_everyone = "{for_visitors} {members_calls.join(" ")}"
+  for_cooks = "/_calls/batches/claim_one /_calls/batches/set_made /_calls/batches/remove"
   Customer {
     people: [copy user],
     staff: [copy admin],
     staff_only: ["/_calls/people/*"],
     refused: [
       (signed_out, "/_calls/* except {for_visitors}"),
-      (user, "/_calls/* except {for_everyone} /_calls/batches/*"),
+      (user, "/_calls/* except {for_everyone} {for_cooks}"),
       (coordinator, "/_calls/* except {for_everyone} /_calls/banquets/* /_calls/menus/*"),
     ],
     leavers: [(leaver, admin.new_call(Server.people.set_disabled(leaver_id, true)))],
   }
 }
 
-// Adds a banquet with one preparation, and has each cook claim a batch of it.
+// Adds a banquet with one preparation, and has each cook claim a batch of it. The chef makes one
+// too, and finds it still good after a move.
 fn claim_batches(chef: TestClient, name: Str, cooks: [TestClient]) {
   id = chef.send(Server.banquets.add(banquets.Details { name: "Gala {name}", date: march(6) }))
   chef.send(Server.menus.add(id, "Beef", 500))
@@ -169,6 +171,11 @@ fn claim_batches(chef: TestClient, name: Str, cooks: [TestClient]) {
   k.add_preparation("Jus", 20, [1])
   for cook in cooks { cook.send(k.claiming("Jus")) }
   edit_and_remove_a_dip(k)
+
+  chef.send(k.claiming("Jus"))
+  chef.send(Server.batches.set_made(k.stage(cooks.size).id, true))
+  k.move_by(1)
+  chef.send(k.still_good(cooks.size))
 }
 
 // The test can't make up these requests, so it copies them.

@@ -21,6 +21,7 @@ pub data ListedBatch {
   doubt: Doubt?,
   is_mine: Bool,
   may_change: Bool,
+  may_check: Bool,
 }
 
 fn Stage.new(id: Str, batch: Batch) -> Stage { Stage { id, is_made: batch.made_at is not none } }
@@ -40,6 +41,7 @@ pub fn ListedBatch.new(
     doubt: db.doubt(batch, banquet),
     is_mine: batch.cook_id == user.id,
     may_change: access.may_change_batch(user, batch),
+    may_check: access.duties(user).has(:check),
   }
 }
 
@@ -110,6 +112,28 @@ export mutation set_made(user: User, edit db: State, edit tx: Tx, id: Text, is_m
   postponements = db.banquet_of(batch).postponements
   db.batches.put(id, Batch { ..batch, made_at: if is_made { tx.now } else { none }, postponements })
   record(edit db, edit tx, batch, if is_made { :made } else { :unmade })
+}
+
+// A chef's word that a batch will keep until its banquet's later date. What they saw has the number
+// of postponements and not the date, since a banquet can be brought forward and put off again.
+export mutation mark_still_good(
+  user: User,
+  edit db: State,
+  edit tx: Tx,
+  id: Text,
+  seen: Seen<Doubt?>,
+) {
+  access.permit(user, :check)
+  batch = access.batch_to_change(db, user, id)
+  doubt = db.doubt(batch, db.banquet_of(batch))
+  seen.check_unchanged(
+    doubt,
+    message: "That batch or the banquet's date has just changed. Look at it again.",
+  )
+  some(:put_off(postponements)) = doubt
+    else fail calls.invalid("Only a batch that was made before the banquet was put off needs that.")
+  db.batches.put(id, Batch { ..batch, postponements })
+  record(edit db, edit tx, batch, :still_good)
 }
 
 // Gives back a batch that's claimed, or throws out one that's made. Either way it stops counting.

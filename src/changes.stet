@@ -99,6 +99,18 @@ pub fn postponements_are_counted(before: State, after: State) -> Bool {
   })
 }
 
+// A batch is good for the postponements so far, and no later ones, when it's made or a chef says
+// so.
+pub fn checks_are_by_chefs(before: State, after: State, tx: Tx) -> Bool {
+  after.batches.all_changes(before.batches, (_, old_batch, new_batch) => {
+    batch = new_batch else return true
+    if batch.made_at is none { return true }
+    (old_batch?.made_at is none or is_chef(tx))
+      and after.preparations.get(batch.preparation_id) is some(preparation)
+      and after.banquets.get(preparation.banquet_id)?.postponements == batch.postponements
+  })
+}
+
 pub fn menus_with_guests_stay(before: State, after: State) -> Bool {
   after.banquets.all_changes(before.banquets, (_, old_row, new_row) => {
     (some(earlier), some(banquet)) = (old_row, new_row) else return true
@@ -171,7 +183,8 @@ pub fn batches_are_accounted_for(before: State, after: State) -> Bool {
 fn step_between(old_batch: Batch?, new_batch: Batch?) -> BatchStep {
   earlier = old_batch else return :claimed
   match new_batch {
-    some(batch) => if batch.made_at is none { :unmade } else { :made }
+    some(batch) if batch.made_at is none => :unmade
+    some(_) => if earlier.made_at is none { :made } else { :still_good }
     none => if earlier.made_at is none { :given_back } else { :thrown_out }
   }
 }

@@ -93,6 +93,11 @@ pub fn Kitchen.move_by(self, days: Int) {
   _ = @cora.send(Server.banquets.update(@id, Edit.of(saved, banquets.Details { ..saved, date })))
 }
 
+// The call that "Still good" would make from a screen that was drawn just now.
+pub fn Kitchen.still_good(self, at: Int) -> ExportCall<()> {
+  Server.batches.mark_still_good(@stage(at).id, Seen.of(@board().batches[at].doubt))
+}
+
 pub fn Kitchen.set_disabled(self, name: Str, is_disabled: Bool) {
   @chef.send(Server.people.set_disabled(id_of(@chef, name), is_disabled))
 }

@@ -274,5 +274,11 @@ pub State is saved_state.Stored {
       changes.postponements_are_counted(before, after),
     )
     proved require kept_postponements
+
+    kept_checks = tx.keeps_rule(
+      "only a chef says that a batch is still good, and never for a move that's to come",
+      changes.checks_are_by_chefs(before, after, tx),
+    )
+    proved require kept_checks
   }
 }

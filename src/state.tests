@@ -305,6 +305,29 @@ test "a banquet counts each move to a later date, and nothing else" {
   }
 }
 
+// Bo's batch is made, and then the gala is put off once.
+fn broken_by_checking(role: Role, postponements: Int, told: BatchStep) -> Text {
+  broken_after(
+    db => {
+      db.batches.put("1", made_by("bo"))
+      db.banquets.put("gala", Banquet { ..gala(40), postponements: 1 })
+    },
+    "bo",
+    role,
+    db => {
+      db.batches.put("1", Batch { ..made_by("bo"), postponements })
+      tell(edit db, "bo", told)
+    },
+  )
+}
+
+test "only a chef says that a batch is still good, and never for a move that's to come" {
+  expect broken_by_checking(:chef, 1, :still_good) == ""
+  expect broken_by_checking(each(:cook, :coordinator), 1, :still_good).contains("still good")
+  expect broken_by_checking(:chef, 2, :still_good).contains("still good")
+  expect broken_by_checking(:chef, 1, :made).contains(unaccounted)
+}
+
 test "only an open banquet's preparations change" {
   (fair, is_open) = each((gala(9), true), (canceled(gala(9)), false), (over(gala(9)), false))
   broken = broken_after(db => add_fair(edit db, fair), "ann", :chef, db => {

@@ -1,14 +1,17 @@
 // Scenes with batches that still count, but that the kitchen can't rely on.
-import calls { Seen }
+import calls { Edit, Seen }
+import tasks
 import test_tabs { BrowserTab, css }
 import server/rules
 import server/saved_state
 import server/scenarios { kill, start, wait }
-import ./kitchen { Kitchen, dinner, on_card }
+import ./kitchen { Kitchen, dinner, march, on_card }
 import ./main { play, play_after }
 import ./state { database }
 import ./account { signed_in }
+import ./banquets { Details }
 import ./batches
+import ./calendar
 
 with scenarios, test_tabs
 
@@ -124,6 +127,101 @@ test "the batches that were made before a banquet was put off are to check, and 
   })
 }
 
+test "only a chef says that a batch is still good, and the history has it" {
+  play(() => {
+    k = cooked_dinner(2)
+    k.move_by(35)
+    k.cy.send(Server.batches.set_made(k.stage(2).id, true))
+    for person in [copy k.cy, copy k.cora] {
+      expect not k.open(person).is_visible("Still good: Jus batch 1")
+      expect person.send(k.still_good(0)) fails e and e.kind is :forbidden
+    }
+
+    // Nor can its cook get round that by marking it made again.
+    k.cy.send(Server.batches.set_made(k.stage(0).id, true))
+    tab = k.open(k.chef)
+    for button in ["Still good: Jus batch 1", "Throw out Jus batch 2", "Throw out"] {
+      tab.click(button)
+    }
+
+    expect verdicts(tab) == ["1 to start"] and doubts(tab).is_empty()
+    tab.click("History")
+    expect tab.texts(css(".history .what"))[..2]
+      == ["Chef threw out cy's batch of Jus", "Chef marked cy's batch of Jus still good"]
+  })
+}
+
+test "a card isn't finished until its batches are checked, and each later date asks again" {
+  play(() => {
+    k = cooked_dinner(3)
+    k.move_by(7)
+    (tab, card) = (k.open(k.chef), k.open(k.bo))
+    tab.click("Hide finished")
+    expect verdicts(tab) == ["3 batches to check"] and not tab.is_visible("Everything is made.")
+    for number in 1..=3 { tab.click("Still good: Jus batch {number}") }
+    expect verdicts(tab).is_empty() and tab.is_visible("Everything is made.")
+    k.move_by(-1)
+    wait(1s)
+    expect verdicts(card) == ["Covered"]
+    k.move_by(1)
+    wait(1s)
+    expect verdicts(card) == ["3 batches to check"] and verdicts(tab) == verdicts(card)
+  })
+}
+
+test "a chef can't vouch for a move that they haven't seen, even to the same date" {
+  play(() => {
+    k = cooked_dinner(1)
+    k.move_by(7)
+    vouching = k.still_good(0)
+    k.move_by(each(0, -1))
+    k.move_by(1)
+    expect k.chef.send(vouching) fails e and e.code == "changed_elsewhere"
+
+    // An earlier date needs no second look.
+    vouching_again = k.still_good(0)
+    k.move_by(-1)
+    k.chef.send(vouching_again)
+    expect k.board().batches[0].doubt is none
+  })
+}
+
+test "a batch that's called good just as its banquet is put off again is to check" {
+  play(() => {
+    k = cooked_dinner(1)
+    k.move_by(1)
+    (vouching, saved) = (k.still_good(0), k.board().details)
+    moving = Server.banquets.update(k.id, Edit.of(saved, Details { ..saved, date: march(30) }))
+    _ = simulate(only: [], () => tasks.map_index(2, i => {
+      if i == 0 { k.chef.post_call(vouching) } else { k.cora.post_call(moving) }
+    }))
+
+    expect k.bo.send(Server.calendar.upcoming())[0].to_check == 1
+  })
+}
+
+test "a chef can't call a disabled cook's claim still good" {
+  play(() => {
+    k = cooked_dinner(0)
+    k.set_disabled("cy", true)
+    k.move_by(7)
+    expect not k.open(k.chef).is_visible("Still good: Jus batch 1")
+    expect k.chef.send(k.still_good(0)) fails e and e.kind is :invalid
+  })
+}
+
+test "a canceled banquet asks for no checks until it's restored" {
+  play(() => {
+    k = cooked_dinner(3)
+    k.move_by(7)
+    k.cora.send(Server.banquets.set_canceled(k.id, Seen.of(k.board().details), true))
+    tab = k.open(k.cora)
+    expect on_card(tab, "Jus", ".verdict, .doubt, summary") == ["3 batches made"]
+    tab.click("Restore")
+    expect verdicts(tab) == ["3 batches to check"]
+  })
+}
+
 // ## Drawn runs
 
 type Cook = bo | cy
@@ -136,6 +234,7 @@ type Step =
   | need(batches: Few)
   | set_disabled(Cook, Bool)
   | move_to(day: Few)
+  | still_good(batch: Few)
 
 type Steps = List<Step> where it.size <= 10
 
@@ -178,6 +277,10 @@ fn Stove.take_step(edit self, k: Kitchen, step: Step) {
       if day > replace(edit @day, day) {
         for edit pot in @pots { pot.is_old = pot.is_made }
       }
+    }
+    :still_good(at) if at < @pots.size => {
+      is_refused = k.chef.send(k.still_good(at)) fails _
+      expect is_refused != replace(edit @pots[at].is_old, false)
     }
     else => {}
   }

@@ -43,6 +43,7 @@ pub type Action =
   | claim_one(dish: Few)
   | mark(dish: Few, batch: Few, is_made: Bool)
   | drop(dish: Few, batch: Few)
+  | vouch(dish: Few, batch: Few)
   | set_canceled(Bool)
   | move_to(day: Few)
   | copy_to(day: Few)
@@ -50,7 +51,10 @@ pub type Action =
 // ## What's written on it
 
 pub data Choice { word: Word, guests: Int }
-pub data Started { cook: Person, is_made: Bool }
+
+// A batch is old if its banquet has been put off since it was made, or since the chef vouched for
+// it.
+pub data Started { cook: Person, is_made: Bool, is_old: Bool = false }
 
 // `per_guest` has a number for each of the banquet's menus.
 pub data Dish { word: Word, size: Int, per_guest: List<Int>, batches: List<Started> = [] }
@@ -110,7 +114,7 @@ fn refuse_if(is_wrong: Bool) {
 
 pub fn Sheet.may(self, person: Person, action: Action) -> Bool {
   person is :chef or match action {
-    :add_dish(_) | :edit_dish(_, _) | :remove_dish(_) | :copy_to(_) => false
+    :add_dish(_) | :edit_dish(_, _) | :remove_dish(_) | :copy_to(_) | :vouch(_, _) => false
     :claim_one(_) => person is not :cora
     :mark(dish, batch, _) | :drop(dish, batch) => @dishes[dish].batches[batch].cook == person
     else => person is :cora
@@ -131,6 +135,10 @@ pub fn Sheet.apply(edit self, person: Person, action: Action, today: Int) -> She
         dropped.cook,
         if dropped.is_made { :thrown_out } else { :given_back },
       )
+    }
+    :vouch(dish, batch) => {
+      refuse_if(not replace(edit @dishes[dish].batches[batch].is_old, false))
+      @about_batch(person, dish, @dishes[dish].batches[batch].cook, :still_good)
     }
     :set_canceled(is_canceled) => @set_canceled(is_canceled, today)
     else => {
@@ -183,6 +191,12 @@ fn Sheet.change_while_open(edit self, person: Person, action: Action, today: Int
     :move_to(day) => {
       if day == @day { return none }
       refuse_if(is_over(day, today))
+      if day > @day {
+        for edit dish in @dishes {
+          for edit batch in dish.batches { batch.is_old = batch.is_made }
+        }
+      }
+
       :banquet_moved(march(1 + replace(edit @day, day)), march(1 + day))
     }
     else => panic("this doesn't need an open banquet")
@@ -228,6 +242,7 @@ fn Sheet.edit_dish(edit self, at: Int, typed: Typed) -> Event? {
 
 fn Sheet.mark(edit self, person: Person, dish: Int, batch: Int, is_made: Bool) -> Event? {
   if replace(edit @dishes[dish].batches[batch].is_made, is_made) == is_made { return none }
+  @dishes[dish].batches[batch].is_old = false
   @about_batch(
     person,
     dish,

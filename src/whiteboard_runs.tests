@@ -118,6 +118,10 @@ fn send(client: TestClient, board: Board, action: Action) -> Text? {
       client.send(Server.batches.set_made(batches_of(board, dish)[batch].stage.id, is_made))
     :drop(dish, batch) =>
       client.send(Server.batches.remove(Seen.of(batches_of(board, dish)[batch].stage)))
+    :vouch(dish, batch) => {
+      ListedBatch { stage, doubt, .. } = batches_of(board, dish)[batch]
+      client.send(Server.batches.mark_still_good(stage.id, Seen.of(doubt)))
+    }
     :set_canceled(is_canceled) =>
       client.send(Server.banquets.set_canceled(id, Seen.of(details), is_canceled))
     :move_to(day) => {
@@ -194,6 +198,7 @@ fn Run.compare_list(self, board: Board, sheet: Sheet) {
       == dish.serve(sheet.menus)
     expect batches_of(board, i).map(it => (it.cook, it.stage.is_made, it.may_change))
       == dish.batches.map(it => ("{it.cook.shown}{@surname}", it.is_made, it.cook is :bo))
+    expect batches_of(board, i).map(it => it.doubt is not none) == dish.batches.map(it => it.is_old)
   }
 }
 
@@ -209,6 +214,7 @@ fn Run.compare_calendar(self, bo: TestClient) {
     Sheet { menus: choices, dishes, .. } = @sheets[at]
     expect upcoming[i].still_needed == dishes.sum(dish => dish.serve(choices).still_needed)
     expect upcoming[i].started == dishes.sum(dish => dish.batches.size)
+    expect upcoming[i].to_check == dishes.sum(dish => dish.batches.count(batch => batch.is_old))
     expect upcoming[i].guests == choices.sum(menu => menu.guests)
   }
 
@@ -252,6 +258,10 @@ fn aimed(action: Action, sheet: Sheet) -> Action? {
     :drop(at, batch) => {
       dish = try wrapped(at, sheet.dishes.size)
       :drop(dish, try wrapped(batch, sheet.dishes[dish].batches.size))
+    }
+    :vouch(at, batch) => {
+      dish = try wrapped(at, sheet.dishes.size)
+      :vouch(dish, try wrapped(batch, sheet.dishes[dish].batches.size))
     }
     else => action
   }
@@ -345,6 +355,23 @@ test "saving a preparation as it was changes nothing, even if one of its menus h
     run.accept_all(1, [
       (:cora, :remove_menu(0)),
       (:chef, :edit_dish(0, Typed { word: :first, size: 3, per_guest: [1, 0, 0] })),
+    ])
+  })
+}
+
+test "putting off one banquet asks about its own batches, which can be checked once it's closed" {
+  play(() => {
+    var run = two_banquets()
+    run.accept_all(1, [(:bo, :mark(1, 0, true))])
+    run.accept_all(0, [
+      (:bo, :mark(0, 0, true)),
+      (:cy, :mark(1, 0, true)),
+      (:cora, :move_to(5)),
+      (:chef, :copy_to(6)),
+      (:cy, :mark(1, 0, false)),
+      (:cy, :mark(1, 0, true)),
+      (:cora, :set_canceled(true)),
+      (:chef, :vouch(0, 0)),
     ])
   })
 }

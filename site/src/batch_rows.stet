@@ -9,6 +9,7 @@ import ../../src/batches { ListedBatch }
 pub view BatchRow(batch: ListedBatch, label: Str, children: view()) {
   live is_made = batch.stage.is_made
   live decision = calls.deciding_on(batch.stage)
+  live checking = calls.deciding_on(batch.doubt)
 
   <li class="batch" tabindex="-1">
     <div>
@@ -50,6 +51,15 @@ pub view BatchRow(batch: ListedBatch, label: Str, children: view()) {
           "Mark made"
         </button>
       }
+    }
+    if batch.may_check and batch.doubt is some(:put_off(_)) {
+      <button
+        class="small"
+        aria-label="Still good: {label}"
+        on.click={await Server.batches.mark_still_good(batch.stage.id, @checking.seen)}
+      >
+        "Still good"
+      </button>
     }
   </li>
 }

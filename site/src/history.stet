@@ -95,5 +95,6 @@ fn describe_step(step: BatchStep, batch: Str) -> Text {
     :unmade => "marked {batch} not made yet"
     :given_back => "gave back {batch}"
     :thrown_out => "threw out {batch}"
+    :still_good => "marked {batch} still good"
   }
 }
