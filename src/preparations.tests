@@ -2,7 +2,8 @@ import test_tabs { css }
 import server/scenarios
 import ../share/recipe_form { MenuUse }
 import ../share/values
-import ./kitchen { gala, on_card }
+import ./batches
+import ./kitchen { dinner, gala, on_card }
 import ./main { play }
 import ./menus
 
@@ -178,4 +179,38 @@ test "two preparations that already share a name can each keep it, but no third 
   refused =
     ["1", "2", "3", "new"].filter(id => check_name_is_free(db, "gala", id, "Red wine") fails _)
   expect refused == ["3", "new"]
+}
+
+// ## Renaming
+
+test "the chef is asked before batches are counted under a new name, and the history has both" {
+  play(() => {
+    k = dinner()
+    for at in 0..3 {
+      k.bo.send(k.claiming("Jus"))
+      k.bo.send(Server.batches.set_made(k.stage(at).id, true))
+    }
+
+    (tab, listing) = (k.open(k.chef), Server.history.list(k.id, false, none))
+    entries = k.bo.send(listing).entries
+    tab.click("Edit Jus")
+    tab.type("Name", "Vegan gravy")
+    tab.click("Save")
+    expect tab.is_visible("3 batches were started as Jus. Count them as Vegan gravy?")
+    tab.click("Go back")
+    expect k.board().lines[0].recipe.name == "Jus" and k.bo.send(listing).entries == entries
+
+    tab.click("Save")
+    tab.click("Rename")
+    expect on_card(tab, "Vegan gravy", ".legend .made") == ["3 made"]
+    tab.click("Edit Vegan gravy")
+    tab.type("Name", "Vegan Gravy")
+    tab.click("Save")
+    tab.click("History")
+    expect tab.texts(css(".history .what"))[..3] == [
+      "Chef renamed Vegan gravy to Vegan Gravy",
+      "Chef renamed Jus to Vegan gravy",
+      "bo marked a batch of Jus made",
+    ]
+  })
 }
