@@ -20,6 +20,7 @@ pub type Event =
   | counts_changed(CountChange)
   | preparation_added(name: Text)
   | preparation_changed(name: Text)
+  | preparation_renamed(before: Text, after: Text)
   | preparation_removed(name: Text)
   // `cook` is none if the batch was the person's own.
   | batch(step: BatchStep, preparation: Text, cook: Text?)

@@ -280,5 +280,11 @@ pub State is saved_state.Stored {
       changes.checks_are_by_chefs(before, after, tx),
     )
     proved require kept_checks
+
+    kept_renames = tx.keeps_rule(
+      "the history gives both names of a preparation that's renamed",
+      changes.renames_are_accounted_for(before, after),
+    )
+    proved require kept_renames
   }
 }

@@ -233,6 +233,18 @@ test "the history is never rewritten, or written in someone else's name" {
     .contains(rule)
 }
 
+test "the history gives both names of a preparation that's renamed" {
+  name: Name = each("Gravy", "JUS")
+  right = Event.preparation_renamed("Jus", name)
+  event = each(copy right, :preparation_changed(name), :preparation_renamed("Dip", name))
+  broken = broken_by("ann", :chef, db => {
+    _ = db.preparations.update("jus", row => { row.recipe.name = name })
+    db.history.put(("gala", "new"), Entry { ..entry_by("ann"), event })
+  })
+
+  expect if event == right { broken == "" } else { broken.contains("both names") }
+}
+
 // ## Banquets
 
 fn dip(banquet_id: Str) -> Preparation {
@@ -334,7 +346,7 @@ test "only an open banquet's preparations change" {
     db.history.insert(("fair", "new"), entry_by("ann"))
     match each(0..4) {
       0 => db.preparations.put("more", jus(5, "fair"))
-      1 => db.preparations.put("dip", jus(5, "fair"))
+      1 => _ = db.preparations.update("dip", row => { row.recipe.note = "Chill it." })
       2 => db.preparations.put("dip", dip("gala"))
       else => db.preparations.remove("dip")
     }

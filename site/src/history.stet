@@ -76,6 +76,7 @@ fn describe(event: Event) -> Text {
     :counts_changed(change) => "changed {describe_counts(change)}"
     :preparation_added(name) => "put {name} on the list"
     :preparation_changed(name) => "edited {name}"
+    :preparation_renamed(before, after) => "renamed {before} to {after}"
     :preparation_removed(name) => "took {name} off the list"
     :batch(step, preparation, none) => describe_step(step, "a batch of {preparation}")
     :batch(step, preparation, some(cook)) => describe_step(step, "{cook}'s batch of {preparation}")
