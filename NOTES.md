@@ -4,7 +4,6 @@
 - **What is "another" batch while some are still needed?** We take it to be one more than the list already has. With 50 guests and batches of 20, there's room for 10 more, whether or not anyone has started the three batches. The other reading gives no room until all three are claimed.
 - **Can the size of a batch change once one is started?** We refuse that, since the formula would recount food that's already in the pot at the new size. To correct a wrong size, the chef first gives back or throws out its batches.
 - **Is demand combined across banquets?** No. Each banquet has its own menus, preparations and batches, even if two are on the same day. To cook for both at once, put their menus in one banquet.
-- **Should made batches still count once their preparation is renamed, or their banquet is moved?** They do. So renaming "Jus" to "Vegan gravy" shows the gravy as made, and food that's made today covers a banquet that's put off for a month, until a chef throws it out. The other way is to refuse those changes, or ask first.
 - **May someone take another person's name?** They may, since two cooks can share one. But the list and the history show only names, so a cook can pass their own claims off as someone else's. The other way is for only chefs to set names.
 - **Can a banquet be revived once its date is over?** No, even if the date was mistyped, or it was postponed and nobody moved it in time. A chef can copy it, but the copy has no counts or batches. The other way is to let a chef move it.
 - **Which version of a preparation is offered for reuse?** The one that was last put on a list, which includes by copying a banquet. So an allergy note that's added afterward to an earlier one isn't offered. The other way is the one that was last edited.
@@ -40,6 +39,7 @@ The list:
 - When a banquet is moved to a later date, each batch that's already made is to check, and its row says so. That ends when it's thrown out or marked not made, or a chef presses "Still good", which the history records. Another move to a later date asks again. A move to an earlier date changes nothing, and nor does one that an earlier release saved.
 - A batch to check counts in every figure. In an open banquet, its card and the list of banquets say "1 batch to check" to everyone, in place of "Covered" or beside whatever else they say. The preview of a count says so too. Its row isn't folded away, "Hide finished" keeps its card, and nothing says "Everything is made." In a banquet that's canceled or over, only its row tells of it.
 - A batch that's given back or thrown out stops counting, and is needed again if the guests call for it. Marking one made can be undone.
+- Before a preparation that has batches is renamed, the chef is asked whether to count them under the new name, unless the two count as the same. Declining saves nothing, and nor does agreeing if their number has changed meanwhile. The history gives both names for every rename.
 - A claim is refused once if the chef has changed the preparation since the cook saw it.
 - All of a banquet's counts are saved together, and never over a change that the person hasn't seen.
 - Counts that are typed and not saved stay on that device, for that account, until they're saved or discarded.

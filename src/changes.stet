@@ -164,7 +164,12 @@ pub fn renames_are_accounted_for(before: State, after: State) -> Bool {
   after.preparations.all_changes(before.preparations, (_, old_row, new_row) => {
     (some(earlier), some(row)) = (old_row, new_row) else return true
     row.recipe.name == earlier.recipe.name
-      or has_new_event(before, after, row.banquet_id, :preparation_renamed(earlier.recipe.name, row.recipe.name))
+      or has_new_event(
+        before,
+        after,
+        row.banquet_id,
+        :preparation_renamed(earlier.recipe.name, row.recipe.name),
+      )
   })
 }
 

@@ -93,6 +93,7 @@ test "the history has edits, removals and cancellations too" {
     _ = k.chef.send(Server.preparations.update(jus.id, Edit.of(saved, RecipeForm {
       ..saved,
       name: "Gravy",
+      note: "Strain it.",
     })))
 
     k.chef.send(Server.preparations.remove(jus.id, Seen.of(k.line("Gravy").recipe)))
@@ -105,12 +106,13 @@ test "the history has edits, removals and cancellations too" {
       note: "Terrace",
     })))
 
-    expect entries(k.open(k.bo, "history"))[..7] == [
+    expect entries(k.open(k.bo, "history"))[..8] == [
       "cora edited the banquet's name or notes",
       "cora restored the banquet",
       "cora canceled the banquet",
       "Chef took Gravy off the list",
       "Chef edited Gravy",
+      "Chef renamed Jus to Gravy",
       "bo gave back a batch of Jus",
       "bo marked a batch of Jus not made yet",
     ]

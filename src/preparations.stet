@@ -1,8 +1,9 @@
 // The chef's preparations: what one batch makes, and the menus that use it.
 import calls { Edit, Seen }
-import server/backend { Tx, User }
+import server/backend { Now, Tx, User }
 import ../share/demand { Line, Recipe }
 import ../share/recipe_form { RecipeForm }
+import ../share/values { Name }
 import ./access
 import ./history
 import ./spelling
@@ -16,15 +17,24 @@ export mutation add(user: User, edit db: State, edit tx: Tx, banquet_id: Text, t
   history.record(edit db, edit tx, banquet_id, :preparation_added(typed.name))
 }
 
+// `agreed_batches` is how many the chef has agreed to count under a new name.
 export mutation update(
   user: User,
   edit db: State,
   edit tx: Tx,
   id: Text,
   change: Edit<RecipeForm>,
+  agreed_batches: Int = 0,
 ) -> RecipeForm {
   // The rules wouldn't stop an edit that changed nothing from giving a batch back.
   claim identical(db.batches, old db.batches)
+
+  // No batch comes to count as something else without the chef's say.
+  claim if succeeds and (old db).started(id) > 0 and agreed_batches != (old db).started(id) {
+    (old db).preparations.row(id) is some(earlier)
+      and db.preparations.row(id) is some(later)
+      and spelling.are_same(earlier.recipe.name, later.recipe.name)
+  }
 
   (saved, banquet) = access.preparation_to_change(db, user, tx.now, id, :prepare)
   shown = RecipeForm(saved.recipe, banquet.menus)
@@ -35,13 +45,42 @@ export mutation update(
     fail calls.invalid("Batches of {size} have been claimed, so their size can't change.")
   }
 
+  old_name = saved.recipe.name
+  renamed = renamed_batches(db, id, old_name, recipe.name)
+  if renamed > 0 and renamed != agreed_batches {
+    fail calls.invalid(
+      "The batches of {old_name} have just changed. Save again to see how many there are."
+    )
+  }
+
   // The saved recipe may still name a menu that has gone, and dropping that isn't an edit.
   if recipe != shown.recipe() {
     db.preparations.put(id, Preparation { ..saved, recipe })
-    history.record(edit db, edit tx, saved.banquet_id, :preparation_changed(recipe.name))
+    if recipe.name != old_name {
+      history.record(
+        edit db,
+        edit tx,
+        saved.banquet_id,
+        :preparation_renamed(old_name, recipe.name),
+      )
+    }
+
+    if (Recipe { ..recipe, name: old_name }) != shown.recipe() {
+      history.record(edit db, edit tx, saved.banquet_id, :preparation_changed(recipe.name))
+    }
   }
 
   RecipeForm(recipe, banquet.menus)
+}
+
+// How many batches the chef has to agree to, before a preparation can be given this name.
+export query batches_to_agree(user: User, db: State, now: Now, id: Text, name: Name) -> Int {
+  (saved, _) = access.preparation_to_change(db, user, now, id, :prepare)
+  renamed_batches(db, id, saved.recipe.name, name)
+}
+
+fn renamed_batches(db: State, id: Str, old_name: Str, new_name: Str) -> Int {
+  if spelling.are_same(old_name, new_name) { 0 } else { db.started(id) }
 }
 
 export mutation remove(user: User, edit db: State, edit tx: Tx, id: Text, seen: Seen<Recipe>) {

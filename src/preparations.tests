@@ -214,3 +214,54 @@ test "the chef is asked before batches are counted under a new name, and the his
     ]
   })
 }
+
+test "a batch that's claimed while the chef is renaming is asked about too" {
+  play(() => {
+    k = dinner()
+    tab = k.open(k.chef)
+    tab.click("Edit Jus")
+    tab.type("Name", "Gravy")
+    tab.type("Note for the cooks", "No meat")
+    k.bo.send(k.claiming("Jus"))
+    tab.click("Save")
+    expect tab.is_visible("1 batch was started as Jus. Count it as Gravy?")
+    k.cy.send(k.claiming("Jus"))
+    scenarios.wait(15s)
+    tab.click("Rename")
+    refusal = "The batches of Jus have just changed. Save again to see how many there are."
+    expect tab.is_visible(refusal) and k.line("Jus").recipe.note == ""
+
+    tab.click("Save")
+    expect tab.is_visible("2 batches were started as Jus. Count them as Gravy?")
+    tab.click("Rename")
+    expect on_card(tab, "Gravy", ".verdict, .note") == ["1 to start", "No meat"]
+  })
+}
+
+test "a chef who agrees to a rename doesn't save over a note that was added meanwhile" {
+  play(() => {
+    k = dinner()
+    k.bo.send(k.claiming("Jus"))
+    tab = k.open(k.chef)
+    tab.click("Edit Jus")
+    tab.type("Name", "Gravy")
+    tab.click("Save")
+    saved = RecipeForm(k.line("Jus").recipe, k.board().menus)
+    noting = Edit.of(saved, RecipeForm { ..saved, note: "Contains celery" })
+    _ = k.chef.send(Server.preparations.update(k.line("Jus").id, noting))
+    scenarios.wait(15s)
+    tab.click("Rename")
+    expect k.board().lines[0].recipe.note == "Contains celery"
+  })
+}
+
+test "the server refuses a rename that the chef wasn't asked about" {
+  play(() => {
+    k = dinner()
+    k.bo.send(k.claiming("Jus"))
+    saved = RecipeForm(k.line("Jus").recipe, k.board().menus)
+    renaming = Edit.of(saved, RecipeForm { ..saved, name: "Gravy" })
+    expect k.chef.send(Server.preparations.update(k.line("Jus").id, renaming)) fails e
+      and e.kind is :invalid
+  })
+}

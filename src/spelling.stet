@@ -8,5 +8,7 @@ pub fn name_key(name: Str) -> Text {
   unicode.name_key(unicode.words(visible).join(""))
 }
 
+pub fn are_same(a: Str, b: Str) -> Bool { name_key(a) == name_key(b) }
+
 expect name_key(" Crème  brûlée") == name_key("CRÈME BRÛLÉE")
 expect name_key("Sauce 1") != name_key("Sauce 2")

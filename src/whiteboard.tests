@@ -237,6 +237,11 @@ fn Sheet.edit_dish(edit self, at: Int, typed: Typed) -> Event? {
   refuse_if(edited.size != was.size and not was.batches.is_empty())
   if edited == was { return none }
   @dishes[at] = edited
+  if edited.word != was.word {
+    @log.push((:chef, :preparation_renamed(was.word.text, typed.word.text)))
+  }
+
+  if edited.size == was.size and edited.per_guest == was.per_guest { return none }
   :preparation_changed(typed.word.text)
 }
 

@@ -109,7 +109,7 @@ fn send(client: TestClient, board: Board, action: Action) -> Text? {
     :add_dish(typed) => client.send(Server.preparations.add(id, form_of(typed, board.menus)))
     :edit_dish(at, typed) => {
       change = Edit.of(RecipeForm(lines[at].recipe, board.menus), form_of(typed, board.menus))
-      _ = client.send(Server.preparations.update(lines[at].id, change))
+      _ = client.send(Server.preparations.update(lines[at].id, change, lines[at].started))
     }
     :remove_dish(at) =>
       client.send(Server.preparations.remove(lines[at].id, Seen.of(lines[at].recipe)))

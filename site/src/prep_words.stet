@@ -1,4 +1,4 @@
-// The sentences on a preparation's card.
+// The sentences on a preparation's card, and in its form.
 import ../../share/demand { Line, Menu, Recipe }
 import ../../share/tally { Tally }
 import ./words
@@ -32,4 +32,12 @@ pub fn room(line: Line, menus: [Menu]) -> Text? {
   }
 
   text
+}
+
+pub fn renaming(batches: Int, before: Str, after: Str) -> Text {
+  if batches == 1 {
+    return "1 batch was started as {before}. Count it as {after}?"
+  }
+
+  "{words.batches(batches)} were started as {before}. Count them as {after}?"
 }

@@ -1,11 +1,13 @@
 // The chef's forms, which add a preparation and edit one.
 import calls
 import editing { Draft }
+import form_state
 import widgets/dialog { Dialog }
 import ../../share/demand { Line, Menu }
 import ../../share/recipe_form { MenuUse, RecipeForm }
 import ../../src/preparations
 import ./layout { Field }
+import ./prep_words
 import ./recipe_picker { RecipePicker }
 
 pub view NewPreparationDialog(banquet_id: Text, menus: List<Menu>, lines: List<Line>, on.close) {
@@ -54,14 +56,30 @@ pub view PreparationDialog(line: Line, menus: List<Menu>, on.close) {
   var draft = Draft.of(RecipeForm(line.recipe, menus))
   live decision = calls.deciding_on(line.recipe)
 
+  fn save(change: calls.Edit<RecipeForm>) {
+    new_name = form_state.typed(change).name
+    batches = if new_name == line.recipe.name {
+      0
+    } else {
+      await Server.preparations.batches_to_agree(line.id, new_name)
+    }
+
+    if batches > 0 {
+      question = prep_words.renaming(batches, line.recipe.name, new_name)
+      if not await dialog.confirm(question, accept: "Rename", decline: "Go back") { return }
+    }
+
+    await Server.preparations.update(line.id, change, batches)
+    on.close()
+  }
+
   <Dialog aria-label="Edit preparation" on.close={on.close()}>
     <form
       edits={edit @draft}
       key={line.id}
       on.submit={
         drop_removed_menus(edit @draft, menus)
-        await Server.preparations.update(line.id, form)
-        on.close()
+        await save(form)
       }
     >
       <h2>"Edit preparation"</h2>
