@@ -76,6 +76,14 @@ pub fn Kitchen.line(self, name: Str) -> Line {
   @board().lines.first_where(line => line.recipe.name == name) else panic("no such preparation")
 }
 
+pub fn Kitchen.edit_preparation(self, name: Str, make_edit: fn(edit RecipeForm)) {
+  line = @line(name)
+  saved = RecipeForm(line.recipe, @board().menus)
+  var typed = copy saved
+  make_edit(edit typed)
+  _ = @chef.send(Server.preparations.update(line.id, Edit.of(saved, typed)))
+}
+
 pub fn Kitchen.claiming(self, name: Str) -> ExportCall<()> {
   line = @line(name)
   Server.batches.claim_one(line.id, Seen.of(line.recipe))

@@ -246,9 +246,7 @@ test "a chef who agrees to a rename doesn't save over a note that was added mean
     tab.click("Edit Jus")
     tab.type("Name", "Gravy")
     tab.click("Save")
-    saved = RecipeForm(k.line("Jus").recipe, k.board().menus)
-    noting = Edit.of(saved, RecipeForm { ..saved, note: "Contains celery" })
-    _ = k.chef.send(Server.preparations.update(k.line("Jus").id, noting))
+    k.edit_preparation("Jus", jus => { jus.note = "Contains celery" })
     scenarios.wait(15s)
     tab.click("Rename")
     expect k.board().lines[0].recipe.note == "Contains celery"

@@ -1,8 +1,9 @@
 import test_tabs { css }
 import server/scenarios
 import ./account { signed_in }
-import ./kitchen { gala, march, on_card }
+import ./kitchen { Kitchen, dinner, gala, march, on_card }
 import ./main { play }
+import ./menus
 
 with scenarios, test_tabs
 
@@ -59,5 +60,46 @@ test "only a chef copies a banquet or loads the sample" {
     copying = Server.templates.copy_banquet(k.id, Details { name: "Ball", date: march(9) })
     expect person.send(copying) fails e and e.kind is :forbidden
     expect person.send(Server.templates.add_sample()) fails e and e.kind is :forbidden
+  })
+}
+
+// ## Which version is offered
+
+// These return the same kitchen, at work on a new banquet.
+fn empty_banquet(k: Kitchen) -> Kitchen {
+  id = k.cora.send(Server.banquets.add(Details { name: "Ball", date: march(9) }))
+  k.cora.send(Server.menus.add(id, "Beef", 10))
+  Kitchen { ..k, id }
+}
+
+fn copy_of(k: Kitchen) -> Kitchen {
+  id = k.chef.send(Server.templates.copy_banquet(k.id, Details { name: "Ball", date: march(9) }))
+  Kitchen { ..k, id }
+}
+
+// The batch size and the note that "Reuse" fills in.
+fn reused_jus(k: Kitchen) -> (Text, Text) {
+  tab = k.open(k.chef)
+  tab.click("Add preparation")
+  tab.type("Reuse an earlier preparation", "jus")
+  tab.click(css("[role=option]"))
+  filled_in = (tab.value("Portions that one batch makes"), tab.value("Note for the cooks"))
+  tab.click("Cancel")
+  filled_in
+}
+
+test "the version that a chef last wrote is reused, so an allergy note isn't lost" {
+  play(() => {
+    first = dinner()
+    (second, third) = (empty_banquet(first), empty_banquet(first))
+    second.add_preparation("Jus", 20, [1])
+    first.edit_preparation("Jus", jus => { jus.note = "Contains celery" })
+    expect reused_jus(third) == ("20", "Contains celery")
+    expect copy_of(second).line("Jus").recipe.note == ""
+    expect reused_jus(third) == ("20", "Contains celery")
+    second.edit_preparation("Jus", jus => { jus.uses[0].portions = 2 })
+    expect reused_jus(third) == ("20", "Contains celery")
+    second.edit_preparation("Jus", jus => { jus.batch_size = 25 })
+    expect reused_jus(third) == ("25", "")
   })
 }
