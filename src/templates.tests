@@ -1,3 +1,4 @@
+import calls { Seen }
 import test_tabs { css }
 import server/scenarios
 import ./account { signed_in }
@@ -101,5 +102,97 @@ test "the version that a chef last wrote is reused, so an allergy note isn't los
     expect reused_jus(third) == ("20", "Contains celery")
     second.edit_preparation("Jus", jus => { jus.batch_size = 25 })
     expect reused_jus(third) == ("25", "")
+  })
+}
+
+// The sample has the first of these, and the second counts as the same name.
+table Sauce | text: Str      | sense: Int {
+  jus       | "Red wine jus" | 1
+  loud_jus  | "RED WINE JUS" | 1
+  gravy     | "Gravy"        | 2
+}
+
+type Few = Int where 1 <= it <= 4
+type Tweak = name(Sauce) | note(Few) | size(Few) | portions(Few)
+
+// A number picks one of the listings, and wraps around.
+type Step = add(Sauce) | tweak(Few, Tweak) | remove(Few) | copy_banquet(Few) | load_sample
+type Steps = List<Step> where it.size <= 12
+
+// A sauce on a banquet of its own.
+data Listing { k: Kitchen, sauce: Sauce, note: Text, size: Int, is_written: Bool }
+
+// The listings are in the order that they were listed or last written.
+fn take_step(edit listings: List<Listing>, home: Kitchen, step: Step) {
+  match step {
+    :add(sauce) => {
+      k = empty_banquet(home)
+      k.add_preparation(sauce.text, 20, [1])
+      listings.push(Listing { k, sauce, note: "", size: 20, is_written: true })
+    }
+    :load_sample => {
+      k = Kitchen { ..home, id: home.chef.send(Server.templates.add_sample()) }
+      note = "Reduce by two thirds, and mount at service."
+      listings.push(Listing { k, sauce: :jus, note, size: 30, is_written: false })
+    }
+    _ if listings.is_empty() => {}
+    :copy_banquet(pick) => {
+      original = copy listings[pick % listings.size]
+      listings.push(Listing { ..original, k: copy_of(original.k), is_written: false })
+    }
+    :remove(pick) => {
+      Listing { k, sauce, .. } = listings.remove(pick % listings.size)
+      line = k.line(sauce.text)
+      k.chef.send(Server.preparations.remove(line.id, Seen.of(line.recipe)))
+    }
+    :tweak(pick, tweak) => {
+      at = pick % listings.size
+      listing = tweaked(listings[at], tweak)
+      if version(listing) != version(listings[at]) {
+        _ = listings.remove(at)
+        listings.push(Listing { ..listing, is_written: true })
+      }
+    }
+  }
+}
+
+fn tweaked(listing: Listing, tweak: Tweak) -> Listing {
+  listing.k.edit_preparation(listing.sauce.text, typed => match tweak {
+    :name(sauce) => typed.name = sauce.text
+    :note(number) => typed.note = "Note {number}"
+    :size(size) => typed.batch_size = size
+    :portions(portions) => typed.uses[0].portions = portions
+  })
+
+  match tweak {
+    :name(sauce) => Listing { ..listing, sauce }
+    :note(number) => Listing { ..listing, note: "Note {number}" }
+    :size(size) => Listing { ..listing, size }
+    :portions(_) => listing
+  }
+}
+
+fn version(listing: Listing) -> (Text, Text, Int) {
+  (listing.sauce.text, listing.note, listing.size)
+}
+
+test "each name's latest written version is offered, or else its latest copy" (steps: Steps) {
+  set_time_limit(5m)
+  play(() => {
+    home = gala()
+    var listings = List<Listing>()
+    opening: List<Step> = [:load_sample, :add(:jus), :add(:loud_jus)]
+    for step in opening + steps {
+      take_step(edit listings, home, step)
+      expected = [1, 2].filter_map(sense => {
+        alike = listings.filter(it => it.sauce.sense == sense)
+        version(alike.last_where(it => it.is_written) else try alike.last())
+      })
+
+      offered = home.chef.send(Server.templates.known_recipes())
+        .filter(recipe => Sauce.all.any(sauce => sauce.text == recipe.name))
+        .map(recipe => (Text(recipe.name), Text(recipe.note), Int(recipe.batch_size)))
+      expect offered.sorted() == expected.sorted()
+    }
   })
 }
