@@ -6,7 +6,6 @@
 - **Is demand combined across banquets?** No. Each banquet has its own menus, preparations and batches, even if two are on the same day. To cook for both at once, put their menus in one banquet.
 - **May someone take another person's name?** They may, since two cooks can share one. But the list and the history show only names, so a cook can pass their own claims off as someone else's. The other way is for only chefs to set names.
 - **Can a banquet be revived once its date is over?** No, even if the date was mistyped, or it was postponed and nobody moved it in time. A chef can copy it, but the copy has no counts or batches. The other way is to let a chef move it.
-- **Which version of a preparation is offered for reuse?** The one that was last put on a list, which includes by copying a banquet. So an allergy note that's added afterward to an earlier one isn't offered. The other way is the one that was last edited.
 - **Should a second chef approve a new account?** None does, so a chef who is leaving could invite a second address of their own, and accept before they're disabled. That account stays. The other chefs see it under People, and can disable it.
 
 ## Rules that must always hold
@@ -48,4 +47,5 @@ The list:
 - A menu can only be removed when its count is 0.
 - A banquet's menus have different names, and so do its preparations, ignoring case, spacing and invisible characters. So "Short rib" and "shortrib" are the same name.
 - Only a chef copies a banquet or loads the sample. A copy has the menus and preparations, with every count at 0 and no batches.
+- Of the preparations that share a name, "Reuse" offers the one that a chef most recently added by hand, or whose name, note or batch size they most recently changed. A copy, the sample or a change to only the menus and portions never displaces that. If there are only copies, it offers the last that was listed.
 - Anyone can change their own name, and the history shows people by their present names. An entry from an earlier release may still give a batch's cook by the name that they had then.

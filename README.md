@@ -2,7 +2,7 @@
 
 A banquet prep list that turns changing guest numbers into only the extra batches needed, allowing for what cooks have already made or started.
 
-- **The chef** lists each banquet's preparations, with the portions that one batch makes and the menus that use it. They can reuse earlier ones, or copy a whole banquet.
+- **The chef** lists each banquet's preparations, with the portions that one batch makes and the menus that use it. They can reuse earlier ones, or copy a whole banquet. A copy has its original's notes, even if a newer one, such as an allergy note, has been written on another banquet.
 - **The coordinator** changes how many guests want each menu. They see how many more would fit before the kitchen needs another batch, and what a new count would do before they save it.
 - **Cooks** claim batches and mark them made. Their list follows the counts by itself, and shows what's still needed, any surplus, and what the latest count changed.
 

@@ -24,7 +24,7 @@ export query list(user: User, db: State, now: Now) -> List<Claim> {
 }
 
 fn describe(db: State, user: User, now: Moment, id: Str, batch: Batch) -> Claim {
-  Preparation { banquet_id, recipe } = db.preparation_of(batch)
+  Preparation { banquet_id, recipe, .. } = db.preparation_of(batch)
   banquet = access.banquet(db, user, banquet_id)
   tally = recipe.tally(banquet.menus, db.started(batch.preparation_id))
   Claim {

@@ -7,13 +7,13 @@ import ../share/values { Name }
 import ./access
 import ./history
 import ./spelling
-import ./state { Banquet, Preparation, State }
+import ./state { Banquet, Origin, Preparation, State }
 
 export mutation add(user: User, edit db: State, edit tx: Tx, banquet_id: Text, typed: RecipeForm) {
   banquet = access.banquet_to_change(db, user, tx.now, banquet_id, :prepare)
   (id, recipe) = (tx.new_id(), checked_recipe(typed, banquet))
   check_name_is_free(db, banquet_id, id, recipe.name)
-  db.preparations.insert(id, Preparation { banquet_id, recipe })
+  db.preparations.insert(id, Preparation { banquet_id, recipe, origin: :written(id) })
   history.record(edit db, edit tx, banquet_id, :preparation_added(typed.name))
 }
 
@@ -55,7 +55,9 @@ export mutation update(
 
   // The saved recipe may still name a menu that has gone, and dropping that isn't an edit.
   if recipe != shown.recipe() {
-    db.preparations.put(id, Preparation { ..saved, recipe })
+    is_rewritten = (Recipe { ..recipe, per_guest: saved.recipe.per_guest }) != saved.recipe
+    origin = if is_rewritten { Origin.written(tx.new_id()) } else { saved.origin }
+    db.preparations.put(id, Preparation { ..saved, recipe, origin })
     if recipe.name != old_name {
       history.record(
         edit db,

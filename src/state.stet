@@ -38,7 +38,12 @@ pub fn has_passed(date: time.Date, now: Moment) -> Bool {
   now >= date.start_of_day() + 36h
 }
 
-pub data Preparation { banquet_id: Text, recipe: Recipe }
+// A chef writes a preparation by adding it by hand, or by changing its name, note or batch size.
+// `order` is a new id from when they last did, since two times can tie. An earlier release's rows
+// are `unknown`.
+pub type Origin = unknown | copied | written(order: Text)
+
+pub data Preparation { banquet_id: Text, recipe: Recipe, origin: Origin = :unknown }
 pub data PreparationIndexes { banquet: store.Index<Text> }
 
 pub PreparationIndexes is store.Indexes<Text, Preparation> {

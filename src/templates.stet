@@ -6,7 +6,7 @@ import ./banquets { Details }
 import ./preparations
 import ./sample
 import ./spelling
-import ./state { Preparation, State }
+import ./state { Origin, Preparation, State }
 
 // Returns the new banquet's id. Its counts start at 0, so that nobody cooks for the old numbers.
 export mutation copy_banquet(
@@ -44,15 +44,40 @@ fn add_with_recipes(
         or (earlier.row(id) is none and db.preparations.row(id)?.banquet_id == banquet_id)
     }
 
-    db.preparations.insert(tx.new_id(), Preparation { banquet_id, recipe })
+    db.preparations.insert(tx.new_id(), Preparation { banquet_id, recipe, origin: :copied })
   }
 
   banquet_id
 }
 
-// Of the recipes that share a name, this gives the one that was last put on a list.
+// One recipe for each name.
 export query known_recipes(user: User, db: State) -> List<Recipe> {
   access.permit(user, :prepare)
-  recipes = db.preparations.all().map(row => row.value().recipe)
-  Map.of(recipes, recipe => (spelling.name_key(recipe.name), recipe)).values()
+  var by_name = Map<Text, List<Preparation>>()
+  for row in db.preparations.all() {
+    preparation = row.value()
+    by_name.get_or_insert(spelling.name_key(preparation.recipe.name), []).push(preparation)
+  }
+
+  by_name.map((_, alike) => alike[offered(alike)].recipe)
+}
+
+// Of preparations that share a name, in the order that they were listed, this gives the position of
+// the one to offer. A chef may have written an `unknown` one, so no copy displaces that either.
+fn offered(alike: [Preparation]) -> Size {
+  require not alike.is_empty()
+
+  var best = 0
+  for at, preparation in alike {
+    if displaces(preparation.origin, alike[best].origin) { best = at }
+  }
+
+  best
+}
+
+table displaces(later: Origin, earlier: Origin) -> Bool {
+  :written(order) | :written(other) => order >= other
+  _               | :written(_)     => false
+  :copied         | :unknown        => false
+  _               | _               => true
 }
