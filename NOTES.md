@@ -47,5 +47,5 @@ The list:
 - A menu can only be removed when its count is 0.
 - A banquet's menus have different names, and so do its preparations, ignoring case, spacing and invisible characters. So "Short rib" and "shortrib" are the same name.
 - Only a chef copies a banquet or loads the sample. A copy has the menus and preparations, with every count at 0 and no batches.
-- Of the preparations that share a name, "Reuse" offers the one that a chef most recently added by hand, or whose name, note or batch size they most recently changed. A copy, the sample or a change to only the menus and portions never displaces that. If there are only copies, it offers the last that was listed.
+- Of the preparations that share a name, "Reuse" offers the one that a chef most recently added by hand, or whose name, note or batch size they most recently changed. A copy, the sample or a change to only the menus and portions never displaces that. If there are only copies, it offers the last that was listed. So it does among those from an earlier release, unless their history shows which was written last.
 - Anyone can change their own name, and the history shows people by their present names. An entry from an earlier release may still give a batch's cook by the name that they had then.

@@ -67,8 +67,10 @@ export mutation update(
       )
     }
 
-    if (Recipe { ..recipe, name: old_name }) != shown.recipe() {
+    if recipe.note != saved.recipe.note or recipe.batch_size != saved.recipe.batch_size {
       history.record(edit db, edit tx, saved.banquet_id, :preparation_changed(recipe.name))
+    } else if recipe.per_guest != shown.recipe().per_guest {
+      history.record(edit db, edit tx, saved.banquet_id, :portions_changed(recipe.name))
     }
   }
 

@@ -78,13 +78,21 @@ pub type Doubt = cook_disabled | put_off(postponements: Int)
 // that's in its event.
 pub data Entry { at: Moment, user_id: Text, event: Event, cook_id: Text? = none }
 
-// The key is a banquet's id, and whether only the changes to its counts are wanted.
-pub data EntryIndexes { listing: store.Index<(Text, Bool)> }
+pub data EntryIndexes {
+  // By a banquet's id, and whether only the changes to its counts are wanted.
+  listing: store.Index<(Text, Bool)>,
+
+  // By a banquet's id and a preparation's name, the entries in which a chef may have written it.
+  writing: store.Index<(Text, Text)>,
+}
 
 pub EntryIndexes is store.Indexes<(Text, Text), Entry> {
   fn add_keys(edit self, key: (Text, Text), entry: Entry) {
     @listing.add((key.0, false))
     if entry.event is :counts_changed(_) { @listing.add((key.0, true)) }
+    if entry.event is :preparation_added(name) | :preparation_changed(name) {
+      @writing.add((key.0, name))
+    }
   }
 }
 

@@ -59,12 +59,12 @@ export query known_recipes(user: User, db: State) -> List<Recipe> {
     by_name.get_or_insert(spelling.name_key(preparation.recipe.name), []).push(preparation)
   }
 
-  by_name.map((_, alike) => alike[offered(alike)].recipe)
+  by_name.map((_, alike) => alike[offered(db, alike)].recipe)
 }
 
 // Of preparations that share a name, in the order that they were listed, this gives the position of
 // the one to offer. A chef may have written an `unknown` one, so no copy displaces that either.
-fn offered(alike: [Preparation]) -> Size {
+fn offered(db: State, alike: [Preparation]) -> Size {
   require not alike.is_empty()
 
   var best = 0
@@ -72,7 +72,7 @@ fn offered(alike: [Preparation]) -> Size {
     if displaces(preparation.origin, alike[best].origin) { best = at }
   }
 
-  best
+  if alike[best].origin is :unknown { last_written_by_history(db, alike) else best } else { best }
 }
 
 table displaces(later: Origin, earlier: Origin) -> Bool {
@@ -81,3 +81,21 @@ table displaces(later: Origin, earlier: Origin) -> Bool {
   :copied         | :unknown        => false
   _               | _               => true
 }
+
+// An earlier release's history shows what was added by hand, but not what an edit changed. So it
+// only settles the choice if no other version has been edited since the last one was added.
+fn last_written_by_history(db: State, alike: [Preparation]) -> Size? {
+  var mentions = List<Mention>()
+  for at, Preparation { banquet_id, recipe, .. } in alike {
+    for row in db.history.all_with_key(it => it.writing, (banquet_id, recipe.name)) {
+      is_addition = row.value().event is :preparation_added(_)
+      mentions.push(Mention { at, entry_id: row.key().1, is_addition })
+    }
+  }
+
+  added = copy try mentions.filter(it => it.is_addition).max_by(it => it.entry_id)
+  if mentions.any(it => it.entry_id > added.entry_id and it.at != added.at) { return none }
+  added.at
+}
+
+data Mention { at: Size, entry_id: Text, is_addition: Bool }

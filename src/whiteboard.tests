@@ -241,8 +241,8 @@ fn Sheet.edit_dish(edit self, at: Int, typed: Typed) -> Event? {
     @log.push((:chef, :preparation_renamed(was.word.text, typed.word.text)))
   }
 
-  if edited.size == was.size and edited.per_guest == was.per_guest { return none }
-  :preparation_changed(typed.word.text)
+  if edited.size != was.size { return :preparation_changed(typed.word.text) }
+  if edited.per_guest == was.per_guest { none } else { :portions_changed(typed.word.text) }
 }
 
 fn Sheet.mark(edit self, person: Person, dish: Int, batch: Int, is_made: Bool) -> Event? {

@@ -75,7 +75,7 @@ fn describe(event: Event) -> Text {
     :menu_removed(name) => "removed the menu {name}"
     :counts_changed(change) => "changed {describe_counts(change)}"
     :preparation_added(name) => "put {name} on the list"
-    :preparation_changed(name) => "edited {name}"
+    :preparation_changed(name) | :portions_changed(name) => "edited {name}"
     :preparation_renamed(before, after) => "renamed {before} to {after}"
     :preparation_removed(name) => "took {name} off the list"
     :batch(step, preparation, none) => describe_step(step, "a batch of {preparation}")
