@@ -1,8 +1,11 @@
 // Scenes get their users from `joined`, `signed_in` and `join_by_form`, and from people.tests.
+import tasks
 import test_tabs { BrowserTab, open_tab }
 import server/scenarios {
-  Checkpoint, Reply, TestClient, anonymous, as_user, becomes_true, checkpoint, last_as_reply,
+  Checkpoint, Reply, TestClient, anonymous, as_user, becomes_true, checkpoint, last_as_reply, start,
+  wait,
 }
+import ./kitchen { dinner }
 import ./main { play }
 import ./people { invited }
 
@@ -90,5 +93,87 @@ test "the first chef puts in their own name" with scenarios, test_tabs {
     tab.type("Your name, as the kitchen sees it", "Amara")
     tab.click("Change name")
     expect chef.send(Server.account.me()).name == "Amara"
+  })
+}
+
+// ## Names
+
+const taken = "Someone already has that name. Add a surname or an initial."
+
+fn renaming(person: TestClient, name: UserName) -> calls.ExportCall<UserName> {
+  Server.account.rename(Edit.of(person.send(Server.account.me()).name, name))
+}
+
+fn names(chef: TestClient) -> List<Text> { chef.send(Server.people.list()).map(it => it.name) }
+
+test "a cook can't take another's name, even if they've left" with scenarios, test_tabs {
+  play(() => {
+    k = dinner()
+    k.set_disabled("bo", each(false, true))
+    tab = k.cy.open_tab("/account")
+    for (name, is_free) in [
+      ("Bo", false), (" b o", false), ("Chef", false), ("CY", true), ("Bo K", true),
+    ] {
+      tab.type("Your name, as the kitchen sees it", name)
+      tab.click("Change name")
+      expect tab.is_visible(taken) != is_free
+      expect k.cy.send(Server.account.me()).name == if is_free { name } else { "cy" }
+    }
+
+    expect k.cora.send(renaming(k.cora, "Cy")) == "Cy"
+  })
+}
+
+test "an invitation under someone's name makes no account and sends no mail"
+    with scenarios, test_tabs {
+  play(() => {
+    k = dinner()
+    (tab, since) = (k.chef.open_tab("/people"), checkpoint())
+    tab.type("Their name", "Cora")
+    tab.type("Their email", "di@example.com")
+    tab.click("Invite")
+    wait(1m)
+    expect tab.is_visible(taken) and since.outgoing_calls("MAIL").is_empty()
+    expect names(k.chef) == ["Chef", "cora", "bo", "cy"]
+  })
+}
+
+test "an invitation holds its name until it's withdrawn, and can be sent again under it"
+    with scenarios {
+  play(() => {
+    k = dinner()
+    k.chef.send(Server.people.invite("Di", "di@example.com", :cook))
+    expect k.cy.send(renaming(k.cy, "di")) fails e and e.message == taken
+    expect k.chef.send(Server.people.invite("Di", "ed@example.com", :cook)) fails e
+      and e.message == taken
+    expect k.chef.send(Server.people.invite("Bo", "di@example.com", :cook)) fails e
+      and e.message == taken
+
+    k.chef.send(Server.people.invite("Di", "di@example.com", :cook))
+    k.chef.send(Server.people.withdraw(people.id_of(k.chef, "di")))
+    expect k.cy.send(renaming(k.cy, "Di")) == "Di"
+  })
+}
+
+test "of two who ask for a name at once, just one gets it" with scenarios {
+  play(() => {
+    k = dinner()
+    (by_bo, by_cy, is_invited) = (renaming(k.bo, "Sam"), renaming(k.cy, "Sam"), each(false, true))
+    inviting = Server.people.invite("Sam", "sam@example.com", :cook)
+    replies = simulate(only: [], () => tasks.map_index(2, i => {
+      if i == 0 { return k.bo.post_call(by_bo) }
+      if is_invited { k.chef.post_call(inviting) } else { k.cy.post_call(by_cy) }
+    }))
+
+    expect replies.count(reply => reply.contains(taken)) == 1
+    expect names(k.chef).count(name => name == "Sam") == 1
+  })
+}
+
+test "a chef who's added at start-up gets in, with a name of their own" with scenarios {
+  play(() => {
+    _ = invited("chef2")
+    start(["ADMIN_EMAIL=relief@example.com"])
+    expect names(signed_in("relief")) == ["Chef", "chef2", "Chef 3"]
   })
 }
