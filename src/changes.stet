@@ -3,6 +3,7 @@
 import server/saved_state { Tx }
 import ../share/events { BatchStep, Event }
 import ./roles { Role }
+import ./spelling
 import ./state { Banquet, Batch, Entry, Preparation, State }
 
 pub fn is_chef(tx: Tx) -> Bool { tx.role >= Role.chef.rank() }
@@ -18,6 +19,14 @@ pub fn same_preparations(before: State, after: State) -> Bool {
 
 pub fn same_batches(before: State, after: State) -> Bool {
   after.batches.all_changes(before.batches, (_, _, _) => false)
+}
+
+pub fn new_names_are_free(before: State, after: State) -> Bool {
+  after.names.all_new_values(
+    before.names,
+    name => spelling.name_key(name),
+    name_key => after.names.count_by(it => it.name_key, name_key) == 1,
+  )
 }
 
 pub fn claims_are_own(before: State, after: State, tx: Tx) -> Bool {

@@ -9,10 +9,19 @@ import ../share/events { Event }
 import ../share/values { Name, Note }
 import ./changes
 import ./roles { Role }
+import ./spelling
 
 // A form shows the message that follows each `where`.
 pub type UserName = Text
   where not it.is_blank() and it.char_count() <= 100, "Enter a name of up to 100 characters."
+
+// This isn't a unique index, since an earlier release let people share a name, and they may keep
+// it.
+pub data NameIndexes { name_key: store.Index<Text> }
+
+pub NameIndexes is store.Indexes<Text, UserName> {
+  fn add_keys(edit self, _id: Text, name: UserName) { @name_key.add(spelling.name_key(name)) }
+}
 
 // `postponements` counts its moves to a later date.
 pub data Banquet {
@@ -99,7 +108,7 @@ pub EntryIndexes is store.Indexes<(Text, Text), Entry> {
 // The whole kitchen works from the same rows, so none of them is private.
 pub type State {
   // By user id. Show these to others, and not email addresses.
-  pub names: store.Table<Text, UserName> = store.Table(),
+  pub names: store.Table<Text, UserName, store.InMemory, NameIndexes> = store.Table(),
 
   // By user id, the id of the chef who last invited them.
   pub inviters: store.Table<Text, Text> = store.Table(),
@@ -180,6 +189,12 @@ pub State is saved_state.Stored {
     only_own_name = names.all_changes(before.names, (member_id, _, _) => member_id == tx.user_id)
     kept_names = tx.keeps_rule("only a chef can set someone else's name", only_own_name or is_chef)
     proved require kept_names
+
+    kept_names_apart = tx.keeps_rule(
+      "nobody takes a name that another account has",
+      changes.new_names_are_free(before, after),
+    )
+    proved require kept_names_apart
 
     kept_planners = tx.keeps_rule(
       "only a coordinator or a chef changes a banquet",

@@ -79,6 +79,23 @@ test "only a chef can set someone else's name" {
   expect broken_by("cy", :cook, db => db.names.put("bo", "Bo")).contains("someone else's name")
 }
 
+// An earlier release let two of them be called Sam.
+fn broken_by_naming(id: Str, name: UserName) -> Text {
+  names: List<(Text, UserName)> = [("ann", "Ann"), ("bo", "Sam"), ("cy", "Sam")]
+  broken_after(
+    db => for (named, it) in names { db.names.put(named, it) },
+    "ann",
+    :chef,
+    db => db.names.put(id, name),
+  )
+}
+
+test "nobody takes a name that another account has, though those who share one may keep it" {
+  expect broken_by_naming("bo", each("SAM", "Sam K")) == "" and broken_by_naming("di", "Di") == ""
+  expect broken_by_naming("bo", " a nn").contains("takes a name")
+  expect broken_by_naming(each("ann", "di"), "sam").contains("takes a name")
+}
+
 test "only a coordinator or a chef changes a banquet" {
   expect broken_by("ann", each(:coordinator, :chef), db => db.banquets.put("gala", gala(0))) == ""
   expect broken_by("bo", :cook, db => db.banquets.put("gala", gala(0)))
