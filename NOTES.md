@@ -4,7 +4,6 @@
 - **What is "another" batch while some are still needed?** We take it to be one more than the list already has. With 50 guests and batches of 20, there's room for 10 more, whether or not anyone has started the three batches. The other reading gives no room until all three are claimed.
 - **Can the size of a batch change once one is started?** We refuse that, since the formula would recount food that's already in the pot at the new size. To correct a wrong size, the chef first gives back or throws out its batches.
 - **Is demand combined across banquets?** No. Each banquet has its own menus, preparations and batches, even if two are on the same day. To cook for both at once, put their menus in one banquet.
-- **May someone take another person's name?** They may, since two cooks can share one. But the list and the history show only names, so a cook can pass their own claims off as someone else's. The other way is for only chefs to set names.
 - **Can a banquet be revived once its date is over?** No, even if the date was mistyped, or it was postponed and nobody moved it in time. A chef can copy it, but the copy has no counts or batches. The other way is to let a chef move it.
 - **Should a second chef approve a new account?** None does, so a chef who is leaving could invite a second address of their own, and accept before they're disabled. That account stays. The other chefs see it under People, and can disable it.
 
@@ -12,6 +11,7 @@
 Who may do what:
 - Only people whom a chef has invited get in. They all see every banquet, and only chefs see email addresses.
 - An invitation that hasn't been accepted is withdrawn when the chef who last sent it is disabled or demoted.
+- Nobody takes a name that another account has, even an invited or disabled one.
 - Only a coordinator or a chef adds or changes a banquet, its menus or its guest counts.
 - Only a chef lists, changes or removes a preparation.
 - Only a cook or a chef claims a batch, and only in their own name.
@@ -49,3 +49,4 @@ The list:
 - Only a chef copies a banquet or loads the sample. A copy has the menus and preparations, with every count at 0 and no batches.
 - Of the preparations that share a name, "Reuse" offers the one that a chef most recently added by hand, or whose name, note or batch size they most recently changed. A copy, the sample or a change to only the menus and portions never displaces that. If there are only copies, it offers the last that was listed. So it does among those from an earlier release, unless their history shows which was written last.
 - Anyone can change their own name, and the history shows people by their present names. An entry from an earlier release may still give a batch's cook by the name that they had then.
+- People's names are compared as menus' are. Those who already share one may keep it, and an invitation can be sent again under its own. A chef who's added at start-up always gets in, as "Chef" or, if that's taken, "Chef 2" and so on.

@@ -107,10 +107,10 @@ test "every call but those for getting in refuses a stranger, and anyone who has
     expect signed_out.post("/_calls/sign_out", "").status() == 204
     var outsiders: List<TestClient> = [anonymous(), signed_out]
     for role in Role.all {
-      (leaver, id) = invited(role.name, role)
+      (leaver, id) = invited("left-{role.name}", role)
       admin.send(Server.people.set_disabled(id, true))
       expect anonymous()
-        .send(Server.account.sign_in("{role.name}@example.com", "a-password")) fails _
+        .send(Server.account.sign_in("left-{role.name}@example.com", "a-password")) fails _
       outsiders.push(leaver)
     }
 

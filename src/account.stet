@@ -1,10 +1,12 @@
 // Joining, signing in, and a user's own account.
 import calls { Edit }
+import error
 import server/backend { Password, Session, User }
 import ../share/joining { anyone_may_join }
 import ./access { Duty }
 import ./account_mail
 import ./roles { Role }
+import ./spelling
 import ./state { database, State }
 
 pub type UserName = state.UserName
@@ -15,6 +17,19 @@ fn own_name(db: State, user: User) -> UserName {
   db.names.get(user.id) else panic("every account is given a name")
 }
 
+const name_is_taken = "Someone already has that name. Add a surname or an initial."
+
+// People who already share a name may each keep it.
+pub fn may_have_name(db: State, user_id: Str, name: Str) -> Bool {
+  if db.names.get(user_id) is some(own) and spelling.are_same(own, name) { return true }
+  db.names.count_by(it => it.name_key, spelling.name_key(name)) == 0
+}
+
+pub fn set_name(edit db: State, user_id: Str, name: UserName) {
+  if not may_have_name(db, user_id, name) { fail calls.invalid(name_is_taken, field: "name") }
+  db.names.put(user_id, name)
+}
+
 pub data Me { name: UserName, role: Role, duties: List<Duty> }
 
 export query me(user: User, db: State) -> Me {
@@ -23,7 +38,7 @@ export query me(user: User, db: State) -> Me {
 
 export mutation rename(user: User, edit db: State, name: Edit<UserName>) -> UserName {
   new_name = name.over(own_name(db, user))
-  db.names.put(user.id, new_name)
+  set_name(edit db, user.id, new_name)
   new_name
 }
 
@@ -43,6 +58,7 @@ export mutation join(
   if not anyone_may_join { fail calls.forbidden("You need an invitation to join.") }
   account_mail.check_can_send()
   backend.sign_up_with_code(edit session, email, password, code, database, (draft, user) => {
+    if not may_have_name(draft.state, user.id, name) { fail error.bad_request(name_is_taken) }
     draft.state.names.insert(user.id, name)
   })
 }

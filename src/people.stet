@@ -21,8 +21,23 @@ pub fn add_first_chef() {
     "ADMIN_PASSWORD",
     database,
     Role.chef.rank(),
-    (draft, chef) => { draft.state.names.insert(chef.id, "Chef") },
+    (draft, chef) => {
+      draft.state.names.insert(chef.id, free_chef_name(draft.state, chef.id))
+    },
   )
+}
+
+// They have to get in, even if someone is already called "Chef".
+fn free_chef_name(db: State, id: Str) -> UserName {
+  claim account.may_have_name(db, id, result)
+
+  var name: UserName = "Chef", number = 1
+  while not account.may_have_name(db, id, name) {
+    number += 1
+    name = UserName.of("Chef {number}") else panic("that's short enough")
+  }
+
+  name
 }
 
 // An earlier release disabled people without listing them in `db.disabled`. This runs at every
@@ -77,7 +92,7 @@ Invitation is backend.Change {
   fn save(self, staff: Staff, edit db: State, edit tx: Tx) {
     member = password_reset.invite(edit tx, @email, members.as_staff(staff), database)
     members.set_role(edit tx, member.id, @role.rank(), members.as_staff(staff), database)
-    db.names.put(member.id, @name)
+    account.set_name(edit db, member.id, @name)
     db.inviters.put(member.id, staff.id)
   }
 }
@@ -115,7 +130,13 @@ export mutation set_disabled(
 
 // A chef who is leaving could otherwise get back in, by having invited an address of their own.
 fn withdraw_invitations_from(staff: Staff, edit db: State, edit tx: Tx, chef_id: Str) {
+  spec earlier = db.names
   for id, inviter_id in db.inviters.all().to_map() {
+    // The proofs of the rules need to know that this gives nobody a name.
+    invariant every named: Text {
+      db.names.row(named) is none or db.names.row(named) == earlier.row(named)
+    }
+
     if inviter_id == chef_id and tx.members.get(id)?.invited == true {
       withdraw_invitation(staff, edit db, edit tx, id)
     }
