@@ -1,11 +1,7 @@
 # Notes
 
 ## Open questions about the spec
-- **What is "another" batch while some are still needed?** We take it to be one more than the list already has. With 50 guests and batches of 20, there's room for 10 more, whether or not anyone has started the three batches. The other reading gives no room until all three are claimed.
-- **Can the size of a batch change once one is started?** We refuse that, since the formula would recount food that's already in the pot at the new size. To correct a wrong size, the chef first gives back or throws out its batches.
-- **Is demand combined across banquets?** No. Each banquet has its own menus, preparations and batches, even if two are on the same day. To cook for both at once, put their menus in one banquet.
-- **Can a banquet be revived once its date is over?** No, even if the date was mistyped, or it was postponed and nobody moved it in time. A chef can copy it, but the copy has no counts or batches. The other way is to let a chef move it.
-- **Should a second chef approve a new account?** None does, so a chef who is leaving could invite a second address of their own, and accept before they're disabled. That account stays. The other chefs see it under People, and can disable it.
+None.
 
 ## Rules that must always hold
 Who may do what:
@@ -32,6 +28,9 @@ The list:
 ## Other rules that a user would notice
 - A guest gets one portion of a preparation, unless the chef gives their menu more, up to 100. A menu has at most 100,000 guests, and a batch makes at most 100,000 portions.
 - Surplus counts claimed batches as well as made ones. "To spare" counts only whole batches.
+- "Another" batch is one more than the list already has. With 50 guests and batches of 20, there's room for 10 more, whether or not anyone has started the three batches.
+- To correct a batch size once a batch is started, the chef first gives back or throws out its batches.
+- Demand isn't combined across banquets, even if two are on the same day. To cook for both at once, put their menus in one banquet.
 - Each menu's room supposes that the other menus stay as they are, so menus that share a preparation share its room.
 - No screen says that a banquet's guests are covered, or that everything is made, while a menu has guests and no preparations.
 - A claimed batch that isn't made is *to check* while its cook is disabled, and its row says so. That ends when a chef gives it back, marks it made or enables the cook.
@@ -44,9 +43,11 @@ The list:
 - Counts that are typed and not saved stay on that device, for that account, until they're saved or discarded.
 - A banquet is over at noon UTC on the day after its date, when that day has ended everywhere. It can't be given a date that's over.
 - Once a banquet is canceled or over, only its existing batches can change. A canceled one can be restored until its date is over. No banquet is ever deleted.
+- A banquet that's over can't be revived, even if its date was mistyped. A chef can copy it.
 - A menu can only be removed when its count is 0.
 - A banquet's menus have different names, and so do its preparations, ignoring case, spacing and invisible characters. So "Short rib" and "shortrib" are the same name.
 - Only a chef copies a banquet or loads the sample. A copy has the menus and preparations, with every count at 0 and no batches.
 - Of the preparations that share a name, "Reuse" offers the one that a chef most recently added by hand, or whose name, note or batch size they most recently changed. A copy, the sample or a change to only the menus and portions never displaces that. If there are only copies, it offers the last that was listed. So it does among those from an earlier release, unless their history shows which was written last.
+- A new account needs no second chef's approval. Once its invitation is accepted, it stays even if the chef who sent that leaves. The other chefs see it under People, and can disable it.
 - Anyone can change their own name, and the history shows people by their present names. An entry from an earlier release may still give a batch's cook by the name that they had then.
 - People's names are compared as menus' are. Those who already share one may keep it, and an invitation can be sent again under its own. A chef who's added at start-up always gets in, as "Chef" or, if that's taken, "Chef 2" and so on.

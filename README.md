@@ -6,7 +6,7 @@ A banquet prep list that turns changing guest numbers into only the extra batche
 - **The coordinator** changes how many guests want each menu. They see how many more would fit before the kitchen needs another batch, and what a new count would do before they save it.
 - **Cooks** claim batches and mark them made. Their list follows the counts by itself, and shows what's still needed, any surplus, and what the latest count changed.
 
-NOTES.md has the rules, and the questions that the spec leaves open.
+NOTES.md has the rules.
 
 ## Starting it
 
