@@ -36,6 +36,12 @@ export mutation update(
   id: Text,
   change: Edit<Details>,
 ) -> Details {
+  // So the batches still needed stay as they are.
+  claim identical(db.batches, old db.batches) and identical(db.preparations, old db.preparations)
+  claim every other: Text {
+    db.banquets.row(other)?.menus == (old db).banquets.row(other)?.menus
+  }
+
   banquet = access.banquet_to_change(db, user, tx.now, id, :plan)
   details = change.over(Details(banquet))
   if details == Details(banquet) { return details }

@@ -33,6 +33,9 @@ pub fn ListedBatch.new(
   batch: Batch,
   banquet: Banquet,
 ) -> ListedBatch {
+  claim result.stage.id == id and result.preparation_id == batch.preparation_id
+  claim result.doubt == db.doubt(batch, banquet)
+
   ListedBatch {
     stage: Stage(id, batch),
     preparation_id: batch.preparation_id,
@@ -123,6 +126,20 @@ export mutation mark_still_good(
   id: Text,
   seen: Seen<Doubt?>,
 ) {
+  claim succeeds
+    == (roles.with_rank(user.role) is :chef
+      and (old db).batches.row(id) is some(earlier)
+      and earlier.made_at is not none
+      and seen.value is some(:put_off(moves_seen))
+      and moves_seen == (old db).banquet_of(earlier).postponements
+      and moves_seen != earlier.postponements)
+  claim if succeeds {
+    db.batches.row(id) is some(checked)
+      and checked.made_at == (old db).batches.row(id)?.made_at
+      and db.doubt(checked, db.banquet_of(checked)) is none
+      and db.batches.differs_only_at((old db).batches, id)
+  }
+
   access.permit(user, :check)
   batch = access.batch_to_change(db, user, id)
   doubt = db.doubt(batch, db.banquet_of(batch))

@@ -7,7 +7,7 @@ import ./batches { ListedBatch }
 import ./history { ListedEntry }
 import ./menus { Counts }
 import ./preparations
-import ./state { Banquet, State, Status }
+import ./state { Banquet, Batch, State, Status }
 
 pub data Board {
   id: Text,
@@ -38,6 +38,16 @@ export query get(user: User, db: State, now: Now, id: Text) -> Board {
     db.banquets.row(id) is some(saved) and result.counts == menus.counts_of(saved)
   }
 
+  // None of its batches is left out, and nor is a reason to check one.
+  claim if succeeds and db.banquets.row(id) is some(saved) {
+    every batch_id: Text {
+      if db.batches.row(batch_id) is some(batch)
+          and db.preparations.row(batch.preparation_id)?.banquet_id == id {
+        shows(result.batches, db, batch_id, batch, saved)
+      }
+    }
+  }
+
   banquet = access.banquet(db, user, id)
   (lines, duties) = (preparations.lines_of(db, id), access.duties(user))
   status = banquet.status(now)
@@ -60,8 +70,35 @@ export query get(user: User, db: State, now: Now, id: Text) -> Board {
   }
 }
 
+spec fn shows(listed: [ListedBatch], db: State, id: Str, batch: Batch, banquet: Banquet) -> Bool {
+  any shown in listed {
+    shown.stage.id == id
+      and shown.preparation_id == batch.preparation_id
+      and shown.doubt == db.doubt(batch, banquet)
+  }
+}
+
 fn batches_of(db: State, user: User, preparation_id: Str, banquet: Banquet) -> List<ListedBatch> {
-  db.batches
+  claim every id: Text {
+    if db.batches.row(id) is some(batch) and batch.preparation_id == preparation_id {
+      shows(result, db, id, batch, banquet)
+    }
+  }
+
+  listed = db.batches
     .all_with_key(it => it.preparation, preparation_id)
     .map(row => ListedBatch(db, user, row.key(), row.value(), banquet))
+  prove every id: Text {
+    if db.batches.row(id)?.preparation_id == preparation_id {
+      any shown in listed { shown.stage.id == id }
+    }
+  }
+
+  prove every shown in listed {
+    db.batches.row(shown.stage.id) is some(batch)
+      and shown.preparation_id == batch.preparation_id
+      and shown.doubt == db.doubt(batch, banquet)
+  }
+
+  listed
 }

@@ -43,6 +43,16 @@ export query earlier(user: User, db: State, now: Now) -> List<Earlier> {
 }
 
 fn summarize(db: State, id: Str, banquet: Banquet) -> Upcoming {
+  // The list is told of no batches to check only if the banquet has none.
+  claim if result.to_check == 0 {
+    every batch_id: Text {
+      if db.batches.row(batch_id) is some(batch)
+          and db.preparations.row(batch.preparation_id)?.banquet_id == id {
+        db.doubt(batch, banquet) is none
+      }
+    }
+  }
+
   lines = preparations.lines_of(db, id)
   Upcoming {
     id,

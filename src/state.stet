@@ -141,6 +141,13 @@ pub fn State.started(self, preparation_id: Str) -> Size {
 }
 
 pub fn State.doubt(self, batch: Batch, banquet: Banquet) -> Doubt? {
+  claim (result is none)
+    == if batch.made_at is none {
+      @disabled.row(batch.cook_id) is none
+    } else {
+      batch.postponements == banquet.postponements
+    }
+
   if batch.made_at is none {
     if @disabled.has(batch.cook_id) { return :cook_disabled }
   } else if batch.postponements != banquet.postponements {
