@@ -6,6 +6,8 @@ A banquet prep list that turns changing guest numbers into only the extra batche
 - **The coordinator** changes how many guests want each menu. They see how many more would fit before the kitchen needs another batch, and what a new count would do before they save it.
 - **Cooks** claim batches and mark them made. Their list follows the counts by itself, and shows what's still needed, any surplus, and what the latest count changed.
 
+A batch is *to check* if its cook was disabled before making it, or it was made before its banquet was put off. It still counts, but nothing says "Covered" until that's dealt with.
+
 NOTES.md has the rules.
 
 ## Starting it
@@ -29,12 +31,19 @@ Of the sums, for any numbers that don't overflow:
 - A change of counts is shown to affect just the preparations whose guests now call for a different number of batches, each with the right batches to start and to spare, before and after. Counts that only fall never ask for more.
 - A banquet's screen is sent its saved counts, and each of its own preparations once, with the number of that preparation's own batches.
 
+Of the batches to check:
+- A banquet's screen is sent every one of its batches, with any reason to check it. The list of banquets counts none to check only if there are none. Both go by a copy of who is disabled, and keeping that in step with the accounts is only tested.
+- A banquet counts each move to a later date, and a made batch is to check unless it was made or called still good since the last one. Only a chef calls one still good, and that's accepted exactly when it's to check for the latest such move and they saw that move.
+- Disabling someone or moving a banquet changes no batch, preparation or guest count.
+
 Of every change that the server can save, where each is also checked as it's saved:
 - Nobody claims a batch that isn't needed, so two cooks can't both take the last one.
 - A change to a banquet, its menus, its counts or a preparation never adds, alters or removes a batch.
 - A batch only goes if the history says that it was given back or thrown out. Whatever happens to a batch, a new entry names the step and the preparation, and the number of batches moves by just what the new entries say.
 - A batch stays in the name of the cook or chef who claimed it, and only that person or a chef changes it.
 - A preparation that has batches keeps its batch size, and stays on its banquet's list.
+- The history gives both names of a preparation that's renamed.
+- Nobody takes a name that another account has. Which spellings count as the same is only tested.
 - No banquet is deleted, or given a date that's over. A menu that has guests isn't removed.
 - Once a banquet is canceled or over, nobody claims a batch for it, and neither it nor its preparations change, except that a canceled one can be restored before its date is over. A date is over once it has ended in the last time zone, 12 hours behind UTC.
 - Only a coordinator or a chef changes a banquet, only a chef changes a preparation, and only a chef sets someone else's name.
@@ -45,9 +54,11 @@ Of the calls that the kitchen makes most, so that a server which refused everyth
 - Its cook or a chef can always mark a batch made or not made, and can give it back or throw it out if they saw it as it is. No other batch changes.
 - A coordinator's or a chef's counts for an open banquet are accepted exactly when there's one for each menu and they saw the present ones. They're saved as typed, and if they differ, the history gets their effects on that banquet's list.
 
+Editing a preparation that has batches only gives it a different name if the call agrees to just that many batches. That the page asks first is only tested.
+
 ### Where the proofs stop
 - They take the word of Stet's libraries for how rows are stored, and for who is calling and in what role. They say nothing of a call that panics, or that the server turns away before it reaches this code, as when the disk is full.
-- They go by accounts. The name that's shown for an account is whatever its owner chose.
+- They go by accounts. Two people who shared a name in an earlier release may still share it, and two different names can look alike.
 - The rules are about changes. Nothing checks rows that an upgrade converts or another release saved.
 - They end at what the server saves and at the sums. The page calls the same sums, but what it passes them and draws is only tested.
 
@@ -64,11 +75,13 @@ Drawn runs compare the server with a plain model of several banquets (src/whiteb
 Other drawn runs cover:
 - That an invitation works just if its sender has been a chef ever since.
 - That the forms for counts and preparations save what they show, while someone else changes the menus.
-- That no screen says all is well while some guests have nothing listed.
+- That no screen says all is well while some guests have nothing listed, or while a batch is to check, and that each gives the right number to check.
+- Which version of a preparation "Reuse" offers.
 
 Scenes cover:
 - Everything on the page, including the figures that it shows and the preview of a count.
-- Signing in, invitations, and which role each person has.
+- Signing in, invitations, which role each person has, and that a free name is accepted.
+- Cooks whom an earlier release disabled.
 - That strangers and people who have left get nothing, and that each role is refused what isn't theirs. These tests find the routes by themselves.
 - That only chefs can tell someone's email address, from any reply or refusal.
 - People acting at once, screens that are out of date, lost replies, crashes and restarts. The usual tests try each race in only about ten orders, and `stet test --for 5m` tries more.
