@@ -88,6 +88,8 @@ fn batches_of(db: State, user: User, preparation_id: Str, banquet: Banquet) -> L
   listed = db.batches
     .all_with_key(it => it.preparation, preparation_id)
     .map(row => ListedBatch(db, user, row.key(), row.value(), banquet))
+
+  // The prover needs that in two halves: each batch is listed, and each listing is right.
   prove every id: Text {
     if db.batches.row(id)?.preparation_id == preparation_id {
       any shown in listed { shown.stage.id == id }
