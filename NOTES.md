@@ -9,13 +9,18 @@ Who may do what:
 - An invitation that hasn't been accepted is withdrawn when the chef who last sent it is disabled or demoted.
 - Nobody takes a name that another account has, even an invited or disabled one.
 - Only a coordinator or a chef adds or changes a banquet, its menus or its guest counts.
-- Only a chef lists, changes or removes a preparation.
+- Only a chef lists, changes or removes a preparation, or clears its lost portions.
 - Only a cook or a chef claims a batch, and only in their own name.
 - Only its cook or a chef marks a batch made, gives it back or throws it out.
 - Only a chef says that a batch is still good, and only for a move that they've seen.
 
 The list:
-- The batches still needed are the portions for all menus together, rounded up to whole batches, minus those claimed or made. That's never below zero.
+- The batches still needed are a preparation's portions, rounded up to whole batches, minus those claimed or made. That's never below zero.
+- Its portions are those for all its menus together, plus its amount for every batch that uses it, plus what's lost. So a base's batches, started and still to start, hold enough for all of those, and one fewer to start wouldn't.
+- No preparation goes into itself, directly or through others, even if two chefs save at once.
+- Claiming a batch or marking it made never changes how many portions of any base are wanted.
+- A preparation that has no batches has no lost portions.
+- Nothing that's saved stops a screen from opening, and a cook can always mark, give back or throw out their batch.
 - Nobody claims a batch that isn't needed, so two cooks can't both take the last one.
 - A lower guest count never erases a cook's claim. No change to a banquet, its menus, its counts or its preparations touches a batch.
 - A batch keeps its size and its cook, and its preparation stays on the list, until it's given back or thrown out.
@@ -27,6 +32,13 @@ The list:
 
 ## Other rules that a user would notice
 - A guest gets one portion of a preparation, unless the chef gives their menu more, up to 100. A menu has at most 100,000 guests, and a batch makes at most 100,000 portions.
+- A preparation is the *base* of the others on its banquet that are ticked on its form. One of their batches takes from 1 to 100,000 portions of it, and every batch counts, whether it's made, claimed, still to start, to spare or to check. A preparation needs at least one menu or preparation ticked.
+- Those amounts can change after batches are started, and then apply to those too. Removing either preparation drops the link, and renaming keeps it. A link is part of the base, so changing it counts as an edit of the base.
+- Throwing out a made batch adds what it takes now to the *lost* portions of each direct base that has batches. Giving back a claim loses nothing. Lost portions stay, even if the link changes or goes, until the base's last batch goes or a chef clears them. A chef clears only the number that they saw, and the history records it.
+- A base's card shows where its portions go, and no room of its own. The card of each preparation that uses it says what a batch takes.
+- A card that would say "Covered" says "Waiting for Stock" instead if it has a claim that isn't made, and Stock is a base whose own card doesn't say "Covered", even if that's only waiting in turn. Waiting stops nothing.
+- The list of banquets says how many batches are to start even if there are no guests, since a batch to spare still needs its base.
+- "My batches" suggests giving one back only if, and by as many as, the batches that aren't to check are more than enough.
 - Surplus counts claimed batches as well as made ones. "To spare" counts only whole batches.
 - "Another" batch is one more than the list already has. With 50 guests and batches of 20, there's room for 10 more, whether or not anyone has started the three batches.
 - To correct a batch size once a batch is started, the chef first gives back or throws out its batches.
@@ -42,12 +54,12 @@ The list:
 - All of a banquet's counts are saved together, and never over a change that the person hasn't seen.
 - Counts that are typed and not saved stay on that device, for that account, until they're saved or discarded.
 - A banquet is over at noon UTC on the day after its date, when that day has ended everywhere. It can't be given a date that's over.
-- Once a banquet is canceled or over, only its existing batches can change. A canceled one can be restored until its date is over. No banquet is ever deleted.
+- Once a banquet is canceled or over, only its existing batches can change, and the portions that are lost with them. A canceled one can be restored until its date is over. No banquet is ever deleted.
 - A banquet that's over can't be revived, even if its date was mistyped. A chef can copy it.
 - A menu can only be removed when its count is 0.
 - A banquet's menus have different names, and so do its preparations, ignoring case, spacing and invisible characters. So "Short rib" and "shortrib" are the same name.
-- Only a chef copies a banquet or loads the sample. A copy has the menus and preparations, with every count at 0 and no batches.
-- Of the preparations that share a name, "Reuse" offers the one that a chef most recently added by hand, or whose name, note or batch size they most recently changed. A copy, the sample or a change to only the menus and portions never displaces that. If there are only copies, it offers the last that was listed. So it does among those from an earlier release, unless their history shows which was written last.
+- Only a chef copies a banquet or loads the sample. A copy has the menus and preparations, linked to each other in the same way, with every count at 0, no batches and nothing lost.
+- Of the preparations that share a name, "Reuse" offers the one that a chef most recently added by hand, or whose name, note or batch size they most recently changed. A copy, the sample or a change to only the menus, links and portions never displaces that, and "Reuse" brings no menus or links along. If there are only copies, it offers the last that was listed. So it does among those from an earlier release, unless their history shows which was written last.
 - A new account needs no second chef's approval. Once its invitation is accepted, it stays even if the chef who sent that leaves. The other chefs see it under People, and can disable it.
 - Anyone can change their own name, and the history shows people by their present names. An entry from an earlier release may still give a batch's cook by the name that they had then.
 - People's names are compared as menus' are. Those who already share one may keep it, and an invitation can be sent again under its own. A chef who's added at start-up always gets in, as "Chef" or, if that's taken, "Chef 2" and so on.
