@@ -62,11 +62,6 @@ fn summarize(db: State, id: Str, banquet: Banquet) -> Upcoming {
     unlisted_menus: demand.unlisted_menus(banquet.menus, lines),
     still_needed: lines.sum(line => line.tally(banquet.menus).still_needed()),
     started: lines.sum(line => line.started),
-    to_check: lines.sum(line => count_to_check(db, line.id, banquet)),
+    to_check: lines.sum(line => db.to_check(line.id, banquet)),
   }
-}
-
-fn count_to_check(db: State, preparation_id: Str, banquet: Banquet) -> Int {
-  batches = db.batches.all_with_key(it => it.preparation, preparation_id).values()
-  batches.count(batch => db.doubt(batch, banquet) is not none)
 }

@@ -6,7 +6,7 @@ import ./banquets { Details }
 import ./batches { ListedBatch }
 import ./state { Batch, Preparation, State, Status }
 
-// `surplus_batches` is for the preparation as a whole, since its batches are all alike.
+// `surplus_batches` is for the preparation as a whole, and leaves out its batches to check.
 pub data Claim {
   batch: ListedBatch,
   recipe: Recipe,
@@ -18,21 +18,39 @@ pub data Claim {
 
 // Those for the soonest banquet come first.
 export query list(user: User, db: State, now: Now) -> List<Claim> {
+  // A cook may have many batches of one preparation, so each surplus is worked out once.
+  var surpluses = Map<Text, Int>()
   access.unfinished_batches(db, user)
-    .map((id, batch) => describe(db, user, now, id, batch))
+    .map((id, batch) => {
+      surplus = surpluses.get_or_insert_by(batch.preparation_id, () => sound_surplus(db, batch))
+      describe(db, user, now, id, batch, surplus)
+    })
     .sorted_by(it => it.banquet.date)
 }
 
-fn describe(db: State, user: User, now: Moment, id: Str, batch: Batch) -> Claim {
+// The batches that would be to spare even if none of those to check were any good.
+fn sound_surplus(db: State, batch: Batch) -> Int {
+  (id, banquet) = (batch.preparation_id, db.banquet_of(batch))
+  tally = db.preparation_of(batch).recipe.tally(banquet.menus, db.started(id))
+  max(0, tally.surplus_batches() - db.to_check(id, banquet))
+}
+
+fn describe(
+  db: State,
+  user: User,
+  now: Moment,
+  id: Str,
+  batch: Batch,
+  surplus_batches: Int,
+) -> Claim {
   Preparation { banquet_id, recipe, .. } = db.preparation_of(batch)
   banquet = access.banquet(db, user, banquet_id)
-  tally = recipe.tally(banquet.menus, db.started(batch.preparation_id))
   Claim {
     batch: ListedBatch(db, user, id, batch, banquet),
     recipe,
     banquet_id,
     banquet: Details(banquet),
     status: banquet.status(now),
-    surplus_batches: tally.surplus_batches(),
+    surplus_batches,
   }
 }

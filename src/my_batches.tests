@@ -1,7 +1,7 @@
 import calls { Seen }
 import test_tabs { css }
 import server/scenarios { wait }
-import ./kitchen { Kitchen, gala }
+import ./kitchen { Kitchen, dinner, gala }
 import ./main { play }
 import ./templates
 
@@ -46,6 +46,28 @@ test "a cook is warned when their batch may no longer be wanted" {
     k.cora.send(Server.banquets.set_canceled(k.id, Seen.of(k.board().details), true))
     wait(15s)
     expect tab.texts(css("p.warning")) == ["This banquet is canceled."]
+  })
+}
+
+test "a cook isn't told to give back a sound claim while the only extra batch is to check" {
+  play(() => {
+    k = dinner()
+    for cook in [copy k.bo, copy k.cy, copy k.cy] { cook.send(k.claiming("Jus")) }
+    if each("disabled", "put off") == "disabled" {
+      k.set_disabled("bo", true)
+    } else {
+      k.bo.send(Server.batches.set_made(k.stage(0).id, true))
+      k.move_by(7)
+    }
+
+    k.set_counts([40])
+    tab = k.cy.open_tab("/mine")
+    expect tab.count(css("li h2")) == 2 and tab.count(css("p.warning")) == 0
+
+    k.set_counts([20])
+    wait(15s)
+    advice = "The kitchen now has 1 batch more than it needs. If you haven't begun, you could give one back."
+    expect tab.texts(css("p.warning")) == [advice, advice]
   })
 }
 

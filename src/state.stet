@@ -157,6 +157,12 @@ pub fn State.doubt(self, batch: Batch, banquet: Banquet) -> Doubt? {
   none
 }
 
+// How many of a preparation's batches are to check.
+pub fn State.to_check(self, preparation_id: Str, banquet: Banquet) -> Int {
+  batches = @batches.all_with_key(it => it.preparation, preparation_id).values()
+  batches.count(batch => @doubt(batch, banquet) is not none)
+}
+
 pub fn State.preparation_of(self, batch: Batch) -> Preparation {
   @preparations.get(batch.preparation_id)
     else panic("a preparation that has batches is never removed")

@@ -20,7 +20,7 @@ import ./people { invited }
 import ./preparations
 import ./state { Status }
 import ./templates
-import ./whiteboard { Action, Few, Person, Sheet, Typed }
+import ./whiteboard { Action, Dish, Few, Person, Sheet, Typed }
 
 with scenarios
 
@@ -226,8 +226,9 @@ fn Run.compare_own_batches(self, bo: TestClient) {
   var expected = List<(Text, Text, Int)>()
   for at, sheet in @sheets {
     for dish in sheet.dishes {
+      sound = Dish { ..dish, batches: dish.batches.filter(batch => not batch.is_old) }
       for _ in 0..dish.batches.count(batch => batch.cook is :bo and not batch.is_made) {
-        expected.push((@ids[at], dish.word.text, dish.serve(sheet.menus).surplus_batches))
+        expected.push((@ids[at], dish.word.text, sound.serve(sheet.menus).surplus_batches))
       }
     }
   }
