@@ -1,17 +1,22 @@
-// Combines the guests of a banquet's menus into the demand for each preparation.
+// Combines the guests of a banquet's menus, and the batches that use each base, into the demand for
+// each preparation.
+import ./bases
 import ./tally { Tally }
-import ./values { BatchSize, Guests, Name, Note, PerGuest }
+import ./values { BatchSize, Guests, Name, Note, PerBatch, PerGuest }
 
 pub data Menu { key id: Text, name: Name, guests: Guests }
 
 pub fn all_guests(menus: [Menu]) -> Int { menus.sum(menu => Int(menu.guests)) }
 
 // `per_guest` has the menus that use it, by id, with the portions that each of their guests gets.
+// `per_batch` has the preparations that use it, by id, with the portions that one of their batches
+// takes. Either may name one that has gone, which counts for nothing.
 pub data Recipe {
   name: Name,
   note: Note = "",
   batch_size: BatchSize,
   per_guest: Map<Text, PerGuest>,
+  per_batch: Map<Text, PerBatch> = Map(),
 }
 
 pub fn Recipe.portions_each(self, menu: Menu) -> Int {
@@ -20,22 +25,48 @@ pub fn Recipe.portions_each(self, menu: Menu) -> Int {
   @per_guest.get(menu.id) else 0
 }
 
-pub fn Recipe.tally(self, menus: [Menu], started: Size) -> Tally {
-  claim result.portions == menus.sum(menu => menu.guests * @portions_each(menu))
-  claim result.batch_size == @batch_size and result.started == started
-
-  portions = menus.sum(menu => menu.guests * @portions_each(menu))
-  Tally { portions, batch_size: @batch_size, started }
-}
-
 // One line of the prep list: a preparation, and how many of its batches are claimed or made.
 pub data Line { key id: Text, recipe: Recipe, started: Size }
 
-pub fn Line.tally(self, menus: [Menu]) -> Tally {
-  claim result.portions == menus.sum(menu => menu.guests * @recipe.portions_each(menu))
-  claim result.batch_size == @recipe.batch_size and result.started == @started
+pub fn Line.goes_into(self, user: Line) -> Bool { @recipe.per_batch.has(user.id) }
 
-  @recipe.tally(menus, @started)
+// The portions of this line that one of the other's batches takes.
+pub fn Line.portions_for(self, user: Line) -> Int {
+  claim if @recipe.per_batch.get(user.id) is some(taken) { result == taken } else { result == 0 }
+
+  @recipe.per_batch.get(user.id) else 0
+}
+
+// A line, and all the portions that are wanted of it.
+pub data Need { line: Line, portions: Size }
+
+pub fn Need.tally(self) -> Tally {
+  claim result.portions == @portions
+  claim result.batch_size == @line.recipe.batch_size and result.started == @line.started
+
+  Tally { portions: @portions, batch_size: @line.recipe.batch_size, started: @line.started }
+}
+
+// Works out a whole list at once, since a base's portions depend on the other lines.
+pub fn needs(lines: [Line], menus: [Menu]) -> List<Need> {
+  try_needs(lines, menus) else panic("a list that has a loop, or is too large, is never saved")
+}
+
+fn try_needs(lines: [Line], menus: [Menu]) -> List<Need>? {
+  order = bases.users_first(lines) catch _ { return none }
+  var found = lines.map(line => Need { line, portions: 0 })
+  for at in order {
+    found[at].portions = try Size.of(portions_wanted(lines[at], menus, found))
+  }
+
+  found
+}
+
+// `users` has to be right for the preparations that use this one.
+fn portions_wanted(line: Line, menus: [Menu], users: [Need]) -> i128 {
+  own = menus.sum(menu => menu.guests * line.recipe.portions_each(menu))
+  if line.recipe.per_batch.is_empty() { return own }
+  own + users.sum(user => i128(user.tally().planned()) * line.portions_for(user.line))
 }
 
 // The names of the menus that have guests but no preparations. No number of batches covers those.
@@ -47,21 +78,22 @@ pub fn unlisted_menus(menus: [Menu], lines: [Line]) -> List<Text> {
 
 // How many more guests one menu can take, if the other menus stay as they are, before this line
 // needs another batch. It's none if the menu doesn't use the preparation.
-pub fn Line.room_for(self, menu: Menu, menus: [Menu]) -> Int? {
-  portions_each = @recipe.portions_each(menu)
+pub fn Need.room_for(self, menu: Menu) -> Int? {
+  portions_each = @line.recipe.portions_each(menu)
   if portions_each == 0 { return none }
-  @tally(menus).spare() / portions_each
+  @tally().spare() / portions_each
 }
 
-// The same for the whole list. It's none if the menu uses no preparation at all.
-pub fn room_for(menu: Menu, menus: [Menu], lines: [Line]) -> Int? {
-  claim every line in lines {
-    if line.room_for(menu, menus) is some(room) { result is some(least) and least <= room }
+// The same for the whole list. It's none if the menu uses no preparation at all. A base only limits
+// its own menus, since its other portions stay as they are until some line needs another batch.
+pub fn room_for(menu: Menu, list: [Need]) -> Int? {
+  claim every need in list {
+    if need.room_for(menu) is some(room) { result is some(least) and least <= room }
   }
 
-  claim result is none or any line in lines { line.room_for(menu, menus) == result }
+  claim result is none or any need in list { need.room_for(menu) == result }
 
-  lines.filter_map(line => line.room_for(menu, menus)).min()
+  list.filter_map(need => need.room_for(menu)).min()
 }
 
 // Whether `after` is `before` with `extra` more guests on the menu at `at`, and nothing else
@@ -74,7 +106,7 @@ spec fn adds_guests(before: [Menu], after: [Menu], at: Size, extra: Size) -> Boo
     and every i in 0..before.size { i == at or after[i] == before[i] }
 }
 
-proof fn portions_grow(recipe: Recipe, before: [Menu], after: [Menu], at: Size, extra: Size) {
+pub proof fn portions_grow(recipe: Recipe, before: [Menu], after: [Menu], at: Size, extra: Size) {
   require adds_guests(before, after, at, extra)
   claim after.sum(menu => menu.guests * recipe.portions_each(menu))
     == before.sum(menu => menu.guests * recipe.portions_each(menu))
@@ -85,41 +117,14 @@ proof fn portions_grow(recipe: Recipe, before: [Menu], after: [Menu], at: Size, 
   prove after == after[..at] + [after[at]] + after[at + 1..]
 }
 
-spec fn needs_no_more(line: Line, before: [Menu], after: [Menu]) -> Bool {
-  line.tally(after).still_needed() == line.tally(before).still_needed()
-}
-
-proof fn line_room_is_exact(line: Line, before: [Menu], after: [Menu], at: Size, extra: Size) {
-  require adds_guests(before, after, at, extra)
-  require line.tally(before) returns _ and line.tally(after) returns _
-  require line.tally(before).spare() returns _
-  claim needs_no_more(line, before, after)
-    == (line.room_for(before[at], before) is not some(room) or extra <= room)
-
-  portions_grow(line.recipe, before, after, at, extra)
-  tally.spare_is_exact(line.tally(before), line.tally(after))
-}
-
 // More guests on a menu leave the whole list as it is exactly when they fit in its room.
 pub proof fn room_is_exact(lines: [Line], before: [Menu], after: [Menu], at: Size, extra: Size) {
   require adds_guests(before, after, at, extra)
-
-  // This only rules out an overflow, which would take billions of menus or batches.
-  require every line in lines {
-    line.tally(before) returns _
-      and line.tally(after) returns _
-      and line.tally(before).spare() returns _
-  }
-
-  claim if room_for(before[at], before, lines) returns shown {
-    (every line in lines { needs_no_more(line, before, after) })
-      == (shown is not some(room) or extra <= room)
-  }
-
-  prove every line in lines {
-    needs_no_more(line, before, after)
-      == (line.room_for(before[at], before) is not some(room) or extra <= room)
-  } by {
-    line_room_is_exact(line, before, after, at, extra)
+  claim if needs(lines, before) returns earlier
+      and needs(lines, after) returns later
+      and room_for(before[at], earlier) returns shown {
+    (every i in 0..lines.size {
+      later[i].tally().still_needed() == earlier[i].tally().still_needed()
+    }) == (shown is not some(room) or extra <= room)
   }
 }

@@ -21,6 +21,13 @@ pub fn Tally.still_needed(self) -> Size {
   if @started < @required() { @required() - @started } else { 0 }
 }
 
+// The batches that are started, and those still to start.
+pub fn Tally.planned(self) -> Size {
+  claim result == @started + @still_needed()
+
+  max(@required(), @started)
+}
+
 // The portions that have been started beyond what the guests want.
 pub fn Tally.surplus(self) -> Int {
   claim result >= 0
@@ -41,7 +48,7 @@ pub fn Tally.spare(self) -> Int {
   claim result >= 0
   claim result == (@started + @still_needed()) * @batch_size - @portions
 
-  max(@required(), @started) * @batch_size - @portions
+  @planned() * @batch_size - @portions
 }
 
 // More portions add a batch to the list exactly when they're more than the spare ones.

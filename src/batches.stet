@@ -6,6 +6,7 @@ import ../share/events { BatchStep }
 import ./access
 import ./account
 import ./history
+import ./preparations
 import ./roles
 import ./state { Banquet, Batch, Doubt, State }
 
@@ -76,7 +77,8 @@ export mutation claim_one(
     recipe,
     message: "The chef has just changed {recipe.name}. Read it again before you claim a batch.",
   )
-  if recipe.tally(banquet.menus, db.started(preparation_id)).still_needed() == 0 {
+  tally = preparations.tally_of(db, preparation_id, preparation.banquet_id, banquet.menus)
+  if tally.still_needed() == 0 {
     fail calls.invalid(
       "No more {recipe.name} is needed. Someone took the last batch, or the count went down."
     )
@@ -87,8 +89,8 @@ export mutation claim_one(
   record(edit db, edit tx, batch, :claimed)
 }
 
-// Whether this is still the recipe, its banquet is open, and the batches so far would leave a guest
-// short.
+// Whether this is still the recipe, its banquet is open, and the batches so far wouldn't hold
+// its portions.
 spec fn is_wanted(db: State, now: Moment, preparation_id: Str, recipe: Recipe) -> Bool {
   db.preparations.row(preparation_id) is some(preparation)
     and preparation.recipe == recipe
@@ -96,7 +98,7 @@ spec fn is_wanted(db: State, now: Moment, preparation_id: Str, recipe: Recipe) -
     and not banquet.is_canceled
     and not state.has_passed(banquet.date, now)
     and db.started(preparation_id) * preparation.recipe.batch_size
-      < banquet.menus.sum(menu => menu.guests * preparation.recipe.portions_each(menu))
+      < preparations.tally_of(db, preparation_id, preparation.banquet_id, banquet.menus).portions
 }
 
 // Marks a batch made, or takes that back.

@@ -60,7 +60,7 @@ fn summarize(db: State, id: Str, banquet: Banquet) -> Upcoming {
     guests: demand.all_guests(banquet.menus),
     preparations: lines.size,
     unlisted_menus: demand.unlisted_menus(banquet.menus, lines),
-    still_needed: lines.sum(line => line.tally(banquet.menus).still_needed()),
+    still_needed: demand.needs(lines, banquet.menus).sum(need => need.tally().still_needed()),
     started: lines.sum(line => line.started),
     to_check: lines.sum(line => db.to_check(line.id, banquet)),
   }

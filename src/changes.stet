@@ -2,6 +2,7 @@
 // They don't use access.stet, so a slip there can't loosen them too.
 import server/saved_state { Tx }
 import ../share/events { BatchStep, Event }
+import ./preparations
 import ./roles { Role }
 import ./spelling
 import ./state { Banquet, Batch, Entry, Preparation, State }
@@ -37,17 +38,17 @@ pub fn claims_are_own(before: State, after: State, tx: Tx) -> Bool {
   })
 }
 
-// A batch is needed if the others wouldn't serve every guest. A count may fall later, so only a
-// preparation that gets a new batch is tested.
+// A batch is needed if the others wouldn't hold the portions that were wanted. A count may fall
+// later, so only a preparation that gets a new batch is tested.
 pub fn claims_are_needed(before: State, after: State) -> Bool {
   after.batches.all_new_values(
     before.batches,
     batch => batch.preparation_id,
     id => {
-      preparation = after.preparations.get(id) else return false
-      banquet = after.banquets.get(preparation.banquet_id) else return false
-      tally = preparation.recipe.tally(banquet.menus, after.started(id))
-      tally.started <= tally.required()
+      preparation = before.preparations.get(id) else return false
+      banquet = before.banquets.get(preparation.banquet_id) else return false
+      tally = preparations.tally_of(before, id, preparation.banquet_id, banquet.menus)
+      after.started(id) <= tally.required()
     },
   )
 }

@@ -76,6 +76,12 @@ pub fn Kitchen.line(self, name: Str) -> Line {
   @board().lines.first_where(line => line.recipe.name == name) else panic("no such preparation")
 }
 
+// The portions that are wanted of each preparation.
+pub fn Kitchen.portions(self) -> List<Int> {
+  Board { lines, menus: listed, .. } = @board()
+  demand.needs(lines, listed).map(need => Int(need.portions))
+}
+
 pub fn Kitchen.edit_preparation(self, name: Str, make_edit: fn(edit RecipeForm)) {
   line = @line(name)
   saved = RecipeForm(line.recipe, @board().menus)

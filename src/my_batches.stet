@@ -4,6 +4,7 @@ import ../share/demand { Recipe }
 import ./access
 import ./banquets { Details }
 import ./batches { ListedBatch }
+import ./preparations
 import ./state { Batch, Preparation, State, Status }
 
 // `surplus_batches` is for the preparation as a whole, and leaves out its batches to check.
@@ -31,7 +32,7 @@ export query list(user: User, db: State, now: Now) -> List<Claim> {
 // The batches that would be to spare even if none of those to check were any good.
 fn sound_surplus(db: State, batch: Batch) -> Int {
   (id, banquet) = (batch.preparation_id, db.banquet_of(batch))
-  tally = db.preparation_of(batch).recipe.tally(banquet.menus, db.started(id))
+  tally = preparations.tally_of(db, id, db.preparation_of(batch).banquet_id, banquet.menus)
   max(0, tally.surplus_batches() - db.to_check(id, banquet))
 }
 

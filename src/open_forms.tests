@@ -135,7 +135,7 @@ test "a form that nobody had begun is saved at the first press, after the menus 
     adding.click("Add to the list")
     office.type("Guests for Vegan", "4")
     office.click("Save counts")
-    expect k.board().lines.map(line => line.tally(k.board().menus).portions) == [4, 4]
+    expect k.portions() == [4, 4]
   })
 }
 

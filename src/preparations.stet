@@ -1,7 +1,8 @@
 // The chef's preparations: what one batch makes, and the menus that use it.
 import calls { Edit, Seen }
 import server/backend { Now, Tx, User }
-import ../share/demand { Line, Recipe }
+import ../share/demand { Line, Menu, Recipe }
+import ../share/tally { Tally }
 import ../share/recipe_form { RecipeForm }
 import ../share/values { Name }
 import ./access
@@ -123,6 +124,12 @@ pub fn lines_of(db: State, banquet_id: Str) -> List<Line> {
   db.preparations
     .all_with_key(it => it.banquet, banquet_id)
     .map(row => Line { id: row.key(), recipe: row.value().recipe, started: db.started(row.key()) })
+}
+
+// One preparation's sums, which take its whole list to work out.
+pub fn tally_of(db: State, id: Str, banquet_id: Str, menus: [Menu]) -> Tally {
+  needs = demand.needs(lines_of(db, banquet_id), menus)
+  needs.first_where(need => need.line.id == id)?.tally() else panic("it's on its banquet's list")
 }
 
 // A menu may have been removed while the chef was typing. It had no guests, so it's just left out.

@@ -184,14 +184,13 @@ fn Run.status(self, sheet: Sheet) -> Status {
 fn Run.compare_list(self, board: Board, sheet: Sheet) {
   expect board.menus.map(it => (Text(it.name), Int(it.guests)))
     == sheet.menus.map(it => (Text(it.word.text), it.guests))
-  for i, menu in board.menus {
-    expect demand.room_for(menu, board.menus, board.lines) == sheet.room(i)
-  }
+  needs = demand.needs(board.lines, board.menus)
+  for i, menu in board.menus { expect demand.room_for(menu, needs) == sheet.room(i) }
 
   expect board.lines.size == sheet.dishes.size
   expect board.batches.size == sheet.dishes.sum(dish => dish.batches.size)
   for i, dish in sheet.dishes {
-    (recipe, tally) = (board.lines[i].recipe, board.lines[i].tally(board.menus))
+    (recipe, tally) = (board.lines[i].recipe, needs[i].tally())
     expect recipe.name == dish.word.text and recipe.batch_size == dish.size
     expect board.menus.map(menu => recipe.portions_each(menu)) == dish.per_guest
     expect Figures { still_needed: tally.still_needed(), surplus_batches: tally.surplus_batches() }

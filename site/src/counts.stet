@@ -4,7 +4,7 @@ import editing { Draft }
 import icons { Icon }
 import locale
 import widgets/toasts
-import ../../share/demand { Line, Menu }
+import ../../share/demand { Menu, Need }
 import ../../share/effects
 import ../../share/values { Guests }
 import ../../src/board { Board }
@@ -34,6 +34,7 @@ pub view GuestCounts(board: Board) {
 view CountsForm(board: Board, on.edit_menu: Text) {
   var draft = Draft.of(board.counts)
   live typed = board.menus.map(menu => as_typed(menu, @draft))
+  live needs = demand.needs(board.lines, @typed)
 
   <form
     class="counts-form"
@@ -53,7 +54,7 @@ view CountsForm(board: Board, on.edit_menu: Text) {
           menu = board.menus.first_where(it => count.menu_id.value() == it.id) else continue
           <CountRow
             menu={menu}
-            room={room(menu, @typed, board.lines)}
+            room={room(menu, @needs)}
             guests={edit @draft.menus[i].guests}
             on.edit={on.edit_menu(menu.id)}
           />
@@ -101,11 +102,10 @@ fn as_typed(menu: Menu, draft: Draft<Counts>) -> Menu {
   Menu { ..menu, guests: draft.menus[at].guests.value() else menu.guests }
 }
 
-fn room(menu: Menu, menus: [Menu], lines: [Line]) -> Text {
-  guests =
-    demand.room_for(menu, menus, lines) else return "No preparations are listed for this menu"
-  tightest = lines.filter(line => line.room_for(menu, menus) == guests)
-  "{words.room(guests)} · limited by {locale.list(tightest.map(line => Text(line.recipe.name)))}"
+fn room(menu: Menu, needs: [Need]) -> Text {
+  guests = demand.room_for(menu, needs) else return "No preparations are listed for this menu"
+  tightest = needs.filter(need => need.room_for(menu) == guests)
+  "{words.room(guests)} · limited by {locale.list(tightest.map(it => Text(it.line.recipe.name)))}"
 }
 
 view Preview(board: Board, typed: List<Menu>) {

@@ -1,17 +1,17 @@
 // The figures above the prep list: its totals, and each menu's guests and room.
-import ../../share/demand { Menu }
+import ../../share/demand { Menu, Need }
 import ../../src/board { Board }
 import ./words
 
-pub view Overview(board: Board) {
-  if not board.lines.is_empty() { <Totals board={board}/> }
+pub view Overview(board: Board, needs: List<Need>) {
+  if not board.lines.is_empty() { <Totals board={board} needs={needs}/> }
   <ul class="menus" aria-label="Menus">
-    for menu in board.menus { <MenuCount menu={menu} board={board}/> }
+    for menu in board.menus { <MenuCount menu={menu} board={board} needs={needs}/> }
   </ul>
 }
 
-view Totals(board: Board) {
-  live tallies = board.lines.map(line => line.tally(board.menus))
+view Totals(board: Board, needs: List<Need>) {
+  live tallies = needs.map(need => need.tally())
   live made = board.batches.count(batch => batch.stage.is_made)
 
   <dl class="stats">
@@ -29,11 +29,11 @@ view Total(label: Str, count: Int) {
   <div><dt>{label}</dt><dd>{count.with_commas()}</dd></div>
 }
 
-view MenuCount(menu: Menu, board: Board) {
+view MenuCount(menu: Menu, board: Board, needs: List<Need>) {
   <li>
     <p>"{menu.name} "<strong>{menu.guests.with_commas()}</strong></p>
     if board.status is :open {
-      match demand.room_for(menu, board.menus, board.lines) {
+      match demand.room_for(menu, needs) {
         some(guests) => <small class="muted">{words.room(guests)}</small>
         none => <small class="warning">"No preparations yet"</small>
       }

@@ -1,7 +1,7 @@
 // One preparation: where its demand comes from, and what's left to do.
 import calls
 import icons { Icon }
-import ../../share/demand { Line }
+import ../../share/demand { Line, Need }
 import ../../src/batches { ListedBatch }
 import ../../src/board { Board }
 import ./batch_rows { BatchRow }
@@ -9,10 +9,10 @@ import ./gauge { Gauge }
 import ./prep_words
 import ./words
 
-pub view PrepCard(line: Line, board: Board, on.edit) {
-  live recipe = line.recipe
-  live tally = line.tally(board.menus)
-  live batches = board.batches.filter(batch => batch.preparation_id == line.id)
+pub view PrepCard(need: Need, board: Board, on.edit) {
+  live recipe = need.line.recipe
+  live tally = need.tally()
+  live batches = board.batches.filter(batch => batch.preparation_id == need.line.id)
 
   <article class="card prep" aria-label={@recipe.name} tabindex="-1">
     <header>
@@ -40,7 +40,7 @@ pub view PrepCard(line: Line, board: Board, on.edit) {
     <Gauge tally={@tally} made={@batches.count(batch => batch.stage.is_made)}/>
     if not @recipe.note.is_blank() { <p class="note">{@recipe.note}</p> }
     if board.may_claim {
-      <ClaimButton line={line} is_needed={@tally.still_needed() > 0}/>
+      <ClaimButton line={need.line} is_needed={@tally.still_needed() > 0}/>
     }
     <div class="slack">
       if @tally.surplus() > 0 {
@@ -48,7 +48,7 @@ pub view PrepCard(line: Line, board: Board, on.edit) {
           {prep_words.surplus(@tally)}
         </p>
       }
-      if board.status is :open and prep_words.room(line, board.menus) is some(room) {
+      if board.status is :open and prep_words.room(need, board.menus) is some(room) {
         <p class="room">{room}</p>
       }
     </div>

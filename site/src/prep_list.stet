@@ -1,7 +1,7 @@
 // The prep list, which has a card for each preparation.
 import icons { Icon }
 import text_search
-import ../../share/demand { Line }
+import ../../share/demand { Need }
 import ../../src/board { Board }
 import ./history { LatestChange }
 import ./overview { Overview }
@@ -10,25 +10,27 @@ import ./preparation_forms { NewPreparationDialog, PreparationDialog }
 import ./words
 
 pub view PrepList(board: Board) {
+  live needs = demand.needs(board.lines, board.menus)
+
   if board.status is :open and board.latest_change is some(entry) { <LatestChange entry={entry}/> }
   if board.menus.is_empty() and board.lines.is_empty() {
     <p class="empty">
       "This banquet needs its menus first. The coordinator or a chef adds them under Guest counts."
     </p>
   } else {
-    <Overview board={board}/>
-    <Preparations board={board}/>
+    <Overview board={board} needs={@needs}/>
+    <Preparations board={board} needs={@needs}/>
   }
 }
 
-view Preparations(board: Board) {
+view Preparations(board: Board, needs: List<Need>) {
   var search = ""
   var hides_finished = false
   var is_adding = false
   var edited_id: Text? = none
-  live shown = board.lines.filter(line => {
-    text_search.contains(line.recipe.name, @search)
-      and not (@hides_finished and is_finished(line, board))
+  live shown = needs.filter(need => {
+    text_search.contains(need.line.recipe.name, @search)
+      and not (@hides_finished and is_finished(need, board))
   })
 
   <div class="row tools">
@@ -56,8 +58,8 @@ view Preparations(board: Board) {
     </p>
   }
   <div class="cards">
-    for line in @shown {
-      <PrepCard line={line} board={board} on.edit={@edited_id = line.id}/>
+    for need in @shown key need.line.id {
+      <PrepCard need={need} board={board} on.edit={@edited_id = need.line.id}/>
     }
   </div>
 
@@ -74,9 +76,9 @@ view Preparations(board: Board) {
   }
 }
 
-fn is_finished(line: Line, board: Board) -> Bool {
-  line.tally(board.menus).still_needed() == 0
-    and board.batches.all(batch => batch.preparation_id != line.id or is_done(batch, board))
+fn is_finished(need: Need, board: Board) -> Bool {
+  need.tally().still_needed() == 0
+    and board.batches.all(batch => batch.preparation_id != need.line.id or is_done(batch, board))
 }
 
 fn all_made(board: Board) -> Text {

@@ -1,5 +1,5 @@
 // The sentences on a preparation's card, and in its form.
-import ../../share/demand { Line, Menu, Recipe }
+import ../../share/demand { Menu, Need, Recipe }
 import ../../share/tally { Tally }
 import ./words
 
@@ -22,11 +22,11 @@ pub fn surplus(tally: Tally) -> Text {
 
 // Gives the room that every menu has, and then any menus that have more, since their guests get
 // fewer portions. It's none if no menu uses the preparation.
-pub fn room(line: Line, menus: [Menu]) -> Text? {
-  least = try menus.filter_map(menu => line.room_for(menu, menus)).min()
+pub fn room(need: Need, menus: [Menu]) -> Text? {
+  least = try menus.filter_map(menu => need.room_for(menu)).min()
   var text = words.room(least)
   for menu in menus {
-    if line.room_for(menu, menus) is some(more) and more > least {
+    if need.room_for(menu) is some(more) and more > least {
       text.add(", or {more.with_commas()} on {menu.name}")
     }
   }
