@@ -20,7 +20,7 @@ pub type Event =
   | counts_changed(CountChange)
   | preparation_added(name: Text)
   | preparation_changed(name: Text)
-  // Only its menus or portions changed. An earlier release saved that as `preparation_changed` too.
+  // Only what uses it changed. An earlier release saved that as `preparation_changed` too.
   | portions_changed(name: Text)
   | preparation_renamed(before: Text, after: Text)
   | preparation_removed(name: Text)

@@ -1,6 +1,7 @@
 // The tests behind `State.rules`. Each compares the State before a change with the State after it.
 // They don't use access.stet, so a slip there can't loosen them too.
 import server/saved_state { Tx }
+import ../share/bases
 import ../share/events { BatchStep, Event }
 import ./preparations
 import ./roles { Role }
@@ -51,6 +52,19 @@ pub fn claims_are_needed(before: State, after: State) -> Bool {
       after.started(id) <= tally.required()
     },
   )
+}
+
+// A preparation that goes into nothing can't be part of a loop.
+pub fn lists_have_no_loops(before: State, after: State) -> Bool {
+  after.preparations.all_changes(before.preparations, (_, _, new_row) => {
+    row = new_row else return true
+    row.recipe.per_batch.is_empty() or not has_loop(after, row.banquet_id)
+  })
+}
+
+fn has_loop(db: State, banquet_id: Str) -> Bool {
+  _ = bases.users_first(preparations.lines_of(db, banquet_id)) catch _ { return true }
+  false
 }
 
 pub fn claims_are_in_time(before: State, after: State, tx: Tx) -> Bool {

@@ -4,8 +4,8 @@ import test_tabs { BrowserTab, css }
 import time
 import server/scenarios { TestClient }
 import ../share/demand { Line, Menu }
-import ../share/recipe_form { MenuUse, RecipeForm }
-import ../share/values { BatchSize, Guests, Name, PerGuest }
+import ../share/recipe_form { BatchUse, MenuUse, RecipeForm }
+import ../share/values { BatchSize, Guests, Name, PerBatch, PerGuest }
 import ./account { signed_in }
 import ./banquets
 import ./batches { Stage }
@@ -31,6 +31,16 @@ pub fn gala() -> Kitchen {
 pub fn dinner() -> Kitchen {
   k = beef_for_fifty("Dinner", march(2))
   k.add_preparation("Jus", 20, [1])
+  k
+}
+
+// The same dinner, with 30 guests for fish who need two batches of soup. Three batches of jus and
+// two of soup take 85 portions of stock, which is three batches.
+pub fn dinner_with_stock() -> Kitchen {
+  k = dinner()
+  k.cora.send(Server.menus.add(k.id, "Fish", 30))
+  k.add_preparation("Soup", 25, [0, 1])
+  k.add_base("Stock", 40, [("Jus", 15), ("Soup", 20)])
   k
 }
 
@@ -72,6 +82,26 @@ pub fn Kitchen.add_preparation(self, name: Name, batch_size: BatchSize, per_gues
   @chef.send(Server.preparations.add(@id, RecipeForm { name, batch_size, uses }))
 }
 
+// `users` names the preparations that use it, each with the portions that one batch takes.
+pub fn Kitchen.add_base(self, name: Name, batch_size: BatchSize, users: [(Text, PerBatch)]) {
+  ticked = users.map(((user, portions)) => BatchUse { preparation_id: @line(user).id, portions })
+  @chef.send(Server.preparations.add(@id, RecipeForm { name, batch_size, uses: [], users: ticked }))
+}
+
+// The call that makes one preparation go into another, or changes the amount.
+pub fn Kitchen.linking(self, base: Str, user: Str, portions: PerBatch) -> ExportCall<RecipeForm> {
+  (line, listed) = (@line(base), @board().menus)
+  var linked = copy line.recipe
+  linked.per_batch[@line(user).id] = portions
+  change = Edit.of(RecipeForm(line.recipe, listed), RecipeForm(linked, listed))
+  Server.preparations.update(line.id, change)
+}
+
+pub fn Kitchen.remove_preparation(self, name: Str) {
+  line = @line(name)
+  @chef.send(Server.preparations.remove(line.id, Seen.of(line.recipe)))
+}
+
 pub fn Kitchen.line(self, name: Str) -> Line {
   @board().lines.first_where(line => line.recipe.name == name) else panic("no such preparation")
 }
@@ -93,6 +123,10 @@ pub fn Kitchen.edit_preparation(self, name: Str, make_edit: fn(edit RecipeForm))
 pub fn Kitchen.claiming(self, name: Str) -> ExportCall<()> {
   line = @line(name)
   Server.batches.claim_one(line.id, Seen.of(line.recipe))
+}
+
+pub fn Kitchen.claim_three(self, cook: TestClient, name: Str) {
+  for _ in 0..3 { cook.send(@claiming(name)) }
 }
 
 // The cook of each batch, by preparation and then from the oldest.

@@ -1,6 +1,7 @@
-// The chef's preparations: what one batch makes, and the menus that use it.
+// The chef's preparations: what one batch makes, and the menus and preparations that use it.
 import calls { Edit, Seen }
 import server/backend { Now, Tx, User }
+import ../share/bases
 import ../share/demand { Line, Menu, Recipe }
 import ../share/tally { Tally }
 import ../share/recipe_form { RecipeForm }
@@ -12,10 +13,11 @@ import ./state { Banquet, Origin, Preparation, State }
 
 export mutation add(user: User, edit db: State, edit tx: Tx, banquet_id: Text, typed: RecipeForm) {
   banquet = access.banquet_to_change(db, user, tx.now, banquet_id, :prepare)
-  (id, recipe) = (tx.new_id(), checked_recipe(typed, banquet))
+  (id, recipe) = (tx.new_id(), checked_recipe(db, typed, banquet_id, banquet))
   check_name_is_free(db, banquet_id, id, recipe.name)
   db.preparations.insert(id, Preparation { banquet_id, recipe, origin: :written(id) })
   history.record(edit db, edit tx, banquet_id, :preparation_added(typed.name))
+  check_list(db, banquet_id)
 }
 
 // `agreed_batches` is how many the chef has agreed to count under a new name.
@@ -39,7 +41,7 @@ export mutation update(
 
   (saved, banquet) = access.preparation_to_change(db, user, tx.now, id, :prepare)
   shown = RecipeForm(saved.recipe, banquet.menus)
-  recipe = checked_recipe(change.over(shown), banquet)
+  recipe = checked_recipe(db, change.over(shown), saved.banquet_id, banquet)
   check_name_is_free(db, saved.banquet_id, id, recipe.name)
   if recipe.batch_size != saved.recipe.batch_size and db.started(id) > 0 {
     size = saved.recipe.batch_size
@@ -54,9 +56,10 @@ export mutation update(
     )
   }
 
-  // The saved recipe may still name a menu that has gone, and dropping that isn't an edit.
-  if recipe != shown.recipe() {
-    is_rewritten = (Recipe { ..recipe, per_guest: saved.recipe.per_guest }) != saved.recipe
+  // The saved recipe may still name something that has gone, and dropping that isn't an edit.
+  was = without_removed(db, shown.recipe(), saved.banquet_id, banquet)
+  if recipe != was {
+    is_rewritten = (Recipe { ..recipe, per_guest: was.per_guest, per_batch: was.per_batch }) != was
     origin = if is_rewritten { Origin.written(tx.new_id()) } else { saved.origin }
     db.preparations.put(id, Preparation { ..saved, recipe, origin })
     if recipe.name != old_name {
@@ -70,9 +73,11 @@ export mutation update(
 
     if recipe.note != saved.recipe.note or recipe.batch_size != saved.recipe.batch_size {
       history.record(edit db, edit tx, saved.banquet_id, :preparation_changed(recipe.name))
-    } else if recipe.per_guest != shown.recipe().per_guest {
+    } else if recipe.per_guest != was.per_guest or recipe.per_batch != was.per_batch {
       history.record(edit db, edit tx, saved.banquet_id, :portions_changed(recipe.name))
     }
+
+    check_list(db, saved.banquet_id)
   }
 
   RecipeForm(recipe, banquet.menus)
@@ -132,11 +137,31 @@ pub fn tally_of(db: State, id: Str, banquet_id: Str, menus: [Menu]) -> Tally {
   needs.first_where(need => need.line.id == id)?.tally() else panic("it's on its banquet's list")
 }
 
-// A menu may have been removed while the chef was typing. It had no guests, so it's just left out.
-fn checked_recipe(typed: RecipeForm, banquet: Banquet) -> Recipe {
-  var recipe = typed.recipe()
+// Refuses a change that has left a banquet with a list that can't be worked out.
+pub fn check_list(db: State, banquet_id: Str) {
+  lines = lines_of(db, banquet_id)
+  _ = bases.users_first(lines) catch cycle {
+    names = cycle.nodes.map(at => Text(lines[at].recipe.name))
+    fail calls.invalid(
+      "A preparation can't go into itself, and this would put {names.join(" into ")} into {names[0]}."
+    )
+  }
+}
+
+fn checked_recipe(db: State, typed: RecipeForm, banquet_id: Str, banquet: Banquet) -> Recipe {
+  recipe = without_removed(db, typed.recipe(), banquet_id, banquet)
+  if recipe.per_guest.is_empty() and recipe.per_batch.is_empty() {
+    fail calls.invalid("Tick at least one menu or preparation that uses it.")
+  }
+
+  recipe
+}
+
+// A menu or a preparation may have been removed while the chef was typing. It had no guests or
+// batches, so it's just left out.
+fn without_removed(db: State, take recipe: Recipe, banquet_id: Str, banquet: Banquet) -> Recipe {
   recipe.per_guest.retain((menu_id, _) => banquet.menus.any(menu => menu.id == menu_id))
-  if recipe.per_guest.is_empty() { fail calls.invalid("Tick at least one menu that uses it.") }
+  recipe.per_batch.retain((id, _) => db.preparations.get(id)?.banquet_id == banquet_id)
   recipe
 }
 

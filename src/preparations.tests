@@ -18,7 +18,7 @@ test "the chef lists a preparation, and its demand is added up across menus" {
     tab.type("Name", "Rolls")
     tab.type("Portions that one batch makes", "48")
     tab.click("Add to the list")
-    expect tab.is_visible("Tick at least one menu that uses it.")
+    expect tab.is_visible("Tick at least one menu or preparation that uses it.")
 
     tab.click("Beef")
     tab.click("Fish")
@@ -78,7 +78,7 @@ test "a preparation isn't listed twice, or for a menu that has gone" {
       name: "Dip",
       batch_size: 5,
       uses,
-    })) fails e and e.message == "Tick at least one menu that uses it."
+    })) fails e and e.message == "Tick at least one menu or preparation that uses it."
   })
 }
 

@@ -327,5 +327,11 @@ pub State is saved_state.Stored {
       changes.renames_are_accounted_for(before, after),
     )
     proved require kept_renames
+
+    kept_order = tx.keeps_rule(
+      "no preparation goes into itself, directly or through others",
+      changes.lists_have_no_loops(before, after),
+    )
+    proved require kept_order
   }
 }

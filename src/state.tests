@@ -262,6 +262,29 @@ test "the history gives both names of a preparation that's renamed" {
   expect if event == right { broken == "" } else { broken.contains("both names") }
 }
 
+// ## Bases
+
+fn base_of(user_id: Str) -> Preparation {
+  var base = jus(5)
+  base.recipe.per_batch[user_id] = 1
+  base
+}
+
+test "no preparation goes into itself, directly or through others" {
+  (user_id, is_loop) = each(("jus", true), ("stock", true), ("bones", true), ("gone", false))
+  broken = broken_after(
+    db => {
+      db.preparations.put("stock", base_of("jus"))
+      db.preparations.put("bones", base_of("stock"))
+    },
+    "ann",
+    :chef,
+    db => _ = db.preparations.update("jus", row => { row.recipe.per_batch[user_id] = 1 }),
+  )
+
+  expect if is_loop { broken.contains("goes into itself") } else { broken == "" }
+}
+
 // ## Banquets
 
 fn dip(banquet_id: Str) -> Preparation {

@@ -61,10 +61,10 @@ view BanquetRow(banquet: Upcoming) {
     <div class="progress">
       if banquet.preparations == 0 {
         <span class="badge">"No preparations yet"</span>
-      } else if banquet.guests == 0 {
-        <span class="badge">"No guests yet"</span>
       } else if banquet.still_needed > 0 {
         <span class="badge primary">"{words.batches(banquet.still_needed)} to start"</span>
+      } else if banquet.guests == 0 {
+        <span class="badge">"No guests yet"</span>
       } else if not banquet.unlisted_menus.is_empty() {
         <span class="badge warning">
           "Nothing listed for {locale.list(banquet.unlisted_menus)}"
