@@ -6,7 +6,7 @@ import server/scenarios { wait }
 import ../share/recipe_form { BatchUse, RecipeForm }
 import ./batches
 import ./history
-import ./kitchen { Kitchen, dinner_with_stock, on_card }
+import ./kitchen { Kitchen, dinner, dinner_with_stock, on_card }
 import ./main { play }
 import ./people
 import ./preparations
@@ -168,5 +168,122 @@ test "saving a base as it was changes nothing, even if a preparation that used i
     k.edit_preparation("Stock", _ => {})
     expect k.bo.send(Server.history.list(k.id, false, none)).entries[0].event
       == :preparation_removed("Soup")
+  })
+}
+
+// ## The form and the cards
+
+test "the chef ticks the preparations that use a base, and both cards say so" {
+  play(() => {
+    k = dinner()
+    tab = k.open(k.chef)
+    tab.click("Add preparation")
+    tab.type("Name", "Stock")
+    tab.type("Portions that one batch makes", "40")
+    tab.click("Jus")
+    for amount in ["", "0", "100001"] {
+      tab.type("Portions per batch of Jus", amount)
+      tab.click("Add to the list")
+      expect k.portions() == [50] and tab.count(css(".field-error")) == 1
+    }
+
+    tab.type("Portions per batch of Jus", "100000")
+    tab.click("Add to the list")
+    expect stock(tab, ".demand, .sources, .takes")
+      == ["300,000 portions, in batches of 40", "Jus 3 batches × 100,000"]
+    expect on_card(tab, "Jus", ".takes, .room")
+      == ["Each batch takes 100,000 portions of Stock", "Room for 10 more guests"]
+  })
+}
+
+test "a base's card shows where its portions go, and no room while it's a base" {
+  play(() => {
+    k = with_bones()
+    k.add_base("Roux", 10, [("Soup", 1)])
+    tab = k.open(k.chef)
+    expect stock(tab, ".sources, .takes, .room") == [
+      "Fish 30 + Jus 3 batches × 15 + Soup 2 batches × 20",
+      "Each batch takes 3 portions of Bones",
+    ]
+
+    expect on_card(tab, "Soup", ".takes")
+      == ["Each batch takes 20 portions of Stock and 1 portion of Roux"]
+    k.remove_preparation("Roux")
+    k.remove_preparation("Jus")
+    wait(15s)
+    tab.click("Edit Stock")
+    expect tab.texts(css(".user label:first-child")) == ["Soup", "Bones"]
+    expect tab.value("Portions per batch of Soup") == "20"
+    tab.type("Portions per batch of Soup", "")
+    tab.click("Soup")
+    tab.click("Save")
+    expect stock(tab, ".sources, .room") == ["Fish 30", "Room for 10 more guests"]
+    expect on_card(tab, "Soup", ".takes").is_empty()
+  })
+}
+
+test "the form says why a loop is refused, and keeps what was typed" {
+  play(() => {
+    k = dinner_with_stock()
+    tab = k.open(k.chef)
+    tab.click("Edit Jus")
+    tab.click("Stock")
+    tab.type("Portions per batch of Stock", "2")
+    tab.click("Save")
+    expect tab.is_visible("{is_loop} Jus into Stock into Jus.")
+    expect tab.value("Portions per batch of Stock") == "2"
+  })
+}
+
+test "a form is saved at the first press, after another chef has added and removed preparations" {
+  play(() => {
+    k = dinner_with_stock()
+    k.add_preparation("Gravy", 10, [1, 0])
+    tab = k.open(k.chef)
+    tab.click("Edit Stock")
+    tab.click("Gravy")
+    k.remove_preparation("Gravy")
+    k.add_preparation("Risotto", 10, [0, 1])
+    wait(15s)
+    tab.click("Risotto")
+    tab.type("Portions per batch of Risotto", "7")
+    tab.click("Save")
+    expect stock(tab, ".sources")
+      == ["Jus 3 batches × 15 + Soup 2 batches × 20 + Risotto 3 batches × 7"]
+  })
+}
+
+test "a chef doesn't save over an amount that another has changed meanwhile" {
+  play(() => {
+    k = dinner_with_stock()
+    tab = k.open(k.chef)
+    tab.click("Edit Stock")
+    tab.type("Portions per batch of Jus", "10")
+    _ = k.chef.send(k.linking("Stock", "Soup", 25))
+    wait(15s)
+    tab.click("Save")
+    expect k.portions() == [50, 30, 95] and tab.value("Portions per batch of Soup") == "25"
+    wait(1s)
+    tab.click("Save")
+    expect k.portions() == [50, 30, 80]
+  })
+}
+
+test "two chefs who tick the same preparation are asked which amount to keep" {
+  play(() => {
+    k = dinner_with_stock()
+    k.add_preparation("Gravy", 10, [1, 0])
+    tab = k.open(k.chef)
+    tab.click("Edit Stock")
+    tab.click("Gravy")
+    tab.type("Portions per batch of Gravy", "2")
+    _ = k.chef.send(k.linking("Stock", "Gravy", 1))
+    wait(15s)
+    tab.click("Save")
+    expect k.portions() == [50, 30, 90, 50]
+    tab.click("Keep mine")
+    wait(1s)
+    tab.click("Save")
+    expect k.portions() == [50, 30, 95, 50]
   })
 }

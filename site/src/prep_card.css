@@ -3,7 +3,7 @@
 header { display: flex; flex-wrap: nowrap; align-items: start; justify-content: space-between; gap: 1rem }
 h3 { font-size: 1.2rem; margin-block-end: .25rem }
 h3 button { margin-block: -.5rem; margin-inline-start: .125rem; vertical-align: middle; color: var(--muted-foreground) }
-.sources, .slack, .note, summary { font-size: .875rem }
+.sources, .takes, .slack, .note, summary { font-size: .875rem }
 .note { white-space: pre-line; padding-inline-start: .625rem; border-inline-start: 2px solid var(--border) }
 .surplus { font-weight: 600 }
 .claim { width: 100%; min-height: 2.5rem }

@@ -9,10 +9,11 @@ import ./gauge { Gauge }
 import ./prep_words
 import ./words
 
-pub view PrepCard(need: Need, board: Board, on.edit) {
+pub view PrepCard(need: Need, needs: List<Need>, board: Board, on.edit) {
   live recipe = need.line.recipe
   live tally = need.tally()
   live batches = board.batches.filter(batch => batch.preparation_id == need.line.id)
+  live users = needs.filter(user => need.line.goes_into(user.line))
 
   <article class="card prep" aria-label={@recipe.name} tabindex="-1">
     <header>
@@ -36,8 +37,9 @@ pub view PrepCard(need: Need, board: Board, on.edit) {
         />
       }
     </header>
-    <p class="sources muted">{prep_words.sources(@recipe, board.menus)}</p>
+    <p class="sources muted">{prep_words.sources(need.line, board.menus, @users)}</p>
     <Gauge tally={@tally} made={@batches.count(batch => batch.stage.is_made)}/>
+    if prep_words.takes(need.line, board.lines) is some(takes) { <p class="takes">{takes}</p> }
     if not @recipe.note.is_blank() { <p class="note">{@recipe.note}</p> }
     if board.may_claim {
       <ClaimButton line={need.line} is_needed={@tally.still_needed() > 0}/>
@@ -48,7 +50,7 @@ pub view PrepCard(need: Need, board: Board, on.edit) {
           {prep_words.surplus(@tally)}
         </p>
       }
-      if board.status is :open and prep_words.room(need, board.menus) is some(room) {
+      if board.status is :open and @users.is_empty() and prep_words.room(need, board.menus) is some(room) {
         <p class="room">{room}</p>
       }
     </div>

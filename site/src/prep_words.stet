@@ -1,17 +1,31 @@
 // The sentences on a preparation's card, and in its form.
-import ../../share/demand { Menu, Need, Recipe }
+import locale
+import ../../share/demand { Line, Menu, Need }
 import ../../share/tally { Tally }
 import ./words
 
-// Shows the sum, as in "Beef 50 × 2 + Fish 22".
-pub fn sources(recipe: Recipe, menus: [Menu]) -> Text {
-  terms = menus.filter_map(menu => match recipe.portions_each(menu) {
+// Shows the sum, as in "Beef 50 × 2 + Fish 22 + Jus 3 batches × 15".
+pub fn sources(line: Line, menus: [Menu], users: [Need]) -> Text {
+  var terms = menus.filter_map(menu => match line.recipe.portions_each(menu) {
     0 => none
     1 => some("{menu.name} {menu.guests.with_commas()}")
     portions => some("{menu.name} {menu.guests.with_commas()} × {portions}")
   })
 
+  for user in users {
+    (batches, portions) = (user.tally().planned(), line.portions_for(user.line))
+    terms.push("{user.line.recipe.name} {words.batches(batches)} × {portions.with_commas()}")
+  }
+
   if terms.is_empty() { "No menu uses this any more." } else { terms.join(" + ") }
+}
+
+// It's none if the preparation has no bases.
+pub fn takes(line: Line, lines: [Line]) -> Text? {
+  amounts = lines
+    .filter(base => base.goes_into(line))
+    .map(base => "{words.portions(base.portions_for(line))} of {base.recipe.name}")
+  if amounts.is_empty() { none } else { "Each batch takes {locale.list(amounts)}" }
 }
 
 pub fn surplus(tally: Tally) -> Text {

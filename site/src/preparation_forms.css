@@ -1,4 +1,4 @@
 .uses { display: grid; gap: .25rem }
-.use { display: grid; grid-template-columns: 1fr 8.5rem; align-items: center; gap: .75rem; min-height: 2.5rem }
-.use :global(.field-error) { grid-column: 1 / -1 }
+.use, .user { display: grid; grid-template-columns: 1fr 8.5rem; align-items: center; gap: .75rem; min-height: 2.5rem }
+.use :global(.field-error), .user :global(.field-error) { grid-column: 1 / -1 }
 .remove { margin-inline-end: auto }

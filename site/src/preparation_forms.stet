@@ -4,7 +4,7 @@ import editing { Draft }
 import form_state
 import widgets/dialog { Dialog }
 import ../../share/demand { Line, Menu }
-import ../../share/recipe_form { MenuUse, RecipeForm }
+import ../../share/recipe_form { BatchUse, MenuUse, RecipeForm }
 import ../../src/preparations
 import ./layout { Field }
 import ./prep_words
@@ -29,7 +29,7 @@ pub view NewPreparationDialog(banquet_id: Text, menus: List<Menu>, lines: List<L
       edits={edit @draft}
       key={banquet_id}
       on.submit={
-        drop_removed_menus(edit @draft, menus)
+        drop_removed(edit @draft, menus, lines)
         await Server.preparations.add(banquet_id, form)
         on.close()
       }
@@ -43,7 +43,7 @@ pub view NewPreparationDialog(banquet_id: Text, menus: List<Menu>, lines: List<L
           @draft.note.set(value.note)
         }
       />
-      <RecipeFields recipe={edit @draft} menus={menus}/>
+      <RecipeFields recipe={edit @draft} menus={menus} others={lines}/>
       <footer>
         <button type="button" on.click={on.close()}>"Cancel"</button>
         <button class="primary">"Add to the list"</button>
@@ -52,7 +52,7 @@ pub view NewPreparationDialog(banquet_id: Text, menus: List<Menu>, lines: List<L
   </Dialog>
 }
 
-pub view PreparationDialog(line: Line, menus: List<Menu>, on.close) {
+pub view PreparationDialog(line: Line, menus: List<Menu>, lines: List<Line>, on.close) {
   var draft = Draft.of(RecipeForm(line.recipe, menus))
   live decision = calls.deciding_on(line.recipe)
 
@@ -78,12 +78,12 @@ pub view PreparationDialog(line: Line, menus: List<Menu>, on.close) {
       edits={edit @draft}
       key={line.id}
       on.submit={
-        drop_removed_menus(edit @draft, menus)
+        drop_removed(edit @draft, menus, lines)
         await save(form)
       }
     >
       <h2>"Edit preparation"</h2>
-      <RecipeFields recipe={edit @draft} menus={menus}/>
+      <RecipeFields recipe={edit @draft} menus={menus} others={lines.filter(it => it.id != line.id)}/>
       if line.started > 0 {
         <p class="muted">"While it has batches, it stays on the list and keeps its batch size."</p>
       }
@@ -110,15 +110,16 @@ pub view PreparationDialog(line: Line, menus: List<Menu>, on.close) {
 
 // A number that doesn't fit stops the form even if it isn't shown, so none may be left out of
 // sight.
-fn drop_removed_menus(edit recipe: Draft<RecipeForm>, menus: [Menu]) {
+fn drop_removed(edit recipe: Draft<RecipeForm>, menus: [Menu], lines: [Line]) {
   recipe.uses.retain(use => menus.any(menu => use.menu_id.value() == menu.id))
+  recipe.users.retain(user => lines.any(line => user.preparation_id.value() == line.id))
 }
 
 fn reset_bad_portions(edit use: Draft<MenuUse>) {
   if use.portions.value() is none { use.portions.set(1) }
 }
 
-view RecipeFields(edit recipe: Draft<RecipeForm>, menus: List<Menu>) {
+view RecipeFields(edit recipe: Draft<RecipeForm>, menus: List<Menu>, others: List<Line>) {
   <Field label="Name" value={edit @recipe.name} required autocomplete="off"/>
   <Field
     label="Portions that one batch makes"
@@ -154,5 +155,39 @@ view RecipeFields(edit recipe: Draft<RecipeForm>, menus: List<Menu>) {
       </div>
     }
   </fieldset>
+  if not others.is_empty() {
+    <fieldset class="uses">
+      <legend>"Preparations that use it"</legend>
+      for line in others { <UserRow users={edit @recipe.users} line={line}/> }
+    </fieldset>
+  }
   <label>"Note for the cooks" <textarea value={edit @recipe.note}></textarea></label>
+}
+
+// The portions start out blank, since no guess at them is safe.
+view UserRow(edit users: Draft<List<BatchUse>>, line: Line) {
+  live position = @users.find_where(user => user.preparation_id.value() == line.id)
+
+  fn tick(is_ticked: Bool) {
+    @users.retain(user => user.preparation_id.value() != line.id)
+    if is_ticked { @users.add().preparation_id.set(line.id) }
+  }
+
+  <div class="user">
+    <label>
+      <input type="checkbox" checked={@position is not none} on.change={tick(checked)}/>
+      {line.recipe.name}
+    </label>
+    if @position is some(at) {
+      <label class="input">
+        <input
+          aria-label="Portions per batch of {line.recipe.name}"
+          inputmode="numeric"
+          value={edit @users[at].portions}
+          required
+        />
+        <span>"per batch"</span>
+      </label>
+    }
+  </div>
 }
