@@ -3,7 +3,7 @@ import test_tabs { css }
 import server/scenarios
 import ../share/events { Event }
 import ./account { signed_in }
-import ./kitchen { Kitchen, dinner, gala, march, on_card }
+import ./kitchen { Kitchen, dinner, dinner_with_stock, gala, march, on_card }
 import ./main { play }
 import ./menus
 
@@ -14,8 +14,9 @@ test "the chef of a new kitchen loads a sample" {
     tab = signed_in("admin").open_tab("/")
     tab.click("Load a sample banquet")
 
-    // The portions are 84, 46, 139, 305, 18 and 148.
-    expect tab.texts(css(".verdict strong")) == ["3", "2", "6", "6", "1", "4"]
+    // The portions are 84, 46, 139, 305, 18 and 148, and the jus takes 75 of stock.
+    expect tab.texts(css(".verdict strong")) == ["3", "2", "6", "6", "1", "4", "2"]
+    expect on_card(tab, "Brown stock", ".sources") == ["Red wine jus 3 batches × 25"]
   })
 }
 
@@ -37,6 +38,33 @@ test "a copy has the menus and preparations, but no guests and no batches" {
     tab.click("Prep list")
     expect on_card(tab, "Rolls", ".sources, .verdict") == ["2 to start", "Beef 21 × 2 + Fish 0"]
     expect k.guests() == [50, 22] and k.cooks() == ["bo"]
+  })
+}
+
+test "a copy links its own preparations" {
+  play(() => {
+    k = dinner_with_stock()
+    k.add_preparation("Gravy", 10, [1, 0])
+    _ = k.chef.send(k.linking("Stock", "Gravy", 1))
+    k.remove_preparation("Gravy")
+    k.claim_three(k.bo, "Stock")
+    second = copy_of(k)
+    second.set_counts([20])
+    expect on_card(second.open(k.bo), "Stock", ".demand, .verdict, .sources")
+      == ["15 portions, in batches of 40", "1 to start", "Jus 1 batch × 15 + Soup 0 batches × 20"]
+    expect k.portions() == [50, 30, 85]
+  })
+}
+
+test "reusing a base doesn't bring its links along" {
+  play(() => {
+    k = copy_of(dinner_with_stock())
+    k.remove_preparation("Stock")
+    tab = k.open(k.chef)
+    tab.click("Add preparation")
+    tab.type("Reuse an earlier preparation", "stock")
+    tab.click("Stock, in batches of 40")
+    expect not tab.is_checked("Jus") and not tab.is_checked("Soup")
   })
 }
 
@@ -100,6 +128,9 @@ test "the version that a chef last wrote is reused, so an allergy note isn't los
     expect copy_of(second).line("Jus").recipe.note == ""
     expect reused_jus(third) == ("20", "Contains celery")
     second.edit_preparation("Jus", jus => { jus.uses[0].portions = 2 })
+    expect reused_jus(third) == ("20", "Contains celery")
+    second.add_preparation("Gravy", 20, [1])
+    _ = second.chef.send(second.linking("Jus", "Gravy", 5))
     expect reused_jus(third) == ("20", "Contains celery")
     second.edit_preparation("Jus", jus => { jus.batch_size = 25 })
     expect reused_jus(third) == ("25", "")
