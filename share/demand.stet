@@ -26,7 +26,8 @@ pub fn Recipe.portions_each(self, menu: Menu) -> Int {
 }
 
 // One line of the prep list: a preparation, and how many of its batches are claimed or made.
-pub data Line { key id: Text, recipe: Recipe, started: Size }
+// `lost` is its portions that went into batches which were then thrown out.
+pub data Line { key id: Text, recipe: Recipe, started: Size, lost: Size = 0 }
 
 pub fn Line.goes_into(self, user: Line) -> Bool { @recipe.per_batch.has(user.id) }
 
@@ -64,7 +65,7 @@ fn try_needs(lines: [Line], menus: [Menu]) -> List<Need>? {
 
 // `users` has to be right for the preparations that use this one.
 fn portions_wanted(line: Line, menus: [Menu], users: [Need]) -> i128 {
-  own = menus.sum(menu => menu.guests * line.recipe.portions_each(menu))
+  own = menus.sum(menu => menu.guests * line.recipe.portions_each(menu)) + line.lost
   if line.recipe.per_batch.is_empty() { return own }
   own + users.sum(user => i128(user.tally().planned()) * line.portions_for(user.line))
 }

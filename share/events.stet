@@ -26,3 +26,4 @@ pub type Event =
   | preparation_removed(name: Text)
   // `cook` is none if the batch was the person's own.
   | batch(step: BatchStep, preparation: Text, cook: Text?)
+  | lost_cleared(preparation: Text, portions: Int)

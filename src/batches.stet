@@ -168,8 +168,18 @@ export mutation remove(user: User, edit db: State, edit tx: Tx, seen: Seen<Stage
   id = seen.value.id
   batch = access.batch_to_change(db, user, id)
   seen.check_unchanged(Stage(id, batch))
+  if batch.made_at is not none { lose_bases(edit db, batch) }
   db.batches.remove(id)
+  if db.started(batch.preparation_id) == 0 { db.lost.remove(batch.preparation_id) }
   record(edit db, edit tx, batch, if batch.made_at is none { :given_back } else { :thrown_out })
+}
+
+// A base that has no batches can't have gone into this one, so it loses nothing.
+fn lose_bases(edit db: State, batch: Batch) {
+  for base in preparations.lines_of(db, db.preparation_of(batch).banquet_id) {
+    taken = base.recipe.per_batch.get(batch.preparation_id) else continue
+    if base.started > 0 { db.lost.put(base.id, base.lost + taken) }
+  }
 }
 
 spec fn is_theirs(db: State, user: User, id: Str) -> Bool {

@@ -67,6 +67,33 @@ fn has_loop(db: State, banquet_id: Str) -> Bool {
   false
 }
 
+pub fn losses_need_batches(before: State, after: State) -> Bool {
+  after.lost.all_changes(before.lost, (id, _, lost) => lost is none or after.started(id) > 0)
+    and after.batches.all_changes(before.batches, (_, old_batch, new_batch) => {
+      (some(gone), none) = (old_batch, new_batch) else return true
+      after.started(gone.preparation_id) > 0 or not after.lost.has(gone.preparation_id)
+    })
+}
+
+// They also go with the base's last batch, whoever removes that.
+pub fn losses_are_accounted_for(before: State, after: State, tx: Tx) -> Bool {
+  after.lost.all_changes(before.lost, (id, old_row, new_row) => {
+    earlier = old_row else 0
+    if new_row is some(later) { return later > earlier and throws_out_a_batch(before, after) }
+    if after.started(id) == 0 { return true }
+    base = after.preparations.get(id) else return false
+    is_chef(tx)
+      and is_on_open_list(after, base, tx)
+      and has_new_event(before, after, base.banquet_id, :lost_cleared(base.recipe.name, earlier))
+  })
+}
+
+fn throws_out_a_batch(before: State, after: State) -> Bool {
+  not after.batches.all_changes(before.batches, (_, old_batch, new_batch) => {
+    step_between(old_batch, new_batch) is not :thrown_out
+  })
+}
+
 pub fn claims_are_in_time(before: State, after: State, tx: Tx) -> Bool {
   after.batches.all_new_values(
     before.batches,

@@ -106,6 +106,16 @@ export mutation remove(user: User, edit db: State, edit tx: Tx, id: Text, seen: 
   history.record(edit db, edit tx, saved.banquet_id, :preparation_removed(saved.recipe.name))
 }
 
+// A chef's word that the lost portions needn't be made again.
+export mutation clear_lost(user: User, edit db: State, edit tx: Tx, id: Text, seen: Seen<Size>) {
+  (saved, _) = access.preparation_to_change(db, user, tx.now, id, :prepare)
+  (name, lost) = (saved.recipe.name, db.lost_portions(id))
+  seen.check_unchanged(lost, message: "The lost portions of {name} have just changed. Look again.")
+  if lost == 0 { return }
+  db.lost.remove(id)
+  history.record(edit db, edit tx, saved.banquet_id, :lost_cleared(name, lost))
+}
+
 // A banquet's prep list, in the order that the chef wrote it.
 pub fn lines_of(db: State, banquet_id: Str) -> List<Line> {
   // It has each of this banquet's preparations once, with its own batches, and nothing else.
@@ -114,6 +124,7 @@ pub fn lines_of(db: State, banquet_id: Str) -> List<Line> {
       and row.banquet_id == banquet_id
       and identical(line.recipe, row.recipe)
       and line.started == db.started(line.id)
+      and line.lost == db.lost_portions(line.id)
   }
 
   claim every id: Text {
@@ -128,7 +139,7 @@ pub fn lines_of(db: State, banquet_id: Str) -> List<Line> {
 
   db.preparations
     .all_with_key(it => it.banquet, banquet_id)
-    .map(row => Line { id: row.key(), recipe: row.value().recipe, started: db.started(row.key()) })
+    .map(row => Line { id: row.key(), recipe: row.value().recipe, started: db.started(row.key()), lost: db.lost_portions(row.key()) })
 }
 
 // One preparation's sums, which take its whole list to work out.

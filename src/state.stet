@@ -121,6 +121,9 @@ pub type State {
     store.Table(),
   pub batches: store.Table<Text, Batch, store.InMemory, BatchIndexes> = store.Table(),
 
+  // By a base's id, its lost portions. They aren't in its row, since only a chef changes that.
+  pub lost: store.Table<Text, Size> = store.Table(),
+
   // By the banquet's id, and then the entry's.
   pub history: store.Table<(Text, Text), Entry, store.InMemory, EntryIndexes> = store.Table(),
 }
@@ -139,6 +142,8 @@ pub fn State.started(self, preparation_id: Str) -> Size {
 
   @batches.count_by(it => it.preparation, preparation_id)
 }
+
+pub fn State.lost_portions(self, preparation_id: Str) -> Size { @lost.get(preparation_id) else 0 }
 
 pub fn State.doubt(self, batch: Batch, banquet: Banquet) -> Doubt? {
   claim (result is none)
@@ -192,8 +197,17 @@ pub State is saved_state.Stored {
   // This runs after every change, whichever mutation or job made it. If a rule is broken, nothing
   // is saved. A `proved require` shows that no mutation can break it.
   fn rules(before: State, after: State, edit tx: saved_state.Tx) {
-    State { names, batches, history, inviters: _, disabled: _, banquets: _, preparations: _ } =
-      after
+    State {
+      names,
+      batches,
+      history,
+      inviters: _,
+      disabled: _,
+      banquets: _,
+      preparations: _,
+      lost: _,
+    } = after
+
     is_chef = changes.is_chef(tx)
     same_banquets = changes.same_banquets(before, after)
     same_preparations = changes.same_preparations(before, after)
@@ -333,5 +347,17 @@ pub State is saved_state.Stored {
       changes.lists_have_no_loops(before, after),
     )
     proved require kept_order
+
+    kept_fresh_starts = tx.keeps_rule(
+      "a preparation that has no batches has no lost portions",
+      changes.losses_need_batches(before, after),
+    )
+    proved require kept_fresh_starts
+
+    kept_losses = tx.keeps_rule(
+      "portions are only lost with a made batch, and stay until a chef clears them on the record",
+      changes.losses_are_accounted_for(before, after, tx),
+    )
+    proved require kept_losses
   }
 }

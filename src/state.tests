@@ -285,6 +285,51 @@ test "no preparation goes into itself, directly or through others" {
   expect if is_loop { broken.contains("goes into itself") } else { broken == "" }
 }
 
+// Bo's batch of jus is made, and Cy has claimed a batch of its stock, of which 15 portions are
+// lost.
+fn broken_by_losing(user_id: Str, role: Role, make_edit: fn(edit State)) -> Text {
+  broken_after(db => {
+    db.preparations.put("stock", base_of("jus"))
+    db.batches.put("1", made_by("bo"))
+    db.batches.put("2", batch_by("cy", "stock"))
+    db.lost.put("stock", 15)
+  }, user_id, role, make_edit)
+}
+
+test "a preparation that has no batches has no lost portions" {
+  rule = "has no lost portions"
+  expect broken_by("ann", :chef, db => db.lost.put("stock", 1)).contains(rule)
+  is_cleared = each(true, false)
+  broken = broken_by_losing("cy", :cook, db => {
+    db.batches.remove("2")
+    tell(edit db, "cy", :given_back)
+    if is_cleared { db.lost.remove("stock") }
+  })
+
+  expect if is_cleared { broken == "" } else { broken.contains(rule) }
+}
+
+test "portions are only lost with a made batch, and none is found that way" {
+  (is_thrown_out, lost) = each((true, 16), (true, 14), (false, 16))
+  broken = broken_by_losing("bo", :cook, db => {
+    set_batch(edit db, if is_thrown_out { none } else { some(batch_by("bo")) })
+    tell(edit db, "bo", if is_thrown_out { :thrown_out } else { :unmade })
+    db.lost.put("stock", lost)
+  })
+
+  expect if is_thrown_out and lost > 15 { broken == "" } else { broken.contains("only lost") }
+}
+
+test "lost portions stay until a chef clears them, and the history says how many" {
+  (role, told) = (each(Role.chef, Role.cook, Role.coordinator), each(15, 14))
+  broken = broken_by_losing("ann", role, db => {
+    db.lost.remove("stock")
+    db.history.put(("gala", "new"), Entry { ..entry_by("ann"), event: :lost_cleared("Jus", told) })
+  })
+
+  expect if role is :chef and told == 15 { broken == "" } else { broken.contains("clears them") }
+}
+
 // ## Banquets
 
 fn dip(banquet_id: Str) -> Preparation {

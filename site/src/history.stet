@@ -80,6 +80,7 @@ fn describe(event: Event) -> Text {
     :preparation_removed(name) => "took {name} off the list"
     :batch(step, preparation, none) => describe_step(step, "a batch of {preparation}")
     :batch(step, preparation, some(cook)) => describe_step(step, "{cook}'s batch of {preparation}")
+    :lost_cleared(preparation, portions) => "cleared {words.lost(portions)} of {preparation}"
   }
 }
 

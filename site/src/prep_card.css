@@ -6,6 +6,7 @@ h3 button { margin-block: -.5rem; margin-inline-start: .125rem; vertical-align: 
 .sources, .takes, .slack, .note, summary { font-size: .875rem }
 .note { white-space: pre-line; padding-inline-start: .625rem; border-inline-start: 2px solid var(--border) }
 .surplus { font-weight: 600 }
+.clear-lost { align-self: start }
 .claim { width: 100%; min-height: 2.5rem }
 
 .verdicts { flex: none; display: flex; gap: .375rem }

@@ -1,9 +1,11 @@
 // One preparation: where its demand comes from, and what's left to do.
 import calls
 import icons { Icon }
+import widgets/dialog
 import ../../share/demand { Line, Need }
 import ../../src/batches { ListedBatch }
 import ../../src/board { Board }
+import ../../src/preparations
 import ./batch_rows { BatchRow }
 import ./gauge { Gauge }
 import ./prep_words
@@ -38,6 +40,7 @@ pub view PrepCard(need: Need, needs: List<Need>, board: Board, on.edit) {
       }
     </header>
     <p class="sources muted">{prep_words.sources(need.line, board.menus, @users)}</p>
+    if board.may_prepare and need.line.lost > 0 { <ClearLostButton line={need.line}/> }
     <Gauge tally={@tally} made={@batches.count(batch => batch.stage.is_made)}/>
     if prep_words.takes(need.line, board.lines) is some(takes) { <p class="takes">{takes}</p> }
     if not @recipe.note.is_blank() { <p class="note">{@recipe.note}</p> }
@@ -87,6 +90,24 @@ view ClaimButton(line: Line, is_needed: Bool) {
     on.click={await Server.batches.claim_one(line.id, @decision.seen)}
   >
     if is_needed { "Claim a batch" } else { "No more needed" }
+  </button>
+}
+
+view ClearLostButton(line: Line) {
+  live decision = calls.deciding_on(line.lost)
+
+  <button
+    class="small clear-lost"
+    aria-label="Clear lost portions of {line.recipe.name}"
+    on.click={
+      question = "Clear {words.lost(line.lost)} of {line.recipe.name}?"
+      detail = "The list will stop asking for them to be made again."
+      if await dialog.confirm(question, detail: detail, accept: "Clear", decline: "Keep them") {
+        await Server.preparations.clear_lost(line.id, @decision.seen)
+      }
+    }
+  >
+    "Clear lost portions"
   </button>
 }
 

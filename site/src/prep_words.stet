@@ -4,7 +4,7 @@ import ../../share/demand { Line, Menu, Need }
 import ../../share/tally { Tally }
 import ./words
 
-// Shows the sum, as in "Beef 50 × 2 + Fish 22 + Jus 3 batches × 15".
+// Shows the sum, as in "Beef 50 × 2 + Fish 22 + Jus 3 batches × 15 + 15 lost".
 pub fn sources(line: Line, menus: [Menu], users: [Need]) -> Text {
   var terms = menus.filter_map(menu => match line.recipe.portions_each(menu) {
     0 => none
@@ -17,6 +17,7 @@ pub fn sources(line: Line, menus: [Menu], users: [Need]) -> Text {
     terms.push("{user.line.recipe.name} {words.batches(batches)} × {portions.with_commas()}")
   }
 
+  if line.lost > 0 { terms.push("{line.lost.with_commas()} lost") }
   if terms.is_empty() { "No menu uses this any more." } else { terms.join(" + ") }
 }
 

@@ -6,6 +6,7 @@ pub fn guests(count: Int) -> Text { count.with_noun("guest", "guests") }
 
 pub fn portions(count: Int) -> Text { count.with_noun("portion", "portions") }
 pub fn batches(count: Int) -> Text { count.with_noun("batch", "batches") }
+pub fn lost(count: Int) -> Text { count.with_noun("lost portion", "lost portions") }
 pub fn to_check(count: Int) -> Text { "{batches(count)} to check" }
 
 pub fn room(count: Int) -> Text {
