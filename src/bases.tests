@@ -287,3 +287,45 @@ test "two chefs who tick the same preparation are asked which amount to keep" {
     expect k.portions() == [50, 30, 95, 50]
   })
 }
+
+// ## Waiting
+
+fn verdicts(k: Kitchen) -> List<Text> { k.open(k.cora).texts(css(".verdict")) }
+
+test "a claim waits for a base that isn't covered, and can be made all the same" {
+  play(() => {
+    k = dinner_with_stock()
+    k.bo.send(k.claiming("Jus"))
+    expect verdicts(k) == ["2 to start", "2 to start", "3 to start"]
+    for _ in 0..2 { k.bo.send(k.claiming("Jus")) }
+    expect verdicts(k) == ["Waiting for Stock", "2 to start", "3 to start"]
+    k.claim_three(k.cy, "Stock")
+    expect verdicts(k) == ["Covered", "2 to start", "Covered"]
+    k.set_disabled("cy", true)
+
+    tab = k.open(k.bo)
+    for number in 1..=3 {
+      expect on_card(tab, "Jus", ".verdict") == ["Waiting for Stock"]
+      tab.click("Mark made: Jus batch {number}")
+    }
+
+    expect verdicts(k) == ["Covered", "2 to start", "3 batches to check"]
+  })
+}
+
+test "a base that's waiting isn't covered either, and a card names each that it waits for" {
+  play(() => {
+    k = dinner_with_stock()
+    k.add_base("Bones", 9, [("Stock", 3)])
+    k.add_base("Roux", 9, [("Jus", 1)])
+    k.claim_three(k.bo, "Jus")
+    k.claim_three(k.cy, "Stock")
+    expect verdicts(k)[..3] == ["Waiting for Stock and Roux", "2 to start", "Waiting for Bones"]
+    for at in 3..6 { k.cy.send(Server.batches.set_made(k.stage(at).id, true)) }
+    expect verdicts(k)[..3] == ["Waiting for Roux", "2 to start", "Covered"]
+
+    // A batch to check matters more.
+    k.set_disabled("bo", true)
+    expect verdicts(k)[0] == "3 batches to check"
+  })
+}

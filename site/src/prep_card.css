@@ -20,6 +20,7 @@ h3 button { margin-block: -.5rem; margin-inline-start: .125rem; vertical-align: 
 .verdict :global(svg) { width: 1.5rem; height: 1.625rem }
 .needed { --tone: var(--primary-text) }
 .verdict.warning { --tone: var(--warning) }
+.waiting { max-width: 8rem; height: auto; min-height: 3.375rem; padding-block: .375rem; text-align: center }
 .covered { --tone: var(--made) }
 
 .batches { display: grid; gap: .5rem; padding: 0; list-style: none }

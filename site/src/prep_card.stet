@@ -1,6 +1,7 @@
 // One preparation: where its demand comes from, and what's left to do.
 import calls
 import icons { Icon }
+import locale
 import widgets/dialog
 import ../../share/demand { Line, Need }
 import ../../src/batches { ListedBatch }
@@ -11,7 +12,8 @@ import ./gauge { Gauge }
 import ./prep_words
 import ./words
 
-pub view PrepCard(need: Need, needs: List<Need>, board: Board, on.edit) {
+// `awaited` names the bases that it's waiting for.
+pub view PrepCard(need: Need, needs: List<Need>, awaited: List<Text>, board: Board, on.edit) {
   live recipe = need.line.recipe
   live tally = need.tally()
   live batches = board.batches.filter(batch => batch.preparation_id == need.line.id)
@@ -36,6 +38,7 @@ pub view PrepCard(need: Need, needs: List<Need>, board: Board, on.edit) {
         <Verdict
           still_needed={@tally.still_needed()}
           to_check={@batches.count(batch => batch.doubt is not none)}
+          awaited={awaited}
         />
       }
     </header>
@@ -61,7 +64,7 @@ pub view PrepCard(need: Need, needs: List<Need>, board: Board, on.edit) {
   </article>
 }
 
-view Verdict(still_needed: Int, to_check: Int) {
+view Verdict(still_needed: Int, to_check: Int, awaited: List<Text>) {
   <div class="verdicts">
     if still_needed > 0 {
       <p class="verdict needed"><strong>{still_needed.with_commas()}</strong>" to start"</p>
@@ -71,6 +74,8 @@ view Verdict(still_needed: Int, to_check: Int) {
         <strong>{to_check.with_commas()}</strong>
         if to_check == 1 { " batch to check" } else { " batches to check" }
       </p>
+    } else if not awaited.is_empty() {
+      <p class="verdict waiting warning">"Waiting for {locale.list(awaited)}"</p>
     } else if still_needed == 0 {
       <p class="verdict covered"><Icon name={icons.check}/>"Covered"</p>
     }

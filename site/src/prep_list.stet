@@ -7,6 +7,7 @@ import ./history { LatestChange }
 import ./overview { Overview }
 import ./prep_card { PrepCard, is_done }
 import ./preparation_forms { NewPreparationDialog, PreparationDialog }
+import ./waiting
 import ./words
 
 pub view PrepList(board: Board) {
@@ -28,6 +29,7 @@ view Preparations(board: Board, needs: List<Need>) {
   var hides_finished = false
   var is_adding = false
   var edited_id: Text? = none
+  live awaited = waiting.awaited_bases(needs, board)
   live shown = needs.filter(need => {
     text_search.contains(need.line.recipe.name, @search)
       and not (@hides_finished and is_finished(need, board))
@@ -59,7 +61,7 @@ view Preparations(board: Board, needs: List<Need>) {
   }
   <div class="cards">
     for need in @shown key need.line.id {
-      <PrepCard need={need} needs={needs} board={board} on.edit={@edited_id = need.line.id}/>
+      <PrepCard need={need} needs={needs} awaited={@awaited.get(need.line.id) else []} board={board} on.edit={@edited_id = need.line.id}/>
     }
   </div>
 
