@@ -34,6 +34,7 @@ The list:
 - A guest gets one portion of a preparation, unless the chef gives their menu more, up to 100. A menu has at most 100,000 guests, and a batch makes at most 100,000 portions.
 - A preparation is the *base* of the others on its banquet that are ticked on its form. One of their batches takes from 1 to 100,000 portions of it, and every batch counts, whether it's made, claimed, still to start, to spare or to check. A preparation needs at least one menu or preparation ticked.
 - Those amounts can change after batches are started, and then apply to those too. Removing either preparation drops the link, and renaming keeps it. A link is part of the base, so changing it counts as an edit of the base.
+- A chain of bases can be of any length, but README.md limits a banquet's portions. A count, an edit or a claim that would pass that limit is refused, saying why, and the preview of such a count says the same.
 - Throwing out a made batch adds what it takes now to the *lost* portions of each direct base that has batches. Giving back a claim loses nothing. Lost portions stay, even if the link changes or goes, until the base's last batch goes or a chef clears them. A chef clears only the number that they saw, and the history records it.
 - A base's card shows where its portions go, and no room of its own. The card of each preparation that uses it says what a batch takes.
 - A card that would say "Covered" says "Waiting for Stock" instead if it has a claim that isn't made, and Stock is a base whose own card doesn't say "Covered", even if that's only waiting in turn. Waiting stops nothing.

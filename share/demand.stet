@@ -53,7 +53,8 @@ pub fn needs(lines: [Line], menus: [Menu]) -> List<Need> {
   try_needs(lines, menus) else panic("a list that has a loop, or is too large, is never saved")
 }
 
-fn try_needs(lines: [Line], menus: [Menu]) -> List<Need>? {
+// It's none if the list has a loop, or a figure overflows.
+pub fn try_needs(lines: [Line], menus: [Menu]) -> List<Need>? {
   order = bases.users_first(lines) catch _ { return none }
   var found = lines.map(line => Need { line, portions: 0 })
   for at in order {

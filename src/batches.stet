@@ -3,6 +3,7 @@ import calls { Seen }
 import server/backend { Tx, User }
 import ../share/demand { Recipe }
 import ../share/events { BatchStep }
+import ../share/limit
 import ./access
 import ./account
 import ./history
@@ -84,13 +85,18 @@ export mutation claim_one(
     )
   }
 
+  lines = preparations.lines_of(db, preparation.banquet_id)
+  if not limit.fits_another(lines, banquet.menus, preparation_id) {
+    fail calls.invalid(limit.refusal())
+  }
+
   batch = Batch { preparation_id, cook_id: user.id, claimed_at: tx.now }
   db.batches.insert(tx.new_id(), batch)
   record(edit db, edit tx, batch, :claimed)
 }
 
-// Whether this is still the recipe, its banquet is open, and the batches so far wouldn't hold
-// its portions.
+// Whether this is still the recipe, its banquet is open, the batches so far wouldn't hold its
+// portions, and one more is within the limit.
 spec fn is_wanted(db: State, now: Moment, preparation_id: Str, recipe: Recipe) -> Bool {
   db.preparations.row(preparation_id) is some(preparation)
     and preparation.recipe == recipe
@@ -99,6 +105,11 @@ spec fn is_wanted(db: State, now: Moment, preparation_id: Str, recipe: Recipe) -
     and not state.has_passed(banquet.date, now)
     and db.started(preparation_id) * preparation.recipe.batch_size
       < preparations.tally_of(db, preparation_id, preparation.banquet_id, banquet.menus).portions
+    and limit.fits_another(
+      preparations.lines_of(db, preparation.banquet_id),
+      banquet.menus,
+      preparation_id,
+    )
 }
 
 // Marks a batch made, or takes that back.

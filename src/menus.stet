@@ -4,6 +4,7 @@ import server/backend { Tx, User }
 import ../share/demand { Menu }
 import ../share/effects
 import ../share/events { CountChange, MenuChange }
+import ../share/limit
 import ../share/values { Guests, Name, Note }
 import ./access
 import ./history
@@ -35,14 +36,17 @@ export mutation set_counts(
   counts: Edit<Counts>,
   reason: Note = "",
 ) -> Counts {
-  // It takes a count for each menu of an open banquet, typed over the counts as they still are.
+  // It takes a count for each menu of an open banquet, typed over the counts as they still are,
+  // unless the bases would make too much of them.
   claim succeeds
     == (roles.with_rank(user.role) is not :cook
       and (old db).banquets.row(banquet_id) is some(earlier)
       and not earlier.is_canceled
       and not state.has_passed(earlier.date, tx.now)
       and counts.over(counts_of(earlier)) returns typed
-      and typed.menus.map(count => count.menu_id) == earlier.menus.map(menu => menu.id))
+      and typed.menus.map(count => count.menu_id) == earlier.menus.map(menu => menu.id)
+      and with_counts(earlier.menus, typed) returns counted
+      and limit.fits(preparations.lines_of(old db, banquet_id), counted))
 
   claim if succeeds {
     (old db).banquets.row(banquet_id) is some(earlier)
@@ -56,11 +60,13 @@ export mutation set_counts(
   banquet = access.banquet_to_change(db, user, tx.now, banquet_id, :plan)
   typed = counts.over(counts_of(banquet))
   menus = with_counts(banquet.menus, typed)
+  lines = preparations.lines_of(db, banquet_id)
+  if not limit.fits(lines, menus) { fail calls.invalid(limit.refusal()) }
   if menus == banquet.menus { return typed }
 
   change = CountChange {
     menus: differences(banquet.menus, menus),
-    effects: effects.of_change(preparations.lines_of(db, banquet_id), banquet.menus, menus),
+    effects: effects.of_change(lines, banquet.menus, menus),
     reason,
   }
 

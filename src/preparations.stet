@@ -4,6 +4,7 @@ import server/backend { Now, Tx, User }
 import ../share/bases
 import ../share/demand { Line, Menu, Recipe }
 import ../share/tally { Tally }
+import ../share/limit
 import ../share/recipe_form { RecipeForm }
 import ../share/values { Name }
 import ./access
@@ -17,7 +18,7 @@ export mutation add(user: User, edit db: State, edit tx: Tx, banquet_id: Text, t
   check_name_is_free(db, banquet_id, id, recipe.name)
   db.preparations.insert(id, Preparation { banquet_id, recipe, origin: :written(id) })
   history.record(edit db, edit tx, banquet_id, :preparation_added(typed.name))
-  check_list(db, banquet_id)
+  check_list(db, banquet_id, banquet.menus)
 }
 
 // `agreed_batches` is how many the chef has agreed to count under a new name.
@@ -77,7 +78,7 @@ export mutation update(
       history.record(edit db, edit tx, saved.banquet_id, :portions_changed(recipe.name))
     }
 
-    check_list(db, saved.banquet_id)
+    check_list(db, saved.banquet_id, banquet.menus)
   }
 
   RecipeForm(recipe, banquet.menus)
@@ -149,7 +150,7 @@ pub fn tally_of(db: State, id: Str, banquet_id: Str, menus: [Menu]) -> Tally {
 }
 
 // Refuses a change that has left a banquet with a list that can't be worked out.
-pub fn check_list(db: State, banquet_id: Str) {
+pub fn check_list(db: State, banquet_id: Str, menus: [Menu]) {
   lines = lines_of(db, banquet_id)
   _ = bases.users_first(lines) catch cycle {
     names = cycle.nodes.map(at => Text(lines[at].recipe.name))
@@ -157,6 +158,8 @@ pub fn check_list(db: State, banquet_id: Str) {
       "A preparation can't go into itself, and this would put {names.join(" into ")} into {names[0]}."
     )
   }
+
+  if not limit.fits(lines, menus) { fail calls.invalid(limit.refusal()) }
 }
 
 fn checked_recipe(db: State, typed: RecipeForm, banquet_id: Str, banquet: Banquet) -> Recipe {

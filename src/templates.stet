@@ -50,7 +50,7 @@ fn add_with_recipes(
     db.preparations.insert(new_ids[line.id], Preparation { banquet_id, recipe, origin: :copied })
   }
 
-  preparations.check_list(db, banquet_id)
+  preparations.check_list(db, banquet_id, menus)
   banquet_id
 }
 

@@ -6,6 +6,7 @@ import locale
 import widgets/toasts
 import ../../share/demand { Menu, Need }
 import ../../share/effects
+import ../../share/limit
 import ../../share/values { Guests }
 import ../../src/board { Board }
 import ../../src/menus { Counts }
@@ -34,7 +35,8 @@ pub view GuestCounts(board: Board) {
 view CountsForm(board: Board, on.edit_menu: Text) {
   var draft = Draft.of(board.counts)
   live typed = board.menus.map(menu => as_typed(menu, @draft))
-  live needs = demand.needs(board.lines, @typed)
+  live fits = limit.fits(board.lines, @typed)
+  live needs = if @fits { demand.needs(board.lines, @typed) } else { [] }
 
   <form
     class="counts-form"
@@ -54,7 +56,7 @@ view CountsForm(board: Board, on.edit_menu: Text) {
           menu = board.menus.first_where(it => count.menu_id.value() == it.id) else continue
           <CountRow
             menu={menu}
-            room={room(menu, @needs)}
+            room={if @fits { room(menu, @needs) } else { "" }}
             guests={edit @draft.menus[i].guests}
             on.edit={on.edit_menu(menu.id)}
           />
@@ -67,7 +69,11 @@ view CountsForm(board: Board, on.edit_menu: Text) {
     </div>
     <div class="card stack preview">
       <h2>"What this changes"</h2>
-      <Preview board={board} typed={@typed}/>
+      if @fits {
+        <Preview board={board} typed={@typed}/>
+      } else {
+        <p role="status" class="warning">{limit.refusal()}</p>
+      }
       <Field label="Reason, if there is one" name="reason" autocomplete="off"/>
       <drafts.Autosave name="counts"/>
       <button class="primary" disabled={@draft.value() == board.counts}>"Save counts"</button>
