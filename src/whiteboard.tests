@@ -40,6 +40,8 @@ pub type Action =
   | add_dish(Typed)
   | edit_dish(dish: Few, Typed)
   | remove_dish(dish: Few)
+  | link(base: Few, user: Few, Portions)
+  | clear_lost(dish: Few)
   | claim_one(dish: Few)
   | mark(dish: Few, batch: Few, is_made: Bool)
   | drop(dish: Few, batch: Few)
@@ -56,8 +58,16 @@ pub data Choice { word: Word, guests: Int }
 // it.
 pub data Started { cook: Person, is_made: Bool, is_old: Bool = false }
 
-// `per_guest` has a number for each of the banquet's menus.
-pub data Dish { word: Word, size: Int, per_guest: List<Int>, batches: List<Started> = [] }
+// `per_guest` has a number for each of the banquet's menus, and `takes` has one for each of its
+// dishes: the portions of that dish which go into a batch of this one.
+pub data Dish {
+  word: Word,
+  size: Int,
+  per_guest: List<Int>,
+  takes: List<Int>,
+  batches: List<Started> = [],
+  lost: Int = 0,
+}
 
 // One banquet. `day` counts from 0 on March 1, and `log` has the oldest entry first.
 pub data Sheet {
@@ -73,35 +83,57 @@ pub fn is_over(day: Int, today: Int) -> Bool { day < today - 1 }
 
 pub fn Sheet.is_open(self, today: Int) -> Bool { not @is_canceled and not is_over(@day, today) }
 
-// Serves each guest in turn, and opens a started batch before it asks for a new one.
-pub fn Dish.serve(self, menus: [Choice]) -> Figures {
-  var unopened: Int = @batches.size, asked_for = 0, in_the_pot = 0
-  for i, menu in menus {
-    for _ in 0..menu.guests * @per_guest[i] {
-      if in_the_pot == 0 {
-        if unopened > 0 { unopened -= 1 } else { asked_for += 1 }
-        in_the_pot = @size
-      }
+// The portions that leave a dish's pots: for each guest, for each batch that uses it, and those lost.
+pub fn Sheet.ladles(self, at: Int) -> Int {
+  var ladles = @dishes[at].lost
+  for i, menu in @menus { ladles += menu.guests * @dishes[at].per_guest[i] }
+  for i, user in @dishes {
+    if user.takes[at] == 0 { continue }
+    for _ in 0..user.batches.size + @serve(i).still_needed { ladles += user.takes[at] }
+  }
 
-      in_the_pot -= 1
+  ladles
+}
+
+pub fn Sheet.serve(self, at: Int) -> Figures { @dishes[at].serve(@ladles(at)) }
+
+// Serves each portion in turn, and opens a started batch before it asks for a new one.
+pub fn Dish.serve(self, ladles: Int) -> Figures {
+  var unopened: Int = @batches.size, asked_for = 0, in_the_pot = 0
+  for _ in 0..ladles {
+    if in_the_pot == 0 {
+      if unopened > 0 { unopened -= 1 } else { asked_for += 1 }
+      in_the_pot = @size
     }
+
+    in_the_pot -= 1
   }
 
   Figures { still_needed: asked_for, surplus_batches: unopened }
 }
 
+pub fn Sheet.to_start(self) -> Int {
+  List.filled_by(@dishes.size, at => @serve(at).still_needed).sum()
+}
+
 // Adds guests to a menu, one at a time, until the list needs another batch.
 pub fn Sheet.room(self, menu: Int) -> Int? {
   if @dishes.all(dish => dish.per_guest[menu] == 0) { return none }
-  var menus = copy @menus, room = 0
+  var fuller = copy self, room = 0
   loop {
-    menus[menu].guests += 1
-    if @dishes.any(dish => dish.serve(menus).still_needed > dish.serve(@menus).still_needed) {
-      return room
-    }
-
+    fuller.menus[menu].guests += 1
+    if fuller.to_start() > @to_start() { return room }
     room += 1
   }
+}
+
+// Whether a dish is the other one, or is somewhere inside it.
+fn Sheet.is_in(self, part: Int, whole: Int) -> Bool {
+  for base, portions in @dishes[whole].takes {
+    if portions > 0 and @is_in(part, base) { return true }
+  }
+
+  part == whole
 }
 
 // ## How it changes
@@ -115,6 +147,7 @@ fn refuse_if(is_wrong: Bool) {
 pub fn Sheet.may(self, person: Person, action: Action) -> Bool {
   person is :chef or match action {
     :add_dish(_) | :edit_dish(_, _) | :remove_dish(_) | :copy_to(_) | :vouch(_, _) => false
+    :link(_, _, _) | :clear_lost(_) => false
     :claim_one(_) => person is not :cora
     :mark(dish, batch, _) | :drop(dish, batch) => @dishes[dish].batches[batch].cook == person
     else => person is :cora
@@ -129,6 +162,14 @@ pub fn Sheet.apply(edit self, person: Person, action: Action, today: Int) -> She
     :mark(dish, batch, is_made) => @mark(person, dish, batch, is_made)
     :drop(dish, batch) => {
       dropped = @dishes[dish].batches.remove(batch)
+      for base, portions in copy @dishes[dish].takes {
+        if dropped.is_made { @dishes[base].lost += portions }
+      }
+
+      for edit other in @dishes {
+        if other.batches.is_empty() { other.lost = 0 }
+      }
+
       @about_batch(
         person,
         dish,
@@ -175,16 +216,31 @@ fn Sheet.change_while_open(edit self, person: Person, action: Action, today: Int
     }
     :add_dish(typed) => {
       refuse_if(@dishes.any(dish => dish.word.sense == typed.word.sense))
-      @dishes.push(@dish_from(typed))
+      added = @dish_from(typed)
+      refuse_if(added.per_guest.sum() == 0)
+      @dishes.push(added)
+      for edit dish in @dishes { dish.takes.push(0) }
       :preparation_added(typed.word.text)
     }
     :edit_dish(at, typed) => @edit_dish(at, typed)
     :remove_dish(at) => {
       refuse_if(not @dishes[at].batches.is_empty())
+      for edit dish in @dishes { _ = dish.takes.remove(at) }
       :preparation_removed(@dishes.remove(at).word.text)
     }
+    :link(base, user, portions) => {
+      was = @dishes[user].takes[base]
+      refuse_if(portions > 0 and @is_in(user, base))
+      refuse_if(@dishes[base].per_guest.sum() + @per_batch(base).sum() - was + portions == 0)
+      @dishes[user].takes[base] = portions
+      if portions == was { none } else { :portions_changed(@dishes[base].word.text) }
+    }
+    :clear_lost(at) => {
+      lost = replace(edit @dishes[at].lost, 0)
+      if lost == 0 { none } else { :lost_cleared(@dishes[at].word.text, lost) }
+    }
     :claim_one(at) => {
-      refuse_if(@dishes[at].serve(@menus).still_needed == 0)
+      refuse_if(@serve(at).still_needed == 0)
       @dishes[at].batches.push(Started { cook: person, is_made: false })
       @about_batch(person, at, person, :claimed)
     }
@@ -204,16 +260,16 @@ fn Sheet.change_while_open(edit self, person: Person, action: Action, today: Int
 }
 
 fn Sheet.count(edit self, guests: [Few]) -> Event? {
-  earlier = copy @menus
+  earlier = copy self
   var change = CountChange { menus: [], effects: [], reason: "" }
-  for i, was in earlier {
+  for i, was in earlier.menus {
     if i >= guests.size or guests[i] == was.guests { continue }
     @menus[i].guests = guests[i]
     change.menus.push(MenuChange { menu: was.word.text, before: was.guests, after: guests[i] })
   }
 
-  for dish in @dishes {
-    (before, after) = (dish.serve(earlier), dish.serve(@menus))
+  for at, dish in @dishes {
+    (before, after) = (earlier.serve(at), @serve(at))
     if before != after {
       change.effects.push(Effect { preparation: dish.word.text, before, after })
     }
@@ -224,13 +280,16 @@ fn Sheet.count(edit self, guests: [Few]) -> Event? {
 
 fn Sheet.dish_from(self, typed: Typed) -> Dish {
   per_guest = List.filled_by(@menus.size, i => Int(typed.per_guest.get(i) else 0))
-  refuse_if(per_guest.sum() == 0)
-  Dish { word: typed.word, size: typed.size, per_guest }
+  Dish { word: typed.word, size: typed.size, per_guest, takes: List.filled(@dishes.size, 0) }
 }
+
+// What a batch of each dish takes of this one.
+pub fn Sheet.per_batch(self, base: Int) -> List<Int> { @dishes.map(user => user.takes[base]) }
 
 fn Sheet.edit_dish(edit self, at: Int, typed: Typed) -> Event? {
   was = copy @dishes[at]
-  edited = Dish { ..@dish_from(typed), batches: was.batches }
+  edited = Dish { ..@dish_from(typed), takes: was.takes, batches: was.batches, lost: was.lost }
+  refuse_if(edited.per_guest.sum() + @per_batch(at).sum() == 0)
   refuse_if(
     was.word.sense != typed.word.sense and @dishes.any(it => it.word.sense == typed.word.sense)
   )
@@ -272,7 +331,7 @@ fn Sheet.copied(self, day: Int, today: Int) -> Sheet {
   Sheet {
     day,
     menus: @menus.map(menu => Choice { ..menu, guests: 0 }),
-    dishes: @dishes.map(dish => Dish { ..dish, batches: [] }),
+    dishes: @dishes.map(dish => Dish { ..dish, batches: [], lost: 0 }),
     log: [(:chef, :banquet_added)],
   }
 }

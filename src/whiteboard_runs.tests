@@ -5,7 +5,7 @@ import ../share/demand { Menu }
 import ../share/effects { Figures }
 import ../share/events { Event }
 import ../share/recipe_form { MenuUse, RecipeForm }
-import ../share/values { PerGuest }
+import ../share/values { PerBatch, PerGuest }
 import ./account { signed_in }
 import ./banquets { Details }
 import ./batches { ListedBatch }
@@ -108,11 +108,21 @@ fn send(client: TestClient, board: Board, action: Action) -> Text? {
     :remove_menu(at) => client.send(Server.menus.remove(id, Seen.of(board.menus[at])))
     :add_dish(typed) => client.send(Server.preparations.add(id, form_of(typed, board.menus)))
     :edit_dish(at, typed) => {
-      change = Edit.of(RecipeForm(lines[at].recipe, board.menus), form_of(typed, board.menus))
+      saved = RecipeForm(lines[at].recipe, board.menus)
+      change = Edit.of(saved, RecipeForm { ..form_of(typed, board.menus), users: saved.users })
       _ = client.send(Server.preparations.update(lines[at].id, change, lines[at].started))
     }
     :remove_dish(at) =>
       client.send(Server.preparations.remove(lines[at].id, Seen.of(lines[at].recipe)))
+    :link(base, user, portions) => {
+      var linked = copy lines[base].recipe
+      linked.per_batch.swap_remove(lines[user].id)
+      if PerBatch.of(portions) is some(taken) { linked.per_batch[lines[user].id] = taken }
+      change = Edit.of(RecipeForm(lines[base].recipe, board.menus), RecipeForm(linked, board.menus))
+      _ = client.send(Server.preparations.update(lines[base].id, change))
+    }
+    :clear_lost(at) =>
+      client.send(Server.preparations.clear_lost(lines[at].id, Seen.of(lines[at].lost)))
     :claim_one(at) => client.send(Server.batches.claim_one(lines[at].id, Seen.of(lines[at].recipe)))
     :mark(dish, batch, is_made) =>
       client.send(Server.batches.set_made(batches_of(board, dish)[batch].stage.id, is_made))
@@ -193,8 +203,10 @@ fn Run.compare_list(self, board: Board, sheet: Sheet) {
     (recipe, tally) = (board.lines[i].recipe, needs[i].tally())
     expect recipe.name == dish.word.text and recipe.batch_size == dish.size
     expect board.menus.map(menu => recipe.portions_each(menu)) == dish.per_guest
+    expect board.lines.map(user => board.lines[i].portions_for(user)) == sheet.per_batch(i)
+    expect tally.portions == sheet.ladles(i) and board.lines[i].lost == dish.lost
     expect Figures { still_needed: tally.still_needed(), surplus_batches: tally.surplus_batches() }
-      == dish.serve(sheet.menus)
+      == sheet.serve(i)
     expect batches_of(board, i).map(it => (it.cook, it.stage.is_made, it.may_change))
       == dish.batches.map(it => ("{it.cook.shown}{@surname}", it.is_made, it.cook is :bo))
     expect batches_of(board, i).map(it => it.doubt is not none) == dish.batches.map(it => it.is_old)
@@ -211,7 +223,7 @@ fn Run.compare_calendar(self, bo: TestClient) {
   expect upcoming.map(it => it.id) == open.map(at => @ids[at])
   for i, at in open {
     Sheet { menus: choices, dishes, .. } = @sheets[at]
-    expect upcoming[i].still_needed == dishes.sum(dish => dish.serve(choices).still_needed)
+    expect upcoming[i].still_needed == @sheets[at].to_start()
     expect upcoming[i].started == dishes.sum(dish => dish.batches.size)
     expect upcoming[i].to_check == dishes.sum(dish => dish.batches.count(batch => batch.is_old))
     expect upcoming[i].guests == choices.sum(menu => menu.guests)
@@ -224,10 +236,10 @@ fn Run.compare_calendar(self, bo: TestClient) {
 fn Run.compare_own_batches(self, bo: TestClient) {
   var expected = List<(Text, Text, Int)>()
   for at, sheet in @sheets {
-    for dish in sheet.dishes {
+    for i, dish in sheet.dishes {
       sound = Dish { ..dish, batches: dish.batches.filter(batch => not batch.is_old) }
       for _ in 0..dish.batches.count(batch => batch.cook is :bo and not batch.is_made) {
-        expected.push((@ids[at], dish.word.text, sound.serve(sheet.menus).surplus_batches))
+        expected.push((@ids[at], dish.word.text, sound.serve(sheet.ladles(i)).surplus_batches))
       }
     }
   }
@@ -250,6 +262,9 @@ fn aimed(action: Action, sheet: Sheet) -> Action? {
     :remove_menu(at) => :remove_menu(try wrapped(at, sheet.menus.size))
     :edit_dish(at, typed) => :edit_dish(try wrapped(at, sheet.dishes.size), typed)
     :remove_dish(at) => :remove_dish(try wrapped(at, sheet.dishes.size))
+    :link(base, user, portions) =>
+      :link(try wrapped(base, sheet.dishes.size), try wrapped(user, sheet.dishes.size), portions)
+    :clear_lost(at) => :clear_lost(try wrapped(at, sheet.dishes.size))
     :claim_one(at) => :claim_one(try wrapped(at, sheet.dishes.size))
     :mark(at, batch, is_made) => {
       dish = try wrapped(at, sheet.dishes.size)
@@ -275,23 +290,52 @@ test "the server agrees with a whiteboard of several banquets, whatever people d
   set_time_limit(5m)
   play(() => {
     var run = two_banquets()
-    run.compare()
-    for step in steps {
-      if step.pause == 3 { run.wait_a_day() }
-      if step.pause == 6 { run.rename_everyone() }
-      if step.pause == 5 {
-        kill()
-        start([])
-      }
-
-      at = step.banquet % run.sheets.size
-      action = aimed(step.action, run.sheets[at]) else continue
-
-      // The chef steps in for someone who may not, since a run of refusals would show little.
-      if run.act(step.person, at, action) is some(:forbidden) { _ = run.act(:chef, at, action) }
-      run.compare()
-    }
+    run.take_steps(steps)
   })
+}
+
+test "and so it does from a chain of four, with portions lost and more made" (steps: Steps) {
+  set_time_limit(5m)
+  play(() => {
+    var run = two_banquets()
+    run.accept_all(0, [
+      (:chef, :add_dish(Typed { word: :third, size: 3, per_guest: [1, 0, 0] })),
+      (:chef, :add_dish(Typed { word: :fourth, size: 4, per_guest: [0, 1, 0] })),
+      (:chef, :link(1, 0, 2)),
+      (:chef, :link(0, 2, 1)),
+      (:chef, :link(3, 1, 2)),
+      (:chef, :link(3, 2, 1)),
+      (:chef, :edit_dish(3, Typed { word: :fourth, size: 4, per_guest: [0, 0, 0] })),
+      (:bo, :claim_one(2)),
+      (:bo, :claim_one(3)),
+      (:bo, :mark(0, 0, true)),
+      (:bo, :drop(0, 0)),
+      (:cy, :mark(0, 0, true)),
+      (:cy, :mark(1, 0, true)),
+      (:bo, :mark(2, 0, true)),
+    ])
+
+    run.take_steps(steps)
+  })
+}
+
+fn Run.take_steps(edit self, steps: [Step]) {
+  @compare()
+  for step in steps {
+    if step.pause == 3 { @wait_a_day() }
+    if step.pause == 6 { @rename_everyone() }
+    if step.pause == 5 {
+      kill()
+      start([])
+    }
+
+    at = step.banquet % @sheets.size
+    action = aimed(step.action, @sheets[at]) else continue
+
+    // The chef steps in for someone who may not, since a run of refusals would show little.
+    if @act(step.person, at, action) is some(:forbidden) { _ = @act(:chef, at, action) }
+    @compare()
+  }
 }
 
 // ## Runs that chance seldom draws
@@ -337,6 +381,7 @@ test "a closed banquet refuses everything, except what's done with its batches" 
     refused: List<Action> = [
       :count([1, 1, 1]), :add_menu(:fourth, 1), :rename_menu(0, :fourth), :remove_menu(2),
       :add_dish(typed), :edit_dish(2, typed), :remove_dish(2), :claim_one(2), :move_to(7),
+      :link(2, 0, 1), :clear_lost(0),
     ]
 
     for action in refused { expect run.act(:chef, 0, action) == :invalid }
