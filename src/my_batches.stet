@@ -5,7 +5,7 @@ import ./access
 import ./banquets { Details }
 import ./batches { ListedBatch }
 import ./preparations
-import ./state { Batch, Preparation, State, Status }
+import ./state { Banquet, Batch, Preparation, State, Status }
 
 // `surplus_batches` is for the preparation as a whole, and leaves out its batches to check.
 pub data Claim {
@@ -19,21 +19,26 @@ pub data Claim {
 
 // Those for the soonest banquet come first.
 export query list(user: User, db: State, now: Now) -> List<Claim> {
-  // A cook may have many batches of one preparation, so each surplus is worked out once.
-  var surpluses = Map<Text, Int>()
+  // A cook may have many batches for one banquet, so its list is only worked out once.
+  var by_banquet = Map<Text, Map<Text, Int>>()
   access.unfinished_batches(db, user)
     .map((id, batch) => {
-      surplus = surpluses.get_or_insert_by(batch.preparation_id, () => sound_surplus(db, batch))
-      describe(db, user, now, id, batch, surplus)
+      banquet_id = db.preparation_of(batch).banquet_id
+      surpluses = by_banquet.get_or_insert_by(banquet_id, () => {
+        sound_surpluses(db, banquet_id, db.banquet_of(batch))
+      })
+
+      describe(db, user, now, id, batch, surpluses[batch.preparation_id])
     })
     .sorted_by(it => it.banquet.date)
 }
 
-// The batches that would be to spare even if none of those to check were any good.
-fn sound_surplus(db: State, batch: Batch) -> Int {
-  (id, banquet) = (batch.preparation_id, db.banquet_of(batch))
-  tally = preparations.tally_of(db, id, db.preparation_of(batch).banquet_id, banquet.menus)
-  max(0, tally.surplus_batches() - db.to_check(id, banquet))
+// By a preparation's id, the batches that would be to spare even if none of those to check were any
+// good.
+fn sound_surpluses(db: State, banquet_id: Str, banquet: Banquet) -> Map<Text, Int> {
+  Map.of(demand.needs(preparations.lines_of(db, banquet_id), banquet.menus), need => {
+    (need.line.id, max(0, need.tally().surplus_batches() - db.to_check(need.line.id, banquet)))
+  })
 }
 
 fn describe(
