@@ -8,8 +8,8 @@ pub fn refusal() -> Text {
   "That would be too many portions to work out exactly. A banquet can have up to {most_portions.with_commas()}, counting what would be lost if every started batch were thrown out."
 }
 
-// Nobody is ever stopped from throwing out a batch, so this leaves room for that to happen to all of
-// them.
+// Nobody is ever stopped from throwing out a batch, so this leaves room for that to happen to all
+// of them.
 pub fn fits(lines: [Line], menus: [Menu]) -> Bool {
   if lines.all(line => line.recipe.per_batch.is_empty()) { return true }
   demand.try_needs(at_worst(lines), menus) is some(needs)

@@ -138,9 +138,12 @@ pub fn lines_of(db: State, banquet_id: Str) -> List<Line> {
     every j in 0..i { result[i].id != result[j].id }
   }
 
-  db.preparations
-    .all_with_key(it => it.banquet, banquet_id)
-    .map(row => Line { id: row.key(), recipe: row.value().recipe, started: db.started(row.key()), lost: db.lost_portions(row.key()) })
+  db.preparations.all_with_key(it => it.banquet, banquet_id).map(row => Line {
+    id: row.key(),
+    recipe: row.value().recipe,
+    started: db.started(row.key()),
+    lost: db.lost_portions(row.key()),
+  })
 }
 
 // One preparation's sums, which take its whole list to work out.

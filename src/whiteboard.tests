@@ -83,7 +83,8 @@ pub fn is_over(day: Int, today: Int) -> Bool { day < today - 1 }
 
 pub fn Sheet.is_open(self, today: Int) -> Bool { not @is_canceled and not is_over(@day, today) }
 
-// The portions that leave a dish's pots: for each guest, for each batch that uses it, and those lost.
+// The portions that leave a dish's pots: for each guest, for each batch that uses it, and those
+// lost.
 pub fn Sheet.ladles(self, at: Int) -> Int {
   var ladles = @dishes[at].lost
   for i, menu in @menus { ladles += menu.guests * @dishes[at].per_guest[i] }

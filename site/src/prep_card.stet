@@ -56,7 +56,9 @@ pub view PrepCard(need: Need, needs: List<Need>, awaited: List<Text>, board: Boa
           {prep_words.surplus(@tally)}
         </p>
       }
-      if board.status is :open and @users.is_empty() and prep_words.room(need, board.menus) is some(room) {
+      if board.status is :open
+          and @users.is_empty()
+          and prep_words.room(need, board.menus) is some(room) {
         <p class="room">{room}</p>
       }
     </div>

@@ -61,7 +61,13 @@ view Preparations(board: Board, needs: List<Need>) {
   }
   <div class="cards">
     for need in @shown key need.line.id {
-      <PrepCard need={need} needs={needs} awaited={@awaited.get(need.line.id) else []} board={board} on.edit={@edited_id = need.line.id}/>
+      <PrepCard
+        need={need}
+        needs={needs}
+        awaited={@awaited.get(need.line.id) else []}
+        board={board}
+        on.edit={@edited_id = need.line.id}
+      />
     }
   </div>
 
@@ -74,7 +80,12 @@ view Preparations(board: Board, needs: List<Need>) {
     />
   }
   if board.lines.first_where(it => @edited_id == it.id) is some(line) {
-    <PreparationDialog line={line} menus={board.menus} lines={board.lines} on.close={@edited_id = none}/>
+    <PreparationDialog
+      line={line}
+      menus={board.menus}
+      lines={board.lines}
+      on.close={@edited_id = none}
+    />
   }
 }
 

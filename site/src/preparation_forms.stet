@@ -83,7 +83,11 @@ pub view PreparationDialog(line: Line, menus: List<Menu>, lines: List<Line>, on.
       }
     >
       <h2>"Edit preparation"</h2>
-      <RecipeFields recipe={edit @draft} menus={menus} others={lines.filter(it => it.id != line.id)}/>
+      <RecipeFields
+        recipe={edit @draft}
+        menus={menus}
+        others={lines.filter(it => it.id != line.id)}
+      />
       if line.started > 0 {
         <p class="muted">"While it has batches, it stays on the list and keeps its batch size."</p>
       }
