@@ -50,15 +50,55 @@ pub fn Need.tally(self) -> Tally {
 
 // Works out a whole list at once, since a base's portions depend on the other lines.
 pub fn needs(lines: [Line], menus: [Menu]) -> List<Need> {
+  claim is_worked_out(result, lines, menus) and is_least(result, lines, menus)
+
+  // A line's batches, started and still to start, hold enough for its guests, every batch that uses
+  // it and what's lost. One fewer to start wouldn't.
+  claim every i, line in lines {
+    (to_start, portions) = (result[i].tally().still_needed(), wanted(line, menus, result))
+    (line.started + to_start) * line.recipe.batch_size >= portions
+      and (to_start == 0 or (line.started + to_start - 1) * line.recipe.batch_size < portions)
+  }
+
   try_needs(lines, menus) else panic("a list that has a loop, or is too large, is never saved")
 }
 
 // It's none if the list has a loop, or a figure overflows.
 pub fn try_needs(lines: [Line], menus: [Menu]) -> List<Need>? {
+  claim if result is some(list) {
+    is_worked_out(list, lines, menus) and is_least(list, lines, menus)
+  }
+
   order = bases.users_first(lines) catch _ { return none }
   var found = lines.map(line => Need { line, portions: 0 })
-  for at in order {
+  for done, at in order {
+    invariant has_lines(found, lines)
+    invariant is_least(found, lines, menus)
+    invariant every i in 0..done {
+      found[order[i]].portions == wanted(lines[order[i]], menus, found)
+    }
+
+    spec earlier = found
     found[at].portions = try Size.of(portions_wanted(lines[at], menus, found))
+
+    // No line that's done goes into this one, so their sums still hold.
+    prove every i in 0..done + 1 {
+      for_batches(lines[order[i]], found) == for_batches(lines[order[i]], earlier)
+    } by {
+      users_decide(lines[order[i]], found, earlier)
+      users_decide(lines[order[i]], earlier, found)
+    }
+
+    prove every other: List<Need> {
+      if would_do(other, lines, menus) { has_no_more(found, other) }
+    } by {
+      if would_do(other, lines, menus) {
+        users_decide(lines[at], earlier, other)
+        prove found[at].portions <= other[at].tally().planned() * lines[at].recipe.batch_size
+        tally.planned_is_least(found[at].tally(), other[at].tally().planned())
+        prove found[at].tally().planned() <= other[at].tally().planned()
+      }
+    }
   }
 
   found
@@ -66,9 +106,105 @@ pub fn try_needs(lines: [Line], menus: [Menu]) -> List<Need>? {
 
 // `users` has to be right for the preparations that use this one.
 fn portions_wanted(line: Line, menus: [Menu], users: [Need]) -> i128 {
+  claim result == wanted(line, menus, users)
+
   own = menus.sum(menu => menu.guests * line.recipe.portions_each(menu)) + line.lost
   if line.recipe.per_batch.is_empty() { return own }
   own + users.sum(user => i128(user.tally().planned()) * line.portions_for(user.line))
+}
+
+pub spec fn wanted(line: Line, menus: [Menu], list: [Need]) -> Int {
+  for_guests(line, menus) + line.lost + for_batches(line, list)
+}
+
+pub spec fn for_guests(line: Line, menus: [Menu]) -> Int {
+  menus.sum(menu => menu.guests * line.recipe.portions_each(menu))
+}
+
+pub spec fn for_batches(line: Line, list: [Need]) -> Int {
+  list.sum(user => user.tally().planned() * line.portions_for(user.line))
+}
+
+pub spec fn has_lines(list: [Need], lines: [Line]) -> Bool {
+  list.size == lines.size and every i, line in lines { identical(list[i].line, line) }
+}
+
+pub spec fn is_worked_out(list: [Need], lines: [Line], menus: [Menu]) -> Bool {
+  has_lines(list, lines)
+    and every i, line in lines { list[i].portions == wanted(line, menus, list) }
+}
+
+// Whether the batches of some other list would do for these lines.
+pub spec fn would_do(other: [Need], lines: [Line], menus: [Menu]) -> Bool {
+  other.size == lines.size and every i, line in lines {
+    other[i].line.id == line.id
+      and other[i].tally().planned() >= line.started
+      and other[i].tally().planned() * line.recipe.batch_size >= wanted(line, menus, other)
+  }
+}
+
+// No line has a batch that some other list could do without.
+pub spec fn is_least(list: [Need], lines: [Line], menus: [Menu]) -> Bool {
+  every other: List<Need> {
+    if would_do(other, lines, menus) { has_no_more(list, other) }
+  }
+}
+
+pub spec fn has_no_more(list: [Need], other: [Need]) -> Bool {
+  list.size == other.size and every i, need in list {
+    need.line.id == other[i].line.id and need.tally().planned() <= other[i].tally().planned()
+  }
+}
+
+// A base is wanted for no more batches if none of its users has more.
+pub proof fn users_decide(base: Line, list: [Need], other: [Need]) {
+  require list.size == other.size
+  require every i, user in list {
+    user.line.id == other[i].line.id
+      and (not base.goes_into(user.line) or user.tally().planned() <= other[i].tally().planned())
+  }
+
+  claim for_batches(base, list) <= for_batches(base, other)
+}
+
+// If each of two lists has no more batches than the other, a base's users take the same of both.
+pub proof fn same_batches_take_the_same(base: Line, list: [Need], other: [Need]) {
+  require has_no_more(list, other) and has_no_more(other, list)
+  claim for_batches(base, list) == for_batches(base, other)
+
+  users_decide(base, list, other)
+  users_decide(base, other, list)
+}
+
+// Claiming a batch that's needed changes nobody's portions.
+pub proof fn a_claim_changes_no_portions(lines: [Line], claimed: [Line], menus: [Menu], at: Size) {
+  require at < lines.size and claimed.size == lines.size
+  require every i, line in lines {
+    claimed[i].id == line.id
+      and identical(claimed[i].recipe, line.recipe)
+      and claimed[i].lost == line.lost
+      and claimed[i].started == line.started + Int(i == at)
+  }
+
+  claim if needs(lines, menus) returns earlier
+      and needs(claimed, menus) returns later
+      and earlier[at].tally().still_needed() > 0 {
+    every i in 0..lines.size { later[i].portions == earlier[i].portions }
+  }
+
+  if needs(lines, menus) returns earlier
+      and needs(claimed, menus) returns later
+      and earlier[at].tally().still_needed() > 0 {
+    prove every i in 0..lines.size {
+      wanted(claimed[i], menus, earlier) == wanted(lines[i], menus, earlier)
+        and wanted(claimed[i], menus, later) == wanted(lines[i], menus, later)
+    }
+
+    prove would_do(earlier, claimed, menus) and would_do(later, lines, menus)
+    prove every line in lines { for_batches(line, later) == for_batches(line, earlier) } by {
+      same_batches_take_the_same(line, later, earlier)
+    }
+  }
 }
 
 // The names of the menus that have guests but no preparations. No number of batches covers those.
@@ -108,15 +244,26 @@ spec fn adds_guests(before: [Menu], after: [Menu], at: Size, extra: Size) -> Boo
     and every i in 0..before.size { i == at or after[i] == before[i] }
 }
 
-pub proof fn portions_grow(recipe: Recipe, before: [Menu], after: [Menu], at: Size, extra: Size) {
+proof fn portions_grow(line: Line, before: [Menu], after: [Menu], at: Size, extra: Size) {
   require adds_guests(before, after, at, extra)
-  claim after.sum(menu => menu.guests * recipe.portions_each(menu))
-    == before.sum(menu => menu.guests * recipe.portions_each(menu))
-      + extra * recipe.portions_each(before[at])
+  claim for_guests(line, after)
+    == for_guests(line, before) + extra * line.recipe.portions_each(before[at])
 
   prove after[..at] == before[..at] and after[at + 1..] == before[at + 1..]
   prove before == before[..at] + [before[at]] + before[at + 1..]
   prove after == after[..at] + [after[at]] + after[at + 1..]
+}
+
+// Whether a line's batches hold what `extra` more guests on this menu would get.
+spec fn holds_more(need: Need, menu: Menu, extra: Size) -> Bool {
+  need.portions + extra * need.line.recipe.portions_each(menu)
+    <= need.tally().planned() * need.line.recipe.batch_size
+}
+
+proof fn line_room_is_exact(need: Need, menu: Menu, extra: Size) {
+  claim if need.room_for(menu) returns shown {
+    holds_more(need, menu, extra) == (shown is not some(room) or extra <= room)
+  }
 }
 
 // More guests on a menu leave the whole list as it is exactly when they fit in its room.
@@ -128,5 +275,36 @@ pub proof fn room_is_exact(lines: [Line], before: [Menu], after: [Menu], at: Siz
     (every i in 0..lines.size {
       later[i].tally().still_needed() == earlier[i].tally().still_needed()
     }) == (shown is not some(room) or extra <= room)
+  }
+
+  if needs(lines, before) returns earlier
+      and needs(lines, after) returns later
+      and room_for(before[at], earlier) returns shown {
+    prove every line in lines {
+      for_guests(line, after)
+        == for_guests(line, before) + extra * line.recipe.portions_each(before[at])
+    } by {
+      portions_grow(line, before, after, at, extra)
+    }
+
+    prove every need in earlier {
+      holds_more(need, before[at], extra)
+        == (need.room_for(before[at]) is not some(room) or extra <= room)
+    } by {
+      line_room_is_exact(need, before[at], extra)
+    }
+
+    // No line has fewer batches for it.
+    prove would_do(later, lines, before)
+    if shown is not some(room) or extra <= room {
+      prove would_do(earlier, lines, after)
+    } else {
+      prove every i, line in lines {
+        holds_more(earlier[i], before[at], extra)
+          or later[i].tally().planned() > earlier[i].tally().planned()
+      } by {
+        users_decide(line, earlier, later)
+      }
+    }
   }
 }

@@ -31,6 +31,11 @@ pub fn of_change(lines: [Line], before: [Menu], after: [Menu]) -> List<Effect> {
   (was, now) = (demand.needs(lines, before), demand.needs(lines, after))
   var effects = List<Effect>()
   for at in 0..lines.size {
+    invariant effects
+      == range_list(0, at)
+        .filter(i => earlier[i].tally().required() != later[i].tally().required())
+        .map(i => Effect(earlier[i], later[i]))
+
     effect = Effect(was[at], now[at])
     if effect.before != effect.after { effects.push(effect) }
   }
@@ -51,7 +56,23 @@ spec fn is_true_of(figures: Figures, need: Need) -> Bool {
 pub proof fn fewer_guests_add_nothing(lines: [Line], before: [Menu], after: [Menu]) {
   require after.size == before.size
   require every i, menu in after { menu.id == before[i].id and menu.guests <= before[i].guests }
-  claim if of_change(lines, before, after) returns effects {
-    every effect in effects { effect.after.still_needed <= effect.before.still_needed }
+  claim if demand.needs(lines, before) returns earlier
+      and demand.needs(lines, after) returns later {
+    every i in 0..lines.size {
+      if Effect(earlier[i], later[i]) returns effect {
+        effect.after.still_needed <= effect.before.still_needed
+      }
+    }
+  }
+
+  if demand.needs(lines, before) returns earlier and demand.needs(lines, after) returns later {
+    prove every line in lines {
+      demand.for_guests(line, after) <= demand.for_guests(line, before)
+    }
+
+    prove demand.would_do(earlier, lines, after)
+    prove every i in 0..lines.size {
+      later[i].tally().still_needed() <= earlier[i].tally().still_needed()
+    }
   }
 }

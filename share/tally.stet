@@ -51,6 +51,12 @@ pub fn Tally.spare(self) -> Int {
   @planned() * @batch_size - @portions
 }
 
+// No fewer batches than are planned would hold the portions and keep those that are started.
+pub proof fn planned_is_least(tally: Tally, batches: Size) {
+  require batches >= tally.started and batches * tally.batch_size >= tally.portions
+  claim tally.planned() <= batches
+}
+
 // More portions add a batch to the list exactly when they're more than the spare ones.
 pub proof fn spare_is_exact(before: Tally, after: Tally) {
   require after.batch_size == before.batch_size and after.started == before.started

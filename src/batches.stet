@@ -72,6 +72,9 @@ export mutation claim_one(
     }
   }
 
+  // So no base's portions change, as `demand.a_claim_changes_no_portions` shows.
+  claim identical(db.lost, old db.lost)
+
   (preparation, banquet) = access.preparation_to_change(db, user, tx.now, preparation_id, :cook)
   recipe = preparation.recipe
   seen.check_unchanged(
@@ -93,6 +96,11 @@ export mutation claim_one(
   batch = Batch { preparation_id, cook_id: user.id, claimed_at: tx.now }
   db.batches.insert(tx.new_id(), batch)
   record(edit db, edit tx, batch, :claimed)
+
+  // The rule about needed batches does the same sum, on the rows as they were.
+  prove db.started(preparation_id) <= tally.required()
+  prove tally
+    == preparations.tally_of(old db, preparation_id, preparation.banquet_id, banquet.menus)
 }
 
 // Whether this is still the recipe, its banquet is open, the batches so far wouldn't hold its
@@ -121,6 +129,14 @@ export mutation set_made(user: User, edit db: State, edit tx: Tx, id: Text, is_m
 
   claim every other: Text {
     other == id or db.batches.row(other) == (old db).batches.row(other)
+  }
+
+  // Nothing that the portions are worked out from changes.
+  claim identical(db.lost, old db.lost)
+    and identical(db.preparations, old db.preparations)
+    and identical(db.banquets, old db.banquets)
+  claim every preparation_id: Text {
+    db.started(preparation_id) == (old db).started(preparation_id)
   }
 
   batch = access.batch_to_change(db, user, id)
@@ -176,6 +192,18 @@ export mutation remove(user: User, edit db: State, edit tx: Tx, seen: Seen<Stage
       and db.batches.differs_only_at((old db).batches, seen.value.id)
   }
 
+  claim if succeeds and (old db).batches.row(seen.value.id) is some(gone) {
+    every base_id: Text {
+      db.lost_portions(base_id)
+        == if base_id == gone.preparation_id and db.started(base_id) == 0 {
+          0
+        } else {
+          (old db).lost_portions(base_id)
+            + if gone.made_at is none { 0 } else { took(old db, gone, base_id) }
+        }
+    }
+  }
+
   id = seen.value.id
   batch = access.batch_to_change(db, user, id)
   seen.check_unchanged(Stage(id, batch))
@@ -187,9 +215,42 @@ export mutation remove(user: User, edit db: State, edit tx: Tx, seen: Seen<Stage
 
 // A base that has no batches can't have gone into this one, so it loses nothing.
 fn lose_bases(edit db: State, batch: Batch) {
-  for base in preparations.lines_of(db, db.preparation_of(batch).banquet_id) {
+  claim identical(db, State { ..old db, lost: db.lost })
+  claim every id: Text { has_lost(old db, db, id, took(old db, batch, id)) }
+
+  lines = preparations.lines_of(db, db.preparation_of(batch).banquet_id)
+  for done, base in lines {
+    invariant identical(db, State { ..old db, lost: db.lost })
+    invariant every id: Text {
+      has_lost(
+        old db,
+        db,
+        id,
+        if (any i in 0..done { lines[i].id == id }) { took(old db, batch, id) } else { 0 },
+      )
+    }
+
     taken = base.recipe.per_batch.get(batch.preparation_id) else continue
     if base.started > 0 { db.lost.put(base.id, base.lost + taken) }
+  }
+}
+
+// What a batch takes of a preparation on its own banquet, if that has any batches.
+spec fn took(db: State, batch: Batch, base_id: Str) -> Int {
+  base = db.preparations.row(base_id) else return 0
+  is_there = db.preparations.row(batch.preparation_id)?.banquet_id == base.banquet_id
+  if is_there and db.started(base_id) > 0 {
+    base.recipe.per_batch.get(batch.preparation_id) else 0
+  } else {
+    0
+  }
+}
+
+spec fn has_lost(before: State, after: State, id: Str, portions: Int) -> Bool {
+  if portions == 0 {
+    after.lost.row(id) == before.lost.row(id)
+  } else {
+    after.lost.row(id) is some(lost) and lost == before.lost_portions(id) + portions
   }
 }
 

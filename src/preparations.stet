@@ -9,6 +9,7 @@ import ../share/recipe_form { RecipeForm }
 import ../share/values { Name }
 import ./access
 import ./history
+import ./roles
 import ./spelling
 import ./state { Banquet, Origin, Preparation, State }
 
@@ -109,6 +110,15 @@ export mutation remove(user: User, edit db: State, edit tx: Tx, id: Text, seen: 
 
 // A chef's word that the lost portions needn't be made again.
 export mutation clear_lost(user: User, edit db: State, edit tx: Tx, id: Text, seen: Seen<Size>) {
+  claim succeeds
+    == (roles.with_rank(user.role) is :chef
+      and (old db).preparations.row(id) is some(base)
+      and (old db).banquets.row(base.banquet_id)?.status(tx.now) == :open
+      and seen.value == (old db).lost_portions(id))
+  claim if succeeds {
+    db.lost_portions(id) == 0 and db.lost.differs_only_at((old db).lost, id)
+  }
+
   (saved, _) = access.preparation_to_change(db, user, tx.now, id, :prepare)
   (name, lost) = (saved.recipe.name, db.lost_portions(id))
   seen.check_unchanged(lost, message: "The lost portions of {name} have just changed. Look again.")
@@ -148,6 +158,9 @@ pub fn lines_of(db: State, banquet_id: Str) -> List<Line> {
 
 // One preparation's sums, which take its whole list to work out.
 pub fn tally_of(db: State, id: Str, banquet_id: Str, menus: [Menu]) -> Tally {
+  claim result.started == db.started(id)
+  claim db.preparations.row(id)?.recipe.batch_size == result.batch_size
+
   needs = demand.needs(lines_of(db, banquet_id), menus)
   needs.first_where(need => need.line.id == id)?.tally() else panic("it's on its banquet's list")
 }
