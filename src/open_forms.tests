@@ -94,6 +94,67 @@ test "a preparation's form saves what it shows" (is_new: Bool, steps: Steps) {
   })
 }
 
+const users: List<Text> = ["Jus", "Soup", "Gravy"]
+
+type BaseStep = enter(Choice, Entry) | tick(Choice) | add_or_remove(Choice) | reload
+type BaseSteps = List<BaseStep> where it.size <= 8
+
+fn take_base_step(k: Kitchen, tab: BrowserTab, opener: Str, step: BaseStep) {
+  listed = k.board().lines.map(line => Text(line.recipe.name))
+  match step {
+    :enter(at, entry) => {
+      label = "Portions per batch of {users[at]}"
+      if tab.is_visible(label) { tab.type(label, entry.text) }
+    }
+    :tick(at) => if listed.has(users[at]) { tab.click(css(".user label", text: users[at])) }
+    :add_or_remove(at) => {
+      if listed.has(users[at]) {
+        k.remove_preparation(users[at])
+      } else {
+        k.add_preparation(users[at], 20, [1, 0])
+      }
+
+      wait(15s)
+    }
+    :reload => {
+      tab.reload()
+      tab.click(opener)
+    }
+  }
+}
+
+test "a base's form saves what it shows, while its users come and go" (
+  is_new: Bool,
+  steps: BaseSteps,
+) {
+  set_time_limit(5m)
+  play(() => {
+    k = gala()
+    for name in users { k.add_preparation(name, 20, [1, 0]) }
+    if not is_new { k.add_base("Stock", 40, [("Jus", 15), ("Gravy", 7)]) }
+    (tab, opener) = (k.open(k.chef), if is_new { "Add preparation" } else { "Edit Stock" })
+    tab.click(opener)
+    for step in steps { take_base_step(k, tab, opener, step) }
+    tab.type("Name", "Stock")
+    tab.type("Portions that one batch makes", "48")
+    if not tab.is_checked("Fish") { tab.click("Fish") }
+
+    others = k.board().lines.filter(line => line.recipe.name != "Stock")
+    expect tab.texts(css(".user label:first-child")) == others.map(line => Text(line.recipe.name))
+    var shown = List<Int>()
+    for line in others {
+      label = "Portions per batch of {line.recipe.name}"
+      expect tab.is_checked(line.recipe.name) == tab.is_visible(label)
+      if tab.is_visible(label) and tab.value(label) is "" | "0" { tab.type(label, "3") }
+      shown.push(if tab.is_visible(label) { tab.value(label).to_int() else -1 } else { 0 })
+    }
+
+    tab.click(if is_new { "Add to the list" } else { "Save" })
+    stock = k.line("Stock")
+    expect stock.recipe.batch_size == 48 and others.map(user => stock.portions_for(user)) == shown
+  })
+}
+
 test "the form for the counts saves what it shows" (steps: Steps) {
   set_time_limit(5m)
   play(() => {
