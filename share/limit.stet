@@ -20,6 +20,8 @@ pub fn fits(lines: [Line], menus: [Menu]) -> Bool {
 
 // The same, once another batch is started on the line that has this id.
 pub fn fits_another(lines: [Line], menus: [Menu], id: Str) -> Bool {
+  claim if every line in lines { line.recipe.per_batch.is_empty() } { result }
+
   fits(lines.map(line => Line { ..line, started: line.started + Int(line.id == id) }), menus)
 }
 

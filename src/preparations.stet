@@ -160,6 +160,9 @@ pub fn lines_of(db: State, banquet_id: Str) -> List<Line> {
 pub fn tally_of(db: State, id: Str, banquet_id: Str, menus: [Menu]) -> Tally {
   claim result.started == db.started(id)
   claim db.preparations.row(id)?.recipe.batch_size == result.batch_size
+  claim any need in demand.needs(lines_of(db, banquet_id), menus) {
+    need.line.id == id and result.portions == need.portions
+  }
 
   needs = demand.needs(lines_of(db, banquet_id), menus)
   needs.first_where(need => need.line.id == id)?.tally() else panic("it's on its banquet's list")
