@@ -2,13 +2,19 @@
 
 A banquet prep list that turns changing guest numbers into only the extra batches needed, allowing for what cooks have already made or started.
 
-- **The chef** lists each banquet's preparations, with the portions that one batch makes and the menus that use it. They can reuse earlier ones, or copy a whole banquet. A copy has its original's notes, even if a newer one, such as an allergy note, has been written on another banquet.
+- **The chef** lists each banquet's preparations, with the portions that one batch makes and the menus and other preparations that use it. They can reuse earlier ones, or copy a whole banquet. A copy has its original's notes, even if a newer one, such as an allergy note, has been written on another banquet.
 - **The coordinator** changes how many guests want each menu. They see how many more would fit before the kitchen needs another batch, and what a new count would do before they save it.
 - **Cooks** claim batches and mark them made. Their list follows the counts by itself, and shows what's still needed, any surplus, and what the latest count changed.
 
 A batch is *to check* if its cook was disabled before making it, or it was made before its banquet was put off. It still counts, but nothing says "Covered" until that's dealt with.
 
+A preparation that goes into others, as stock does into a jus, is their *base*. The list asks for enough of it for every batch that uses it. If a made batch is thrown out, what it took is added to its bases as *lost*, until a chef clears that.
+
 NOTES.md has the rules.
+
+## Limits of bases
+- The app doesn't follow which pot went into which. So a base's batch that's thrown out stops counting in full, even if some of it had already been used.
+- A chain of bases can be of any length, but a banquet that has bases can come to at most 1,000,000,000,000,000 portions in all. That counts what would be lost if every started batch were thrown out, so there's always room to do that. A count, an edit or a claim that would pass the limit is refused.
 
 ## Starting it
 
@@ -21,15 +27,18 @@ Sign in at http://127.0.0.1:8081, where you're the first chef. Press "Load a sam
     stet accept         # records the saved types, after they change
     stet release        # writes a release of the server, with the page in it, to out/
 
-Start reading at share/tally.stet and share/demand.stet, which have the sums, and then src/state.stet, which has the saved rows and their rules. src/access.stet says who may do what. The screens are in site/src/.
+Start reading at share/tally.stet and share/demand.stet, which have the sums, with share/bases.stet and share/limit.stet for loops and the limit, and then src/state.stet, which has the saved rows and their rules. src/access.stet says who may do what. The screens are in site/src/.
 
 ## What's proved
 Of the sums, for any numbers that don't overflow:
-- The batches still needed are the portions for all menus, rounded up to whole batches, minus those started, and never below zero. They're enough for every guest, and one fewer wouldn't be.
-- The surplus is what the started batches hold beyond the guests' portions.
-- A menu's room is exact: that many more guests add no batch to the list, and any more do.
-- A change of counts is shown to affect just the preparations whose guests now call for a different number of batches, each with the right batches to start and to spare, before and after. Counts that only fall never ask for more.
-- A banquet's screen is sent its saved counts, and each of its own preparations once, with the number of that preparation's own batches.
+- A preparation's portions are those for its menus, plus its amount for every batch that uses it, started or still to start, plus what's lost.
+- The batches still needed are those portions, rounded up to whole batches, minus those started, and never below zero. With the started ones they hold all of the portions, and one fewer wouldn't.
+- Claiming a batch that's needed changes no preparation's portions.
+- Giving back or throwing out a batch raises none of the portions that the limit counts, and the limit never refuses a list that has no links.
+- The surplus is what the started batches hold beyond the portions.
+- A menu's room is exact: that many more guests add no batch to the list, even of a base, and any more do.
+- A change of counts is shown to affect just the preparations whose portions now call for a different number of batches, each with the right batches to start and to spare, before and after. Counts that only fall never ask for more.
+- A banquet's screen is sent its saved counts, and each of its own preparations once, with the number of that preparation's own batches and its lost portions.
 
 Of the batches to check:
 - A banquet's screen is sent every one of its batches, with any reason to check it. The list of banquets counts none to check only if there are none. Both go by a copy of who is disabled, and keeping that in step with the accounts is only tested.
@@ -38,6 +47,8 @@ Of the batches to check:
 
 Of every change that the server can save, where each is also checked as it's saved:
 - Nobody claims a batch that isn't needed, so two cooks can't both take the last one.
+- No preparation goes into itself, directly or through others. That holds because each save of a link looks for a loop, and it's proved that the search misses none. That it refuses nothing else is only tested.
+- A preparation that has no batches has no lost portions. They only grow when a made batch is thrown out, and only go with its last batch, or when a chef clears them and the history says how many.
 - A change to a banquet, its menus, its counts or a preparation never adds, alters or removes a batch.
 - A batch only goes if the history says that it was given back or thrown out. Whatever happens to a batch, a new entry names the step and the preparation, and the number of batches moves by just what the new entries say.
 - A batch stays in the name of the cook or chef who claimed it, and only that person or a chef changes it.
@@ -50,9 +61,10 @@ Of every change that the server can save, where each is also checked as it's sav
 - Each change to a banquet, a preparation or a batch adds to its banquet's history, under the account of whoever made it, and no entry is ever changed. If a banquet is edited, moved, canceled or restored, an entry says so for each.
 
 Of the calls that the kitchen makes most, so that a server which refused everything wouldn't pass:
-- A cook's or a chef's claim is accepted if the batch is needed, the banquet is open, and they saw the recipe as it is. It adds just one batch, in their name.
-- Its cook or a chef can always mark a batch made or not made, and can give it back or throw it out if they saw it as it is. No other batch changes.
-- A coordinator's or a chef's counts for an open banquet are accepted exactly when there's one for each menu and they saw the present ones. They're saved as typed, and if they differ, the history gets their effects on that banquet's list.
+- A cook's or a chef's claim is accepted if the batch is needed, the banquet is open, they saw the recipe as it is, and it's within the limit. It adds just one batch, in their name, and changes no lost portions.
+- Its cook or a chef can always mark a batch made or not made, and can give it back or throw it out if they saw it as it is. No other batch changes. Marking one changes nothing that the portions are worked out from.
+- Throwing out a batch adds just what it takes to the lost portions of each direct base that has batches, and giving one back adds none. A chef can clear an open banquet's exactly when they saw the present number.
+- A coordinator's or a chef's counts for an open banquet are accepted exactly when there's one for each menu, they saw the present ones, and they're within the limit. They're saved as typed, and if they differ, the history gets their effects on that banquet's list.
 
 Editing a preparation that has batches only gives it a different name if the call agrees to just that many batches. That the page asks first is only tested.
 
@@ -60,13 +72,14 @@ Editing a preparation that has batches only gives it a different name if the cal
 - They take the word of Stet's libraries for how rows are stored, and for who is calling and in what role. They say nothing of a call that panics, or that the server turns away before it reaches this code, as when the disk is full.
 - They go by accounts. Two people who shared a name in an earlier release may still share it, and two different names can look alike.
 - The rules are about changes. Nothing checks rows that an upgrade converts or another release saved.
+- They say nothing of a list that can't be worked out. Each count, edit and claim is checked against the limit as it's made, and that this is enough for every screen to open is only tested.
 - They end at what the server saves and at the sums. The page calls the same sums, but what it passes them and draws is only tested.
 
 The compiler also checks two limits in package.stet. No change skips the rules' proofs, and apart from signing in, only src/people.stet looks up accounts, where the email addresses are.
 
 ## What's only tested
 Drawn runs compare the server with a plain model of several banquets (src/whiteboard.tests), through every kind of change, with days passing, restarts and people changing their names. They cover:
-- That the other changes to banquets, menus and preparations are accepted when they should be, and saved as they were asked for, and what a copy has.
+- That the other changes to banquets, menus and preparations are accepted when they should be, and saved as they were asked for, and what a copy has, including its links.
 - That a banquet's menus have different names, and so do its preparations.
 - That only saving the counts changes a menu's guests.
 - The rest of what the history says, and which entry is the cooks' notice.
@@ -74,12 +87,14 @@ Drawn runs compare the server with a plain model of several banquets (src/whiteb
 
 Other drawn runs cover:
 - That an invitation works just if its sender has been a chef ever since.
-- That the forms for counts and preparations save what they show, while someone else changes the menus.
+- That the forms for counts and preparations save what they show, while someone else changes the menus or the other preparations.
+- That a chain of four at the limit can have every batch thrown out, and still be worked out.
 - That no screen says all is well while some guests have nothing listed, or while a batch is to check, and that each gives the right number to check.
 - Which version of a preparation "Reuse" offers.
 
 Scenes cover:
-- Everything on the page, including the figures that it shows and the preview of a count.
+- Everything on the page, including the figures that it shows, the preview of a count, and which cards are waiting for a base.
+- That "My batches" leaves out a disabled cook's claim when it suggests giving one back.
 - Signing in, invitations, which role each person has, and that a free name is accepted.
 - Cooks whom an earlier release disabled.
 - That strangers and people who have left get nothing, and that each role is refused what isn't theirs. These tests find the routes by themselves.
@@ -89,7 +104,7 @@ Scenes cover:
 No table is private, since everyone who is invited sees all of the kitchen's rows.
 
 ## Stet's parts
-The page uses Stet's look, data_table, dialog, tabs, menus, toasts, combobox, drafts, relative_time, avatar and icons. The prep list and the history aren't data tables: each preparation has a gauge and a list of its own, and the history is sentences in one order. A preparation's menus are checkboxes and not a MultiSelect, since each needs its number of portions beside it.
+The page uses Stet's look, data_table, dialog, tabs, menus, toasts, combobox, drafts, relative_time, avatar and icons. The prep list and the history aren't data tables: each preparation has a gauge and a list of its own, and the history is sentences in one order. The menus and preparations that use a preparation are checkboxes and not a MultiSelect, since each needs its number of portions beside it.
 
 ## Putting it online
 Stet's pages are experimental, and `stet doc KNOWN.pages` lists their known bugs.

@@ -28,7 +28,7 @@ pub fn Tally.planned(self) -> Size {
   max(@required(), @started)
 }
 
-// The portions that have been started beyond what the guests want.
+// The portions that have been started beyond those that are wanted.
 pub fn Tally.surplus(self) -> Int {
   claim result >= 0
   claim if @still_needed() > 0 { result == 0 } else { @portions + result == @started * @batch_size }
@@ -36,7 +36,7 @@ pub fn Tally.surplus(self) -> Int {
   max(0, @started * @batch_size - @portions)
 }
 
-// The batches that could be dropped with every guest still served.
+// The batches that could be dropped with every portion still there.
 pub fn Tally.surplus_batches(self) -> Size {
   claim result == @surplus() / @batch_size
 

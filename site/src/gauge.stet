@@ -1,4 +1,4 @@
-// A bar with a cell for each batch, and a mark where the guests' portions end.
+// A bar with a cell for each batch, and a mark where the wanted portions end.
 import ../../share/tally { Tally }
 
 // Beyond this, the cells would be too thin to count.
