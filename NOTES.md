@@ -25,6 +25,9 @@ The list:
 - A lower guest count never erases a cook's claim. No change to a banquet, its menus, its counts or its preparations touches a batch.
 - A batch keeps its size and its cook, and its preparation stays on the list, until it's given back or thrown out.
 - The room shown for a menu is exact: that many more guests need no other batch, and one more does.
+- Removing a menu takes off nothing that a remaining menu or preparation uses.
+- Just the preparations that the question named are taken off with a menu, together with it or not at all.
+- The preparations that stay when a menu is removed keep their portions and their batches to start.
 - Nobody claims a batch for a banquet that's canceled or over.
 - No screen calls a preparation or a banquet covered while it has a batch to check.
 - Disabling someone, moving a banquet or renaming a preparation never removes a batch or changes the batches still needed.
@@ -58,6 +61,9 @@ The list:
 - Once a banquet is canceled or over, only its existing batches can change, and the portions that are lost with them. A canceled one can be restored until its date is over. No banquet is ever deleted.
 - A banquet that's over can't be revived, even if its date was mistyped. A chef can copy it.
 - A menu can only be removed when its count is 0.
+- When a chef removes a menu, each preparation goes with it that had a use, and whose every use is that menu or a preparation that's going. Another menu is a use even with no guests. One that nothing used beforehand stays, and so do its bases. A coordinator's removal takes nothing off.
+- A preparation that has batches claimed or made stays even if it was only there for that menu, and so do its bases. The question leaves them out, and the menu and the rest still go.
+- The chef is asked first if any would go, with their names in the list's order. Agreeing removes nothing, and says why, if different ones would go by then, or one of them has been renamed. The history has the menu, and then each preparation.
 - A banquet's menus have different names, and so do its preparations, ignoring case, spacing and invisible characters. So "Short rib" and "shortrib" are the same name.
 - Only a chef copies a banquet or loads the sample. A copy has the menus and preparations, linked to each other in the same way, with every count at 0, no batches and nothing lost.
 - Of the preparations that share a name, "Reuse" offers the one that a chef most recently added by hand, or whose name, note or batch size they most recently changed. A copy, the sample or a change to only the menus, links and portions never displaces that, and "Reuse" brings no menus or links along. If there are only copies, it offers the last that was listed. So it does among those from an earlier release, unless their history shows which was written last.
