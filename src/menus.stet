@@ -1,6 +1,6 @@
 // A banquet's menus, and how many guests want each.
 import calls { Edit, Seen }
-import server/backend { Tx, User }
+import server/backend { Now, Tx, User }
 import ../share/demand { Menu }
 import ../share/effects
 import ../share/events { CountChange, MenuChange }
@@ -8,6 +8,7 @@ import ../share/limit
 import ../share/values { Guests, Name, Note }
 import ./access
 import ./history
+import ./menu_removal
 import ./preparations
 import ./roles
 import ./spelling
@@ -151,12 +152,35 @@ export mutation rename(
   new_name
 }
 
+// A preparation that would go with a menu, as the chef is asked about it.
+pub data Going { id: Text, name: Name }
+
+// What the chef has to agree to take off the list, before this menu can be removed.
+export query preparations_to_agree(
+  user: User,
+  db: State,
+  now: Now,
+  banquet_id: Text,
+  menu_id: Text,
+) -> List<Going> {
+  banquet = access.banquet_to_change(db, user, now, banquet_id, :plan)
+  going_with(db, user, banquet_id, banquet.menus, banquet.menus[position_of(banquet, menu_id)])
+}
+
+fn going_with(db: State, user: User, banquet_id: Str, menus: [Menu], menu: Menu) -> List<Going> {
+  if not access.duties(user).has(:prepare) { return [] }
+  lines = menu_removal.only_for(menu.id, preparations.lines_of(db, banquet_id), menus)
+  lines.map(line => Going { id: line.id, name: line.recipe.name })
+}
+
+// `agreed` is what the chef has agreed to take off the list with it.
 export mutation remove(
   user: User,
   edit db: State,
   edit tx: Tx,
   banquet_id: Text,
   seen: Seen<Menu>,
+  agreed: List<Going> = [],
 ) {
   var banquet = access.banquet_to_change(db, user, tx.now, banquet_id, :plan)
   menu = banquet.menus.remove(position_of(banquet, seen.value.id))
@@ -165,8 +189,18 @@ export mutation remove(
     fail calls.invalid("{menu.name} still has guests. Save its count as 0 first.")
   }
 
+  if agreed != going_with(db, user, banquet_id, banquet.menus, menu) {
+    fail calls.invalid(
+      "What would go with {menu.name} has just changed, so nothing was removed. Try again."
+    )
+  }
+
   db.banquets.put(banquet_id, banquet)
   history.record(edit db, edit tx, banquet_id, :menu_removed(menu.name))
+  for going in agreed {
+    db.preparations.remove(going.id)
+    history.record(edit db, edit tx, banquet_id, :preparation_removed(going.name))
+  }
 }
 
 fn position_of(banquet: Banquet, menu_id: Str) -> Size {

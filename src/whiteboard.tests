@@ -212,8 +212,8 @@ fn Sheet.change_while_open(edit self, person: Person, action: Action, today: Int
     }
     :remove_menu(at) => {
       refuse_if(@menus[at].guests > 0)
-      for edit dish in @dishes { _ = dish.per_guest.remove(at) }
-      :menu_removed(@menus.remove(at).word.text)
+      @remove_menu(person, at)
+      none
     }
     :add_dish(typed) => {
       refuse_if(@dishes.any(dish => dish.word.sense == typed.word.sense))
@@ -226,8 +226,7 @@ fn Sheet.change_while_open(edit self, person: Person, action: Action, today: Int
     :edit_dish(at, typed) => @edit_dish(at, typed)
     :remove_dish(at) => {
       refuse_if(not @dishes[at].batches.is_empty())
-      for edit dish in @dishes { _ = dish.takes.remove(at) }
-      :preparation_removed(@dishes.remove(at).word.text)
+      @rub_out(at)
     }
     :link(base, user, portions) => {
       was = @dishes[user].takes[base]
@@ -277,6 +276,36 @@ fn Sheet.count(edit self, guests: [Few]) -> Event? {
   }
 
   if change.menus.is_empty() { none } else { :counts_changed(change) }
+}
+
+// The chef rubs out one dish at a time that has just lost its last use, until there's none.
+fn Sheet.remove_menu(edit self, person: Person, at: Int) {
+  earlier = copy self
+  for edit dish in @dishes { _ = dish.per_guest.remove(at) }
+  @log.push((person, :menu_removed(@menus.remove(at).word.text)))
+  if person is not :chef { return }
+
+  loop {
+    idle = @dishes.find_where(dish => {
+      dish.batches.is_empty() and earlier.uses(dish.word) and not @uses(dish.word)
+    }) else break
+    _ = @rub_out(idle)
+  }
+
+  for dish in earlier.dishes {
+    if @dishes.any(kept => kept.word == dish.word) { continue }
+    @log.push((person, :preparation_removed(dish.word.text)))
+  }
+}
+
+fn Sheet.uses(self, word: Word) -> Bool {
+  at = @dishes.find_where(dish => dish.word == word) else panic("no such dish")
+  @dishes[at].per_guest.sum() + @per_batch(at).sum() > 0
+}
+
+fn Sheet.rub_out(edit self, at: Int) -> Event {
+  for edit dish in @dishes { _ = dish.takes.remove(at) }
+  :preparation_removed(@dishes.remove(at).word.text)
 }
 
 fn Sheet.dish_from(self, typed: Typed) -> Dish {

@@ -105,7 +105,10 @@ fn send(client: TestClient, board: Board, action: Action) -> Text? {
       menu = board.menus[at]
       _ = client.send(Server.menus.rename(id, menu.id, Edit.of(menu.name, word.text)))
     }
-    :remove_menu(at) => client.send(Server.menus.remove(id, Seen.of(board.menus[at])))
+    :remove_menu(at) => {
+      going = client.send(Server.menus.preparations_to_agree(id, board.menus[at].id))
+      client.send(Server.menus.remove(id, Seen.of(board.menus[at]), going))
+    }
     :add_dish(typed) => client.send(Server.preparations.add(id, form_of(typed, board.menus)))
     :edit_dish(at, typed) => {
       saved = RecipeForm(lines[at].recipe, board.menus)
@@ -359,6 +362,24 @@ test "an edit that leaves whole batches to spare keeps them, and so does removin
     ])
 
     expect run.sheets[0].dishes[0].batches.size == 2
+  })
+}
+
+test "a chef's removal of a menu takes its chain off, down to a base that has a batch" {
+  play(() => {
+    var run = two_banquets()
+    run.accept_all(1, [
+      (:chef, :add_dish(Typed { word: :third, size: 3, per_guest: [1, 0, 0] })),
+      (:chef, :add_dish(Typed { word: :fourth, size: 4, per_guest: [0, 1, 0] })),
+      (:chef, :link(2, 3, 1)),
+      (:chef, :link(1, 2, 2)),
+      (:chef, :link(0, 1, 1)),
+      (:cora, :count([0, 0, 0])),
+      (:chef, :remove_menu(0)),
+      (:chef, :remove_menu(0)),
+    ])
+
+    expect run.sheets[1].dishes.map(dish => dish.word) == [:first, :second]
   })
 }
 

@@ -24,6 +24,16 @@ pub view MenuDialog(banquet_id: Text, menu: Menu, on.close) {
   var draft = Draft.of(menu.name)
   live decision = calls.deciding_on(menu)
 
+  fn remove() {
+    going = await Server.menus.preparations_to_agree(banquet_id, menu.id)
+    if not going.is_empty() {
+      question = removing(menu.name, going.map(it => Text(it.name)))
+      if not await dialog.confirm(question, accept: "Remove", is_destructive: true) { return }
+    }
+
+    await Server.menus.remove(banquet_id, @decision.seen, going)
+  }
+
   <Dialog aria-label="Edit menu" on.close={on.close()}>
     <form
       edits={edit @draft}
@@ -43,7 +53,7 @@ pub view MenuDialog(banquet_id: Text, menu: Menu, on.close) {
           <button
             type="button"
             class="danger"
-            on.click={await Server.menus.remove(banquet_id, @decision.seen)}
+            on.click={await remove()}
           >
             "Remove menu"
           </button>
@@ -53,4 +63,11 @@ pub view MenuDialog(banquet_id: Text, menu: Menu, on.close) {
       </footer>
     </form>
   </Dialog>
+}
+
+// `locale.list` would put a comma before the "and".
+fn removing(menu: Str, preparations: [Text]) -> Text {
+  (others, last) = (preparations[..preparations.size - 1], preparations[preparations.size - 1])
+  names = if others.is_empty() { last } else { "{others.join(", ")} and {last}" }
+  "Remove {menu}, and take {names} off the list?"
 }

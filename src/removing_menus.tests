@@ -1,0 +1,149 @@
+// Scenes in which a menu is removed, and its own preparations go with it.
+import calls { Seen }
+import test_tabs { BrowserTab, css }
+import server/scenarios { TestClient, kill, start }
+import ./banquets { Details }
+import ./history { ListedEntry }
+import ./kitchen { Kitchen, dinner, march, on_card }
+import ./main { play }
+import ./menus
+import ./templates
+
+with scenarios, test_tabs
+
+const all_six: List<Text> = ["Jus", "Soup", "Rolls", "Stock", "Fumet", "Bones"]
+const about_fish = "Remove Fish, and take Soup, Fumet and Bones off the list?"
+
+// A dinner tomorrow, with 50 guests for beef and none for fish.
+fn six_preparations() -> Kitchen {
+  k = dinner()
+  k.cora.send(Server.menus.add(k.id, "Fish", 0))
+  k.add_preparation("Soup", 25, [0, 1])
+  k.add_preparation("Rolls", 60, [1, 1])
+  k.add_base("Stock", 40, [("Jus", 15), ("Soup", 20)])
+  k.add_base("Fumet", 10, [("Soup", 5)])
+  k.add_base("Bones", 2, [("Fumet", 3)])
+  k
+}
+
+fn listed(k: Kitchen) -> List<Text> { k.board().lines.map(line => Text(line.recipe.name)) }
+fn menu_names(k: Kitchen) -> List<Text> { k.board().menus.map(menu => Text(menu.name)) }
+
+fn entries(k: Kitchen) -> List<ListedEntry> {
+  k.bo.send(Server.history.list(k.id, false, none)).entries
+}
+
+fn tick(k: Kitchen, menu: Str, preparation: Str) {
+  at = menu_names(k).find(menu) else panic("no such menu")
+  k.edit_preparation(preparation, form => { form.uses[at].is_used = true })
+}
+
+fn press_remove(k: Kitchen, person: TestClient, menu: Str) -> BrowserTab {
+  tab = k.open(person, "counts")
+  tab.click("Edit {menu}")
+  tab.click("Remove menu")
+  tab
+}
+
+fn agree(tab: BrowserTab, question: Str) {
+  expect tab.is_visible(question)
+  tab.click("Remove")
+}
+
+test "a chef is asked first, and the menu's own preparations only go if they agree" {
+  play(() => {
+    k = six_preparations()
+    (board, earlier) = (k.board(), entries(k))
+    tab = press_remove(k, k.chef, "Fish")
+    expect tab.is_visible(about_fish)
+    tab.press("escape")
+    expect k.board() == board and entries(k) == earlier
+
+    tab.click("Remove menu")
+    agree(tab, about_fish)
+    expect tab.texts(css(".counts strong")) == ["Beef"] and tab.count(css("dialog")) == 0
+    kill()
+    start([])
+    list = k.open(k.bo)
+    expect list.texts(css("article h3")) == ["Jus", "Rolls", "Stock"]
+    expect on_card(list, "Stock", ".demand") == ["45 portions, in batches of 40"]
+    expect list.texts(css(".stats dd")) == ["6", "0", "0", "0"]
+    list.click("History")
+    expect list.texts(css(".history .what"))[..5] == [
+      "Chef took Bones off the list",
+      "Chef took Fumet off the list",
+      "Chef took Soup off the list",
+      "Chef removed the menu Fish",
+      "Chef put Bones on the list",
+    ]
+  })
+}
+
+test "a coordinator takes nothing off, and what she leaves unused stays with its bases" {
+  play(() => {
+    k = six_preparations()
+    _ = press_remove(k, k.cora, "Fish")
+    expect menu_names(k) == ["Beef"] and listed(k) == all_six
+
+    k.set_counts([0])
+    agree(press_remove(k, k.chef, "Beef"), "Remove Beef, and take Jus and Rolls off the list?")
+    expect menu_names(k).is_empty() and listed(k) == ["Soup", "Stock", "Fumet", "Bones"]
+  })
+}
+
+test "a menu with no guests keeps a base on the list, until it's removed too" {
+  play(() => {
+    k = six_preparations()
+    k.chef.send(Server.menus.add(k.id, "Staff", 0))
+    tick(k, "Staff", "Fumet")
+    agree(press_remove(k, k.chef, "Fish"), "Remove Fish, and take Soup off the list?")
+    expect listed(k) == ["Jus", "Rolls", "Stock", "Fumet", "Bones"]
+    agree(press_remove(k, k.chef, "Staff"), "Remove Staff, and take Fumet and Bones off the list?")
+    expect listed(k) == ["Jus", "Rolls", "Stock"]
+  })
+}
+
+test "a chef isn't asked if no preparation would go" {
+  play(() => {
+    k = six_preparations()
+    k.chef.send(Server.menus.add(k.id, "Children", 0))
+    tick(k, "Children", "Rolls")
+    _ = press_remove(k, k.chef, "Children")
+    expect menu_names(k) == ["Beef", "Fish"] and listed(k) == all_six
+  })
+}
+
+test "removing a copy's menus empties its list, and leaves the original as it was" {
+  play(() => {
+    k = six_preparations()
+    board = k.board()
+    details = Details { name: "Supper", date: march(9) }
+    other = Kitchen { ..k, id: k.chef.send(Server.templates.copy_banquet(k.id, details)) }
+    agree(press_remove(other, k.chef, "Beef"), "Remove Beef, and take Jus off the list?")
+    expect listed(other) == all_six[1..]
+    question = "Remove Fish, and take Soup, Rolls, Stock, Fumet and Bones off the list?"
+    agree(press_remove(other, k.chef, "Fish"), question)
+    expect listed(other).is_empty() and k.board() == board
+  })
+}
+
+test "a preparation that has a batch stays with its bases, and the rest still go" {
+  play(() => {
+    k = six_preparations()
+    k.set_counts([50, 10])
+    k.bo.send(k.claiming("Fumet"))
+    k.set_counts([50, 0])
+    expect k.portions() == [50, 0, 50, 45, 0, 3]
+    agree(press_remove(k, k.chef, "Fish"), "Remove Fish, and take Soup off the list?")
+    expect listed(k) == ["Jus", "Rolls", "Stock", "Fumet", "Bones"]
+    expect k.portions() == [50, 50, 45, 0, 3] and k.cooks() == ["bo"]
+  })
+}
+
+test "taking off a single preparation leaves its bases" {
+  play(() => {
+    k = six_preparations()
+    k.remove_preparation("Soup")
+    expect listed(k) == ["Jus", "Rolls", "Stock", "Fumet", "Bones"]
+  })
+}
