@@ -1,12 +1,14 @@
 // Scenes in which a menu is removed, and its own preparations go with it.
-import calls { Seen }
+import calls { ExportCall, Seen }
+import tasks
 import test_tabs { BrowserTab, css }
-import server/scenarios { TestClient, kill, start }
+import server/scenarios { TestClient, kill, start, wait }
 import ./banquets { Details }
 import ./history { ListedEntry }
 import ./kitchen { Kitchen, dinner, march, on_card }
 import ./main { play }
 import ./menus
+import ./people { invited }
 import ./templates
 
 with scenarios, test_tabs
@@ -145,5 +147,155 @@ test "taking off a single preparation leaves its bases" {
     k = six_preparations()
     k.remove_preparation("Soup")
     expect listed(k) == ["Jus", "Rolls", "Stock", "Fumet", "Bones"]
+  })
+}
+
+// ## While the question is open
+
+const has_changed = "What would go with Fish has just changed, so nothing was removed. Try again."
+
+// Agreeing has to show this message, and save nothing.
+fn expect_refusal(k: Kitchen, tab: BrowserTab, has_caught_up: Bool, message: Str) {
+  if has_caught_up { wait(15s) }
+  (board, earlier) = (k.board(), entries(k))
+  agree(tab, about_fish)
+  expect tab.is_visible(message)
+  expect k.board() == board and entries(k) == earlier
+}
+
+test "agreeing removes nothing if another chef has found a use for one of them" {
+  play(() => {
+    k = six_preparations()
+    tab = press_remove(k, invited("di", :chef).0, "Fish")
+    tick(k, "Beef", "Bones")
+    expect_refusal(k, tab, each(false, true), has_changed)
+    tab.click("Remove menu")
+    agree(tab, "Remove Fish, and take Soup and Fumet off the list?")
+    expect listed(k) == ["Jus", "Rolls", "Stock", "Bones"]
+    expect on_card(k.open(k.bo), "Bones", ".demand, .verdict")
+      == ["50 portions, in batches of 2", "25 to start"]
+  })
+}
+
+test "nor if the menu has been given guests" {
+  play(() => {
+    k = six_preparations()
+    tab = press_remove(k, k.chef, "Fish")
+    k.set_counts([50, 10])
+
+    // The server refuses it, unless the page has heard first.
+    (has_caught_up, why) = each(
+      (false, "That didn't go through, because this has changed since you saw it."),
+      (true, "That wasn't saved, because this has changed since you opened it."),
+    )
+
+    expect_refusal(k, tab, has_caught_up, "{why} Please check it and try again.")
+    expect tab.is_visible("To remove this menu, first save its count as 0.")
+    expect not tab.is_visible("Remove menu")
+    expect k.guests() == [50, 10] and listed(k) == all_six
+  })
+}
+
+type Meanwhile = one_more | renamed | replaced | claimed | demoted
+
+test "nor if more or other ones would go, or one has a batch, or they're no longer a chef" {
+  play(() => {
+    k = six_preparations()
+    (di, di_id) = invited("di", :chef)
+    tab = press_remove(k, di, "Fish")
+    match each(Meanwhile.all) {
+      :one_more => k.add_preparation("Lemon", 10, [0, 1])
+      :renamed => k.edit_preparation("Soup", form => { form.name = "Chowder" })
+      :replaced => {
+        k.remove_preparation("Bones")
+        k.add_base("Bones", 2, [("Fumet", 3)])
+      }
+      :claimed => {
+        k.set_counts([50, 10])
+        k.bo.send(k.claiming("Soup"))
+        k.set_counts([50, 0])
+      }
+      :demoted => k.chef.send(Server.people.set_role(di_id, :coordinator))
+    }
+
+    expect_refusal(k, tab, false, has_changed)
+  })
+}
+
+test "a change that leaves the same ones going doesn't stop it" {
+  play(() => {
+    k = six_preparations()
+    tab = press_remove(k, k.chef, "Fish")
+    k.edit_preparation("Soup", form => { form.note = "No cream" })
+    k.set_counts([70, 0])
+    k.bo.send(k.claiming("Stock"))
+    wait(15s)
+    agree(tab, about_fish)
+    expect listed(k) == ["Jus", "Rolls", "Stock"]
+  })
+}
+
+test "nothing is taken off if someone else has removed the menu" {
+  play(() => {
+    k = six_preparations()
+    tab = press_remove(k, k.chef, "Fish")
+    k.cora.send(Server.menus.remove(k.id, Seen.of(k.menu("Fish"))))
+    if each(false, true) {
+      wait(15s)
+      expect tab.is_visible("This page changed before you could answer “{about_fish}”")
+    } else {
+      expect_refusal(k, tab, false, "That menu has been removed.")
+    }
+
+    expect listed(k) == all_six
+  })
+}
+
+// The call that a chef who has just agreed would make.
+fn removing_fish(k: Kitchen) -> ExportCall<()> {
+  fish = k.menu("Fish")
+  going = k.chef.send(Server.menus.preparations_to_agree(k.id, fish.id))
+  Server.menus.remove(k.id, Seen.of(fish), going)
+}
+
+test "the server refuses a chef who wasn't asked, and a coordinator who names preparations" {
+  play(() => {
+    k = six_preparations()
+    expect k.chef.send(Server.menus.remove(k.id, Seen.of(k.menu("Fish")))) fails e
+      and e.message == has_changed
+    expect k.cora.send(removing_fish(k)) fails e and e.message == has_changed
+    expect menu_names(k) == ["Beef", "Fish"] and listed(k) == all_six
+  })
+}
+
+test "of a chef who removes a menu and one who finds a use for its base, just one is accepted" {
+  play(() => {
+    k = six_preparations()
+    (di, _) = invited("di", :chef)
+    (removing, linking) = (removing_fish(k), k.linking("Bones", "Jus", 1))
+    replies = simulate(only: [], () => tasks.map_index(2, i => {
+      if i == 0 { k.chef.post_call(removing) } else { di.post_call(linking) }
+    }))
+
+    expect replies.count(reply => reply.status() == 200) == 1
+    expect (menu_names(k), listed(k))
+      == if replies[0].status() == 200 {
+        (["Beef"], ["Jus", "Rolls", "Stock"])
+      } else {
+        (["Beef", "Fish"], all_six)
+      }
+  })
+}
+
+test "if the reply is lost, they're taken off once and the chef isn't told otherwise" {
+  play(() => {
+    k = six_preparations()
+    earlier = entries(k)
+    tab = press_remove(k, k.chef, "Fish")
+    tab.set_network(:lost_reply(1))
+    agree(tab, about_fish)
+    wait(1m)
+    expect listed(k) == ["Jus", "Rolls", "Stock"] and entries(k).size == earlier.size + 4
+    expect tab.texts(css(".counts strong")) == ["Beef"] and tab.count(css("[role=alert]")) == 0
   })
 }

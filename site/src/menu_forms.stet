@@ -49,15 +49,10 @@ pub view MenuDialog(banquet_id: Text, menu: Menu, on.close) {
         <p class="muted">"To remove this menu, first save its count as 0."</p>
       }
       <footer>
-        if menu.guests == 0 {
-          <button
-            type="button"
-            class="danger"
-            on.click={await remove()}
-          >
-            "Remove menu"
-          </button>
-        }
+        // If this weren't drawn at all, a new count would withdraw its question unanswered.
+        <button type="button" class="danger" hidden={menu.guests > 0} on.click={await remove()}>
+          "Remove menu"
+        </button>
         <button type="button" on.click={on.close()}>"Cancel"</button>
         <button class="primary">"Save"</button>
       </footer>
