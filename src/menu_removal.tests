@@ -1,10 +1,7 @@
 import ../share/demand { Recipe }
 import ../share/values { Name, PerBatch, PerGuest }
 
-const beef_and_fish: List<Menu> = [
-  Menu { id: "beef", name: "Beef", guests: 0 },
-  Menu { id: "fish", name: "Fish", guests: 0 },
-]
+const beef = Menu { id: "beef", name: "Beef", guests: 0 }
 
 // A line's id is its name.
 fn listed(name: Name, menus: [Text], users: [Text] = [], started: Size = 0) -> Line {
@@ -13,9 +10,7 @@ fn listed(name: Name, menus: [Text], users: [Text] = [], started: Size = 0) -> L
   Line { id: name, recipe: Recipe { name, batch_size: 10, per_guest, per_batch }, started }
 }
 
-fn with_fish(lines: [Line]) -> List<Text> {
-  only_for("fish", lines, beef_and_fish).map(line => line.id)
-}
+fn with_fish(lines: [Line]) -> List<Text> { only_for("fish", lines, [beef]).map(line => line.id) }
 
 test "a whole chain goes, in whatever order it's listed" {
   (soup, fumet) = (listed("Soup", ["fish"]), listed("Fumet", [], ["Soup"]))

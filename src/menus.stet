@@ -8,7 +8,7 @@ import ../share/limit
 import ../share/values { Guests, Name, Note }
 import ./access
 import ./history
-import ./menu_removal
+import ./menu_removal { Going, are_taken_off, going_with, is_used, tells }
 import ./preparations
 import ./roles
 import ./spelling
@@ -152,9 +152,6 @@ export mutation rename(
   new_name
 }
 
-// A preparation that would go with a menu, as the chef is asked about it.
-pub data Going { id: Text, name: Name }
-
 // What the chef has to agree to take off the list, before this menu can be removed.
 export query preparations_to_agree(
   user: User,
@@ -164,13 +161,7 @@ export query preparations_to_agree(
   menu_id: Text,
 ) -> List<Going> {
   banquet = access.banquet_to_change(db, user, now, banquet_id, :plan)
-  going_with(db, user, banquet_id, banquet.menus, banquet.menus[position_of(banquet, menu_id)])
-}
-
-fn going_with(db: State, user: User, banquet_id: Str, menus: [Menu], menu: Menu) -> List<Going> {
-  if not access.duties(user).has(:prepare) { return [] }
-  lines = menu_removal.only_for(menu.id, preparations.lines_of(db, banquet_id), menus)
-  lines.map(line => Going { id: line.id, name: line.recipe.name })
+  going_with(db, user, banquet_id, banquet.menus, position_of(banquet, menu_id))
 }
 
 // `agreed` is what the chef has agreed to take off the list with it.
@@ -182,25 +173,83 @@ export mutation remove(
   seen: Seen<Menu>,
   agreed: List<Going> = [],
 ) {
+  // It takes a menu that has no guests, as they saw it, if they agreed to just what would go.
+  claim succeeds
+    == (roles.with_rank(user.role) is not :cook
+      and (old db).banquets.row(banquet_id) is some(earlier)
+      and earlier.status(tx.now) is :open
+      and earlier.menus.find_where(it => it.id == seen.value.id) is some(i)
+      and earlier.menus[i] == seen.value
+      and seen.value.guests == 0
+      and agreed == going_with(old db, user, banquet_id, earlier.menus, i))
+
+  // The menu goes, and so do just the preparations that were named. No other changes.
+  claim if succeeds {
+    (old db).banquets.row(banquet_id) is some(earlier)
+      and db.banquets.row(banquet_id) is some(saved)
+      and any i in 0..earlier.menus.size {
+        earlier.menus[i] == seen.value
+          and saved.menus == earlier.menus[..i] + earlier.menus[i + 1..]
+      }
+  }
+
+  claim if succeeds { are_taken_off(old db, db, agreed) }
+  claim if succeeds {
+    every going in agreed {
+      (old db).preparations.row(going.id)?.recipe.name == going.name
+    }
+  }
+
+  // Nothing is taken off that's still used, or that's on another banquet's list.
+  claim if succeeds {
+    every id: Text {
+      if (old db).preparations.row(id) is some(gone) and db.preparations.row(id) is none {
+        gone.banquet_id == banquet_id and not is_used(db, gone)
+      }
+    }
+  }
+
+  // Nor is one that nothing used beforehand, and a chef leaves no other unused unless it has
+  // batches.
+  claim if succeeds {
+    every id: Text {
+      if (old db).preparations.row(id) is some(row) and row.banquet_id == banquet_id {
+        (db.preparations.row(id) is none)
+          == (roles.with_rank(user.role) is :chef
+            and (old db).started(id) == 0
+            and is_used(old db, row)
+            and not is_used(db, row))
+      }
+    }
+  }
+
+  claim if succeeds {
+    tells(old db, db, banquet_id, :menu_removed(seen.value.name)) and every going in agreed {
+      tells(old db, db, banquet_id, :preparation_removed(going.name))
+    }
+  }
+
   var banquet = access.banquet_to_change(db, user, tx.now, banquet_id, :plan)
-  menu = banquet.menus.remove(position_of(banquet, seen.value.id))
+  at = position_of(banquet, seen.value.id)
+  menu = copy banquet.menus[at]
   seen.check_unchanged(menu)
   if menu.guests > 0 {
     fail calls.invalid("{menu.name} still has guests. Save its count as 0 first.")
   }
 
-  if agreed != going_with(db, user, banquet_id, banquet.menus, menu) {
+  if agreed != going_with(db, user, banquet_id, banquet.menus, at) {
     fail calls.invalid(
       "What would go with {menu.name} has just changed, so nothing was removed. Try again."
     )
   }
 
+  _ = banquet.menus.remove(at)
   db.banquets.put(banquet_id, banquet)
   history.record(edit db, edit tx, banquet_id, :menu_removed(menu.name))
-  for going in agreed {
-    db.preparations.remove(going.id)
-    history.record(edit db, edit tx, banquet_id, :preparation_removed(going.name))
-  }
+  spec midway = db
+  prove tells(old db, midway, banquet_id, :menu_removed(seen.value.name))
+  menu_removal.take_off(edit db, edit tx, banquet_id, agreed)
+  proof menu_removal.entries_add_up(old db, midway, db, banquet_id)
 }
 
 fn position_of(banquet: Banquet, menu_id: Str) -> Size {

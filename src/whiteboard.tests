@@ -289,6 +289,7 @@ fn Sheet.remove_menu(edit self, person: Person, at: Int) {
     idle = @dishes.find_where(dish => {
       dish.batches.is_empty() and earlier.uses(dish.word) and not @uses(dish.word)
     }) else break
+
     _ = @rub_out(idle)
   }
 
