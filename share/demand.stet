@@ -69,6 +69,8 @@ pub fn try_needs(lines: [Line], menus: [Menu]) -> List<Need>? {
     is_worked_out(list, lines, menus) and is_least(list, lines, menus)
   }
 
+  claim if result is not none { bases.users_first(lines) returns _ }
+
   order = bases.users_first(lines) catch _ { return none }
   var found = lines.map(line => Need { line, portions: 0 })
   for done, at in order {

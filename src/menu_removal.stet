@@ -1,7 +1,7 @@
 // The preparations that were only there for a menu, and go when a chef removes it.
 import server/backend { Tx, User }
 import ../share/bases
-import ../share/demand { Line, Menu }
+import ../share/demand { Line, Menu, Need }
 import ../share/events { Event }
 import ../share/values { Name }
 import ./access
@@ -47,7 +47,7 @@ fn can_go(line: Line, menu_id: Str, lines: [Line], other_menus: [Menu], going: S
   line.started == 0
     and other_menus.all(menu => not line.recipe.per_guest.has(menu.id))
     and (line.recipe.per_guest.has(menu_id) or lines.any(user => line.goes_into(user)))
-    and lines.all(user => going.has(user.id) or not line.goes_into(user))
+    and lines.all(user => not line.goes_into(user) or going.has(user.id))
 }
 
 spec fn is_among(line: Line, lines: [Line]) -> Bool {
@@ -99,6 +99,8 @@ pub fn going_with(db: State, user: User, banquet_id: Str, menus: [Menu], at: Siz
   lines = preparations.lines_of(db, banquet_id)
   own = only_for(menus[at].id, lines, other_menus)
   named = own.map(line => Going { id: line.id, name: line.recipe.name })
+
+  // The prover needs each part of the claim restated from lines to rows.
   prove every line in lines { is_named(line.id, named) == is_among(line, own) }
   prove every line in lines {
     db.preparations.row(line.id) is some(row)
@@ -149,6 +151,7 @@ pub proof fn entries_add_up(first: State, second: State, third: State, banquet_i
   }
 }
 
+// Whether the banquet's history has gained an entry for this event.
 pub spec fn tells(before: State, after: State, banquet_id: Str, event: Event) -> Bool {
   any id: Text {
     before.history.row((banquet_id, id)) is none
@@ -192,4 +195,135 @@ pub spec fn is_used(db: State, preparation: Preparation) -> Bool {
   (db.banquets.row(preparation.banquet_id) is some(banquet)
       and any menu in banquet.menus { preparation.recipe.per_guest.has(menu.id) })
     or goes_into_any(db, preparation, [])
+}
+
+// ## Those that stay keep their portions and their batches to start
+
+// Those that go had no batches, even to start, so they took nothing of the others.
+pub proof fn the_rest_keep_their_portions(
+  lines: [Line],
+  kept: [Line],
+  menus: [Menu],
+  others: [Menu],
+  at: Size,
+) {
+  require at < menus.size and menus[at].guests == 0 and others == menus[..at] + menus[at + 1..]
+  require every i in 0..lines.size {
+    (lines[i].started > 0 or lines[i].lost == 0) and every j in 0..i { lines[i].id != lines[j].id }
+  }
+
+  claim if only_for(menus[at].id, lines, others) returns going
+      and identical(kept, lines.filter(line => not is_among(line, going)))
+      and demand.needs(lines, menus) returns earlier
+      and demand.needs(kept, others) returns later {
+    stayed = earlier.filter(need => not is_among(need.line, going))
+    later.size == stayed.size and every i, need in later {
+      need.line.id == stayed[i].line.id
+        and need.portions == stayed[i].portions
+        and need.tally().still_needed() == stayed[i].tally().still_needed()
+    }
+  }
+
+  if only_for(menus[at].id, lines, others) returns going
+      and identical(kept, lines.filter(line => not is_among(line, going)))
+      and demand.needs(lines, menus) returns earlier
+      and demand.needs(kept, others) returns later
+      and bases.users_first(lines) returns order
+      and bases.users_first(kept) returns kept_order {
+    prove menus == menus[..at] + [menus[at]] + menus[at + 1..]
+    prove every line in lines {
+      demand.for_guests(line, menus) == demand.for_guests(line, others)
+    }
+
+    prove demand.is_worked_out(earlier, lines, others)
+    none_is_wanted(menus[at].id, lines, others, going, earlier, order, order.size)
+    prove every need in earlier {
+      not is_among(need.line, going) or need.tally().planned() == 0
+    }
+
+    rest = earlier.filter(need => not is_among(need.line, going))
+    rest_is_worked_out(lines, others, going, earlier)
+    has_one_answer(kept, others, later, rest, kept_order, kept_order.size)
+    prove every i in 0..kept.size { identical(later[i], rest[i]) }
+  }
+}
+
+// No portions are wanted of one that's going, among the first `done` in the order.
+proof fn none_is_wanted(
+  menu_id: Str,
+  lines: [Line],
+  others: [Menu],
+  going: [Line],
+  list: [Need],
+  order: [u32],
+  done: Size,
+) {
+  require bases.is_in_order(order, lines)
+    and demand.is_worked_out(list, lines, others)
+    and done <= order.size
+  require every line in lines {
+    if is_among(line, going) {
+      line.lost == 0 and is_only_for(line, menu_id, lines, others, going)
+    }
+  }
+
+  claim every i in 0..done {
+    if is_among(lines[order[i]], going) { list[order[i]].portions == 0 }
+  }
+
+  if done > 0 {
+    none_is_wanted(menu_id, lines, others, going, list, order, done - 1)
+    line = lines[order[done - 1]]
+    if is_among(line, going) {
+      prove demand.for_guests(line, others) == 0
+      prove every user in list { not line.goes_into(user.line) or user.tally().planned() == 0 }
+      prove demand.for_batches(line, list) == 0
+    }
+  }
+}
+
+// Leaving out lines that have no batches changes no other line's sum.
+proof fn rest_is_worked_out(lines: [Line], menus: [Menu], going: [Line], list: [Need]) {
+  require demand.is_worked_out(list, lines, menus)
+  require every need in list {
+    not is_among(need.line, going) or need.tally().planned() == 0
+  }
+
+  spec rest = list.filter(need => not is_among(need.line, going))
+  claim demand.is_worked_out(rest, lines.filter(line => not is_among(line, going)), menus)
+
+  prove identical(lines, list.map(need => need.line))
+  prove identical(lines.filter(line => not is_among(line, going)), rest.map(need => need.line))
+  prove every line in lines {
+    demand.for_batches(line, rest) == demand.for_batches(line, list)
+  } by {
+    filter_sum(
+      list,
+      need => not is_among(need.line, going),
+      user => user.tally().planned() * line.portions_for(user.line),
+    )
+  }
+
+  prove every need in rest { need.portions == demand.wanted(need.line, menus, list) }
+  prove every need in rest { need.portions == demand.wanted(need.line, menus, rest) }
+}
+
+// A list that has no loop can only be worked out in one way.
+proof fn has_one_answer(
+  lines: [Line],
+  menus: [Menu],
+  list: [Need],
+  other: [Need],
+  order: [u32],
+  done: Size,
+) {
+  require bases.is_in_order(order, lines) and done <= order.size
+  require demand.is_worked_out(list, lines, menus) and demand.is_worked_out(other, lines, menus)
+  claim every i in 0..done { list[order[i]].portions == other[order[i]].portions }
+
+  if done > 0 {
+    has_one_answer(lines, menus, list, other, order, done - 1)
+    demand.users_decide(lines[order[done - 1]], list, other)
+    demand.users_decide(lines[order[done - 1]], other, list)
+  }
 }
