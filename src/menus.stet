@@ -183,7 +183,7 @@ export mutation remove(
       and seen.value.guests == 0
       and agreed == going_with(old db, user, banquet_id, earlier.menus, i))
 
-  // The menu goes, and so do just the preparations that were named. No other changes.
+  // The menu goes, and so do just the preparations that were named. The others stay as they are.
   claim if succeeds {
     (old db).banquets.row(banquet_id) is some(earlier)
       and db.banquets.row(banquet_id) is some(saved)
@@ -194,6 +194,7 @@ export mutation remove(
   }
 
   claim if succeeds { are_taken_off(old db, db, agreed) }
+  claim identical(db.batches, old db.batches) and identical(db.lost, old db.lost)
   claim if succeeds {
     every going in agreed {
       (old db).preparations.row(going.id)?.recipe.name == going.name
@@ -223,6 +224,7 @@ export mutation remove(
     }
   }
 
+  // The history has the menu and each of them.
   claim if succeeds {
     tells(old db, db, banquet_id, :menu_removed(seen.value.name)) and every going in agreed {
       tells(old db, db, banquet_id, :preparation_removed(going.name))

@@ -129,6 +129,18 @@ test "removing a copy's menus empties its list, and leaves the original as it wa
   })
 }
 
+test "without its short rib and halibut, the sample has no sauces or stock" {
+  play(() => {
+    dinner_kitchen = dinner()
+    k = Kitchen { ..dinner_kitchen, id: dinner_kitchen.chef.send(Server.templates.add_sample()) }
+    k.set_counts([0, 0])
+    question = "Remove Short rib, and take Red wine jus and Brown stock off the list?"
+    agree(press_remove(k, k.chef, "Short rib"), question)
+    agree(press_remove(k, k.chef, "Halibut"), "Remove Halibut, and take Beurre blanc off the list?")
+    expect listed(k) == ["Potato gratin", "Dinner rolls", "Mushroom duxelles", "Poached pears"]
+  })
+}
+
 test "a preparation that has a batch stays with its bases, and the rest still go" {
   play(() => {
     k = six_preparations()
