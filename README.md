@@ -10,6 +10,8 @@ A batch is *to check* if its cook was disabled before making it, or it was made 
 
 A preparation that goes into others, as stock does into a jus, is their *base*. The list asks for enough of it for every batch that uses it. If a made batch is thrown out, what it took is added to its bases as *lost*, until a chef clears that.
 
+When a chef removes a menu, the preparations that were only there for it go too, with their bases, once the chef has agreed. One that has batches stays, and so do its bases.
+
 NOTES.md has the rules.
 
 ## Limits of bases
@@ -27,7 +29,7 @@ Sign in at http://127.0.0.1:8081, where you're the first chef. Press "Load a sam
     stet accept         # records the saved types, after they change
     stet release        # writes a release of the server, with the page in it, to out/
 
-Start reading at share/tally.stet and share/demand.stet, which have the sums, with share/bases.stet and share/limit.stet for loops and the limit, and then src/state.stet, which has the saved rows and their rules. src/access.stet says who may do what. The screens are in site/src/.
+Start reading at share/tally.stet and share/demand.stet, which have the sums, with share/bases.stet and share/limit.stet for loops and the limit, and then src/state.stet, which has the saved rows and their rules. src/access.stet says who may do what, and src/menu_removal.stet what goes with a menu. The screens are in site/src/.
 
 ## What's proved
 Of the sums, for any numbers that don't overflow:
@@ -44,6 +46,15 @@ Of the batches to check:
 - A banquet's screen is sent every one of its batches, with any reason to check it. The list of banquets counts none to check only if there are none. Both go by a copy of who is disabled, and keeping that in step with the accounts is only tested.
 - A banquet counts each move to a later date, and a made batch is to check unless it was made or called still good since the last one. Only a chef calls one still good, and that's accepted exactly when it's to check for the latest such move and they saw that move.
 - Disabling someone or moving a banquet changes no batch, preparation or guest count.
+
+Of removing a menu:
+- It's accepted exactly when a coordinator or a chef saw the menu as it is, with no guests, on an open banquet, and the call names just the preparations that would go, by their present names.
+- The menu and just those preparations go, and the history has an entry for each. No other preparation changes, and nor does any batch or lost portion.
+- Nothing is taken off that a remaining menu or preparation uses, or that's on another banquet.
+- A preparation goes exactly when it's a chef who removes the menu, and it has no batches, had a use, and has none left.
+- Leaving out that menu and those preparations changes no other's portions or batches to start. That's proved of the sums, for a list in which only preparations that have batches have lost portions.
+
+That the question shows the names that the call then sends, and the order of those names and of the entries, are only tested.
 
 Of every change that the server can save, where each is also checked as it's saved:
 - Nobody claims a batch that isn't needed, so two cooks can't both take the last one.
@@ -93,7 +104,7 @@ Other drawn runs cover:
 - Which version of a preparation "Reuse" offers.
 
 Scenes cover:
-- Everything on the page, including the figures that it shows, the preview of a count, and which cards are waiting for a base.
+- Everything on the page, including the figures that it shows, the preview of a count, which cards are waiting for a base, and the question before a menu is removed.
 - That "My batches" leaves out a disabled cook's claim when it suggests giving one back.
 - Signing in, invitations, which role each person has, and that a free name is accepted.
 - Cooks whom an earlier release disabled.
