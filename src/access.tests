@@ -86,6 +86,14 @@ test "nor can anyone tell the address of a cook who is at work" with scenarios {
       expect k.bo.send(Server.batches.set_made(k.stage(0).id, true)) fails _
       expect k.cora.send(Server.batches.remove(Seen.of(k.stage(0)))) fails _
       expect k.bo.send(Server.account.sign_in("ann@example.com", "a-wrong-one")) fails _
+
+      // These have too many inputs for the test to try every pair, so here are the real ones.
+      about_beef = Server.menus.preparations_to_agree(k.id, k.menu("Beef").id)
+      about_jus = Server.preparations.batches_to_agree(k.line("Jus").id, "Gravy")
+      for outsider in [copy k.bo, copy k.cora, anonymous()] {
+        _ = outsider.post_call(about_beef)
+        _ = outsider.post_call(about_jus)
+      }
     },
     except: ["POST /_calls/account/sign_in"],
   )
