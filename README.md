@@ -36,55 +36,61 @@ Of the sums, for any numbers that don't overflow:
 - A preparation's portions are those for its menus, plus its amount for every batch that uses it, started or still to start, plus what's lost.
 - The batches still needed are those portions, rounded up to whole batches, minus those started, and never below zero. With the started ones they hold all of the portions, and one fewer wouldn't.
 - Claiming a batch that's needed changes no preparation's portions.
-- Giving back or throwing out a batch raises none of the portions that the limit counts, and the limit never refuses a list that has no links.
+- Giving back or throwing out a batch never takes a banquet closer to the limit on portions. A banquet that has never had a base is always within it.
 - The surplus is what the started batches hold beyond the portions.
 - A menu's room is exact: that many more guests add no batch to the list, even of a base, and any more do.
-- A change of counts is shown to affect just the preparations whose portions now call for a different number of batches, each with the right batches to start and to spare, before and after. Counts that only fall never ask for more.
+- The effects of a change of counts list just the preparations whose portions now call for a different number of batches. Each has the right batches to start and to spare, before and after.
+- Lowering counts never asks for more batches.
 - A banquet's screen is sent its saved counts, and each of its own preparations once, with the number of that preparation's own batches and its lost portions.
 
 Of the batches to check:
-- A banquet's screen is sent every one of its batches, with any reason to check it. The list of banquets counts none to check only if there are none. Both go by a copy of who is disabled, and keeping that in step with the accounts is only tested.
-- A banquet counts each move to a later date, and a made batch is to check unless it was made or called still good since the last one. Only a chef calls one still good, and that's accepted exactly when it's to check for the latest such move and they saw that move.
+- A banquet's screen is sent every one of its batches, with any reason to check it. The list of banquets counts none to check only if there are none. That the app's record of who is disabled matches the accounts is only tested.
+- Once a banquet is moved to a later date, each made batch is to check until it's called still good or marked made again. So its own cook can clear that, by marking it not made and then made.
+- Only a chef calls a batch still good. They can do so exactly when a move has made it one to check, and they saw the latest such move.
 - Disabling someone or moving a banquet changes no batch, preparation or guest count.
 
 Of removing a menu:
-- It's accepted exactly when a coordinator or a chef saw the menu as it is, with no guests, on an open banquet, and the call names just the preparations that would go, by their present names.
+- A coordinator or a chef can remove a menu exactly when its banquet is open, it has no guests, and they saw it as it is. They also have to name just the preparations that would go, by their present names.
 - The menu and just those preparations go, and the history has an entry for each. No other preparation changes, and nor does any batch or lost portion.
 - Nothing is taken off that a remaining menu or preparation uses, or that's on another banquet.
-- A preparation goes exactly when it's a chef who removes the menu, and it has no batches, had a use, and has none left.
-- Leaving out that menu and those preparations changes no other's portions or batches to start. That's proved of the sums, for a list in which only preparations that have batches have lost portions.
+- When a chef removes a menu, a preparation goes exactly when something used it before, nothing uses it afterward, and it has no batches. When a coordinator does, none goes.
+- The preparations that stay keep their portions and their batches to start. That's proved of the sums, and only tested through the server.
 
 That the question shows the names that the call then sends, and the order of those names and of the entries, are only tested.
 
 Of every change that the server can save, where each is also checked as it's saved:
 - Nobody claims a batch that isn't needed, so two cooks can't both take the last one.
 - No preparation goes into itself, directly or through others. That holds because each save of a link looks for a loop, and it's proved that the search misses none. That it refuses nothing else is only tested.
-- A preparation that has no batches has no lost portions. They only grow when a made batch is thrown out, and only go with its last batch, or when a chef clears them and the history says how many.
+- A preparation that has no batches has no lost portions. Lost portions only grow when a made batch is thrown out. They only go with the base's last batch, or when a chef clears them and the history says how many.
 - A change to a banquet, its menus, its counts or a preparation never adds, alters or removes a batch.
-- A batch only goes if the history says that it was given back or thrown out. Whatever happens to a batch, a new entry names the step and the preparation, and the number of batches moves by just what the new entries say.
+- A batch only goes if the history says that it was given back or thrown out. Whatever happens to a batch, a new entry says what happened and names the preparation. The number of batches changes by just what those entries say.
 - A batch stays in the name of the cook or chef who claimed it, and only that person or a chef changes it.
 - A preparation that has batches keeps its batch size, and stays on its banquet's list.
 - The history gives both names of a preparation that's renamed.
-- Nobody takes a name that another account has. Which spellings count as the same is only tested.
+- Nobody takes a name that another account has.
 - No banquet is deleted, or given a date that's over. A menu that has guests isn't removed.
-- Once a banquet is canceled or over, nobody claims a batch for it, and neither it nor its preparations change, except that a canceled one can be restored before its date is over. A date is over once it has ended in the last time zone, 12 hours behind UTC.
+- Once a banquet is canceled or over, nobody claims a batch for it, and neither it nor its preparations change, except that a canceled one can be restored before its date is over. Its existing batches, and the portions that are lost with them, can still change. A date is over once it has ended in the last time zone, 12 hours behind UTC.
 - Only a coordinator or a chef changes a banquet, only a chef changes a preparation, and only a chef sets someone else's name.
 - Each change to a banquet, a preparation or a batch adds to its banquet's history, under the account of whoever made it, and no entry is ever changed. If a banquet is edited, moved, canceled or restored, an entry says so for each.
 
-Of the calls that the kitchen makes most, so that a server which refused everything wouldn't pass:
+Of the things that the kitchen does most:
 - A cook's or a chef's claim is accepted if the batch is needed, the banquet is open, they saw the recipe as it is, and it's within the limit. It adds just one batch, in their name, and changes no lost portions.
 - Its cook or a chef can always mark a batch made or not made, and can give it back or throw it out if they saw it as it is. No other batch changes. Marking one changes nothing that the portions are worked out from.
-- Throwing out a batch adds just what it takes to the lost portions of each direct base that has batches, and giving one back adds none. A chef can clear an open banquet's exactly when they saw the present number.
-- A coordinator's or a chef's counts for an open banquet are accepted exactly when there's one for each menu, they saw the present ones, and they're within the limit. They're saved as typed, and if they differ, the history gets their effects on that banquet's list.
+- Throwing out a batch adds just what it takes to the lost portions of each direct base that has batches, and giving one back adds none.
+- A chef can clear a base's lost portions exactly when its banquet is open and they saw the present number.
+- Counts are only accepted from a coordinator or a chef, for an open banquet, if there's one for each menu, they saw the present ones, and they're within the limit. That such counts are never refused is only tested.
+- Accepted counts are saved as they were sent. If any has changed, the history gets the effects on that banquet's list.
 
-Editing a preparation that has batches only gives it a different name if the call agrees to just that many batches. That the page asks first is only tested.
+A preparation that has batches is only renamed if the chef's request agrees to just that many batches. That the page asks first is only tested.
 
 ### Where the proofs stop
 - They take the word of Stet's libraries for how rows are stored, and for who is calling and in what role. They say nothing of a call that panics, or that the server turns away before it reaches this code, as when the disk is full.
-- They go by accounts. Two people who shared a name in an earlier release may still share it, and two different names can look alike.
+- They go by accounts. Two people who shared a name in an earlier release may still share it.
+- Which spellings count as the same name, for people and for preparations, is only tested. Two different names can look alike.
 - The rules are about changes. Nothing checks rows that an upgrade converts or another release saved.
-- They say nothing of a list that can't be worked out. Each count, edit and claim is checked against the limit as it's made, and that this is enough for every screen to open is only tested.
-- They end at what the server saves and at the sums. The page calls the same sums, but what it passes them and draws is only tested.
+- "Within the limit" means that the app's own check of the limit passes. For a banquet that has bases, it's only tested that this check refuses just what's over the limit given above. So it isn't proved that such a banquet's needed batches can be claimed.
+- They say nothing of a list that's too large to work out. Each count, edit and claim is checked against the limit as it's made, and that this is enough for every screen to open is only tested.
+- They end at what the server saves and at the sums. The page calls the same sums, but what it passes them, what it draws, and that it sends what was typed are only tested.
 
 The compiler also checks two limits in package.stet. No change skips the rules' proofs, and apart from signing in, only src/people.stet looks up accounts, where the email addresses are.
 
