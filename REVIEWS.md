@@ -30,3 +30,43 @@ These follow README.md and NOTES.md, but could hurt someone. I tried each.
 - A chain just under the limit, which was exact on the page. A banquet of 20 menus, 300 preparations and 2,000 batches opened in about 2 s, and removing one of its menus took 41 ms.
 
 I didn't try an upgrade from an earlier release's data, or a real mail relay.
+
+## 2027-01-09, a second review, at 2a646c5
+Three more bugs: one after an upgrade, and two in finding a preparation by its name. I saw each on the built server, and the last two in Chromium. The code hasn't changed since the review above, so its bug is still open.
+
+### Bug: a disabled chef gets back in by an invitation from before an upgrade
+- **Input.** On the build of 4dba82f, the last release that didn't withdraw invitations, the chef Di invites alt@example.com as a chef, and keeps the link. Start this release on the same data, and have the first chef disable Di. Then use the link.
+- **Right answer.** The link is refused, since NOTES.md says that an invitation is withdrawn when the chef who last sent it is disabled, with no exception for an earlier release. One that Di sent after the upgrade was refused.
+- **What it did.** The link worked. The new account signed in as a chef, and disabled the first chef, who was then locked out.
+
+This only affects a kitchen that upgrades from that release or the one before, and only for the week that a link lasts.
+
+### Bug: "Reuse" can't find a preparation whose name is part of eight others
+- **Input.** Load the sample, which has Red wine jus. On another banquet, list Lamb jus, Veal jus, Chicken jus, Duck jus, Madeira jus, Thyme jus and Port jus, and then Jus, with the note "Contains celery". On a third, press "Add preparation", and type `Jus` in "Reuse an earlier preparation".
+- **Right answer.** Jus is offered, since that's its whole name, and README.md says that a chef can reuse earlier preparations.
+- **What it did.** It offered just the other eight, with no sign that there were more. There's nothing more to type that would narrow the list, so Jus can't be reused. A chef who takes it for new types it again, without its note. Stock, after eight other stocks, went the same way.
+
+### Bug: a space after a name makes both searches say that there's no such preparation
+- **Input.** Load the sample. Type `Beurre blanc ` with a space at the end, as a phone's keyboard leaves after a suggested word, in "Find a preparation". Do the same in "Reuse" on another banquet.
+- **Right answer.** Both find Beurre blanc, as they do without the space. NOTES.md counts names that differ only in spacing as the same.
+- **What it did.** The list said "No preparation matches.", and "Reuse" said "None has that name."
+
+### For the owner to decide
+I tried each.
+1. **A screen that's open through an upgrade can say "Covered" wrongly.** I left a cook's tab open from 37428ac, the release before bases, and then added Stock as a base of Jus on this one. The tab went on following the counts, but showed Stock as "0 portions" and "Covered" when 2 batches were to start. Two minutes later it still gave no warning, and it only asked for a reload when the cook pressed "Claim a batch". A screen on the kitchen's wall is never pressed.
+2. **A stray click throws away a preparation's form.** Type "Contains nuts" in the note, and click beside the dialog or press Escape. It closes just as it does after Save, with no question, and the note is gone. A reload does keep the text.
+3. **A printed list can be short without saying so.** With "jus" in "Find a preparation", the sample's print layout has one of its seven cards. It leaves out the search field that would explain why.
+4. **Nobody on the page hears that an invitation bounced.** When the relay refuses the address, the invitation is accepted and the person stays "invited". Only the server's log tells of it.
+5. **A cook who's made a coordinator keeps their claim, and it isn't to check.** Its card says "Covered", though "My batches" has gone from their header.
+
+### What I tried
+I looked where the review above didn't, and found nothing else wrong.
+- Upgrades from four earlier releases, with tabs left open and forms half filled in. The banquet, its batches, its history and the accounts came through unchanged, and no old form dropped a link. Going back either started or was refused with a reason.
+- A mail relay of my own, without TLS or a login, that refused, deferred and hung, with a kill while mail was waiting. The waiting invitations arrived and worked, and a withdrawn one wasn't sent. Also odd addresses, inviting an active or disabled account, a link at the end of its week, and ADMIN_EMAIL set to an existing account.
+- Each of the store's files cut in half or missing, its folder reached through a link, and a second server on it. It either had the banquet intact or refused to start.
+- 2,000 banquets with 100,000 preparations, and a history of 1,553 entries read page by page. Each list came in under 0.1 s, and a restart took 0.3 s.
+- 49 pairs of an edit to a base and someone else's change to it meanwhile, in scenes. Each that I read kept both, asked which to keep, or was rightly refused.
+- In Chromium: double clicks on "Mark made" and on copying a banquet, nine tabs at once, two people sharing a device, the server down for a minute, far time zones, and German and Arabic numbers.
+- In scenes: a session that ends mid-form, "Mark made" while offline, and a screen that's left open until its banquet is over.
+
+I didn't try backups, or a browser other than Chromium, and I didn't check README.md's account of what's proved again.
