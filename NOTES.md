@@ -20,6 +20,7 @@ The list:
 - No preparation goes into itself, directly or through others, even if two chefs save at once.
 - Claiming a batch or marking it made never changes how many portions of any base are wanted.
 - A preparation that has no batches has no lost portions.
+- A count's field never holds a number that nobody entered or saved.
 - Nothing that's saved stops a screen from opening, and a cook can always mark, give back or throw out their batch.
 - Nobody claims a batch that isn't needed, so two cooks can't both take the last one.
 - A lower guest count never erases a cook's claim. No change to a banquet, its menus, its counts or its preparations touches a batch.
@@ -57,6 +58,7 @@ The list:
 - A claim is refused once if the chef has changed the preparation since the cook saw it.
 - All of a banquet's counts are saved together, and never over a change that the person hasn't seen.
 - Counts that are typed and not saved stay on that device, for that account, until they're saved or discarded.
+- A form takes no typing while it's being saved, and the page then quotes what it didn't take. A password isn't quoted, so its form says so while it waits. Guest counts that are opened during a save wait for it.
 - A banquet is over at noon UTC on the day after its date, when that day has ended everywhere. It can't be given a date that's over.
 - Once a banquet is canceled or over, only its existing batches can change, and the portions that are lost with them. A canceled one can be restored until its date is over. No banquet is ever deleted.
 - A banquet that's over can't be revived, even if its date was mistyped. A chef can copy it.

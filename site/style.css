@@ -19,3 +19,4 @@
 .sign-in-again::backdrop { background: var(--background) }
 fieldset[name=code] { display: contents }
 .short-form { max-width: 30rem }
+form:not([aria-busy]) .busy-note { display: none }

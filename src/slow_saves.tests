@@ -80,6 +80,21 @@ test "a look at the prep list during a slow save doesn't make it someone else's"
   })
 }
 
+test "counts that are typed after a save are kept until the next" {
+  play(() => {
+    k = gala()
+    tab = k.open(k.cora, "counts")
+    tab.type("Guests for Beef", "60")
+    tab.click("Save counts")
+    tab.type("Guests for Fish", "40")
+    wait(1s)
+    if each(true, false) { tab.reload() } else { tab.click("Prep list") }
+    tab.click("Guest counts")
+    tab.click("Save counts")
+    expect k.guests() == [60, 40] and complaints(tab) == ""
+  })
+}
+
 // ## Drawn runs on the counts
 
 type Row = Int where 0 <= it <= 1
@@ -259,5 +274,16 @@ test "so does a preparation's, if the chef goes back from its question" {
     wait(5s)
     tab.click("Go back")
     expect is_taken_or_refused(tab, "Name", "Gravy")
+  })
+}
+
+test "the next menu is one Tab away, once the last has been added" {
+  play(() => {
+    k = gala()
+    tab = k.open(k.cora, "counts")
+    tab.type("Menu", "Vegan")
+    tab.type("Guests", "5")
+    for key in ["enter", "tab"] { tab.press(key) }
+    expect k.guests() == [50, 22, 5] and tab.is_focused("Menu")
   })
 }

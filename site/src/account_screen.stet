@@ -2,7 +2,7 @@
 import editing { Draft }
 import widgets/toasts
 import ../../src/account
-import ./layout { Field, Shell }
+import ./layout { BusyNote, Field, Shell }
 
 view AccountScreen() at "/account" in Shell {
   live me = await Server.account.me()
@@ -15,13 +15,15 @@ view AccountScreen() at "/account" in Shell {
 
 view NameForm(name: account.UserName) {
   var draft = Draft.of(name)
+  var saves = 0
 
   <form
     class="card short-form"
     edits={edit @draft}
-    key="name"
+    key={@saves}
     on.submit={
       await Server.account.rename(form)
+      @saves += 1
       toasts.show("Your name has been changed.", kind: :success)
     }
   >
@@ -37,13 +39,16 @@ view NameForm(name: account.UserName) {
 
 view PasswordForm() {
   var is_changed = false
+  var saves = 0
 
   <form
     class="card short-form"
+    key={@saves}
     on.submit={
       @is_changed = false
       await Server.account.change_password(form)
       form.reset()
+      @saves += 1
       @is_changed = true
     }
   >
@@ -62,6 +67,7 @@ view PasswordForm() {
       autocomplete="new-password"
     />
     <button>"Change password"</button>
+    <BusyNote/>
     <p role="status">
       if @is_changed { "Your password has been changed." }
     </p>

@@ -18,12 +18,27 @@ import ./words
 pub view GuestCounts(board: Board) {
   var edited_id: Text? = none
 
+  // A form holds what's typed while it waits, and then enters it with no regard to what had been
+  // selected, so 40 over 46 could give 4640. Each save therefore replaces the form. The typing then
+  // has nowhere to go, and the page says that it wasn't taken.
+  var saves = 0
+
+  // A form that appeared during an earlier one's save would take that for someone else's change.
+  var is_behind = not Server.menus.set_counts.pending.is_empty()
+
+  task catch_up {
+    await until Server.menus.set_counts.pending.is_empty()
+    @is_behind = false
+  }
+
   if board.menus.is_empty() {
     <p class="empty">"Add the menus that guests can choose from, such as beef, fish and vegan."</p>
+  } else if @is_behind {
+    <p class="empty" role="status">"Saving the counts…"</p>
   } else {
-    <CountsForm board={board} on.edit_menu={@edited_id = value}/>
+    <CountsForm key={@saves} board={board} on.edit_menu={@edited_id = value} on.saved={@saves += 1}/>
   }
-  <section>
+  <section tabindex="-1">
     <h2>"Add a menu"</h2>
     <NewMenuForm banquet_id={board.id}/>
   </section>
@@ -32,7 +47,7 @@ pub view GuestCounts(board: Board) {
   }
 }
 
-view CountsForm(board: Board, on.edit_menu: Text) {
+view CountsForm(board: Board, on.edit_menu: Text, on.saved) {
   var draft = Draft.of(board.counts)
   live typed = board.menus.map(menu => as_typed(menu, @draft))
   live fits = limit.fits(board.lines, @typed)
@@ -47,6 +62,7 @@ view CountsForm(board: Board, on.edit_menu: Text) {
       @draft.menus.retain(count => board.menus.any(menu => count.menu_id.value() == menu.id))
       await Server.menus.set_counts(board.id, form)
       form.reset()
+      on.saved()
       toasts.show("The kitchen has the new counts.", kind: :success)
     }
   >

@@ -69,3 +69,8 @@ pub view Shell(children: view()) in Layout {
 // An input and its label. If what's typed is refused, Stet puts the reason after the label, inside
 // the div.
 pub view Field(label: Str, ...input) {<div><label>{label} <input .../></label></div>}
+
+// For a form that has a password, since Stet says nothing of a password that it didn't take.
+pub view BusyNote() {
+  <p class="muted busy-note">"Sending… This form takes no typing until that's done."</p>
+}

@@ -7,11 +7,15 @@ import ../../src/menus
 import ./layout { Field }
 
 pub view NewMenuForm(banquet_id: Text) {
+  var saves = 0
+
   <form
     class="new-menu"
+    key={@saves}
     on.submit={
       await Server.menus.add(banquet_id, form)
       form.reset()
+      @saves += 1
     }
   >
     <Field label="Menu" name="name" required autocomplete="off"/>

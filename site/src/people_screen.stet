@@ -79,11 +79,15 @@ view PersonMenu(person: Person) {
 }
 
 view InviteForm() {
+  var saves = 0
+
   <form
     class="short-form"
+    key={@saves}
     on.submit={
       await Server.people.invite(form)
       form.reset()
+      @saves += 1
       toasts.show("They'll get an email with a link to choose a password.", kind: :success)
     }
   >

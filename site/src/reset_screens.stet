@@ -1,22 +1,34 @@
 // A form that asks for a link by email, and the form that a reset link or an invitation opens.
 import router
 import ../../src/reset
-import ./layout { Field, Doorway }
+import ./layout { BusyNote, Field, Doorway }
 
 view ForgotPassword() at "/forgot-password" in Doorway {
+  var email = ""
   var is_sent = false
+  var saves = 0
 
   <title>"Forgot your password?"</title>
   <h1>"Forgot your password?"</h1>
   <form
     class="card"
+    key={@saves}
     on.submit={
       @is_sent = false
       await Server.reset.send_link(form)
       @is_sent = true
+      @saves += 1
     }
   >
-    <Field label="Email" name="email" type="email" required autocomplete="email" autofocus/>
+    <Field
+      label="Email"
+      name="email"
+      type="email"
+      value={edit @email}
+      required
+      autocomplete="email"
+      autofocus={@saves == 0}
+    />
     <button class="primary">"Send a link"</button>
     <p role="status">
       if @is_sent {
@@ -49,6 +61,7 @@ view ChoosePassword() at "/reset" in Doorway {
       <Field label="Password" name="password" type="password" required autocomplete="new-password"/>
       <button class="primary">"Set password"</button>
       <a href="/forgot-password">"Get a new link"</a>
+      <BusyNote/>
     </form>
   }
 }

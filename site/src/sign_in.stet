@@ -3,7 +3,7 @@ import calls
 import icons { Icon }
 import ../../share/joining { anyone_may_join }
 import ../../src/account
-import ./layout { Field }
+import ./layout { BusyNote, Field }
 
 pub view SignInForm() {
   var is_joining = false
@@ -29,6 +29,7 @@ pub view SignInForm() {
         <button class="primary">"Sign in"</button>
         // This loads a new page, so that SignInAgain doesn't stay over it.
         <a href="/forgot-password" rel="external">"Forgot your password?"</a>
+        <BusyNote/>
       </form>
     }
     if anyone_may_join {
