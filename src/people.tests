@@ -1,8 +1,9 @@
 import tasks
 import test_tabs { css }
+import server/saved_state
 import server/scenarios { TestClient, anonymous, checkpoint, kill, start, wait }
 import ./account { mailed_code, signed_in }
-import ./main { play }
+import ./main { play, play_after }
 import ./people
 import ./reset
 import ./roles { Role }
@@ -131,6 +132,56 @@ test "of two chefs who disable each other at once, one is left" with scenarios {
     }))
 
     expect chefs.count(chef => chef.post_call(Server.people.list()).status() == 200) == 1
+  })
+}
+
+// ## After an upgrade
+
+// Leaves Al's invitations as an earlier release did, which didn't record who sent one.
+fn forget_what_al_sent() {
+  {
+    with saved_state.Store = database.open(state.store_options) {
+      database.change(rules.no_caller(), (db, _) => {
+        for id, inviter_id in db.inviters.all().to_map() {
+          if account.name_of(db, inviter_id) == "al" { db.inviters.remove(id) }
+        }
+      })
+    }
+  } catch e {
+    panic("{e}")
+  }
+}
+
+// Returns the link's code.
+fn send_link(chef: TestClient, name: Str, role: Role) -> Text {
+  since = checkpoint()
+  chef.send(Server.people.invite(name, "{name}@example.com", role))
+  mailed_code(name, since)
+}
+
+fn is_accepted(code: Str) -> Bool {
+  anonymous().post_call(Server.reset.set_password(code, "a-password")).status() == 200
+}
+
+test "an invitation whose sender isn't known is withdrawn at the start, and can be sent again"
+    with scenarios {
+  play_after(forget_what_al_sent, () => {
+    ((al, al_id), admin) = (invited("al", :chef), signed_in("admin"))
+    (old_code, recorded_code) = (send_link(al, "alt", :chef), send_link(admin, "cy", :cook))
+    expect is_accepted(send_link(al, "bo", :cook))
+    start([])
+    for name in ["al", "bo"] {
+      expect signed_in(name).send(Server.account.me()).name == name
+    }
+
+    if each(true, false) { admin.send(Server.people.set_disabled(al_id, true)) }
+    expect not is_accepted(old_code)
+    expect admin.send(Server.people.list()).map(it => it.name) == ["Chef", "al", "cy", "bo"]
+
+    new_code = send_link(admin, "alt", :cook)
+    if each(true, false) { start([]) }
+    expect not is_accepted(old_code) and is_accepted(new_code) and is_accepted(recorded_code)
+    expect signed_in("alt").send(Server.account.me()).role is :cook
   })
 }
 
