@@ -187,9 +187,10 @@ test "an invitation whose sender isn't known is withdrawn at the start, and can 
 
 // ## Drawn runs
 
-// Ann and Bo start as chefs, and invite the newcomers. The first chef does the rest.
-type Host = ann | bo
-type Newcomer = di | ed
+// The hosts start as chefs, and invite the newcomers. The first chef does the rest. At a restart,
+// Al's invitations are as an earlier release left them.
+type Host = ann | bo | al
+type Newcomer = di | ed | flo
 
 type Step =
   | invite(Host, Newcomer, Role)
@@ -215,15 +216,12 @@ fn Office.is_chef(self, host: Host) -> Bool { not @demoted.has(host) and not @di
 fn Office.take_step(edit self, admin: TestClient, step: Step) {
   match step {
     :invite(host, newcomer, role) if @is_chef(host) and not @joined.has(newcomer) => {
-      (name, since) = (newcomer.name, checkpoint())
-      signed_in(host.name).send(Server.people.invite(name, "{name}@example.com", role))
-      @links[newcomer] = Link { host, code: mailed_code(name, since) }
+      @links[newcomer] = Link { host, code: send_link(signed_in(host.name), newcomer.name, role) }
     }
     :invite(_, _, _) => {}
     :accept(newcomer) => {
       link = @links.swap_remove(newcomer) else return
-      reply = anonymous().post_call(Server.reset.set_password(link.code, "a-password"))
-      expect (reply.status() == 200) == link.is_good
+      expect is_accepted(link.code) == link.is_good
       if link.is_good { @joined.add(newcomer) }
     }
     :set_role(host, role) => {
@@ -241,24 +239,27 @@ fn Office.take_step(edit self, admin: TestClient, step: Step) {
   }
 
   for newcomer in @links.keys() {
-    if not @is_chef(@links[newcomer].host) { @links[newcomer].is_good = false }
+    host = @links[newcomer].host
+    if not @is_chef(host) or (step is :restart and host is :al) { @links[newcomer].is_good = false }
   }
 }
 
-test "an invitation works just if its latest sender has been a chef ever since" (steps: Steps)
+test "an invitation works just if its latest sender is known to have stayed a chef" (steps: Steps)
     with scenarios {
   set_time_limit(5m)
-  play(() => {
+  play_after(forget_what_al_sent, () => {
     admin = signed_in("admin")
     for host in Host.all { _ = invited(host.name, :chef) }
-    opening: List<Step> = [:invite(:ann, :di, :chef), :invite(:bo, :ed, :cook)]
+    opening: List<Step> = [
+      :invite(:al, :flo, :chef), :restart, :invite(:ann, :di, :chef), :invite(:bo, :ed, :cook),
+    ]
     var office = Office {}
     for step in opening + steps + Newcomer.all.map(it => Step.accept(it)) {
       office.take_step(admin, step)
     }
 
     // Those who joined stay, whatever has become of their host, and nobody else is left waiting.
-    newcomers = admin.send(Server.people.list())[3..].map(it => (it.name, it.is_disabled))
+    newcomers = admin.send(Server.people.list())[4..].map(it => (it.name, it.is_disabled))
     expect newcomers.sorted()
       == Newcomer.all.filter(it => office.joined.has(it)).map(it => (Text(it.name), false))
   })
