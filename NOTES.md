@@ -6,7 +6,7 @@ None.
 ## Rules that must always hold
 Who may do what:
 - Only people whom a chef has invited get in. They all see every banquet, and only chefs see email addresses.
-- An invitation that hasn't been accepted is withdrawn when the chef who last sent it is disabled or demoted.
+- An invitation that hasn't been accepted is withdrawn when the chef who last sent it is disabled or demoted, whichever release sent it. So one whose sender wasn't recorded is withdrawn when the server starts.
 - Nobody takes a name that another account has, even an invited or disabled one.
 - Only a coordinator or a chef adds or changes a banquet, its menus or its guest counts.
 - Only a chef lists, changes or removes a preparation, or clears its lost portions.

@@ -24,6 +24,7 @@ fn main() {
   with saved_state.Store = database.open(state.store_options) {
     // After a deploy, a returning visitor then downloads only what has changed in the scripts.
     earlier_pages.remember(edit page, database.upload_folder().path)
+    people.withdraw_invitations_from_unknown()
     people.add_first_chef()
     people.catch_up_on_disabled()
 

@@ -7,6 +7,7 @@ import server/backend { After, Staff, Tx }
 import server/members
 import server/password_reset
 import server/rules
+import server/saved_state
 import ./account
 import ./account { UserName }
 import ./account_mail
@@ -51,6 +52,19 @@ pub fn catch_up_on_disabled() {
     )
   }
 }
+
+// An earlier release didn't record who sent an invitation, so it would outlast its sender.
+pub fn withdraw_invitations_from_unknown() {
+  for member in database.members().list().items {
+    if not member.invited or database.state().inviters.has(member.id) { continue }
+    database.change(
+      rules.no_caller(),
+      (db, tx) => withdraw_invitation(members.allowed_by_app(), edit db, edit tx, member.id),
+    )
+  }
+}
+
+pub fn has_account(tx: saved_state.Tx, id: Str) -> Bool { tx.members.get(id) is not none }
 
 fn note_disabled(edit db: State, id: Str, is_disabled: Bool) {
   if is_disabled { db.disabled.put(id, ()) } else { db.disabled.remove(id) }
@@ -99,7 +113,7 @@ Invitation is backend.Change {
 
 // Removes someone who hasn't accepted, which ends their link and frees their address.
 export mutation withdraw(staff: Staff, edit db: State, edit tx: Tx, id: Text) {
-  withdraw_invitation(staff, edit db, edit tx, id)
+  withdraw_invitation(members.as_staff(staff), edit db, edit tx, id)
 }
 
 export mutation set_role(staff: Staff, edit db: State, edit tx: Tx, id: Text, role: Role) {
@@ -138,13 +152,13 @@ fn withdraw_invitations_from(staff: Staff, edit db: State, edit tx: Tx, chef_id:
     }
 
     if inviter_id == chef_id and tx.members.get(id)?.invited == true {
-      withdraw_invitation(staff, edit db, edit tx, id)
+      withdraw_invitation(members.as_staff(staff), edit db, edit tx, id)
     }
   }
 }
 
-fn withdraw_invitation(staff: Staff, edit db: State, edit tx: Tx, id: Str) {
-  members.withdraw_invitation(edit tx, id, members.as_staff(staff), database)
+fn withdraw_invitation(permission: members.Permission, edit db: State, edit tx: Tx, id: Str) {
+  members.withdraw_invitation(edit tx, id, permission, database)
   db.names.remove(id)
   db.inviters.remove(id)
   db.disabled.remove(id)

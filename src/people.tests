@@ -185,6 +185,26 @@ test "an invitation whose sender isn't known is withdrawn at the start, and can 
   })
 }
 
+// The rules' own tests have no accounts, so this one needs a store.
+fn try_removing_names() {
+  {
+    with saved_state.Store = database.open(state.store_options) {
+      for id in database.state().names.all().keys() {
+        expect database.change(rules.no_caller(), (db, _) => { db.names.remove(id) }) fails _
+      }
+    }
+  } catch e {
+    panic("{e}")
+  }
+}
+
+test "the server can't remove the name of someone who still has an account" with scenarios {
+  play_after(try_removing_names, () => {
+    start([])
+    expect signed_in("admin").send(Server.account.me()).name == "Chef"
+  })
+}
+
 // ## Drawn runs
 
 // The hosts start as chefs, and invite the newcomers. The first chef does the rest. At a restart,

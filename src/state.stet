@@ -8,6 +8,7 @@ import ../share/demand { Menu, Recipe }
 import ../share/events { Event }
 import ../share/values { Name, Note }
 import ./changes
+import ./people
 import ./roles { Role }
 import ./spelling
 
@@ -213,7 +214,11 @@ pub State is saved_state.Stored {
     same_preparations = changes.same_preparations(before, after)
     same_batches = changes.same_batches(before, after)
 
-    only_own_name = names.all_changes(before.names, (member_id, _, _) => member_id == tx.user_id)
+    // A name goes with its account, even if it's the server that withdraws an invitation.
+    only_own_name = names.all_changes(before.names, (member_id, _, name) => {
+      member_id == tx.user_id or (name is none and not people.has_account(tx, member_id))
+    })
+
     kept_names = tx.keeps_rule("only a chef can set someone else's name", only_own_name or is_chef)
     proved require kept_names
 
