@@ -1,6 +1,6 @@
 import calls { Seen }
 import test_tabs { css }
-import server/scenarios
+import server/scenarios { start }
 import ../share/events { Event }
 import ./account { signed_in }
 import ./kitchen { Kitchen, dinner, dinner_with_stock, gala, march, on_card }
@@ -108,10 +108,10 @@ fn copy_of(k: Kitchen) -> Kitchen {
 }
 
 // The batch size and the note that "Reuse" fills in.
-fn reused_jus(k: Kitchen) -> (Text, Text) {
+fn reused(k: Kitchen, name: Str) -> (Text, Text) {
   tab = k.open(k.chef)
   tab.click("Add preparation")
-  tab.type("Reuse an earlier preparation", "jus")
+  tab.type("Reuse an earlier preparation", name)
   tab.click(css("[role=option]"))
   filled_in = (tab.value("Portions that one batch makes"), tab.value("Note for the cooks"))
   tab.click("Cancel")
@@ -124,16 +124,59 @@ test "the version that a chef last wrote is reused, so an allergy note isn't los
     (second, third) = (empty_banquet(first), empty_banquet(first))
     second.add_preparation("Jus", 20, [1])
     first.edit_preparation("Jus", jus => { jus.note = "Contains celery" })
-    expect reused_jus(third) == ("20", "Contains celery")
+    expect reused(third, "jus") == ("20", "Contains celery")
     expect copy_of(second).line("Jus").recipe.note == ""
-    expect reused_jus(third) == ("20", "Contains celery")
+    expect reused(third, "jus") == ("20", "Contains celery")
     second.edit_preparation("Jus", jus => { jus.uses[0].portions = 2 })
-    expect reused_jus(third) == ("20", "Contains celery")
+    expect reused(third, "jus") == ("20", "Contains celery")
     second.add_preparation("Gravy", 20, [1])
     _ = second.chef.send(second.linking("Jus", "Gravy", 5))
-    expect reused_jus(third) == ("20", "Contains celery")
+    expect reused(third, "jus") == ("20", "Contains celery")
     second.edit_preparation("Jus", jus => { jus.batch_size = 25 })
-    expect reused_jus(third) == ("25", "")
+    expect reused(third, "jus") == ("25", "")
+  })
+}
+
+fn known_names(k: Kitchen) -> List<Text> {
+  k.chef.send(Server.templates.known_recipes()).map(recipe => Text(recipe.name))
+}
+
+fn remove_menu(k: Kitchen, name: Str) {
+  k.set_counts(k.guests().map(_ => 0))
+  going = k.chef.send(Server.menus.preparations_to_agree(k.id, k.menu(name).id))
+  k.chef.send(Server.menus.remove(k.id, Seen.of(k.menu(name)), going))
+}
+
+test "a note is still reused once its preparation has been taken off, with its menu or by hand" {
+  play(() => {
+    a = gala()
+    a.add_preparation("Chowder", 10, [0, 1])
+    (b, empty) = (copy_of(a), empty_banquet(a))
+    b.edit_preparation("Chowder", chowder => { chowder.note = "Contains shellfish" })
+    _ = copy_of(b)
+    if each(true, false) { remove_menu(b, "Fish") } else { b.remove_preparation("Chowder") }
+    expect b.board().lines.is_empty() and reused(empty, "Chowder") == ("10", "Contains shellfish")
+    start([])
+    _ = copy_of(a)
+    expect reused(empty, "Chowder") == ("10", "Contains shellfish")
+  })
+}
+
+test "a version stays under a name that it has left, for as long as a banquet lists that name" {
+  play(() => {
+    a = gala()
+    (b, empty) = (empty_banquet(a), empty_banquet(a))
+    a.add_preparation("Chowder", 10, [0, 1])
+    b.add_preparation("Chowder", 12, [1])
+    b.edit_preparation("Chowder", chowder => { chowder.note = "Contains milk" })
+    b.edit_preparation("Chowder", chowder => { chowder.name = "Bisque" })
+    for name in ["Chowder", "Bisque"] { expect reused(empty, name) == ("12", "Contains milk") }
+    b.remove_preparation("Bisque")
+    expect known_names(a) == ["Chowder"]
+    a.edit_preparation("Chowder", chowder => { chowder.note = "Contains cod" })
+    expect reused(empty, "Chowder") == ("10", "Contains cod")
+    a.remove_preparation("Chowder")
+    expect known_names(a).is_empty()
   })
 }
 
