@@ -239,42 +239,52 @@ type Few = Int where 1 <= it <= 4
 type Tweak = name(Sauce) | note(Few) | size(Few) | portions(Few)
 
 // A number picks one of the listings, and wraps around.
-type Step = add(Sauce) | tweak(Few, Tweak) | remove(Few) | copy_banquet(Few) | load_sample
+type Step =
+  | add(Sauce)
+  | tweak(Few, Tweak)
+  | remove(Few)
+  | remove_menu(Few)
+  | copy_banquet(Few)
+  | load_sample
+
 type Steps = List<Step> where it.size <= 12
 
 // A sauce on a banquet of its own.
-data Listing { k: Kitchen, sauce: Sauce, note: Text, size: Int, is_written: Bool }
+data Listing { k: Kitchen, sauce: Sauce, note: Text, size: Int }
 
-// The listings are in the order that they were listed or last written.
-fn take_step(edit listings: List<Listing>, home: Kitchen, step: Step) {
+// The listings are in the order that they were listed. `written` has all that a chef has written.
+fn take_step(edit listings: List<Listing>, edit written: List<Listing>, home: Kitchen, step: Step) {
   match step {
     :add(sauce) => {
       k = empty_banquet(home)
       k.add_preparation(sauce.text, 20, [1])
-      listings.push(Listing { k, sauce, note: "", size: 20, is_written: true })
+      listings.push(Listing { k, sauce, note: "", size: 20 })
+      written.push(listings[listings.size - 1])
     }
     :load_sample => {
       k = Kitchen { ..home, id: home.chef.send(Server.templates.add_sample()) }
       note = "Reduce by two thirds, and mount at service."
-      listings.push(Listing { k, sauce: :jus, note, size: 30, is_written: false })
+      listings.push(Listing { k, sauce: :jus, note, size: 30 })
     }
     _ if listings.is_empty() => {}
     :copy_banquet(pick) => {
       original = copy listings[pick % listings.size]
-      listings.push(Listing { ..original, k: copy_of(original.k), is_written: false })
+      listings.push(Listing { ..original, k: copy_of(original.k) })
     }
     :remove(pick) => {
       Listing { k, sauce, .. } = listings.remove(pick % listings.size)
       line = k.line(sauce.text)
       k.chef.send(Server.preparations.remove(line.id, Seen.of(line.recipe)))
     }
+    :remove_menu(pick) => {
+      k = listings.remove(pick % listings.size).k
+      remove_menu(k, k.board().menus[0].name)
+    }
     :tweak(pick, tweak) => {
       at = pick % listings.size
       listing = tweaked(listings[at], tweak)
-      if version(listing) != version(listings[at]) {
-        _ = listings.remove(at)
-        listings.push(Listing { ..listing, is_written: true })
-      }
+      if version(listing) != version(listings[at]) { written.push(listing) }
+      listings[at] = listing
     }
   }
 }
@@ -299,17 +309,25 @@ fn version(listing: Listing) -> (Text, Text, Int) {
   (listing.sauce.text, listing.note, listing.size)
 }
 
-test "each name's latest written version is offered, or else its latest copy" (steps: Steps) {
+test "each listed name's latest written version is offered, or else its latest copy" (
+  steps: Steps,
+) {
   set_time_limit(5m)
   play(() => {
     home = gala()
-    var listings = List<Listing>()
+    var listings = List<Listing>(), written = List<Listing>()
     opening: List<Step> = [:load_sample, :add(:jus), :add(:loud_jus)]
-    for step in opening + steps {
-      take_step(edit listings, home, step)
+    closing: List<Step> = [:remove(2), :remove_menu(1)]
+    for step in opening + steps + closing {
+      take_step(edit listings, edit written, home, step)
       expected = [1, 2].filter_map(sense => {
         alike = listings.filter(it => it.sauce.sense == sense)
-        version(alike.last_where(it => it.is_written) else try alike.last())
+        last_listed = try alike.last()
+        latest = written.last_where(it => it.sauce.sense == sense) else last_listed
+
+        // It's spelled as on a banquet that still lists it.
+        spelled = written.last_where(it => alike.any(listing => listing.k.id == it.k.id))
+        (Text((spelled else last_listed).sauce.text), copy latest.note, latest.size)
       })
 
       offered = home.chef.send(Server.templates.known_recipes())
