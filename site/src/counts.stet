@@ -36,7 +36,12 @@ pub view GuestCounts(board: Board) {
   } else if @is_behind {
     <p class="empty" role="status">"Saving the counts…"</p>
   } else {
-    <CountsForm key={@saves} board={board} on.edit_menu={@edited_id = value} on.saved={@saves += 1}/>
+    <CountsForm
+      key={@saves}
+      board={board}
+      on.edit_menu={@edited_id = value}
+      on.saved={@saves += 1}
+    />
   }
   <section tabindex="-1">
     <h2>"Add a menu"</h2>
