@@ -29,6 +29,7 @@ The list:
 - Removing a menu takes off nothing that a remaining menu or preparation uses.
 - Just the preparations that the question named are taken off with a menu, together with it or not at all.
 - The preparations that stay when a menu is removed keep their portions and their batches to start.
+- While any banquet lists a name, "Reuse" on a banquet without it finds it by that name, with the note that a chef last wrote under it.
 - Nobody claims a batch for a banquet that's canceled or over.
 - No screen calls a preparation or a banquet covered while it has a batch to check.
 - Disabling someone, moving a banquet or renaming a preparation never removes a batch or changes the batches still needed.
@@ -68,7 +69,7 @@ The list:
 - The chef is asked first if any would go, with their names in the list's order. Agreeing removes nothing, and says why, if different ones would go by then, or one of them has been renamed. The history has the menu, and then each preparation.
 - A banquet's menus have different names, and so do its preparations, ignoring case, spacing and invisible characters. So "Short rib" and "shortrib" are the same name.
 - Only a chef copies a banquet or loads the sample. A copy has the menus and preparations, linked to each other in the same way, with every count at 0, no batches and nothing lost.
-- Of the preparations that share a name, "Reuse" offers the one that a chef most recently added by hand, or whose name, note or batch size they most recently changed. A copy, the sample or a change to only the menus, links and portions never displaces that, and "Reuse" brings no menus or links along. If there are only copies, it offers the last that was listed. So it does among those from an earlier release, unless their history shows which was written last.
+- A chef *writes* a preparation by adding it by hand, or by changing its name, note or batch size. For each name that some banquet lists, "Reuse" offers the note and batch size that were last written under it, even if that preparation has since been taken off or renamed. The name is spelled as on a banquet that still lists it. A copy, the sample or a change to only the menus, links and portions never displaces that, and "Reuse" brings no menus or links along. If there are only copies, it offers the last that was listed. So it does among those from an earlier release, unless their history shows which was written last.
 - A new account needs no second chef's approval. Once its invitation is accepted, it stays even if the chef who sent that leaves. The other chefs see it under People, and can disable it.
 - Anyone can change their own name, and the history shows people by their present names. An entry from an earlier release may still give a batch's cook by the name that they had then.
 - People's names are compared as menus' are. Those who already share one may keep it, and an invitation can be sent again under its own. A chef who's added at start-up always gets in, as "Chef" or, if that's taken, "Chef 2" and so on.

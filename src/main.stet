@@ -14,6 +14,7 @@ import server/saved_state
 import ./people
 import ./routes
 import ./state { database }
+import ./templates
 
 fn main() {
   system.private_file_modes()  // so that this machine's other users can't read what it saves
@@ -27,6 +28,7 @@ fn main() {
     people.withdraw_invitations_from_unknown()
     people.add_first_chef()
     people.catch_up_on_disabled()
+    templates.catch_up_on_written()
 
     // Up to four cores serve requests. They share what's provided above, and each has its own
     // copy of anything that's created inside this call (stet doc SERVICE.cores).

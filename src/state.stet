@@ -6,7 +6,7 @@ import server/saved_state
 import server/store
 import ../share/demand { Menu, Recipe }
 import ../share/events { Event }
-import ../share/values { Name, Note }
+import ../share/values { BatchSize, Name, Note }
 import ./changes
 import ./people
 import ./roles { Role }
@@ -61,6 +61,8 @@ pub PreparationIndexes is store.Indexes<Text, Preparation> {
     @banquet.add(preparation.banquet_id)
   }
 }
+
+pub data Version { note: Note, batch_size: BatchSize }
 
 // A batch is claimed until it has a `made_at`. Once it's made, `postponements` is how many its
 // banquet had when it was last known to be good. So a move needn't touch any batch.
@@ -121,6 +123,10 @@ pub type State {
   pub preparations: store.Table<Text, Preparation, store.InMemory, PreparationIndexes> =
     store.Table(),
   pub batches: store.Table<Text, Batch, store.InMemory, BatchIndexes> = store.Table(),
+
+  // By a name's `spelling.name_key`, what a chef last wrote under it. That outlasts the
+  // preparation.
+  pub last_written: store.Table<Text, Version> = store.Table(),
 
   // By a base's id, its lost portions. They aren't in its row, since only a chef changes that.
   pub lost: store.Table<Text, Size> = store.Table(),
@@ -206,6 +212,7 @@ pub State is saved_state.Stored {
       disabled: _,
       banquets: _,
       preparations: _,
+      last_written: _,
       lost: _,
     } = after
 

@@ -1,10 +1,11 @@
 import calls { Seen }
 import test_tabs { css }
+import server/saved_state
 import server/scenarios { start }
 import ../share/events { Event }
 import ./account { signed_in }
 import ./kitchen { Kitchen, dinner, dinner_with_stock, gala, march, on_card }
-import ./main { play }
+import ./main { play, play_after }
 import ./menus
 
 with scenarios, test_tabs
@@ -147,13 +148,19 @@ fn remove_menu(k: Kitchen, name: Str) {
   k.chef.send(Server.menus.remove(k.id, Seen.of(k.menu(name)), going))
 }
 
+// Lists Chowder with no note, and returns a copy on which it has one. That's copied in turn.
+fn copy_with_shellfish(a: Kitchen) -> Kitchen {
+  a.add_preparation("Chowder", 10, [0, 1])
+  b = copy_of(a)
+  b.edit_preparation("Chowder", chowder => { chowder.note = "Contains shellfish" })
+  _ = copy_of(b)
+  b
+}
+
 test "a note is still reused once its preparation has been taken off, with its menu or by hand" {
   play(() => {
     a = gala()
-    a.add_preparation("Chowder", 10, [0, 1])
-    (b, empty) = (copy_of(a), empty_banquet(a))
-    b.edit_preparation("Chowder", chowder => { chowder.note = "Contains shellfish" })
-    _ = copy_of(b)
+    (b, empty) = (copy_with_shellfish(a), empty_banquet(a))
     if each(true, false) { remove_menu(b, "Fish") } else { b.remove_preparation("Chowder") }
     expect b.board().lines.is_empty() and reused(empty, "Chowder") == ("10", "Contains shellfish")
     start([])
@@ -177,6 +184,26 @@ test "a version stays under a name that it has left, for as long as a banquet li
     expect reused(empty, "Chowder") == ("10", "Contains cod")
     a.remove_preparation("Chowder")
     expect known_names(a).is_empty()
+  })
+}
+
+// Leaves the data as an earlier release did, where a version was only in its preparation.
+fn forget_what_was_written() {
+  {
+    with saved_state.Store = database.open(state.store_options) {
+      database.change(rules.no_caller(), (db, _) => db.last_written.clear())
+    }
+  } catch e {
+    panic("{e}")
+  }
+}
+
+test "a note that was written before an upgrade is still reused if it's taken off afterward" {
+  play_after(forget_what_was_written, () => {
+    b = copy_with_shellfish(gala())
+    start([])
+    remove_menu(b, "Fish")
+    expect reused(b, "Chowder") == ("10", "Contains shellfish")
   })
 }
 
@@ -225,6 +252,19 @@ test "an earlier release's versions go by its history, or else by which was list
     list_jus(edit db, "9", :copied)
     for id in db.preparations.all().keys() { tell(edit db, id, :portions_changed("Jus")) }
     expect offered(db, db.preparations.all().values()) == expected
+  }
+}
+
+test "an upgrade only keeps such a version if the history has it as the last to be written" {
+  cases: List<(List<Past>, Int)> = [
+    ([:added, :copied], 1),
+    ([:added, :copied, :edited(1)], 1),
+    ([:copied, :copied], 0),
+    ([:added, :added, :edited(0)], 0),
+  ]
+
+  for (past, kept) in cases {
+    expect written_but_not_noted(earlier_release(past)).size == kept
   }
 }
 
