@@ -159,6 +159,9 @@ fn withdraw_invitations_from(staff: Staff, edit db: State, edit tx: Tx, chef_id:
 
 fn withdraw_invitation(permission: members.Permission, edit db: State, edit tx: Tx, id: Str) {
   members.withdraw_invitation(edit tx, id, permission, database)
+
+  // The proofs of the rules need to know that the account has gone.
+  if has_account(tx, id) { panic("withdrawing an invitation removes its account") }
   db.names.remove(id)
   db.inviters.remove(id)
   db.disabled.remove(id)
