@@ -1,0 +1,70 @@
+// Finding a preparation by its name, on the list and in "Reuse".
+import test_tabs { BrowserTab, css }
+import server/scenarios
+import ./banquets { Details }
+import ./kitchen { Kitchen, gala, march }
+import ./main { play }
+import ./menus
+import ./templates
+
+with scenarios, test_tabs
+
+// Opens the form for a new preparation, on a new banquet.
+fn open_reuse(k: Kitchen) -> BrowserTab {
+  id = k.cora.send(Server.banquets.add(Details { name: "Ball", date: march(9) }))
+  k.cora.send(Server.menus.add(id, "Beef", 10))
+  tab = k.chef.open_tab("/banquets/{id}")
+  tab.click("Add preparation")
+  tab
+}
+
+fn offered(tab: BrowserTab, typed: Str) -> List<Text> {
+  tab.type("Reuse an earlier preparation", typed)
+  tab.texts(css("[role=option]")).map(option => Text(option.cut(',').0))
+}
+
+test "a whole name is offered first, however many others it's part of" {
+  play(() => {
+    k = gala()
+    _ = k.chef.send(Server.templates.add_sample())
+    others = ["Lamb", "Veal", "Chicken", "Duck", "Madeira", "Thyme", "Port"].map(it => "{it} jus")
+    for name in others + ["Jus"] { k.add_preparation(name, 20, [1, 0]) }
+    k.edit_preparation("Jus", jus => { jus.note = "Contains celery" })
+    tab = open_reuse(k)
+    expect offered(tab, "Duck") == ["Duck jus"] and tab.count(css(".left-out")) == 0
+    shown = offered(tab, each("Jus", "jus "))
+    expect shown[..2] == ["Jus", "Red wine jus"] and shown[2..] == others[..6]
+    expect tab.texts(css(".left-out")) == ["1 more match isn't shown."]
+    tab.click("Jus, in batches of 20")
+    expect tab.value("Note for the cooks") == "Contains celery"
+  })
+}
+
+fn found(tab: BrowserTab, typed: Str) -> List<Text> {
+  tab.type("Find a preparation", typed)
+  tab.texts(css("article h3"))
+}
+
+test "both searches ignore spacing, and spaces alone are an empty search" {
+  play(() => {
+    home = gala()
+    k = Kitchen { ..home, id: home.chef.send(Server.templates.add_sample()) }
+    expect found(k.open(k.bo), " ").size == 7
+    k.add_preparation("Crème brûlée", 20, [1, 0, 0, 0])
+    (list, reuse) = (k.open(k.bo), open_reuse(k))
+    cases: List<(Text, List<Text>)> = [
+      ("Beurre blanc ", ["Beurre blanc"]),
+      (" beurre", ["Beurre blanc"]),
+      ("Beurre  blanc", ["Beurre blanc"]),
+      ("beurreblanc", ["Beurre blanc"]),
+      ("Beurre noir", []),
+      ("creme brulee ", ["Crème brûlée"]),
+    ]
+
+    for (typed, names) in cases {
+      expect found(list, typed) == names and offered(reuse, typed) == names
+    }
+
+    expect offered(reuse, " ").size == 8
+  })
+}
