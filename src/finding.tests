@@ -5,6 +5,7 @@ import ./banquets { Details }
 import ./kitchen { Kitchen, gala, march }
 import ./main { play }
 import ./menus
+import ./spelling { Unseen }
 import ./templates
 
 with scenarios, test_tabs
@@ -66,5 +67,48 @@ test "both searches ignore spacing, and spaces alone are an empty search" {
     }
 
     expect offered(reuse, " ").size == 8
+  })
+}
+
+// ## Drawn searches
+
+// `typed` counts as the same name. `part` is a piece of it, without its accents.
+table Dish | listed: Str    | typed: Str           | part: Str {
+  stock    | "Stock"        | "STOCK"              | "toc"
+  custard  | "Crème brûlée" | "cre\u{300}mebrûlée" | "eme bru"
+  sauce    | "Weiße Soße"   | "WEISSE SOSSE"       | "e soß"
+}
+
+type Rivals = Int where 7 <= it <= 10
+type Gaps = List<(u8, Unseen)> where 1 <= it.size <= 3
+
+fn with_gaps(text: Str, gaps: Gaps) -> Text {
+  var pieces = List<Text>()
+  for char in text.chars { pieces.push("{char}") }
+  for (at, gap) in gaps { pieces.insert(Int(at) % (pieces.size + 1), gap.text) }
+  pieces.join("")
+}
+
+test "a name finds its own preparation first, and every match is shown or counted" (
+  dish: Dish,
+  rivals: Rivals,
+  gaps: Gaps,
+) {
+  set_time_limit(5m)
+  play(() => {
+    k = gala()
+    others = List.filled_by(rivals, i => "{dish.listed} {i}")
+    matches = others + [Text(dish.listed)]
+    for name in matches + ["Rolls"] { k.add_preparation(name, 20, [1, 0]) }
+    (list, reuse) = (k.open(k.bo), open_reuse(k))
+    for (text, in_order) in [
+      (dish.typed, [Text(dish.listed)] + others),
+      (dish.part, copy matches),
+    ] {
+      typed = with_gaps(text, gaps)
+      expect found(list, typed) == matches and offered(reuse, typed) == in_order[..8]
+      left_out = reuse.texts(css(".left-out")).sum(it => it.cut(' ').0.to_int() else -1)
+      expect 8 + left_out == matches.size
+    }
   })
 }

@@ -1,5 +1,5 @@
 // Spaces, soft hyphens, joiners and marks of direction, which come along with pasted text.
-table Unseen       | text: Str {
+pub table Unseen   | text: Str {
   space            | " "
   tab              | "\t"
   no_break_space   | "\u{a0}"
