@@ -3,10 +3,10 @@ import calls { Edit }
 import error
 import server/backend { Password, Session, User }
 import ../share/joining { anyone_may_join }
+import ../share/spelling
 import ./access { Duty }
 import ./account_mail
 import ./roles { Role }
-import ./spelling
 import ./state { database, State }
 
 pub type UserName = state.UserName

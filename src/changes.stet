@@ -3,9 +3,9 @@
 import server/saved_state { Tx }
 import ../share/bases
 import ../share/events { BatchStep, Event }
+import ../share/spelling
 import ./preparations
 import ./roles { Role }
-import ./spelling
 import ./state { Banquet, Batch, Entry, Preparation, State }
 
 pub fn is_chef(tx: Tx) -> Bool { tx.role >= Role.chef.rank() }

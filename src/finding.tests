@@ -1,11 +1,11 @@
 // Finding a preparation by its name, on the list and in "Reuse".
 import test_tabs { BrowserTab, css }
 import server/scenarios
+import ../share/spelling { Unseen }
 import ./banquets { Details }
 import ./kitchen { Kitchen, gala, march }
 import ./main { play }
 import ./menus
-import ./spelling { Unseen }
 import ./templates
 
 with scenarios, test_tabs

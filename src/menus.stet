@@ -5,13 +5,13 @@ import ../share/demand { Menu }
 import ../share/effects
 import ../share/events { CountChange, MenuChange }
 import ../share/limit
+import ../share/spelling
 import ../share/values { Guests, Name, Note }
 import ./access
 import ./history
 import ./menu_removal { Going, are_taken_off, going_with, is_used, tells }
 import ./preparations
 import ./roles
-import ./spelling
 import ./state { Banquet, State }
 
 pub data Count { key menu_id: Text, guests: Guests }

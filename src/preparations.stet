@@ -3,6 +3,7 @@ import calls { Edit, Seen }
 import server/backend { Now, Tx, User }
 import ../share/bases
 import ../share/demand { Line, Menu, Recipe }
+import ../share/spelling
 import ../share/tally { Tally }
 import ../share/limit
 import ../share/recipe_form { RecipeForm }
@@ -10,7 +11,6 @@ import ../share/values { Name }
 import ./access
 import ./history
 import ./roles
-import ./spelling
 import ./state { Banquet, Origin, Preparation, State, Version }
 
 export mutation add(user: User, edit db: State, edit tx: Tx, banquet_id: Text, typed: RecipeForm) {

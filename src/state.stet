@@ -6,11 +6,11 @@ import server/saved_state
 import server/store
 import ../share/demand { Menu, Recipe }
 import ../share/events { Event }
+import ../share/spelling
 import ../share/values { BatchSize, Name, Note }
 import ./changes
 import ./people
 import ./roles { Role }
-import ./spelling
 
 // A form shows the message that follows each `where`.
 pub type UserName = Text

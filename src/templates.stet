@@ -2,11 +2,11 @@
 import server/backend { Tx, User }
 import server/rules
 import ../share/demand { Line, Menu, Recipe }
+import ../share/spelling
 import ./access
 import ./banquets { Details }
 import ./preparations
 import ./sample
-import ./spelling
 import ./state { database, Origin, Preparation, State }
 
 // Returns the new banquet's id. Its counts start at 0, so that nobody cooks for the old numbers.
