@@ -70,6 +70,8 @@ The list:
 - A banquet's menus have different names, and so do its preparations, ignoring case, spacing and invisible characters. So "Short rib" and "shortrib" are the same name.
 - Only a chef copies a banquet or loads the sample. A copy has the menus and preparations, linked to each other in the same way, with every count at 0, no batches and nothing lost.
 - A chef *writes* a preparation by adding it by hand, or by changing its name, note or batch size. For each name that some banquet lists, "Reuse" offers the note and batch size that were last written under it, even if that preparation has since been taken off or renamed. The name is spelled as on a banquet that still lists it. A copy, the sample or a change to only the menus, links and portions never displaces that, and "Reuse" brings no menus or links along. If there are only copies, it offers the last that was listed. So it does among those from an earlier release, unless their history shows which was written last.
+- "Find a preparation" and "Reuse" find any part of a name, ignoring case, accents, spacing and invisible characters. Spaces alone are an empty search.
+- "Reuse" offers up to eight matches, and says how many it left out. The one whose whole name was typed comes first, and the rest are in the order that they were listed.
 - A new account needs no second chef's approval. Once its invitation is accepted, it stays even if the chef who sent that leaves. The other chefs see it under People, and can disable it.
 - Anyone can change their own name, and the history shows people by their present names. An entry from an earlier release may still give a batch's cook by the name that they had then.
 - People's names are compared as menus' are. Those who already share one may keep it, and an invitation can be sent again under its own. A chef who's added at start-up always gets in, as "Chef" or, if that's taken, "Chef 2" and so on.

@@ -1,9 +1,9 @@
 // The prep list, which has a card for each preparation.
 import icons { Icon }
-import text_search
 import ../../share/demand { Need }
 import ../../src/board { Board }
 import ./history { LatestChange }
+import ./name_search { Term }
 import ./overview { Overview }
 import ./prep_card { PrepCard, is_done }
 import ./preparation_forms { NewPreparationDialog, PreparationDialog }
@@ -30,8 +30,9 @@ view Preparations(board: Board, needs: List<Need>) {
   var is_adding = false
   var edited_id: Text? = none
   live awaited = waiting.awaited_bases(needs, board)
+  live sought = Term(@search)
   live shown = needs.filter(need => {
-    text_search.contains(need.line.recipe.name, @search)
+    @sought.is_in(Term(need.line.recipe.name))
       and not (@hides_finished and is_finished(need, board))
   })
 
@@ -56,7 +57,7 @@ view Preparations(board: Board, needs: List<Need>) {
     <p class="empty">"The chef hasn't listed any preparations yet."</p>
   } else if @shown.is_empty() {
     <p class="empty">
-      if @search.is_blank() { "{all_made(board)}" } else { "No preparation matches." }
+      if @sought.is_empty() { "{all_made(board)}" } else { "No preparation matches." }
     </p>
   }
   <div class="cards">
