@@ -18,6 +18,19 @@ NOTES.md has the rules.
 - The app doesn't follow which pot went into which. So a base's batch that's thrown out stops counting in full, even if some of it had already been used.
 - A chain of bases can be of any length, but a banquet that has bases can come to at most 1,000,000,000,000,000 portions in all. That counts what would be lost if every started batch were thrown out, so there's always room to do that. A count, an edit or a claim that would pass the limit is refused.
 
+## Other limits
+- **After an upgrade, reload every open screen.** One that's left open goes on following the counts, but may wrongly say "Covered", and gives no warning until someone presses a button.
+- A cook can clear their own batch to check, by marking it not made and then made.
+- A cook who marks a made batch not made, and then gives it back, adds nothing to its bases' lost portions.
+- The chef isn't told when a preparation stays for its batches after its menu goes. It then can't be edited without ticking a menu or a preparation that doesn't use it.
+- Two different names can look alike, as with a Cyrillic о, so one person's batches and changes can seem to be another's.
+- A click beside a preparation's form, or Escape, throws away what was typed without asking.
+- A list that's printed while "Find a preparation" has text has only the cards that match, and doesn't say so.
+- Only the server's log tells of an invitation that bounced. People still shows it as "invited".
+- A cook who's made a coordinator keeps their claims, which aren't to check, though "My batches" goes from their header.
+- What's typed in a form while it's being saved isn't taken. The page says so, and it has to be typed again.
+- If a menu is added while there are unsaved counts, the next "Save counts" is stopped once to say that something has changed, even for the person who added it.
+
 ## Starting it
 
     ADMIN_EMAIL=you@example.com ADMIN_PASSWORD=a-long-password stet run --watch
@@ -70,7 +83,7 @@ Of every change that the server can save, where each is also checked as it's sav
 - Nobody takes a name that another account has.
 - No banquet is deleted, or given a date that's over. A menu that has guests isn't removed.
 - Once a banquet is canceled or over, nobody claims a batch for it, and neither it nor its preparations change, except that a canceled one can be restored before its date is over. Its existing batches, and the portions that are lost with them, can still change. A date is over once it has ended in the last time zone, 12 hours behind UTC.
-- Only a coordinator or a chef changes a banquet, only a chef changes a preparation, and only a chef sets someone else's name.
+- Only a coordinator or a chef changes a banquet, only a chef changes a preparation, and only a chef sets someone else's name, or removes it while they have an account.
 - Each change to a banquet, a preparation or a batch adds to its banquet's history, under the account of whoever made it, and no entry is ever changed. If a banquet is edited, moved, canceled or restored, an entry says so for each.
 
 Of the things that the kitchen does most:
@@ -103,17 +116,20 @@ Drawn runs compare the server with a plain model of several banquets (src/whiteb
 - The order of the list, the batches shown under each preparation, the list of banquets, and a cook's own batches.
 
 Other drawn runs cover:
-- That an invitation works just if its sender has been a chef ever since.
+- That an invitation works just if its sender is known to have been a chef ever since.
+- That after a slow save, each count's field has what was last entered, or else what was saved and a notice, and that the next save takes one press.
 - That the forms for counts and preparations save what they show, while someone else changes the menus or the other preparations.
 - That a chain of four at the limit can have every batch thrown out, and still be worked out.
 - That no screen says all is well while some guests have nothing listed, or while a batch is to check, and that each gives the right number to check.
-- Which version of a preparation "Reuse" offers.
+- Which version of a preparation "Reuse" offers, even once that has been taken off or renamed.
+- That both searches ignore spacing and invisible characters, and that "Reuse" offers a whole name first and counts what it leaves out.
 
 Scenes cover:
 - Everything on the page, including the figures that it shows, the preview of a count, which cards are waiting for a base, and the question before a menu is removed.
 - That "My batches" leaves out a disabled cook's claim when it suggests giving one back.
 - Signing in, invitations, which role each person has, and that a free name is accepted.
-- Cooks whom an earlier release disabled.
+- Typing in the other forms while they're being saved.
+- Cooks whom an earlier release disabled, and the invitations and notes that it saved.
 - That strangers and people who have left get nothing, and that each role is refused what isn't theirs. These tests find the routes by themselves.
 - That only chefs can tell someone's email address, from any reply or refusal.
 - People acting at once, screens that are out of date, lost replies, crashes and restarts. The usual tests try each race in only about ten orders, and `stet test --for 5m` tries more.
@@ -132,3 +148,9 @@ For a hosting service, run `stet release --verify --target x86_64-linux-gnu` and
 - DATA is the folder that it saves in, which has to be on a disk that lasts. After the first start, set DATA_THERE=1, so that it won't start empty if that disk is missing. Back it up with `out/backup --from FOLDER --to NEW_FOLDER`, and never with cp.
 - ADMIN_EMAIL and ADMIN_PASSWORD add the first chef. Without them the server starts, but nobody can sign in. Use an address that's yours, since its mail can reset the password. Any chef can demote or disable the others. If no chef can sign in, a new address adds another.
 - Invitations and forgotten passwords go by mail. SMTP is the mail relay's HOST:PORT, and SMTP_LOGIN is user:password@HOST if it needs a login. MAIL_FROM is the sender's address, and SITE_URL is where a mail's links lead.
+
+### Upgrading
+- **Reload every open screen afterward,** including any on the kitchen's wall.
+- The server withdraws each invitation that hasn't been accepted if the saved data doesn't say who sent it, as with 4dba82f and earlier. It does so as it starts, before any link can be used, and a chef can invite that person again. Accepted accounts and all other invitations stay.
+- "Reuse" doesn't get back a version that was taken off or renamed under a release that didn't keep those.
+- Take a backup first. A release from before "Reuse" kept its versions refuses data that has them.
