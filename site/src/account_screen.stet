@@ -15,7 +15,7 @@ view AccountScreen() at "/account" in Shell {
 
 view NameForm(name: account.UserName) {
   var draft = Draft.of(name)
-  var saves = 0
+  var saves = 0  // Each one replaces the form, as counts.stet explains.
 
   <form
     class="card short-form"
@@ -39,7 +39,7 @@ view NameForm(name: account.UserName) {
 
 view PasswordForm() {
   var is_changed = false
-  var saves = 0
+  var saves = 0  // Each one replaces the form, as counts.stet explains.
 
   <form
     class="card short-form"

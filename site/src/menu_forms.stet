@@ -7,7 +7,7 @@ import ../../src/menus
 import ./layout { Field }
 
 pub view NewMenuForm(banquet_id: Text) {
-  var saves = 0
+  var saves = 0  // Each one replaces the form, as counts.stet explains.
 
   <form
     class="new-menu"

@@ -79,7 +79,7 @@ view PersonMenu(person: Person) {
 }
 
 view InviteForm() {
-  var saves = 0
+  var saves = 0  // Each one replaces the form, as counts.stet explains.
 
   <form
     class="short-form"

@@ -6,7 +6,7 @@ import ./layout { BusyNote, Field, Doorway }
 view ForgotPassword() at "/forgot-password" in Doorway {
   var email = ""
   var is_sent = false
-  var saves = 0
+  var saves = 0  // Each one replaces the form, as counts.stet explains.
 
   <title>"Forgot your password?"</title>
   <h1>"Forgot your password?"</h1>
