@@ -2,7 +2,7 @@
 
 A banquet prep list that turns changing guest numbers into only the extra batches needed, allowing for what cooks have already made or started.
 
-- **The chef** lists each banquet's preparations, with the portions that one batch makes and the menus and other preparations that use it. They can reuse earlier ones, or copy a whole banquet. A copy has its original's notes, even if a newer one, such as an allergy note, has been written on another banquet.
+- **The chef** lists each banquet's preparations, with the portions that one batch makes and the menus and other preparations that use it. They can reuse earlier ones, or copy a whole banquet.
 - **The coordinator** changes how many guests want each menu. They see how many more would fit before the kitchen needs another batch, and what a new count would do before they save it.
 - **Cooks** claim batches and mark them made. Their list follows the counts by itself, and shows what's still needed, any surplus, and what the latest count changed.
 
@@ -20,6 +20,7 @@ NOTES.md has the rules.
 
 ## Other limits
 - **After an upgrade, reload every open screen.** One that's left open goes on following the counts, but may wrongly say "Covered", and gives no warning until someone presses a button.
+- A copy of an old banquet has its old notes, and nothing says that a newer one, such as an allergy note, was written on another banquet.
 - A cook can clear their own batch to check, by marking it not made and then made.
 - A cook who marks a made batch not made, and then gives it back, adds nothing to its bases' lost portions.
 - The chef isn't told when a preparation stays for its batches after its menu goes. It then can't be edited without ticking a menu or a preparation that doesn't use it.

@@ -1,4 +1,5 @@
 # Reviews
+Nothing below is still open. The four bugs are fixed, and so is the note that left "Reuse". The owner let the other cases stand, and README.md gives them as limits.
 
 ## 2027-01-09, at e226a1b
 One bug, in the form for the counts. I found none in the sums, in removing a menu, or in who may do what.
