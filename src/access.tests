@@ -6,7 +6,6 @@ import server/two_worlds
 import ../share/recipe_form { MenuUse, RecipeForm }
 import ./account { joined, mailed_code, signed_in }
 import ./banquets
-import ./batches
 import ./kitchen { Kitchen, gala, march }
 import ./menus
 import ./main { play }
@@ -83,8 +82,8 @@ test "nor can anyone tell the address of a cook who is at work" with scenarios {
         () => start_work(k, "amy"),
       )
 
-      expect k.bo.send(Server.batches.set_made(k.stage(0).id, true)) fails _
-      expect k.cora.send(Server.batches.remove(Seen.of(k.stage(0)))) fails _
+      expect k.mark_made(k.bo, 0) fails _
+      expect k.remove_batch(k.cora, 0) fails _
       expect k.bo.send(Server.account.sign_in("ann@example.com", "a-wrong-one")) fails _
 
       // These have too many inputs for the test to try every pair, so here are the real ones.
@@ -181,7 +180,7 @@ fn claim_batches(chef: TestClient, name: Str, cooks: [TestClient]) {
   edit_and_remove_a_dip(k)
 
   chef.send(k.claiming("Jus"))
-  chef.send(Server.batches.set_made(k.stage(cooks.size).id, true))
+  k.mark_made(chef, cooks.size)
   k.move_by(1)
   chef.send(k.still_good(cooks.size))
 }
@@ -191,8 +190,6 @@ fn edit_and_remove_a_dip(k: Kitchen) {
   k.chef.send(Server.menus.add(k.id, "Fish", 5))
   uses = k.board().menus.map(menu => MenuUse { menu_id: menu.id, is_used: menu.name == "Fish" })
   k.chef.send(Server.preparations.add(k.id, RecipeForm { name: "Dip", batch_size: 20, uses }))
-  (id, saved) = (k.line("Dip").id, RecipeForm(k.line("Dip").recipe, k.board().menus))
-  typed = RecipeForm { ..saved, batch_size: 30 }
-  _ = k.chef.send(Server.preparations.update(id, Edit.of(saved, typed)))
-  k.chef.send(Server.preparations.remove(id, Seen.of(k.line("Dip").recipe)))
+  k.edit_preparation("Dip", dip => { dip.batch_size = 30 })
+  k.remove_preparation("Dip")
 }

@@ -48,7 +48,7 @@ test "the list shows each banquet's guests, and its batches" {
       == ["Saturday, March 6, 2027 · 72 guests", "No preparations yet"]
     k.add_preparation("Jus", 20, [1, 0])
     k.add_preparation("Butter", 15, [0, 1])
-    for _ in 0..3 { k.bo.send(k.claiming("Jus")) }
+    k.claim_three(k.bo, "Jus")
     k.set_counts([10])
     wait(15s)
 

@@ -4,7 +4,6 @@ import tasks
 import test_tabs { BrowserTab, css }
 import server/scenarios { wait }
 import ../share/recipe_form { BatchUse, RecipeForm }
-import ./batches
 import ./history
 import ./kitchen { Kitchen, dinner, dinner_with_stock, on_card }
 import ./main { play }
@@ -70,7 +69,7 @@ test "batches to spare still need their base, until they're given back" {
       == ["85 portions, in batches of 40", "Surplus of 35 portions"]
     expect mine.count(css("p.warning")) == 0
 
-    k.bo.send(Server.batches.remove(Seen.of(k.stage(0))))
+    k.remove_batch(k.bo, 0)
     wait(15s)
     expect stock(tab, ".demand, .surplus")
       == ["70 portions, in batches of 40", "Surplus of 50 portions, with 1 whole batch to spare"]
@@ -290,17 +289,17 @@ test "two chefs who tick the same preparation are asked which amount to keep" {
 
 // ## Waiting
 
-fn verdicts(k: Kitchen) -> List<Text> { k.open(k.cora).texts(css(".verdict")) }
+fn all_verdicts(k: Kitchen) -> List<Text> { k.open(k.cora).texts(css(".verdict")) }
 
 test "a claim waits for a base that isn't covered, and can be made all the same" {
   play(() => {
     k = dinner_with_stock()
     k.bo.send(k.claiming("Jus"))
-    expect verdicts(k) == ["2 to start", "2 to start", "3 to start"]
+    expect all_verdicts(k) == ["2 to start", "2 to start", "3 to start"]
     for _ in 0..2 { k.bo.send(k.claiming("Jus")) }
-    expect verdicts(k) == ["Waiting for Stock", "2 to start", "3 to start"]
+    expect all_verdicts(k) == ["Waiting for Stock", "2 to start", "3 to start"]
     k.claim_three(k.cy, "Stock")
-    expect verdicts(k) == ["Covered", "2 to start", "Covered"]
+    expect all_verdicts(k) == ["Covered", "2 to start", "Covered"]
     k.set_disabled("cy", true)
 
     tab = k.open(k.bo)
@@ -309,7 +308,7 @@ test "a claim waits for a base that isn't covered, and can be made all the same"
       tab.click("Mark made: Jus batch {number}")
     }
 
-    expect verdicts(k) == ["Covered", "2 to start", "3 batches to check"]
+    expect all_verdicts(k) == ["Covered", "2 to start", "3 batches to check"]
   })
 }
 
@@ -320,12 +319,12 @@ test "a base that's waiting isn't covered either, and a card names each that it 
     k.add_base("Roux", 9, [("Jus", 1)])
     k.claim_three(k.bo, "Jus")
     k.claim_three(k.cy, "Stock")
-    expect verdicts(k)[..3] == ["Waiting for Stock and Roux", "2 to start", "Waiting for Bones"]
-    for at in 3..6 { k.cy.send(Server.batches.set_made(k.stage(at).id, true)) }
-    expect verdicts(k)[..3] == ["Waiting for Roux", "2 to start", "Covered"]
+    expect all_verdicts(k)[..3] == ["Waiting for Stock and Roux", "2 to start", "Waiting for Bones"]
+    for at in 3..6 { k.mark_made(k.cy, at) }
+    expect all_verdicts(k)[..3] == ["Waiting for Roux", "2 to start", "Covered"]
 
     // A batch to check matters more.
     k.set_disabled("bo", true)
-    expect verdicts(k)[0] == "3 batches to check"
+    expect all_verdicts(k)[0] == "3 batches to check"
   })
 }

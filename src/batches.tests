@@ -21,7 +21,7 @@ fn with_jus() -> Kitchen {
 test "batches can be claimed until none is needed, and again when the count goes up" {
   play(() => {
     k = with_jus()
-    for _ in 0..3 { k.bo.send(k.claiming("Jus")) }
+    k.claim_three(k.bo, "Jus")
     expect k.cy.send(k.claiming("Jus")) fails e and e.message.starts_with("No more Jus is needed.")
     k.set_counts([60])
     expect k.cy.send(k.claiming("Jus")) fails _
@@ -111,7 +111,7 @@ test "a lower count erases no claim, even when the menu is removed and the serve
     kill()
     start([])
     expect k.cooks() == ["bo", "cy"]
-    k.bo.send(Server.batches.set_made(k.stage(0).id, true))
+    k.mark_made(k.bo, 0)
     expect k.stage(0).is_made and not k.stage(1).is_made
   })
 }
@@ -133,14 +133,14 @@ test "only its cook or a chef can change a batch, and only they can claim one" {
     expect anonymous().send(k.claiming("Jus")) fails e and e.kind is :signed_out
     k.bo.send(k.claiming("Jus"))
     for other in [copy k.cy, copy k.cora] {
-      expect other.send(Server.batches.set_made(k.stage(0).id, true)) fails e
+      expect k.mark_made(other, 0) fails e
         and e.message == "That's bo's batch. Only they or a chef can change it."
-      expect other.send(Server.batches.remove(Seen.of(k.stage(0)))) fails e and e.kind is :forbidden
+      expect k.remove_batch(other, 0) fails e and e.kind is :forbidden
     }
 
-    k.chef.send(Server.batches.set_made(k.stage(0).id, true))
+    k.mark_made(k.chef, 0)
     expect k.cooks() == ["bo"]
-    k.chef.send(Server.batches.remove(Seen.of(k.stage(0))))
+    k.remove_batch(k.chef, 0)
     expect k.cooks().is_empty()
   })
 }
@@ -150,25 +150,18 @@ test "a batch isn't given back from a screen that doesn't yet show it as made" {
     k = with_jus()
     k.bo.send(k.claiming("Jus"))
     seen = k.stage(0)
-    k.bo.send(Server.batches.set_made(seen.id, true))
+    k.mark_made(k.bo, 0)
     expect k.chef.send(Server.batches.remove(Seen.of(seen))) fails e
       and e.code == "changed_elsewhere"
     expect k.stage(0).is_made
   })
 }
 
-fn resize_jus(k: Kitchen, batch_size: Int) {
-  jus = k.line("Jus")
-  saved = RecipeForm(jus.recipe, k.board().menus)
-  typed = RecipeForm { ..saved, batch_size, note: "Changed" }
-  _ = k.chef.send(Server.preparations.update(jus.id, Edit.of(saved, typed)))
-}
-
 test "a cook who hasn't seen the chef's change doesn't claim a batch of it" {
   play(() => {
     k = with_jus()
     claiming = k.claiming("Jus")
-    resize_jus(k, 40)
+    k.edit_preparation("Jus", jus => { jus.batch_size = 40 })
     expect k.bo.send(claiming) fails e and e.message.starts_with("The chef has just changed Jus.")
   })
 }
@@ -177,14 +170,13 @@ test "a preparation that has batches can be edited, but not resized or removed" 
   play(() => {
     k = with_jus()
     k.bo.send(k.claiming("Jus"))
-    resize_jus(k, 20)
-    expect resize_jus(k, 40) fails e and e.message.contains("their size can't change")
-    jus = k.line("Jus")
-    expect k.chef.send(Server.preparations.remove(jus.id, Seen.of(jus.recipe))) fails e
-      and e.message.contains("has to stay on the list")
+    k.edit_preparation("Jus", jus => { jus.note = "Changed" })
+    expect k.edit_preparation("Jus", jus => { jus.batch_size = 40 }) fails e
+      and e.message.contains("their size can't change")
+    expect k.remove_preparation("Jus") fails e and e.message.contains("has to stay on the list")
 
-    k.bo.send(Server.batches.remove(Seen.of(k.stage(0))))
-    resize_jus(k, 40)
+    k.remove_batch(k.bo, 0)
+    k.edit_preparation("Jus", jus => { jus.batch_size = 40 })
   })
 }
 
@@ -222,11 +214,11 @@ test "the server agrees with a whiteboard through any run of counts and claims" 
           }
         }
         :mark(at, is_made) if at < whiteboard.size => {
-          k.chef.send(Server.batches.set_made(k.stage(at).id, is_made))
+          k.mark_made(k.chef, at, is_made: is_made)
           whiteboard[at].1 = is_made
         }
         :remove(at) if at < whiteboard.size => {
-          k.chef.send(Server.batches.remove(Seen.of(k.stage(at))))
+          k.remove_batch(k.chef, at)
           _ = whiteboard.remove(at)
         }
         else => continue

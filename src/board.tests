@@ -83,8 +83,8 @@ test "when the count falls the claims stay as surplus, and cover a later rise" {
 test "the gauge is drawn to scale" {
   play(() => {
     k = with_jus_and_rolls()
-    for _ in 0..3 { k.bo.send(k.claiming("Rolls")) }
-    k.bo.send(Server.batches.set_made(k.stage(0).id, true))
+    k.claim_three(k.bo, "Rolls")
+    k.mark_made(k.bo, 0)
     tab = k.open(k.bo)
     styles = ["made", "claimed", "cells", "mark"].map(part => {
       tab.attribute(css("[aria-label=Rolls] .gauge .{part}"), "style") else ""
@@ -175,7 +175,7 @@ test "a cook isn't told that everything is made while some guests have nothing l
     k = gala()
     k.add_preparation("Jus", 50, [1, 0])
     k.bo.send(k.claiming("Jus"))
-    k.bo.send(Server.batches.set_made(k.stage(0).id, true))
+    k.mark_made(k.bo, 0)
     tab = k.open(k.bo)
     tab.click("Hide finished")
     expect tab.texts(css(".empty")) == ["Nothing is listed for Fish. The rest is made."]
@@ -187,7 +187,7 @@ test "a batch shows when it was claimed, and then when it was made" {
     k = with_jus_and_rolls()
     for _ in 0..2 { k.bo.send(k.claiming("Jus")) }
     wait(20m)
-    k.bo.send(Server.batches.set_made(k.stage(0).id, true))
+    k.mark_made(k.bo, 0)
     wait(5m)
     tab = k.open(k.cy)
     tab.click(css("summary"))
@@ -226,7 +226,7 @@ test "each screen says that all is well just if every guest has something listed
     k.cora.send(Server.menus.add(k.id, "Vegan", 0))
     k.add_preparation("Jus", 100, [true, fish.uses_jus, vegan.uses_jus].map(it => Int(it)))
     k.bo.send(k.claiming("Jus"))
-    k.bo.send(Server.batches.set_made(k.stage(0).id, true))
+    k.mark_made(k.bo, 0)
     is_well = [fish, vegan].all(menu => menu.guests == 0 or menu.uses_jus)
 
     tab = k.open(k.cora, "counts")

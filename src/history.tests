@@ -1,14 +1,11 @@
 import calls { Edit, Seen }
 import test_tabs { BrowserTab, css }
 import server/scenarios { wait }
-import ../share/recipe_form { RecipeForm }
 import ./account
 import ./banquets { Details }
-import ./batches
 import ./kitchen { gala, march }
 import ./main { play }
 import ./menus
-import ./preparations
 
 with scenarios, test_tabs
 
@@ -19,9 +16,9 @@ test "the history says who did what, newest first" {
     k = gala()
     k.add_preparation("Jus", 20, [1, 0])
     for cook in [copy k.bo, copy k.cy] { cook.send(k.claiming("Jus")) }
-    for _ in 0..2 { k.bo.send(Server.batches.set_made(k.stage(0).id, true)) }
-    k.chef.send(Server.batches.remove(Seen.of(k.stage(1))))
-    k.bo.send(Server.batches.remove(Seen.of(k.stage(0))))
+    for _ in 0..2 { k.mark_made(k.bo, 0) }
+    k.remove_batch(k.chef, 1)
+    k.remove_batch(k.bo, 0)
     k.set_counts([72, 0])
     k.set_counts([72, 0])
     _ = k.cora.send(Server.menus.rename(k.id, k.menu("Fish").id, Edit.of("Fish", "Bass")))
@@ -86,17 +83,15 @@ test "the history has edits, removals and cancellations too" {
     k = gala()
     k.add_preparation("Jus", 20, [1, 0])
     k.bo.send(k.claiming("Jus"))
-    for is_made in [true, false] { k.bo.send(Server.batches.set_made(k.stage(0).id, is_made)) }
-    k.bo.send(Server.batches.remove(Seen.of(k.stage(0))))
-    (jus, details) = (k.line("Jus"), k.board().details)
-    saved = RecipeForm(jus.recipe, k.board().menus)
-    _ = k.chef.send(Server.preparations.update(jus.id, Edit.of(saved, RecipeForm {
-      ..saved,
-      name: "Gravy",
-      note: "Strain it.",
-    })))
+    for is_made in [true, false] { k.mark_made(k.bo, 0, is_made: is_made) }
+    k.remove_batch(k.bo, 0)
+    k.edit_preparation("Jus", jus => {
+      jus.name = "Gravy"
+      jus.note = "Strain it."
+    })
 
-    k.chef.send(Server.preparations.remove(jus.id, Seen.of(k.line("Gravy").recipe)))
+    k.remove_preparation("Gravy")
+    details = k.board().details
     for is_canceled in [true, false] {
       k.cora.send(Server.banquets.set_canceled(k.id, Seen.of(details), is_canceled))
     }
@@ -137,7 +132,7 @@ test "a cook whose batch the chef gave back is shown by their present name" {
     k = gala()
     k.add_preparation("Jus", 20, [1, 0])
     k.cy.send(k.claiming("Jus"))
-    k.chef.send(Server.batches.remove(Seen.of(k.stage(0))))
+    k.remove_batch(k.chef, 0)
     _ = k.cy.send(Server.account.rename(Edit.of("cy", "Cyrus")))
     expect entries(k.open(k.bo, "history"))[..2]
       == ["Chef gave back Cyrus's batch of Jus", "Cyrus claimed a batch of Jus"]

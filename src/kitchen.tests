@@ -132,7 +132,17 @@ pub fn Kitchen.claim_three(self, cook: TestClient, name: Str) {
 // The cook of each batch, by preparation and then from the oldest.
 pub fn Kitchen.cooks(self) -> List<Text> { @board().batches.map(batch => batch.cook) }
 
+// `at` counts the batches in that order too, here and below.
 pub fn Kitchen.stage(self, at: Int) -> Stage { @board().batches[at].stage }
+
+pub fn Kitchen.mark_made(self, person: TestClient, at: Int, is_made: Bool = true) {
+  person.send(Server.batches.set_made(@stage(at).id, is_made))
+}
+
+// Throws the batch out, or gives it back if it isn't made.
+pub fn Kitchen.remove_batch(self, person: TestClient, at: Int) {
+  person.send(Server.batches.remove(Seen.of(@stage(at))))
+}
 
 // Moves the banquet later, or earlier if `days` is below zero.
 pub fn Kitchen.move_by(self, days: Int) {

@@ -4,7 +4,6 @@ import test_tabs { css }
 import server/scenarios
 import ../share/limit
 import ../share/values { PerBatch }
-import ./batches
 import ./kitchen { Kitchen, dinner_with_stock, gala, on_card }
 import ./main { play }
 import ./preparations
@@ -76,8 +75,8 @@ test "a batch can always be thrown out, since it's only claimed if there's room 
     k.bo.send(k.claiming("A"))
     k.cy.send(k.claiming("B"))
     expect k.set_counts([2]) fails e and e.message == limit.refusal()
-    k.bo.send(Server.batches.set_made(k.stage(0).id, true))
-    k.bo.send(Server.batches.remove(Seen.of(k.stage(0))))
+    k.mark_made(k.bo, 0)
+    k.remove_batch(k.bo, 0)
     expect k.portions() == [1, 200_000, 20_000_000_000, 800_000_000_000_000]
 
     expect k.bo.send(k.claiming("A")) fails e and e.message == limit.refusal()

@@ -17,15 +17,15 @@ fn cooked() -> Kitchen {
   k = dinner_with_stock()
   k.claim_three(k.bo, "Jus")
   k.claim_three(k.cy, "Stock")
-  for at in 0..6 { k.chef.send(Server.batches.set_made(k.stage(at).id, true)) }
+  for at in 0..6 { k.mark_made(k.chef, at) }
   k
 }
 
 // Throws out the preparation's oldest batch, or gives it back if it isn't made.
 fn drop_one(k: Kitchen, name: Str) {
   id = k.line(name).id
-  batch = k.board().batches.first_where(it => it.preparation_id == id) else panic("it has none")
-  k.chef.send(Server.batches.remove(Seen.of(batch.stage)))
+  at = k.board().batches.find_where(it => it.preparation_id == id) else panic("it has none")
+  k.remove_batch(k.chef, at)
 }
 
 fn clearing(k: Kitchen) -> ExportCall<()> {
@@ -42,7 +42,7 @@ const for_batches = "Jus 3 batches × 15 + Soup 2 batches × 20"
 test "a batch that's thrown out has used up its base, until a chef clears that" {
   play(() => {
     k = cooked()
-    k.bo.send(Server.batches.remove(Seen.of(k.stage(0))))
+    k.remove_batch(k.bo, 0)
     expect on_card(k.open(k.bo), "Jus", ".verdict") == ["1 to start"]
     expect stock_card(k) == ["100 portions, in batches of 40", "Covered", "{for_batches} + 15 lost"]
 
@@ -75,7 +75,7 @@ test "a base that's started afresh has none lost" {
     k = cooked()
     for name in ["Jus", "Jus", "Jus", "Stock", "Stock"] { drop_one(k, name) }
     expect k.line("Stock").lost == 45
-    if each(false, true) { k.cy.send(Server.batches.set_made(k.stage(0).id, false)) }
+    if each(false, true) { k.mark_made(k.cy, 0, is_made: false) }
     drop_one(k, "Stock")
     expect stock_card(k) == ["85 portions, in batches of 40", "3 to start", for_batches]
     k.cy.send(k.claiming("Stock"))
@@ -87,7 +87,7 @@ test "nothing is lost by giving a claim back, or from a base that has no batches
   play(() => {
     k = dinner_with_stock()
     k.claim_three(k.bo, "Jus")
-    k.bo.send(Server.batches.set_made(k.stage(0).id, true))
+    k.mark_made(k.bo, 0)
     drop_one(k, "Jus")
     k.cy.send(k.claiming("Stock"))
     drop_one(k, "Jus")

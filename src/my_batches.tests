@@ -56,7 +56,7 @@ test "a cook isn't told to give back a sound claim while the only extra batch is
     if each("disabled", "put off") == "disabled" {
       k.set_disabled("bo", true)
     } else {
-      k.bo.send(Server.batches.set_made(k.stage(0).id, true))
+      k.mark_made(k.bo, 0)
       k.move_by(7)
     }
 

@@ -2,7 +2,6 @@ import test_tabs { css }
 import server/scenarios
 import ../share/recipe_form { MenuUse }
 import ../share/values
-import ./batches
 import ./kitchen { dinner, gala, on_card }
 import ./main { play }
 import ./menus
@@ -188,7 +187,7 @@ test "the chef is asked before batches are counted under a new name, and the his
     k = dinner()
     for at in 0..3 {
       k.bo.send(k.claiming("Jus"))
-      k.bo.send(Server.batches.set_made(k.stage(at).id, true))
+      k.mark_made(k.bo, at)
     }
 
     (tab, listing) = (k.open(k.chef), Server.history.list(k.id, false, none))

@@ -313,8 +313,7 @@ fn take_step(edit listings: List<Listing>, edit written: List<Listing>, home: Ki
     }
     :remove(pick) => {
       Listing { k, sauce, .. } = listings.remove(pick % listings.size)
-      line = k.line(sauce.text)
-      k.chef.send(Server.preparations.remove(line.id, Seen.of(line.recipe)))
+      k.remove_preparation(sauce.text)
     }
     :remove_menu(pick) => {
       k = listings.remove(pick % listings.size).k

@@ -10,12 +10,11 @@ import ./main { play, play_after }
 import ./state { database }
 import ./account { signed_in }
 import ./banquets { Details }
-import ./batches
 import ./calendar
 
 with scenarios, test_tabs
 
-fn verdicts(tab: BrowserTab) -> List<Text> { on_card(tab, "Jus", ".verdict") }
+fn jus_verdicts(tab: BrowserTab) -> List<Text> { on_card(tab, "Jus", ".verdict") }
 fn badges(tab: BrowserTab) -> List<Text> { tab.texts(css(".badge")) }
 
 // The reason on each row that's in view.
@@ -25,11 +24,11 @@ test "a disabled cook's claim is to check, until it's given back or made, or the
   play(() => {
     k = dinner()
     for cook in [copy k.bo, copy k.bo, copy k.cy] { cook.send(k.claiming("Jus")) }
-    k.bo.send(Server.batches.set_made(k.stage(0).id, true))
+    k.mark_made(k.bo, 0)
     (card, list) = (k.open(k.cy), k.cy.open_tab("/"))
     k.set_disabled("bo", true)
     wait(1s)
-    expect verdicts(card) == ["1 batch to check"] and badges(list) == ["1 batch to check"]
+    expect jus_verdicts(card) == ["1 batch to check"] and badges(list) == ["1 batch to check"]
     expect doubts(card) == ["bo's account is disabled"]
     expect card.texts(css(".stats dd")) == ["0", "2", "1", "0"]
     expect k.cy.send(k.claiming("Jus")) fails e and e.message.starts_with("No more Jus is needed.")
@@ -42,7 +41,7 @@ test "a disabled cook's claim is to check, until it's given back or made, or the
     }
 
     wait(1s)
-    expect verdicts(card) + badges(list)
+    expect jus_verdicts(card) + badges(list)
       == if ending == "give back" {
         ["1 to start", "1 batch to start"]
       } else {
@@ -63,7 +62,7 @@ test "a batch to check is shown beside those to start, and still is after a rest
       start([])
     }
 
-    expect verdicts(k.open(k.cy)) == ["2 to start", "1 batch to check"]
+    expect jus_verdicts(k.open(k.cy)) == ["2 to start", "1 batch to check"]
     expect badges(k.cy.open_tab("/")) == ["2 batches to start", "1 batch to check"]
   })
 }
@@ -92,7 +91,7 @@ test "so is the claim of a cook whom an earlier release disabled" {
 test "the preview of a count doesn't say that a batch to check covers it" {
   play(() => {
     k = dinner()
-    for _ in 0..3 { k.bo.send(k.claiming("Jus")) }
+    k.claim_three(k.bo, "Jus")
     k.set_disabled("bo", true)
     tab = k.open(k.cora, "counts")
     tab.type("Guests for Beef", "60")
@@ -106,8 +105,8 @@ test "the preview of a count doesn't say that a batch to check covers it" {
 // Cy has claimed all three batches, and made the first `made` of them.
 fn cooked_dinner(made: Int) -> Kitchen {
   k = dinner()
-  for _ in 0..3 { k.cy.send(k.claiming("Jus")) }
-  for at in 0..made { k.cy.send(Server.batches.set_made(k.stage(at).id, true)) }
+  k.claim_three(k.cy, "Jus")
+  for at in 0..made { k.mark_made(k.cy, at) }
   k
 }
 
@@ -118,9 +117,9 @@ test "the batches that were made before a banquet was put off are to check, and 
     k = cooked_dinner(2)
     k.move_by(35)
     tab = k.open(k.cy)
-    expect verdicts(tab) == ["2 batches to check"] and doubts(tab) == [put_off, put_off]
+    expect jus_verdicts(tab) == ["2 batches to check"] and doubts(tab) == [put_off, put_off]
     tab.click("Mark made: Jus batch 3")
-    expect verdicts(tab) == ["2 batches to check"] and doubts(tab) == [put_off, put_off]
+    expect jus_verdicts(tab) == ["2 batches to check"] and doubts(tab) == [put_off, put_off]
     expect on_card(tab, "Jus", ".batch strong, summary") == ["You", "You", "1 other batch made"]
     expect tab.texts(css(".stats dd")) == ["0", "0", "3", "0"]
     expect badges(k.bo.open_tab("/")) == ["2 batches to check"]
@@ -131,20 +130,20 @@ test "only a chef says that a batch is still good, and the history has it" {
   play(() => {
     k = cooked_dinner(2)
     k.move_by(35)
-    k.cy.send(Server.batches.set_made(k.stage(2).id, true))
+    k.mark_made(k.cy, 2)
     for person in [copy k.cy, copy k.cora] {
       expect not k.open(person).is_visible("Still good: Jus batch 1")
       expect person.send(k.still_good(0)) fails e and e.kind is :forbidden
     }
 
     // Nor can its cook get round that by marking it made again.
-    k.cy.send(Server.batches.set_made(k.stage(0).id, true))
+    k.mark_made(k.cy, 0)
     tab = k.open(k.chef)
     for button in ["Still good: Jus batch 1", "Throw out Jus batch 2", "Throw out"] {
       tab.click(button)
     }
 
-    expect verdicts(tab) == ["1 to start"] and doubts(tab).is_empty()
+    expect jus_verdicts(tab) == ["1 to start"] and doubts(tab).is_empty()
     tab.click("History")
     expect tab.texts(css(".history .what"))[..2]
       == ["Chef threw out cy's batch of Jus", "Chef marked cy's batch of Jus still good"]
@@ -157,15 +156,15 @@ test "a card isn't finished until its batches are checked, and each later date a
     k.move_by(7)
     (tab, card) = (k.open(k.chef), k.open(k.bo))
     tab.click("Hide finished")
-    expect verdicts(tab) == ["3 batches to check"] and not tab.is_visible("Everything is made.")
+    expect jus_verdicts(tab) == ["3 batches to check"] and not tab.is_visible("Everything is made.")
     for number in 1..=3 { tab.click("Still good: Jus batch {number}") }
-    expect verdicts(tab).is_empty() and tab.is_visible("Everything is made.")
+    expect jus_verdicts(tab).is_empty() and tab.is_visible("Everything is made.")
     k.move_by(-1)
     wait(1s)
-    expect verdicts(card) == ["Covered"]
+    expect jus_verdicts(card) == ["Covered"]
     k.move_by(1)
     wait(1s)
-    expect verdicts(card) == ["3 batches to check"] and verdicts(tab) == verdicts(card)
+    expect jus_verdicts(card) == ["3 batches to check"] and jus_verdicts(tab) == jus_verdicts(card)
   })
 }
 
@@ -218,7 +217,7 @@ test "a canceled banquet asks for no checks until it's restored" {
     tab = k.open(k.cora)
     expect on_card(tab, "Jus", ".verdict, .doubt, summary") == ["3 batches made"]
     tab.click("Restore")
-    expect verdicts(tab) == ["3 batches to check"]
+    expect jus_verdicts(tab) == ["3 batches to check"]
   })
 }
 
@@ -256,12 +255,12 @@ fn Stove.take_step(edit self, k: Kitchen, step: Step) {
       @pots.push(Pot { cook })
     }
     :mark(at, is_made) if at < @pots.size => {
-      k.chef.send(Server.batches.set_made(k.stage(at).id, is_made))
+      k.mark_made(k.chef, at, is_made: is_made)
       @pots[at].is_made = is_made
       if not is_made { @pots[at].is_old = false }
     }
     :remove(at) if at < @pots.size => {
-      k.chef.send(Server.batches.remove(Seen.of(k.stage(at))))
+      k.remove_batch(k.chef, at)
       _ = @pots.remove(at)
     }
     :need(needed) => {
@@ -308,10 +307,10 @@ fn Screens.compare(self, stove: Stove) {
   expect says(@card, "cover") == is_covered
   expect says(@preview, "cover") == (is_sound and has_guests)
   expect says(@unfinished, "is made.") == is_finished
-  expect verdicts(@unfinished) == if is_finished { [] } else { verdicts(@card) }
+  expect jus_verdicts(@unfinished) == if is_finished { [] } else { jus_verdicts(@card) }
 
   warning = "{reasons.size.with_noun("batch", "batches")} to check"
-  for shown in [badges(@list), verdicts(@card)] {
+  for shown in [badges(@list), jus_verdicts(@card)] {
     expect shown.filter(it => it.ends_with("to check")) == if is_sound { [] } else { [warning] }
   }
 
