@@ -36,10 +36,6 @@ test "a cook isn't offered a new banquet, and can't add one" {
   })
 }
 
-fn cancel(k: Kitchen, is_canceled: Bool) -> ExportCall<()> {
-  Server.banquets.set_canceled(k.id, Seen.of(k.board().details), is_canceled)
-}
-
 test "the list shows each banquet's guests, and its batches" {
   play(() => {
     k = gala()
@@ -86,7 +82,7 @@ test "a canceled banquet keeps its claims, and takes no more until it's restored
     k = gala()
     k.add_preparation("Jus", 20, [1, 0])
     k.bo.send(k.claiming("Jus"))
-    expect k.bo.send(cancel(k, true)) fails e and e.kind is :forbidden
+    expect k.set_canceled(k.bo, true) fails e and e.kind is :forbidden
     office = k.open(k.cora)
     office.click("More")
     office.click("Cancel banquet")
@@ -118,7 +114,7 @@ test "a banquet is over at noon UTC on the next day, and then only its batches c
     expect k.bo.send(k.claiming("Jus")) fails e and e.message == access.is_over
     expect k.set_counts([9]) fails e and e.message == access.is_over
     expect k.add_preparation("Dip", 5, [1, 1]) fails e and e.message == access.is_over
-    expect k.cora.send(cancel(k, true)) fails e and e.message == access.is_over
+    expect k.set_canceled(k.cora, true) fails e and e.message == access.is_over
     saved = k.board().details
     moving = Server.banquets.update(k.id, Edit.of(saved, Details { ..saved, date: march(20) }))
     expect k.cora.send(moving) fails e and e.message == access.is_over

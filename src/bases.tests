@@ -4,12 +4,10 @@ import tasks
 import test_tabs { BrowserTab, css }
 import server/scenarios { wait }
 import ../share/recipe_form { BatchUse, RecipeForm }
-import ./history
 import ./kitchen { Kitchen, dinner, dinner_with_stock, on_card }
 import ./main { play }
 import ./people
 import ./preparations
-import ./templates
 
 with scenarios, test_tabs
 
@@ -150,7 +148,7 @@ test "of two chefs who would make a loop between them, just one is accepted" {
 test "a preparation can't go into another banquet's, or one that has gone" {
   play(() => {
     k = dinner_with_stock()
-    other = Kitchen { ..k, id: k.chef.send(Server.templates.add_sample()) }
+    other = k.on_sample()
     preparation_id = each(other.line("Red wine jus").id, k.line("Soup").id)
     k.remove_preparation("Soup")
     users = [BatchUse { preparation_id, portions: 1 }]
@@ -165,8 +163,7 @@ test "saving a base as it was changes nothing, even if a preparation that used i
     k = dinner_with_stock()
     k.remove_preparation("Soup")
     k.edit_preparation("Stock", _ => {})
-    expect k.bo.send(Server.history.list(k.id, false, none)).entries[0].event
-      == :preparation_removed("Soup")
+    expect k.entries()[0].event == :preparation_removed("Soup")
   })
 }
 
@@ -175,8 +172,7 @@ test "saving a base as it was changes nothing, even if a preparation that used i
 test "the chef ticks the preparations that use a base, and both cards say so" {
   play(() => {
     k = dinner()
-    tab = k.open(k.chef)
-    tab.click("Add preparation")
+    tab = k.open_new_preparation()
     tab.type("Name", "Stock")
     tab.type("Portions that one batch makes", "40")
     tab.click("Jus")

@@ -107,7 +107,7 @@ test "a lower count erases no claim, even when the menu is removed and the serve
     k.bo.send(k.claiming("Jus"))
     k.cy.send(k.claiming("Jus"))
     k.set_counts([0])
-    k.cora.send(Server.menus.remove(k.id, Seen.of(k.menu("Beef"))))
+    k.remove_menu(k.cora, "Beef")
     kill()
     start([])
     expect k.cooks() == ["bo", "cy"]

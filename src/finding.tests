@@ -2,22 +2,10 @@
 import test_tabs { BrowserTab, css }
 import server/scenarios
 import ../share/spelling { Unseen }
-import ./banquets { Details }
 import ./kitchen { Kitchen, gala, march }
 import ./main { play }
-import ./menus
-import ./templates
 
 with scenarios, test_tabs
-
-// Opens the form for a new preparation, on a new banquet.
-fn open_reuse(k: Kitchen) -> BrowserTab {
-  id = k.cora.send(Server.banquets.add(Details { name: "Ball", date: march(9) }))
-  k.cora.send(Server.menus.add(id, "Beef", 10))
-  tab = k.chef.open_tab("/banquets/{id}")
-  tab.click("Add preparation")
-  tab
-}
 
 fn offered(tab: BrowserTab, typed: Str) -> List<Text> {
   tab.type("Reuse an earlier preparation", typed)
@@ -27,11 +15,11 @@ fn offered(tab: BrowserTab, typed: Str) -> List<Text> {
 test "a whole name is offered first, however many others it's part of" {
   play(() => {
     k = gala()
-    _ = k.chef.send(Server.templates.add_sample())
+    _ = k.on_sample()
     others = ["Lamb", "Veal", "Chicken", "Duck", "Madeira", "Thyme", "Port"].map(it => "{it} jus")
     for name in others + ["Jus"] { k.add_preparation(name, 20, [1, 0]) }
     k.edit_preparation("Jus", jus => { jus.note = "Contains celery" })
-    tab = open_reuse(k)
+    tab = k.on_empty_banquet().open_new_preparation()
     expect offered(tab, "Duck") == ["Duck jus"] and tab.count(css(".left-out")) == 0
     shown = offered(tab, each("Jus", "jus "))
     expect shown[..2] == ["Jus", "Red wine jus"] and shown[2..] == others[..6]
@@ -48,11 +36,10 @@ fn found(tab: BrowserTab, typed: Str) -> List<Text> {
 
 test "both searches ignore spacing, and spaces alone are an empty search" {
   play(() => {
-    home = gala()
-    k = Kitchen { ..home, id: home.chef.send(Server.templates.add_sample()) }
+    k = gala().on_sample()
     expect found(k.open(k.bo), " ").size == 7
     k.add_preparation("Crème brûlée", 20, [1, 0, 0, 0])
-    (list, reuse) = (k.open(k.bo), open_reuse(k))
+    (list, reuse) = (k.open(k.bo), k.on_empty_banquet().open_new_preparation())
     cases: List<(Text, List<Text>)> = [
       ("Beurre blanc ", ["Beurre blanc"]),
       (" beurre", ["Beurre blanc"]),
@@ -100,7 +87,7 @@ test "a name finds its own preparation first, and every match is shown or counte
     others = List.filled_by(rivals, i => "{dish.listed} {i}")
     matches = others + [Text(dish.listed)]
     for name in matches + ["Rolls"] { k.add_preparation(name, 20, [1, 0]) }
-    (list, reuse) = (k.open(k.bo), open_reuse(k))
+    (list, reuse) = (k.open(k.bo), k.on_empty_banquet().open_new_preparation())
     for (text, in_order) in [
       (dish.typed, [Text(dish.listed)] + others),
       (dish.part, copy matches),

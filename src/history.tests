@@ -9,7 +9,7 @@ import ./menus
 
 with scenarios, test_tabs
 
-fn entries(tab: BrowserTab) -> List<Text> { tab.texts(css(".history .what > p:first-child")) }
+fn sentences(tab: BrowserTab) -> List<Text> { tab.texts(css(".history .what > p:first-child")) }
 
 test "the history says who did what, newest first" {
   play(() => {
@@ -22,10 +22,10 @@ test "the history says who did what, newest first" {
     k.set_counts([72, 0])
     k.set_counts([72, 0])
     _ = k.cora.send(Server.menus.rename(k.id, k.menu("Fish").id, Edit.of("Fish", "Bass")))
-    k.cora.send(Server.menus.remove(k.id, Seen.of(k.menu("Bass"))))
+    k.remove_menu(k.cora, "Bass")
 
     tab = k.open(k.bo, "history")
-    expect entries(tab) == [
+    expect sentences(tab) == [
       "cora removed the menu Bass",
       "cora renamed the menu Fish to Bass",
       "cora changed Beef from 50 to 72 and Fish from 22 to 0",
@@ -40,7 +40,7 @@ test "the history says who did what, newest first" {
       "cora added the banquet",
     ]
     tab.click("Only changes to the counts")
-    expect entries(tab) == ["cora changed Beef from 50 to 72 and Fish from 22 to 0"]
+    expect sentences(tab) == ["cora changed Beef from 50 to 72 and Fish from 22 to 0"]
   })
 }
 
@@ -70,11 +70,11 @@ test "the older page starts where the newest one ends" {
     k = gala()
     for guests in 1..=52 { k.set_counts([guests]) }
     tab = k.open(k.bo, "history")
-    expect entries(tab).size == 50 and entries(tab)[49] == "cora changed Beef from 2 to 3"
+    expect sentences(tab).size == 50 and sentences(tab)[49] == "cora changed Beef from 2 to 3"
     tab.click("Older")
-    expect entries(tab).size == 5 and entries(tab)[0] == "cora changed Beef from 1 to 2"
+    expect sentences(tab).size == 5 and sentences(tab)[0] == "cora changed Beef from 1 to 2"
     tab.click("Only changes to the counts")
-    expect entries(tab)[0] == "cora changed Beef from 51 to 52"
+    expect sentences(tab)[0] == "cora changed Beef from 51 to 52"
   })
 }
 
@@ -91,17 +91,14 @@ test "the history has edits, removals and cancellations too" {
     })
 
     k.remove_preparation("Gravy")
+    for is_canceled in [true, false] { k.set_canceled(k.cora, is_canceled) }
     details = k.board().details
-    for is_canceled in [true, false] {
-      k.cora.send(Server.banquets.set_canceled(k.id, Seen.of(details), is_canceled))
-    }
-
     _ = k.cora.send(Server.banquets.update(k.id, Edit.of(details, Details {
       ..details,
       note: "Terrace",
     })))
 
-    expect entries(k.open(k.bo, "history"))[..8] == [
+    expect sentences(k.open(k.bo, "history"))[..8] == [
       "cora edited the banquet's name or notes",
       "cora restored the banquet",
       "cora canceled the banquet",
@@ -120,7 +117,7 @@ test "an edit that renames a banquet and moves it is in the history as both" {
     saved = k.board().details
     typed = Details { name: "Ball", date: march(8) }
     _ = k.cora.send(Server.banquets.update(k.id, Edit.of(saved, typed)))
-    expect entries(k.open(k.bo, "history"))[..2] == [
+    expect sentences(k.open(k.bo, "history"))[..2] == [
       "cora moved the banquet from Mar 6, 2027 to Mar 8, 2027",
       "cora edited the banquet's name or notes",
     ]
@@ -134,7 +131,7 @@ test "a cook whose batch the chef gave back is shown by their present name" {
     k.cy.send(k.claiming("Jus"))
     k.remove_batch(k.chef, 0)
     _ = k.cy.send(Server.account.rename(Edit.of("cy", "Cyrus")))
-    expect entries(k.open(k.bo, "history"))[..2]
+    expect sentences(k.open(k.bo, "history"))[..2]
       == ["Chef gave back Cyrus's batch of Jus", "Cyrus claimed a batch of Jus"]
   })
 }

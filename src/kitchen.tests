@@ -10,9 +10,11 @@ import ./account { signed_in }
 import ./banquets
 import ./batches { Stage }
 import ./board { Board }
+import ./history { ListedEntry }
 import ./menus
 import ./people { id_of, invited }
 import ./preparations
+import ./templates
 
 // Scenes start on March 1.
 pub fn march(day: Int) -> time.Date { time.Date.of(2027, 3, day) else panic("no such day") }
@@ -51,12 +53,50 @@ fn beef_for_fifty(name: Name, date: time.Date) -> Kitchen {
   Kitchen { chef: signed_in("admin"), cora, bo: invited("bo").0, cy: invited("cy").0, id }
 }
 
+// ## Banquets
+
+// These three return the same people, at work on a new banquet. This one has 10 guests for beef.
+pub fn Kitchen.on_empty_banquet(self) -> Kitchen {
+  id = @cora.send(Server.banquets.add(banquets.Details { name: "Ball", date: march(9) }))
+  @cora.send(Server.menus.add(id, "Beef", 10))
+  Kitchen { ..self, id }
+}
+
+pub fn Kitchen.on_copy(self) -> Kitchen {
+  details = banquets.Details { name: "Ball", date: march(9) }
+  Kitchen { ..self, id: @chef.send(Server.templates.copy_banquet(@id, details)) }
+}
+
+// The sample's counts are 84, 46, 18 and 9.
+pub fn Kitchen.on_sample(self) -> Kitchen {
+  Kitchen { ..self, id: @chef.send(Server.templates.add_sample()) }
+}
+
 pub fn Kitchen.board(self) -> Board { @chef.send(Server.board.get(@id)) }
+
+// The newest comes first.
+pub fn Kitchen.entries(self) -> List<ListedEntry> {
+  @bo.send(Server.history.list(@id, false, none)).entries
+}
+
+// Moves the banquet later, or earlier if `days` is below zero.
+pub fn Kitchen.move_by(self, days: Int) {
+  saved = @board().details
+  date = saved.date.plus_days(days) else panic("no such day")
+  _ = @cora.send(Server.banquets.update(@id, Edit.of(saved, banquets.Details { ..saved, date })))
+}
+
+pub fn Kitchen.set_canceled(self, person: TestClient, is_canceled: Bool) {
+  person.send(Server.banquets.set_canceled(@id, Seen.of(@board().details), is_canceled))
+}
+
+// ## Menus and counts
 
 pub fn Kitchen.menu(self, name: Str) -> Menu {
   @board().menus.first_where(menu => menu.name == name) else panic("no such menu")
 }
 
+pub fn Kitchen.menu_names(self) -> List<Text> { @board().menus.map(menu => Text(menu.name)) }
 pub fn Kitchen.guests(self) -> List<Int> { @board().menus.map(menu => Int(menu.guests)) }
 
 // An edit that starts from the counts as they are now.
@@ -70,6 +110,20 @@ pub fn Kitchen.counts_edit(self, guests: [Guests]) -> Edit<menus.Counts> {
 pub fn Kitchen.set_counts(self, guests: [Guests]) {
   _ = @cora.send(Server.menus.set_counts(@id, @counts_edit(guests)))
 }
+
+// Removes a menu without agreeing to take any preparation off with it.
+pub fn Kitchen.remove_menu(self, person: TestClient, name: Str) {
+  person.send(Server.menus.remove(@id, Seen.of(@menu(name))))
+}
+
+// The call that a chef would make on agreeing to take off what goes with the menu.
+pub fn Kitchen.agreeing_to_remove(self, name: Str) -> ExportCall<()> {
+  menu = @menu(name)
+  going = @chef.send(Server.menus.preparations_to_agree(@id, menu.id))
+  Server.menus.remove(@id, Seen.of(menu), going)
+}
+
+// ## Preparations
 
 // `per_guest` has the portions for each menu in turn, or 0 for a menu that doesn't use it.
 pub fn Kitchen.add_preparation(self, name: Name, batch_size: BatchSize, per_guest: [Int]) {
@@ -106,6 +160,10 @@ pub fn Kitchen.line(self, name: Str) -> Line {
   @board().lines.first_where(line => line.recipe.name == name) else panic("no such preparation")
 }
 
+pub fn Kitchen.preparation_names(self) -> List<Text> {
+  @board().lines.map(line => Text(line.recipe.name))
+}
+
 // The portions that are wanted of each preparation.
 pub fn Kitchen.portions(self) -> List<Int> {
   Board { lines, menus: listed, .. } = @board()
@@ -119,6 +177,8 @@ pub fn Kitchen.edit_preparation(self, name: Str, make_edit: fn(edit RecipeForm))
   make_edit(edit typed)
   _ = @chef.send(Server.preparations.update(line.id, Edit.of(saved, typed)))
 }
+
+// ## Batches
 
 pub fn Kitchen.claiming(self, name: Str) -> ExportCall<()> {
   line = @line(name)
@@ -144,17 +204,12 @@ pub fn Kitchen.remove_batch(self, person: TestClient, at: Int) {
   person.send(Server.batches.remove(Seen.of(@stage(at))))
 }
 
-// Moves the banquet later, or earlier if `days` is below zero.
-pub fn Kitchen.move_by(self, days: Int) {
-  saved = @board().details
-  date = saved.date.plus_days(days) else panic("no such day")
-  _ = @cora.send(Server.banquets.update(@id, Edit.of(saved, banquets.Details { ..saved, date })))
-}
-
 // The call that "Still good" would make from a screen that was drawn just now.
 pub fn Kitchen.still_good(self, at: Int) -> ExportCall<()> {
   Server.batches.mark_still_good(@stage(at).id, Seen.of(@board().batches[at].doubt))
 }
+
+// ## People and their screens
 
 pub fn Kitchen.set_disabled(self, name: Str, is_disabled: Bool) {
   @chef.send(Server.people.set_disabled(id_of(@chef, name), is_disabled))
@@ -162,6 +217,13 @@ pub fn Kitchen.set_disabled(self, name: Str, is_disabled: Bool) {
 
 pub fn Kitchen.open(self, person: TestClient, tab: Str = "prep") -> BrowserTab {
   person.open_tab("/banquets/{@id}?tab={tab}")
+}
+
+// The chef's screen, with the form for a new preparation open.
+pub fn Kitchen.open_new_preparation(self) -> BrowserTab {
+  tab = @open(@chef)
+  tab.click("Add preparation")
+  tab
 }
 
 // The texts of the parts of one preparation's card that match a selector.

@@ -3,12 +3,10 @@ import calls { ExportCall, Seen }
 import tasks
 import test_tabs { css }
 import server/scenarios { kill, start, wait }
-import ./banquets { Details }
 import ./batches
 import ./kitchen { Kitchen, dinner_with_stock, march, on_card }
 import ./main { play }
 import ./preparations
-import ./templates
 
 with scenarios, test_tabs
 
@@ -118,8 +116,7 @@ test "lost portions stay if the link changes or goes, and a copy has none" {
     expect k.portions() == [50, 30, 88]
     for name in ["Jus", "Soup"] { k.remove_preparation(name) }
     expect stock_card(k) == ["45 portions, in batches of 40", "Covered", "45 lost"]
-    id = k.chef.send(Server.templates.copy_banquet(k.id, Details { name: "Ball", date: march(9) }))
-    expect (Kitchen { ..k, id }).portions() == [0]
+    expect k.on_copy().portions() == [0]
   })
 }
 
@@ -151,7 +148,7 @@ test "portions that are lost just as a chef clears the others are kept" {
 test "a canceled banquet's batch loses its base too, but nobody clears that until it's restored" {
   play(() => {
     k = cooked()
-    k.cora.send(Server.banquets.set_canceled(k.id, Seen.of(k.board().details), true))
+    k.set_canceled(k.cora, true)
     drop_one(k, "Jus")
     expect k.chef.send(clearing(k)) fails e and e.kind is :invalid
     expect k.line("Stock").lost == 15

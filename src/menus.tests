@@ -155,7 +155,7 @@ test "two menus' names can't differ only in the spaces inside them" {
 test "a menu can only be removed once it has no guests" {
   play(() => {
     k = gala()
-    expect k.cora.send(Server.menus.remove(k.id, Seen.of(k.menu("Beef")))) fails e
+    expect k.remove_menu(k.cora, "Beef") fails e
       and e.message == "Beef still has guests. Save its count as 0 first."
     k.set_counts([0])
     tab = k.open(k.cora, "counts")
@@ -176,7 +176,7 @@ test "a cook isn't offered the counts, and can't change them or the menus" {
     expect k.bo.send(Server.menus.add(k.id, "Lamb", 1)) fails e and e.kind is :forbidden
     expect k.bo.send(Server.menus.rename(k.id, beef.id, Edit.of(beef.name, "Lamb"))) fails e
       and e.kind is :forbidden
-    expect k.bo.send(Server.menus.remove(k.id, Seen.of(beef))) fails e and e.kind is :forbidden
+    expect k.remove_menu(k.bo, "Beef") fails e and e.kind is :forbidden
   })
 }
 
@@ -187,7 +187,7 @@ test "a count that's being typed survives menus being added and removed" {
     tab = k.open(k.cora, "counts")
     tab.type("Guests for Fish", "30")
     k.chef.send(Server.menus.add(k.id, "Vegan", 4))
-    k.chef.send(Server.menus.remove(k.id, Seen.of(k.menu("Beef"))))
+    k.remove_menu(k.chef, "Beef")
     scenarios.wait(15s)
     expect tab.texts(css(".preview .total")) == ["26 → 34 guests"]
     tab.click("Save counts")  // This press only points out the other changes.
@@ -203,7 +203,7 @@ test "a count that was typed for a menu that has gone doesn't keep the others fr
     tab = k.open(k.cora, "counts")
     tab.type("Guests for Beef", "7")
     tab.type("Guests for Fish", "30")
-    k.chef.send(Server.menus.remove(k.id, Seen.of(k.menu("Beef"))))
+    k.remove_menu(k.chef, "Beef")
     scenarios.wait(15s)
     tab.click("Save counts")  // This press only points out the other change.
     expect k.guests() == [22] and not tab.is_visible("Keep mine")

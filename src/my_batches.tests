@@ -1,9 +1,7 @@
-import calls { Seen }
 import test_tabs { css }
 import server/scenarios { wait }
 import ./kitchen { Kitchen, dinner, gala }
 import ./main { play }
-import ./templates
 
 with scenarios, test_tabs
 
@@ -43,7 +41,7 @@ test "a cook is warned when their batch may no longer be wanted" {
     k.set_counts([20])
     wait(15s)
     expect tab.has_text(css("p.warning"), "The kitchen now has 1 batch more than it needs.")
-    k.cora.send(Server.banquets.set_canceled(k.id, Seen.of(k.board().details), true))
+    k.set_canceled(k.cora, true)
     wait(15s)
     expect tab.texts(css("p.warning")) == ["This banquet is canceled."]
   })
@@ -76,7 +74,7 @@ test "the batches for the soonest banquet come first" {
     k = gala()
     k.add_preparation("Jus", 20, [1, 0])
     k.bo.send(k.claiming("Jus"))
-    sooner = Kitchen { ..k, id: k.chef.send(Server.templates.add_sample()) }
+    sooner = k.on_sample()
     k.bo.send(sooner.claiming("Poached pears"))
     expect k.bo.open_tab("/mine").texts(css("li h2")) == ["Poached pears", "Jus"]
   })

@@ -29,8 +29,6 @@ fn empty_gala() -> Kitchen {
   k
 }
 
-fn menu_names(k: Kitchen) -> List<Text> { k.board().menus.map(menu => Text(menu.name)) }
-
 // `field` is how the label of each menu's number begins.
 fn take_step(k: Kitchen, tab: BrowserTab, field: Str, step: Step) {
   match step {
@@ -40,8 +38,8 @@ fn take_step(k: Kitchen, tab: BrowserTab, field: Str, step: Step) {
     }
     :tick(at) => if tab.texts(css(".use label:first-child")).has(names[at]) { tab.click(names[at]) }
     :add_or_remove(at) => {
-      if menu_names(k).has(names[at]) {
-        k.cora.send(Server.menus.remove(k.id, Seen.of(k.menu(names[at]))))
+      if k.menu_names().has(names[at]) {
+        k.remove_menu(k.cora, names[at])
       } else {
         k.cora.send(Server.menus.add(k.id, names[at], 0))
       }
@@ -79,17 +77,17 @@ test "a preparation's form saves what it shows" (is_new: Bool, steps: Steps) {
     }
 
     for step in steps { take_step(k, tab, field, step) }
-    expect tab.texts(css(".use label:first-child")) == menu_names(k)
+    expect tab.texts(css(".use label:first-child")) == k.menu_names()
 
     var shown = List<Int>()
-    for name in menu_names(k) {
+    for name in k.menu_names() {
       label = "{field} {name}"
       if tab.is_visible(label) and tab.value(label) is "" | "0" { tab.type(label, "3") }
       shown.push(if tab.is_visible(label) { tab.value(label).to_int() else -1 } else { 0 })
     }
 
     insist(tab, if is_new { "Add to the list" } else { "Save" })
-    expect k.board().lines.map(line => Text(line.recipe.name)) == ["Rolls"]
+    expect k.preparation_names() == ["Rolls"]
     expect k.board().menus.map(menu => k.line("Rolls").recipe.portions_each(menu)) == shown
   })
 }
@@ -100,7 +98,7 @@ type BaseStep = enter(Choice, Entry) | tick(Choice) | add_or_remove(Choice) | re
 type BaseSteps = List<BaseStep> where it.size <= 8
 
 fn take_base_step(k: Kitchen, tab: BrowserTab, opener: Str, step: BaseStep) {
-  listed = k.board().lines.map(line => Text(line.recipe.name))
+  listed = k.preparation_names()
   match step {
     :enter(at, entry) => {
       label = "Portions per batch of {users[at]}"
@@ -162,10 +160,10 @@ test "the form for the counts saves what it shows" (steps: Steps) {
     (tab, field) = (k.open(k.chef, "counts"), "Guests for")
     tab.type("{field} Lamb", "9")
     for step in steps { take_step(k, tab, field, step) }
-    expect tab.texts(css(".counts strong")) == menu_names(k)
+    expect tab.texts(css(".counts strong")) == k.menu_names()
 
     var shown = List<Int>()
-    for name in menu_names(k) {
+    for name in k.menu_names() {
       if tab.value("{field} {name}") == "" { tab.type("{field} {name}", "3") }
       shown.push(tab.value("{field} {name}").to_int() else -1)
     }
@@ -182,7 +180,7 @@ test "a form that nobody had begun is saved at the first press, after the menus 
     (office, adding, editing) = (k.open(k.cora, "counts"), k.open(k.chef), k.open(k.chef))
     adding.click("Add preparation")
     editing.click("Edit Jus")
-    k.cora.send(Server.menus.remove(k.id, Seen.of(k.menu("Beef"))))
+    k.remove_menu(k.cora, "Beef")
     k.cora.send(Server.menus.add(k.id, "Vegan", 0))
     wait(15s)
     for tab in [adding, editing] {

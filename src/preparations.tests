@@ -112,13 +112,12 @@ test "a new preparation can still be saved if one of its menus is removed meanwh
   play(() => {
     k = gala()
     k.set_counts([0])
-    tab = k.open(k.chef)
-    tab.click("Add preparation")
+    tab = k.open_new_preparation()
     tab.type("Name", "Rolls")
     tab.type("Portions that one batch makes", "48")
     tab.click("Beef")
     tab.click("Fish")
-    k.cora.send(Server.menus.remove(k.id, Seen.of(k.menu("Beef"))))
+    k.remove_menu(k.cora, "Beef")
     scenarios.wait(15s)
     tab.click("Add to the list")
     expect on_card(tab, "Rolls", ".sources") == ["Fish 22"]
@@ -141,8 +140,7 @@ test "a menu can be unticked after its portions were set to 0 or cleared" {
 test "a new preparation can be given to a menu that's added meanwhile" {
   play(() => {
     k = gala()
-    tab = k.open(k.chef)
-    tab.click("Add preparation")
+    tab = k.open_new_preparation()
     tab.type("Name", "Rolls")
     tab.type("Portions that one batch makes", "48")
     tab.click("Fish")
@@ -190,14 +188,13 @@ test "the chef is asked before batches are counted under a new name, and the his
       k.mark_made(k.bo, at)
     }
 
-    (tab, listing) = (k.open(k.chef), Server.history.list(k.id, false, none))
-    entries = k.bo.send(listing).entries
+    (tab, entries) = (k.open(k.chef), k.entries())
     tab.click("Edit Jus")
     tab.type("Name", "Vegan gravy")
     tab.click("Save")
     expect tab.is_visible("3 batches were started as Jus. Count them as Vegan gravy?")
     tab.click("Go back")
-    expect k.board().lines[0].recipe.name == "Jus" and k.bo.send(listing).entries == entries
+    expect k.board().lines[0].recipe.name == "Jus" and k.entries() == entries
 
     tab.click("Save")
     tab.click("Rename")

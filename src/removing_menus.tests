@@ -3,13 +3,10 @@ import calls { ExportCall, Seen }
 import tasks
 import test_tabs { BrowserTab, css }
 import server/scenarios { TestClient, kill, start, wait }
-import ./banquets { Details }
-import ./history { ListedEntry }
 import ./kitchen { Kitchen, dinner, march, on_card }
 import ./main { play }
 import ./menus
 import ./people { invited }
-import ./templates
 
 with scenarios, test_tabs
 
@@ -28,15 +25,8 @@ fn six_preparations() -> Kitchen {
   k
 }
 
-fn listed(k: Kitchen) -> List<Text> { k.board().lines.map(line => Text(line.recipe.name)) }
-fn menu_names(k: Kitchen) -> List<Text> { k.board().menus.map(menu => Text(menu.name)) }
-
-fn entries(k: Kitchen) -> List<ListedEntry> {
-  k.bo.send(Server.history.list(k.id, false, none)).entries
-}
-
 fn tick(k: Kitchen, menu: Str, preparation: Str) {
-  at = menu_names(k).find(menu) else panic("no such menu")
+  at = k.menu_names().find(menu) else panic("no such menu")
   k.edit_preparation(preparation, form => { form.uses[at].is_used = true })
 }
 
@@ -55,11 +45,11 @@ fn agree(tab: BrowserTab, question: Str) {
 test "a chef is asked first, and the menu's own preparations only go if they agree" {
   play(() => {
     k = six_preparations()
-    (board, earlier) = (k.board(), entries(k))
+    (board, earlier) = (k.board(), k.entries())
     tab = press_remove(k, k.chef, "Fish")
     expect tab.is_visible(about_fish)
     tab.press("escape")
-    expect k.board() == board and entries(k) == earlier
+    expect k.board() == board and k.entries() == earlier
 
     tab.click("Remove menu")
     agree(tab, about_fish)
@@ -85,11 +75,12 @@ test "a coordinator takes nothing off, and what she leaves unused stays with its
   play(() => {
     k = six_preparations()
     _ = press_remove(k, k.cora, "Fish")
-    expect menu_names(k) == ["Beef"] and listed(k) == all_six
+    expect k.menu_names() == ["Beef"] and k.preparation_names() == all_six
 
     k.set_counts([0])
     agree(press_remove(k, k.chef, "Beef"), "Remove Beef, and take Jus and Rolls off the list?")
-    expect menu_names(k).is_empty() and listed(k) == ["Soup", "Stock", "Fumet", "Bones"]
+    expect k.menu_names().is_empty()
+      and k.preparation_names() == ["Soup", "Stock", "Fumet", "Bones"]
   })
 }
 
@@ -99,9 +90,9 @@ test "a menu with no guests keeps a base on the list, until it's removed too" {
     k.chef.send(Server.menus.add(k.id, "Staff", 0))
     tick(k, "Staff", "Fumet")
     agree(press_remove(k, k.chef, "Fish"), "Remove Fish, and take Soup off the list?")
-    expect listed(k) == ["Jus", "Rolls", "Stock", "Fumet", "Bones"]
+    expect k.preparation_names() == ["Jus", "Rolls", "Stock", "Fumet", "Bones"]
     agree(press_remove(k, k.chef, "Staff"), "Remove Staff, and take Fumet and Bones off the list?")
-    expect listed(k) == ["Jus", "Rolls", "Stock"]
+    expect k.preparation_names() == ["Jus", "Rolls", "Stock"]
   })
 }
 
@@ -111,7 +102,7 @@ test "a chef isn't asked if no preparation would go" {
     k.chef.send(Server.menus.add(k.id, "Children", 0))
     tick(k, "Children", "Rolls")
     _ = press_remove(k, k.chef, "Children")
-    expect menu_names(k) == ["Beef", "Fish"] and listed(k) == all_six
+    expect k.menu_names() == ["Beef", "Fish"] and k.preparation_names() == all_six
   })
 }
 
@@ -119,25 +110,24 @@ test "removing a copy's menus empties its list, and leaves the original as it wa
   play(() => {
     k = six_preparations()
     board = k.board()
-    details = Details { name: "Supper", date: march(9) }
-    other = Kitchen { ..k, id: k.chef.send(Server.templates.copy_banquet(k.id, details)) }
+    other = k.on_copy()
     agree(press_remove(other, k.chef, "Beef"), "Remove Beef, and take Jus off the list?")
-    expect listed(other) == all_six[1..]
+    expect other.preparation_names() == all_six[1..]
     question = "Remove Fish, and take Soup, Rolls, Stock, Fumet and Bones off the list?"
     agree(press_remove(other, k.chef, "Fish"), question)
-    expect listed(other).is_empty() and k.board() == board
+    expect other.preparation_names().is_empty() and k.board() == board
   })
 }
 
 test "without its short rib and halibut, the sample has no sauces or stock" {
   play(() => {
-    dinner_kitchen = dinner()
-    k = Kitchen { ..dinner_kitchen, id: dinner_kitchen.chef.send(Server.templates.add_sample()) }
+    k = dinner().on_sample()
     k.set_counts([0, 0])
     question = "Remove Short rib, and take Red wine jus and Brown stock off the list?"
     agree(press_remove(k, k.chef, "Short rib"), question)
     agree(press_remove(k, k.chef, "Halibut"), "Remove Halibut, and take Beurre blanc off the list?")
-    expect listed(k) == ["Potato gratin", "Dinner rolls", "Mushroom duxelles", "Poached pears"]
+    expect k.preparation_names()
+      == ["Potato gratin", "Dinner rolls", "Mushroom duxelles", "Poached pears"]
   })
 }
 
@@ -149,7 +139,7 @@ test "a preparation that has a batch stays with its bases, and the rest still go
     k.set_counts([50, 0])
     expect k.portions() == [50, 0, 50, 45, 0, 3]
     agree(press_remove(k, k.chef, "Fish"), "Remove Fish, and take Soup off the list?")
-    expect listed(k) == ["Jus", "Rolls", "Stock", "Fumet", "Bones"]
+    expect k.preparation_names() == ["Jus", "Rolls", "Stock", "Fumet", "Bones"]
     expect k.portions() == [50, 50, 45, 0, 3] and k.cooks() == ["bo"]
   })
 }
@@ -158,7 +148,7 @@ test "taking off a single preparation leaves its bases" {
   play(() => {
     k = six_preparations()
     k.remove_preparation("Soup")
-    expect listed(k) == ["Jus", "Rolls", "Stock", "Fumet", "Bones"]
+    expect k.preparation_names() == ["Jus", "Rolls", "Stock", "Fumet", "Bones"]
   })
 }
 
@@ -169,10 +159,10 @@ const has_changed = "What would go with Fish has just changed, so nothing was re
 // Agreeing has to show this message, and save nothing.
 fn expect_refusal(k: Kitchen, tab: BrowserTab, has_caught_up: Bool, message: Str) {
   if has_caught_up { wait(15s) }
-  (board, earlier) = (k.board(), entries(k))
+  (board, earlier) = (k.board(), k.entries())
   agree(tab, about_fish)
   expect tab.is_visible(message)
-  expect k.board() == board and entries(k) == earlier
+  expect k.board() == board and k.entries() == earlier
 }
 
 test "agreeing removes nothing if another chef has found a use for one of them" {
@@ -183,7 +173,7 @@ test "agreeing removes nothing if another chef has found a use for one of them" 
     expect_refusal(k, tab, each(false, true), has_changed)
     tab.click("Remove menu")
     agree(tab, "Remove Fish, and take Soup and Fumet off the list?")
-    expect listed(k) == ["Jus", "Rolls", "Stock", "Bones"]
+    expect k.preparation_names() == ["Jus", "Rolls", "Stock", "Bones"]
     expect on_card(k.open(k.bo), "Bones", ".demand, .verdict")
       == ["50 portions, in batches of 2", "25 to start"]
   })
@@ -204,7 +194,7 @@ test "nor if the menu has been given guests" {
     expect_refusal(k, tab, has_caught_up, "{why} Please check it and try again.")
     expect tab.is_visible("To remove this menu, first save its count as 0.")
     expect not tab.is_visible("Remove menu")
-    expect k.guests() == [50, 10] and listed(k) == all_six
+    expect k.guests() == [50, 10] and k.preparation_names() == all_six
   })
 }
 
@@ -243,7 +233,7 @@ test "a change that leaves the same ones going doesn't stop it" {
     k.bo.send(k.claiming("Stock"))
     wait(15s)
     agree(tab, about_fish)
-    expect listed(k) == ["Jus", "Rolls", "Stock"]
+    expect k.preparation_names() == ["Jus", "Rolls", "Stock"]
   })
 }
 
@@ -251,7 +241,7 @@ test "nothing is taken off if someone else has removed the menu" {
   play(() => {
     k = six_preparations()
     tab = press_remove(k, k.chef, "Fish")
-    k.cora.send(Server.menus.remove(k.id, Seen.of(k.menu("Fish"))))
+    k.remove_menu(k.cora, "Fish")
     if each(false, true) {
       wait(15s)
       expect tab.is_visible("This page changed before you could answer “{about_fish}”")
@@ -259,24 +249,16 @@ test "nothing is taken off if someone else has removed the menu" {
       expect_refusal(k, tab, false, "That menu has been removed.")
     }
 
-    expect listed(k) == all_six
+    expect k.preparation_names() == all_six
   })
-}
-
-// The call that a chef who has just agreed would make.
-fn removing_fish(k: Kitchen) -> ExportCall<()> {
-  fish = k.menu("Fish")
-  going = k.chef.send(Server.menus.preparations_to_agree(k.id, fish.id))
-  Server.menus.remove(k.id, Seen.of(fish), going)
 }
 
 test "the server refuses a chef who wasn't asked, and a coordinator who names preparations" {
   play(() => {
     k = six_preparations()
-    expect k.chef.send(Server.menus.remove(k.id, Seen.of(k.menu("Fish")))) fails e
-      and e.message == has_changed
-    expect k.cora.send(removing_fish(k)) fails e and e.message == has_changed
-    expect menu_names(k) == ["Beef", "Fish"] and listed(k) == all_six
+    expect k.remove_menu(k.chef, "Fish") fails e and e.message == has_changed
+    expect k.cora.send(k.agreeing_to_remove("Fish")) fails e and e.message == has_changed
+    expect k.menu_names() == ["Beef", "Fish"] and k.preparation_names() == all_six
   })
 }
 
@@ -284,13 +266,13 @@ test "of a chef who removes a menu and one who finds a use for its base, just on
   play(() => {
     k = six_preparations()
     (di, _) = invited("di", :chef)
-    (removing, linking) = (removing_fish(k), k.linking("Bones", "Jus", 1))
+    (removing, linking) = (k.agreeing_to_remove("Fish"), k.linking("Bones", "Jus", 1))
     replies = simulate(only: [], () => tasks.map_index(2, i => {
       if i == 0 { k.chef.post_call(removing) } else { di.post_call(linking) }
     }))
 
     expect replies.count(reply => reply.status() == 200) == 1
-    expect (menu_names(k), listed(k))
+    expect (k.menu_names(), k.preparation_names())
       == if replies[0].status() == 200 {
         (["Beef"], ["Jus", "Rolls", "Stock"])
       } else {
@@ -302,12 +284,13 @@ test "of a chef who removes a menu and one who finds a use for its base, just on
 test "if the reply is lost, they're taken off once and the chef isn't told otherwise" {
   play(() => {
     k = six_preparations()
-    earlier = entries(k)
+    earlier = k.entries()
     tab = press_remove(k, k.chef, "Fish")
     tab.set_network(:lost_reply(1))
     agree(tab, about_fish)
     wait(1m)
-    expect listed(k) == ["Jus", "Rolls", "Stock"] and entries(k).size == earlier.size + 4
+    expect k.preparation_names() == ["Jus", "Rolls", "Stock"]
+      and k.entries().size == earlier.size + 4
     expect tab.texts(css(".counts strong")) == ["Beef"] and tab.count(css("[role=alert]")) == 0
   })
 }

@@ -3,7 +3,6 @@ import test_tabs { BrowserTab, css, role }
 import server/scenarios { anonymous, wait }
 import ./kitchen { Kitchen, dinner_with_stock, gala }
 import ./main { play }
-import ./templates
 
 with scenarios, test_tabs
 
@@ -16,15 +15,9 @@ fn not_taken(text: Str) -> Text {
   "The form was busy, so it didn't take what you typed: “{text}” Dismiss"
 }
 
-// The sample's counts are 84, 46, 18 and 9.
-fn with_sample() -> Kitchen {
-  k = gala()
-  Kitchen { ..k, id: k.chef.send(Server.templates.add_sample()) }
-}
-
 test "a count that's typed during a slow save isn't joined to the old one" {
   play(() => {
-    k = with_sample()
+    k = gala().on_sample()
     tab = k.open(k.cora, "counts")
     tab.type("Guests for Short rib", "90")
     tab.set_network(each(:late_request(1.5s), :late_reply(1.5s)))
@@ -48,7 +41,7 @@ test "a count that's typed during a slow save isn't joined to the old one" {
 
 test "nor is one that's typed over the count that's being saved, even offline" {
   play(() => {
-    k = with_sample()
+    k = gala().on_sample()
     tab = k.open(k.cora, "counts")
     tab.type("Guests for Short rib", "90")
     tab.set_network(each(:late_request(1.5s), :offline))

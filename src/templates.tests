@@ -6,7 +6,6 @@ import ../share/events { Event }
 import ./account { signed_in }
 import ./kitchen { Kitchen, dinner, dinner_with_stock, gala, march, on_card }
 import ./main { play, play_after }
-import ./menus
 
 with scenarios, test_tabs
 
@@ -49,7 +48,7 @@ test "a copy links its own preparations" {
     _ = k.chef.send(k.linking("Stock", "Gravy", 1))
     k.remove_preparation("Gravy")
     k.claim_three(k.bo, "Stock")
-    second = copy_of(k)
+    second = k.on_copy()
     second.set_counts([20])
     expect on_card(second.open(k.bo), "Stock", ".demand, .verdict, .sources")
       == ["15 portions, in batches of 40", "1 to start", "Jus 1 batch × 15 + Soup 0 batches × 20"]
@@ -59,10 +58,9 @@ test "a copy links its own preparations" {
 
 test "reusing a base doesn't bring its links along" {
   play(() => {
-    k = copy_of(dinner_with_stock())
+    k = dinner_with_stock().on_copy()
     k.remove_preparation("Stock")
-    tab = k.open(k.chef)
-    tab.click("Add preparation")
+    tab = k.open_new_preparation()
     tab.type("Reuse an earlier preparation", "stock")
     tab.click("Stock, in batches of 40")
     expect not tab.is_checked("Jus") and not tab.is_checked("Soup")
@@ -72,9 +70,8 @@ test "reusing a base doesn't bring its links along" {
 test "the chef reuses a preparation from another banquet" {
   play(() => {
     k = gala()
-    _ = k.chef.send(Server.templates.add_sample())
-    tab = k.open(k.chef)
-    tab.click("Add preparation")
+    _ = k.on_sample()
+    tab = k.open_new_preparation()
     tab.type("Reuse an earlier preparation", "blanc")
     tab.click("Beurre blanc, in batches of 25")
     tab.click("Fish")
@@ -96,22 +93,9 @@ test "only a chef copies a banquet or loads the sample" {
 
 // ## Which version is offered
 
-// These return the same kitchen, at work on a new banquet.
-fn empty_banquet(k: Kitchen) -> Kitchen {
-  id = k.cora.send(Server.banquets.add(Details { name: "Ball", date: march(9) }))
-  k.cora.send(Server.menus.add(id, "Beef", 10))
-  Kitchen { ..k, id }
-}
-
-fn copy_of(k: Kitchen) -> Kitchen {
-  id = k.chef.send(Server.templates.copy_banquet(k.id, Details { name: "Ball", date: march(9) }))
-  Kitchen { ..k, id }
-}
-
 // The batch size and the note that "Reuse" fills in.
 fn reused(k: Kitchen, name: Str) -> (Text, Text) {
-  tab = k.open(k.chef)
-  tab.click("Add preparation")
+  tab = k.open_new_preparation()
   tab.type("Reuse an earlier preparation", name)
   tab.click(css("[role=option]"))
   filled_in = (tab.value("Portions that one batch makes"), tab.value("Note for the cooks"))
@@ -122,11 +106,11 @@ fn reused(k: Kitchen, name: Str) -> (Text, Text) {
 test "the version that a chef last wrote is reused, so an allergy note isn't lost" {
   play(() => {
     first = dinner()
-    (second, third) = (empty_banquet(first), empty_banquet(first))
+    (second, third) = (first.on_empty_banquet(), first.on_empty_banquet())
     second.add_preparation("Jus", 20, [1])
     first.edit_preparation("Jus", jus => { jus.note = "Contains celery" })
     expect reused(third, "jus") == ("20", "Contains celery")
-    expect copy_of(second).line("Jus").recipe.note == ""
+    expect second.on_copy().line("Jus").recipe.note == ""
     expect reused(third, "jus") == ("20", "Contains celery")
     second.edit_preparation("Jus", jus => { jus.uses[0].portions = 2 })
     expect reused(third, "jus") == ("20", "Contains celery")
@@ -142,29 +126,28 @@ fn known_names(k: Kitchen) -> List<Text> {
   k.chef.send(Server.templates.known_recipes()).map(recipe => Text(recipe.name))
 }
 
-fn remove_menu(k: Kitchen, name: Str) {
+fn empty_and_remove(k: Kitchen, menu: Str) {
   k.set_counts(k.guests().map(_ => 0))
-  going = k.chef.send(Server.menus.preparations_to_agree(k.id, k.menu(name).id))
-  k.chef.send(Server.menus.remove(k.id, Seen.of(k.menu(name)), going))
+  k.chef.send(k.agreeing_to_remove(menu))
 }
 
 // Lists Chowder with no note, and returns a copy on which it has one. That's copied in turn.
 fn copy_with_shellfish(a: Kitchen) -> Kitchen {
   a.add_preparation("Chowder", 10, [0, 1])
-  b = copy_of(a)
+  b = a.on_copy()
   b.edit_preparation("Chowder", chowder => { chowder.note = "Contains shellfish" })
-  _ = copy_of(b)
+  _ = b.on_copy()
   b
 }
 
 test "a note is still reused once its preparation has been taken off, with its menu or by hand" {
   play(() => {
     a = gala()
-    (b, empty) = (copy_with_shellfish(a), empty_banquet(a))
-    if each(true, false) { remove_menu(b, "Fish") } else { b.remove_preparation("Chowder") }
+    (b, empty) = (copy_with_shellfish(a), a.on_empty_banquet())
+    if each(true, false) { empty_and_remove(b, "Fish") } else { b.remove_preparation("Chowder") }
     expect b.board().lines.is_empty() and reused(empty, "Chowder") == ("10", "Contains shellfish")
     start([])
-    _ = copy_of(a)
+    _ = a.on_copy()
     expect reused(empty, "Chowder") == ("10", "Contains shellfish")
   })
 }
@@ -172,7 +155,7 @@ test "a note is still reused once its preparation has been taken off, with its m
 test "a version stays under a name that it has left, for as long as a banquet lists that name" {
   play(() => {
     a = gala()
-    (b, empty) = (empty_banquet(a), empty_banquet(a))
+    (b, empty) = (a.on_empty_banquet(), a.on_empty_banquet())
     a.add_preparation("Chowder", 10, [0, 1])
     b.add_preparation("Chowder", 12, [1])
     b.edit_preparation("Chowder", chowder => { chowder.note = "Contains milk" })
@@ -202,7 +185,7 @@ test "a note that was written before an upgrade is still reused if it's taken of
   play_after(forget_what_was_written, () => {
     b = copy_with_shellfish(gala())
     start([])
-    remove_menu(b, "Fish")
+    empty_and_remove(b, "Fish")
     expect reused(b, "Chowder") == ("10", "Contains shellfish")
   })
 }
@@ -296,20 +279,20 @@ data Listing { k: Kitchen, sauce: Sauce, note: Text, size: Int }
 fn take_step(edit listings: List<Listing>, edit written: List<Listing>, home: Kitchen, step: Step) {
   match step {
     :add(sauce) => {
-      k = empty_banquet(home)
+      k = home.on_empty_banquet()
       k.add_preparation(sauce.text, 20, [1])
       listings.push(Listing { k, sauce, note: "", size: 20 })
       written.push(listings[listings.size - 1])
     }
     :load_sample => {
-      k = Kitchen { ..home, id: home.chef.send(Server.templates.add_sample()) }
+      k = home.on_sample()
       note = "Reduce by two thirds, and mount at service."
       listings.push(Listing { k, sauce: :jus, note, size: 30 })
     }
     _ if listings.is_empty() => {}
     :copy_banquet(pick) => {
       original = copy listings[pick % listings.size]
-      listings.push(Listing { ..original, k: copy_of(original.k) })
+      listings.push(Listing { ..original, k: original.k.on_copy() })
     }
     :remove(pick) => {
       Listing { k, sauce, .. } = listings.remove(pick % listings.size)
@@ -317,7 +300,7 @@ fn take_step(edit listings: List<Listing>, edit written: List<Listing>, home: Ki
     }
     :remove_menu(pick) => {
       k = listings.remove(pick % listings.size).k
-      remove_menu(k, k.board().menus[0].name)
+      empty_and_remove(k, k.board().menus[0].name)
     }
     :tweak(pick, tweak) => {
       at = pick % listings.size

@@ -213,7 +213,7 @@ test "a canceled banquet asks for no checks until it's restored" {
   play(() => {
     k = cooked_dinner(3)
     k.move_by(7)
-    k.cora.send(Server.banquets.set_canceled(k.id, Seen.of(k.board().details), true))
+    k.set_canceled(k.cora, true)
     tab = k.open(k.cora)
     expect on_card(tab, "Jus", ".verdict, .doubt, summary") == ["3 batches made"]
     tab.click("Restore")
