@@ -1,6 +1,6 @@
 // Scenes get their users from `joined`, `signed_in` and `join_by_form`, and from people.tests.
 import tasks
-import test_tabs { BrowserTab, open_tab }
+import test_tabs { BrowserTab, css, open_tab }
 import server/scenarios {
   Checkpoint, Reply, TestClient, anonymous, as_user, becomes_true, checkpoint, last_as_reply, start,
   wait,
@@ -81,6 +81,31 @@ test "nobody joins without the code that was mailed to their address" with scena
     refusal = if anyone_may_join { "That code is wrong" } else { "You need an invitation" }
     expect post_join("bo", code).contains(refusal)
     expect anonymous().send(Server.account.sign_in("bo@example.com", "a-password")) fails _
+  })
+}
+
+test "a visitor to a banquet's address can only sign in, which opens it" with scenarios, test_tabs {
+  play(() => {
+    k = dinner()
+    tab = k.open(anonymous())
+    expect ["Dinner", "Beef", "Jus"].all(word => not tab.screen().contains(word))
+    expect tab.texts(css("button, a")) == ["Sign in", "Forgot your password?"]
+    sign_in_by_form(tab, "bo", "a-password")
+    expect tab.title() == "Dinner" and tab.is_visible("Claim a batch of Jus")
+  })
+}
+
+test "a stranger's request to join is refused, and makes no account and sends no mail"
+    with scenarios {
+  play(() => {
+    (since, code) = (checkpoint(), each(none, some("k7qm-2x9d-ht4b")))
+    joining = Server.account.join("ann", "ann@example.com", "a-password", code)
+    expect anonymous().send(joining) fails e
+      and e.kind is :forbidden
+      and e.message == "You need an invitation to join."
+    wait(1m)
+    expect since.outgoing_calls("MAIL").is_empty() and names(signed_in("admin")) == ["Chef"]
+    expect anonymous().send(Server.account.sign_in("ann@example.com", "a-password")) fails _
   })
 }
 

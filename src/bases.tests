@@ -324,3 +324,24 @@ test "a base that's waiting isn't covered either, and a card names each that it 
     expect all_verdicts(k)[0] == "3 batches to check"
   })
 }
+
+test "a canceled banquet's cards wait for nothing and show no room, until it's restored" {
+  play(() => {
+    k = dinner()
+    k.add_base("Stock", 40, [("Jus", 15)])
+    k.claim_three(k.bo, "Jus")
+    tab = k.open(k.bo)
+    first_total = css(".stats div:first-child > *")
+    for is_canceled in [false, true, false] {
+      k.set_canceled(k.cora, is_canceled)
+      wait(15s)
+      shown = tab.texts(first_total) + tab.texts(css(".verdict, .room")) + rooms(tab)
+      if is_canceled {
+        expect shown == ["Not started", "2"]
+      } else {
+        room = "Room for 10 more guests"
+        expect shown == ["Batches to start", "2", "Waiting for Stock", room, "2 to start", room]
+      }
+    }
+  })
+}

@@ -2,7 +2,7 @@
 import test_tabs { BrowserTab, css }
 import server/scenarios
 import ../share/spelling { Unseen }
-import ./kitchen { Kitchen, gala, march }
+import ./kitchen { dinner, gala }
 import ./main { play }
 
 with scenarios, test_tabs
@@ -26,6 +26,19 @@ test "a whole name is offered first, however many others it's part of" {
     expect tab.texts(css(".left-out")) == ["1 more match isn't shown."]
     tab.click("Jus, in batches of 20")
     expect tab.value("Note for the cooks") == "Contains celery"
+  })
+}
+
+test "eight matches are offered in the order that they were listed, and the rest are counted" {
+  play(() => {
+    k = dinner()
+    kinds = ["Lamb", "Veal", "Chicken", "Duck", "Madeira", "Thyme", "Port", "Game", "Mint"]
+    others = kinds.map(it => "{it} jus")
+    for name in others { k.add_preparation(name, 20, [1]) }
+    tab = k.on_empty_banquet().open_new_preparation()
+    expect offered(tab, "jus") == [Text("Jus")] + others[..7]
+    expect tab.texts(css(".left-out")) == ["2 more matches aren't shown."]
+    expect offered(tab, "Beurre noir").is_empty() and tab.is_visible("None has that name.")
   })
 }
 
@@ -54,6 +67,18 @@ test "both searches ignore spacing, and spaces alone are an empty search" {
     }
 
     expect offered(reuse, " ").size == 8
+  })
+}
+
+test "a search doesn't bring back a finished card, and an empty one says why there are none" {
+  play(() => {
+    k = dinner()
+    k.claim_three(k.bo, "Jus")
+    for at in 0..3 { k.mark_made(k.bo, at) }
+    tab = k.open(k.bo)
+    tab.click("Hide finished")
+    expect found(tab, "jus").is_empty() and tab.texts(css(".empty")) == ["No preparation matches."]
+    expect found(tab, " ").is_empty() and tab.texts(css(".empty")) == ["Everything is made."]
   })
 }
 

@@ -3,7 +3,7 @@ import test_tabs { BrowserTab, css }
 import server/scenarios { wait }
 import ./account
 import ./banquets { Details }
-import ./kitchen { gala, march }
+import ./kitchen { dinner, gala, march }
 import ./main { play }
 import ./menus
 
@@ -108,6 +108,36 @@ test "the history has edits, removals and cancellations too" {
       "bo gave back a batch of Jus",
       "bo marked a batch of Jus not made yet",
     ]
+  })
+}
+
+test "a preparation's rename has an entry, and all else in that save has just one more" {
+  play(() => {
+    k = dinner()
+    earlier = k.entries().size
+    k.edit_preparation("Jus", jus => {
+      jus.name = "Gravy"
+      jus.note = "Strain it."
+      jus.uses[0].portions = 2
+    })
+
+    k.edit_preparation("Gravy", gravy => {
+      gravy.name = "Sauce"
+      gravy.uses[0].portions = 3
+    })
+
+    k.edit_preparation("Sauce", sauce => { sauce.name = "Glaze" })
+    expect sentences(k.open(k.bo, "history")).reversed()[earlier..] == [
+      "Chef renamed Jus to Gravy",
+      "Chef edited Gravy",
+      "Chef renamed Gravy to Sauce",
+      "Chef edited Sauce",
+      "Chef renamed Sauce to Glaze",
+    ]
+
+    // The page words these two alike, but only the first wrote a new version.
+    events = k.entries().map(entry => entry.event)
+    expect events[3] == :preparation_changed("Gravy") and events[1] == :portions_changed("Sauce")
   })
 }
 

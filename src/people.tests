@@ -1,9 +1,8 @@
 import tasks
 import test_tabs { css }
-import server/saved_state
 import server/scenarios { TestClient, anonymous, checkpoint, kill, start, wait }
 import ./account { mailed_code, signed_in }
-import ./main { play, play_after }
+import ./main { edit_saved_data, play, play_after, try_on_saved_data }
 import ./people
 import ./reset
 import ./roles { Role }
@@ -139,17 +138,11 @@ test "of two chefs who disable each other at once, one is left" with scenarios {
 
 // Leaves Al's invitations as an earlier release did, which didn't record who sent one.
 fn forget_what_al_sent() {
-  {
-    with saved_state.Store = database.open(state.store_options) {
-      database.change(rules.no_caller(), (db, _) => {
-        for id, inviter_id in db.inviters.all().to_map() {
-          if account.name_of(db, inviter_id) == "al" { db.inviters.remove(id) }
-        }
-      })
+  edit_saved_data(db => {
+    for id, inviter_id in db.inviters.all().to_map() {
+      if account.name_of(db, inviter_id) == "al" { db.inviters.remove(id) }
     }
-  } catch e {
-    panic("{e}")
-  }
+  })
 }
 
 // Returns the link's code.
@@ -187,15 +180,14 @@ test "an invitation whose sender isn't known is withdrawn at the start, and can 
 
 // The rules' own tests have no accounts, so this one needs a store.
 fn try_removing_names() {
-  {
-    with saved_state.Store = database.open(state.store_options) {
-      for id in database.state().names.all().keys() {
-        expect database.change(rules.no_caller(), (db, _) => { db.names.remove(id) }) fails _
-      }
-    }
-  } catch e {
-    panic("{e}")
-  }
+  removed = try_on_saved_data(db => {
+    ids = db.names.all().keys()
+    for id in ids { db.names.remove(id) }
+    ids.size
+  })
+
+  // There are no names before the first start.
+  expect removed is none | some(0)
 }
 
 test "the server can't remove the name of someone who still has an account" with scenarios {

@@ -84,6 +84,16 @@ test "a coordinator takes nothing off, and what she leaves unused stays with its
   })
 }
 
+test "the card of one that she leaves unused is covered, and shows no room" {
+  play(() => {
+    k = dinner()
+    k.set_counts([0])
+    _ = press_remove(k, k.cora, "Beef")
+    expect on_card(k.open(k.bo), "Jus", ".demand, .verdict, .sources, .room")
+      == ["0 portions, in batches of 20", "Covered", "No menu uses this any more."]
+  })
+}
+
 test "a menu with no guests keeps a base on the list, until it's removed too" {
   play(() => {
     k = six_preparations()

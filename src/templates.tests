@@ -1,11 +1,10 @@
 import calls { Seen }
 import test_tabs { css }
-import server/saved_state
 import server/scenarios { start }
 import ../share/events { Event }
 import ./account { signed_in }
 import ./kitchen { Kitchen, dinner, dinner_with_stock, gala, march, on_card }
-import ./main { play, play_after }
+import ./main { edit_saved_data, play, play_after }
 
 with scenarios, test_tabs
 
@@ -171,15 +170,7 @@ test "a version stays under a name that it has left, for as long as a banquet li
 }
 
 // Leaves the data as an earlier release did, where a version was only in its preparation.
-fn forget_what_was_written() {
-  {
-    with saved_state.Store = database.open(state.store_options) {
-      database.change(rules.no_caller(), (db, _) => db.last_written.clear())
-    }
-  } catch e {
-    panic("{e}")
-  }
-}
+fn forget_what_was_written() { edit_saved_data(db => db.last_written.clear()) }
 
 test "a note that was written before an upgrade is still reused if it's taken off afterward" {
   play_after(forget_what_was_written, () => {

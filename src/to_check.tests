@@ -2,12 +2,9 @@
 import calls { Edit, Seen }
 import tasks
 import test_tabs { BrowserTab, css }
-import server/rules
-import server/saved_state
 import server/scenarios { kill, start, wait }
 import ./kitchen { Kitchen, dinner, march, on_card }
-import ./main { play, play_after }
-import ./state { database }
+import ./main { edit_saved_data, play, play_after }
 import ./account { signed_in }
 import ./banquets { Details }
 import ./calendar
@@ -68,15 +65,7 @@ test "a batch to check is shown beside those to start, and still is after a rest
 }
 
 // Leaves the data as an earlier release did, where only the accounts said who was disabled.
-fn forget_who_is_disabled() {
-  {
-    with saved_state.Store = database.open(state.store_options) {
-      database.change(rules.no_caller(), (db, _) => db.disabled.clear())
-    }
-  } catch e {
-    panic("{e}")
-  }
-}
+fn forget_who_is_disabled() { edit_saved_data(db => db.disabled.clear()) }
 
 test "so is the claim of a cook whom an earlier release disabled" {
   play_after(forget_who_is_disabled, () => {
@@ -165,6 +154,23 @@ test "a card isn't finished until its batches are checked, and each later date a
     k.move_by(1)
     wait(1s)
     expect jus_verdicts(card) == ["3 batches to check"] and jus_verdicts(tab) == jus_verdicts(card)
+  })
+}
+
+test "a card that has a batch to check shows that and its claims, and folds the rest away" {
+  play(() => {
+    k = dinner()
+    k.set_counts([70])
+    for _ in 0..4 { k.bo.send(k.claiming("Jus")) }
+    for at in 0..3 { k.mark_made(k.bo, at) }
+    k.move_by(7)
+    tab = k.open(k.chef)
+    for button in ["Still good: Jus batch 1", "Still good: Jus batch 2", "Hide finished"] {
+      tab.click(button)
+    }
+
+    expect jus_verdicts(tab) == ["1 batch to check"] and doubts(tab) == [put_off]
+    expect on_card(tab, "Jus", ".batch strong, summary") == ["bo", "bo", "2 other batches made"]
   })
 }
 
