@@ -4,7 +4,7 @@ import server/access_test { Customer }
 import server/scenarios { Reply, TestClient, anonymous, checkpoint, served_routes, wait }
 import server/two_worlds
 import ../share/recipe_form { MenuUse, RecipeForm }
-import ./account { joined, mailed_code, signed_in }
+import ./account { mailed_code, signed_in }
 import ./banquets
 import ./kitchen { Kitchen, gala, march }
 import ./menus
@@ -110,7 +110,7 @@ fn start_work(k: Kitchen, mailbox: Str) -> Reply {
 test "every call but those for getting in refuses a stranger, and anyone who has left"
     with scenarios {
   play(() => {
-    (admin, signed_out) = (signed_in("admin"), joined("ann"))
+    (admin, signed_out) = (signed_in("admin"), invited("ann").0)
     expect signed_out.post("/_calls/sign_out", "").status() == 204
     var outsiders: List<TestClient> = [anonymous(), signed_out]
     for role in Role.all {
@@ -146,7 +146,7 @@ test "a screen that was left open stops following the kitchen once its cook has 
 // This is called for each of two users, on one server. If the test can't make an export work, it
 // prints a line to add here, and a release waits for that.
 fn set_up_users(name: Str) -> Customer {
-  (user, signed_out, admin) = (joined(name), joined("old-{name}"), signed_in("admin"))
+  (user, signed_out, admin) = (invited(name).0, invited("old-{name}").0, signed_in("admin"))
   expect signed_out.post("/_calls/sign_out", "").status() == 204
   ((coordinator, _), (leaver, leaver_id)) =
     (invited("events-{name}", :coordinator), invited("left-{name}", :chef))

@@ -1,11 +1,8 @@
-// Joining, signing in, and a user's own account.
+// Signing in, and a user's own account.
 import calls { Edit }
-import error
 import server/backend { Password, Session, User }
-import ../share/joining { anyone_may_join }
 import ../share/spelling
 import ./access { Duty }
-import ./account_mail
 import ./roles { Role }
 import ./state { database, State }
 
@@ -42,10 +39,8 @@ export mutation rename(user: User, edit db: State, name: Edit<UserName>) -> User
   new_name
 }
 
-// The page calls this twice: the first call mails a code, and the second brings it. Without that, a
-// stranger could take someone's address, and be given their records by staff who go by it. The
-// function that's passed last runs in the transaction that adds the user. It can refuse them or
-// save rows.
+// A kitchen's lists are nobody else's business, so a chef has to invite each person. The page never
+// calls this. It keeps the parameters of a request to join, so that one is told why it's refused.
 export mutation join(
   edit session: Session,
   name: UserName,
@@ -55,12 +50,8 @@ export mutation join(
 ) by anyone {
   safe to repeat
 
-  if not anyone_may_join { fail calls.forbidden("You need an invitation to join.") }
-  account_mail.check_can_send()
-  backend.sign_up_with_code(edit session, email, password, code, database, (draft, user) => {
-    if not may_have_name(draft.state, user.id, name) { fail error.bad_request(name_is_taken) }
-    draft.state.names.insert(user.id, name)
-  })
+  _ = (session, name, email, password, code)
+  fail calls.forbidden("You need an invitation to join.")
 }
 
 export mutation sign_in(edit session: Session, email: Text, password: Password) by anyone {

@@ -1,7 +1,7 @@
 // Scenes run the real main on a simulated network, disk and clock.
 import server/rules
 import server/scenarios
-import ./account { joined }  // so that stet eval has it
+import ./people { invited }  // so that stet eval has it
 import ./state { State }
 
 // Starts the server and runs a scene. Put any settings that the server needs here, as in "LIMIT=5".
