@@ -10,15 +10,16 @@ import ../share/recipe_form { RecipeForm }
 import ../share/values { Name }
 import ./access
 import ./history
+import ./reuse
 import ./roles
-import ./state { Banquet, Origin, Preparation, State, Version }
+import ./state { Banquet, Origin, Preparation, State }
 
 export mutation add(user: User, edit db: State, edit tx: Tx, banquet_id: Text, typed: RecipeForm) {
   banquet = access.banquet_to_change(db, user, tx.now, banquet_id, :prepare)
   (id, recipe) = (tx.new_id(), checked_recipe(db, typed, banquet_id, banquet))
   check_name_is_free(db, banquet_id, id, recipe.name)
   db.preparations.insert(id, Preparation { banquet_id, recipe, origin: :written(id) })
-  note_written(edit db, recipe)
+  reuse.remember(edit db, recipe)
   history.record(edit db, edit tx, banquet_id, :preparation_added(typed.name))
   check_list(db, banquet_id, banquet.menus)
 }
@@ -65,7 +66,7 @@ export mutation update(
     is_rewritten = (Recipe { ..recipe, per_guest: was.per_guest, per_batch: was.per_batch }) != was
     origin = if is_rewritten { Origin.written(tx.new_id()) } else { saved.origin }
     db.preparations.put(id, Preparation { ..saved, recipe, origin })
-    if is_rewritten { note_written(edit db, recipe) }
+    if is_rewritten { reuse.remember(edit db, recipe) }
     if recipe.name != old_name {
       history.record(
         edit db,
@@ -85,11 +86,6 @@ export mutation update(
   }
 
   RecipeForm(recipe, banquet.menus)
-}
-
-pub fn note_written(edit db: State, recipe: Recipe) {
-  version = Version { note: recipe.note, batch_size: recipe.batch_size }
-  db.last_written.put(spelling.name_key(recipe.name), version)
 }
 
 // How many batches the chef has to agree to, before a preparation can be given this name.

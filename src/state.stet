@@ -50,7 +50,7 @@ pub fn has_passed(date: time.Date, now: Moment) -> Bool {
 
 // A chef writes a preparation by adding it by hand, or by changing its name, note or batch size.
 // `order` is a new id from when they last did, since two times can tie. An earlier release's rows
-// are `unknown`.
+// are `unknown`. "Reuse" goes by this to pick among preparations that share a name.
 pub type Origin = unknown | copied | written(order: Text)
 
 pub data Preparation { banquet_id: Text, recipe: Recipe, origin: Origin = :unknown }
@@ -95,6 +95,7 @@ pub data EntryIndexes {
   listing: store.Index<(Text, Bool)>,
 
   // By a banquet's id and a preparation's name, the entries in which a chef may have written it.
+  // It's only for reuse_guesses.stet.
   writing: store.Index<(Text, Text)>,
 }
 
@@ -125,7 +126,7 @@ pub type State {
   pub batches: store.Table<Text, Batch, store.InMemory, BatchIndexes> = store.Table(),
 
   // By a name's `spelling.name_key`, what a chef last wrote under it. That outlasts the
-  // preparation.
+  // preparation, and is the note and batch size that "Reuse" offers.
   pub last_written: store.Table<Text, Version> = store.Table(),
 
   // By a base's id, its lost portions. They aren't in its row, since only a chef changes that.
