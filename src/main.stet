@@ -12,9 +12,9 @@ import server/earlier_pages
 import server/http
 import server/saved_state
 import ./people
+import ./repairs
 import ./routes
 import ./state { database }
-import ./templates
 
 fn main() {
   system.private_file_modes()  // so that this machine's other users can't read what it saves
@@ -25,10 +25,14 @@ fn main() {
   with saved_state.Store = database.open(state.store_options) {
     // After a deploy, a returning visitor then downloads only what has changed in the scripts.
     earlier_pages.remember(edit page, database.upload_folder().path)
-    people.withdraw_invitations_from_unknown()
+
+    // The withdrawals come first, since they can free the new chef's address or name.
+    repairs.withdraw_invitations_from_unknown()
     people.add_first_chef()
-    people.catch_up_on_disabled()
-    templates.catch_up_on_written()
+
+    // These don't depend on the steps above, or on each other.
+    repairs.catch_up_on_disabled()
+    repairs.catch_up_on_written()
 
     // Up to four cores serve requests. They share what's provided above, and each has its own
     // copy of anything that's created inside this call (stet doc SERVICE.cores).

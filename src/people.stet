@@ -6,7 +6,6 @@
 import server/backend { After, Staff, Tx }
 import server/members
 import server/password_reset
-import server/rules
 import server/saved_state
 import ./account
 import ./account { UserName }
@@ -41,32 +40,18 @@ fn free_chef_name(db: State, id: Str) -> UserName {
   name
 }
 
-// An earlier release disabled people without listing them in `db.disabled`. This runs at every
-// start, since one may have been gone back to.
-pub fn catch_up_on_disabled() {
-  for member in database.members().list().items {
-    if database.state().disabled.has(member.id) == member.disabled { continue }
-    database.change(
-      rules.no_caller(),
-      (db, _) => note_disabled(edit db, member.id, member.disabled),
-    )
-  }
-}
+// What the repairs need to know of an account. It has no email address, so those stay in this file.
+pub data Standing { id: Text, is_invited: Bool, is_disabled: Bool }
 
-// An earlier release didn't record who sent an invitation, so it would outlast its sender.
-pub fn withdraw_invitations_from_unknown() {
-  for member in database.members().list().items {
-    if not member.invited or database.state().inviters.has(member.id) { continue }
-    database.change(
-      rules.no_caller(),
-      (db, tx) => withdraw_invitation(members.allowed_by_app(), edit db, edit tx, member.id),
-    )
-  }
+pub fn standings() -> List<Standing> {
+  database.members().list().items.map(member => {
+    Standing { id: member.id, is_invited: member.invited, is_disabled: member.disabled }
+  })
 }
 
 pub fn has_account(tx: saved_state.Tx, id: Str) -> Bool { tx.members.get(id) is not none }
 
-fn note_disabled(edit db: State, id: Str, is_disabled: Bool) {
+pub fn record_disabled(edit db: State, id: Str, is_disabled: Bool) {
   if is_disabled { db.disabled.put(id, ()) } else { db.disabled.remove(id) }
 }
 
@@ -133,7 +118,7 @@ export mutation set_disabled(
   claim identical(db.batches, old db.batches)
   claim identical(db.banquets, old db.banquets) and identical(db.preparations, old db.preparations)
 
-  note_disabled(edit db, id, is_disabled)
+  record_disabled(edit db, id, is_disabled)
   if is_disabled {
     members.disable(edit tx, id, members.as_staff(staff), database)
     withdraw_invitations_from(staff, edit db, edit tx, id)
@@ -157,7 +142,7 @@ fn withdraw_invitations_from(staff: Staff, edit db: State, edit tx: Tx, chef_id:
   }
 }
 
-fn withdraw_invitation(permission: members.Permission, edit db: State, edit tx: Tx, id: Str) {
+pub fn withdraw_invitation(permission: members.Permission, edit db: State, edit tx: Tx, id: Str) {
   members.withdraw_invitation(edit tx, id, permission, database)
 
   // The proofs of the rules need to know that the account has gone.

@@ -178,6 +178,15 @@ test "an invitation whose sender isn't known is withdrawn at the start, and can 
   })
 }
 
+test "the address of such an invitation is free for a chef who's added at that start"
+    with scenarios {
+  play_after(forget_what_al_sent, () => {
+    _ = send_link(invited("al", :chef).0, "relief", :cook)
+    start(["ADMIN_EMAIL=relief@example.com"])
+    expect signed_in("relief").send(Server.account.me()).role is :chef
+  })
+}
+
 // The rules' own tests have no accounts, so this one needs a store.
 fn try_removing_names() {
   removed = try_on_saved_data(db => {

@@ -1,14 +1,12 @@
 // Ways for the chef to start from something: an earlier banquet, an earlier recipe, or a sample.
 import server/backend { Tx, User }
-import server/rules
 import ../share/demand { Line, Menu, Recipe }
 import ./access
 import ./banquets { Details }
 import ./preparations
 import ./reuse
-import ./reuse_guesses
 import ./sample
-import ./state { database, Preparation, State }
+import ./state { Preparation, State }
 
 // Returns the new banquet's id. Its counts start at 0, so that nobody cooks for the old numbers.
 export mutation copy_banquet(
@@ -65,14 +63,4 @@ fn relinked(recipe: Recipe, new_ids: Map<Text, Text>) -> Recipe {
 export query known_recipes(user: User, db: State) -> List<Recipe> {
   access.permit(user, :prepare)
   reuse.offers(db)
-}
-
-// An earlier release kept a version only in its preparation, which may yet be taken off.
-pub fn catch_up_on_written() {
-  missing = reuse_guesses.missing_versions(database.state())
-  for recipes in missing.chunks(10_000) {
-    database.change(rules.no_caller(), (db, _) => {
-      for recipe in recipes { reuse.remember(edit db, recipe) }
-    })
-  }
 }
