@@ -7,7 +7,7 @@ import ../share/limit
 import ./access
 import ./account
 import ./history
-import ./preparations
+import ./lists
 import ./roles
 import ./state { Banquet, Batch, Doubt, State }
 
@@ -81,14 +81,14 @@ export mutation claim_one(
     recipe,
     message: "The chef has just changed {recipe.name}. Read it again before you claim a batch.",
   )
-  tally = preparations.tally_of(db, preparation_id, preparation.banquet_id, banquet.menus)
+  tally = lists.tally_of(db, preparation_id, preparation.banquet_id, banquet.menus)
   if tally.still_needed() == 0 {
     fail calls.invalid(
       "No more {recipe.name} is needed. Someone took the last batch, or the count went down."
     )
   }
 
-  lines = preparations.lines_of(db, preparation.banquet_id)
+  lines = lists.lines_of(db, preparation.banquet_id)
   if not limit.fits_another(lines, banquet.menus, preparation_id) {
     fail calls.invalid(limit.refusal())
   }
@@ -99,8 +99,7 @@ export mutation claim_one(
 
   // The rule about needed batches does the same sum, on the rows as they were.
   prove db.started(preparation_id) <= tally.required()
-  prove tally
-    == preparations.tally_of(old db, preparation_id, preparation.banquet_id, banquet.menus)
+  prove tally == lists.tally_of(old db, preparation_id, preparation.banquet_id, banquet.menus)
 }
 
 // Whether this is still the recipe, its banquet is open, the batches so far wouldn't hold its
@@ -112,9 +111,9 @@ spec fn is_wanted(db: State, now: Moment, preparation_id: Str, recipe: Recipe) -
     and not banquet.is_canceled
     and not state.has_passed(banquet.date, now)
     and db.started(preparation_id) * preparation.recipe.batch_size
-      < preparations.tally_of(db, preparation_id, preparation.banquet_id, banquet.menus).portions
+      < lists.tally_of(db, preparation_id, preparation.banquet_id, banquet.menus).portions
     and limit.fits_another(
-      preparations.lines_of(db, preparation.banquet_id),
+      lists.lines_of(db, preparation.banquet_id),
       banquet.menus,
       preparation_id,
     )
@@ -218,7 +217,7 @@ fn lose_bases(edit db: State, batch: Batch) {
   claim identical(db, State { ..old db, lost: db.lost })
   claim every id: Text { has_lost(old db, db, id, took(old db, batch, id)) }
 
-  lines = preparations.lines_of(db, db.preparation_of(batch).banquet_id)
+  lines = lists.lines_of(db, db.preparation_of(batch).banquet_id)
   for done, base in lines {
     invariant identical(db, State { ..old db, lost: db.lost })
     invariant every id: Text {

@@ -5,8 +5,8 @@ import ./access
 import ./banquets { Details }
 import ./batches { ListedBatch }
 import ./history { ListedEntry }
+import ./lists
 import ./menus { Counts }
-import ./preparations
 import ./state { Banquet, Batch, State, Status }
 
 pub data Board {
@@ -29,8 +29,7 @@ export query get(user: User, db: State, now: Now, id: Text) -> Board {
   // The page does its sums on this banquet's saved counts and its own list.
   claim succeeds == (db.banquets.row(id) is not none)
   claim if succeeds {
-    db.banquets.row(id)?.menus == result.menus
-      and identical(result.lines, preparations.lines_of(db, id))
+    db.banquets.row(id)?.menus == result.menus and identical(result.lines, lists.lines_of(db, id))
   }
 
   // The coordinator's form starts from those counts too.
@@ -49,7 +48,7 @@ export query get(user: User, db: State, now: Now, id: Text) -> Board {
   }
 
   banquet = access.banquet(db, user, id)
-  (lines, duties) = (preparations.lines_of(db, id), access.duties(user))
+  (lines, duties) = (lists.lines_of(db, id), access.duties(user))
   status = banquet.status(now)
   Board {
     id,

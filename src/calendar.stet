@@ -3,7 +3,7 @@ import server/backend { Now, User }
 import ../share/demand
 import ./access
 import ./banquets { Details }
-import ./preparations
+import ./lists
 import ./state { Banquet, State }
 
 // `unlisted_menus` names those that have guests but no preparations.
@@ -53,7 +53,7 @@ fn summarize(db: State, id: Str, banquet: Banquet) -> Upcoming {
     }
   }
 
-  lines = preparations.lines_of(db, id)
+  lines = lists.lines_of(db, id)
   Upcoming {
     id,
     details: Details(banquet),

@@ -4,7 +4,7 @@ import server/saved_state { Tx }
 import ../share/bases
 import ../share/events { BatchStep, Event }
 import ../share/spelling
-import ./preparations
+import ./lists
 import ./roles { Role }
 import ./state { Banquet, Batch, Entry, Preparation, State }
 
@@ -48,7 +48,7 @@ pub fn claims_are_needed(before: State, after: State) -> Bool {
     id => {
       preparation = before.preparations.get(id) else return false
       banquet = before.banquets.get(preparation.banquet_id) else return false
-      tally = preparations.tally_of(before, id, preparation.banquet_id, banquet.menus)
+      tally = lists.tally_of(before, id, preparation.banquet_id, banquet.menus)
       after.started(id) <= tally.required()
     },
   )
@@ -63,7 +63,7 @@ pub fn lists_have_no_loops(before: State, after: State) -> Bool {
 }
 
 fn has_loop(db: State, banquet_id: Str) -> Bool {
-  _ = bases.users_first(preparations.lines_of(db, banquet_id)) catch _ { return true }
+  _ = bases.users_first(lists.lines_of(db, banquet_id)) catch _ { return true }
   false
 }
 

@@ -6,7 +6,7 @@ import ../share/events { Event }
 import ../share/values { Name }
 import ./access
 import ./history
-import ./preparations
+import ./lists
 import ./roles
 import ./state { Preparation, State }
 
@@ -96,7 +96,7 @@ pub fn going_with(db: State, user: User, banquet_id: Str, menus: [Menu], at: Siz
 
   if not access.duties(user).has(:prepare) { return [] }
   other_menus = menus[..at] + menus[at + 1..]
-  lines = preparations.lines_of(db, banquet_id)
+  lines = lists.lines_of(db, banquet_id)
   own = only_for(menus[at].id, lines, other_menus)
   named = own.map(line => Going { id: line.id, name: line.recipe.name })
 

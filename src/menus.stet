@@ -9,8 +9,8 @@ import ../share/spelling
 import ../share/values { Guests, Name, Note }
 import ./access
 import ./history
+import ./lists
 import ./menu_removal { Going, are_taken_off, going_with, is_used, tells }
-import ./preparations
 import ./roles
 import ./state { Banquet, State }
 
@@ -47,7 +47,7 @@ export mutation set_counts(
       and counts.over(counts_of(earlier)) returns typed
       and typed.menus.map(count => count.menu_id) == earlier.menus.map(menu => menu.id)
       and with_counts(earlier.menus, typed) returns counted
-      and limit.fits(preparations.lines_of(old db, banquet_id), counted))
+      and limit.fits(lists.lines_of(old db, banquet_id), counted))
 
   claim if succeeds {
     (old db).banquets.row(banquet_id) is some(earlier)
@@ -61,7 +61,7 @@ export mutation set_counts(
   banquet = access.banquet_to_change(db, user, tx.now, banquet_id, :plan)
   typed = counts.over(counts_of(banquet))
   menus = with_counts(banquet.menus, typed)
-  lines = preparations.lines_of(db, banquet_id)
+  lines = lists.lines_of(db, banquet_id)
   if not limit.fits(lines, menus) { fail calls.invalid(limit.refusal()) }
   if menus == banquet.menus { return typed }
 
@@ -94,8 +94,7 @@ spec fn tells_effects(
   any id: Text {
     before.history.row((banquet_id, id)) is none
       and after.history.row((banquet_id, id))?.event is some(:counts_changed(change))
-      and change.effects
-        == effects.of_change(preparations.lines_of(before, banquet_id), earlier, saved)
+      and change.effects == effects.of_change(lists.lines_of(before, banquet_id), earlier, saved)
   }
 }
 

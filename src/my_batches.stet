@@ -4,7 +4,7 @@ import ../share/demand { Recipe }
 import ./access
 import ./banquets { Details }
 import ./batches { ListedBatch }
-import ./preparations
+import ./lists
 import ./state { Banquet, Batch, Preparation, State, Status }
 
 // `surplus_batches` is for the preparation as a whole, and leaves out its batches to check.
@@ -36,7 +36,7 @@ export query list(user: User, db: State, now: Now) -> List<Claim> {
 // By a preparation's id, the batches that would be to spare even if none of those to check were any
 // good.
 fn sound_surpluses(db: State, banquet_id: Str, banquet: Banquet) -> Map<Text, Int> {
-  Map.of(demand.needs(preparations.lines_of(db, banquet_id), banquet.menus), need => {
+  Map.of(demand.needs(lists.lines_of(db, banquet_id), banquet.menus), need => {
     (need.line.id, max(0, need.tally().surplus_batches() - db.to_check(need.line.id, banquet)))
   })
 }

@@ -1,15 +1,13 @@
 // The chef's preparations: what one batch makes, and the menus and preparations that use it.
 import calls { Edit, Seen }
 import server/backend { Now, Tx, User }
-import ../share/bases
-import ../share/demand { Line, Menu, Recipe }
+import ../share/demand { Recipe }
 import ../share/spelling
-import ../share/tally { Tally }
-import ../share/limit
 import ../share/recipe_form { RecipeForm }
 import ../share/values { Name }
 import ./access
 import ./history
+import ./lists
 import ./reuse
 import ./roles
 import ./state { Banquet, Origin, Preparation, State }
@@ -21,7 +19,7 @@ export mutation add(user: User, edit db: State, edit tx: Tx, banquet_id: Text, t
   db.preparations.insert(id, Preparation { banquet_id, recipe, origin: :written(id) })
   reuse.remember(edit db, recipe)
   history.record(edit db, edit tx, banquet_id, :preparation_added(typed.name))
-  check_list(db, banquet_id, banquet.menus)
+  lists.check(db, banquet_id, banquet.menus)
 }
 
 // `agreed_batches` is how many the chef has agreed to count under a new name.
@@ -82,7 +80,7 @@ export mutation update(
       history.record(edit db, edit tx, saved.banquet_id, :portions_changed(recipe.name))
     }
 
-    check_list(db, saved.banquet_id, banquet.menus)
+    lists.check(db, saved.banquet_id, banquet.menus)
   }
 
   RecipeForm(recipe, banquet.menus)
@@ -130,60 +128,6 @@ export mutation clear_lost(user: User, edit db: State, edit tx: Tx, id: Text, se
   history.record(edit db, edit tx, saved.banquet_id, :lost_cleared(name, lost))
 }
 
-// A banquet's prep list, in the order that the chef wrote it.
-pub fn lines_of(db: State, banquet_id: Str) -> List<Line> {
-  // It has each of this banquet's preparations once, with its own batches, and nothing else.
-  claim every line in result {
-    db.preparations.row(line.id) is some(row)
-      and row.banquet_id == banquet_id
-      and identical(line.recipe, row.recipe)
-      and line.started == db.started(line.id)
-      and line.lost == db.lost_portions(line.id)
-  }
-
-  claim every id: Text {
-    if db.preparations.row(id)?.banquet_id == banquet_id {
-      any line in result { line.id == id }
-    }
-  }
-
-  claim every i in 0..result.size {
-    every j in 0..i { result[i].id != result[j].id }
-  }
-
-  db.preparations.all_with_key(it => it.banquet, banquet_id).map(row => Line {
-    id: row.key(),
-    recipe: row.value().recipe,
-    started: db.started(row.key()),
-    lost: db.lost_portions(row.key()),
-  })
-}
-
-// One preparation's sums, which take its whole list to work out.
-pub fn tally_of(db: State, id: Str, banquet_id: Str, menus: [Menu]) -> Tally {
-  claim result.started == db.started(id)
-  claim db.preparations.row(id)?.recipe.batch_size == result.batch_size
-  claim any need in demand.needs(lines_of(db, banquet_id), menus) {
-    need.line.id == id and result.portions == need.portions
-  }
-
-  needs = demand.needs(lines_of(db, banquet_id), menus)
-  needs.first_where(need => need.line.id == id)?.tally() else panic("it's on its banquet's list")
-}
-
-// Refuses a change that has left a banquet with a list that can't be worked out.
-pub fn check_list(db: State, banquet_id: Str, menus: [Menu]) {
-  lines = lines_of(db, banquet_id)
-  _ = bases.users_first(lines) catch cycle {
-    names = cycle.nodes.map(at => Text(lines[at].recipe.name))
-    fail calls.invalid(
-      "A preparation can't go into itself, and this would put {names.join(" into ")} into {names[0]}."
-    )
-  }
-
-  if not limit.fits(lines, menus) { fail calls.invalid(limit.refusal()) }
-}
-
 fn checked_recipe(db: State, typed: RecipeForm, banquet_id: Str, banquet: Banquet) -> Recipe {
   recipe = without_removed(db, typed.recipe(), banquet_id, banquet)
   if recipe.per_guest.is_empty() and recipe.per_batch.is_empty() {
@@ -209,7 +153,7 @@ fn check_name_is_free(db: State, banquet_id: Str, id: Str, name: Str) {
     return
   }
 
-  for line in lines_of(db, banquet_id) {
+  for line in lists.lines_of(db, banquet_id) {
     if line.id != id and spelling.name_key(line.recipe.name) == name_key {
       fail calls.invalid("{line.recipe.name} is already on the list. Tick more menus on that one.")
     }

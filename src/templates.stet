@@ -3,7 +3,7 @@ import server/backend { Tx, User }
 import ../share/demand { Line, Menu, Recipe }
 import ./access
 import ./banquets { Details }
-import ./preparations
+import ./lists
 import ./reuse
 import ./sample
 import ./state { Preparation, State }
@@ -18,7 +18,7 @@ export mutation copy_banquet(
 ) -> Text {
   access.permit(user, :prepare)
   menus = access.banquet(db, user, original_id).menus.map(menu => Menu { ..menu, guests: 0 })
-  lines = preparations.lines_of(db, original_id)
+  lines = lists.lines_of(db, original_id)
   add_with_recipes(edit db, edit tx, details, menus, lines)
 }
 
@@ -50,7 +50,7 @@ fn add_with_recipes(
     db.preparations.insert(new_ids[line.id], Preparation { banquet_id, recipe, origin: :copied })
   }
 
-  preparations.check_list(db, banquet_id, menus)
+  lists.check(db, banquet_id, menus)
   banquet_id
 }
 
