@@ -2,22 +2,23 @@
 import calls { Edit, Seen }
 import server/backend { Now, Tx, User }
 import ../share/demand { Recipe }
-import ../share/spelling
+import ../share/events { Event }
 import ../share/recipe_form { RecipeForm }
+import ../share/spelling
 import ../share/values { Name }
 import ./access
 import ./history
 import ./lists
 import ./reuse
 import ./roles
-import ./state { Banquet, Origin, Preparation, State }
+import ./state { Banquet, Preparation, State }
 
 export mutation add(user: User, edit db: State, edit tx: Tx, banquet_id: Text, typed: RecipeForm) {
   banquet = access.banquet_to_change(db, user, tx.now, banquet_id, :prepare)
   (id, recipe) = (tx.new_id(), checked_recipe(db, typed, banquet_id, banquet))
   check_name_is_free(db, banquet_id, id, recipe.name)
-  db.preparations.insert(id, Preparation { banquet_id, recipe, origin: :written(id) })
-  reuse.remember(edit db, recipe)
+  origin = reuse.record_writing(edit db, recipe, id)
+  db.preparations.insert(id, Preparation { banquet_id, recipe, origin })
   history.record(edit db, edit tx, banquet_id, :preparation_added(typed.name))
   lists.check(db, banquet_id, banquet.menus)
 }
@@ -45,45 +46,66 @@ export mutation update(
   shown = RecipeForm(saved.recipe, banquet.menus)
   recipe = checked_recipe(db, change.over(shown), saved.banquet_id, banquet)
   check_name_is_free(db, saved.banquet_id, id, recipe.name)
-  if recipe.batch_size != saved.recipe.batch_size and db.started(id) > 0 {
-    size = saved.recipe.batch_size
-    fail calls.invalid("Batches of {size} have been claimed, so their size can't change.")
-  }
-
-  old_name = saved.recipe.name
-  renamed = renamed_batches(db, id, old_name, recipe.name)
-  if renamed > 0 and renamed != agreed_batches {
-    fail calls.invalid(
-      "The batches of {old_name} have just changed. Save again to see how many there are."
-    )
-  }
+  check_batches_keep_size(db, id, saved.recipe, recipe)
+  check_rename_is_agreed(db, id, saved.recipe, recipe, agreed_batches)
 
   // The saved recipe may still name something that has gone, and dropping that isn't an edit.
   was = without_removed(db, shown.recipe(), saved.banquet_id, banquet)
   if recipe != was {
-    is_rewritten = (Recipe { ..recipe, per_guest: was.per_guest, per_batch: was.per_batch }) != was
-    origin = if is_rewritten { Origin.written(tx.new_id()) } else { saved.origin }
+    difference = Difference(was, recipe)
+    var origin = copy saved.origin
+    if difference.is_writing() { origin = reuse.record_writing(edit db, recipe, tx.new_id()) }
     db.preparations.put(id, Preparation { ..saved, recipe, origin })
-    if is_rewritten { reuse.remember(edit db, recipe) }
-    if recipe.name != old_name {
-      history.record(
-        edit db,
-        edit tx,
-        saved.banquet_id,
-        :preparation_renamed(old_name, recipe.name),
-      )
-    }
-
-    if recipe.note != saved.recipe.note or recipe.batch_size != saved.recipe.batch_size {
-      history.record(edit db, edit tx, saved.banquet_id, :preparation_changed(recipe.name))
-    } else if recipe.per_guest != was.per_guest or recipe.per_batch != was.per_batch {
-      history.record(edit db, edit tx, saved.banquet_id, :portions_changed(recipe.name))
-    }
-
+    record_edit(edit db, edit tx, saved, recipe.name, difference)
     lists.check(db, saved.banquet_id, banquet.menus)
   }
 
   RecipeForm(recipe, banquet.menus)
+}
+
+// Which parts of a recipe an edit has changed. Its version is its note and its batch size, and its
+// uses are the menus and preparations that take portions of it.
+data Difference { in_name: Bool, in_version: Bool, in_uses: Bool }
+
+fn Difference.new(before: Recipe, after: Recipe) -> Difference {
+  Difference {
+    in_name: after.name != before.name,
+    in_version: after.note != before.note or after.batch_size != before.batch_size,
+    in_uses: after.per_guest != before.per_guest or after.per_batch != before.per_batch,
+  }
+}
+
+// The uses belong to one banquet, so changing only those mustn't displace what "Reuse" offers.
+fn Difference.is_writing(self) -> Bool { @in_name or @in_version }
+
+// A rename has an entry of its own, and the rest of the edit shares one.
+fn record_edit(edit db: State, edit tx: Tx, saved: Preparation, name: Str, difference: Difference) {
+  if difference.in_name {
+    renaming = Event.preparation_renamed(saved.recipe.name, name)
+    history.record(edit db, edit tx, saved.banquet_id, renaming)
+  }
+
+  if difference.in_version {
+    history.record(edit db, edit tx, saved.banquet_id, :preparation_changed(name))
+  } else if difference.in_uses {
+    history.record(edit db, edit tx, saved.banquet_id, :portions_changed(name))
+  }
+}
+
+fn check_batches_keep_size(db: State, id: Str, saved: Recipe, typed: Recipe) {
+  if typed.batch_size != saved.batch_size and db.started(id) > 0 {
+    size = saved.batch_size
+    fail calls.invalid("Batches of {size} have been claimed, so their size can't change.")
+  }
+}
+
+fn check_rename_is_agreed(db: State, id: Str, saved: Recipe, typed: Recipe, agreed_batches: Int) {
+  renamed = renamed_batches(db, id, saved.name, typed.name)
+  if renamed > 0 and renamed != agreed_batches {
+    fail calls.invalid(
+      "The batches of {saved.name} have just changed. Save again to see how many there are."
+    )
+  }
 }
 
 // How many batches the chef has to agree to, before a preparation can be given this name.

@@ -6,9 +6,15 @@
 import ../share/demand { Recipe }
 import ../share/spelling
 import ./reuse_guesses
-import ./state { Preparation, State, Version }
+import ./state { Origin, Preparation, State, Version }
 
-// Call this whenever a chef writes a preparation.
+// Call this when a chef adds a preparation by hand, or changes its name, note or batch size, and
+// save the origin that it returns. `order` has to be a new id.
+pub fn record_writing(edit db: State, recipe: Recipe, order: Str) -> Origin {
+  remember(edit db, recipe)
+  :written(order)
+}
+
 pub fn remember(edit db: State, recipe: Recipe) {
   version = Version { note: recipe.note, batch_size: recipe.batch_size }
   db.last_written.put(spelling.name_key(recipe.name), version)
