@@ -8,16 +8,16 @@ import ../../src/batches { ListedBatch }
 import ../../src/board { Board }
 import ../../src/preparations
 import ./batch_rows { BatchRow }
+import ./cards { Card, Verdict, is_done }
 import ./gauge { Gauge }
 import ./prep_words
 import ./words
 
-// `awaited` names the bases that it's waiting for.
-pub view PrepCard(need: Need, needs: List<Need>, awaited: List<Text>, board: Board, on.edit) {
-  live recipe = need.line.recipe
-  live tally = need.tally()
-  live batches = board.batches.filter(batch => batch.preparation_id == need.line.id)
-  live users = needs.filter(user => need.line.goes_into(user.line))
+pub view PrepCard(card: Card, needs: List<Need>, board: Board, on.edit) {
+  live line = card.need.line
+  live recipe = @line.recipe
+  live tally = card.need.tally()
+  live users = needs.filter(user => @line.goes_into(user.line))
 
   <article class="card prep" aria-label={@recipe.name} tabindex="-1">
     <header>
@@ -34,21 +34,15 @@ pub view PrepCard(need: Need, needs: List<Need>, awaited: List<Text>, board: Boa
           "{words.portions(@tally.portions)}, in batches of {@recipe.batch_size.with_commas()}"
         </p>
       </div>
-      if board.status is :open {
-        <Verdict
-          still_needed={@tally.still_needed()}
-          to_check={@batches.count(batch => batch.doubt is not none)}
-          awaited={awaited}
-        />
-      }
+      if card.verdict is some(verdict) { <VerdictLines verdict={verdict}/> }
     </header>
-    <p class="sources muted">{prep_words.sources(need.line, board.menus, @users)}</p>
-    if board.may_prepare and need.line.lost > 0 { <ClearLostButton line={need.line}/> }
-    <Gauge tally={@tally} made={@batches.count(batch => batch.stage.is_made)}/>
-    if prep_words.takes(need.line, board.lines) is some(takes) { <p class="takes">{takes}</p> }
+    <p class="sources muted">{prep_words.sources(@line, board.menus, @users)}</p>
+    if board.may_prepare and @line.lost > 0 { <ClearLostButton line={@line}/> }
+    <Gauge tally={@tally} made={card.batches.count(batch => batch.stage.is_made)}/>
+    if prep_words.takes(@line, board.lines) is some(takes) { <p class="takes">{takes}</p> }
     if not @recipe.note.is_blank() { <p class="note">{@recipe.note}</p> }
     if board.may_claim {
-      <ClaimButton line={need.line} is_needed={@tally.still_needed() > 0}/>
+      <ClaimButton line={@line} is_needed={@tally.still_needed() > 0}/>
     }
     <div class="slack">
       if @tally.surplus() > 0 {
@@ -58,28 +52,30 @@ pub view PrepCard(need: Need, needs: List<Need>, awaited: List<Text>, board: Boa
       }
       if board.status is :open
           and @users.is_empty()
-          and prep_words.room(need, board.menus) is some(room) {
+          and prep_words.room(card.need, board.menus) is some(room) {
         <p class="room">{room}</p>
       }
     </div>
-    <Batches name={@recipe.name} batches={@batches} board={board}/>
+    <Batches name={@recipe.name} batches={card.batches} board={board}/>
   </article>
 }
 
-view Verdict(still_needed: Int, to_check: Int, awaited: List<Text>) {
+view VerdictLines(verdict: Verdict) {
   <div class="verdicts">
-    if still_needed > 0 {
-      <p class="verdict needed"><strong>{still_needed.with_commas()}</strong>" to start"</p>
-    }
-    if to_check > 0 {
-      <p class="verdict warning">
-        <strong>{to_check.with_commas()}</strong>
-        if to_check == 1 { " batch to check" } else { " batches to check" }
-      </p>
-    } else if not awaited.is_empty() {
-      <p class="verdict waiting warning">"Waiting for {locale.list(awaited)}"</p>
-    } else if still_needed == 0 {
-      <p class="verdict covered"><Icon name={icons.check}/>"Covered"</p>
+    match verdict {
+      :to_do(to_start, to_check) => {
+        if to_start > 0 {
+          <p class="verdict needed"><strong>{to_start.with_commas()}</strong>" to start"</p>
+        }
+        if to_check > 0 {
+          <p class="verdict warning">
+            <strong>{to_check.with_commas()}</strong>
+            if to_check == 1 { " batch to check" } else { " batches to check" }
+          </p>
+        }
+      }
+      :waiting(bases) => <p class="verdict waiting warning">"Waiting for {locale.list(bases)}"</p>
+      :covered => <p class="verdict covered"><Icon name={icons.check}/>"Covered"</p>
     }
   </div>
 }
@@ -116,11 +112,6 @@ view ClearLostButton(line: Line) {
   >
     "Clear lost portions"
   </button>
-}
-
-// Nobody has to check a batch for a banquet that's canceled or over.
-pub fn is_done(batch: ListedBatch, board: Board) -> Bool {
-  batch.stage.is_made and (batch.doubt is none or board.status is not :open)
 }
 
 // Those that are done are folded away, since there's seldom more to do with them.

@@ -2,12 +2,12 @@
 import icons { Icon }
 import ../../share/demand { Need }
 import ../../src/board { Board }
+import ./cards { cards_of }
 import ./history { LatestChange }
 import ./name_search { Term }
 import ./overview { Overview }
-import ./prep_card { PrepCard, is_done }
+import ./prep_card { PrepCard }
 import ./preparation_forms { NewPreparationDialog, PreparationDialog }
-import ./waiting
 import ./words
 
 pub view PrepList(board: Board) {
@@ -29,11 +29,10 @@ view Preparations(board: Board, needs: List<Need>) {
   var hides_finished = false
   var is_adding = false
   var edited_id: Text? = none
-  live awaited = waiting.awaited_bases(needs, board)
+  live cards = cards_of(needs, board)
   live sought = Term(@search)
-  live shown = needs.filter(need => {
-    @sought.is_in(Term(need.line.recipe.name))
-      and not (@hides_finished and is_finished(need, board))
+  live shown = @cards.filter(card => {
+    @sought.is_in(Term(card.need.line.recipe.name)) and not (@hides_finished and card.is_finished)
   })
 
   <div class="row tools">
@@ -61,14 +60,8 @@ view Preparations(board: Board, needs: List<Need>) {
     </p>
   }
   <div class="cards">
-    for need in @shown key need.line.id {
-      <PrepCard
-        need={need}
-        needs={needs}
-        awaited={@awaited.get(need.line.id) else []}
-        board={board}
-        on.edit={@edited_id = need.line.id}
-      />
+    for card in @shown key card.need.line.id {
+      <PrepCard card={card} needs={needs} board={board} on.edit={@edited_id = card.need.line.id}/>
     }
   </div>
 
@@ -88,11 +81,6 @@ view Preparations(board: Board, needs: List<Need>) {
       on.close={@edited_id = none}
     />
   }
-}
-
-fn is_finished(need: Need, board: Board) -> Bool {
-  need.tally().still_needed() == 0
-    and board.batches.all(batch => batch.preparation_id != need.line.id or is_done(batch, board))
 }
 
 fn all_made(board: Board) -> Text {
