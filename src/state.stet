@@ -9,7 +9,6 @@ import ../share/events { Event }
 import ../share/spelling
 import ../share/values { BatchSize, Name, Note }
 import ./changes
-import ./people
 import ./roles { Role }
 
 // A form shows the message that follows each `where`.
@@ -205,172 +204,181 @@ pub State is saved_state.Stored {
   // This runs after every change, whichever mutation or job made it. If a rule is broken, nothing
   // is saved. A `proved require` shows that no mutation can break it.
   fn rules(before: State, after: State, edit tx: saved_state.Tx) {
+    // A new table won't compile until it's listed here, so that its rules aren't forgotten.
     State {
-      names,
-      batches,
-      history,
+      names: _,
       inviters: _,
       disabled: _,
       banquets: _,
       preparations: _,
+      batches: _,
       last_written: _,
       lost: _,
+      history: _,
     } = after
 
-    is_chef = changes.is_chef(tx)
-    same_banquets = changes.same_banquets(before, after)
-    same_preparations = changes.same_preparations(before, after)
-    same_batches = changes.same_batches(before, after)
+    // ## People's names
 
-    // A name goes with its account, even if it's the server that withdraws an invitation.
-    only_own_name = names.all_changes(before.names, (member_id, _, name) => {
-      member_id == tx.user_id or (name is none and not people.has_account(tx, member_id))
-    })
+    only_chefs_name_others = tx.keeps_rule(
+      "only a chef can set someone else's name",
+      changes.only_chefs_name_others(before, after, tx),
+    )
+    proved require only_chefs_name_others
 
-    kept_names = tx.keeps_rule("only a chef can set someone else's name", only_own_name or is_chef)
-    proved require kept_names
-
-    kept_names_apart = tx.keeps_rule(
+    new_names_are_free = tx.keeps_rule(
       "nobody takes a name that another account has",
       changes.new_names_are_free(before, after),
     )
-    proved require kept_names_apart
+    proved require new_names_are_free
 
-    kept_planners = tx.keeps_rule(
-      "only a coordinator or a chef changes a banquet",
-      same_banquets or changes.is_coordinator(tx) or is_chef,
-    )
-    proved require kept_planners
+    // ## Batches
 
-    kept_chefs = tx.keeps_rule("only a chef changes a preparation", same_preparations or is_chef)
-    proved require kept_chefs
-
-    kept_own_claims = tx.keeps_rule(
+    claims_are_own = tx.keeps_rule(
       "a batch stays in the name of the cook or chef who claimed it",
       changes.claims_are_own(before, after, tx),
     )
-    proved require kept_own_claims
+    proved require claims_are_own
 
-    kept_own_batches = tx.keeps_rule(
+    only_chefs_change_others_batches = tx.keeps_rule(
       "only its cook or a chef changes a batch",
-      batches.all_old_rows(before.batches, batch => batch.cook_id == tx.user_id) or is_chef,
+      changes.only_chefs_change_others_batches(before, after, tx),
     )
-    proved require kept_own_batches
+    proved require only_chefs_change_others_batches
 
-    kept_needed = tx.keeps_rule(
+    claims_are_needed = tx.keeps_rule(
       "nobody claims a batch that isn't needed",
       changes.claims_are_needed(before, after),
     )
-    proved require kept_needed
+    proved require claims_are_needed
 
-    kept_open = tx.keeps_rule(
+    claims_are_in_time = tx.keeps_rule(
       "nobody claims a batch for a banquet that's canceled or over",
       changes.claims_are_in_time(before, after, tx),
     )
-    proved require kept_open
+    proved require claims_are_in_time
 
-    kept_claims =
-      tx.keeps_rule("a change to a count never erases a claim", same_banquets or same_batches)
-    proved require kept_claims
+    counts_leave_batches_alone = tx.keeps_rule(
+      "a change to a count never erases a claim",
+      changes.counts_leave_batches_alone(before, after),
+    )
+    proved require counts_leave_batches_alone
 
-    kept_claims_from_edits = tx.keeps_rule(
+    recipes_leave_batches_alone = tx.keeps_rule(
       "a change to a preparation never touches a batch",
-      same_preparations or same_batches,
+      changes.recipes_leave_batches_alone(before, after),
     )
-    proved require kept_claims_from_edits
+    proved require recipes_leave_batches_alone
 
-    kept_sizes = tx.keeps_rule(
-      "a preparation that has batches keeps its size and stays on the list",
-      changes.started_preparations_stay(before, after),
-    )
-    proved require kept_sizes
-
-    kept_records =
-      tx.keeps_rule("every change is in the history", changes.are_recorded(before, after))
-    proved require kept_records
-
-    kept_history = tx.keeps_rule(
-      "the history is never rewritten, or written in someone else's name",
-      history.all_changes(before.history, (_, old_entry, new_entry) => {
-        old_entry is none and new_entry?.user_id == tx.user_id
-      }),
-    )
-    proved require kept_history
-
-    kept_batches = tx.keeps_rule(
-      "a batch only comes, changes or goes as the history says",
-      changes.batches_are_accounted_for(before, after),
-    )
-    proved require kept_batches
-
-    kept_banquets =
-      tx.keeps_rule("no banquet is ever deleted", changes.banquets_stay(before, after))
-    proved require kept_banquets
-
-    kept_closed = tx.keeps_rule(
-      "a banquet that's canceled or over stays as it is, unless it's restored in time",
-      changes.closed_banquets_stay(before, after, tx),
-    )
-    proved require kept_closed
-
-    kept_closed_lists = tx.keeps_rule(
-      "only an open banquet's preparations change",
-      changes.closed_lists_stay(before, after, tx),
-    )
-    proved require kept_closed_lists
-
-    kept_dates = tx.keeps_rule(
-      "no banquet is given a date that's over",
-      changes.dates_are_ahead(before, after, tx),
-    )
-    proved require kept_dates
-
-    kept_menus = tx.keeps_rule(
-      "a menu that has guests isn't removed",
-      changes.menus_with_guests_stay(before, after),
-    )
-    proved require kept_menus
-
-    kept_details = tx.keeps_rule(
-      "the history says so if a banquet is edited, moved, canceled or restored",
-      changes.details_are_accounted_for(before, after),
-    )
-    proved require kept_details
-
-    kept_postponements = tx.keeps_rule(
-      "a banquet counts each move to a later date, and nothing else",
-      changes.postponements_are_counted(before, after),
-    )
-    proved require kept_postponements
-
-    kept_checks = tx.keeps_rule(
+    only_chefs_say_still_good = tx.keeps_rule(
       "only a chef says that a batch is still good, and never for a move that's to come",
-      changes.checks_are_by_chefs(before, after, tx),
+      changes.only_chefs_say_still_good(before, after, tx),
     )
-    proved require kept_checks
+    proved require only_chefs_say_still_good
 
-    kept_renames = tx.keeps_rule(
-      "the history gives both names of a preparation that's renamed",
-      changes.renames_are_accounted_for(before, after),
-    )
-    proved require kept_renames
+    // ## Lost portions
 
-    kept_order = tx.keeps_rule(
-      "no preparation goes into itself, directly or through others",
-      changes.lists_have_no_loops(before, after),
-    )
-    proved require kept_order
-
-    kept_fresh_starts = tx.keeps_rule(
+    losses_need_batches = tx.keeps_rule(
       "a preparation that has no batches has no lost portions",
       changes.losses_need_batches(before, after),
     )
-    proved require kept_fresh_starts
+    proved require losses_need_batches
 
-    kept_losses = tx.keeps_rule(
+    losses_are_accounted_for = tx.keeps_rule(
       "portions are only lost with a made batch, and stay until a chef clears them on the record",
       changes.losses_are_accounted_for(before, after, tx),
     )
-    proved require kept_losses
+    proved require losses_are_accounted_for
+
+    // ## Preparations
+
+    only_chefs_change_preparations = tx.keeps_rule(
+      "only a chef changes a preparation",
+      changes.only_chefs_change_preparations(before, after, tx),
+    )
+    proved require only_chefs_change_preparations
+
+    started_preparations_stay = tx.keeps_rule(
+      "a preparation that has batches keeps its size and stays on the list",
+      changes.started_preparations_stay(before, after),
+    )
+    proved require started_preparations_stay
+
+    closed_lists_stay = tx.keeps_rule(
+      "only an open banquet's preparations change",
+      changes.closed_lists_stay(before, after, tx),
+    )
+    proved require closed_lists_stay
+
+    lists_have_no_loops = tx.keeps_rule(
+      "no preparation goes into itself, directly or through others",
+      changes.lists_have_no_loops(before, after),
+    )
+    proved require lists_have_no_loops
+
+    // ## Banquets
+
+    only_planners_change_banquets = tx.keeps_rule(
+      "only a coordinator or a chef changes a banquet",
+      changes.only_planners_change_banquets(before, after, tx),
+    )
+    proved require only_planners_change_banquets
+
+    banquets_stay =
+      tx.keeps_rule("no banquet is ever deleted", changes.banquets_stay(before, after))
+    proved require banquets_stay
+
+    closed_banquets_stay = tx.keeps_rule(
+      "a banquet that's canceled or over stays as it is, unless it's restored in time",
+      changes.closed_banquets_stay(before, after, tx),
+    )
+    proved require closed_banquets_stay
+
+    dates_are_ahead = tx.keeps_rule(
+      "no banquet is given a date that's over",
+      changes.dates_are_ahead(before, after, tx),
+    )
+    proved require dates_are_ahead
+
+    postponements_are_counted = tx.keeps_rule(
+      "a banquet counts each move to a later date, and nothing else",
+      changes.postponements_are_counted(before, after),
+    )
+    proved require postponements_are_counted
+
+    menus_with_guests_stay = tx.keeps_rule(
+      "a menu that has guests isn't removed",
+      changes.menus_with_guests_stay(before, after),
+    )
+    proved require menus_with_guests_stay
+
+    // ## The history
+
+    changes_are_recorded =
+      tx.keeps_rule("every change is in the history", changes.changes_are_recorded(before, after))
+    proved require changes_are_recorded
+
+    history_is_never_rewritten = tx.keeps_rule(
+      "the history is never rewritten, or written in someone else's name",
+      changes.history_is_never_rewritten(before, after, tx),
+    )
+    proved require history_is_never_rewritten
+
+    batches_are_accounted_for = tx.keeps_rule(
+      "a batch only comes, changes or goes as the history says",
+      changes.batches_are_accounted_for(before, after),
+    )
+    proved require batches_are_accounted_for
+
+    details_are_accounted_for = tx.keeps_rule(
+      "the history says so if a banquet is edited, moved, canceled or restored",
+      changes.details_are_accounted_for(before, after),
+    )
+    proved require details_are_accounted_for
+
+    renames_are_accounted_for = tx.keeps_rule(
+      "the history gives both names of a preparation that's renamed",
+      changes.renames_are_accounted_for(before, after),
+    )
+    proved require renames_are_accounted_for
   }
 }
