@@ -178,6 +178,26 @@ pub proof fn same_batches_take_the_same(base: Line, list: [Need], other: [Need])
   users_decide(base, other, list)
 }
 
+// A list that has no loop can only be worked out in one way.
+pub proof fn has_one_answer(
+  lines: [Line],
+  menus: [Menu],
+  list: [Need],
+  other: [Need],
+  order: [u32],
+  done: Size,
+) {
+  require bases.is_in_order(order, lines) and done <= order.size
+  require is_worked_out(list, lines, menus) and is_worked_out(other, lines, menus)
+  claim every i in 0..done { list[order[i]].portions == other[order[i]].portions }
+
+  if done > 0 {
+    has_one_answer(lines, menus, list, other, order, done - 1)
+    users_decide(lines[order[done - 1]], list, other)
+    users_decide(lines[order[done - 1]], other, list)
+  }
+}
+
 // Claiming a batch that's needed changes nobody's portions.
 pub proof fn a_claim_changes_no_portions(lines: [Line], claimed: [Line], menus: [Menu], at: Size) {
   require at < lines.size and claimed.size == lines.size

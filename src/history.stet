@@ -56,3 +56,33 @@ pub fn latest_count_change(db: State, banquet_id: Str) -> ListedEntry? {
 
   none
 }
+
+// ## For claims about what a change adds to the history
+
+// Whether the banquet's history has gained an entry for this event.
+pub spec fn tells(before: State, after: State, banquet_id: Str, event: Event) -> Bool {
+  any id: Text {
+    before.history.row((banquet_id, id)) is none
+      and after.history.row((banquet_id, id))?.event == event
+  }
+}
+
+pub spec fn only_adds_entries(before: State, after: State, banquet_id: Str) -> Bool {
+  after.history.count_in(:under(banquet_id)) >= before.history.count_in(:under(banquet_id))
+    and every id: Text {
+      before.history.row((banquet_id, id)) is none
+        or identical(after.history.row((banquet_id, id)), before.history.row((banquet_id, id)))
+    }
+}
+
+// What each of two changes in a row adds is still there after both.
+pub proof fn entries_add_up(first: State, second: State, third: State, banquet_id: Str) {
+  require only_adds_entries(first, second, banquet_id)
+    and only_adds_entries(second, third, banquet_id)
+  claim only_adds_entries(first, third, banquet_id)
+  claim every event: Event {
+    if tells(first, second, banquet_id, event) or tells(second, third, banquet_id, event) {
+      tells(first, third, banquet_id, event)
+    }
+  }
+}

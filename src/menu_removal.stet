@@ -2,10 +2,9 @@
 import server/backend { Tx, User }
 import ../share/bases
 import ../share/demand { Line, Menu, Need }
-import ../share/events { Event }
 import ../share/values { Name }
 import ./access
-import ./history
+import ./history { only_adds_entries, tells }
 import ./lists
 import ./roles
 import ./state { Preparation, State }
@@ -136,35 +135,8 @@ pub fn take_off(edit db: State, edit tx: Tx, banquet_id: Str, named: [Going]) {
     db.preparations.remove(going.id)
     history.record(edit db, edit tx, banquet_id, :preparation_removed(going.name))
     prove tells(earlier, db, banquet_id, :preparation_removed(going.name))
-    proof entries_add_up(old db, earlier, db, banquet_id)
+    proof history.entries_add_up(old db, earlier, db, banquet_id)
   }
-}
-
-pub proof fn entries_add_up(first: State, second: State, third: State, banquet_id: Str) {
-  require only_adds_entries(first, second, banquet_id)
-    and only_adds_entries(second, third, banquet_id)
-  claim only_adds_entries(first, third, banquet_id)
-  claim every event: Event {
-    if tells(first, second, banquet_id, event) or tells(second, third, banquet_id, event) {
-      tells(first, third, banquet_id, event)
-    }
-  }
-}
-
-// Whether the banquet's history has gained an entry for this event.
-pub spec fn tells(before: State, after: State, banquet_id: Str, event: Event) -> Bool {
-  any id: Text {
-    before.history.row((banquet_id, id)) is none
-      and after.history.row((banquet_id, id))?.event == event
-  }
-}
-
-spec fn only_adds_entries(before: State, after: State, banquet_id: Str) -> Bool {
-  after.history.count_in(:under(banquet_id)) >= before.history.count_in(:under(banquet_id))
-    and every id: Text {
-      before.history.row((banquet_id, id)) is none
-        or identical(after.history.row((banquet_id, id)), before.history.row((banquet_id, id)))
-    }
 }
 
 spec fn is_named(id: Str, named: [Going]) -> Bool {
@@ -243,7 +215,7 @@ pub proof fn the_rest_keep_their_portions(
 
     rest = earlier.filter(need => not is_among(need.line, going))
     rest_is_worked_out(lines, others, going, earlier)
-    has_one_answer(kept, others, later, rest, kept_order, kept_order.size)
+    demand.has_one_answer(kept, others, later, rest, kept_order, kept_order.size)
     prove every i in 0..kept.size { identical(later[i], rest[i]) }
   }
 }
@@ -306,24 +278,4 @@ proof fn rest_is_worked_out(lines: [Line], menus: [Menu], going: [Line], list: [
 
   prove every need in rest { need.portions == demand.wanted(need.line, menus, list) }
   prove every need in rest { need.portions == demand.wanted(need.line, menus, rest) }
-}
-
-// A list that has no loop can only be worked out in one way.
-proof fn has_one_answer(
-  lines: [Line],
-  menus: [Menu],
-  list: [Need],
-  other: [Need],
-  order: [u32],
-  done: Size,
-) {
-  require bases.is_in_order(order, lines) and done <= order.size
-  require demand.is_worked_out(list, lines, menus) and demand.is_worked_out(other, lines, menus)
-  claim every i in 0..done { list[order[i]].portions == other[order[i]].portions }
-
-  if done > 0 {
-    has_one_answer(lines, menus, list, other, order, done - 1)
-    demand.users_decide(lines[order[done - 1]], list, other)
-    demand.users_decide(lines[order[done - 1]], other, list)
-  }
 }

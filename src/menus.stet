@@ -8,9 +8,9 @@ import ../share/limit
 import ../share/spelling
 import ../share/values { Guests, Name, Note }
 import ./access
-import ./history
+import ./history { tells }
 import ./lists
-import ./menu_removal { Going, are_taken_off, going_with, is_used, tells }
+import ./menu_removal { Going, are_taken_off, going_with, is_used }
 import ./roles
 import ./state { Banquet, State }
 
@@ -250,7 +250,7 @@ export mutation remove(
   spec midway = db
   prove tells(old db, midway, banquet_id, :menu_removed(seen.value.name))
   menu_removal.take_off(edit db, edit tx, banquet_id, agreed)
-  proof menu_removal.entries_add_up(old db, midway, db, banquet_id)
+  proof history.entries_add_up(old db, midway, db, banquet_id)
 }
 
 fn position_of(banquet: Banquet, menu_id: Str) -> Size {
