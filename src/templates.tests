@@ -17,6 +17,27 @@ test "the chef of a new kitchen loads a sample" {
   })
 }
 
+test "the example in README.md runs as it's shown" {
+  play(() => {
+    tab = signed_in("admin").open_tab("/")
+    tab.click("Load a sample banquet")
+    jus = "Red wine jus"
+    expect on_card(tab, jus, ".demand, .verdict") == ["84 portions, in batches of 30", "3 to start"]
+    tab.click("Claim a batch of {jus}")
+    expect on_card(tab, jus, ".verdict, .room") == ["2 to start", "Room for 6 more guests"]
+
+    tab.click("Guest counts")
+    tab.type("Guests for Short rib", "100")
+    extra = [jus, "Potato gratin", "Poached pears", "Brown stock"].map(name => "{name} +1 batch")
+    expect tab.texts(css(".preview .effects li")) == extra
+    for button in ["Save counts", "Prep list"] { tab.click(button) }
+    expect tab.has_text(css(".latest"), "Chef changed Short rib from 84 to 100")
+    expect tab.texts(css(".latest .effects li")) == extra
+    expect on_card(tab, jus, ".demand, .verdict, .batch strong")
+      == ["100 portions, in batches of 30", "3 to start", "You"]
+  })
+}
+
 test "a copy has the menus and preparations, but no guests and no batches" {
   play(() => {
     k = gala()
